@@ -1,0 +1,67 @@
+// The charge in one tube. Every cell has the same capacitance, so the charge that a cell stores is
+// also its voltage. Other modules can only move charge through these methods, so the books balance
+// whatever they do.
+
+// The supply pushes no higher than this, and its other electrode is held at zero.
+pub const supply_voltage = 8_000_000
+
+pub type Voltage = Int where 0 <= it <= supply_voltage
+
+// A fraction, in parts of `whole`.
+pub const whole = 4096
+pub type Share = Int where 0 <= it <= whole
+
+// What has entered at one electrode is what has left at the other, plus what's stored on the way.
+pub type Charges {
+  pub readonly stored: List<Voltage>,
+  pub readonly entered: Int = 0,
+  pub readonly left: Int = 0,
+}
+  claim @entered == @left + @stored.sum()
+
+pub fn Charges.new(cell_count: Size) -> Charges { Charges { stored: List.filled(cell_count, 0) } }
+
+// How far apart two cells' voltages are.
+pub fn Charges.across(self, a: Size, b: Size) -> Voltage {
+  require a < @stored.size and b < @stored.size
+  claim result == max(@stored[a], @stored[b]) - min(@stored[a], @stored[b])
+
+  (@stored[a] - @stored[b]).abs()
+}
+
+// Passes a share of the difference between two cells to the one with the lower voltage. Returns how
+// much went from a to b, which is negative if it went the other way.
+pub fn Charges.hop(edit self, a: Size, b: Size, share: Share) -> Int {
+  require a < @stored.size and b < @stored.size and a != b
+  spec drop = old @stored[a] - old @stored[b]
+  claim result == drop * share / whole
+  claim if drop >= 0 { 0 <= result <= drop } else { drop <= result <= 0 }
+  claim @stored[a] == old @stored[a] - result and @stored[b] == old @stored[b] + result
+  claim every other in 0..@stored.size {
+    other == a or other == b or @stored[other] == (old @stored)[other]
+  }
+
+  moved = (@stored[a] - @stored[b]) * share / whole
+  @stored[a] -= moved
+  @stored[b] += moved
+  moved
+}
+
+// The supply gives all that its limit allows, until the cell reaches the supply's own voltage.
+pub fn Charges.feed(edit self, cell: Size, limit: Size) {
+  require cell < @stored.size
+  claim @entered == old @entered + min(limit, supply_voltage - old @stored[cell])
+
+  given = min(limit, supply_voltage - @stored[cell])
+  @stored[cell] += given
+  @entered += given
+}
+
+// The return electrode takes all that has reached its cell.
+pub fn Charges.drain(edit self, cell: Size) {
+  require cell < @stored.size
+  claim @left == old @left + old @stored[cell] and @stored[cell] == 0
+
+  @left += @stored[cell]
+  @stored[cell] = 0
+}
