@@ -1,0 +1,63 @@
+// A piece of sealed glass and the gas in it, as a row of cells that may branch and meet again.
+import shading { Vec2 }
+import ./charge { Share }
+import ./gas { Gas, Mix }
+
+// Paint hides a cell's light, as between the letters of a word. It changes nothing inside.
+pub data Cell { at: Vec2, mix: Mix, is_painted: Bool = false }
+
+// An opening between two cells, which gas and charge can cross.
+pub data Link { a: Size, b: Size } where a != b
+
+pub type Glass { pub readonly cells: List<Cell> = [], pub readonly links: List<Link> = [] }
+  claim every link in @links { link.a < @cells.size and link.b < @cells.size }
+
+pub fn Glass.new() -> Glass { Glass {} }
+
+// How much of one gas is inside.
+pub spec fn Glass.total(self, kind: Gas) -> Int { @cells.sum(cell => Int(cell.mix.amount(kind))) }
+
+// Returns the new cell's index.
+pub fn Glass.add_cell(edit self, cell: Cell) -> Size {
+  @cells.push(cell)
+  @cells.size - 1
+}
+
+// Opens one cell into another, unless they're the same cell or already open to each other.
+pub fn Glass.join(edit self, a: Size, b: Size) {
+  require a < @cells.size and b < @cells.size
+
+  if a == b or @links.has(Link { a, b }) or @links.has(Link { a: b, b: a }) { return }
+  @links.push(Link { a, b })
+}
+
+// A link lights at the threshold of the harder of its two cells.
+pub fn Glass.threshold(self, link: Link) -> Int {
+  require link.a < @cells.size and link.b < @cells.size
+
+  max(@cells[link.a].mix.threshold(), @cells[link.b].mix.threshold())
+}
+
+// Lets the gas spread for one tick.
+pub fn Glass.diffuse(edit self) {
+  claim every kind: Gas { @total(kind) == old @total(kind) }
+
+  for link in @links {
+    var a = @cells[link.a].mix, b = @cells[link.b].mix
+    gas.mingle(edit a, edit b)
+    @cells[link.a].mix = a
+    @cells[link.b].mix = b
+  }
+}
+
+pub fn Glass.pump(edit self, cell: Size, share: Share) {
+  require cell < @cells.size
+
+  @cells[cell].mix.pump(share)
+}
+
+pub fn Glass.flush(edit self, cell: Size, kind: Gas, share: Share) {
+  require cell < @cells.size
+
+  @cells[cell].mix.flush(kind, share)
+}
