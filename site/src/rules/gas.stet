@@ -3,12 +3,12 @@ import ./charge { Share, Voltage, whole }
 
 // `threshold` is the voltage that lights one link of the pure gas, at its working pressure.
 pub table Gas | label: Str | threshold: Voltage {
-  neon        | "Neon"     | 16_000
-  sodium      | "Sodium"   | 18_000
-  krypton     | "Krypton"  | 24_000
-  mercury     | "Mercury"  | 14_000
-  argon       | "Argon"    | 20_000
-  helium      | "Helium"   | 28_000
+  neon        | "Neon"     | 11_000
+  sodium      | "Sodium"   | 12_000
+  krypton     | "Krypton"  | 14_000
+  mercury     | "Mercury"  | 10_000
+  argon       | "Argon"    | 13_000
+  helium      | "Helium"   | 15_000
 }
 
 pub const gas_count = 6

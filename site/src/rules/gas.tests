@@ -2,15 +2,15 @@ test "a mix lights between its gases' thresholds" {
   var mix = Mix.pure(:neon)
   mix.flush(:helium, whole / 2)
   expect mix.pressure() == full
-  expect mix.threshold() == 22_000
+  expect mix.threshold() == 13_000
 }
 
 test "pumping changes nothing at first, then makes gas hard to light, and then impossible" {
   var mix = Mix.pure(:neon)
   mix.pump(whole / 2)
-  expect mix.threshold() == 16_000
+  expect mix.threshold() == 11_000
   mix.pump(whole * 3 / 4)
-  expect mix.threshold() == 32_000
+  expect mix.threshold() == 22_000
   mix.pump(whole * 3 / 4)
   expect mix.threshold() == charge.supply_voltage
 }

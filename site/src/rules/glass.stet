@@ -38,6 +38,13 @@ pub fn Glass.threshold(self, link: Link) -> Int {
   max(@cells[link.a].mix.threshold(), @cells[link.b].mix.threshold())
 }
 
+// A link conducts no better than the emptier of its two cells.
+pub fn Glass.pressure(self, link: Link) -> Size {
+  require link.a < @cells.size and link.b < @cells.size
+
+  min(@cells[link.a].mix.pressure(), @cells[link.b].mix.pressure())
+}
+
 // Lets the gas spread for one tick.
 pub fn Glass.diffuse(edit self) {
   claim every kind: Gas { @total(kind) == old @total(kind) }

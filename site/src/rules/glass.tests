@@ -29,5 +29,5 @@ test "two cells are joined only once, and no cell is joined to itself" {
 
 test "a link has the threshold of its harder cell" {
   glass = row_of([:neon, :helium, :mercury])
-  expect glass.links.map(link => glass.threshold(link)) == [28_000, 28_000]
+  expect glass.links.map(link => glass.threshold(link)) == [15_000, 15_000]
 }

@@ -1,0 +1,128 @@
+// A tube: one piece of glass, with its own pair of electrodes and the discharge between them.
+import ./charge { Charges, Share }
+import ./gas { Gas }
+import ./glass { Glass }
+import ./spark { Spark }
+
+pub const ticks_per_second = 120
+
+pub type Milliamps = Int where 0 <= it <= 120
+
+// Charge enters at the anode, and leaves at the cathode.
+pub type Pole = anode | cathode
+
+// There's a spark for each link. An electrode is the cell that it's clipped to, or none if it hangs
+// loose.
+pub type Tube {
+  pub readonly glass: Glass,
+  pub readonly charges: Charges,
+  pub readonly sparks: List<Spark>,
+  anode: Size? = none,
+  cathode: Size? = none,
+}
+  claim @charges.stored.size == @glass.cells.size and @sparks.size == @glass.links.size
+  claim if @anode is some(cell) { cell < @glass.cells.size }
+  claim if @cathode is some(cell) { cell < @glass.cells.size }
+
+// A new tube is dark, holds no charge and isn't connected.
+pub fn Tube.new(take glass: Glass) -> Tube {
+  claim result.sparks.all(spark => not spark.is_lit())
+
+  Tube { charges: Charges(glass.cells.size), sparks: List.filled(glass.links.size, Spark()), glass }
+}
+
+pub fn Tube.electrode(self, pole: Pole) -> Size? {
+  match pole {
+    :anode => @anode
+    :cathode => @cathode
+  }
+}
+
+pub fn Tube.clip(edit self, pole: Pole, cell: Size?) {
+  require if cell is some(index) { index < @glass.cells.size }
+
+  match pole {
+    :anode => @anode = cell
+    :cathode => @cathode = cell
+  }
+}
+
+// Whether the voltage across a link is past its gas's threshold.
+pub spec fn Tube.is_past_threshold(self, k: Int) -> Bool {
+  link = @glass.links[k]
+  across = (@charges.stored[link.a] - @charges.stored[link.b]).abs()
+  across > @glass.cells[link.a].mix.threshold() and across > @glass.cells[link.b].mix.threshold()
+}
+
+// Moves on by one tick. `touched` lists the cells that are under a finger.
+pub fn Tube.tick(edit self, limit: Milliamps, touched: [Size] = []) {
+  // Dark gas lights only when the voltage across it passes its threshold. Unless a finger is on the
+  // glass, it then always does.
+  claim @sparks.size == old @sparks.size
+  claim every k in 0..@sparks.size {
+    if @sparks[k].is_lit() { (old @sparks)[k].is_lit() or (old self).is_past_threshold(k) }
+  }
+
+  claim every k in 0..@sparks.size {
+    if touched.is_empty() and (old self).is_past_threshold(k) { @sparks[k].is_lit() }
+  }
+
+  // No charge crosses dark gas.
+  claim every spark in @sparks { spark.is_lit() or spark.carried == 0 }
+
+  // The supply keeps to its limit, and charge passes only through an electrode that's clipped on.
+  claim 0 <= @charges.entered - old @charges.entered <= limit * spark.milliamp
+  claim if @anode is none { @charges.entered == old @charges.entered }
+  claim if @cathode is none { @charges.left == old @charges.left }
+
+  // No gas gets in or out, or turns into another.
+  claim every kind: Gas { @glass.total(kind) == old @glass.total(kind) }
+
+  @excite(touched)
+  @conduct(limit, @shares())
+  @glass.diffuse()
+}
+
+fn Tube.excite(edit self, touched: [Size]) {
+  for k, link in @glass.links {
+    is_touched = touched.has(link.a) or touched.has(link.b)
+    @sparks[k].excite(@charges.across(link.a, link.b), @glass.threshold(link), is_touched)
+  }
+}
+
+fn Tube.shares(self) -> List<Share> {
+  List.filled_by(@sparks.size, k => @sparks[k].share(@glass.pressure(@glass.links[k])))
+}
+
+fn Tube.conduct(edit self, limit: Milliamps, shares: [Share]) {
+  require shares.size == @sparks.size
+  claim @sparks.size == old @sparks.size
+  claim every k in 0..@sparks.size {
+    @sparks[k].is_lit() == (old @sparks)[k].is_lit() and (shares[k] > 0 or @sparks[k].carried == 0)
+  }
+
+  claim 0 <= @charges.entered - old @charges.entered <= limit * spark.milliamp
+  claim if @anode is none { @charges.entered == old @charges.entered }
+  claim if @cathode is none { @charges.left == old @charges.left }
+
+  // A long tube gets more rounds of hops, or its far end would starve while it fills.
+  rounds = 2 * max(32, shares.size / 6)
+  portion = limit * spark.milliamp / rounds
+  var carried = List.filled(shares.size, 0)
+  for round in 0..rounds {
+    invariant 0 <= @charges.entered - old @charges.entered <= round * portion
+    invariant every k in 0..shares.size { shares[k] > 0 or carried[k] == 0 }
+
+    if @anode is some(cell) { @charges.feed(cell, portion) }
+    for turn in 0..shares.size {
+      // Every other round runs backward, so that no branch is always first in line at a fork.
+      k = if round % 2 == 0 { turn } else { shares.size - 1 - turn }
+      link = @glass.links[k]
+      if shares[k] > 0 { carried[k] += @charges.hop(link.a, link.b, shares[k]) }
+    }
+
+    if @cathode is some(cell) { @charges.drain(cell) }
+  }
+
+  for k, amount in carried { @sparks[k].carry(amount) }
+}

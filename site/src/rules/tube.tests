@@ -1,0 +1,120 @@
+import shading { Vec2 }
+import ./gas { Mix }
+import ./glass { Cell }
+
+// A tube that splits into branches, which meet again. `middles` has a link halfway along each.
+data Fork { tube: Tube, middles: List<Size> }
+
+fn add_neon(edit glass: Glass) -> Size {
+  glass.add_cell(Cell { at: Vec2.zero(), mix: Mix.pure(:neon) })
+}
+
+// Returns the last of the new cells.
+fn add_run(edit glass: Glass, from: Size, length: Size) -> Size {
+  var last = from
+  for _ in 0..length {
+    added = add_neon(edit glass)
+    glass.join(last, added)
+    last = added
+  }
+
+  last
+}
+
+fn Fork.new(lengths: [Size]) -> Fork {
+  var glass = Glass(), middles = List<Size>()
+  start = add_neon(edit glass)
+  split = add_run(edit glass, start, 5)
+  meeting = add_neon(edit glass)
+  for length in lengths {
+    middles.push(glass.links.size + length / 2)
+    last = add_run(edit glass, split, length)
+    glass.join(last, meeting)
+  }
+
+  end = add_run(edit glass, meeting, 5)
+  var tube = Tube(glass)
+  tube.clip(:anode, start)
+  tube.clip(:cathode, end)
+  Fork { tube, middles }
+}
+
+fn Fork.run(edit self, seconds: Size, limit: Milliamps = 30, touched: [Size] = []) {
+  for _ in 0..seconds * ticks_per_second { @tube.tick(limit, touched) }
+}
+
+// The current in each branch, to the nearest five milliamps.
+fn Fork.currents(self) -> List<Int> {
+  @middles.map(k => (@tube.sparks[k].carried / spark.milliamp + 2) / 5 * 5)
+}
+
+test "a plain tube lights, and carries all that the supply allows" {
+  var fork = Fork([40])
+  fork.run(3)
+  expect fork.tube.sparks.all(spark => spark.is_lit())
+  expect fork.currents() == [30]
+}
+
+test "a very long tube lights, and then burns steadily" {
+  var fork = Fork([480])
+  fork.run(8)
+  for _ in 0..20 {
+    fork.run(1)
+    expect 25 <= fork.currents()[0] <= 30
+  }
+}
+
+test "the shorter branch steals the glow, and the other goes dark" {
+  var fork = Fork([36, 30])
+  fork.run(3)
+  expect fork.currents() == [0, 30]
+  expect not fork.tube.sparks[fork.middles[0]].is_lit()
+}
+
+test "a branch that has burned for long loses its glow to one that has rested" {
+  var fork = Fork([40, 40]), seen = List<List<Int>>()
+  for _ in 0..20 {
+    fork.run(1)
+    seen.push(fork.currents())
+  }
+
+  expect seen.has([30, 0]) and seen.has([0, 30])
+}
+
+test "a stronger supply keeps two branches lit" {
+  var fork = Fork([30, 30])
+  fork.run(10, limit: 70)
+  expect fork.currents() == [35, 35]
+}
+
+test "a finger sends the glow down the longer branch" {
+  var fork = Fork([30, 60])
+  fork.run(3)
+  expect fork.currents() == [30, 0]
+  fork.run(4, touched: [14, 15, 16])
+  expect fork.currents() == [0, 30]
+}
+
+// The charge gets past in bursts, so this measures it over a whole second.
+test "with no other route, the charge builds up until it breaks past a finger" {
+  var fork = Fork([30])
+  fork.run(12, touched: [14, 15, 16])
+  before = fork.tube.charges.left
+  fork.run(1, touched: [14, 15, 16])
+  expect (fork.tube.charges.left - before).ceil_div(spark.milliamp * ticks_per_second) == 30
+}
+
+test "with no supply, the tube goes dark" {
+  var fork = Fork([30])
+  fork.run(2)
+  fork.run(3, limit: 0)
+  expect not fork.tube.sparks.any(spark => spark.is_lit())
+}
+
+test "with no way out, the tube stores all that enters" {
+  var fork = Fork([10])
+  fork.tube.clip(:cathode, none)
+  fork.run(1)
+  expect fork.tube.charges.stored.sum() == 30 * spark.milliamp * ticks_per_second
+  expect fork.tube.charges.left == 0
+}
