@@ -1,0 +1,91 @@
+// Laying glass along a line, and finding places on it.
+import shading { Vec2 }
+import ./gas { Gas, Mix }
+import ./glass { Cell, Glass }
+
+// Neighboring cells are about this far apart. The wall is 160 wide.
+pub const spacing: F32 = 2
+
+// The cells at the two ends of a length of glass.
+pub data Ends { first: Size, last: Size }
+
+pub fn length_of(line: [Vec2]) -> F32 {
+  var length: F32 = 0
+  for k in 1..line.size { length += (line[k] - line[k - 1]).length() }
+  length
+}
+
+// At least two evenly spaced points along a line, from its start to its end.
+pub fn even_points(line: [Vec2]) -> List<Vec2> {
+  require line.size > 0
+
+  length = length_of(line)
+  gaps = (length / spacing).round().to_int_clamped(1, 100_000)
+  var points: List<Vec2> = [line[0]], passed: F32 = 0
+  for k in 1..line.size {
+    stretch = (line[k] - line[k - 1]).length()
+    while points.size < gaps {
+      remaining = length * F32(points.size) / F32(gaps) - passed
+      if remaining >= stretch { break }
+      points.push(line[k - 1].mix(line[k], remaining / stretch))
+    }
+
+    passed += stretch
+  }
+
+  points.push(line[line.size - 1])
+  points
+}
+
+// Lays glass that's full of one gas along a line. It starts at the cell `from` and stops at the
+// cell `to`, or makes a new sealed end where one of those is none.
+pub fn lay(
+  edit glass: Glass,
+  line: [Vec2],
+  kind: Gas,
+  from: Size? = none,
+  to: Size? = none,
+  is_painted: Bool = false,
+) -> Ends {
+  points = even_points(line)
+  mix = Mix.pure(kind)
+  first = from else glass.add_cell(Cell { at: points[0], mix })
+  var previous = first
+  for at in points[1..points.size - 1] {
+    added = glass.add_cell(Cell { at, mix, is_painted })
+    glass.join(previous, added)
+    previous = added
+  }
+
+  last = to else glass.add_cell(Cell { at: points[points.size - 1], mix })
+  glass.join(previous, last)
+  Ends { first, last }
+}
+
+// The cells that each cell opens into.
+pub fn neighbors(glass: Glass) -> List<List<Size>> {
+  var found = List.filled(glass.cells.size, List<Size>())
+  for link in glass.links {
+    found[link.a].push(link.b)
+    found[link.b].push(link.a)
+  }
+
+  found
+}
+
+pub fn cells_near(glass: Glass, at: Vec2, reach: F32) -> List<Size> {
+  var found = List<Size>()
+  for k, cell in glass.cells {
+    if (cell.at - at).length_squared() <= reach * reach { found.push(k) }
+  }
+
+  found
+}
+
+// The nearest cell that a branch can be welded to. That's never a fork, since charge is shared
+// fairly between two branches but not among more.
+pub fn weld_cell(glass: Glass, at: Vec2, reach: F32) -> Size? {
+  cells_near(glass, at, reach)
+    .filter(k => glass.links.count(link => link.a == k or link.b == k) < 3)
+    .min_by(k => (glass.cells[k].at - at).length())
+}

@@ -1,0 +1,42 @@
+import shading { vec2 }
+import ./gas { Mix }
+import ./glass { Glass }
+import ./tube { ticks_per_second }
+
+pub fn straight_tube(from: Vec2, to: Vec2, kind: Gas) -> Tube {
+  var glass = Glass()
+  ends = glasswork.lay(edit glass, [from, to], kind)
+  var tube = Tube(glass)
+  tube.clip(:anode, ends.first)
+  tube.clip(:cathode, ends.last)
+  tube
+}
+
+pub fn run(edit sign: Sign, seconds: Size, finger: Vec2? = none) {
+  for _ in 0..seconds * ticks_per_second { sign.tick(30, finger) }
+}
+
+fn cross() -> Sign {
+  Sign {
+    tubes: [
+      straight_tube(vec2(0, 20), vec2(40, 20), :neon),
+      straight_tube(vec2(20, 0), vec2(20, 40), :argon),
+    ],
+  }
+}
+
+test "tubes that cross both light, and keep their own gases" {
+  var sign = cross()
+  run(edit sign, 3)
+  expect sign.tubes.all(tube => tube.sparks.all(spark => spark.is_lit()))
+  expect sign.tubes[0].glass.cells.all(cell => cell.mix == Mix.pure(:neon))
+  expect sign.tubes[1].glass.cells.all(cell => cell.mix == Mix.pure(:argon))
+}
+
+test "a finger reaches only the tube that's under it" {
+  var touched = cross(), untouched = cross()
+  run(edit touched, 1, finger: vec2(8, 21))
+  run(edit untouched, 1)
+  expect touched.tubes[0].charges != untouched.tubes[0].charges
+  expect touched.tubes[1] == untouched.tubes[1]
+}
