@@ -16,11 +16,11 @@ pub fn length_of(line: [Vec2]) -> F32 {
 }
 
 // At least two evenly spaced points along a line, from its start to its end.
-pub fn even_points(line: [Vec2]) -> List<Vec2> {
+pub fn even_points(line: [Vec2], least_gaps: Size = 1) -> List<Vec2> {
   require line.size > 0
 
   length = length_of(line)
-  gaps = (length / spacing).round().to_int_clamped(1, 100_000)
+  gaps = (length / spacing).round().to_int_clamped(least_gaps, 100_000)
   var points: List<Vec2> = [line[0]], passed: F32 = 0
   for k in 1..line.size {
     stretch = (line[k] - line[k - 1]).length()
@@ -47,7 +47,8 @@ pub fn lay(
   to: Size? = none,
   is_painted: Bool = false,
 ) -> Ends {
-  points = even_points(line)
+  // Paint goes on the cells between the ends, so there has to be one.
+  points = even_points(line, least_gaps: if is_painted { 2 } else { 1 })
   mix = Mix.pure(kind)
   first = from else glass.add_cell(Cell { at: points[0], mix })
   var previous = first

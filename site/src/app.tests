@@ -1,0 +1,33 @@
+import test_tabs { open_tab, wait }
+import ./street { color_at, develop, open_street }
+
+with test_tabs
+
+test "the sign starts dark, and then each tube glows in its gas's color" {
+  set_time_limit(2m)
+  tab = open_street()
+  wait(100ms)
+  develop(tab)
+  expect not color_at(tab, 34, 79).is_glowing()
+
+  wait(3s)
+  develop(tab)
+  (cup, arrow) = (color_at(tab, 34, 79), color_at(tab, 143, 75))
+  expect cup.is_glowing() and cup.b > cup.r + 20
+  expect arrow.is_glowing() and arrow.r > arrow.b + 20
+
+  // The wall and the pavement take the color of the nearest tube, and the far wall stays dark.
+  (behind_cup, behind_word) = (color_at(tab, 34, 66), color_at(tab, 82, 21))
+  expect behind_cup.b > behind_cup.r + 20 and not behind_cup.is_glowing()
+  expect behind_word.r > behind_word.b + 20 and not behind_word.is_glowing()
+  expect color_at(tab, -15, 2).level() < 40
+
+  reflection = color_at(tab, 34, 96)
+  expect reflection.b > reflection.r + 30
+}
+
+test "a browser with no GPU is told what the page needs" {
+  tab = open_tab("/")
+  wait(100ms)
+  expect tab.is_visible("This page needs WebGPU.")
+}

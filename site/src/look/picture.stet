@@ -1,0 +1,49 @@
+// Draws one frame: the light first, then the wall and all that hangs on it, and then the glare.
+import browser
+import gpu
+import graphics { Frame, RenderPass }
+import shading { Rgb, black, exp, random, transparent }
+import ../stage
+import ../world { World }
+import ./lighting { Lighting }
+import ./pieces { Piece }
+import ./street
+import ./tubing
+
+pub fn draw(world: World, canvas: HTMLCanvasElement) {
+  var frame = Frame.new(canvas)
+  all = world.sign.tubes.flat_map(tube => pieces.of(tube)).sorted_by(piece => piece.layer())
+  lighting = Lighting.new(edit frame, world.camera(), world.seconds(), all)
+  scene = frame.render_to_texture(frame.width, frame.height, transparent, (edit pass) => {
+    pass.camera = lighting.camera
+    pass.fill(pixel => street.wall(pixel.position_2d(), lighting))
+    draw_glass(edit pass, all, lighting)
+  })
+
+  frame.render_to_screen(black, (edit pass) => {
+    pass.camera = lighting.camera
+    pass.fill(pixel => {
+      at = pixel.position_2d()
+      surface = if at.y < stage.ground_y {
+        scene.sample(pixel.uv).rgb()
+      } else {
+        street.pavement(at, scene, lighting)
+      }
+
+      air = lighting.halo.sample(pixel.uv).rgb() + lighting.wash.sample(pixel.uv).rgb() * 0.025
+      (surface + air).map(expose)
+    })
+  })
+}
+
+fn draw_glass(edit pass: RenderPass, all: [Piece], lighting: Lighting) {
+  pass.draw_quads(
+    gpu.Buffer.of(all),
+    :premultiplied,
+    piece => tubing.quad(piece),
+    (pixel, piece) => tubing.color_at(piece, pixel.position_2d(), lighting),
+  )
+}
+
+// Bright light fades toward white, as it does on film.
+fn expose(amount: F32) -> F32 { 1 - exp(-amount) }

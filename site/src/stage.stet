@@ -1,0 +1,15 @@
+// Where things are. A sign is made to fit a wall that's 160 wide and 90 high, with y running down.
+// The supplies are on a rail above that, and the pavement is below it.
+import shading { Camera2d, Vec2, vec2 }
+
+pub const middle = vec2(80, 52)
+pub const rail_y: F32 = -4
+pub const ground_y: F32 = 92
+
+const least_view = vec2(164, 122)
+
+// The part of the street that a window shows. `aspect` is its width over its height.
+pub fn camera(aspect: F32) -> Camera2d {
+  size = vec2(aspect, 1) * max(least_view.y, least_view.x / aspect)
+  Camera2d { top_left: middle - size / 2, size }
+}
