@@ -31,3 +31,15 @@ test "a browser with no GPU is told what the page needs" {
   wait(100ms)
   expect tab.is_visible("This page needs WebGPU.")
 }
+
+test "each tube hangs from a supply, by a red clip and a blue one" {
+  set_time_limit(2m)
+  tab = open_street()
+  wait(3s)
+  develop(tab)
+  (anode, cathode) = (color_at(tab, 10.7, 81), color_at(tab, 51.3, 55))
+  expect anode.r > anode.g + 40 and cathode.b > cathode.g + 20 and not cathode.is_glowing()
+
+  // At 30 milliamps, half of the lamps in the cup's meter are lit.
+  expect color_at(tab, 34.6, -4).r > 150 and color_at(tab, 37, -4).r < 70
+}

@@ -1,6 +1,6 @@
 // The light that the tubes shed: a wide wash on whatever is near, and a halo in the damp air.
 import gpu
-import graphics { Frame, Texture }
+import graphics { Fragment, Frame, Texture }
 import shading { Camera2d, Quad, Rgb, Vec2, black, exp, rgb, smoothstep, transparent, vec2 }
 import ./pieces { Piece }
 
@@ -59,6 +59,12 @@ fn halo_from(piece: Piece, at: Vec2) -> Rgb {
   }
 
   sum
+}
+
+// Unlike `position_2d`, this is exactly the same in every quad that covers the pixel, so two pieces
+// agree on whose it is.
+pub fn Lighting.place_of(self, pixel: Fragment) -> Vec2 {
+  @camera.top_left + vec2(pixel.x, pixel.y) * @pixel
 }
 
 pub fn Lighting.uv(self, at: Vec2) -> Vec2 { (at - @camera.top_left) / @camera.size }

@@ -4,7 +4,9 @@ import gpu
 import graphics { Frame, RenderPass }
 import shading { Rgb, black, exp, random, transparent }
 import ../stage
+import ../wiring
 import ../world { World }
+import ./hardware
 import ./lighting { Lighting }
 import ./pieces { Piece }
 import ./street
@@ -13,10 +15,12 @@ import ./tubing
 pub fn draw(world: World, canvas: HTMLCanvasElement) {
   var frame = Frame.new(canvas)
   all = world.sign.tubes.flat_map(tube => pieces.of(tube)).sorted_by(piece => piece.layer())
+  leads = wiring.leads(world.sign, world.seconds())
   lighting = Lighting.new(edit frame, world.camera(), world.seconds(), all)
   scene = frame.render_to_texture(frame.width, frame.height, transparent, (edit pass) => {
     pass.camera = lighting.camera
     pass.fill(pixel => street.wall(pixel.position_2d(), lighting))
+    hardware.draw_behind(edit pass, world.sign, leads, lighting)
     draw_glass(edit pass, all, lighting)
   })
 
@@ -33,6 +37,9 @@ pub fn draw(world: World, canvas: HTMLCanvasElement) {
       air = lighting.halo.sample(pixel.uv).rgb() + lighting.wash.sample(pixel.uv).rgb() * 0.025
       (surface + air).map(expose)
     })
+
+    // The clips go over the glare, so that they're easy to find.
+    hardware.draw_clips(edit pass, leads, lighting)
   })
 }
 
@@ -41,7 +48,7 @@ fn draw_glass(edit pass: RenderPass, all: [Piece], lighting: Lighting) {
     gpu.Buffer.of(all),
     :premultiplied,
     piece => tubing.quad(piece),
-    (pixel, piece) => tubing.color_at(piece, pixel.position_2d(), lighting),
+    (pixel, piece) => tubing.color_at(piece, lighting.place_of(pixel), lighting),
   )
 }
 
