@@ -2,6 +2,7 @@
 import browser
 import gpu
 import graphics
+import ./controls
 import ./look/picture
 import ./rules/tube { ticks_per_second }
 import ./world { World }
@@ -44,6 +45,7 @@ task play {
 
     graphics.resize_to_display(canvas)
     world.aspect = F32(max(canvas.width, 1)) / F32(max(canvas.height, 1))
+    for input in controls.take_inputs() { world.apply(input) }
     while unspent_ms >= tick_ms {
       world.tick()
       unspent_ms -= tick_ms
@@ -59,6 +61,11 @@ view Page() {
       role="img"
       aria-label="A neon sign on a brick wall at night"
       on.mount={@screen = element}
+      on.pointerdown={controls.press(event)}
+      on.pointermove={controls.move(event)}
+      on.pointerup={controls.release(event)}
+      on.pointercancel={controls.release(event)}
+      on.pointerleave={controls.leave()}
     ></canvas>
     if @has_gpu == false { <p>"This page needs WebGPU."</p> }
   </main>

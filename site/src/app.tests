@@ -1,5 +1,5 @@
 import test_tabs { open_tab, wait }
-import ./street { color_at, develop, open_street }
+import ./street { color_at, develop, drag, open_street, point_at }
 
 with test_tabs
 
@@ -42,4 +42,33 @@ test "each tube hangs from a supply, by a red clip and a blue one" {
 
   // At 30 milliamps, half of the lamps in the cup's meter are lit.
   expect color_at(tab, 34.6, -4).r > 150 and color_at(tab, 37, -4).r < 70
+}
+
+test "a finger on one side of the arrow's braid sends the glow to the other" {
+  set_time_limit(2m)
+  tab = open_street()
+  wait(1s)
+  point_at(tab, 127, 68)
+  tab.pointer_down()
+  wait(3s)
+  develop(tab)
+  expect not color_at(tab, 132.5, 70).is_glowing() and color_at(tab, 127.5, 81.6).is_glowing()
+
+  // The ring around the finger is pale blue, where the wall is yellow.
+  ring = color_at(tab, 127, 64)
+  expect ring.b > ring.r
+
+  point_at(tab, 127.5, 81.6)
+  wait(3s)
+  develop(tab)
+  expect color_at(tab, 132.5, 70).is_glowing() and not color_at(tab, 133.5, 79).is_glowing()
+}
+
+test "the glass beyond a moved electrode goes dark" {
+  set_time_limit(2m)
+  tab = open_street()
+  drag(tab, [(50, 55), (30, 70), (15, 57)])
+  wait(4s)
+  develop(tab)
+  expect color_at(tab, 34, 79).is_glowing() and not color_at(tab, 30, 55).is_glowing()
 }

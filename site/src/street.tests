@@ -28,6 +28,20 @@ fn on_screen(x: F32, y: F32) -> (F64, F64) {
   (F64(uv.x) * width, F64(uv.y) * height)
 }
 
+pub fn point_at(tab: BrowserTab, x: F32, y: F32) {
+  (across, down) = on_screen(x, y)
+  tab.point_at(css("canvas"), across, down)
+}
+
+pub fn drag(tab: BrowserTab, places: [(F32, F32)]) {
+  for k, (x, y) in places {
+    point_at(tab, x, y)
+    if k == 0 { tab.pointer_down() }
+  }
+
+  tab.pointer_up()
+}
+
 pub data Color { r: Int, g: Int, b: Int }
 
 pub fn color_at(tab: BrowserTab, x: F32, y: F32) -> Color {

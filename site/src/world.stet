@@ -1,13 +1,19 @@
-// Everything that moves: the sign, and the clock that it runs by.
-import shading { Camera2d }
+// Everything that moves: the sign, the bench that works on it, and the clock that they run by.
+import shading { Camera2d, Vec2 }
 import ./rules/sign { Sign }
 import ./rules/tube { Milliamps, ticks_per_second }
 import ./shop/gallery
 import ./stage
+import ./tools/bench { Bench }
+import ./wiring { Lead }
+
+// A pointer's place runs from (0, 0) to (1, 1) across the window.
+pub type Input = press(Vec2) | move(Vec2) | release | leave
 
 // `aspect` is the window's width over its height.
 pub type World {
   pub readonly sign: Sign,
+  pub readonly bench: Bench = Bench(),
   pub limit: Milliamps = 30,
   pub aspect: F32 = 1.6,
   ticks: Int = 0,
@@ -22,5 +28,28 @@ pub fn World.seconds(self) -> F32 { F32(@ticks % (3600 * ticks_per_second)) / ti
 
 pub fn World.tick(edit self) {
   @ticks += 1
-  @sign.tick(@limit)
+  @sign.tick(@limit, @bench.finger())
+}
+
+pub fn World.apply(edit self, input: Input) {
+  match input {
+    :press(uv) => @bench.press(edit @sign, @place_of(uv), :hand)
+    :move(uv) => @bench.move(edit @sign, @place_of(uv))
+    :release => @bench.release()
+    :leave => @bench.leave()
+  }
+}
+
+fn World.place_of(self, uv: Vec2) -> Vec2 { @camera().top_left + uv * @camera().size }
+
+// A loose lead that's being carried follows the pointer.
+pub fn World.leads(self) -> List<Lead> {
+  var leads = wiring.leads(@sign, @seconds())
+  for edit lead in leads {
+    if lead.is_loose and @bench.grip == :carrying(lead.electrode) and @bench.pointer is some(at) {
+      lead.to = at
+    }
+  }
+
+  leads
 }

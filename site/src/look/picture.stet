@@ -4,8 +4,8 @@ import gpu
 import graphics { Frame, RenderPass }
 import shading { Rgb, black, exp, random, transparent }
 import ../stage
-import ../wiring
 import ../world { World }
+import ./cursor
 import ./hardware
 import ./lighting { Lighting }
 import ./pieces { Piece }
@@ -15,7 +15,7 @@ import ./tubing
 pub fn draw(world: World, canvas: HTMLCanvasElement) {
   var frame = Frame.new(canvas)
   all = world.sign.tubes.flat_map(tube => pieces.of(tube)).sorted_by(piece => piece.layer())
-  leads = wiring.leads(world.sign, world.seconds())
+  leads = world.leads()
   lighting = Lighting.new(edit frame, world.camera(), world.seconds(), all)
   scene = frame.render_to_texture(frame.width, frame.height, transparent, (edit pass) => {
     pass.camera = lighting.camera
@@ -40,6 +40,7 @@ pub fn draw(world: World, canvas: HTMLCanvasElement) {
 
     // The clips go over the glare, so that they're easy to find.
     hardware.draw_clips(edit pass, leads, lighting)
+    cursor.draw(edit pass, world.bench, lighting)
   })
 }
 

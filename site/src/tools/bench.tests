@@ -1,0 +1,45 @@
+import shading { vec2 }
+import ../rules/sign { straight_tube }
+
+// Two level tubes, each of which has a cell at every second x from 20 to 60.
+pub fn two_tubes() -> Sign {
+  Sign {
+    tubes: [
+      straight_tube(vec2(20, 30), vec2(60, 30), :neon),
+      straight_tube(vec2(20, 50), vec2(60, 50), :argon),
+    ],
+  }
+}
+
+pub fn drag(edit sign: Sign, tool: Tool, line: [Vec2]) {
+  var bench = Bench()
+  bench.press(edit sign, line[0], tool)
+  for at in line[1..] { bench.move(edit sign, at) }
+  bench.release()
+}
+
+test "the hand is a finger on the glass for as long as it's pressed" {
+  var sign = two_tubes(), bench = Bench()
+  bench.move(edit sign, vec2(40, 30))
+  expect bench.finger() is none
+  bench.press(edit sign, vec2(40, 31), :hand)
+  expect bench.finger() == vec2(40, 31)
+  bench.release()
+  expect bench.finger() is none
+}
+
+test "the hand slides an electrode along its tube" {
+  var sign = two_tubes()
+  drag(edit sign, :hand, [vec2(61, 51), vec2(40.4, 52)])
+  expect sign.tubes[1].electrode(:cathode) == 10
+  expect sign.tubes[1].electrode(:anode) == 0 and sign.tubes[0] == two_tubes().tubes[0]
+}
+
+test "an electrode that's dropped off its own tube hangs loose, and can be clipped on again" {
+  var sign = two_tubes()
+  drag(edit sign, :hand, [vec2(20, 30), vec2(30, 50)])
+  expect sign.tubes[0].electrode(:anode) is none
+
+  drag(edit sign, :hand, [wiring.leads(sign, 0)[0].to, vec2(30, 30)])
+  expect sign.tubes[0].electrode(:anode) == 5
+}

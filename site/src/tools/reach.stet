@@ -1,0 +1,39 @@
+// Finds what a tool is pointing at.
+import shading { Vec2 }
+import ../rules/glass { Glass }
+import ../rules/glasswork
+import ../rules/sign { Sign }
+import ../wiring { Electrode }
+
+// How far from the pointer a tool can take hold of something.
+pub const grasp: F32 = 4
+
+// A cell of the sign.
+pub data Spot { tube: Size, cell: Size }
+
+pub fn nearest_cell(glass: Glass, at: Vec2) -> Size? {
+  glasswork.cells_near(glass, at, grasp).min_by(k => (glass.cells[k].at - at).length())
+}
+
+pub fn Spot.place(self, sign: Sign) -> Vec2 { sign.tubes[@tube].glass.cells[@cell].at }
+
+// The nearest of the cells that `choose` finds, which is one or none for each tube.
+pub fn nearest_of(sign: Sign, at: Vec2, choose: fn(Glass) -> Size?) -> Spot? {
+  var spots = List<Spot>()
+  for k, tube in sign.tubes {
+    if choose(tube.glass) is some(cell) { spots.push(Spot { tube: k, cell }) }
+  }
+
+  spots.min_by(spot => (spot.place(sign) - at).length())
+}
+
+pub fn nearest_spot(sign: Sign, at: Vec2) -> Spot? {
+  nearest_of(sign, at, glass => nearest_cell(glass, at))
+}
+
+pub fn nearest_electrode(sign: Sign, at: Vec2) -> Electrode? {
+  wiring.leads(sign, 0)
+    .filter(lead => (lead.to - at).length() <= grasp)
+    .min_by(lead => (lead.to - at).length())
+    .map(lead => lead.electrode)
+}
