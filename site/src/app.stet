@@ -2,8 +2,11 @@
 import browser
 import gpu
 import graphics
+import widgets/tooltips
 import ./controls
 import ./look/picture
+import ./panel/supply { Meter, SupplyControls }
+import ./rules/meter
 import ./rules/tube { ticks_per_second }
 import ./world { World }
 
@@ -14,6 +17,7 @@ const longest_gap_ms = 70.0
 
 var screen: HTMLCanvasElement? = none
 var has_gpu: Bool? = none
+var reading = meter.Reading {}
 
 // A browser may take its GPU away, as after a long sleep, and then have none for a while.
 task find_gpu {
@@ -45,6 +49,7 @@ task play {
 
     graphics.resize_to_display(canvas)
     world.aspect = F32(max(canvas.width, 1)) / F32(max(canvas.height, 1))
+    world.settings = controls.settings
     for input in controls.take_inputs() { world.apply(input) }
     while unspent_ms >= tick_ms {
       world.tick()
@@ -52,11 +57,12 @@ task play {
     }
 
     picture.draw(world, canvas)
+    @reading = meter.read(world.sign)
   }
 }
 
 view Page() {
-  <main>
+  <main class="dark">
     <canvas
       role="img"
       aria-label="A neon sign on a brick wall at night"
@@ -67,6 +73,18 @@ view Page() {
       on.pointercancel={controls.release(event)}
       on.pointerleave={controls.leave()}
     ></canvas>
-    if @has_gpu == false { <p>"This page needs WebGPU."</p> }
+    if @has_gpu == false {
+      <p class="no-gpu">"This page needs WebGPU."</p>
+    } else {
+      <Panel/>
+    }
+    <tooltips.Tooltips/>
   </main>
+}
+
+view Panel() {
+  <div class="panel">
+    <div class="captions"><Meter reading={@reading}/></div>
+    <div class="dock"><SupplyControls/></div>
+  </div>
 }

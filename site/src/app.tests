@@ -1,4 +1,4 @@
-import test_tabs { open_tab, wait }
+import test_tabs { css, open_tab, wait }
 import ./street { color_at, develop, drag, open_street, point_at }
 
 with test_tabs
@@ -71,4 +71,32 @@ test "the glass beyond a moved electrode goes dark" {
   wait(4s)
   develop(tab)
   expect color_at(tab, 34, 79).is_glowing() and not color_at(tab, 30, 55).is_glowing()
+}
+
+fn meter_figures(tab: test_tabs.BrowserTab) -> List<Int> {
+  tab.texts(css(".meter b")).map(text => text.replace(",", "").to_int() else panic("not a number"))
+}
+
+test "the meter counts the supply's current, and the switch stops it" {
+  set_time_limit(2m)
+  tab = open_street()
+  wait(1s)
+  tab.type("Current limit", "20")
+  expect tab.is_visible("20 mA")
+  wait(1s)
+  before = meter_figures(tab)
+  wait(1s)
+  [entered, left, stored] = meter_figures(tab) else panic("the meter has three figures")
+
+  // Five tubes take 20 milliamps each, and a frame's worth is 2 millicoulombs.
+  expect 98 <= entered - before[0] <= 102
+  expect entered == left + stored and left > stored > 0
+
+  tab.click("Power")
+  wait(100ms)
+  stopped = meter_figures(tab)
+  wait(3s)
+  develop(tab)
+  expect meter_figures(tab)[0] == stopped[0] and meter_figures(tab)[2] < stopped[2]
+  expect not color_at(tab, 34, 79).is_glowing()
 }

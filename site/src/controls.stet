@@ -1,11 +1,20 @@
 // What the person has chosen, and what they've done since the last frame.
 import shading { vec2 }
-import ./world { Input }
+import ./rules/tube { Milliamps }
+import ./world { Input, Settings }
+
+pub var is_on = true
+pub var limit: Milliamps = 30
+pub live settings = Settings { limit: if @is_on { @limit } else { 0 } }
 
 var inputs: List<Input> = []
 
 // Only the first pointer that's pressed holds the tool, so a second finger can't jerk it away.
 var holder: Int? = none
+
+pub fn switch_power() { @is_on = not @is_on }
+
+pub fn set_limit(limit: Milliamps) { @limit = limit }
 
 pub fn send(input: Input) { @inputs.push(input) }
 

@@ -10,11 +10,13 @@ import ./wiring { Lead }
 // A pointer's place runs from (0, 0) to (1, 1) across the window.
 pub type Input = press(Vec2) | move(Vec2) | release | leave
 
+pub data Settings { limit: Milliamps = 30 }
+
 // `aspect` is the window's width over its height.
 pub type World {
   pub readonly sign: Sign,
   pub readonly bench: Bench = Bench(),
-  pub limit: Milliamps = 30,
+  pub settings: Settings = Settings {},
   pub aspect: F32 = 1.6,
   ticks: Int = 0,
 }
@@ -28,7 +30,7 @@ pub fn World.seconds(self) -> F32 { F32(@ticks % (3600 * ticks_per_second)) / ti
 
 pub fn World.tick(edit self) {
   @ticks += 1
-  @sign.tick(@limit, @bench.finger())
+  @sign.tick(@settings.limit, @bench.finger())
 }
 
 pub fn World.apply(edit self, input: Input) {

@@ -3,7 +3,7 @@
 // whatever they do.
 
 // The supply pushes no higher than this, and its other electrode is held at zero.
-pub const supply_voltage = 8_000_000
+pub const supply_voltage = 600_000
 
 pub type Voltage = Int where 0 <= it <= supply_voltage
 
