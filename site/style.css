@@ -30,3 +30,17 @@ canvas { position: fixed; inset: 0; width: 100%; height: 100%; touch-action: non
 .dock button[aria-pressed="true"] { color: #ff8fb5; background: #ff4f8b24; }
 .dock input[type="range"] { width: 6rem; margin: 0 0.3rem; }
 .limit { min-width: 3.6rem; font-size: 0.87rem; font-variant-numeric: tabular-nums; }
+.dock .tool { padding-inline: 0.55rem; }
+
+.dock .swatch { display: grid; place-items: center; width: 1.9rem; height: 1.9rem; padding: 0; border-radius: 50%; }
+.swatch::before { content: ""; width: 0.95rem; height: 0.95rem; border-radius: 50%; background: var(--glow); opacity: 0.75; }
+.dock .swatch[aria-pressed="true"] { background: none; box-shadow: inset 0 0 0 2px var(--glow); }
+.swatch[aria-pressed="true"]::before { opacity: 1; box-shadow: 0 0 10px var(--glow); }
+.neon { --glow: #ff5436; }
+.sodium { --glow: #ffc23d; }
+.krypton { --glow: #43f07f; }
+.mercury { --glow: #3cb8ff; }
+.argon { --glow: #a066ff; }
+.helium { --glow: #ff5fb8; }
+
+.toasts { --toasts-inset: 1rem 1rem auto auto; }

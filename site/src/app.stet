@@ -2,12 +2,15 @@
 import browser
 import gpu
 import graphics
+import widgets/toasts
 import widgets/tooltips
 import ./controls
 import ./look/picture
 import ./panel/supply { Meter, SupplyControls }
+import ./panel/toolbox { Gases, Tools }
 import ./rules/meter
 import ./rules/tube { ticks_per_second }
+import ./tools/welding { Refusal }
 import ./world { World }
 
 const tick_ms = 1000.0 / ticks_per_second
@@ -50,7 +53,10 @@ task play {
     graphics.resize_to_display(canvas)
     world.aspect = F32(max(canvas.width, 1)) / F32(max(canvas.height, 1))
     world.settings = controls.settings
-    for input in controls.take_inputs() { world.apply(input) }
+    for input in controls.take_inputs() {
+      world.apply(input) catch refusal { toasts.show(explain(refusal)) }
+    }
+
     while unspent_ms >= tick_ms {
       world.tick()
       unspent_ms -= tick_ms
@@ -59,6 +65,12 @@ task play {
     picture.draw(world, canvas)
     @reading = meter.read(world.sign)
   }
+}
+
+table explain(refusal: Refusal) -> Str {
+  :too_short     => "Drag farther to draw a tube."
+  :tube_too_long => "That would make the tube too long to light."
+  :wall_full     => "The wall is full. Cut some glass away first."
 }
 
 view Page() {
@@ -78,13 +90,14 @@ view Page() {
     } else {
       <Panel/>
     }
+    <toasts.ToastList/>
     <tooltips.Tooltips/>
   </main>
 }
 
 view Panel() {
   <div class="panel">
-    <div class="captions"><Meter reading={@reading}/></div>
-    <div class="dock"><SupplyControls/></div>
+    <div class="captions"><p>{toolbox.hint_of(controls.tool)}</p><Meter reading={@reading}/></div>
+    <div class="dock"><Tools/><Gases/><SupplyControls/></div>
   </div>
 }

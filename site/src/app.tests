@@ -100,3 +100,26 @@ test "the meter counts the supply's current, and the switch stops it" {
   expect meter_figures(tab)[0] == stopped[0] and meter_figures(tab)[2] < stopped[2]
   expect not color_at(tab, 34, 79).is_glowing()
 }
+
+test "a drawn line is hot glass until it's let go, and then a tube of the chosen gas" {
+  set_time_limit(2m)
+  tab = open_street()
+  tab.click("Argon")
+  expect tab.is_visible("Draw a tube. Start and stop on another one to give it a branch.")
+  point_at(tab, 0, 20)
+  tab.pointer_down()
+  point_at(tab, 0, 60)
+  develop(tab)
+  hot = color_at(tab, 0, 57)
+  expect hot.is_glowing() and hot.r > hot.b + 40
+
+  tab.pointer_up()
+  wait(1s)
+  develop(tab)
+  lit = color_at(tab, 0.5, 40)
+  expect lit.is_glowing() and lit.b > lit.r and lit.r > lit.g
+
+  drag(tab, [(-10, 20)])
+  wait(50ms)
+  expect tab.is_visible("Drag farther to draw a tube.")
+}

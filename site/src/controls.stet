@@ -1,11 +1,15 @@
 // What the person has chosen, and what they've done since the last frame.
 import shading { vec2 }
+import ./rules/gas { Gas }
 import ./rules/tube { Milliamps }
+import ./tools/bench { Tool }
 import ./world { Input, Settings }
 
 pub var is_on = true
 pub var limit: Milliamps = 30
-pub live settings = Settings { limit: if @is_on { @limit } else { 0 } }
+pub var tool = Tool.hand
+pub var kind = Gas.argon
+pub live settings = Settings { limit: if @is_on { @limit } else { 0 }, tool: @tool, kind: @kind }
 
 var inputs: List<Input> = []
 
@@ -15,6 +19,14 @@ var holder: Int? = none
 pub fn switch_power() { @is_on = not @is_on }
 
 pub fn set_limit(limit: Milliamps) { @limit = limit }
+
+pub fn choose_tool(tool: Tool) { @tool = tool }
+
+// Someone who picks a gas means to use it, so this also picks a tool that does.
+pub fn choose_gas(kind: Gas) {
+  @kind = kind
+  @tool = :draw
+}
 
 pub fn send(input: Input) { @inputs.push(input) }
 

@@ -1,16 +1,17 @@
 // Everything that moves: the sign, the bench that works on it, and the clock that they run by.
-import shading { Camera2d, Vec2 }
+import shading { Camera2d, Vec2, saturate, vec2 }
+import ./rules/gas { Gas }
 import ./rules/sign { Sign }
 import ./rules/tube { Milliamps, ticks_per_second }
 import ./shop/gallery
 import ./stage
-import ./tools/bench { Bench }
+import ./tools/bench { Bench, Tool }
 import ./wiring { Lead }
 
 // A pointer's place runs from (0, 0) to (1, 1) across the window.
 pub type Input = press(Vec2) | move(Vec2) | release | leave
 
-pub data Settings { limit: Milliamps = 30 }
+pub data Settings { limit: Milliamps = 30, tool: Tool = :hand, kind: Gas = :argon }
 
 // `aspect` is the window's width over its height.
 pub type World {
@@ -35,14 +36,18 @@ pub fn World.tick(edit self) {
 
 pub fn World.apply(edit self, input: Input) {
   match input {
-    :press(uv) => @bench.press(edit @sign, @place_of(uv), :hand)
+    :press(uv) => @bench.press(edit @sign, @place_of(uv), @settings.tool, @settings.kind)
     :move(uv) => @bench.move(edit @sign, @place_of(uv))
-    :release => @bench.release()
+    :release => @bench.release(edit @sign)
     :leave => @bench.leave()
   }
 }
 
-fn World.place_of(self, uv: Vec2) -> Vec2 { @camera().top_left + uv * @camera().size }
+// A drag can leave the window or the wall, but the tool stays on both.
+fn World.place_of(self, uv: Vec2) -> Vec2 {
+  at = @camera().top_left + uv.map(saturate) * @camera().size
+  vec2(at.x, at.y.clamp(stage.rail_y + 4, stage.ground_y - 2))
+}
 
 // A loose lead that's being carried follows the pointer.
 pub fn World.leads(self) -> List<Lead> {

@@ -2,27 +2,37 @@
 import gpu
 import graphics { RenderPass }
 import shading { Quad, Rgb, Rgba, Vec2, abs, noise, rgb, smoothstep }
-import ../rules/sign
-import ../tools/bench { Bench }
+import ../rules/sign { Sign, finger_reach }
+import ../tools/bench { Bench, Tool }
+import ../tools/welding
+import ../world { World }
 import ./lighting { Lighting }
 
 const frost = rgb(0.55, 0.8, 1)
+const flame = rgb(1, 0.6, 0.2)
 
 // A patch around the pointer, as wide as the tool's effect.
 data Patch { at: Vec2, radius: F32, color: Rgb }
 
-fn patch_of(bench: Bench) -> Patch? {
-  at = try bench.pointer
+// `tool` is the one in hand, which shows where it would take hold even before it's pressed.
+fn patches(bench: Bench, sign: Sign, tool: Tool) -> List<Patch> {
+  at = bench.pointer else return []
   match bench.grip {
-    :touching => Patch { at, radius: sign.finger_reach, color: frost }
-    :idle | :carrying(_) => none
+    :touching => [Patch { at, radius: finger_reach, color: frost }]
+    :carrying(_) => []
+    :drawing(line, _) => welds(sign, [line[0], at])
+    :idle => if tool == :draw { welds(sign, [at]) } else { [] }
   }
 }
 
-pub fn draw(edit pass: RenderPass, bench: Bench, lighting: Lighting) {
-  shown = patch_of(bench) else return
+fn welds(sign: Sign, ends: [Vec2]) -> List<Patch> {
+  spots = ends.filter_map(at => welding.weld_spot(sign, at))
+  spots.map(spot => Patch { at: spot.place(sign), radius: 2.2, color: flame })
+}
+
+pub fn draw(edit pass: RenderPass, world: World, lighting: Lighting) {
   pass.draw_quads(
-    gpu.Buffer.of([shown]),
+    gpu.Buffer.of(patches(world.bench, world.sign, world.settings.tool)),
     :alpha,
     patch => Quad.square(patch.at, patch.radius + 1),
     (pixel, patch) => patch.color_at(pixel.position_2d(), lighting),

@@ -14,7 +14,7 @@ import ./tubing
 
 pub fn draw(world: World, canvas: HTMLCanvasElement) {
   var frame = Frame.new(canvas)
-  all = world.sign.tubes.flat_map(tube => pieces.of(tube)).sorted_by(piece => piece.layer())
+  all = all_pieces(world)
   leads = world.leads()
   lighting = Lighting.new(edit frame, world.camera(), world.seconds(), all)
   scene = frame.render_to_texture(frame.width, frame.height, transparent, (edit pass) => {
@@ -40,8 +40,15 @@ pub fn draw(world: World, canvas: HTMLCanvasElement) {
 
     // The clips go over the glare, so that they're easy to find.
     hardware.draw_clips(edit pass, leads, lighting)
-    cursor.draw(edit pass, world.bench, lighting)
+    cursor.draw(edit pass, world, lighting)
   })
+}
+
+fn all_pieces(world: World) -> List<Piece> {
+  var all = world.sign.tubes.flat_map(tube => pieces.of(tube))
+  if world.bench.grip is :drawing(line, kind) { all.append(pieces.molten(line, kind)) }
+  all.sort_by(piece => piece.layer())
+  all
 }
 
 fn draw_glass(edit pass: RenderPass, all: [Piece], lighting: Lighting) {

@@ -1,9 +1,10 @@
 // Turns tubes into short curved pieces for the GPU to draw. A piece goes from the middle of one
 // link to the middle of the next, and bends toward the cell between them, so the pieces join
 // smoothly.
-import shading { Rgb, Vec2, black, rgb, smoothstep }
+import shading { Rgb, Vec2, black, exp, rgb, smoothstep }
 import ../rules/gas { Gas, Mix }
-import ../rules/glass { Cell }
+import ../rules/glass { Cell, Glass }
+import ../rules/glasswork
 import ../rules/spark { Spark }
 import ../rules/tube { Tube }
 
@@ -61,6 +62,25 @@ pub fn of(tube: Tube) -> List<Piece> {
   var pieces = List<Piece>()
   for k, cell in glass.cells { add_pieces(edit pieces, cell, arms[k]) }
   pieces
+}
+
+// A line that's being drawn is soft glass, which is orange with heat near the pointer.
+pub fn molten(line: [Vec2], kind: Gas) -> List<Piece> {
+  var glass = Glass()
+  _ = glasswork.lay(edit glass, line, kind)
+  var pieces = of(Tube(glass))
+  count = pieces.size
+  for k, edit piece in pieces {
+    piece.start.light = molten_light(count - k)
+    piece.end.light = molten_light(count - k - 1)
+  }
+
+  pieces
+}
+
+fn molten_light(pieces_from_tip: Int) -> Rgb {
+  heat = exp(F32(pieces_from_tip) * -0.1)
+  rgb(1, 0.12 + heat * 0.25, 0.02) * (0.03 + heat * 0.8)
 }
 
 // Two arms make one curve. Anywhere else, each arm runs straight to the cell and has a round end.

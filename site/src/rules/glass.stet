@@ -31,6 +31,16 @@ pub fn Glass.join(edit self, a: Size, b: Size) {
   @links.push(Link { a, b })
 }
 
+// Adds all of another piece's cells and links, and returns the index of the first of those cells.
+pub fn Glass.absorb(edit self, other: Glass) -> Size {
+  claim every kind: Gas { @total(kind) == old @total(kind) + other.total(kind) }
+
+  offset = @cells.size
+  @cells.extend(other.cells)
+  for link in other.links { @links.push(Link { a: link.a + offset, b: link.b + offset }) }
+  offset
+}
+
 // A link lights at the threshold of the harder of its two cells.
 pub fn Glass.threshold(self, link: Link) -> Int {
   require link.a < @cells.size and link.b < @cells.size

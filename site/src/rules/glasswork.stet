@@ -74,6 +74,11 @@ pub fn neighbors(glass: Glass) -> List<List<Size>> {
   found
 }
 
+// It's 1 at a tube's end, and 3 at a fork.
+pub fn arm_count(glass: Glass, cell: Size) -> Size {
+  glass.links.count(link => link.a == cell or link.b == cell)
+}
+
 pub fn cells_near(glass: Glass, at: Vec2, reach: F32) -> List<Size> {
   var found = List<Size>()
   for k, cell in glass.cells {
@@ -87,6 +92,6 @@ pub fn cells_near(glass: Glass, at: Vec2, reach: F32) -> List<Size> {
 // fairly between two branches but not among more.
 pub fn weld_cell(glass: Glass, at: Vec2, reach: F32) -> Size? {
   cells_near(glass, at, reach)
-    .filter(k => glass.links.count(link => link.a == k or link.b == k) < 3)
+    .filter(k => arm_count(glass, k) < 3)
     .min_by(k => (glass.cells[k].at - at).length())
 }

@@ -6,10 +6,7 @@ import ./tube { ticks_per_second }
 pub fn straight_tube(from: Vec2, to: Vec2, kind: Gas) -> Tube {
   var glass = Glass()
   ends = glasswork.lay(edit glass, [from, to], kind)
-  var tube = Tube(glass)
-  tube.clip(:anode, ends.first)
-  tube.clip(:cathode, ends.last)
-  tube
+  Tube.wired(glass, ends.first, ends.last)
 }
 
 pub fn run(edit sign: Sign, seconds: Size, finger: Vec2? = none) {

@@ -31,6 +31,13 @@ pub fn Tube.new(take glass: Glass) -> Tube {
   Tube { charges: Charges(glass.cells.size), sparks: List.filled(glass.links.size, Spark()), glass }
 }
 
+pub fn Tube.wired(take glass: Glass, anode: Size?, cathode: Size?) -> Tube {
+  var tube = Tube(glass)
+  tube.clip(:anode, anode)
+  tube.clip(:cathode, cathode)
+  tube
+}
+
 pub fn Tube.electrode(self, pole: Pole) -> Size? {
   match pole {
     :anode => @anode

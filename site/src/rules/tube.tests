@@ -33,10 +33,7 @@ fn Fork.new(lengths: [Size]) -> Fork {
   }
 
   end = add_run(edit glass, meeting, 5)
-  var tube = Tube(glass)
-  tube.clip(:anode, start)
-  tube.clip(:cathode, end)
-  Fork { tube, middles }
+  Fork { tube: Tube.wired(glass, start, end), middles }
 }
 
 fn Fork.run(edit self, seconds: Size, limit: Milliamps = 30, touched: [Size] = []) {

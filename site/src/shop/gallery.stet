@@ -15,10 +15,7 @@ pub fn tube_of(kind: Gas, trunk: [Leg], branches: [Str] = []) -> Tube {
     _ = pattern.lay_branch(edit glass, pattern.read(branch), kind)
   }
 
-  var tube = Tube(glass)
-  tube.clip(:anode, ends.first)
-  tube.clip(:cathode, ends.last)
-  tube
+  Tube.wired(glass, ends.first, ends.last)
 }
 
 fn shape(kind: Gas, trunk: Str, branches: [Str] = []) -> Tube {

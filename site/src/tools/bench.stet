@@ -1,26 +1,30 @@
 // The bench turns presses and drags into work on the sign, by whichever tool is in hand.
 import shading { Vec2 }
+import ../rules/gas { Gas }
+import ../rules/glasswork
 import ../rules/sign { Sign }
 import ../wiring { Electrode }
 import ./reach
+import ./welding
 
-pub type Tool = hand
+pub type Tool = hand | draw
 
 // What the pointer is doing while it's held down.
-pub type Grip = idle | touching | carrying(Electrode)
+pub type Grip = idle | touching | carrying(Electrode) | drawing(line: List<Vec2>, kind: Gas)
 
 // `pointer` is a place on the wall, or none if the pointer is somewhere else.
 pub type Bench { pub readonly pointer: Vec2? = none, pub readonly grip: Grip = :idle }
 
 pub fn Bench.new() -> Bench { Bench {} }
 
-pub fn Bench.press(edit self, edit sign: Sign, at: Vec2, tool: Tool) {
+pub fn Bench.press(edit self, edit sign: Sign, at: Vec2, tool: Tool, kind: Gas) {
   @grip = match tool {
     :hand => if reach.nearest_electrode(sign, at) is some(found) {
       :carrying(found)
     } else {
       :touching
     }
+    :draw => :drawing([at], kind)
   }
 
   @move(edit sign, at)
@@ -28,13 +32,17 @@ pub fn Bench.press(edit self, edit sign: Sign, at: Vec2, tool: Tool) {
 
 pub fn Bench.move(edit self, edit sign: Sign, at: Vec2) {
   @pointer = at
-  match @grip {
+  match edit @grip {
     :idle | :touching => {}
     :carrying(electrode) => carry(edit sign, electrode, at)
+    :drawing(line, _) => lengthen(edit line, at)
   }
 }
 
-pub fn Bench.release(edit self) { @grip = :idle }
+// This fails with a `welding.Refusal` if a line that was drawn can't be made into glass.
+pub fn Bench.release(edit self, edit sign: Sign) {
+  if replace(edit @grip, :idle) is :drawing(line, kind) { welding.draw(edit sign, line, kind) }
+}
 
 pub fn Bench.leave(edit self) { @pointer = none }
 
@@ -46,4 +54,11 @@ pub fn Bench.finger(self) -> Vec2? {
 fn carry(edit sign: Sign, electrode: Electrode, to: Vec2) {
   edit tube = sign.tubes[electrode.tube]
   tube.clip(electrode.pole, reach.nearest_cell(tube.glass, to))
+}
+
+// The line stops growing before it's too long to be a tube.
+fn lengthen(edit line: List<Vec2>, to: Vec2) {
+  stretch = (to - line[line.size - 1]).length()
+  longest = F32(welding.most_cells_in_tube - 10) * glasswork.spacing
+  if stretch >= 0.5 and glasswork.length_of(line) + stretch < longest { line.push(to) }
 }

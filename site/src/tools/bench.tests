@@ -13,18 +13,18 @@ pub fn two_tubes() -> Sign {
 
 pub fn drag(edit sign: Sign, tool: Tool, line: [Vec2]) {
   var bench = Bench()
-  bench.press(edit sign, line[0], tool)
+  bench.press(edit sign, line[0], tool, :helium)
   for at in line[1..] { bench.move(edit sign, at) }
-  bench.release()
+  bench.release(edit sign)
 }
 
 test "the hand is a finger on the glass for as long as it's pressed" {
   var sign = two_tubes(), bench = Bench()
   bench.move(edit sign, vec2(40, 30))
   expect bench.finger() is none
-  bench.press(edit sign, vec2(40, 31), :hand)
+  bench.press(edit sign, vec2(40, 31), :hand, :helium)
   expect bench.finger() == vec2(40, 31)
-  bench.release()
+  bench.release(edit sign)
   expect bench.finger() is none
 }
 
@@ -42,4 +42,10 @@ test "an electrode that's dropped off its own tube hangs loose, and can be clipp
 
   drag(edit sign, :hand, [wiring.leads(sign, 0)[0].to, vec2(30, 30)])
   expect sign.tubes[0].electrode(:anode) == 5
+}
+
+test "a scribble that goes on and on still makes a tube" {
+  var sign = Sign {}
+  drag(edit sign, :draw, List.filled_by(200, k => vec2(F32(k % 2) * 30, F32(k))))
+  expect sign.tubes.size == 1 and sign.tubes[0].glass.cells.size > 400
 }

@@ -1,0 +1,50 @@
+// The tools and the gases to choose from.
+import icons { Icon }
+import ../controls
+import ../rules/gas { Gas }
+import ../tools/bench { Tool }
+
+pub table label_of(tool: Tool) -> Str {
+  :hand => "Touch"
+  :draw => "Draw"
+}
+
+pub table hint_of(tool: Tool) -> Str {
+  :hand => "Hold a finger on a glowing branch to turn the light aside, or drag a + or − clip."
+  :draw => "Draw a tube. Start and stop on another one to give it a branch."
+}
+
+table icon_of(tool: Tool) -> icons.Drawing {
+  :hand => icons.pointer
+  :draw => icons.pencil
+}
+
+pub view Tools() {
+  <div class="group" role="group" aria-label="Tools">
+    for tool in Tool.all {
+      <button
+        class="ghost tool"
+        aria-label={label_of(tool)}
+        aria-pressed={controls.tool == tool}
+        on.click={controls.choose_tool(tool)}
+      >
+        <Icon name={icon_of(tool)}/>
+        <span>{label_of(tool)}</span>
+      </button>
+    }
+  </div>
+}
+
+pub view Gases() {
+  <div class="group" role="group" aria-label="Gases">
+    for kind in Gas.all {
+      <button
+        class="plain swatch {kind.name}"
+        aria-label={kind.label}
+        aria-pressed={controls.kind == kind}
+        data-tip={kind.label}
+        on.click={controls.choose_gas(kind)}
+      ></button>
+    }
+  </div>
+}

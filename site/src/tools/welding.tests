@@ -1,0 +1,63 @@
+import shading { vec2 }
+import ../rules/gas { Mix }
+import ../rules/sign { run }
+import ./bench { two_tubes }
+
+fn electrode_places(tube: Tube) -> List<Vec2> {
+  Pole.all.filter_map(pole => tube.electrode(pole)).map(cell => tube.glass.cells[cell].at)
+}
+
+test "a line that only crosses tubes is a sealed tube of its own, with a clip at each end" {
+  var sign = two_tubes()
+  draw(edit sign, [vec2(40, 20), vec2(40, 60)], :helium)
+  expect sign.tubes[..2] == two_tubes().tubes
+  expect electrode_places(sign.tubes[2]) == [vec2(40, 20), vec2(40, 60)]
+  expect sign.tubes[2].glass.cells.all(cell => cell.mix == Mix.pure(:helium))
+}
+
+test "a line that starts and stops on a tube is a branch of it" {
+  var sign = two_tubes()
+  draw(edit sign, [vec2(30, 29), vec2(40, 15), vec2(50, 29)], :helium)
+  expect sign.tubes.size == 2
+  branched = sign.tubes[1]
+  expect glasswork.arm_count(branched.glass, 5) == 3
+    and glasswork.arm_count(branched.glass, 15) == 3
+  expect electrode_places(branched) == [vec2(20, 30), vec2(60, 30)]
+}
+
+test "lengthening a tube, in either direction, carries its electrode along" (is_outward: Bool) {
+  var sign = two_tubes()
+  line: List<Vec2> = [vec2(58.5, 30), vec2(80, 30)]
+  draw(edit sign, if is_outward { line } else { line.reversed() }, :neon)
+  expect electrode_places(sign.tubes[1]) == [vec2(20, 30), vec2(80, 30)]
+}
+
+test "a bridge makes two tubes one, and only then do their gases mix" {
+  var sign = two_tubes()
+  draw(edit sign, [vec2(60, 30), vec2(60, 50)], :neon)
+  [joined] = sign.tubes else panic("there's one tube")
+  expect electrode_places(joined) == [vec2(20, 30), vec2(20, 50)]
+
+  run(edit sign, 5)
+  expect sign.tubes[0].glass.cells[20].mix.amount(:argon) > 0
+  expect sign.tubes[0].sparks.all(spark => spark.is_lit())
+}
+
+test "a ring has its electrodes on opposite sides" {
+  var sign = Sign {}
+  draw(edit sign, [vec2(0, 0), vec2(20, 0), vec2(20, 20), vec2(0, 20), vec2(0, 1)], :neon)
+  ring = sign.tubes[0]
+  expect ring.glass.links.size == ring.glass.cells.size
+  expect (electrode_places(ring)[1] - vec2(20, 20)).length() < 2
+}
+
+test "a dot, an endless tube and a full wall are refused" {
+  var sign = Sign {}
+  expect draw(edit sign, [vec2(0, 0)], :neon) fails Refusal.too_short
+  expect draw(edit sign, [vec2(0, 0), vec2(1000, 0)], :neon) fails Refusal.tube_too_long
+  for k in 0..4 {
+    draw(edit sign, [vec2(0, F32(k) * 10), vec2(798, F32(k) * 10)], :neon)
+  }
+
+  expect draw(edit sign, [vec2(0, 50), vec2(10, 50)], :neon) fails Refusal.wall_full
+}
