@@ -104,6 +104,7 @@ test "the meter counts the supply's current, and the switch stops it" {
 test "a drawn line is hot glass until it's let go, and then a tube of the chosen gas" {
   set_time_limit(2m)
   tab = open_street()
+  tab.click("Draw")
   tab.click("Argon")
   expect tab.is_visible("Draw a tube. Start and stop on another one to give it a branch.")
   point_at(tab, 0, 20)
@@ -122,4 +123,27 @@ test "a drawn line is hot glass until it's let go, and then a tube of the chosen
   drag(tab, [(-10, 20)])
   wait(50ms)
   expect tab.is_visible("Drag farther to draw a tube.")
+}
+
+fn hold(tab: test_tabs.BrowserTab, x: F32, y: F32, time: Duration) {
+  point_at(tab, x, y)
+  tab.pointer_down()
+  wait(time)
+  tab.pointer_up()
+}
+
+test "filling changes one tube's color, and pumping puts it out" {
+  set_time_limit(2m)
+  tab = open_street()
+  tab.click("Neon")
+  expect tab.is_visible("Hold on a tube to let the chosen gas in.")
+  hold(tab, 34, 79, 2s)
+  develop(tab)
+  (cup, arrow) = (color_at(tab, 30, 55), color_at(tab, 143, 75))
+  expect cup.is_glowing() and cup.r > cup.g + 20 and arrow.g > 235
+
+  tab.click("Pump")
+  hold(tab, 34, 79, 4s)
+  develop(tab)
+  expect not color_at(tab, 30, 55).is_glowing() and color_at(tab, 143, 75).is_glowing()
 }

@@ -25,7 +25,7 @@ pub fn choose_tool(tool: Tool) { @tool = tool }
 // Someone who picks a gas means to use it, so this also picks a tool that does.
 pub fn choose_gas(kind: Gas) {
   @kind = kind
-  @tool = :draw
+  if @tool != :draw { @tool = :fill }
 }
 
 pub fn send(input: Input) { @inputs.push(input) }

@@ -31,6 +31,7 @@ pub fn World.seconds(self) -> F32 { F32(@ticks % (3600 * ticks_per_second)) / ti
 
 pub fn World.tick(edit self) {
   @ticks += 1
+  @bench.tick(edit @sign)
   @sign.tick(@settings.limit, @bench.finger())
 }
 

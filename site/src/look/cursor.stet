@@ -1,12 +1,14 @@
 // Shows what the tool in hand is doing.
 import gpu
 import graphics { RenderPass }
-import shading { Quad, Rgb, Rgba, Vec2, abs, noise, rgb, smoothstep }
+import shading { Quad, Rgb, Rgba, Vec2, abs, noise, rgb, smoothstep, white }
 import ../rules/sign { Sign, finger_reach }
 import ../tools/bench { Bench, Tool }
+import ../tools/valve { Flow }
 import ../tools/welding
 import ../world { World }
 import ./lighting { Lighting }
+import ./pieces
 
 const frost = rgb(0.55, 0.8, 1)
 const flame = rgb(1, 0.6, 0.2)
@@ -21,8 +23,13 @@ fn patches(bench: Bench, sign: Sign, tool: Tool) -> List<Patch> {
     :touching => [Patch { at, radius: finger_reach, color: frost }]
     :carrying(_) => []
     :drawing(line, _) => welds(sign, [line[0], at])
+    :piping(flow, valve) => [Patch { at: valve?.spot.place(sign) else at, radius: 3, color: color_of(flow) }]
     :idle => if tool == :draw { welds(sign, [at]) } else { [] }
   }
+}
+
+fn color_of(flow: Flow) -> Rgb {
+  if flow is :inward(kind) { pieces.color_of(kind) } else { white }
 }
 
 fn welds(sign: Sign, ends: [Vec2]) -> List<Patch> {

@@ -7,16 +7,22 @@ import ../tools/bench { Tool }
 pub table label_of(tool: Tool) -> Str {
   :hand => "Touch"
   :draw => "Draw"
+  :fill => "Fill"
+  :pump => "Pump"
 }
 
 pub table hint_of(tool: Tool) -> Str {
   :hand => "Hold a finger on a glowing branch to turn the light aside, or drag a + or − clip."
   :draw => "Draw a tube. Start and stop on another one to give it a branch."
+  :fill => "Hold on a tube to let the chosen gas in."
+  :pump => "Hold on a tube to pump its gas out, until the light looks for another way."
 }
 
 table icon_of(tool: Tool) -> icons.Drawing {
   :hand => icons.pointer
   :draw => icons.pencil
+  :fill => icons.droplet
+  :pump => icons.wind
 }
 
 pub view Tools() {

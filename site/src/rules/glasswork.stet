@@ -74,6 +74,20 @@ pub fn neighbors(glass: Glass) -> List<List<Size>> {
   found
 }
 
+// How many links each cell is from `start`, or none if it's sealed off from there.
+pub fn steps_from(glass: Glass, start: Size) -> List<Size?> {
+  around = neighbors(glass)
+  var steps = List<Size?>.filled(glass.cells.size, none), waiting = Deque<(Size, Size)>()
+  waiting.push_back((start, 0))
+  while waiting.pop_front() is some((cell, count)) {
+    if steps[cell] is not none { continue }
+    steps[cell] = count
+    for next in around[cell] { waiting.push_back((next, count + 1)) }
+  }
+
+  steps
+}
+
 // It's 1 at a tube's end, and 3 at a fork.
 pub fn arm_count(glass: Glass, cell: Size) -> Size {
   glass.links.count(link => link.a == cell or link.b == cell)

@@ -32,3 +32,11 @@ test "a weld goes beside a fork, and nowhere that's out of reach" {
   expect weld_cell(glass, vec2(4.2, -1), 3) == 3
   expect weld_cell(glass, vec2(4, -4), 3) is none
 }
+
+test "steps go by the shorter way, and never to glass that's sealed off" {
+  var glass = Glass()
+  _ = lay(edit glass, [vec2(0, 0), vec2(8, 0)], :neon)
+  glass.join(0, 4)
+  _ = lay(edit glass, [vec2(0, 1), vec2(2, 1)], :neon)
+  expect steps_from(glass, 0) == [0, 1, 2, 2, 1, none, none]
+}

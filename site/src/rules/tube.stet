@@ -54,6 +54,12 @@ pub fn Tube.clip(edit self, pole: Pole, cell: Size?) {
   }
 }
 
+pub fn Tube.pump(edit self, cell: Size, share: Share) { @glass.pump(cell, share) }
+
+pub fn Tube.flush(edit self, cell: Size, kind: Gas, share: Share) {
+  @glass.flush(cell, kind, share)
+}
+
 // Whether the voltage across a link is past its gas's threshold.
 pub spec fn Tube.is_past_threshold(self, k: Int) -> Bool {
   link = @glass.links[k]

@@ -5,12 +5,18 @@ import ../rules/glasswork
 import ../rules/sign { Sign }
 import ../wiring { Electrode }
 import ./reach
+import ./valve { Flow, Valve }
 import ./welding
 
-pub type Tool = hand | draw
+pub type Tool = hand | draw | fill | pump
 
 // What the pointer is doing while it's held down.
-pub type Grip = idle | touching | carrying(Electrode) | drawing(line: List<Vec2>, kind: Gas)
+pub type Grip =
+  | idle
+  | touching
+  | carrying(Electrode)
+  | drawing(line: List<Vec2>, kind: Gas)
+  | piping(flow: Flow, valve: Valve?)
 
 // `pointer` is a place on the wall, or none if the pointer is somewhere else.
 pub type Bench { pub readonly pointer: Vec2? = none, pub readonly grip: Grip = :idle }
@@ -25,6 +31,8 @@ pub fn Bench.press(edit self, edit sign: Sign, at: Vec2, tool: Tool, kind: Gas) 
       :touching
     }
     :draw => :drawing([at], kind)
+    :fill => :piping(:inward(kind), none)
+    :pump => :piping(:outward, none)
   }
 
   @move(edit sign, at)
@@ -36,7 +44,12 @@ pub fn Bench.move(edit self, edit sign: Sign, at: Vec2) {
     :idle | :touching => {}
     :carrying(electrode) => carry(edit sign, electrode, at)
     :drawing(line, _) => lengthen(edit line, at)
+    :piping(_, valve) => follow(edit valve, sign, at)
   }
+}
+
+pub fn Bench.tick(edit self, edit sign: Sign) {
+  if edit @grip is :piping(flow, some(valve)) { valve.tick(edit sign, flow) }
 }
 
 // This fails with a `welding.Refusal` if a line that was drawn can't be made into glass.
@@ -61,4 +74,10 @@ fn lengthen(edit line: List<Vec2>, to: Vec2) {
   stretch = (to - line[line.size - 1]).length()
   longest = F32(welding.most_cells_in_tube - 10) * glasswork.spacing
   if stretch >= 0.5 and glasswork.length_of(line) + stretch < longest { line.push(to) }
+}
+
+// The valve stays put while the pointer is near it, so that an unsteady hand doesn't start it over.
+fn follow(edit valve: Valve?, sign: Sign, to: Vec2) {
+  if valve is some(open) and (open.spot.place(sign) - to).length() < reach.grasp { return }
+  valve = reach.nearest_spot(sign, to).map(spot => Valve(sign, spot))
 }
