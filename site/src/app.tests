@@ -147,3 +147,16 @@ test "filling changes one tube's color, and pumping puts it out" {
   develop(tab)
   expect not color_at(tab, 30, 55).is_glowing() and color_at(tab, 143, 75).is_glowing()
 }
+
+test "a bent tube glows in its new place, and a cut one goes out" {
+  set_time_limit(2m)
+  tab = open_street()
+  tab.click("Bend")
+  drag(tab, [(30, 55), (30, 65)])
+  tab.click("Cut")
+  drag(tab, [(143, 72), (143, 78)])
+  wait(8s)
+  develop(tab)
+  expect color_at(tab, 30, 65).is_glowing() and not color_at(tab, 30, 55).is_glowing()
+  expect not color_at(tab, 148, 79.5).is_glowing()
+}

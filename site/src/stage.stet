@@ -13,3 +13,6 @@ pub fn camera(aspect: F32) -> Camera2d {
   size = vec2(aspect, 1) * max(least_view.y, least_view.x / aspect)
   Camera2d { top_left: middle - size / 2, size }
 }
+
+// The nearest place between the rail and the pavement.
+pub fn on_wall(at: Vec2) -> Vec2 { vec2(at.x, at.y.clamp(rail_y + 4, ground_y - 2)) }

@@ -1,5 +1,5 @@
 // Everything that moves: the sign, the bench that works on it, and the clock that they run by.
-import shading { Camera2d, Vec2, saturate, vec2 }
+import shading { Camera2d, Vec2, saturate }
 import ./rules/gas { Gas }
 import ./rules/sign { Sign }
 import ./rules/tube { Milliamps, ticks_per_second }
@@ -46,8 +46,7 @@ pub fn World.apply(edit self, input: Input) {
 
 // A drag can leave the window or the wall, but the tool stays on both.
 fn World.place_of(self, uv: Vec2) -> Vec2 {
-  at = @camera().top_left + uv.map(saturate) * @camera().size
-  vec2(at.x, at.y.clamp(stage.rail_y + 4, stage.ground_y - 2))
+  stage.on_wall(@camera().top_left + uv.map(saturate) * @camera().size)
 }
 
 // A loose lead that's being carried follows the pointer.

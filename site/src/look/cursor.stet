@@ -4,6 +4,7 @@ import graphics { RenderPass }
 import shading { Quad, Rgb, Rgba, Vec2, abs, noise, rgb, smoothstep, white }
 import ../rules/sign { Sign, finger_reach }
 import ../tools/bench { Bench, Tool }
+import ../tools/cutting { cut_reach }
 import ../tools/valve { Flow }
 import ../tools/welding
 import ../world { World }
@@ -23,6 +24,8 @@ fn patches(bench: Bench, sign: Sign, tool: Tool) -> List<Patch> {
     :touching => [Patch { at, radius: finger_reach, color: frost }]
     :carrying(_) => []
     :drawing(line, _) => welds(sign, [line[0], at])
+    :bending(pull) => [Patch { at: pull.spot.place(sign), radius: 3, color: flame }]
+    :cutting => [Patch { at, radius: cut_reach, color: white }]
     :piping(flow, valve) => [Patch { at: valve?.spot.place(sign) else at, radius: 3, color: color_of(flow) }]
     :idle => if tool == :draw { welds(sign, [at]) } else { [] }
   }

@@ -7,6 +7,8 @@ import ../tools/bench { Tool }
 pub table label_of(tool: Tool) -> Str {
   :hand => "Touch"
   :draw => "Draw"
+  :bend => "Bend"
+  :cut => "Cut"
   :fill => "Fill"
   :pump => "Pump"
 }
@@ -14,6 +16,8 @@ pub table label_of(tool: Tool) -> Str {
 pub table hint_of(tool: Tool) -> Str {
   :hand => "Hold a finger on a glowing branch to turn the light aside, or drag a + or − clip."
   :draw => "Draw a tube. Start and stop on another one to give it a branch."
+  :bend => "Take hold of a tube, and pull it into a new shape."
+  :cut => "Drag across the glass to cut it away. The cut ends are sealed."
   :fill => "Hold on a tube to let the chosen gas in."
   :pump => "Hold on a tube to pump its gas out, until the light looks for another way."
 }
@@ -21,6 +25,8 @@ pub table hint_of(tool: Tool) -> Str {
 table icon_of(tool: Tool) -> icons.Drawing {
   :hand => icons.pointer
   :draw => icons.pencil
+  :bend => icons.flame
+  :cut => icons.scissors
   :fill => icons.droplet
   :pump => icons.wind
 }

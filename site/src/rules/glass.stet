@@ -67,6 +67,12 @@ pub fn Glass.diffuse(edit self) {
   }
 }
 
+pub fn Glass.move_cell(edit self, cell: Size, to: Vec2) {
+  require cell < @cells.size
+
+  @cells[cell].at = to
+}
+
 pub fn Glass.pump(edit self, cell: Size, share: Share) {
   require cell < @cells.size
 

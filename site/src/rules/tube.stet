@@ -1,4 +1,5 @@
 // A tube: one piece of glass, with its own pair of electrodes and the discharge between them.
+import shading { Vec2 }
 import ./charge { Charges, Share }
 import ./gas { Gas }
 import ./glass { Glass }
@@ -53,6 +54,8 @@ pub fn Tube.clip(edit self, pole: Pole, cell: Size?) {
     :cathode => @cathode = cell
   }
 }
+
+pub fn Tube.move_cell(edit self, cell: Size, to: Vec2) { @glass.move_cell(cell, to) }
 
 pub fn Tube.pump(edit self, cell: Size, share: Share) { @glass.pump(cell, share) }
 

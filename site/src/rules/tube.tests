@@ -1,4 +1,3 @@
-import shading { Vec2 }
 import ./gas { Mix }
 import ./glass { Cell }
 

@@ -4,11 +4,13 @@ import ../rules/gas { Gas }
 import ../rules/glasswork
 import ../rules/sign { Sign }
 import ../wiring { Electrode }
+import ./bending { Pull }
+import ./cutting
 import ./reach
 import ./valve { Flow, Valve }
 import ./welding
 
-pub type Tool = hand | draw | fill | pump
+pub type Tool = hand | draw | bend | cut | fill | pump
 
 // What the pointer is doing while it's held down.
 pub type Grip =
@@ -16,6 +18,8 @@ pub type Grip =
   | touching
   | carrying(Electrode)
   | drawing(line: List<Vec2>, kind: Gas)
+  | bending(Pull)
+  | cutting
   | piping(flow: Flow, valve: Valve?)
 
 // `pointer` is a place on the wall, or none if the pointer is somewhere else.
@@ -31,19 +35,28 @@ pub fn Bench.press(edit self, edit sign: Sign, at: Vec2, tool: Tool, kind: Gas) 
       :touching
     }
     :draw => :drawing([at], kind)
+    :bend => if reach.nearest_spot(sign, at) is some(spot) {
+      :bending(Pull(sign, spot, at))
+    } else {
+      :idle
+    }
+    :cut => :cutting
     :fill => :piping(:inward(kind), none)
     :pump => :piping(:outward, none)
   }
 
+  @pointer = at
   @move(edit sign, at)
 }
 
 pub fn Bench.move(edit self, edit sign: Sign, at: Vec2) {
-  @pointer = at
+  from = replace(edit @pointer, at) else at
   match edit @grip {
     :idle | :touching => {}
     :carrying(electrode) => carry(edit sign, electrode, at)
     :drawing(line, _) => lengthen(edit line, at)
+    :bending(pull) => pull.move(edit sign, at)
+    :cutting => cutting.cut(edit sign, [from, at])
     :piping(_, valve) => follow(edit valve, sign, at)
   }
 }

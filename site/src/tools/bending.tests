@@ -1,0 +1,31 @@
+import shading { vec2 }
+import ../rules/sign { run }
+import ./bench { drag, two_tubes }
+
+test "a pull bends the glass near it, and the tube burns on" {
+  var sign = two_tubes()
+  run(edit sign, 1)
+  before = copy sign
+  drag(edit sign, :bend, [vec2(40, 31), vec2(40, 27)])
+  cells = sign.tubes[0].glass.cells
+  expect cells[10].at == vec2(40, 26) and 26 < cells[6].at.y < 30 and cells[0].at == vec2(20, 30)
+  expect sign.tubes[0].charges == before.tubes[0].charges and sign.tubes[1] == before.tubes[1]
+}
+
+test "pulling again and again doesn't draw the glass out thin" {
+  var sign = two_tubes()
+  for _ in 0..30 {
+    end = sign.tubes[0].glass.cells[20].at
+    drag(edit sign, :bend, [end, end + vec2(6, 0)])
+  }
+
+  glass = sign.tubes[0].glass
+  expect glass.cells[20].at.x > 100
+  expect glass.links.all(link => (glass.cells[link.a].at - glass.cells[link.b].at).length() < 3.3)
+}
+
+test "glass can't be pulled down onto the pavement" {
+  var sign = two_tubes()
+  drag(edit sign, :bend, [vec2(40, 50), vec2(40, 200)])
+  expect sign.tubes[1].glass.cells.all(cell => cell.at.y < stage.ground_y)
+}
