@@ -15,7 +15,7 @@ canvas { position: fixed; inset: 0; width: 100%; height: 100%; touch-action: non
 
 .captions {
   display: flex; flex-wrap: wrap; gap: 0 2rem; justify-content: space-between; padding: 0 0.6rem;
-  font-size: 0.87rem; color: #d9d6e4; text-shadow: 0 0 4px black, 0 0 8px black, 0 0 12px black;
+  contain: inline-size; font-size: 0.87rem; color: #d9d6e4; text-shadow: 0 0 4px black, 0 0 8px black, 0 0 12px black;
 }
 .captions p { margin: 0; }
 .meter { font-variant-numeric: tabular-nums; color: #a9a6b8; }
@@ -44,3 +44,7 @@ canvas { position: fixed; inset: 0; width: 100%; height: 100%; touch-action: non
 .helium { --glow: #ff5fb8; }
 
 .toasts { --toasts-inset: 1rem 1rem auto auto; }
+
+@media (max-width: 1240px) {
+  .dock .tool span { display: none; }
+}

@@ -6,6 +6,7 @@ import widgets/toasts
 import widgets/tooltips
 import ./controls
 import ./look/picture
+import ./panel/signs { SignControls }
 import ./panel/supply { Meter, SupplyControls }
 import ./panel/toolbox { Gases, Tools }
 import ./rules/meter
@@ -71,6 +72,7 @@ table explain(refusal: Refusal) -> Str {
   :too_short     => "Drag farther to draw a tube."
   :tube_too_long => "That would make the tube too long to light."
   :wall_full     => "The wall is full. Cut some glass away first."
+  :no_letters    => "The shop has patterns only for the letters A to Z."
 }
 
 view Page() {
@@ -98,6 +100,6 @@ view Page() {
 view Panel() {
   <div class="panel">
     <div class="captions"><p>{toolbox.hint_of(controls.tool)}</p><Meter reading={@reading}/></div>
-    <div class="dock"><Tools/><Gases/><SupplyControls/></div>
+    <div class="dock"><Tools/><Gases/><SupplyControls/><SignControls/></div>
   </div>
 }

@@ -160,3 +160,25 @@ test "a bent tube glows in its new place, and a cut one goes out" {
   expect color_at(tab, 30, 65).is_glowing() and not color_at(tab, 30, 55).is_glowing()
   expect not color_at(tab, 148, 79.5).is_glowing()
 }
+
+test "another sign can be hung, and a word spelled on a bare wall" {
+  set_time_limit(2m)
+  tab = open_street()
+  tab.click("Signs")
+  tab.click("Thunderstorm")
+  wait(3s)
+  develop(tab)
+  cloud = color_at(tab, 50, 28)
+  expect cloud.is_glowing() and cloud.b > cloud.g and tab.is_visible("35 mA")
+
+  tab.click("Signs")
+  tab.click("A bare wall")
+  tab.click("Krypton")
+  tab.click("Spell a word")
+  tab.type("Word", "i")
+  tab.click("Bend it in krypton")
+  wait(1s)
+  develop(tab)
+  letter = color_at(tab, 80, 45)
+  expect letter.is_glowing() and letter.g > letter.r and color_at(tab, 50, 28).level() < 60
+}

@@ -2,6 +2,7 @@
 import shading { vec2 }
 import ./rules/gas { Gas }
 import ./rules/tube { Milliamps }
+import ./shop/gallery { Design }
 import ./tools/bench { Tool }
 import ./world { Input, Settings }
 
@@ -26,6 +27,12 @@ pub fn choose_tool(tool: Tool) { @tool = tool }
 pub fn choose_gas(kind: Gas) {
   @kind = kind
   if @tool != :draw { @tool = :fill }
+}
+
+pub fn hang(design: Design) {
+  (@is_on, @limit) = (true, design.limit)
+  @tool = if design == :bare { :draw } else { :hand }
+  send(:hang(design))
 }
 
 pub fn send(input: Input) { @inputs.push(input) }

@@ -6,7 +6,7 @@ import ./stage { rail_y }
 
 const slot_count = 16
 const slot_width: F32 = 10
-const loose_length: F32 = 10
+const loose_length: F32 = 4
 
 // An electrode, named by its tube's index.
 pub data Electrode { tube: Size, pole: Pole }

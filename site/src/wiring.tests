@@ -14,5 +14,5 @@ test "a lead ends at its electrode, or hangs under its supply" {
   sign.tubes[0].clip(:cathode, none)
   [anode, cathode, ..] = leads(sign, 0) else panic("every tube has two leads")
   expect not anode.is_loose and anode.point(1) == vec2(20, 30)
-  expect cathode.is_loose and (cathode.point(1) - vec2(37.4, 7.8)).length() < 0.6
+  expect cathode.is_loose and (cathode.point(1) - vec2(37.4, 1.8)).length() < 0.6
 }

@@ -3,13 +3,14 @@ import shading { Camera2d, Vec2, saturate }
 import ./rules/gas { Gas }
 import ./rules/sign { Sign }
 import ./rules/tube { Milliamps, ticks_per_second }
-import ./shop/gallery
+import ./shop/gallery { Design }
 import ./stage
 import ./tools/bench { Bench, Tool }
+import ./tools/welding
 import ./wiring { Lead }
 
 // A pointer's place runs from (0, 0) to (1, 1) across the window.
-pub type Input = press(Vec2) | move(Vec2) | release | leave
+pub type Input = press(Vec2) | move(Vec2) | release | leave | hang(Design) | spell(Text)
 
 pub data Settings { limit: Milliamps = 30, tool: Tool = :hand, kind: Gas = :argon }
 
@@ -22,7 +23,7 @@ pub type World {
   ticks: Int = 0,
 }
 
-pub fn World.new() -> World { World { sign: gallery.diner() } }
+pub fn World.new() -> World { World { sign: Design.diner.sign() } }
 
 pub fn World.camera(self) -> Camera2d { stage.camera(@aspect) }
 
@@ -41,6 +42,11 @@ pub fn World.apply(edit self, input: Input) {
     :move(uv) => @bench.move(edit @sign, @place_of(uv))
     :release => @bench.release(edit @sign)
     :leave => @bench.leave()
+    :hang(design) => {
+      @bench = Bench()
+      @sign = design.sign()
+    }
+    :spell(word) => welding.spell(edit @sign, word, @settings.kind)
   }
 }
 

@@ -38,6 +38,7 @@ pub view Tools() {
         class="ghost tool"
         aria-label={label_of(tool)}
         aria-pressed={controls.tool == tool}
+        data-tip={label_of(tool)}
         on.click={controls.choose_tool(tool)}
       >
         <Icon name={icon_of(tool)}/>

@@ -3,9 +3,31 @@ import shading { Vec2, vec2 }
 import ../rules/gas { Gas }
 import ../rules/glass { Glass }
 import ../rules/sign { Sign }
-import ../rules/tube { Tube }
+import ../rules/tube { Milliamps, Tube }
+import ./honeycomb
 import ./lettering
 import ./pattern { Leg }
+
+// `limit` is the current that shows it best.
+pub table Design | title: Str        | limit: Milliamps {
+  diner          | "All-night diner" | 30
+  tattoo         | "Tattoo parlor"   | 70
+  storm          | "Thunderstorm"    | 35
+  hive           | "Honeycomb"       | 50
+  bare           | "A bare wall"     | 30
+}
+
+pub fn Design.sign(self) -> Sign {
+  match self {
+    :diner => diner()
+    :tattoo => tattoo()
+    :storm => storm()
+    :hive => Sign {
+      tubes: [honeycomb.tube(vec2(80, 35)), word(:mercury, "HONEY", vec2(80, 80), 13)],
+    }
+    :bare => Sign {}
+  }
+}
 
 // A tube with an electrode at each end of its trunk.
 pub fn tube_of(kind: Gas, trunk: [Leg], branches: [Str] = []) -> Tube {
@@ -26,13 +48,13 @@ fn word(kind: Gas, text: Str, center: Vec2, height: F32) -> Tube {
   tube_of(kind, lettering.spell(text, center, height))
 }
 
-pub fn diner() -> Sign {
+fn diner() -> Sign {
   cup = shape(:mercury, """
     M 12,81 Q 34,89 56,81 M 47,73 C 63,73 65,56 54,59
     M 53,55 C 53,71 46,79 34,79 C 22,79 15,71 15,55 L 50,55
     """)
   steam = shape(:helium, "M 34,52 L 34,48 C 20,42 46,35 35,27 C 22,18 46,16 36,8 Q 33,5 37,2", [
-    "M 34,48 C 8,45 33,35 22,28 C 10,19 28,18 36,8",
+    "M 34,48 C 15,44 29,35 22,28 C 14,19 28,18 36,8",
     "M 34,50 C 38,42 60,40 48,27 C 39,18 54,14 37,10",
   ])
   arrow = shape(
@@ -46,4 +68,48 @@ pub fn diner() -> Sign {
   open = word(:neon, "OPEN", vec2(112, 21), 24)
   all_night = word(:krypton, "ALL NIGHT", vec2(112, 49), 11)
   Sign { tubes: [cup, steam, open, all_night, arrow] }
+}
+
+// Each heart is a ring, and painted glass joins it to the next at the top and at the bottom.
+fn tattoo() -> Sign {
+  hearts = shape(:neon, "M 80,16 C 72,-1 47,4 47,24 C 47,42 68,52 80,66", [
+    "M 80,16 C 88,-1 113,4 113,24 C 113,42 92,52 80,66",
+    "M 80,25 C 74,9 55,10 55,25 C 55,38 71,46 80,56",
+    "M 80,25 C 86,9 105,10 105,25 C 105,38 89,46 80,56",
+    "M 80,33 C 76,18 63,17 63,26 C 63,34 74,40 80,47",
+    "M 80,33 C 84,18 97,17 97,26 C 97,34 86,40 80,47",
+    "M 80,16 M 80,25",
+    "M 80,25 M 80,33",
+    "M 80,47 M 80,56",
+    "M 80,56 M 80,66",
+  ])
+  arrow = shape(:sodium, """
+    M 12,52 L 23,55 L 17,65 M 19,49 L 30,52 L 24,62 M 18,57 L 54,42
+    M 108,19 L 140,6 M 130,4 L 143,4.7 L 134,14
+    """)
+  Sign { tubes: [hearts, arrow, word(:mercury, "TATTOO", vec2(80, 79), 15)] }
+}
+
+// The bolts all start from one painted pipe inside the cloud, and race for the rod on the roof.
+fn storm() -> Sign {
+  cloud = shape(:argon, """
+    M 78,28 L 36,28 C 20,28 22,11 38,14 C 40,2 58,1 63,9 C 70,-2 92,-2 97,9
+    C 103,2 120,3 121,14 C 138,10 140,28 124,28 L 82,28
+    """)
+  bolts = shape(
+    :mercury,
+    "M 80,14 L 80,18 M 83,31 L 72,42 L 88,43 L 73,54 L 86,56 L 80,64 L 80,71",
+    [
+      "M 80,18 M 64,31 L 57,42 L 66,45 L 61,55 L 72,59 L 80,66",
+      "M 80,16 M 98,31 L 104,41 L 95,46 L 100,55 L 90,60 L 80,68",
+      "M 70,26 M 46,31 L 43,41 L 52,44 L 51,52 L 61,55",
+      "M 91,24 M 116,31 L 118,39 L 110,44 L 111,51 L 100,55",
+      "M 66,45 L 72,42",
+      "M 88,43 L 95,46",
+    ],
+  )
+  house = shape(:sodium, "M 66,83 L 80,73 L 94,83 M 90,82 L 90,89 L 70,89 L 70,82")
+  hills =
+    shape(:krypton, "M 6,88 Q 22,72 38,84 Q 50,78 64,89 M 96,89 Q 114,74 128,84 Q 142,76 154,88")
+  Sign { tubes: [cloud, bolts, house, hills] }
 }

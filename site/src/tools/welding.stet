@@ -1,11 +1,14 @@
 // Turns a drawn line into glass. It's welded to a tube only where it starts or stops on one, so a
 // line that crosses a tube passes over it and stays sealed.
-import shading { Vec2 }
+import shading { Vec2, vec2 }
 import ../rules/gas { Gas }
 import ../rules/glass { Glass }
 import ../rules/glasswork { Ends, spacing }
 import ../rules/sign { Sign }
 import ../rules/tube { Pole, Tube }
+import ../shop/gallery
+import ../shop/lettering
+import ../stage
 import ./reach { Spot, grasp }
 
 // These keep a frame quick. A tube's cost grows with the square of its length.
@@ -14,7 +17,7 @@ pub const most_cells_in_sign = 1600
 
 const shortest_line = 3 * spacing
 
-pub type Refusal = too_short | tube_too_long | wall_full
+pub type Refusal = too_short | tube_too_long | wall_full | no_letters
 
 // Where a line that starts or stops here would be welded. A tube's end is preferred to its side.
 pub fn weld_spot(sign: Sign, at: Vec2) -> Spot? {
@@ -49,7 +52,7 @@ pub fn draw(edit sign: Sign, drawn: [Vec2], kind: Gas) {
 }
 
 // Replaces the sign's tubes with `others` and one more, if there's room for that.
-pub fn hang(edit sign: Sign, take others: List<Tube>, take made: Tube) {
+fn hang(edit sign: Sign, take others: List<Tube>, take made: Tube) {
   size = made.glass.cells.size
   if size > most_cells_in_tube { fail Refusal.tube_too_long }
   if others.sum(tube => tube.glass.cells.size) + size > most_cells_in_sign {
@@ -124,4 +127,15 @@ fn far_electrode(tube: Tube, weld: Size) -> Size? {
   Pole.all
     .filter_map(pole => tube.electrode(pole))
     .max_by(cell => (cells[cell].at - cells[weld].at).length())
+}
+
+// Hangs a word in whichever third of the wall has the least glass.
+pub fn spell(edit sign: Sign, word: Str, kind: Gas) {
+  heights: [F32; 3] = [45, 16, 74]
+  y = heights.min_by(
+    y => sign.tubes.sum(tube => tube.glass.cells.count(cell => (cell.at.y - y).abs() < 14))
+  ) else panic("there are three heights")
+  legs = lettering.spell(word, vec2(stage.middle.x, y), 21)
+  if legs.is_empty() { fail Refusal.no_letters }
+  hang(edit sign, copy sign.tubes, gallery.tube_of(kind, legs))
 }

@@ -1,4 +1,3 @@
-import shading { vec2 }
 import ../rules/gas { Mix }
 import ../rules/sign { run }
 import ./bench { two_tubes }
@@ -60,4 +59,13 @@ test "a dot, an endless tube and a full wall are refused" {
   }
 
   expect draw(edit sign, [vec2(0, 50), vec2(10, 50)], :neon) fails Refusal.wall_full
+}
+
+test "a second word goes where there's room, and a word needs a letter" {
+  var sign = Sign {}
+  spell(edit sign, "wwwwwwwwwwwwww", :neon)
+  spell(edit sign, "Bar", :argon)
+  expect sign.tubes[0].glass.cells.all(cell => 30 < cell.at.y < 60)
+  expect sign.tubes[1].glass.cells.all(cell => cell.at.y < 30 and cell.mix == Mix.pure(:argon))
+  expect spell(edit sign, "123", :neon) fails Refusal.no_letters
 }
