@@ -1,6 +1,7 @@
 // Everything that moves: the sign, the bench that works on it, and the clock that they run by.
 import shading { Camera2d, Vec2, saturate }
 import ./rules/gas { Gas }
+import ./rules/mains
 import ./rules/sign { Sign }
 import ./rules/tube { Milliamps, ticks_per_second }
 import ./shop/gallery { Design }
@@ -20,7 +21,7 @@ pub type World {
   pub readonly bench: Bench = Bench(),
   pub settings: Settings = Settings {},
   pub aspect: F32 = 1.6,
-  ticks: Int = 0,
+  ticks: Size = 0,
 }
 
 pub fn World.new() -> World { World { sign: Design.diner.sign() } }
@@ -33,7 +34,7 @@ pub fn World.seconds(self) -> F32 { F32(@ticks % (3600 * ticks_per_second)) / ti
 pub fn World.tick(edit self) {
   @ticks += 1
   @bench.tick(edit @sign)
-  @sign.tick(@settings.limit, @bench.finger())
+  @sign.tick(mains.available(@settings.limit, @ticks), @bench.finger())
 }
 
 pub fn World.apply(edit self, input: Input) {
