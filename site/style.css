@@ -48,3 +48,6 @@ canvas { position: fixed; inset: 0; width: 100%; height: 100%; touch-action: non
 @media (max-width: 1240px) {
   .dock .tool span { display: none; }
 }
+
+.help { max-width: 36rem; }
+.help dl.shortcuts { margin-block: 1rem; }

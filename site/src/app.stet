@@ -6,6 +6,7 @@ import widgets/toasts
 import widgets/tooltips
 import ./controls
 import ./look/picture
+import ./panel/commands { Commands, Help }
 import ./panel/signs { SignControls }
 import ./panel/supply { Meter, SupplyControls }
 import ./panel/toolbox { Gases, Tools }
@@ -21,6 +22,7 @@ const longest_gap_ms = 70.0
 
 var screen: HTMLCanvasElement? = none
 var has_gpu: Bool? = none
+var can_undo = false
 var reading = meter.Reading {}
 
 // A browser may take its GPU away, as after a long sleep, and then have none for a while.
@@ -64,6 +66,7 @@ task play {
     }
 
     picture.draw(world, canvas)
+    @can_undo = world.can_undo()
     @reading = meter.read(world.sign)
   }
 }
@@ -76,7 +79,7 @@ table explain(refusal: Refusal) -> Str {
 }
 
 view Page() {
-  <main class="dark">
+  <main class="dark" on.keydown={commands.press(event)}>
     <canvas
       role="img"
       aria-label="A neon sign on a brick wall at night"
@@ -92,6 +95,7 @@ view Page() {
     } else {
       <Panel/>
     }
+    <Help/>
     <toasts.ToastList/>
     <tooltips.Tooltips/>
   </main>
@@ -100,6 +104,8 @@ view Page() {
 view Panel() {
   <div class="panel">
     <div class="captions"><p>{toolbox.hint_of(controls.tool)}</p><Meter reading={@reading}/></div>
-    <div class="dock"><Tools/><Gases/><SupplyControls/><SignControls/></div>
+    <div class="dock">
+      <Tools/><Gases/><SupplyControls/><SignControls/><Commands can_undo={@can_undo}/>
+    </div>
   </div>
 }

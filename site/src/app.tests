@@ -182,3 +182,25 @@ test "another sign can be hung, and a word spelled on a bare wall" {
   letter = color_at(tab, 80, 45)
   expect letter.is_glowing() and letter.g > letter.r and color_at(tab, 50, 28).level() < 60
 }
+
+test "keys choose tools, undo a change and open the help" {
+  set_time_limit(2m)
+  tab = open_street()
+  tab.press("c")
+  expect tab.attribute("Cut", "aria-pressed") == "true" and tab.is_disabled("Undo")
+  drag(tab, [(34, 70), (34, 88)])
+  wait(50ms)
+  expect not tab.is_disabled("Undo")
+  tab.press("ctrl+z")
+  wait(3s)
+  develop(tab)
+  expect color_at(tab, 34, 79).is_glowing() and tab.is_disabled("Undo")
+
+  tab.press("?")
+  expect tab.has_text(
+    css("dialog"),
+    "Dark gas lights when the voltage across it passes its threshold.",
+  )
+  tab.click("Back to the sign")
+  expect tab.count(css("dialog")) == 0
+}

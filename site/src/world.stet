@@ -1,5 +1,6 @@
 // Everything that moves: the sign, the bench that works on it, and the clock that they run by.
 import shading { Camera2d, Vec2, saturate }
+import extra/undo { History }
 import ./rules/gas { Gas }
 import ./rules/mains
 import ./rules/sign { Sign }
@@ -11,16 +12,27 @@ import ./tools/welding
 import ./wiring { Lead }
 
 // A pointer's place runs from (0, 0) to (1, 1) across the window.
-pub type Input = press(Vec2) | move(Vec2) | release | leave | hang(Design) | spell(Text)
+pub type Input =
+  | press(Vec2)
+  | move(Vec2)
+  | release
+  | leave
+  | hang(Design)
+  | spell(Text)
+  | undo
+  | redo
 
 pub data Settings { limit: Milliamps = 30, tool: Tool = :hand, kind: Gas = :argon }
 
-// `aspect` is the window's width over its height.
+// `aspect` is the window's width over its height. While the pointer is down, `before` is the sign
+// as it was at the press.
 pub type World {
   pub readonly sign: Sign,
   pub readonly bench: Bench = Bench(),
   pub settings: Settings = Settings {},
   pub aspect: F32 = 1.6,
+  history: History<Sign> = History<Sign>.new(max_steps: 50),
+  before: Sign? = none,
   ticks: Size = 0,
 }
 
@@ -37,19 +49,34 @@ pub fn World.tick(edit self) {
   @sign.tick(mains.available(@settings.limit, @ticks), @bench.finger())
 }
 
+// This fails with a `welding.Refusal` if there's new glass that can't be made.
 pub fn World.apply(edit self, input: Input) {
+  // A grip names tubes and cells by their indexes, so it ends before anything else changes them.
+  if input is not :move(_) | :leave { @let_go() }
+
   match input {
-    :press(uv) => @bench.press(edit @sign, @place_of(uv), @settings.tool, @settings.kind)
-    :move(uv) => @bench.move(edit @sign, @place_of(uv))
-    :release => @bench.release(edit @sign)
-    :leave => @bench.leave()
-    :hang(design) => {
-      @bench = Bench()
-      @sign = design.sign()
+    :press(uv) => {
+      @before = @sign
+      @bench.press(edit @sign, @place_of(uv), @settings.tool, @settings.kind)
     }
-    :spell(word) => welding.spell(edit @sign, word, @settings.kind)
+    :move(uv) => @bench.move(edit @sign, @place_of(uv))
+    :release => {}
+    :leave => @bench.leave()
+    :hang(design) => @history.record(replace(edit @sign, design.sign()))
+    :spell(word) =>
+      @history.change(edit @sign, sign => welding.spell(edit sign, word, @settings.kind))
+    :undo => @history.undo(edit @sign)
+    :redo => @history.redo(edit @sign)
   }
 }
+
+fn World.let_go(edit self) {
+  before = @before.take() else return
+  @bench.release(edit @sign)
+  if @bench.has_worked { @history.record(before) }
+}
+
+pub fn World.can_undo(self) -> Bool { @history.can_undo() }
 
 // A drag can leave the window or the wall, but the tool stays on both.
 fn World.place_of(self, uv: Vec2) -> Vec2 {

@@ -1,3 +1,5 @@
+import shading { vec2 }
+import ./rules/glasswork
 import ./rules/spark
 
 fn glowing_links(world: World) -> List<Bool> {
@@ -17,4 +19,78 @@ test "left alone, the light in the honeycomb keeps finding new routes" {
   }
 
   expect routes.size >= 3
+}
+
+fn use_tool(edit world: World, tool: Tool, line: [Vec2]) {
+  world.settings.tool = tool
+  for k, at in line {
+    uv = (at - world.camera().top_left) / world.camera().size
+    world.apply(if k == 0 { :press(uv) } else { :move(uv) })
+    world.tick()
+  }
+
+  world.apply(:release)
+}
+
+test "every tool's work can be undone in one step" (tool: Tool) {
+  var world = World()
+  use_tool(edit world, tool, [vec2(50, 55), vec2(40, 60), vec2(30, 65)])
+  expect world.can_undo()
+  world.apply(:undo)
+  expect world.sign == Design.diner.sign() and not world.can_undo()
+}
+
+test "a touch, and a tool that meets no glass, leave nothing to undo" {
+  var world = World()
+  use_tool(edit world, :hand, [vec2(30, 55)])
+  for tool in [Tool.bend, :cut, :fill, :pump] {
+    use_tool(edit world, tool, [vec2(0, 9), vec2(0, 30)])
+  }
+
+  expect use_tool(edit world, :draw, [vec2(0, 9)]) fails welding.Refusal.too_short
+  expect not world.can_undo()
+}
+
+test "a sign that was taken down can be brought back, and taken down again" {
+  var world = World()
+  world.apply(:hang(:bare))
+  world.apply(:undo)
+  expect world.sign.tubes.size == 5
+  world.apply(:redo)
+  expect world.sign.tubes.is_empty()
+}
+
+// A place on a coarse grid over the window, so that presses often land on the same glass.
+data Place { x: u8, y: u8 }
+
+fn Place.uv(self) -> Vec2 { vec2(F32(@x % 16 + 2) / 20, F32(@y % 16) / 20) }
+
+type Step = press(Tool, Gas, Place) | move(Place) | release | tick | undo | redo | spell
+
+test "whatever is done, in any order, every tube stays in one piece" (steps: List<Step>) {
+  set_time_limit(2m)
+  var world = World()
+  for step in steps {
+    if step is :press(tool, kind, _) { world.settings = Settings { tool, kind } }
+    input: Input = match step {
+      :press(_, _, place) => :press(place.uv())
+      :move(place) => :move(place.uv())
+      :release => :release
+      :tick => {
+        world.tick()
+        continue
+      }
+      :undo => :undo
+      :redo => :redo
+      :spell => :spell("it")
+    }
+
+    world.apply(input) catch welding.Refusal(_) {}
+  }
+
+  expect world.leads().size == 2 * world.sign.tubes.size
+  for tube in world.sign.tubes {
+    expect not glasswork.steps_from(tube.glass, 0).has(none)
+    expect tube.glass.cells.all(cell => cell.at.is_finite() and cell.at.y < stage.ground_y)
+  }
 }

@@ -13,6 +13,15 @@ pub table label_of(tool: Tool) -> Str {
   :pump => "Pump"
 }
 
+pub table key_of(tool: Tool) -> Str {
+  :hand => "t"
+  :draw => "d"
+  :bend => "b"
+  :cut => "c"
+  :fill => "f"
+  :pump => "p"
+}
+
 pub table hint_of(tool: Tool) -> Str {
   :hand => "Hold a finger on a glowing branch to turn the light aside, or drag a + or − clip."
   :draw => "Draw a tube. Start and stop on another one to give it a branch."
@@ -39,6 +48,7 @@ pub view Tools() {
         aria-label={label_of(tool)}
         aria-pressed={controls.tool == tool}
         data-tip={label_of(tool)}
+        data-tip-keys={key_of(tool).upper_ascii()}
         on.click={controls.choose_tool(tool)}
       >
         <Icon name={icon_of(tool)}/>

@@ -22,31 +22,32 @@ pub type Grip =
   | cutting
   | piping(flow: Flow, valve: Valve?)
 
-// `pointer` is a place on the wall, or none if the pointer is somewhere else.
-pub type Bench { pub readonly pointer: Vec2? = none, pub readonly grip: Grip = :idle }
+// `pointer` is a place on the wall, or none if the pointer is somewhere else. `has_worked` says
+// whether the latest press has done anything to the sign that's worth undoing.
+pub type Bench {
+  pub readonly pointer: Vec2? = none,
+  pub readonly grip: Grip = :idle,
+  pub readonly has_worked: Bool = false,
+}
 
 pub fn Bench.new() -> Bench { Bench {} }
 
 pub fn Bench.press(edit self, edit sign: Sign, at: Vec2, tool: Tool, kind: Gas) {
-  @grip = match tool {
-    :hand => if reach.nearest_electrode(sign, at) is some(found) {
-      :carrying(found)
-    } else {
-      :touching
-    }
+  @pointer = at
+  @grip = grip_at(sign, at, tool, kind)
+  @has_worked = @grip is :carrying(_) | :bending(_)
+  @move(edit sign, at)
+}
+
+fn grip_at(sign: Sign, at: Vec2, tool: Tool, kind: Gas) -> Grip {
+  match tool {
+    :hand => reach.nearest_electrode(sign, at).map(found => Grip.carrying(found)) else :touching
     :draw => :drawing([at], kind)
-    :bend => if reach.nearest_spot(sign, at) is some(spot) {
-      :bending(Pull(sign, spot, at))
-    } else {
-      :idle
-    }
+    :bend => reach.nearest_spot(sign, at).map(spot => Grip.bending(Pull(sign, spot, at))) else :idle
     :cut => :cutting
     :fill => :piping(:inward(kind), none)
     :pump => :piping(:outward, none)
   }
-
-  @pointer = at
-  @move(edit sign, at)
 }
 
 pub fn Bench.move(edit self, edit sign: Sign, at: Vec2) {
@@ -56,18 +57,24 @@ pub fn Bench.move(edit self, edit sign: Sign, at: Vec2) {
     :carrying(electrode) => carry(edit sign, electrode, at)
     :drawing(line, _) => lengthen(edit line, at)
     :bending(pull) => pull.move(edit sign, at)
-    :cutting => cutting.cut(edit sign, [from, at])
+    :cutting => if cutting.cut(edit sign, [from, at]) { @has_worked = true }
     :piping(_, valve) => follow(edit valve, sign, at)
   }
 }
 
 pub fn Bench.tick(edit self, edit sign: Sign) {
-  if edit @grip is :piping(flow, some(valve)) { valve.tick(edit sign, flow) }
+  if edit @grip is :piping(flow, some(valve)) {
+    valve.tick(edit sign, flow)
+    @has_worked = true
+  }
 }
 
 // This fails with a `welding.Refusal` if a line that was drawn can't be made into glass.
 pub fn Bench.release(edit self, edit sign: Sign) {
-  if replace(edit @grip, :idle) is :drawing(line, kind) { welding.draw(edit sign, line, kind) }
+  if replace(edit @grip, :idle) is :drawing(line, kind) {
+    welding.draw(edit sign, line, kind)
+    @has_worked = true
+  }
 }
 
 pub fn Bench.leave(edit self) { @pointer = none }

@@ -11,15 +11,18 @@ pub const cut_reach: F32 = 2.4
 const smallest_piece = 4
 
 // Each piece that's left is made anew as a tube, with the gas and the electrodes that were on it.
-pub fn cut(edit sign: Sign, line: [Vec2]) {
+// Returns whether the line met any glass.
+pub fn cut(edit sign: Sign, line: [Vec2]) -> ignorable Bool {
   points = glasswork.even_points(line)
-  var tubes = List<Tube>()
+  var tubes = List<Tube>(), has_cut = false
   for tube in take replace(edit sign.tubes, []) {
     is_kept = tube.glass.cells.map(cell => points.all(at => (cell.at - at).length() > cut_reach))
+    has_cut = has_cut or is_kept.has(false)
     if is_kept.has(false) { tubes.append(pieces_of(part(tube, is_kept))) } else { tubes.push(tube) }
   }
 
   sign.tubes = tubes
+  has_cut
 }
 
 fn pieces_of(take tube: Tube) -> List<Tube> {

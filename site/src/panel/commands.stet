@@ -1,0 +1,67 @@
+// The keyboard's shortcuts, and the page of help that lists them.
+import icons { Icon }
+import widgets/dialog
+import widgets/shortcuts { Command }
+import ../controls
+import ../rules/gas { Gas }
+import ../tools/bench { Tool }
+import ./toolbox
+
+type Deed = choose(Tool) | next_gas | switch_power | undo | redo | help
+
+var listener = shortcuts.Listener()
+var shows_help = false
+
+live commands = Tool.all.map(tool => tool_command(tool)) + [
+  Command { id: Deed.next_gas, label: "Next gas", keys: "g" },
+  Command { id: Deed.switch_power, label: "Power on or off", keys: "o" },
+  Command { id: Deed.undo, label: "Undo", keys: "mod+z" },
+  Command { id: Deed.redo, label: "Redo", keys: "mod+shift+z" },
+  Command { id: Deed.help, label: "Help", keys: "?" },
+]
+
+fn tool_command(tool: Tool) -> Command<Deed> {
+  Command { id: :choose(tool), label: toolbox.label_of(tool), keys: toolbox.key_of(tool) }
+}
+
+pub fn press(event: KeyEvent) {
+  deed = @listener.press(event, @commands) else return
+  match deed {
+    :choose(tool) => controls.choose_tool(tool)
+    :next_gas => controls.choose_gas(Gas.all[(Int(controls.kind) + 1) % Gas.all.size])
+    :switch_power => controls.switch_power()
+    :undo => controls.send(:undo)
+    :redo => controls.send(:redo)
+    :help => @shows_help = true
+  }
+}
+
+pub view Commands(can_undo: Bool) {
+  <div class="group">
+    <button class="ghost icon" aria-label="Undo" data-tip="Take back the last change" disabled={not can_undo} on.click={controls.send(:undo)}>
+      <Icon name={icons.undo_2}/>
+    </button>
+    <button class="ghost icon" aria-label="Help" data-tip="How it works" on.click={@shows_help = true}>
+      <Icon name={icons.circle_question_mark}/>
+    </button>
+  </div>
+}
+
+pub view Help() {
+  if @shows_help {
+    <dialog.Dialog class="help" aria-label="How it works" on.close={@shows_help = false}>
+      <h2>"Bending a Neon Sign"</h2>
+      <p>
+        "Charge enters each tube at its + clip, and hops toward lower voltage until it leaves at the − clip. "
+        "Dark gas lights when the voltage across it passes its threshold."
+      </p>
+      <p>
+        "Gas that carries current conducts better, so one branch steals the glow. "
+        "As that branch warms up it tires, and another gets its turn. "
+        "A dead end only flashes while it fills with charge."
+      </p>
+      <shortcuts.Sheet commands={@commands}/>
+      <button class="primary" on.click={@shows_help = false}>"Back to the sign"</button>
+    </dialog.Dialog>
+  }
+}
