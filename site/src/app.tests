@@ -1,4 +1,6 @@
 import test_tabs { css, open_tab, wait }
+import ./rules/tube { ticks_per_second }
+import ./world { World }
 import ./street { color_at, develop, drag, open_street, point_at }
 
 with test_tabs
@@ -203,4 +205,33 @@ test "keys choose tools, undo a change and open the help" {
   )
   tab.click("Back to the sign")
   expect tab.count(css("dialog")) == 0
+}
+
+test "a moth is drawn where the world says that it has flown to" {
+  set_time_limit(2m)
+  tab = open_street()
+  tab.click("Signs")
+  tab.click("A bare wall")
+  wait(3s)
+  develop(tab)
+  var world = World()
+  world.apply(:hang(:bare))
+  for _ in 0..3 * ticks_per_second { world.tick() }
+
+  // The page may be a frame ahead or behind, so this looks at a few places around the moth.
+  moth = world.swarm[3].at
+  brightest = [(-0.9, 0.0), (0.9, 0.0), (0.0, -0.9), (0.0, 0.9)]
+    .map(((x, y)) => color_at(tab, moth.x + F32(x), moth.y + F32(y)).g)
+    .max()
+  expect (brightest else 0) > 110 and color_at(tab, moth.x - 5, moth.y).g < 60
+}
+
+test "the view of the charge is red by the anode and blue by the cathode" {
+  set_time_limit(2m)
+  tab = open_street()
+  tab.click("Show the charge")
+  wait(4s)
+  develop(tab)
+  (high, low) = (color_at(tab, 18, 83.1), color_at(tab, 44, 55))
+  expect high.r > high.b + 30 and low.b > low.r + 30
 }

@@ -10,7 +10,14 @@ pub var is_on = true
 pub var limit: Milliamps = 30
 pub var tool = Tool.hand
 pub var kind = Gas.argon
-pub live settings = Settings { limit: if @is_on { @limit } else { 0 }, tool: @tool, kind: @kind }
+pub var shows_charge = false
+
+pub live settings = Settings {
+  limit: if @is_on { @limit } else { 0 },
+  tool: @tool,
+  kind: @kind,
+  shows_charge: @shows_charge,
+}
 
 var inputs: List<Input> = []
 
@@ -18,6 +25,8 @@ var inputs: List<Input> = []
 var holder: Int? = none
 
 pub fn switch_power() { @is_on = not @is_on }
+
+pub fn switch_view() { @shows_charge = not @shows_charge }
 
 pub fn set_limit(limit: Milliamps) { @limit = limit }
 

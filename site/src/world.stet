@@ -1,6 +1,7 @@
-// Everything that moves: the sign, the bench that works on it, and the clock that they run by.
+// Everything that moves: the sign, the bench that works on it, and the moths that it draws.
 import shading { Camera2d, Vec2, saturate }
 import extra/undo { History }
+import ./moths { Moth }
 import ./rules/gas { Gas }
 import ./rules/mains
 import ./rules/sign { Sign }
@@ -22,13 +23,19 @@ pub type Input =
   | undo
   | redo
 
-pub data Settings { limit: Milliamps = 30, tool: Tool = :hand, kind: Gas = :argon }
+pub data Settings {
+  limit: Milliamps = 30,
+  tool: Tool = :hand,
+  kind: Gas = :argon,
+  shows_charge: Bool = false,
+}
 
 // `aspect` is the window's width over its height. While the pointer is down, `before` is the sign
 // as it was at the press.
 pub type World {
   pub readonly sign: Sign,
   pub readonly bench: Bench = Bench(),
+  pub readonly swarm: List<Moth> = moths.swarm(),
   pub settings: Settings = Settings {},
   pub aspect: F32 = 1.6,
   history: History<Sign> = History<Sign>.new(max_steps: 50),
@@ -47,6 +54,9 @@ pub fn World.tick(edit self) {
   @ticks += 1
   @bench.tick(edit @sign)
   @sign.tick(mains.available(@settings.limit, @ticks), @bench.finger())
+  for edit moth in @swarm {
+    moth.tick(@sign, @bench.pointer, @ticks, 1.0 / ticks_per_second)
+  }
 }
 
 // This fails with a `welding.Refusal` if there's new glass that can't be made.

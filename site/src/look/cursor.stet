@@ -9,7 +9,7 @@ import ../tools/valve { Flow }
 import ../tools/welding
 import ../world { World }
 import ./lighting { Lighting }
-import ./pieces
+import ./palette
 
 const frost = rgb(0.55, 0.8, 1)
 const flame = rgb(1, 0.6, 0.2)
@@ -26,13 +26,15 @@ fn patches(bench: Bench, sign: Sign, tool: Tool) -> List<Patch> {
     :drawing(line, _) => welds(sign, [line[0], at])
     :bending(pull) => [Patch { at: pull.spot.place(sign), radius: 3, color: flame }]
     :cutting => [Patch { at, radius: cut_reach, color: white }]
-    :piping(flow, valve) => [Patch { at: valve?.spot.place(sign) else at, radius: 3, color: color_of(flow) }]
+    :piping(flow, valve) => [
+      Patch { at: valve?.spot.place(sign) else at, radius: 3, color: color_of(flow) },
+    ]
     :idle => if tool == :draw { welds(sign, [at]) } else { [] }
   }
 }
 
 fn color_of(flow: Flow) -> Rgb {
-  if flow is :inward(kind) { pieces.color_of(kind) } else { white }
+  if flow is :inward(kind) { palette.color_of(kind) } else { white }
 }
 
 fn welds(sign: Sign, ends: [Vec2]) -> List<Patch> {

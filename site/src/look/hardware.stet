@@ -1,7 +1,9 @@
 // The rail, the supplies on it, their cables, and the clips that hold those to the glass.
 import gpu
 import graphics { RenderPass }
-import shading { Quad, Rgb, Rgba, Vec2, abs, exp, fract, gray, rgb, saturate, smoothstep, step, vec2 }
+import shading {
+  Quad, Rgb, Rgba, Vec2, abs, exp, fract, gray, rgb, saturate, smoothstep, step, vec2,
+}
 import ../rules/sign { Sign }
 import ../rules/spark
 import ../rules/tube { Tube }
@@ -36,7 +38,10 @@ pub fn draw_behind(edit pass: RenderPass, sign: Sign, leads: [Lead], lighting: L
 
   places = wiring.supplies(sign)
   pass.draw_quads(
-    gpu.Buffer.of(List.filled_by(places.size, k => Supply { at: places[k], load: load_of(sign.tubes[k]) })),
+    gpu.Buffer.of(List.filled_by(places.size, k => Supply {
+      at: places[k],
+      load: load_of(sign.tubes[k]),
+    })),
     :alpha,
     supply => Quad.square(supply.at, supply_half_size.x + 1),
     (pixel, supply) => supply.color_at(pixel.position_2d(), lighting),
@@ -93,7 +98,8 @@ fn Supply.color_at(self, at: Vec2, lighting: Lighting) -> Rgba {
   // The meter is a row of eight lamps in a dark window.
   position = offset.x / 6.4 + 0.5
   in_window = lighting.coverage(max(abs(offset.x) - 3.35, abs(offset.y) - 0.85))
-  lamp = smoothstep(0.42, 0.3, abs(fract(position * 8) - 0.5)) * smoothstep(0.6, 0.45, abs(offset.y))
+  lamp =
+    smoothstep(0.42, 0.3, abs(fract(position * 8) - 0.5)) * smoothstep(0.6, 0.45, abs(offset.y))
   is_on = step((position * 8).floor() + 0.5, @load * 8)
   meter = rgb(1, 0.42, 0.06) * (lamp * (0.02 + is_on * 0.9))
   casing.mix(meter, in_window).with_alpha(lighting.coverage(outside))

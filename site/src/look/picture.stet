@@ -2,7 +2,7 @@
 import browser
 import gpu
 import graphics { Frame, RenderPass }
-import shading { Rgb, black, exp, random, transparent }
+import shading { Rgb, black, exp, transparent }
 import ../stage
 import ../world { World }
 import ./cursor
@@ -11,6 +11,7 @@ import ./lighting { Lighting }
 import ./pieces { Piece }
 import ./street
 import ./tubing
+import ./wings
 
 pub fn draw(world: World, canvas: HTMLCanvasElement) {
   var frame = Frame.new(canvas)
@@ -38,14 +39,15 @@ pub fn draw(world: World, canvas: HTMLCanvasElement) {
       (surface + air).map(expose)
     })
 
-    // The clips go over the glare, so that they're easy to find.
+    // These go over the glare, so that they're easy to find.
     hardware.draw_clips(edit pass, leads, lighting)
+    wings.draw(edit pass, world.swarm, lighting)
     cursor.draw(edit pass, world, lighting)
   })
 }
 
 fn all_pieces(world: World) -> List<Piece> {
-  var all = world.sign.tubes.flat_map(tube => pieces.of(tube))
+  var all = world.sign.tubes.flat_map(tube => pieces.of(tube, world.settings.shows_charge))
   if world.bench.grip is :drawing(line, kind) { all.append(pieces.molten(line, kind)) }
   all.sort_by(piece => piece.layer())
   all

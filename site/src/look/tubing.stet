@@ -6,7 +6,7 @@ import shading {
 import ./lighting { Lighting }
 import ./pieces { Piece }
 
-pub const radius: F32 = 0.78
+const radius: F32 = 0.78
 
 // The point of a piece's center line that's nearest to a pixel, and the way from there to the
 // pixel.
@@ -63,13 +63,19 @@ fn gleam(across: Vec2) -> F32 {
   exp((across.length() - 0.5).powi(2) * -30) * facing
 }
 
-// The column of light shimmers. In thin gas it swells to fill the tube, and breaks up into beads.
+// The column of light shimmers. In thin gas it loses its hot core, and breaks up into beads.
 fn glow(piece: Piece, found: Nearest, at: Vec2, time: F32) -> Rgb {
   off_center = found.offset.length_squared() / (radius * radius)
   shimmer = 0.8 + 0.4 * noise(at * 0.45 + vec2(time * 2.3, time * -1.7))
-  beads = 1 + piece.thinness * cos(found.along * tau)
-  light = piece.light(found.along) * (shimmer * beads)
+  light = piece.light(found.along) * (shimmer * beads(piece, found.along, time))
   core = exp(off_center * -7) * (1 - piece.thinness)
   light * (sqrt(saturate(1 - off_center)) * 2.2 + core * 3)
     + gray(max(light.r, max(light.g, light.b)).powi(2) * core * 0.9)
+}
+
+// There's one bead to a cell, and a tip is half of a cell.
+fn beads(piece: Piece, along: F32, time: F32) -> F32 {
+  phase = (if piece.is_tip { along / 2 } else { along }) - piece.drift * time * 3
+  bead = (0.5 + 0.5 * cos(phase * tau)).powi(3)
+  mix(1, 0.04 + bead * 1.3, max(piece.thinness, piece.drift.abs()))
 }

@@ -7,7 +7,7 @@ import ../rules/gas { Gas }
 import ../tools/bench { Tool }
 import ./toolbox
 
-type Deed = choose(Tool) | next_gas | switch_power | undo | redo | help
+type Deed = choose(Tool) | next_gas | switch_power | switch_view | undo | redo | help
 
 var listener = shortcuts.Listener()
 var shows_help = false
@@ -15,6 +15,7 @@ var shows_help = false
 live commands = Tool.all.map(tool => tool_command(tool)) + [
   Command { id: Deed.next_gas, label: "Next gas", keys: "g" },
   Command { id: Deed.switch_power, label: "Power on or off", keys: "o" },
+  Command { id: Deed.switch_view, label: "Show the charge", keys: "v" },
   Command { id: Deed.undo, label: "Undo", keys: "mod+z" },
   Command { id: Deed.redo, label: "Redo", keys: "mod+shift+z" },
   Command { id: Deed.help, label: "Help", keys: "?" },
@@ -30,6 +31,7 @@ pub fn press(event: KeyEvent) {
     :choose(tool) => controls.choose_tool(tool)
     :next_gas => controls.choose_gas(Gas.all[(Int(controls.kind) + 1) % Gas.all.size])
     :switch_power => controls.switch_power()
+    :switch_view => controls.switch_view()
     :undo => controls.send(:undo)
     :redo => controls.send(:redo)
     :help => @shows_help = true
@@ -38,10 +40,21 @@ pub fn press(event: KeyEvent) {
 
 pub view Commands(can_undo: Bool) {
   <div class="group">
-    <button class="ghost icon" aria-label="Undo" data-tip="Take back the last change" disabled={not can_undo} on.click={controls.send(:undo)}>
+    <button
+      class="ghost icon"
+      aria-label="Undo"
+      data-tip="Take back the last change"
+      disabled={not can_undo}
+      on.click={controls.send(:undo)}
+    >
       <Icon name={icons.undo_2}/>
     </button>
-    <button class="ghost icon" aria-label="Help" data-tip="How it works" on.click={@shows_help = true}>
+    <button
+      class="ghost icon"
+      aria-label="Help"
+      data-tip="How it works"
+      on.click={@shows_help = true}
+    >
       <Icon name={icons.circle_question_mark}/>
     </button>
   </div>

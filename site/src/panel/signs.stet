@@ -12,7 +12,12 @@ pub view SignControls() {
         <menus.MenuItem on.click={controls.hang(design)}>{design.title}</menus.MenuItem>
       }
     </menus.Menu>
-    <menus.Popover class="ghost icon" aria-label="Spell a word" data-tip="Have a word bent for you" popup_label="Your word">
+    <menus.Popover
+      class="ghost icon"
+      aria-label="Spell a word"
+      data-tip="Have a word bent for you"
+      popup_label="Your word"
+    >
       view label() { <Icon name={icons.a_large_small}/> }
       <WordForm/>
     </menus.Popover>
@@ -32,6 +37,8 @@ view WordForm() {
       "Word"
       <input autofocus autocomplete="off" maxlength="14" value={edit @word}/>
     </label>
-    <button class="primary" disabled={@word.is_blank()}>"Bend it in {controls.kind.label.lower_ascii()}"</button>
+    <button class="primary" disabled={@word.is_blank()}>
+      "Bend it in {controls.kind.label.lower_ascii()}"
+    </button>
   </form>
 }

@@ -25,6 +25,15 @@ pub view SupplyControls() {
       on.input={controls.set_limit(value)}
     />
     <output class="limit">"{controls.limit} mA"</output>
+    <button
+      class="ghost icon"
+      aria-label="Show the charge"
+      aria-pressed={controls.shows_charge}
+      data-tip="See charge run from high voltage, in red, to low, in blue"
+      on.click={controls.switch_view()}
+    >
+      <Icon name={icons.zap}/>
+    </button>
   </div>
 }
 

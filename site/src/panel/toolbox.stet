@@ -8,7 +8,7 @@ pub table label_of(tool: Tool) -> Str {
   :hand => "Touch"
   :draw => "Draw"
   :bend => "Bend"
-  :cut => "Cut"
+  :cut  => "Cut"
   :fill => "Fill"
   :pump => "Pump"
 }
@@ -17,7 +17,7 @@ pub table key_of(tool: Tool) -> Str {
   :hand => "t"
   :draw => "d"
   :bend => "b"
-  :cut => "c"
+  :cut  => "c"
   :fill => "f"
   :pump => "p"
 }
@@ -26,7 +26,7 @@ pub table hint_of(tool: Tool) -> Str {
   :hand => "Hold a finger on a glowing branch to turn the light aside, or drag a + or − clip."
   :draw => "Draw a tube. Start and stop on another one to give it a branch."
   :bend => "Take hold of a tube, and pull it into a new shape."
-  :cut => "Drag across the glass to cut it away. The cut ends are sealed."
+  :cut  => "Drag across the glass to cut it away. The cut ends are sealed."
   :fill => "Hold on a tube to let the chosen gas in."
   :pump => "Hold on a tube to pump its gas out, until the light looks for another way."
 }
@@ -35,7 +35,7 @@ table icon_of(tool: Tool) -> icons.Drawing {
   :hand => icons.pointer
   :draw => icons.pencil
   :bend => icons.flame
-  :cut => icons.scissors
+  :cut  => icons.scissors
   :fill => icons.droplet
   :pump => icons.wind
 }

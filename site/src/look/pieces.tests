@@ -1,0 +1,20 @@
+import shading { vec2 }
+import ../rules/sign { Sign, run, straight_tube }
+
+test "beads of charge run from the anode toward the cathode, whichever end that's at" (
+  is_swapped: Bool,
+) {
+  var sign = Sign { tubes: [straight_tube(vec2(0, 0), vec2(20, 0), :neon)] }
+  if is_swapped {
+    sign.tubes[0].clip(:anode, 10)
+    sign.tubes[0].clip(:cathode, 0)
+  }
+
+  run(edit sign, 1)
+  expect of(sign.tubes[0], shows_charge: true).all(piece => {
+    is_rightward = (piece.end.at.x - piece.start.at.x) * piece.drift > 0
+    is_rightward != is_swapped
+  })
+
+  expect of(sign.tubes[0]).all(piece => piece.drift == 0)
+}
