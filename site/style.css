@@ -49,5 +49,13 @@ canvas { position: fixed; inset: 0; width: 100%; height: 100%; touch-action: non
   .dock .tool span { display: none; }
 }
 
-.help { max-width: 36rem; }
-.help dl.shortcuts { margin-block: 1rem; }
+.help { width: 40rem; }
+.help p { color: inherit; }
+.help dl.shortcuts { display: grid; grid-template-columns: repeat(auto-fill, minmax(10.5rem, 1fr)); gap: 0 1.5rem; margin-block: 1rem; }
+
+@media (max-width: 920px) {
+  :root { --font-size: 14px; --spacing: 3.5px; }
+  .dock { column-gap: 0.4rem; padding-inline: 0.3rem; }
+  .dock input[type="range"] { width: 4rem; }
+  .group { gap: 0; }
+}

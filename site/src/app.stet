@@ -46,29 +46,34 @@ task play {
   var last_frame = await Window.next_frame(), unspent_ms = tick_ms / 2.0
   loop {
     now = await Window.next_frame()
-    unspent_ms += min(now - last_frame, longest_gap_ms)
+    gap_ms = min(now - last_frame, longest_gap_ms)
     last_frame = now
-    if @has_gpu != true {
-      unspent_ms = tick_ms / 2.0
-      continue
-    }
+    obey(edit world)
+    if @has_gpu != true { continue }
 
-    graphics.resize_to_display(canvas)
-    world.aspect = F32(max(canvas.width, 1)) / F32(max(canvas.height, 1))
-    world.settings = controls.settings
-    for input in controls.take_inputs() {
-      world.apply(input) catch refusal { toasts.show(explain(refusal)) }
-    }
-
+    unspent_ms += gap_ms
     while unspent_ms >= tick_ms {
       world.tick()
       unspent_ms -= tick_ms
     }
 
-    picture.draw(world, canvas)
-    @can_undo = world.can_undo()
-    @reading = meter.read(world.sign)
+    show(edit world, canvas)
   }
+}
+
+fn obey(edit world: World) {
+  world.settings = controls.settings
+  for input in controls.take_inputs() {
+    world.apply(input) catch refusal { toasts.show(explain(refusal)) }
+  }
+}
+
+fn show(edit world: World, canvas: HTMLCanvasElement) {
+  graphics.resize_to_display(canvas)
+  world.resize(F32(max(canvas.width, 1)) / F32(max(canvas.height, 1)))
+  picture.draw(world, canvas)
+  @can_undo = world.can_undo()
+  @reading = meter.read(world.sign)
 }
 
 table explain(refusal: Refusal) -> Str {

@@ -235,3 +235,21 @@ test "the view of the charge is red by the anode and blue by the cathode" {
   (high, low) = (color_at(tab, 18, 83.1), color_at(tab, 44, 55))
   expect high.r > high.b + 30 and low.b > low.r + 30
 }
+
+test "the controls fit a phone, and the sign outlasts the loss of the GPU" {
+  set_time_limit(2m)
+  tab = open_street()
+  tab.click("Draw")
+  drag(tab, [(0, 20), (0, 60)])
+  wait(1s)
+  tab.lose_gpu()
+  wait(3s)
+  expect tab.is_visible("This page needs WebGPU.")
+  wait(5s)
+  develop(tab)
+  expect color_at(tab, 0, 40).is_glowing()
+
+  tab.resize(360, 700)
+  dock = tab.bounding_box(css(".dock"))
+  expect dock.x >= 0 and dock.x + dock.width <= 360 and dock.y > 520
+}

@@ -8,9 +8,10 @@ pub const ground_y: F32 = 92
 
 const least_view = vec2(164, 122)
 
-// The part of the street that a window shows. `aspect` is its width over its height.
-pub fn camera(aspect: F32) -> Camera2d {
-  size = vec2(aspect, 1) * max(least_view.y, least_view.x / aspect)
+// The part of the street that a window shows. `aspect` is its width over its height. It's at
+// least `width` wide.
+pub fn camera(aspect: F32, width: F32 = 0) -> Camera2d {
+  size = vec2(aspect, 1) * max(least_view.y, max(least_view.x, width) / aspect)
   Camera2d { top_left: middle - size / 2, size }
 }
 

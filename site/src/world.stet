@@ -37,7 +37,8 @@ pub type World {
   pub readonly bench: Bench = Bench(),
   pub readonly swarm: List<Moth> = moths.swarm(),
   pub settings: Settings = Settings {},
-  pub aspect: F32 = 1.6,
+  pub readonly camera: Camera2d = stage.camera(1.6),
+  aspect: F32 = 1.6,
   history: History<Sign> = History<Sign>.new(max_steps: 50),
   before: Sign? = none,
   ticks: Size = 0,
@@ -45,7 +46,17 @@ pub type World {
 
 pub fn World.new() -> World { World { sign: Design.diner.sign() } }
 
-pub fn World.camera(self) -> Camera2d { stage.camera(@aspect) }
+pub fn World.resize(edit self, aspect: F32) {
+  if replace(edit @aspect, aspect) != aspect { @frame_sign() }
+}
+
+// Glass that was drawn in a wider window stays in view. This isn't done as the glass is worked, or
+// the wall would slide under the pointer.
+fn World.frame_sign(edit self) {
+  offsets =
+    @sign.tubes.flat_map(tube => tube.glass.cells.map(cell => (cell.at.x - stage.middle.x).abs()))
+  @camera = stage.camera(@aspect, width: (offsets.max() else 0) * 2 + 4)
+}
 
 // The time for shaders. It starts over every hour, since an F32 would lose its fine digits.
 pub fn World.seconds(self) -> F32 { F32(@ticks % (3600 * ticks_per_second)) / ticks_per_second }
@@ -78,6 +89,8 @@ pub fn World.apply(edit self, input: Input) {
     :undo => @history.undo(edit @sign)
     :redo => @history.redo(edit @sign)
   }
+
+  if input is :hang(_) | :undo | :redo { @frame_sign() }
 }
 
 fn World.let_go(edit self) {
@@ -90,7 +103,7 @@ pub fn World.can_undo(self) -> Bool { @history.can_undo() }
 
 // A drag can leave the window or the wall, but the tool stays on both.
 fn World.place_of(self, uv: Vec2) -> Vec2 {
-  stage.on_wall(@camera().top_left + uv.map(saturate) * @camera().size)
+  stage.on_wall(@camera.top_left + uv.map(saturate) * @camera.size)
 }
 
 // A loose lead that's being carried follows the pointer.

@@ -24,7 +24,7 @@ test "left alone, the light in the honeycomb keeps finding new routes" {
 fn use_tool(edit world: World, tool: Tool, line: [Vec2]) {
   world.settings.tool = tool
   for k, at in line {
-    uv = (at - world.camera().top_left) / world.camera().size
+    uv = (at - world.camera.top_left) / world.camera.size
     world.apply(if k == 0 { :press(uv) } else { :move(uv) })
     world.tick()
   }
@@ -58,6 +58,16 @@ test "a sign that was taken down can be brought back, and taken down again" {
   expect world.sign.tubes.size == 5
   world.apply(:redo)
   expect world.sign.tubes.is_empty()
+}
+
+test "glass at the edge of a wide window stays in view when the window narrows" {
+  var world = World()
+  world.resize(2.2)
+  use_tool(edit world, :draw, [vec2(-40, 10), vec2(-40, 40)])
+  world.resize(0.5)
+  expect -45 < world.camera.top_left.x < -40
+  world.apply(:undo)
+  expect world.camera == stage.camera(0.5)
 }
 
 // A place on a coarse grid over the window, so that presses often land on the same glass.

@@ -6,7 +6,7 @@ import shading {
 }
 import ../rules/sign { Sign }
 import ../rules/spark
-import ../rules/tube { Tube }
+import ../rules/tube { Pole, Tube }
 import ../stage { rail_y }
 import ../wiring { Lead }
 import ./lighting { Lighting }
@@ -18,8 +18,8 @@ const clip_radius: F32 = 1.55
 
 // `load` is how much of its meter is lit, from 0 to 1.
 data Supply { at: Vec2, load: F32 }
-data Segment { from: Vec2, to: Vec2 }
-data Clip { at: Vec2, is_anode: Bool }
+data Segment { from: Vec2, to: Vec2, sheath: Rgb }
+data Clip { at: Vec2, is_anode: Bool, enamel: Rgb }
 
 // These are the parts that the glass hangs in front of.
 pub fn draw_behind(edit pass: RenderPass, sign: Sign, leads: [Lead], lighting: Lighting) {
@@ -50,7 +50,7 @@ pub fn draw_behind(edit pass: RenderPass, sign: Sign, leads: [Lead], lighting: L
 
 pub fn draw_clips(edit pass: RenderPass, leads: [Lead], lighting: Lighting) {
   pass.draw_quads(
-    gpu.Buffer.of(leads.map(lead => Clip { at: lead.to, is_anode: lead.electrode.pole == :anode })),
+    gpu.Buffer.of(leads.map(lead => clip_of(lead))),
     :alpha,
     clip => Quad.square(clip.at, clip_radius + 0.5),
     (pixel, clip) => clip.color_at(pixel.position_2d(), lighting),
@@ -68,10 +68,23 @@ fn load_of(tube: Tube) -> F32 {
   saturate(F32(carried) / (100 * spark.milliamp)).sqrt()
 }
 
+table enamel_of(pole: Pole) -> Rgb {
+  :anode   => rgb(0.8, 0.05, 0.03)
+  :cathode => rgb(0.04, 0.2, 0.9)
+}
+
+fn clip_of(lead: Lead) -> Clip {
+  pole = lead.electrode.pole
+  Clip { at: lead.to, is_anode: pole == :anode, enamel: enamel_of(pole) }
+}
+
+// A cable keeps to the shadows unless it's loose, when it shows which supply it comes from.
 fn segments_of(lead: Lead) -> List<Segment> {
+  sheath = if lead.is_loose { enamel_of(lead.electrode.pole) * 0.6 } else { gray(0.002) }
   List.filled_by(segments_per_cable, k => Segment {
     from: lead.point(F32(k) / segments_per_cable),
     to: lead.point(F32(k + 1) / segments_per_cable),
+    sheath,
   })
 }
 
@@ -86,7 +99,7 @@ fn rail(at: Vec2, lighting: Lighting) -> Rgba {
 fn Segment.color_at(self, at: Vec2, lighting: Lighting) -> Rgba {
   along = saturate((at - @from).dot(@to - @from) / max((@to - @from).length_squared(), 0.000001))
   distance = (at - @from.mix(@to, along)).length()
-  (lighting.on(at) * 0.02).with_alpha(lighting.coverage(distance - cable_radius) * 0.8)
+  (@sheath + lighting.on(at) * 0.02).with_alpha(lighting.coverage(distance - cable_radius) * 0.8)
 }
 
 fn Supply.color_at(self, at: Vec2, lighting: Lighting) -> Rgba {
@@ -112,7 +125,6 @@ fn Clip.color_at(self, at: Vec2, lighting: Lighting) -> Rgba {
   plus = min(minus, max(offset.y - 0.75, offset.x - 0.17))
   mark = lighting.coverage(if @is_anode { plus } else { minus })
   ring = lighting.coverage(clip_radius - 0.3 - offset.length())
-  enamel = if @is_anode { rgb(0.8, 0.05, 0.03) } else { rgb(0.04, 0.2, 0.9) }
-  color = (lighting.on(at) * 0.03).mix(enamel, ring).mix(gray(0.9), mark)
+  color = (lighting.on(at) * 0.03).mix(@enamel, ring).mix(gray(0.9), mark)
   color.with_alpha(lighting.coverage(offset.length() - clip_radius))
 }

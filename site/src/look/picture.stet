@@ -17,7 +17,7 @@ pub fn draw(world: World, canvas: HTMLCanvasElement) {
   var frame = Frame.new(canvas)
   all = all_pieces(world)
   leads = world.leads()
-  lighting = Lighting.new(edit frame, world.camera(), world.seconds(), all)
+  lighting = Lighting.new(edit frame, world.camera, world.seconds(), all)
   scene = frame.render_to_texture(frame.width, frame.height, transparent, (edit pass) => {
     pass.camera = lighting.camera
     pass.fill(pixel => street.wall(pixel.position_2d(), lighting))
