@@ -70,6 +70,13 @@ pub spec fn Tube.is_past_threshold(self, k: Int) -> Bool {
   across > @glass.cells[link.a].mix.threshold() and across > @glass.cells[link.b].mix.threshold()
 }
 
+// Whether a cell has no electrode, and no lit link.
+pub spec fn Tube.is_cut_off(self, cell: Int) -> Bool {
+  @anode != cell and @cathode != cell and every k, link in @glass.links {
+    not @sparks[k].is_lit() or (link.a != cell and link.b != cell)
+  }
+}
+
 // Moves on by one tick. `touched` lists the cells that are under a finger.
 pub fn Tube.tick(edit self, limit: Milliamps, touched: [Size] = []) {
   // Dark gas lights only when the voltage across it passes its threshold. Unless a finger is on the
@@ -83,8 +90,11 @@ pub fn Tube.tick(edit self, limit: Milliamps, touched: [Size] = []) {
     if touched.is_empty() and (old self).is_past_threshold(k) { @sparks[k].is_lit() }
   }
 
-  // No charge crosses dark gas.
+  // No charge crosses dark gas, so a cell with that on every side keeps just what it had.
   claim every spark in @sparks { spark.is_lit() or spark.carried == 0 }
+  claim every cell in 0..@glass.cells.size {
+    if @is_cut_off(cell) { @charges.stored[cell] == (old @charges.stored)[cell] }
+  }
 
   // The supply keeps to its limit, and charge passes only through an electrode that's clipped on.
   claim 0 <= @charges.entered - old @charges.entered <= limit * spark.milliamp
@@ -112,6 +122,11 @@ fn Tube.shares(self) -> List<Share> {
 
 fn Tube.conduct(edit self, limit: Milliamps, shares: [Share]) {
   require shares.size == @sparks.size
+  proved require every k in 0..shares.size { @sparks[k].is_lit() or shares[k] == 0 }
+  claim every cell in 0..@glass.cells.size {
+    if (old self).is_cut_off(cell) { @charges.stored[cell] == (old @charges.stored)[cell] }
+  }
+
   claim @sparks.size == old @sparks.size
   claim every k in 0..@sparks.size {
     @sparks[k].is_lit() == (old @sparks)[k].is_lit() and (shares[k] > 0 or @sparks[k].carried == 0)
