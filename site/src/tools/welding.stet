@@ -43,24 +43,22 @@ pub fn draw(edit sign: Sign, drawn: [Vec2], kind: Gas) {
     (some(start), some(stop)) => bridged(sign, start, stop, line, kind)
   }
 
-  var tubes = List<Tube>()
+  var others = List<Tube>()
   for k, tube in sign.tubes {
-    if k != from?.tube and k != to?.tube { tubes.push(tube) }
+    if k != from?.tube and k != to?.tube { others.push(tube) }
   }
 
-  hang(edit sign, tubes, made)
+  check_room(others, made)
+  others.push(made)
+  sign.tubes = others
 }
 
-// Replaces the sign's tubes with `others` and one more, if there's room for that.
-fn hang(edit sign: Sign, take others: List<Tube>, take made: Tube) {
+fn check_room(others: [Tube], made: Tube) {
   size = made.glass.cells.size
   if size > most_cells_in_tube { fail Refusal.tube_too_long }
   if others.sum(tube => tube.glass.cells.size) + size > most_cells_in_sign {
     fail Refusal.wall_full
   }
-
-  others.push(made)
-  sign.tubes = others
 }
 
 // Takes the tremor out of a line, and pulls its ends onto the cells that they're welded to.
@@ -137,5 +135,7 @@ pub fn spell(edit sign: Sign, word: Str, kind: Gas) {
   ) else panic("there are three heights")
   legs = lettering.spell(word, vec2(stage.middle.x, y), 21)
   if legs.is_empty() { fail Refusal.no_letters }
-  hang(edit sign, copy sign.tubes, gallery.tube_of(kind, legs))
+  made = gallery.tube_of(kind, legs)
+  check_room(sign.tubes, made)
+  sign.tubes.push(made)
 }
