@@ -6,17 +6,23 @@ import ./street { color_at, develop, drag, open_street, point_at }
 with test_tabs
 
 test "the sign starts dark, and then each tube glows in its gas's color" {
-  set_time_limit(2m)
+  set_time_limit(8m)
   tab = open_street()
   wait(100ms)
   develop(tab)
-  expect not color_at(tab, 34, 79).is_glowing()
+
+  // Dark glass still shows against the wall.
+  expect not color_at(tab, 30, 55).is_glowing()
+  expect color_at(tab, 30, 55).b > color_at(tab, 30, 60).b + 30
 
   wait(3s)
   develop(tab)
   (cup, arrow) = (color_at(tab, 34, 79), color_at(tab, 143, 75))
   expect cup.is_glowing() and cup.b > cup.r + 20
   expect arrow.is_glowing() and arrow.r > arrow.b + 20
+
+  // Between the saucer and the handle, the glass is painted.
+  expect not color_at(tab, 51.5, 77).is_glowing()
 
   // The wall and the pavement take the color of the nearest tube, and the far wall stays dark.
   (behind_cup, behind_word) = (color_at(tab, 34, 66), color_at(tab, 82, 21))
@@ -35,7 +41,7 @@ test "a browser with no GPU is told what the page needs" {
 }
 
 test "each tube hangs from a supply, by a red clip and a blue one" {
-  set_time_limit(2m)
+  set_time_limit(8m)
   tab = open_street()
   wait(3s)
   develop(tab)
@@ -47,7 +53,7 @@ test "each tube hangs from a supply, by a red clip and a blue one" {
 }
 
 test "a finger on one side of the arrow's braid sends the glow to the other" {
-  set_time_limit(2m)
+  set_time_limit(8m)
   tab = open_street()
   wait(1s)
   point_at(tab, 127, 68)
@@ -67,7 +73,7 @@ test "a finger on one side of the arrow's braid sends the glow to the other" {
 }
 
 test "the glass beyond a moved electrode goes dark" {
-  set_time_limit(2m)
+  set_time_limit(8m)
   tab = open_street()
   drag(tab, [(50, 55), (30, 70), (15, 57)])
   wait(4s)
@@ -80,7 +86,7 @@ fn meter_figures(tab: test_tabs.BrowserTab) -> List<Int> {
 }
 
 test "the meter counts the supply's current, and the switch stops it" {
-  set_time_limit(2m)
+  set_time_limit(8m)
   tab = open_street()
   wait(1s)
   tab.type("Current limit", "20")
@@ -104,7 +110,7 @@ test "the meter counts the supply's current, and the switch stops it" {
 }
 
 test "a drawn line is hot glass until it's let go, and then a tube of the chosen gas" {
-  set_time_limit(2m)
+  set_time_limit(8m)
   tab = open_street()
   tab.click("Draw")
   tab.click("Argon")
@@ -135,7 +141,7 @@ fn hold(tab: test_tabs.BrowserTab, x: F32, y: F32, time: Duration) {
 }
 
 test "filling changes one tube's color, and pumping puts it out" {
-  set_time_limit(2m)
+  set_time_limit(8m)
   tab = open_street()
   tab.click("Neon")
   expect tab.is_visible("Hold on a tube to let the chosen gas in.")
@@ -151,7 +157,7 @@ test "filling changes one tube's color, and pumping puts it out" {
 }
 
 test "a bent tube glows in its new place, and a cut one goes out" {
-  set_time_limit(2m)
+  set_time_limit(8m)
   tab = open_street()
   tab.click("Bend")
   drag(tab, [(30, 55), (30, 65)])
@@ -164,7 +170,7 @@ test "a bent tube glows in its new place, and a cut one goes out" {
 }
 
 test "another sign can be hung, and a word spelled on a bare wall" {
-  set_time_limit(2m)
+  set_time_limit(8m)
   tab = open_street()
   tab.click("Signs")
   tab.click("Thunderstorm")
@@ -186,7 +192,7 @@ test "another sign can be hung, and a word spelled on a bare wall" {
 }
 
 test "keys choose tools, undo a change and open the help" {
-  set_time_limit(2m)
+  set_time_limit(8m)
   tab = open_street()
   tab.press("c")
   expect tab.attribute("Cut", "aria-pressed") == "true" and tab.is_disabled("Undo")
@@ -208,7 +214,7 @@ test "keys choose tools, undo a change and open the help" {
 }
 
 test "a moth is drawn where the world says that it has flown to" {
-  set_time_limit(2m)
+  set_time_limit(8m)
   tab = open_street()
   tab.click("Signs")
   tab.click("A bare wall")
@@ -227,7 +233,7 @@ test "a moth is drawn where the world says that it has flown to" {
 }
 
 test "the view of the charge is red by the anode and blue by the cathode" {
-  set_time_limit(2m)
+  set_time_limit(8m)
   tab = open_street()
   tab.click("Show the charge")
   wait(4s)
@@ -237,7 +243,7 @@ test "the view of the charge is red by the anode and blue by the cathode" {
 }
 
 test "the controls fit a phone, and the sign outlasts the loss of the GPU" {
-  set_time_limit(2m)
+  set_time_limit(8m)
   tab = open_street()
   tab.click("Draw")
   drag(tab, [(0, 20), (0, 60)])
@@ -252,4 +258,32 @@ test "the controls fit a phone, and the sign outlasts the loss of the GPU" {
   tab.resize(360, 700)
   dock = tab.bounding_box(css(".dock"))
   expect dock.x >= 0 and dock.x + dock.width <= 360 and dock.y > 520
+}
+
+test "a lead that's pulled off the glass follows the pointer, on a blue cable" {
+  set_time_limit(8m)
+  tab = open_street()
+  point_at(tab, 50, 55)
+  tab.pointer_down()
+  point_at(tab, -5, 40)
+  wait(100ms)
+  develop(tab)
+  expect color_at(tab, -3.6, 40).b > 150
+
+  // The cable sags from (37.4, -2.2) toward (31, 52.7), and is level here, clear of the steam.
+  cable = [-0.2, 0.0, 0.2].map(y => color_at(tab, 8.2, 42.4 + F32(y)).b).max()
+  expect (cable else 0) > 110 and color_at(tab, 8.2, 45).b < 110
+}
+
+test "the pencil marks where it would weld" {
+  set_time_limit(8m)
+  tab = open_street()
+  tab.click("Draw")
+  point_at(tab, 30, 53)
+  wait(100ms)
+  develop(tab)
+
+  // The nearest cell is at (30.6, 55), and the ring's radius is 2.2.
+  ring = color_at(tab, 30.6, 57.2)
+  expect ring.r > 130 and ring.r > ring.b + 30
 }

@@ -18,3 +18,9 @@ test "beads of charge run from the anode toward the cathode, whichever end that'
 
   expect of(sign.tubes[0]).all(piece => piece.drift == 0)
 }
+
+test "pumped gas is drawn thin, and full gas isn't" {
+  var tube = straight_tube(vec2(0, 0), vec2(20, 0), :neon)
+  tube.pump(5, 3500)
+  expect of(tube).map(piece => piece.thinness) == [0, 0, 0, 0, 0, 1, 0, 0, 0, 0, 0]
+}
