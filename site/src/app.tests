@@ -1,7 +1,7 @@
 import test_tabs { css, open_tab, wait }
 import ./rules/tube { ticks_per_second }
 import ./world { World }
-import ./street { color_at, develop, drag, open_street, point_at }
+import ./helpers { color_at, develop, drag, open_street, point_at }
 
 with test_tabs
 
@@ -47,6 +47,9 @@ test "each tube hangs from a supply, by a red clip and a blue one" {
   develop(tab)
   (anode, cathode) = (color_at(tab, 10.7, 81), color_at(tab, 51.3, 55))
   expect anode.r > anode.g + 40 and cathode.b > cathode.g + 20 and not cathode.is_glowing()
+
+  // Only the plus has an upright stroke.
+  expect color_at(tab, 12, 80.5).g > 150 and color_at(tab, 50, 54.4).g < 100
 
   // At 30 milliamps, half of the lamps in the cup's meter are lit.
   expect color_at(tab, 34.6, -4).r > 150 and color_at(tab, 37, -4).r < 70
@@ -240,6 +243,10 @@ test "the view of the charge is red by the anode and blue by the cathode" {
   develop(tab)
   (high, low) = (color_at(tab, 18, 83.1), color_at(tab, 44, 55))
   expect high.r > high.b + 30 and low.b > low.r + 30
+
+  // The light is broken into beads, which are two units apart.
+  along = List.filled_by(7, k => color_at(tab, 40 + F32(k) * 0.3, 55).g)
+  expect (along.max() else 0) - (along.min() else 0) > 60
 }
 
 test "the controls fit a phone, and the sign outlasts the loss of the GPU" {
