@@ -33,8 +33,8 @@ The charge and the gas are whole numbers, in site/src/rules. These are **proved*
 - No charge crosses dark gas. A cell with no electrode and no lit link keeps just what it had.
 - In one tick, a supply gives no more than its limit, and a loose electrode passes nothing.
 - Dark gas lights only when the voltage across it passes its threshold. If no finger is on that
-  tube, it then always does. A pure gas has the threshold in its table, and a vacuum's is as high
-  as the supply's voltage, so nothing passes it.
+  tube, it then always does. A full cell of one gas has the threshold in that gas's table, and a
+  vacuum's is as high as the supply's voltage, so nothing passes it.
 - Sealed tubes never mix their gases. A tick leaves each tube with just as much of every gas as it
   had, and filling or pumping one tube changes no other.
 
@@ -44,8 +44,8 @@ from zero. So the meter covers the tubes that are on the wall now.
 These are **only tested**:
 
 - That drawing and cutting make the right tubes, each of them in one piece.
-- That a branch steals the glow and later loses it, and that a finger, a pump or a stronger supply
-  changes the route.
+- That lit gas conducts, that a branch steals the glow and later loses it, and that a finger, a pump
+  or a stronger supply changes the route.
 - Which tube and cells a tool reaches, bending, undo, the ready-made signs and the moths.
 - What the page shows. Its tests read the picture on a software GPU. It hasn't been timed on a
   real one.

@@ -1,7 +1,7 @@
 // Where each tube's supply sits on the rail, and where its two leads run.
 import shading { Vec2, sin, vec2 }
 import ./rules/sign { Sign }
-import ./rules/tube { Pole, Tube }
+import ./rules/tube { Pole }
 import ./stage { rail_y }
 
 const slot_count = 16

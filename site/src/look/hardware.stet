@@ -1,9 +1,7 @@
 // The rail, the supplies on it, their cables, and the clips that hold those to the glass.
 import gpu
 import graphics { RenderPass }
-import shading {
-  Quad, Rgb, Rgba, Vec2, abs, exp, fract, gray, rgb, saturate, smoothstep, step, vec2,
-}
+import shading { Quad, Rgb, Rgba, Vec2, abs, fract, gray, rgb, saturate, smoothstep, step, vec2 }
 import ../rules/sign { Sign }
 import ../rules/spark
 import ../rules/tube { Pole, Tube }

@@ -2,7 +2,7 @@
 import browser
 import gpu
 import graphics { Frame, RenderPass }
-import shading { Rgb, black, exp, transparent }
+import shading { black, exp, transparent }
 import ../stage
 import ../world { World }
 import ./cursor

@@ -3,7 +3,7 @@
 import shading { Vec2, vec2 }
 import ../rules/gas { Gas }
 import ../rules/glass { Glass }
-import ../rules/glasswork { Ends, spacing }
+import ../rules/glasswork { spacing }
 import ../rules/sign { Sign }
 import ../rules/tube { Pole, Tube }
 import ../shop/gallery
