@@ -3,6 +3,7 @@ import shading { Camera2d, Vec2, saturate }
 import extra/undo { History }
 import ./moths { Moth }
 import ./rules/gas { Gas }
+import ./rules/laws
 import ./rules/mains
 import ./rules/sign { Sign }
 import ./rules/tube { Milliamps, ticks_per_second }
@@ -61,7 +62,16 @@ fn World.frame_sign(edit self) {
 // The time for shaders. It starts over every hour, since an F32 would lose its fine digits.
 pub fn World.seconds(self) -> F32 { F32(@ticks % (3600 * ticks_per_second)) / ticks_per_second }
 
+// The sign once an open valve has done one tick's work.
+fn World.after_valve(self) -> Sign {
+  var bench = copy @bench, sign = @sign
+  bench.tick(edit sign)
+  sign
+}
+
 pub fn World.tick(edit self) {
+  claim laws.all_obey((old self).after_valve(), @sign, old @settings.limit, (old @bench).finger())
+
   @ticks += 1
   @bench.tick(edit @sign)
   @sign.tick(mains.available(@settings.limit, @ticks), @bench.finger())

@@ -93,7 +93,15 @@ pub fn arm_count(glass: Glass, cell: Size) -> Size {
   glass.links.count(link => link.a == cell or link.b == cell)
 }
 
+pub spec fn is_near(a: Vec2, b: Vec2, reach: F32) -> Bool {
+  (a - b).length_squared() <= reach * reach
+}
+
 pub fn cells_near(glass: Glass, at: Vec2, reach: F32) -> List<Size> {
+  claim every k in result {
+    k < glass.cells.size and is_near(glass.cells[k].at, at, reach)
+  }
+
   var found = List<Size>()
   for k, cell in glass.cells {
     if (cell.at - at).length_squared() <= reach * reach { found.push(k) }

@@ -1,5 +1,5 @@
 import shading { vec2 }
-import ./gas { Mix }
+import ./gas { Gas, Mix }
 import ./glass { Glass }
 import ./tube { ticks_per_second }
 

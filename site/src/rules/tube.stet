@@ -3,6 +3,7 @@ import shading { Vec2 }
 import ./charge { Charges, Share }
 import ./gas { Gas }
 import ./glass { Glass }
+import ./laws
 import ./spark { Spark }
 
 pub const ticks_per_second = 120
@@ -63,46 +64,16 @@ pub fn Tube.flush(edit self, cell: Size, kind: Gas, share: Share) {
   @glass.flush(cell, kind, share)
 }
 
-// Whether the voltage across a link is past its gas's threshold.
-pub spec fn Tube.is_past_threshold(self, k: Int) -> Bool {
-  link = @glass.links[k]
-  across = (@charges.stored[link.a] - @charges.stored[link.b]).abs()
-  across > @glass.cells[link.a].mix.threshold() and across > @glass.cells[link.b].mix.threshold()
-}
-
-// Whether a cell has no electrode, and no lit link.
-pub spec fn Tube.is_cut_off(self, cell: Int) -> Bool {
-  @anode != cell and @cathode != cell and every k, link in @glass.links {
-    not @sparks[k].is_lit() or (link.a != cell and link.b != cell)
-  }
-}
-
 // Moves on by one tick. `touched` lists the cells that are under a finger.
 pub fn Tube.tick(edit self, limit: Milliamps, touched: [Size] = []) {
-  // Dark gas lights only when the voltage across it passes its threshold. Unless a finger is on the
-  // glass, it then always does.
-  claim @sparks.size == old @sparks.size
-  claim every k in 0..@sparks.size {
-    if @sparks[k].is_lit() { (old @sparks)[k].is_lit() or (old self).is_past_threshold(k) }
+  claim laws.obeys(old self, self, limit)
+
+  // Gas that's past its threshold always lights, unless a finger is on it.
+  claim every k, link in old @glass.links {
+    if laws.is_past_threshold(old self, k) and not touched.has(link.a) and not touched.has(link.b) {
+      @sparks[k].is_lit()
+    }
   }
-
-  claim every k in 0..@sparks.size {
-    if touched.is_empty() and (old self).is_past_threshold(k) { @sparks[k].is_lit() }
-  }
-
-  // No charge crosses dark gas, so a cell with that on every side keeps just what it had.
-  claim every spark in @sparks { spark.is_lit() or spark.carried == 0 }
-  claim every cell in 0..@glass.cells.size {
-    if @is_cut_off(cell) { @charges.stored[cell] == (old @charges.stored)[cell] }
-  }
-
-  // The supply keeps to its limit, and charge passes only through an electrode that's clipped on.
-  claim 0 <= @charges.entered - old @charges.entered <= limit * spark.milliamp
-  claim if @anode is none { @charges.entered == old @charges.entered }
-  claim if @cathode is none { @charges.left == old @charges.left }
-
-  // No gas gets in or out, or turns into another.
-  claim every kind: Gas { @glass.total(kind) == old @glass.total(kind) }
 
   @excite(touched)
   @conduct(limit, @shares())
@@ -124,7 +95,7 @@ fn Tube.conduct(edit self, limit: Milliamps, shares: [Share]) {
   require shares.size == @sparks.size
   proved require every k in 0..shares.size { @sparks[k].is_lit() or shares[k] == 0 }
   claim every cell in 0..@glass.cells.size {
-    if (old self).is_cut_off(cell) { @charges.stored[cell] == (old @charges.stored)[cell] }
+    if laws.is_cut_off(old self, cell) { @charges.stored[cell] == (old @charges.stored)[cell] }
   }
 
   claim @sparks.size == old @sparks.size
