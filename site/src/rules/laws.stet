@@ -2,10 +2,13 @@
 // tick, so nothing between a tube and the page can get around them.
 import shading { Vec2 }
 import ./gas { Gas }
+import ./glass { Link }
 import ./glasswork
 import ./sign { Sign }
 import ./spark
 import ./tube { Milliamps, Tube }
+
+part proofs/laws
 
 // Every tube of the sign obeys the laws, and none comes or goes.
 pub spec fn all_obey(before: Sign, after: Sign, limit: Milliamps, finger: Vec2?) -> Bool {
@@ -20,6 +23,8 @@ pub spec fn obeys(before: Tube, after: Tube, limit: Milliamps) -> Bool {
     and keeps_limit(before, after, limit)
     and lights_only_past_threshold(before, after)
     and dark_gas_passes_nothing(before, after)
+    and vacuum_passes_nothing(before, after)
+    and every_cell_balances(before, after)
 }
 
 // The same cells open into each other, and the electrodes stay where they are.
@@ -40,6 +45,7 @@ pub spec fn keeps_limit(before: Tube, after: Tube, limit: Milliamps) -> Bool {
   entered = after.charges.entered - before.charges.entered
   left = after.charges.left - before.charges.left
   0 <= entered <= limit * spark.milliamp
+    and 0 <= left
     and (before.electrode(:anode) is not none or entered == 0)
     and (before.electrode(:cathode) is not none or left == 0)
 }
@@ -85,4 +91,86 @@ pub spec fn dark_gas_passes_nothing(before: Tube, after: Tube) -> Bool {
     and every cell, stored in after.charges.stored {
       if is_cut_off(after, cell) { before.charges.stored.get(cell) == stored }
     }
+}
+
+// Nor does any cross into a vacuum or out of one, even if it was lit when it was pumped out.
+pub spec fn vacuum_passes_nothing(before: Tube, after: Tube) -> Bool {
+  after.sparks.size == before.sparks.size and every k, link in before.glass.links {
+    cells = before.glass.cells
+    if cells[link.a].mix.pressure() < gas.vacuum or cells[link.b].mix.pressure() < gas.vacuum {
+      after.sparks[k].carried == 0
+    }
+  }
+}
+
+// A cell gains just what its links say that they've carried to it. Besides that, all that entered
+// the tube went into the anode's cell, and all that left came out of the cathode's.
+pub spec fn every_cell_balances(before: Tube, after: Tube) -> Bool {
+  after.charges.stored.size == before.charges.stored.size
+    and every cell, stored in after.charges.stored {
+      stored
+        == before.charges.stored[cell]
+          + inflow(after.glass.links, after.sparks.map(state => state.carried), cell)
+          + through_clips(before, after, cell)
+    }
+}
+
+pub spec fn through_clips(before: Tube, after: Tube, cell: Int) -> Int {
+  (if before.electrode(:anode) == cell {
+    after.charges.entered - before.charges.entered
+  } else {
+    0
+  })
+    - (if before.electrode(:cathode) == cell {
+      after.charges.left - before.charges.left
+    } else {
+      0
+    })
+}
+
+// What the links have brought to a cell, less what they've taken from it.
+pub spec fn inflow(links: [Link], carried: [Int], cell: Int) -> Int {
+  if links.is_empty() or carried.size < links.size { return 0 }
+  last = links.size - 1
+  inflow(links[..last], carried, cell) + brought(links[last], carried[last], cell)
+}
+
+pub spec fn brought(link: Link, amount: Int, cell: Int) -> Int {
+  if link.b == cell { amount } else if link.a == cell { -amount } else { 0 }
+}
+
+// It follows that a stretch of any size and shape, lit or not, can't gain or lose charge across the
+// dark gas that walls it off. Only an electrode inside it can change what it stores.
+pub proof fn walled_off_stretch_keeps_its_charge(
+  before: Tube,
+  after: Tube,
+  limit: Milliamps,
+  stretch: [Size],
+) {
+  require obeys(before, after, limit)
+  require every cell in stretch {
+    cell < after.glass.cells.size and stretch.count(other => other == cell) == 1
+  }
+
+  require every k, link in after.glass.links {
+    stretch.has(link.a) == stretch.has(link.b) or not after.sparks[k].is_lit()
+  }
+
+  spec entered = after.charges.entered - before.charges.entered
+  spec left = after.charges.left - before.charges.left
+  claim stored_in(after, stretch)
+    == stored_in(before, stretch)
+      + (if before.electrode(:anode) is some(cell) and stretch.has(cell) { entered } else { 0 })
+      - (if before.electrode(:cathode) is some(cell) and stretch.has(cell) { left } else { 0 })
+
+  prove every cell: Size? {
+    times_in(stretch, cell) == (if cell is some(index) and stretch.has(index) { 1 } else { 0 })
+  }
+
+  stretch_balances(before, after, stretch)
+  nothing_flows_into(stretch, after.glass.links, after.sparks.map(state => state.carried))
+}
+
+pub spec fn stored_in(tube: Tube, stretch: [Size]) -> Int {
+  stretch.sum(cell => tube.charges.stored.get(cell) else 0)
 }

@@ -98,33 +98,58 @@ fn Tube.conduct(edit self, limit: Milliamps, shares: [Share]) {
     if laws.is_cut_off(old self, cell) { @charges.stored[cell] == (old @charges.stored)[cell] }
   }
 
+  claim laws.every_cell_balances(old self, self)
   claim @sparks.size == old @sparks.size
   claim every k in 0..@sparks.size {
     @sparks[k].is_lit() == (old @sparks)[k].is_lit() and (shares[k] > 0 or @sparks[k].carried == 0)
   }
 
-  claim 0 <= @charges.entered - old @charges.entered <= limit * spark.milliamp
-  claim if @anode is none { @charges.entered == old @charges.entered }
-  claim if @cathode is none { @charges.left == old @charges.left }
+  claim laws.keeps_limit(old self, self, limit)
 
   // A long tube gets more rounds of hops, or its far end would starve while it fills.
   rounds = 2 * max(32, shares.size / 6)
   portion = limit * spark.milliamp / rounds
   var carried = List.filled(shares.size, 0)
+  prove every cell in 0..@glass.cells.size { laws.inflow(@glass.links, carried, cell) == 0 } by {
+    laws.nothing_flows_at_first(@glass.links, carried, cell)
+  }
+
   for round in 0..rounds {
     invariant 0 <= @charges.entered - old @charges.entered <= round * portion
     invariant every k in 0..shares.size { shares[k] > 0 or carried[k] == 0 }
+    invariant every cell, stored in @charges.stored {
+      stored
+        == (old @charges.stored)[cell]
+          + laws.inflow(@glass.links, carried, cell)
+          + laws.through_clips(old self, self, cell)
+    }
 
     if @anode is some(cell) { @charges.feed(cell, portion) }
     for turn in 0..shares.size {
+      invariant every cell, stored in @charges.stored {
+        stored
+          == (old @charges.stored)[cell]
+            + laws.inflow(@glass.links, carried, cell)
+            + laws.through_clips(old self, self, cell)
+      }
+
       // Every other round runs backward, so that no branch is always first in line at a fork.
       k = if round % 2 == 0 { turn } else { shares.size - 1 - turn }
       link = @glass.links[k]
+      spec earlier = carried
       if shares[k] > 0 { carried[k] += @charges.hop(link.a, link.b, shares[k]) }
+      prove every cell in 0..@glass.cells.size {
+        laws.inflow(@glass.links, carried, cell)
+          == laws.inflow(@glass.links, earlier, cell)
+            + laws.brought(link, carried[k] - earlier[k], cell)
+      } by {
+        laws.one_link_carries_more(@glass.links, earlier, carried, k, cell)
+      }
     }
 
     if @cathode is some(cell) { @charges.drain(cell) }
   }
 
   for k, amount in carried { @sparks[k].carry(amount) }
+  prove @sparks.map(state => state.carried) == carried
 }

@@ -115,3 +115,29 @@ test "with no way out, the tube stores all that enters" {
   expect fork.tube.charges.stored.sum() == 30 * spark.milliamp * ticks_per_second
   expect fork.tube.charges.left == 0
 }
+
+test "a lit stretch that's walled off by dark gas evens out its charge, and loses none" {
+  var fork = Fork([30])
+  fork.run(3)
+  before: List<Int> = fork.tube.charges.stored[11..30].map(stored => Int(stored))
+  for _ in 0..10 { fork.tube.tick(0, [10, 30]) }
+  after = fork.tube.charges.stored[11..30]
+  expect fork.tube.sparks[fork.middles[0]].is_lit()
+  expect after[0] < before[0] and after[18] > before[18]
+  expect after.sum() == before.sum()
+}
+
+test "charge enters at the anode's cell and leaves at the cathode's, wherever they're clipped" {
+  var fork = Fork([30])
+  fork.tube.clip(:anode, 20)
+  fork.tube.clip(:cathode, 12)
+  fork.tube.tick(30)
+  expect fork.tube.charges.stored[20] == 96_000 and fork.tube.charges.stored.sum() == 96_000
+
+  fork.run(3)
+  expect fork.tube.charges.stored[12] == 0 and fork.tube.charges.left > 0
+
+  // The link from cell 15 to cell 16 runs against the current.
+  backward = fork.tube.glass.links.find(glass.Link { a: 15, b: 16 }) else panic("they're joined")
+  expect fork.tube.sparks[backward].carried / spark.milliamp <= -29
+}

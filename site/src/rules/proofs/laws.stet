@@ -1,0 +1,70 @@
+// Lemmas about what the links carry to a cell, and to a stretch of cells.
+part of laws
+
+pub proof fn nothing_flows_at_first(links: [Link], carried: [Int], cell: Int) {
+  require every amount in carried { amount == 0 }
+  claim inflow(links, carried, cell) == 0
+
+  if links.size > 0 {
+    nothing_flows_at_first(links[..links.size - 1], carried, cell)
+  }
+}
+
+pub proof fn one_link_carries_more(links: [Link], before: [Int], after: [Int], k: Int, cell: Int) {
+  require links.size <= before.size == after.size and 0 <= k < before.size
+  require every other in 0..before.size { other == k or after[other] == before[other] }
+  claim inflow(links, after, cell)
+    == inflow(links, before, cell)
+      + (if k < links.size { brought(links[k], after[k] - before[k], cell) } else { 0 })
+
+  if links.size > 0 {
+    one_link_carries_more(links[..links.size - 1], before, after, k, cell)
+  }
+}
+
+spec fn times_in(stretch: [Size], wanted: Size?) -> Int { stretch.count(cell => wanted == cell) }
+
+spec fn inflow_to(stretch: [Size], links: [Link], carried: [Int]) -> Int {
+  stretch.sum(cell => inflow(links, carried, cell))
+}
+
+// A stretch's books are its cells' books, added up.
+proof fn stretch_balances(before: Tube, after: Tube, stretch: [Size]) {
+  require every_cell_balances(before, after)
+  require every cell in stretch { cell < after.glass.cells.size }
+  claim stored_in(after, stretch)
+    == stored_in(before, stretch)
+      + inflow_to(stretch, after.glass.links, after.sparks.map(state => state.carried))
+      + times_in(stretch, before.electrode(:anode)) * (
+        after.charges.entered - before.charges.entered
+      )
+      - times_in(stretch, before.electrode(:cathode)) * (after.charges.left - before.charges.left)
+
+  if stretch.size > 0 { stretch_balances(before, after, stretch[..stretch.size - 1]) }
+}
+
+// A link with both ends in a stretch takes from one cell what it brings to another.
+proof fn nothing_flows_into(stretch: [Size], links: [Link], carried: [Int]) {
+  require links.size <= carried.size
+  require every k, link in links {
+    times_in(stretch, link.a) == times_in(stretch, link.b) or carried[k] == 0
+  }
+
+  claim inflow_to(stretch, links, carried) == 0
+
+  if links.size > 0 {
+    nothing_flows_into(stretch, links[..links.size - 1], carried)
+    last_link_flows(stretch, links, carried)
+  }
+}
+
+proof fn last_link_flows(stretch: [Size], links: [Link], carried: [Int]) {
+  require 0 < links.size <= carried.size
+
+  spec last = links.size - 1
+  claim inflow_to(stretch, links, carried)
+    == inflow_to(stretch, links[..last], carried)
+      + (times_in(stretch, links[last].b) - times_in(stretch, links[last].a)) * carried[last]
+
+  if stretch.size > 0 { last_link_flows(stretch[..stretch.size - 1], links, carried) }
+}
