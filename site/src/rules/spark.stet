@@ -2,6 +2,8 @@
 import ./charge { Share, Voltage, whole }
 import ./gas
 
+part proofs/spark
+
 // A fraction, in parts of `most`. It's finer than a Share, so that it can change slowly.
 pub const most = 1_000_000
 pub type Level = Int where 0 <= it <= most
@@ -31,6 +33,7 @@ pub type Spark {
   pub readonly warmth: Level = 0,
   pub readonly carried: Int = 0,
 }
+  claim @ionization == 0 or @ionization >= least_ionized
 
 pub fn Spark.new() -> Spark { Spark {} }
 
@@ -40,6 +43,12 @@ pub fn Spark.is_lit(self) -> Bool { @ionization > 0 }
 pub fn Spark.excite(edit self, across: Voltage, threshold: Int, is_touched: Bool = false) {
   claim if not old @is_lit() and not is_touched { @is_lit() == (across > threshold) }
   claim if is_touched { @is_lit() == (across > threshold * finger_factor) }
+
+  // Nine milliamps, either way, keep lit gas lit. With no current, it fades at every tick.
+  claim if old @is_lit() and not is_touched and old @carried.abs() >= 9 * milliamp { @is_lit() }
+  claim if old @is_lit() and old @carried == 0 and across <= threshold and threshold >= 0 {
+    @ionization < old @ionization
+  }
 
   sustained = ionization_for(@carried)
   @warmth += (sustained - @warmth) / warming_ticks
@@ -54,6 +63,13 @@ pub fn Spark.excite(edit self, across: Voltage, threshold: Int, is_touched: Bool
   }
 }
 
+// What `excite` would make of it, for the claims that compare two sparks.
+pub fn Spark.excited(self, across: Voltage, threshold: Int, is_touched: Bool = false) -> Spark {
+  var next = self
+  next.excite(across, threshold, is_touched)
+  next
+}
+
 // The ionization that a steady current settles at. It grows with the current's square, so the
 // branch that has a little more than its rival soon has it all.
 fn ionization_for(carried: Int) -> Level {
@@ -65,6 +81,7 @@ fn ionization_for(carried: Int) -> Level {
 // third as well, so a branch that has burned for long can lose its glow to one that has rested.
 pub fn Spark.share(self, pressure: Size) -> Share {
   claim if not @is_lit() or pressure < gas.vacuum { result == 0 }
+  claim if @is_lit() and pressure >= gas.thin { result >= whole / 10 }
 
   if pressure < gas.vacuum { return 0 }
   conductance = 3 * @ionization * (min(pressure, gas.thin) - gas.vacuum) / (gas.thin - gas.vacuum)

@@ -39,3 +39,22 @@ test "a finger puts lit gas out, until the voltage is four times the threshold" 
   spark.excite(401, 100, is_touched: true)
   expect spark.is_lit()
 }
+
+type Current = Int where -120 <= it <= 120
+
+test "the gain from a burst of current lasts a while, and then it's gone" (milliamps: Current) {
+  var busy = after_carrying(9, 200), idle = copy busy
+  for current in List.filled(30, max(milliamps.abs(), 10)) + List.filled(60, 9) {
+    busy.carry((if milliamps < 0 { -current } else { current }) * milliamp)
+    busy.excite(0, 100)
+    idle.excite(0, 100)
+    expect busy.share(gas.full) > idle.share(gas.full)
+  }
+
+  for _ in 0..600 {
+    busy.excite(0, 100)
+    idle.excite(0, 100)
+  }
+
+  expect busy.share(gas.full) <= idle.share(gas.full)
+}

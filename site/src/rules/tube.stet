@@ -67,12 +67,8 @@ pub fn Tube.flush(edit self, cell: Size, kind: Gas, share: Share) {
 // Moves on by one tick. `touched` lists the cells that are under a finger.
 pub fn Tube.tick(edit self, limit: Milliamps, touched: [Size] = []) {
   claim laws.obeys(old self, self, limit)
-
-  // Gas that's past its threshold always lights, unless a finger is on it.
   claim every k, link in old @glass.links {
-    if laws.is_past_threshold(old self, k) and not touched.has(link.a) and not touched.has(link.b) {
-      @sparks[k].is_lit()
-    }
+    touched.has(link.a) or touched.has(link.b) or laws.burns_freely(old self, self, k)
   }
 
   @excite(touched)
@@ -101,7 +97,10 @@ fn Tube.conduct(edit self, limit: Milliamps, shares: [Share]) {
   claim laws.every_cell_balances(old self, self)
   claim @sparks.size == old @sparks.size
   claim every k in 0..@sparks.size {
-    @sparks[k].is_lit() == (old @sparks)[k].is_lit() and (shares[k] > 0 or @sparks[k].carried == 0)
+    (state, was) = (@sparks[k], (old @sparks)[k])
+    state.ionization == was.ionization
+      and state.warmth == was.warmth
+      and (shares[k] > 0 or state.carried == 0)
   }
 
   claim laws.keeps_limit(old self, self, limit)

@@ -141,3 +141,14 @@ test "charge enters at the anode's cell and leaves at the cathode's, wherever th
   backward = fork.tube.glass.links.find(glass.Link { a: 15, b: 16 }) else panic("they're joined")
   expect fork.tube.sparks[backward].carried / spark.milliamp <= -29
 }
+
+// The voltage along the branch for each milliamp, after a second of burning steadily.
+fn resistance_at(limit: Milliamps) -> Int {
+  var fork = Fork([10])
+  fork.run(1, limit: limit)
+  fork.tube.charges.across(7, 16) / limit
+}
+
+test "a tube that carries more current needs less voltage for each milliamp" {
+  for limit in 10..24 { expect resistance_at(limit + 1) < resistance_at(limit) }
+}
