@@ -37,6 +37,13 @@ pub fn even_points(line: [Vec2], least_gaps: Size = 1) -> List<Vec2> {
   points
 }
 
+// Whether the cells that were there are just as they were, and any new ones are full of one gas.
+pub spec fn is_grown(before: [Cell], after: [Cell], kind: Gas) -> Bool {
+  before.size <= after.size and every k, cell in after {
+    if k < before.size { identical(cell, before[k]) } else { cell.mix == Mix.pure(kind) }
+  }
+}
+
 // Lays glass that's full of one gas along a line. It starts at the cell `from` and stops at the
 // cell `to`, or makes a new sealed end where one of those is none.
 pub fn lay(
@@ -47,6 +54,8 @@ pub fn lay(
   to: Size? = none,
   is_painted: Bool = false,
 ) -> Ends {
+  claim is_grown(old glass.cells, glass.cells, kind)
+
   // Paint goes on the cells between the ends, so there has to be one.
   points = even_points(line, least_gaps: if is_painted { 2 } else { 1 })
   mix = Mix.pure(kind)

@@ -26,9 +26,17 @@ pub type Tube {
   claim if @anode is some(cell) { cell < @glass.cells.size }
   claim if @cathode is some(cell) { cell < @glass.cells.size }
 
-// A new tube is dark, holds no charge and isn't connected.
+// Whether it's dark, holds no charge and has nothing on its books.
+pub spec fn Tube.is_new(self) -> Bool {
+  @charges.entered == 0
+    and @charges.left == 0
+    and (every stored in @charges.stored { stored == 0 })
+    and (every spark in @sparks { not spark.is_lit() })
+}
+
+// A new tube isn't connected.
 pub fn Tube.new(take glass: Glass) -> Tube {
-  claim result.sparks.all(spark => not spark.is_lit())
+  claim result.is_new() and identical(result.glass, old glass)
 
   Tube { charges: Charges(glass.cells.size), sparks: List.filled(glass.links.size, Spark()), glass }
 }

@@ -1,6 +1,6 @@
 // The signs that the shop has made already.
 import shading { Vec2, vec2 }
-import ../rules/gas { Gas }
+import ../rules/gas { Gas, Mix }
 import ../rules/glass { Glass }
 import ../rules/sign { Sign }
 import ../rules/tube { Milliamps, Tube }
@@ -31,6 +31,8 @@ pub fn Design.sign(self) -> Sign {
 
 // A tube with an electrode at each end of its trunk.
 pub fn tube_of(kind: Gas, trunk: [Leg], branches: [Str] = []) -> Tube {
+  claim result.is_new() and every cell in result.glass.cells { cell.mix == Mix.pure(kind) }
+
   var glass = Glass()
   ends = pattern.lay(edit glass, trunk, kind)
   for branch in branches {

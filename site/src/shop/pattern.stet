@@ -68,6 +68,7 @@ pub fn lay(
   to: Size? = none,
 ) -> Ends {
   require legs.size > 0
+  claim glasswork.is_grown(old glass.cells, glass.cells, kind)
 
   var ends: Ends? = none
   for k, leg in legs {
@@ -89,6 +90,7 @@ pub fn lay(
 // Lays a branch, and welds each of its ends to any glass that's there.
 pub fn lay_branch(edit glass: Glass, legs: [Leg], kind: Gas) -> Ends {
   require legs.size > 0
+  claim glasswork.is_grown(old glass.cells, glass.cells, kind)
 
   from = glasswork.weld_cell(glass, legs[0].line[0], weld_reach)
   to = glasswork.weld_cell(glass, legs[legs.size - 1].line[points_per_leg], weld_reach)

@@ -15,10 +15,18 @@ pub fn nearest_cell(glass: Glass, at: Vec2) -> Size? {
   glasswork.cells_near(glass, at, grasp).min_by(k => (glass.cells[k].at - at).length())
 }
 
+pub spec fn Spot.is_on(self, sign: Sign) -> Bool {
+  @tube < sign.tubes.size and @cell < sign.tubes[@tube].glass.cells.size
+}
+
 pub fn Spot.place(self, sign: Sign) -> Vec2 { sign.tubes[@tube].glass.cells[@cell].at }
 
 // The nearest of the cells that `choose` finds, which is one or none for each tube.
 pub fn nearest_of(sign: Sign, at: Vec2, choose: fn(Glass) -> Size?) -> Spot? {
+  claim if result is some(spot) {
+    spot.tube < sign.tubes.size and choose(sign.tubes[spot.tube].glass) == spot.cell
+  }
+
   var spots = List<Spot>()
   for k, tube in sign.tubes {
     if choose(tube.glass) is some(cell) { spots.push(Spot { tube: k, cell }) }

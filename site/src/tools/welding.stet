@@ -1,8 +1,8 @@
 // Turns a drawn line into glass. It's welded to a tube only where it starts or stops on one, so a
 // line that crosses a tube passes over it and stays sealed.
 import shading { Vec2, vec2 }
-import ../rules/gas { Gas }
-import ../rules/glass { Glass }
+import ../rules/gas { Gas, Mix }
+import ../rules/glass { Cell, Glass }
 import ../rules/glasswork { spacing }
 import ../rules/sign { Sign }
 import ../rules/tube { Pole, Tube }
@@ -21,6 +21,11 @@ pub type Refusal = too_short | tube_too_long | wall_full | no_letters
 
 // Where a line that starts or stops here would be welded. A tube's end is preferred to its side.
 pub fn weld_spot(sign: Sign, at: Vec2) -> Spot? {
+  // So a tube that isn't near either end of a line is never welded, even if the line crosses it.
+  claim if result is some(spot) {
+    spot.is_on(sign) and glasswork.is_near(spot.place(sign), at, grasp)
+  }
+
   reach.nearest_of(sign, at, glass => {
     tips =
       glasswork.cells_near(glass, at, grasp).filter(cell => glasswork.arm_count(glass, cell) == 1)
@@ -29,9 +34,32 @@ pub fn weld_spot(sign: Sign, at: Vec2) -> Spot? {
   })
 }
 
+// What drawing a line does. The tubes that it starts and stops on become one new tube, in which
+// each of their cells has the gas that it had, and the new glass has the gas that was chosen. Every
+// other tube is just as it was.
+pub spec fn is_drawn(before: Sign, after: Sign, line: [Vec2], kind: Gas) -> Bool {
+  made = after.tubes.last() else return false
+  if line.is_empty() { return false }
+  (first, second) = (weld_spot(before, line[0])?.tube, weld_spot(before, line[line.size - 1])?.tube)
+  welded = cells_of(before, first) + (if second == first { [] } else { cells_of(before, second) })
+  made.is_new()
+    and glasswork.is_grown(welded, made.glass.cells, kind)
+    and identical(after.tubes, all_but(before.tubes, first, second) + [made])
+}
+
+spec fn cells_of(sign: Sign, index: Size?) -> [Cell] {
+  if index is some(k) and k < sign.tubes.size { sign.tubes[k].glass.cells } else { [] }
+}
+
+spec fn all_but(tubes: [Tube], first: Size?, second: Size?) -> [Tube] {
+  last = tubes.last() else return []
+  k = tubes.size - 1
+  all_but(tubes[..k], first, second) + (if first == k or second == k { [] } else { [last] })
+}
+
 // A tube that's welded is made anew, so it starts dark and has to strike again.
 pub fn draw(edit sign: Sign, drawn: [Vec2], kind: Gas) {
-  claim if fails { identical(sign, old sign) }
+  claim if fails { identical(sign, old sign) } else { is_drawn(old sign, sign, drawn, kind) }
 
   if glasswork.length_of(drawn) < shortest_line { fail Refusal.too_short }
   (from, to) = (weld_spot(sign, drawn[0]), weld_spot(sign, drawn[drawn.size - 1]))
@@ -45,6 +73,8 @@ pub fn draw(edit sign: Sign, drawn: [Vec2], kind: Gas) {
 
   var others = List<Tube>()
   for k, tube in sign.tubes {
+    invariant identical(others, all_but(sign.tubes[..k], from?.tube, to?.tube))
+
     if k != from?.tube and k != to?.tube { others.push(tube) }
   }
 
@@ -79,6 +109,8 @@ fn smooth(drawn: [Vec2], start: Vec2?, stop: Vec2?) -> List<Vec2> {
 
 // A line that comes back to its start is a ring, whose two halves are branches.
 fn new_tube(line: [Vec2], kind: Gas) -> Tube {
+  claim result.is_new() and glasswork.is_grown([], result.glass.cells, kind)
+
   var glass = Glass()
   half = line.size / 2
   is_ring = (line[line.size - 1] - line[0]).length() < grasp and half > 4
@@ -93,6 +125,8 @@ fn new_tube(line: [Vec2], kind: Gas) -> Tube {
 
 // An electrode at the end that's being lengthened moves out to the new end.
 fn extended(tube: Tube, cell: Size, line: [Vec2], kind: Gas) -> Tube {
+  claim result.is_new() and glasswork.is_grown(tube.glass.cells, result.glass.cells, kind)
+
   var glass = tube.glass
   is_tip = glasswork.arm_count(glass, cell) == 1
   ends = glasswork.lay(edit glass, line, kind, from: cell)
@@ -107,6 +141,10 @@ fn extended(tube: Tube, cell: Size, line: [Vec2], kind: Gas) -> Tube {
 
 // Two tubes that are bridged become one. Each gives it the electrode that's farther from the weld.
 fn bridged(sign: Sign, start: Spot, stop: Spot, line: [Vec2], kind: Gas) -> Tube {
+  spec taken_in = if start.tube == stop.tube { [] } else { cells_of(sign, stop.tube) }
+  claim result.is_new()
+    and glasswork.is_grown(cells_of(sign, start.tube) + taken_in, result.glass.cells, kind)
+
   (first, second) = (sign.tubes[start.tube], sign.tubes[stop.tube])
   var glass = first.glass
   if start.tube == stop.tube {
@@ -127,8 +165,18 @@ fn far_electrode(tube: Tube, weld: Size) -> Size? {
     .max_by(cell => (cells[cell].at - cells[weld].at).length())
 }
 
+// A word is one more tube, which is full of the gas that was chosen. The others are as they were.
+pub spec fn is_spelled(before: Sign, after: Sign, kind: Gas) -> Bool {
+  made = after.tubes.last() else return false
+  identical(after.tubes, before.tubes + [made])
+    and made.is_new()
+    and every cell in made.glass.cells { cell.mix == Mix.pure(kind) }
+}
+
 // Hangs a word in whichever third of the wall has the least glass.
 pub fn spell(edit sign: Sign, word: Str, kind: Gas) {
+  claim if fails { identical(sign, old sign) } else { is_spelled(old sign, sign, kind) }
+
   heights: [F32; 3] = [45, 16, 74]
   y = heights.min_by(
     y => sign.tubes.sum(tube => tube.glass.cells.count(cell => (cell.at.y - y).abs() < 14))

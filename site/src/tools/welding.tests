@@ -69,3 +69,26 @@ test "a second word goes where there's room, and a word needs a letter" {
   expect sign.tubes[1].glass.cells.all(cell => cell.at.y < 30 and cell.mix == Mix.pure(:argon))
   expect spell(edit sign, "123", :neon) fails Refusal.no_letters
 }
+
+fn count_of(tube: Tube, kind: Gas) -> Size {
+  tube.glass.cells.count(cell => cell.mix == Mix.pure(kind))
+}
+
+// Each line is 20 long. That's ten new cells if it has a free end, and nine between two welds.
+test "welded glass has the gas that was chosen, and the old glass keeps its own" {
+  lines: List<(List<Vec2>, List<Size>)> = [
+    ([vec2(60, 50), vec2(80, 50)], [0, 21, 10]),
+    ([vec2(40, 70), vec2(40, 50)], [0, 21, 10]),
+    ([vec2(30, 50), vec2(40, 51), vec2(50, 50)], [0, 21, 9]),
+    ([vec2(40, 30), vec2(40, 50)], [21, 21, 9]),
+  ]
+
+  for (line, counts) in lines {
+    var sign = two_tubes()
+    run(edit sign, 1)
+    draw(edit sign, line, :krypton)
+    made = sign.tubes[sign.tubes.size - 1]
+    expect [Gas.neon, :argon, :krypton].map(kind => count_of(made, kind)) == counts
+    expect made.glass.cells.size == counts.sum() and made.charges.entered == 0
+  }
+}
