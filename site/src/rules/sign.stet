@@ -1,5 +1,6 @@
 // The whole sign, which is any number of tubes that are sealed from one another.
 import shading { Vec2 }
+import ./gas { Gas }
 import ./glasswork
 import ./laws
 import ./tube { Milliamps, Tube }
@@ -7,6 +8,9 @@ import ./tube { Milliamps, Tube }
 pub const finger_reach: F32 = 4
 
 pub data Sign { tubes: List<Tube> = [] }
+
+// How much of one gas is in all of these tubes.
+pub spec fn total_in(tubes: [Tube], kind: Gas) -> Int { tubes.sum(tube => tube.glass.total(kind)) }
 
 // Moves on by one tick. Each tube has its own supply, and all have the same limit.
 pub fn Sign.tick(edit self, limit: Milliamps, finger: Vec2? = none) {

@@ -1,5 +1,5 @@
 import shading { vec2 }
-import ./gas { Gas, Mix }
+import ./gas { Mix }
 import ./glass { Glass }
 import ./tube { ticks_per_second }
 

@@ -40,3 +40,80 @@ test "a sweep along a tube takes it all away, crumbs included" {
   cut(edit sign, [vec2(26, 30), vec2(55, 30)])
   expect sign.tubes == [two_tubes().tubes[1]]
 }
+
+// A maze has sixteen cells, which are so far apart that a snip takes just one. Each opens into the
+// next, and `shortcuts` join others too.
+type Id = Size where it < 16
+data Maze { shortcuts: List<(Id, Id)>, painted: List<Id>, anode: Id, cathode: Id }
+
+fn Maze.cell(self, id: Size) -> Cell {
+  Cell {
+    at: vec2(F32(id) * 10, 0),
+    mix: Mix.pure(Gas.all[id % 6]),
+    is_painted: @painted.any(it => it == id),
+  }
+}
+
+fn Maze.is_open(self, a: Size, b: Size) -> Bool {
+  a != b
+    and ((a - b).abs() == 1
+      or @shortcuts.any(((c, d)) => (c == a and d == b) or (c == b and d == a)))
+}
+
+// The tube that has just these cells of the maze.
+fn Maze.tube(self, ids: [Size]) -> Tube {
+  var glass = Glass()
+  for id in ids { _ = glass.add_cell(@cell(id)) }
+  for a in 0..ids.size {
+    for b in a..ids.size {
+      if @is_open(ids[a], ids[b]) { glass.join(a, b) }
+    }
+  }
+
+  Tube.wired(glass, ids.find(@anode), ids.find(@cathode))
+}
+
+// Each cell takes the lowest id that it can reach, and those with the same one are a piece.
+fn Maze.pieces(self, ids: [Size]) -> List<List<Size>> {
+  var lowest = List<Size>.filled_by(16, id => id)
+  for _ in ids {
+    for a in ids {
+      for b in ids {
+        if @is_open(a, b) { lowest[a] = min(lowest[a], lowest[b]) }
+      }
+    }
+  }
+
+  ids
+    .map(first => ids.filter(id => lowest[id] == first))
+    .filter(piece => piece.count(id => not @cell(id).is_painted) >= 4)
+}
+
+type Snips = List<Id> where it.size <= 4
+
+test "cuts leave the same glass, gas and clips as a plain model" (maze: Maze, snips: Snips) {
+  var model: List<List<Size>> = [List<Size>.filled_by(16, id => id)]
+  var sign = Sign { tubes: [maze.tube(model[0])] }
+  for snip in snips {
+    expect cut(edit sign, [maze.cell(snip).at]) == model.any(ids => ids.has(snip))
+    model = model.flat_map(ids => if ids.has(snip) {
+      maze.pieces(ids.filter(id => id != snip))
+    } else {
+      [ids]
+    })
+
+    expect sign.tubes == model.map(ids => maze.tube(ids))
+  }
+}
+
+test "the pieces of a tube whose gases have begun to blend keep that blend, but no charge" {
+  var sign = two_tubes()
+  welding.draw(edit sign, [vec2(60, 30), vec2(60, 50)], :helium)
+  run(edit sign, 1)
+  cells = copy sign.tubes[0].glass.cells
+  cut(edit sign, [vec2(40, 50)])
+  [blended, argon] = sign.tubes else panic("there are two tubes")
+  expect blended.glass.cells == cells[..21] + cells[33..] and argon.glass.cells == cells[21..30]
+  expect 0 < blended.glass.cells[20].mix.amount(:helium) < gas.full
+  expect sign.tubes.all(tube => tube.charges.entered == 0 and tube.charges.stored.sum() == 0)
+}
