@@ -2,6 +2,7 @@
 import shading { Vec2 }
 import ./charge { Share }
 import ./gas { Gas, Mix }
+import ./joining { are_joined }
 
 // Paint hides a cell's light, as between the letters of a word. It changes nothing inside.
 pub data Cell { at: Vec2, mix: Mix, is_painted: Bool = false }
@@ -17,6 +18,15 @@ pub fn Glass.new() -> Glass { Glass {} }
 // How much of one gas is inside.
 pub spec fn Glass.total(self, kind: Gas) -> Int { @cells.sum(cell => Int(cell.mix.amount(kind))) }
 
+// Whether no cell is sealed off from any other.
+pub spec fn Glass.is_one_piece(self) -> Bool { joining.are_all_joined(@links, @cells.size) }
+
+// Whether the cells before this one are all joined, and so are the rest.
+pub spec fn Glass.is_two_pieces(self, offset: Int) -> Bool {
+  joining.are_all_joined(@links, offset)
+    and every cell in offset..@cells.size { are_joined(@links, offset, cell) }
+}
+
 // Returns the new cell's index.
 pub fn Glass.add_cell(edit self, cell: Cell) -> Size {
   @cells.push(cell)
@@ -26,6 +36,7 @@ pub fn Glass.add_cell(edit self, cell: Cell) -> Size {
 // Opens one cell into another, unless they're the same cell or already open to each other.
 pub fn Glass.join(edit self, a: Size, b: Size) {
   require a < @cells.size and b < @cells.size
+  claim are_joined(@links, a, b)
 
   if a == b or @links.has(Link { a, b }) or @links.has(Link { a: b, b: a }) { return }
   @links.push(Link { a, b })
@@ -34,10 +45,21 @@ pub fn Glass.join(edit self, a: Size, b: Size) {
 // Adds all of another piece's cells and links, and returns the index of the first of those cells.
 pub fn Glass.absorb(edit self, other: Glass) -> Size {
   claim every kind: Gas { @total(kind) == old @total(kind) + other.total(kind) }
+  claim result == old @cells.size and identical(@cells, old @cells + other.cells)
+  claim if old @is_one_piece() and other.is_one_piece() { @is_two_pieces(result) }
 
   offset = @cells.size
   @cells.extend(other.cells)
   for link in other.links { @links.push(Link { a: link.a + offset, b: link.b + offset }) }
+  prove every link in old @links { @links.has(link) }
+  prove every link in other.links { are_joined(@links, link.a + offset, link.b + offset) }
+  spec moved = range_list(0, other.cells.size).map(cell => Size(cell + offset))
+  prove every cell in offset..@cells.size {
+    if other.is_one_piece() { are_joined(@links, offset, cell) }
+  } by {
+    joining.stay_joined(other.links, @links, moved, 0, cell - offset)
+  }
+
   offset
 }
 

@@ -2,6 +2,7 @@
 import shading { Vec2 }
 import ./gas { Gas, Mix }
 import ./glass { Cell, Glass }
+import ./joining { are_joined }
 
 // Neighboring cells are about this far apart. The wall is 160 wide.
 pub const spacing: F32 = 2
@@ -44,6 +45,33 @@ pub spec fn is_grown(before: [Cell], after: [Cell], kind: Gas) -> Bool {
   }
 }
 
+// Whether the links that were there still are, and the new glass is all joined to its two ends.
+pub spec fn is_laid(before: Glass, after: Glass, ends: Ends) -> Bool {
+  before.cells.size <= after.cells.size
+    and ends.first < after.cells.size
+    and ends.last < after.cells.size
+    and (every link in before.links { after.links.has(link) })
+    and are_joined(after.links, ends.first, ends.last)
+    and every cell in before.cells.size..after.cells.size {
+      are_joined(after.links, ends.first, cell)
+    }
+}
+
+pub proof fn bridge_makes_one_piece(before: Glass, offset: Size, after: Glass, ends: Ends) {
+  require before.is_two_pieces(offset) and is_laid(before, after, ends)
+  require ends.first < offset <= ends.last < before.cells.size
+  claim after.is_one_piece()
+
+  prove every sides: List<Bool> {
+    if joining.are_sealed(after.links, sides) { joining.are_sealed(before.links, sides) }
+  }
+
+  prove every cell in 0..offset { are_joined(after.links, 0, cell) }
+  prove every cell in offset..before.cells.size { are_joined(after.links, offset, cell) }
+  prove are_joined(after.links, 0, ends.first) and are_joined(after.links, offset, ends.last)
+  prove are_joined(after.links, 0, offset)
+}
+
 // Lays glass that's full of one gas along a line. It starts at the cell `from` and stops at the
 // cell `to`, or makes a new sealed end where one of those is none.
 pub fn lay(
@@ -54,7 +82,11 @@ pub fn lay(
   to: Size? = none,
   is_painted: Bool = false,
 ) -> Ends {
+  require (if from is some(cell) { cell < glass.cells.size })
+    and (if to is some(cell) { cell < glass.cells.size })
   claim is_grown(old glass.cells, glass.cells, kind)
+  claim is_laid(old glass, glass, result)
+  claim (from is none or from == result.first) and (to is none or to == result.last)
 
   // Paint goes on the cells between the ends, so there has to be one.
   points = even_points(line, least_gaps: if is_painted { 2 } else { 1 })
@@ -62,6 +94,12 @@ pub fn lay(
   first = from else glass.add_cell(Cell { at: points[0], mix })
   var previous = first
   for at in points[1..points.size - 1] {
+    invariant every link in old glass.links { glass.links.has(link) }
+    invariant are_joined(glass.links, first, previous)
+    invariant every cell in old glass.cells.size..glass.cells.size {
+      are_joined(glass.links, first, cell)
+    }
+
     added = glass.add_cell(Cell { at, mix, is_painted })
     glass.join(previous, added)
     previous = added
@@ -74,6 +112,12 @@ pub fn lay(
 
 // The cells that each cell opens into.
 pub fn neighbors(glass: Glass) -> List<List<Size>> {
+  claim result.size == glass.cells.size
+  claim every link in glass.links { result[link.a].has(link.b) and result[link.b].has(link.a) }
+  claim every cell, around in result {
+    every next in around { are_joined(glass.links, cell, next) }
+  }
+
   var found = List.filled(glass.cells.size, List<Size>())
   for link in glass.links {
     found[link.a].push(link.b)
@@ -85,16 +129,52 @@ pub fn neighbors(glass: Glass) -> List<List<Size>> {
 
 // How many links each cell is from `start`, or none if it's sealed off from there.
 pub fn steps_from(glass: Glass, start: Size) -> List<Size?> {
+  claim result.size == glass.cells.size and result.get(start) is some(some(_))
+  claim every cell, steps in result {
+    if steps is not none { are_joined(glass.links, start, cell) }
+  }
+
+  claim every link in glass.links { (result[link.a] is none) == (result[link.b] is none) }
+
   around = neighbors(glass)
   var steps = List<Size?>.filled(glass.cells.size, none), waiting = Deque<(Size, Size)>()
   waiting.push_back((start, 0))
   while waiting.pop_front() is some((cell, count)) {
+    invariant steps.size == glass.cells.size
+    invariant is_found(steps, waiting.items(), start)
+    invariant every (next, _) in waiting.items() { are_joined(glass.links, start, next) }
+    invariant every k, found in steps {
+      if found is not none { are_joined(glass.links, start, k) }
+    }
+
+    invariant every link in glass.links {
+      (steps[link.a] is none or is_found(steps, waiting.items(), link.b))
+        and (steps[link.b] is none or is_found(steps, waiting.items(), link.a))
+    }
+
     if steps[cell] is not none { continue }
     steps[cell] = count
-    for next in around[cell] { waiting.push_back((next, count + 1)) }
+    spec earlier = waiting.items()
+    for k, next in around[cell] {
+      invariant waiting.items().map(entry => entry.0)
+        == earlier.map(entry => entry.0) + around[cell][..k]
+
+      waiting.push_back((next, count + 1))
+    }
   }
 
   steps
+}
+
+spec fn is_found(steps: [Size?], waiting: [(Size, Size)], cell: Size) -> Bool {
+  steps.get(cell) is some(some(_)) or waiting.map(entry => entry.0).has(cell)
+}
+
+// The ready-made signs are welded by eye, so a slip in one of their patterns is a panic.
+pub fn insist_on_one_piece(glass: Glass) {
+  claim glass.is_one_piece()
+
+  if steps_from(glass, 0).has(none) { panic("some of a pattern's glass is sealed off") }
 }
 
 // It's 1 at a tube's end, and 3 at a fork.

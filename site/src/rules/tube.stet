@@ -22,6 +22,8 @@ pub type Tube {
   anode: Size? = none,
   cathode: Size? = none,
 }
+  // No part of a tube is sealed off from the rest, so gas that's sealed off is in another tube.
+  claim @glass.is_one_piece()
   claim @charges.stored.size == @glass.cells.size and @sparks.size == @glass.links.size
   claim if @anode is some(cell) { cell < @glass.cells.size }
   claim if @cathode is some(cell) { cell < @glass.cells.size }
@@ -36,12 +38,15 @@ pub spec fn Tube.is_new(self) -> Bool {
 
 // A new tube isn't connected.
 pub fn Tube.new(take glass: Glass) -> Tube {
+  proved require glass.is_one_piece()
   claim result.is_new() and identical(result.glass, old glass)
 
   Tube { charges: Charges(glass.cells.size), sparks: List.filled(glass.links.size, Spark()), glass }
 }
 
 pub fn Tube.wired(take glass: Glass, anode: Size?, cathode: Size?) -> Tube {
+  proved require glass.is_one_piece()
+
   var tube = Tube(glass)
   tube.clip(:anode, anode)
   tube.clip(:cathode, cathode)

@@ -2,6 +2,7 @@
 import shading { Vec2, vec2 }
 import ../rules/gas { Gas, Mix }
 import ../rules/glass { Glass }
+import ../rules/glasswork
 import ../rules/sign { Sign }
 import ../rules/tube { Milliamps, Tube }
 import ./honeycomb
@@ -39,6 +40,8 @@ pub fn tube_of(kind: Gas, trunk: [Leg], branches: [Str] = []) -> Tube {
     _ = pattern.lay_branch(edit glass, pattern.read(branch), kind)
   }
 
+  // A trunk is proved to be one piece, but a branch is welded only if it ends near other glass.
+  if not branches.is_empty() { glasswork.insist_on_one_piece(glass) }
   Tube.wired(glass, ends.first, ends.last)
 }
 

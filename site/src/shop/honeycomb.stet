@@ -21,6 +21,7 @@ pub fn tube(middle: Vec2) -> Tube {
     }
   }
 
+  glasswork.insist_on_one_piece(glass)
   end = vec2(4 * across, 0)
   Tube.wired(glass, cell_at(glass, middle - end), cell_at(glass, middle + end))
 }

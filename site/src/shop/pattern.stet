@@ -69,9 +69,16 @@ pub fn lay(
 ) -> Ends {
   require legs.size > 0
   claim glasswork.is_grown(old glass.cells, glass.cells, kind)
+  claim glasswork.is_laid(old glass, glass, result)
 
   var ends: Ends? = none
   for k, leg in legs {
+    invariant if ends is some(so_far) {
+      glasswork.is_laid(old glass, glass, so_far)
+    } else {
+      identical(glass, old glass)
+    }
+
     stop = if k == legs.size - 1 { to } else { none }
     laid = glasswork.lay(
       edit glass,

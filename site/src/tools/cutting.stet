@@ -3,6 +3,7 @@ import shading { Vec2 }
 import ../rules/gas { Gas }
 import ../rules/glass { Cell, Glass }
 import ../rules/glasswork
+import ../rules/joining
 import ../rules/sign { Sign, total_in }
 import ../rules/tube { Tube }
 
@@ -10,6 +11,9 @@ pub const cut_reach: F32 = 2.4
 
 // A piece with fewer cells than this to show is swept up.
 const smallest_piece = 4
+
+// Glass and the electrodes on it. Unlike a tube, it may be in several pieces.
+data Remnant { glass: Glass, anode: Size?, cathode: Size? }
 
 // What a cut through these points does. A tube that it misses is just as it was. Any other tube is
 // a new piece of just one tube that it met, and no gas is made.
@@ -60,7 +64,13 @@ pub fn cut(edit sign: Sign, line: [Vec2]) -> ignorable Bool {
     is_kept = tube.glass.cells.map(cell => is_spared(cell, points))
     has_cut = has_cut or is_kept.has(false)
     if is_kept.has(false) {
-      tubes.append(swept(pieces_of(part(tube, is_kept))))
+      whole = Remnant {
+        glass: tube.glass,
+        anode: tube.electrode(:anode),
+        cathode: tube.electrode(:cathode),
+      }
+
+      tubes.append(swept(pieces_of(part(whole, is_kept))))
     } else {
       tubes.push(tube)
     }
@@ -80,16 +90,16 @@ fn swept(take pieces: List<Tube>) -> List<Tube> {
   pieces.filter(piece => piece.glass.cells.count(cell => not cell.is_painted) >= smallest_piece)
 }
 
-fn pieces_of(take tube: Tube) -> List<Tube> {
-  claim every piece in result { piece.is_new() and is_part(piece.glass, old tube.glass) }
-  claim every kind: Gas { total_in(result, kind) == old tube.glass.total(kind) }
+fn pieces_of(take remnant: Remnant) -> List<Tube> {
+  claim every piece in result { piece.is_new() and is_part(piece.glass, old remnant.glass) }
+  claim every kind: Gas { total_in(result, kind) == old remnant.glass.total(kind) }
 
-  var pieces = List<Tube>(), rest = tube
+  var pieces = List<Tube>(), rest = remnant
   while not rest.glass.cells.is_empty() {
-    invariant every piece in pieces { piece.is_new() and is_part(piece.glass, old tube.glass) }
-    invariant is_part(rest.glass, old tube.glass)
+    invariant every piece in pieces { piece.is_new() and is_part(piece.glass, old remnant.glass) }
+    invariant is_part(rest.glass, old remnant.glass)
     invariant every kind: Gas {
-      total_in(pieces, kind) + rest.glass.total(kind) == old tube.glass.total(kind)
+      total_in(pieces, kind) + rest.glass.total(kind) == old remnant.glass.total(kind)
     }
 
     is_joined = glasswork.steps_from(rest.glass, 0).map(steps => steps is not none)
@@ -101,7 +111,8 @@ fn pieces_of(take tube: Tube) -> List<Tube> {
       kept_or_not(rest.glass.cells, is_joined, is_apart, kind)
     }
 
-    pieces.push(part(rest, is_joined))
+    found = part(rest, is_joined)
+    pieces.push(Tube.wired(found.glass, found.anode, found.cathode))
     rest = part(rest, is_apart)
   }
 
@@ -109,37 +120,62 @@ fn pieces_of(take tube: Tube) -> List<Tube> {
 }
 
 // The cells that are kept, and the links and electrodes that need no others.
-fn part(tube: Tube, is_kept: [Bool]) -> Tube {
-  require is_kept.size == tube.glass.cells.size
-  claim result.is_new()
+fn part(remnant: Remnant, is_kept: [Bool]) -> Remnant {
+  require is_kept.size == remnant.glass.cells.size
+  claim if is_one_piece_of(remnant.glass, is_kept) { result.glass.is_one_piece() }
   claim every cell in result.glass.cells {
-    any k, same in tube.glass.cells { is_kept[k] and identical(same, cell) }
+    any k, same in remnant.glass.cells { is_kept[k] and identical(same, cell) }
   }
 
   claim every kind: Gas {
-    result.glass.total(kind) == total_kept(tube.glass.cells, is_kept, kind)
+    result.glass.total(kind) == total_kept(remnant.glass.cells, is_kept, kind)
   }
 
   var glass = Glass(), moved = List<Size?>()
-  for k, cell in tube.glass.cells {
+  for k, cell in remnant.glass.cells {
     invariant every kind: Gas {
-      glass.total(kind) == total_kept(tube.glass.cells[..k], is_kept, kind)
+      glass.total(kind) == total_kept(remnant.glass.cells[..k], is_kept, kind)
     }
 
+    invariant moved.size == k and every j, place in moved { (place is not none) == is_kept[j] }
+    invariant every place in moved {
+      if place is some(index) { index < glass.cells.size }
+    }
+
+    invariant every index in 0..glass.cells.size { moved.has(index) }
     invariant every added in glass.cells {
-      any j, same in tube.glass.cells { is_kept[j] and identical(same, added) }
+      any j, same in remnant.glass.cells { is_kept[j] and identical(same, added) }
     }
 
     moved.push(if is_kept[k] { glass.add_cell(cell) } else { none })
   }
 
-  for link in tube.glass.links {
+  for k, link in remnant.glass.links {
+    invariant every done in remnant.glass.links[..k] {
+      if moved[done.a] is some(a) and moved[done.b] is some(b) {
+        joining.are_joined(glass.links, a, b)
+      }
+    }
+
     if moved[link.a] is some(a) and moved[link.b] is some(b) { glass.join(a, b) }
   }
 
-  anode = if tube.electrode(:anode) is some(cell) { moved[cell] } else { none }
-  cathode = if tube.electrode(:cathode) is some(cell) { moved[cell] } else { none }
-  Tube.wired(glass, anode, cathode)
+  prove if is_one_piece_of(remnant.glass, is_kept) { glass.is_one_piece() } by {
+    stays_in_one_piece(remnant.glass, is_kept, moved, glass)
+  }
+
+  anode = if remnant.anode is some(cell) { moved[cell] } else { none }
+  cathode = if remnant.cathode is some(cell) { moved[cell] } else { none }
+  Remnant { glass, anode, cathode }
+}
+
+// Whether these are just the cells that are joined to the first one.
+spec fn is_one_piece_of(glass: Glass, is_kept: [Bool]) -> Bool {
+  is_kept.get(0) == true
+    and joining.are_sealed(glass.links, is_kept)
+    and every cell, kept in is_kept {
+      if kept { joining.are_joined(glass.links, 0, cell) }
+    }
 }
 
 spec fn total_kept(cells: [Cell], is_kept: [Bool], kind: Gas) -> Int {
@@ -158,4 +194,26 @@ proof fn kept_or_not(cells: [Cell], is_kept: [Bool], is_left: [Bool], kind: Gas)
     == cells.sum(cell => Int(cell.mix.amount(kind)))
 
   if cells.size > 0 { kept_or_not(cells[..cells.size - 1], is_kept, is_left, kind) }
+}
+
+proof fn stays_in_one_piece(source: Glass, is_kept: [Bool], moved: [Size?], glass: Glass) {
+  require is_one_piece_of(source, is_kept) and moved.size == is_kept.size == source.cells.size
+  require every cell, place in moved { (place is not none) == is_kept[cell] }
+  require every index in 0..glass.cells.size { moved.has(index) }
+  require every link in source.links {
+    if moved[link.a] is some(a) and moved[link.b] is some(b) {
+      joining.are_joined(glass.links, a, b)
+    }
+  }
+
+  claim glass.is_one_piece()
+
+  spec places = moved.map(place => place else 0)
+  prove every cell, place in moved {
+    if place is some(index) { joining.are_joined(glass.links, places[0], index) }
+  } by {
+    joining.stay_joined(source.links, glass.links, places, 0, cell)
+  }
+
+  prove every index in 0..glass.cells.size { joining.are_joined(glass.links, places[0], index) }
 }

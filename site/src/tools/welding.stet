@@ -141,6 +141,8 @@ fn extended(tube: Tube, cell: Size, line: [Vec2], kind: Gas) -> Tube {
 
 // Two tubes that are bridged become one. Each gives it the electrode that's farther from the weld.
 fn bridged(sign: Sign, start: Spot, stop: Spot, line: [Vec2], kind: Gas) -> Tube {
+  require start.cell < sign.tubes[start.tube].glass.cells.size
+    and stop.cell < sign.tubes[stop.tube].glass.cells.size
   spec taken_in = if start.tube == stop.tube { [] } else { cells_of(sign, stop.tube) }
   claim result.is_new()
     and glasswork.is_grown(cells_of(sign, start.tube) + taken_in, result.glass.cells, kind)
@@ -153,7 +155,9 @@ fn bridged(sign: Sign, start: Spot, stop: Spot, line: [Vec2], kind: Gas) -> Tube
   }
 
   offset = glass.absorb(second.glass)
-  _ = glasswork.lay(edit glass, line, kind, from: start.cell, to: stop.cell + offset)
+  spec apart = glass
+  ends = glasswork.lay(edit glass, line, kind, from: start.cell, to: stop.cell + offset)
+  proof glasswork.bridge_makes_one_piece(apart, offset, glass, ends)
   cathode = far_electrode(second, stop.cell).map(cell => cell + offset)
   Tube.wired(glass, far_electrode(first, start.cell), cathode)
 }
