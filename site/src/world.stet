@@ -10,6 +10,7 @@ import ./rules/tube { Milliamps, ticks_per_second }
 import ./shop/gallery { Design }
 import ./stage
 import ./tools/bench { Bench, Tool }
+import ./tools/effects
 import ./tools/welding
 import ./wiring { Lead }
 
@@ -44,6 +45,7 @@ pub type World {
   before: Sign? = none,
   ticks: Size = 0,
 }
+  claim @before is not none or @bench.grip is :idle
 
 pub fn World.new() -> World { World { sign: Design.diner.sign() } }
 
@@ -64,6 +66,8 @@ pub fn World.seconds(self) -> F32 { F32(@ticks % (3600 * ticks_per_second)) / ti
 
 // The sign once an open valve has done one tick's work.
 fn World.after_valve(self) -> Sign {
+  claim effects.is_held(@bench.grip, @sign, result)
+
   var bench = copy @bench, sign = @sign
   bench.tick(edit sign)
   sign
@@ -80,10 +84,44 @@ pub fn World.tick(edit self) {
   }
 }
 
+// What an input does to the sign, once any grip that it ends has been let go.
+spec fn is_obeyed(input: Input, before: World, sign: Sign, after: World) -> Bool {
+  grip = after.bench.grip
+  match input {
+    :press(uv) => {
+      at = before.place_of(uv)
+      effects.is_grip_of(grip, before.settings.tool, before.settings.kind)
+        and effects.is_dragged(grip, sign, after.sign, at, at)
+    }
+    :move(uv) => {
+      at = before.place_of(uv)
+      effects.is_same_work(before.bench.grip, grip)
+        and effects.is_dragged(grip, sign, after.sign, before.bench.pointer else at, at)
+    }
+    :release | :leave => identical(after.sign, sign)
+    :spell(_) => welding.is_spelled(sign, after.sign, before.settings.kind)
+
+    // These put up a whole sign in place of this one.
+    :hang(_) | :undo | :redo => grip is :idle
+  }
+}
+
 // This fails with a `welding.Refusal` if there's new glass that can't be made.
 pub fn World.apply(edit self, input: Input) {
+  claim if input is :move(_) | :leave {
+    succeeds and is_obeyed(input, old self, old @sign, self)
+  } else if succeeds {
+    any released: Sign {
+      effects.is_released(old @bench.grip, old @sign, released)
+        and is_obeyed(input, old self, released, self)
+    }
+  } else {
+    identical(@sign, old @sign) or effects.is_released(old @bench.grip, old @sign, @sign)
+  }
+
   // A grip names tubes and cells by their indexes, so it ends before anything else changes them.
   if input is not :move(_) | :leave { @let_go() }
+  spec released = @sign
 
   match input {
     :press(uv) => {
@@ -101,6 +139,7 @@ pub fn World.apply(edit self, input: Input) {
   }
 
   if input is :hang(_) | :undo | :redo { @frame_sign() }
+  prove is_obeyed(input, old self, released, self)
 }
 
 fn World.let_go(edit self) {

@@ -1,5 +1,7 @@
 import shading { vec2 }
+import ./rules/gas { Mix }
 import ./rules/glasswork
+import ./rules/meter
 import ./rules/spark
 
 fn glowing_links(world: World) -> List<Bool> {
@@ -102,5 +104,33 @@ test "whatever is done, in any order, every tube stays in one piece" (steps: Lis
   for tube in world.sign.tubes {
     expect not glasswork.steps_from(tube.glass, 0).has(none)
     expect tube.glass.cells.all(cell => cell.at.is_finite() and cell.at.y < stage.ground_y)
+  }
+}
+
+test "a branch and a word are made of the gas that's chosen, on a sign that's burning" (kind: Gas) {
+  var world = World()
+  world.apply(:hang(:bare))
+  world.settings.kind = :helium
+  use_tool(edit world, :draw, [vec2(20, 30), vec2(60, 30)])
+  for _ in 0..60 { world.tick() }
+
+  world.settings.kind = kind
+  use_tool(edit world, :draw, [vec2(40, 30), vec2(40, 10)])
+  world.apply(:spell("it"))
+  [branched, word] = world.sign.tubes else panic("there are two tubes")
+  expect branched.glass.cells.map(cell => cell.mix)
+    == List.filled(21, Mix.pure(:helium)) + List.filled(10, Mix.pure(kind))
+  expect word.glass.cells.all(cell => cell.mix == Mix.pure(kind))
+}
+
+// The laws only set a ceiling, which a supply that gave nothing would keep to as well.
+test "the world's supplies give their whole limit, until the mains flicker" {
+  for limit in [0, 10, 55, 100] {
+    var world = World()
+    world.apply(:hang(:bare))
+    use_tool(edit world, :draw, [vec2(20, 30), vec2(60, 30)])
+    world.settings.limit = limit
+    for _ in 0..ticks_per_second { world.tick() }
+    expect meter.read(world.sign).entered == limit
   }
 }

@@ -6,6 +6,7 @@ import ../rules/sign { Sign }
 import ../wiring { Electrode }
 import ./bending { Pull }
 import ./cutting
+import ./effects
 import ./reach
 import ./valve { Flow, Valve }
 import ./welding
@@ -33,6 +34,9 @@ pub type Bench {
 pub fn Bench.new() -> Bench { Bench {} }
 
 pub fn Bench.press(edit self, edit sign: Sign, at: Vec2, tool: Tool, kind: Gas) {
+  claim effects.is_grip_of(@grip, tool, kind)
+  claim effects.is_dragged(@grip, old sign, sign, at, at)
+
   @pointer = at
   @grip = grip_at(sign, at, tool, kind)
   @has_worked = @grip is :carrying(_) | :bending(_)
@@ -51,6 +55,9 @@ fn grip_at(sign: Sign, at: Vec2, tool: Tool, kind: Gas) -> Grip {
 }
 
 pub fn Bench.move(edit self, edit sign: Sign, at: Vec2) {
+  claim effects.is_same_work(old @grip, @grip)
+  claim effects.is_dragged(old @grip, old sign, sign, (old @pointer) else at, at)
+
   from = replace(edit @pointer, at) else at
   match edit @grip {
     :idle | :touching => {}
@@ -63,6 +70,9 @@ pub fn Bench.move(edit self, edit sign: Sign, at: Vec2) {
 }
 
 pub fn Bench.tick(edit self, edit sign: Sign) {
+  claim effects.is_held(old @grip, old sign, sign)
+  claim effects.is_same_work(old @grip, @grip) and identical(@pointer, old @pointer)
+
   if edit @grip is :piping(flow, some(valve)) {
     valve.tick(edit sign, flow)
     @has_worked = true
@@ -71,6 +81,14 @@ pub fn Bench.tick(edit self, edit sign: Sign) {
 
 // This fails with a `welding.Refusal` if a line that was drawn can't be made into glass.
 pub fn Bench.release(edit self, edit sign: Sign) {
+  claim if fails {
+    identical(sign, old sign)
+  } else {
+    effects.is_released(old @grip, old sign, sign)
+  }
+
+  claim @grip is :idle
+
   if replace(edit @grip, :idle) is :drawing(line, kind) {
     welding.draw(edit sign, line, kind)
     @has_worked = true

@@ -5,6 +5,7 @@ import ../rules/glass { Link }
 import ../rules/glasswork { spacing }
 import ../rules/sign { Sign }
 import ../stage
+import ./effects
 import ./reach { Spot }
 
 const longest_link = spacing * 1.5
@@ -22,6 +23,8 @@ pub fn Pull.new(sign: Sign, spot: Spot, start: Vec2) -> Pull {
 
 // A longer pull softens more of the glass, and a very long one carries the whole tube along.
 pub fn Pull.move(self, edit sign: Sign, to: Vec2) {
+  claim effects.is_bent(@spot.tube, old sign, sign)
+
   shift = to - @start
   softened = 10 + shift.length() * 1.8
   var places =

@@ -3,6 +3,7 @@ import ../rules/charge { whole }
 import ../rules/gas { Gas }
 import ../rules/glasswork
 import ../rules/sign { Sign }
+import ./effects
 import ./reach { Spot }
 
 pub type Flow = inward(Gas) | outward
@@ -17,11 +18,7 @@ pub fn Valve.new(sign: Sign, spot: Spot) -> Valve {
 // New gas pushes farther along the tube for as long as the valve is open. The pump's pull halves
 // with each link, so it empties one stretch of one branch.
 pub fn Valve.tick(edit self, edit sign: Sign, flow: Flow) {
-  // No other tube gains or loses any gas.
-  claim sign.tubes.size == old sign.tubes.size
-  claim every k in 0..sign.tubes.size {
-    k == @spot.tube or identical(sign.tubes[k], (old sign.tubes)[k])
-  }
+  claim effects.is_piped(old @spot.tube, flow, old sign, sign)
 
   @ticks_open += 1
   edit tube = sign.tubes[@spot.tube]

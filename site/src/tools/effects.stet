@@ -1,0 +1,102 @@
+// All that each tool may do to the sign. The bench and the world claim these.
+import shading { Vec2 }
+import ../rules/gas { Gas }
+import ../rules/glasswork
+import ../rules/laws
+import ../rules/sign { Sign }
+import ../rules/tube { Tube }
+import ./bench { Grip, Tool }
+import ./cutting
+import ./valve { Flow }
+import ./welding
+
+// A press takes up the work of the tool that's in hand, with the gas that was chosen.
+pub spec fn is_grip_of(grip: Grip, tool: Tool, kind: Gas) -> Bool {
+  match tool {
+    :hand => grip is :touching | :carrying(_)
+    :draw => grip is :drawing(_, held) and held == kind
+    :bend => grip is :idle | :bending(_)
+    :cut => grip is :cutting
+    :fill => grip is :piping(flow, _) and flow == :inward(kind)
+    :pump => grip is :piping(:outward, _)
+  }
+}
+
+// A drag keeps to that tool and that gas.
+pub spec fn is_same_work(before: Grip, after: Grip) -> Bool {
+  match before {
+    :drawing(_, kind) => after is :drawing(_, held) and held == kind
+    :piping(flow, _) => after is :piping(held, _) and held == flow
+    else => identical(after, before)
+  }
+}
+
+// What moving the pointer does. Only a cut changes any gas.
+pub spec fn is_dragged(grip: Grip, before: Sign, after: Sign, from: Vec2, to: Vec2) -> Bool {
+  match grip {
+    :cutting => cutting.is_cut(before.tubes, after.tubes, glasswork.even_points([from, to]))
+    :carrying(electrode) => spares_all_but(electrode.tube, before, after)
+      and keeps_contents(before.tubes[electrode.tube], after.tubes[electrode.tube])
+    :bending(pull) => is_bent(pull.spot.tube, before, after)
+    :idle | :touching | :drawing(_, _) | :piping(_, _) => identical(after, before)
+  }
+}
+
+// What holding it down does in a tick.
+pub spec fn is_held(grip: Grip, before: Sign, after: Sign) -> Bool {
+  if grip is :piping(flow, some(valve)) {
+    is_piped(valve.spot.tube, flow, before, after)
+  } else {
+    identical(after, before)
+  }
+}
+
+// What letting go does, unless it's refused.
+pub spec fn is_released(grip: Grip, before: Sign, after: Sign) -> Bool {
+  if grip is :drawing(line, kind) {
+    welding.is_drawn(before, after, line, kind)
+  } else {
+    identical(after, before)
+  }
+}
+
+pub spec fn is_bent(index: Size, before: Sign, after: Sign) -> Bool {
+  spares_all_but(index, before, after)
+    and laws.keeps_shape(before.tubes[index], after.tubes[index])
+    and keeps_contents(before.tubes[index], after.tubes[index])
+}
+
+// The valve leaves the charge alone. Filling adds no gas but the one that was chosen, and pumping
+// adds none.
+pub spec fn is_piped(index: Size, flow: Flow, before: Sign, after: Sign) -> Bool {
+  spares_all_but(index, before, after)
+    and is_tube_piped(flow, before.tubes[index], after.tubes[index])
+}
+
+pub spec fn is_tube_piped(flow: Flow, before: Tube, after: Tube) -> Bool {
+  laws.keeps_shape(before, after)
+    and keeps_charge(before, after)
+    and every k, cell in after.glass.cells {
+      every kind: Gas {
+        (had, has) = (before.glass.cells[k].mix.amount(kind), cell.mix.amount(kind))
+        if flow == :inward(kind) { has >= had } else { has <= had }
+      }
+    }
+}
+
+// No tube comes or goes, and all but one are just as they were.
+spec fn spares_all_but(index: Size, before: Sign, after: Sign) -> Bool {
+  index < before.tubes.size == after.tubes.size
+    and every k, tube in after.tubes { k == index or identical(tube, before.tubes[k]) }
+}
+
+// Each cell has the gas and the charge that it had, and opens into the same others.
+pub spec fn keeps_contents(before: Tube, after: Tube) -> Bool {
+  after.glass.links == before.glass.links
+    and keeps_charge(before, after)
+    and every k, cell in after.glass.cells { cell.mix == before.glass.cells[k].mix }
+}
+
+spec fn keeps_charge(before: Tube, after: Tube) -> Bool {
+  after.charges == before.charges and after.sparks == before.sparks
+}
