@@ -51,6 +51,11 @@ pub fn Mix.threshold(self) -> Int {
     if self == Mix.pure(gas) { result == gas.threshold }
   }
 
+  // A blend is no easier to light than the easiest gas in it, nor harder than the hardest until
+  // it's thin.
+  claim @pressure() < vacuum or any gas: Gas { @amount(gas) > 0 and gas.threshold <= result }
+  claim @pressure() < thin or any gas: Gas { @amount(gas) > 0 and result <= gas.threshold }
+
   pressure = @pressure()
   if pressure < vacuum { return charge.supply_voltage }
   average = Gas.all.sum(gas => Int(@amount(gas)) * gas.threshold) / pressure

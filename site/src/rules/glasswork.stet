@@ -191,6 +191,10 @@ pub fn cells_near(glass: Glass, at: Vec2, reach: F32) -> List<Size> {
     k < glass.cells.size and is_near(glass.cells[k].at, at, reach)
   }
 
+  claim every k, cell in glass.cells {
+    if is_near(cell.at, at, reach) { result.has(k) }
+  }
+
   var found = List<Size>()
   for k, cell in glass.cells {
     if (cell.at - at).length_squared() <= reach * reach { found.push(k) }

@@ -13,7 +13,7 @@ part proofs/laws
 // Every tube of the sign obeys the laws, and none comes or goes.
 pub spec fn all_obey(before: Sign, after: Sign, limit: Milliamps, finger: Vec2?) -> Bool {
   after.tubes.size == before.tubes.size and every k, tube in after.tubes {
-    obeys(before.tubes[k], tube, limit) and burns_away_from(finger, before.tubes[k], tube)
+    obeys(before.tubes[k], tube, limit) and burns(before.tubes[k], tube, finger)
   }
 }
 
@@ -66,26 +66,28 @@ pub spec fn lights_only_past_threshold(before: Tube, after: Tube) -> Bool {
   }
 }
 
-// It then always does, unless a finger is on it. The link also ionizes and warms by the very
-// current that it recorded at the last tick, which ties proofs/spark.stet to the sign.
-pub spec fn burns_freely(before: Tube, after: Tube, k: Int) -> Bool {
+// It then always does, unless a finger is on it. Under a finger it takes four times as much, even
+// to stay lit. The link also ionizes and warms by the very current that it recorded at the last
+// tick, which ties proofs/spark.stet to the sign.
+pub spec fn link_burns(before: Tube, after: Tube, k: Int, is_touched: Bool) -> Bool {
   require 0 <= k < before.sparks.size == after.sparks.size
 
-  link = before.glass.links[k]
-  expected =
-    before.sparks[k].excited(before.charges.across(link.a, link.b), before.glass.threshold(link))
-  (if is_past_threshold(before, k) { after.sparks[k].is_lit() })
-    and after.sparks[k].ionization == expected.ionization
-    and after.sparks[k].warmth == expected.warmth
+  (link, state) = (before.glass.links[k], after.sparks[k])
+  (across, threshold) = (before.charges.across(link.a, link.b), before.glass.threshold(link))
+  expected = before.sparks[k].excited(across, threshold, is_touched)
+  (if is_past_threshold(before, k) and not is_touched { state.is_lit() })
+    and (if is_touched { state.is_lit() == (across > 4 * threshold) })
+    and state.ionization == expected.ionization
+    and state.warmth == expected.warmth
 }
 
 // A finger is on a link if it's near either of its cells.
-pub spec fn burns_away_from(finger: Vec2?, before: Tube, after: Tube) -> Bool {
+pub spec fn burns(before: Tube, after: Tube, finger: Vec2?) -> Bool {
   after.sparks.size == before.sparks.size and every k, link in before.glass.links {
     is_touched = finger is some(at)
       and (glasswork.is_near(before.glass.cells[link.a].at, at, sign.finger_reach)
         or glasswork.is_near(before.glass.cells[link.b].at, at, sign.finger_reach))
-    is_touched or burns_freely(before, after, k)
+    link_burns(before, after, k, is_touched)
   }
 }
 

@@ -81,7 +81,7 @@ pub fn Tube.flush(edit self, cell: Size, kind: Gas, share: Share) {
 pub fn Tube.tick(edit self, limit: Milliamps, touched: [Size] = []) {
   claim laws.obeys(old self, self, limit)
   claim every k, link in old @glass.links {
-    touched.has(link.a) or touched.has(link.b) or laws.burns_freely(old self, self, k)
+    laws.link_burns(old self, self, k, touched.has(link.a) or touched.has(link.b))
   }
 
   @excite(touched)
@@ -90,6 +90,12 @@ pub fn Tube.tick(edit self, limit: Milliamps, touched: [Size] = []) {
 }
 
 fn Tube.excite(edit self, touched: [Size]) {
+  claim identical(self, Tube { ..old self, sparks: @sparks })
+  claim laws.lights_only_past_threshold(old self, self)
+  claim every k, link in @glass.links {
+    laws.link_burns(old self, self, k, touched.has(link.a) or touched.has(link.b))
+  }
+
   for k, link in @glass.links {
     is_touched = touched.has(link.a) or touched.has(link.b)
     @sparks[k].excite(@charges.across(link.a, link.b), @glass.threshold(link), is_touched)
