@@ -49,3 +49,22 @@ test "a scribble that goes on and on still makes a tube" {
   drag(edit sign, :draw, List.filled_by(200, k => vec2(F32(k % 2) * 30, F32(k))))
   expect sign.tubes.size == 1 and sign.tubes[0].glass.cells.size > 400
 }
+
+test "no other tool is a finger, and nor is a hand that holds a clip" (tool: Tool) {
+  var sign = two_tubes(), bench = Bench()
+  bench.press(edit sign, vec2(20, 30), tool, :helium)
+  expect bench.finger() is none
+}
+
+test "a valve that's dragged to another tube works on that one alone" {
+  var sign = two_tubes(), bench = Bench()
+  bench.press(edit sign, vec2(40, 30), :fill, :helium)
+  bench.move(edit sign, vec2(40, 40))
+  bench.tick(edit sign)
+  expect sign == two_tubes()
+
+  bench.move(edit sign, vec2(40, 50))
+  bench.tick(edit sign)
+  expect sign.tubes[0] == two_tubes().tubes[0]
+  expect sign.tubes[1].glass.cells[10].mix.amount(:helium) > 0
+}

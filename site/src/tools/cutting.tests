@@ -117,3 +117,10 @@ test "the pieces of a tube whose gases have begun to blend keep that blend, but 
   expect 0 < blended.glass.cells[20].mix.amount(:helium) < gas.full
   expect sign.tubes.all(tube => tube.charges.entered == 0 and tube.charges.stored.sum() == 0)
 }
+
+test "a cut takes the glass that's within its reach, and nothing just beyond" {
+  var sign = two_tubes()
+  expect not cut(edit sign, [vec2(20, 32.5), vec2(60, 32.5)]) and sign == two_tubes()
+  expect cut(edit sign, [vec2(40, 32.3)])
+  expect sign.tubes.map(tube => tube.glass.cells.size) == [10, 10, 21]
+}

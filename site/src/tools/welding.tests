@@ -92,3 +92,10 @@ test "welded glass has the gas that was chosen, and the old glass keeps its own"
     expect made.glass.cells.size == counts.sum() and made.charges.entered == 0
   }
 }
+
+test "a clip on a tube's side stays there when a branch is welded under it" {
+  var sign = two_tubes()
+  sign.tubes[1].clip(:cathode, 10)
+  draw(edit sign, [vec2(40, 50), vec2(40, 70)], :neon)
+  expect electrode_places(sign.tubes[1]) == [vec2(20, 50), vec2(40, 50)]
+}
