@@ -62,14 +62,9 @@ pub proof fn bridge_makes_one_piece(before: Glass, offset: Size, after: Glass, e
   require ends.first < offset <= ends.last < before.cells.size
   claim after.is_one_piece()
 
-  prove every sides: List<Bool> {
-    if joining.are_sealed(after.links, sides) { joining.are_sealed(before.links, sides) }
-  }
-
   prove every cell in 0..offset { are_joined(after.links, 0, cell) }
   prove every cell in offset..before.cells.size { are_joined(after.links, offset, cell) }
   prove are_joined(after.links, 0, ends.first) and are_joined(after.links, offset, ends.last)
-  prove are_joined(after.links, 0, offset)
 }
 
 // Lays glass that's full of one gas along a line. It starts at the cell `from` and stops at the
@@ -94,7 +89,6 @@ pub fn lay(
   first = from else glass.add_cell(Cell { at: points[0], mix })
   var previous = first
   for at in points[1..points.size - 1] {
-    invariant every link in old glass.links { glass.links.has(link) }
     invariant are_joined(glass.links, first, previous)
     invariant every cell in old glass.cells.size..glass.cells.size {
       are_joined(glass.links, first, cell)
@@ -140,13 +134,10 @@ pub fn steps_from(glass: Glass, start: Size) -> List<Size?> {
   var steps = List<Size?>.filled(glass.cells.size, none), waiting = Deque<(Size, Size)>()
   waiting.push_back((start, 0))
   while waiting.pop_front() is some((cell, count)) {
-    invariant steps.size == glass.cells.size
     invariant is_found(steps, waiting.items(), start)
     invariant every (next, _) in waiting.items() { are_joined(glass.links, start, next) }
-    invariant every k, found in steps {
-      if found is not none { are_joined(glass.links, start, k) }
-    }
 
+    // So once nothing is waiting, no link leads out of the cells that were reached.
     invariant every link in glass.links {
       (steps[link.a] is none or is_found(steps, waiting.items(), link.b))
         and (steps[link.b] is none or is_found(steps, waiting.items(), link.a))

@@ -31,6 +31,7 @@ pub proof fn stay_joined(links: [Link], others: [Link], moved: [Size], a: Int, b
   prove every sides: List<Bool> {
     if are_sealed(others, sides) { sides.get(moved[a]) == sides.get(moved[b]) }
   } by {
+    // Each cell takes the side of its copy.
     spec copied = moved.map(cell => sides.get(cell) == sides.get(moved[a]))
     prove are_sealed(links, copied)
     prove copied.get(a) == copied.get(b)

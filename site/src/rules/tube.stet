@@ -128,13 +128,13 @@ fn Tube.conduct(edit self, limit: Milliamps, shares: [Share]) {
   rounds = 2 * max(32, shares.size / 6)
   portion = limit * spark.milliamp / rounds
   var carried = List.filled(shares.size, 0)
-  prove every cell in 0..@glass.cells.size { laws.inflow(@glass.links, carried, cell) == 0 } by {
-    laws.nothing_flows_at_first(@glass.links, carried, cell)
-  }
+  prove every cell in 0..@glass.cells.size { laws.inflow(@glass.links, carried, cell) == 0 }
 
   for round in 0..rounds {
     invariant 0 <= @charges.entered - old @charges.entered <= round * portion
     invariant every k in 0..shares.size { shares[k] > 0 or carried[k] == 0 }
+
+    // Each cell's books balance after every hop, by what its links have carried so far.
     invariant every cell, stored in @charges.stored {
       stored
         == (old @charges.stored)[cell]
@@ -144,13 +144,6 @@ fn Tube.conduct(edit self, limit: Milliamps, shares: [Share]) {
 
     if @anode is some(cell) { @charges.feed(cell, portion) }
     for turn in 0..shares.size {
-      invariant every cell, stored in @charges.stored {
-        stored
-          == (old @charges.stored)[cell]
-            + laws.inflow(@glass.links, carried, cell)
-            + laws.through_clips(old self, self, cell)
-      }
-
       // Every other round runs backward, so that no branch is always first in line at a fork.
       k = if round % 2 == 0 { turn } else { shares.size - 1 - turn }
       link = @glass.links[k]

@@ -138,14 +138,6 @@ fn part(remnant: Remnant, is_kept: [Bool]) -> Remnant {
     }
 
     invariant moved.size == k and every j, place in moved { (place is not none) == is_kept[j] }
-    invariant every place in moved {
-      if place is some(index) { index < glass.cells.size }
-    }
-
-    invariant every index in 0..glass.cells.size { moved.has(index) }
-    invariant every added in glass.cells {
-      any j, same in remnant.glass.cells { is_kept[j] and identical(same, added) }
-    }
 
     moved.push(if is_kept[k] { glass.add_cell(cell) } else { none })
   }
@@ -196,6 +188,7 @@ proof fn kept_or_not(cells: [Cell], is_kept: [Bool], is_left: [Bool], kind: Gas)
   if cells.size > 0 { kept_or_not(cells[..cells.size - 1], is_kept, is_left, kind) }
 }
 
+// No link leaves the cells that are kept, so all that joined them has been copied with them.
 proof fn stays_in_one_piece(source: Glass, is_kept: [Bool], moved: [Size?], glass: Glass) {
   require is_one_piece_of(source, is_kept) and moved.size == is_kept.size == source.cells.size
   require every cell, place in moved { (place is not none) == is_kept[cell] }
@@ -214,6 +207,4 @@ proof fn stays_in_one_piece(source: Glass, is_kept: [Bool], moved: [Size?], glas
   } by {
     joining.stay_joined(source.links, glass.links, places, 0, cell)
   }
-
-  prove every index in 0..glass.cells.size { joining.are_joined(glass.links, places[0], index) }
 }

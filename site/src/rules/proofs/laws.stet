@@ -1,15 +1,6 @@
 // Lemmas about what the links carry to a cell, and to a stretch of cells.
 part of laws
 
-pub proof fn nothing_flows_at_first(links: [Link], carried: [Int], cell: Int) {
-  require every amount in carried { amount == 0 }
-  claim inflow(links, carried, cell) == 0
-
-  if links.size > 0 {
-    nothing_flows_at_first(links[..links.size - 1], carried, cell)
-  }
-}
-
 pub proof fn one_link_carries_more(links: [Link], before: [Int], after: [Int], k: Int, cell: Int) {
   require links.size <= before.size == after.size and 0 <= k < before.size
   require every other in 0..before.size { other == k or after[other] == before[other] }

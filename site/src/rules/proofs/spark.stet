@@ -41,10 +41,7 @@ pub proof fn a_milliamp_more_pulls_ahead(
   claim ahead.share(pressure) >= behind.share(pressure)
 
   more_current_ionizes_more(busy.carried, idle.carried)
-  if behind.is_lit() {
-    prove ahead.ionization - behind.ionization >= 2 * (ahead.warmth - behind.warmth) >= 0
-    ionization_outweighs_warmth(ahead, behind, pressure)
-  }
+  if behind.is_lit() { ionization_outweighs_warmth(ahead, behind, pressure) }
 }
 
 // Gas that has just struck is still lit three quarters of a second later, even with no voltage
@@ -77,16 +74,12 @@ proof fn more_current_ionizes_more(more: Int, less: Int) {
   spec high = min(more.abs(), saturating_current) * 1000 / saturating_current
   spec low = min(less.abs(), saturating_current) * 1000 / saturating_current
   prove ionization_for(more) == high * high and ionization_for(less) == low * low
-  prove high * high >= low * low + (high - low) * (high - low)
 }
 
 proof fn ionization_outweighs_warmth(ahead: Spark, behind: Spark, pressure: Size) {
   require ahead.ionization - behind.ionization >= 2 * (ahead.warmth - behind.warmth) >= 0
   require pressure >= gas.thin
   claim ahead.share(pressure) >= behind.share(pressure)
-
-  prove ahead.ionization * (most + 2 * behind.warmth)
-    >= behind.ionization * (most + 2 * ahead.warmth)
 
   better_ratio_passes_more(
     3 * ahead.ionization,
@@ -105,6 +98,4 @@ proof fn better_ratio_passes_more(better: Int, its_resistance: Int, worse: Int, 
   prove passed * (worse + resistance) <= whole * worse
   prove passed * (better + its_resistance) * (worse + resistance)
     <= whole * worse * (better + its_resistance)
-  prove whole * worse * (better + its_resistance) <= whole * better * (worse + resistance)
-  prove passed * (better + its_resistance) <= whole * better
 }
