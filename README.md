@@ -24,41 +24,93 @@ gets its turn. Now and then the mains flicker, and the branches race again.
 
 ## Its rules
 
-The charge and the gas are whole numbers, in site/src/rules. These are **proved**:
+The charge and the gas are whole numbers, in site/src/rules.
+
+### Proved
+
+**Always:**
 
 - In every tube, the charge that has entered equals what has left plus what its cells store. The
   three figures that are worked out for the meter add up, and each is within a millicoulomb of the
   truth.
 - A hop moves charge toward the lower voltage, and never more than the difference.
-- No charge crosses dark gas. A cell with no electrode and no lit link keeps just what it had.
-- In one tick, a supply gives no more than its limit, and a loose electrode passes nothing.
-- Dark gas lights only when the voltage across it passes its threshold. If no finger is on that
-  tube, it then always does. A full cell of one gas has the threshold in that gas's table, and a
-  vacuum's is as high as the supply's voltage, so nothing passes it.
-- Sealed tubes never mix their gases. A tick leaves each tube with just as much of every gas as it
-  had, and filling or pumping one tube changes no other.
+- A tube is in one piece: no part of it is sealed off from the rest.
+- A full cell of one gas has the threshold in that gas's table. A blend's is between its gases'
+  until it's thin, and a vacuum's is as high as the supply's voltage.
 
-Welding or cutting makes a tube anew, with its gas but with no charge, and its books start again
-from zero. So the meter covers the tubes that are on the wall now.
+**Of each tick** of a tube, of the sign, and of the world that the page runs (rules/laws.stet). An
+open valve works first, so these go by the gas as it leaves it.
 
-These are **only tested**:
+- A cell gains or loses just what its links record. Besides that, charge enters only at the + clip's
+  cell and leaves only at the − clip's.
+- No charge crosses dark gas or a vacuum. So a stretch that's walled off by dark gas, lit or not,
+  keeps what it has, but for what passes a clip inside it.
+- A supply gives no more than the limit that's set, and a loose electrode passes nothing.
+- Dark gas lights only when the voltage across it passes its threshold, and then it always does,
+  unless a finger is on it. Under a finger, gas is lit just when the voltage passes four times that.
+- Each tube keeps just as much of every gas as it had.
 
-- That drawing and cutting make the right tubes, each of them in one piece.
-- That lit gas conducts, that a branch steals the glow and later loses it, and that a finger, a pump
-  or a stronger supply changes the route.
-- Which tube and cells a tool reaches, bending, undo, the ready-made signs and the moths.
-- What the page shows. Its tests read the picture on a software GPU. It hasn't been timed on a
-  real one.
+**Of gas that carries current,** at any current and in either direction (rules/spark.stet and
+rules/proofs/spark.stet). Each tick moves every link on by these rules, with the current that it
+recorded.
+
+- At the same voltage and threshold, a link that's no less ionized than another and carries no less
+  stays so. Gas that's more ionized conducts no worse, unless it's warmer too.
+- Of two like links below their threshold, in gas that isn't thin, the one that carried a milliamp
+  more is then more ionized, if it's lit at all, and conducts no worse. That holds up to 24 mA,
+  where the gas saturates.
+- With no finger on it, gas that has struck stays lit for at least three quarters of a second, and
+  for as long as it carries 9 mA. With no current, and below its threshold, it fades at every tick.
+
+**Of each press, drag and release,** and of spelling a word (tools/effects.stet and `World.apply`).
+With the tick's rule, this is how sealed tubes never mix their gases.
+
+- Drawing makes one new tube out of the line and the tubes that it starts and stops on, which are
+  within reach of its ends. Each old cell keeps its gas, the new glass is full of the chosen gas,
+  and every other tube is just as it was. A line that's refused changes nothing on the sign.
+- A word is one more tube, full of the chosen gas, and changes no other.
+- A cut leaves a tube that it misses just as it was. Each piece comes from just one tube that it
+  met, each of its cells has the gas that it had, and no gas is made.
+- Bending a tube or moving its clip changes no gas, charge or link, and no other tube.
+- Filling adds only the chosen gas, and pumping adds none. Neither changes another tube.
+- Welding or cutting makes a tube anew, dark and with no charge, and its books start again from
+  zero. So the meter covers the tubes that are on the wall now.
+
+These proofs cover calls that return, and say nothing of one that panics. They stop at `World`.
+
+### Checked as it runs
+
+- That the honeycomb, and a ready-made tube with branches, are in one piece. Their glass is welded
+  by where its points fall, so each is checked when it's hung, and a slip is a panic. The tests hang
+  them all.
+
+### Only tested
+
+- That a supply does give its current, that charge does hop across lit gas as fast as it conducts,
+  that gas spreads, and that the valve does fill and pump. The claims would allow any of those to
+  do nothing.
+- That a branch steals the glow and later loses it as it warms, and that a finger, a pump or a
+  stronger supply changes the route.
+- That a cut takes only the glass in its reach and the crumbs, and leaves the right links and clips.
+  That's compared with a plain model, on generated tubes.
+- Where drawn or bent glass goes, and which links and clips a welded tube has.
+- Which tube and cells a tool reaches, and when the hand counts as a finger.
+- That undo and redo bring back the right sign, and the ready-made signs' shapes and gases, the
+  mains' flicker and the moths.
+- That the page hands the world its inputs and its limit, and what it shows. Its tests read the
+  picture on a software GPU. It hasn't been timed on a real one.
 
 The numbers are chosen for play, and aren't a real lamp's. Neither are all of the colors.
 
 ## The code
 
-It's all in site/src. Start with rules/tube.stet, which has one tick of one tube.
+It's all in site/src. Start with rules/tube.stet, which has one tick of one tube, and
+rules/laws.stet, which says what a tick may do.
 
 | | |
 |-|-|
 | rules/ | Charge, gas, glass, and the tubes and sign that are made of them |
+| rules/proofs/ | Lemmas, which the page never runs |
 | tools/ | What a press or a drag does to the sign |
 | shop/ | Patterns, lettering and the ready-made signs |
 | world.stet | The sign, the tools, the moths and undo, moved on together |
