@@ -43,6 +43,7 @@ pub fn Spark.is_lit(self) -> Bool { @ionization > 0 }
 pub fn Spark.excite(edit self, across: Voltage, threshold: Int, is_touched: Bool = false) {
   claim if not old @is_lit() and not is_touched { @is_lit() == (across > threshold) }
   claim if is_touched { @is_lit() == (across > threshold * finger_factor) }
+  claim if across > threshold and not is_touched { @ionization == most }
 
   // Nine milliamps, either way, keep lit gas lit. With no current, it fades at every tick.
   claim if old @is_lit() and not is_touched and old @carried.abs() >= 9 * milliamp { @is_lit() }

@@ -44,19 +44,22 @@ pub proof fn a_milliamp_more_pulls_ahead(
   if behind.is_lit() { ionization_outweighs_warmth(ahead, behind, pressure) }
 }
 
-// Gas that has just struck is still lit three quarters of a second later, even with no voltage
-// across it, and whatever it carries meanwhile.
-pub fn outlasts_its_current(struck: Spark, currents: [Int]) -> Bool {
-  require struck.ionization == most and currents.size <= 90
+// What a link has carried, and what it's up against, at one tick.
+pub data Conditions { carried: Int, across: Voltage, threshold: Int }
+
+// Gas that has just struck is still lit three quarters of a second later, whatever its current and
+// its voltage do meanwhile.
+pub fn outlasts_its_current(struck: Spark, ticks: [Conditions]) -> Bool {
+  require struck.ionization == most and ticks.size <= 90
   claim result
 
   var spark = copy struck
-  for ticks, current in currents {
+  for passed, tick in ticks {
     invariant spark.ionization
-      >= max(most - 15_625 * ticks, max(750_000 - 7_813 * ticks, 500_000 - 3_907 * ticks))
+      >= max(most - 15_625 * passed, max(750_000 - 7_813 * passed, 500_000 - 3_907 * passed))
 
-    spark.carry(current)
-    spark.excite(0, 0)
+    spark.carry(tick.carried)
+    spark.excite(tick.across, tick.threshold)
   }
 
   spark.is_lit()
