@@ -99,3 +99,9 @@ test "a clip on a tube's side stays there when a branch is welded under it" {
   draw(edit sign, [vec2(40, 50), vec2(40, 70)], :neon)
   expect electrode_places(sign.tubes[1]) == [vec2(20, 50), vec2(40, 50)]
 }
+
+test "a loop that comes back to the cell that it left is welded beside it" {
+  var sign = two_tubes()
+  draw(edit sign, [vec2(40, 30), vec2(30, 10), vec2(50, 10), vec2(40.3, 30)], :neon)
+  expect [9, 10, 11].map(cell => glasswork.arm_count(sign.tubes[1].glass, cell)) == [2, 3, 3]
+}
