@@ -105,3 +105,25 @@ test "a loop that comes back to the cell that it left is welded beside it" {
   draw(edit sign, [vec2(40, 30), vec2(30, 10), vec2(50, 10), vec2(40.3, 30)], :neon)
   expect [9, 10, 11].map(cell => glasswork.arm_count(sign.tubes[1].glass, cell)) == [2, 3, 3]
 }
+
+// These places are on the two tubes, barely in reach of one, or between them. They're so few that
+// lines often share them.
+data Place { x: Size where it < 4, y: Size where it < 4 }
+
+const columns: [F32; 4] = [20, 38.5, 40, 60]
+const rows: [F32; 4] = [30, 33.8, 40, 50]
+
+fn Place.at(self) -> Vec2 { vec2(columns[@x], rows[@y]) }
+
+data Stroke { from: Place, to: Place }
+type Strokes = List<Stroke> where it.size <= 6
+
+fn Stroke.line(self) -> List<Vec2> { [@from.at(), vec2(35, 12), vec2(45, 12), @to.at()] }
+
+test "however lines are drawn, no fork has more than three arms" (strokes: Strokes) {
+  var sign = two_tubes()
+  for stroke in strokes { draw(edit sign, stroke.line(), :neon) }
+  for tube in sign.tubes {
+    expect glasswork.neighbors(tube.glass).all(cells => cells.size <= 3)
+  }
+}
