@@ -195,9 +195,9 @@ pub fn cells_near(glass: Glass, at: Vec2, reach: F32) -> List<Size> {
 }
 
 // The nearest cell that a branch can be welded to. That's never a fork, since charge is shared
-// fairly between two branches but not among more.
-pub fn weld_cell(glass: Glass, at: Vec2, reach: F32) -> Size? {
+// fairly between two branches but not among more. Nor is it `taken`, which is about to be one.
+pub fn weld_cell(glass: Glass, at: Vec2, reach: F32, taken: Size? = none) -> Size? {
   cells_near(glass, at, reach)
-    .filter(k => arm_count(glass, k) < 3)
+    .filter(k => k != taken and arm_count(glass, k) < 3)
     .min_by(k => (glass.cells[k].at - at).length())
 }

@@ -34,13 +34,32 @@ pub fn weld_spot(sign: Sign, at: Vec2) -> Spot? {
   })
 }
 
+// Where a line's start and its stop would be welded. Only a tube's end has room for both, so a loop
+// from its side comes back to another cell.
+pub fn weld_spots(sign: Sign, line: [Vec2]) -> (Spot?, Spot?) {
+  require line.size > 0
+  claim result.0 == weld_spot(sign, line[0])
+  claim if result.1 is some(spot) {
+    spot.is_on(sign) and glasswork.is_near(spot.place(sign), line[line.size - 1], grasp)
+  }
+
+  stop = line[line.size - 1]
+  (from, to) = (weld_spot(sign, line[0]), weld_spot(sign, stop))
+  start = from else return (from, to)
+  glass = sign.tubes[start.tube].glass
+  if to != start or glasswork.arm_count(glass, start.cell) == 1 { return (from, to) }
+  beside = glasswork.weld_cell(glass, stop, grasp, taken: start.cell)
+  (from, beside.map(cell => Spot { tube: start.tube, cell }))
+}
+
 // What drawing a line does. The tubes that it starts and stops on become one new tube, in which
 // each of their cells has the gas that it had, and the new glass has the gas that was chosen. Every
 // other tube is just as it was.
 pub spec fn is_drawn(before: Sign, after: Sign, line: [Vec2], kind: Gas) -> Bool {
   made = after.tubes.last() else return false
   if line.is_empty() { return false }
-  (first, second) = (weld_spot(before, line[0])?.tube, weld_spot(before, line[line.size - 1])?.tube)
+  (from, to) = weld_spots(before, line)
+  (first, second) = (from?.tube, to?.tube)
   welded = cells_of(before, first) + (if second == first { [] } else { cells_of(before, second) })
   made.is_new()
     and glasswork.is_grown(welded, made.glass.cells, kind)
@@ -62,7 +81,7 @@ pub fn draw(edit sign: Sign, drawn: [Vec2], kind: Gas) {
   claim if fails { identical(sign, old sign) } else { is_drawn(old sign, sign, drawn, kind) }
 
   if glasswork.length_of(drawn) < shortest_line { fail Refusal.too_short }
-  (from, to) = (weld_spot(sign, drawn[0]), weld_spot(sign, drawn[drawn.size - 1]))
+  (from, to) = weld_spots(sign, drawn)
   line = smooth(drawn, from.map(spot => spot.place(sign)), to.map(spot => spot.place(sign)))
   made = match (from, to) {
     (none, none) => new_tube(line, kind)
