@@ -14,3 +14,31 @@ test "the pencil marks no weld where its line has stopped short of the glass" {
   bench = drawing(edit sign, [vec2(40, 10), vec2(40, 25.8), vec2(40, 26.1)])
   expect patches(bench, sign, :draw).is_empty()
 }
+
+// These are on a tube, or just in or out of its reach.
+data Place { x: Size where it < 3, y: Size where it < 4 }
+
+const columns: [F32; 3] = [20, 39.7, 40]
+const rows: [F32; 4] = [25.8, 26.1, 30, 50]
+
+fn Place.at(self) -> Vec2 { vec2(columns[@x], rows[@y]) }
+
+fn arms_at(sign: Sign, at: Vec2) -> Size {
+  sign.tubes.sum(tube => tube.glass.links.count(link => {
+    tube.glass.cells[link.a].at == at or tube.glass.cells[link.b].at == at
+  }))
+}
+
+test "the marks are on just those cells that a line is then welded to" (
+  start: Place,
+  passed: Place,
+  stop: Place,
+) {
+  var sign = two_tubes()
+  var bench = drawing(edit sign, [start.at(), vec2(33, 7), vec2(47, 7), passed.at(), stop.at()])
+  marks = patches(bench, sign, :draw).map(patch => patch.at)
+  bench.release(edit sign)
+  for cell in two_tubes().tubes.flat_map(tube => tube.glass.cells) {
+    expect marks.has(cell.at) == (arms_at(sign, cell.at) > arms_at(two_tubes(), cell.at))
+  }
+}
