@@ -5,6 +5,7 @@ import shading { Quad, Rgb, Rgba, Vec2, abs, noise, rgb, smoothstep, white }
 import ../rules/sign { Sign, finger_reach }
 import ../tools/bench { Bench, Tool }
 import ../tools/cutting { cut_reach }
+import ../tools/reach { Spot }
 import ../tools/valve { Flow }
 import ../tools/welding
 import ../world { World }
@@ -23,13 +24,16 @@ fn patches(bench: Bench, sign: Sign, tool: Tool) -> List<Patch> {
   match bench.grip {
     :touching => [Patch { at, radius: finger_reach, color: frost }]
     :carrying(_) => []
-    :drawing(line, _) => welds(sign, [line[0], at])
+    :drawing(line, _) => {
+      (from, to) = welding.weld_spots(sign, line)
+      weld_marks(sign, [from, to])
+    }
     :bending(pull) => [Patch { at: pull.spot.place(sign), radius: 3, color: flame }]
     :cutting => [Patch { at, radius: cut_reach, color: white }]
     :piping(flow, valve) => [
       Patch { at: valve?.spot.place(sign) else at, radius: 3, color: color_of(flow) },
     ]
-    :idle => if tool == :draw { welds(sign, [at]) } else { [] }
+    :idle => if tool == :draw { weld_marks(sign, [welding.weld_spot(sign, at)]) } else { [] }
   }
 }
 
@@ -37,9 +41,8 @@ fn color_of(flow: Flow) -> Rgb {
   if flow is :inward(kind) { palette.color_of(kind) } else { white }
 }
 
-fn welds(sign: Sign, ends: [Vec2]) -> List<Patch> {
-  spots = ends.filter_map(at => welding.weld_spot(sign, at))
-  spots.map(spot => Patch { at: spot.place(sign), radius: 2.2, color: flame })
+fn weld_marks(sign: Sign, spots: [Spot?]) -> List<Patch> {
+  spots.filter_map(spot => Patch { at: try spot?.place(sign), radius: 2.2, color: flame })
 }
 
 pub fn draw(edit pass: RenderPass, world: World, lighting: Lighting) {
