@@ -1,6 +1,7 @@
 import ../rules/gas { Mix }
 import ../rules/sign { run }
 import ./bench { two_tubes }
+import ./cutting
 
 fn electrode_places(tube: Tube) -> List<Vec2> {
   Pole.all.filter_map(pole => tube.electrode(pole)).map(cell => tube.glass.cells[cell].at)
@@ -126,4 +127,19 @@ test "however lines are drawn, no fork has more than three arms" (strokes: Strok
   for tube in sign.tubes {
     expect glasswork.neighbors(tube.glass).all(cells => cells.size <= 3)
   }
+}
+
+test "a tube that's bridged to glass with no clips keeps both of its own" (is_from_it: Bool) {
+  var sign = two_tubes()
+  for pole in Pole.all { sign.tubes[1].clip(pole, none) }
+  line: List<Vec2> = [vec2(40, 30), vec2(40, 50)]
+  draw(edit sign, if is_from_it { line } else { line.reversed() }, :neon)
+  expect electrode_places(sign.tubes[0]) == [vec2(20, 30), vec2(60, 30)]
+}
+
+test "a cut that's mended from the right has its + and − clips where they were" {
+  var sign = Sign { tubes: [two_tubes().tubes[0]] }
+  cutting.cut(edit sign, [vec2(40, 30)])
+  draw(edit sign, [vec2(44, 30), vec2(36, 30)], :neon)
+  expect electrode_places(sign.tubes[0]) == [vec2(20, 30), vec2(60, 30)]
 }
