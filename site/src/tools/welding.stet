@@ -54,21 +54,29 @@ pub fn weld_spots(sign: Sign, line: [Vec2]) -> (Spot?, Spot?) {
 
 // What drawing a line does. The tubes that it starts and stops on become one new tube, in which
 // each of their cells has the gas that it had, and the new glass has the gas that was chosen. Every
-// other tube is just as it was.
+// other tube is just as it was. The new one has a loose clip only if they hadn't two to give it.
 pub spec fn is_drawn(before: Sign, after: Sign, line: [Vec2], kind: Gas) -> Bool {
   made = after.tubes.last() else return false
   if line.is_empty() { return false }
   (from, to) = weld_spots(before, line)
   (first, second) = (from?.tube, to?.tube)
   welded = cells_of(before, first) + (if second == first { [] } else { cells_of(before, second) })
+  clips = clips_of(before, first) + (if second == first { 0 } else { clips_of(before, second) })
   made.is_new()
     and glasswork.is_grown(welded, made.glass.cells, kind)
+    and clip_count(made) == (if first is none and second is none { 2 } else { min(clips, 2) })
     and identical(after.tubes, all_but(before.tubes, first, second) + [made])
 }
 
 spec fn cells_of(sign: Sign, index: Size?) -> [Cell] {
   if index is some(k) and k < sign.tubes.size { sign.tubes[k].glass.cells } else { [] }
 }
+
+spec fn clips_of(sign: Sign, index: Size?) -> Int {
+  if index is some(k) and k < sign.tubes.size { clip_count(sign.tubes[k]) } else { 0 }
+}
+
+spec fn clip_count(tube: Tube) -> Int { Pole.all.count(pole => tube.electrode(pole) is not none) }
 
 spec fn all_but(tubes: [Tube], first: Size?, second: Size?) -> [Tube] {
   last = tubes.last() else return []
@@ -129,6 +137,7 @@ fn smooth(drawn: [Vec2], start: Vec2?, stop: Vec2?) -> List<Vec2> {
 // A line that comes back to its start is a ring, whose two halves are branches.
 fn new_tube(line: [Vec2], kind: Gas) -> Tube {
   claim result.is_new() and glasswork.is_grown([], result.glass.cells, kind)
+  claim clip_count(result) == 2
 
   var glass = Glass()
   half = line.size / 2
@@ -145,6 +154,7 @@ fn new_tube(line: [Vec2], kind: Gas) -> Tube {
 // An electrode at the end that's being lengthened moves out to the new end.
 fn extended(tube: Tube, cell: Size, line: [Vec2], kind: Gas) -> Tube {
   claim result.is_new() and glasswork.is_grown(tube.glass.cells, result.glass.cells, kind)
+  claim clip_count(result) == clip_count(tube)
 
   var glass = tube.glass
   is_tip = glasswork.arm_count(glass, cell) == 1
@@ -165,6 +175,8 @@ fn bridged(sign: Sign, start: Spot, stop: Spot, line: [Vec2], kind: Gas) -> Tube
   spec taken_in = if start.tube == stop.tube { [] } else { cells_of(sign, stop.tube) }
   claim result.is_new()
     and glasswork.is_grown(cells_of(sign, start.tube) + taken_in, result.glass.cells, kind)
+  spec clips_taken_in = if start.tube == stop.tube { 0 } else { clips_of(sign, stop.tube) }
+  claim clip_count(result) == min(clips_of(sign, start.tube) + clips_taken_in, 2)
 
   (first, second) = (sign.tubes[start.tube], sign.tubes[stop.tube])
   var glass = first.glass

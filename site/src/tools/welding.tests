@@ -2,6 +2,7 @@ import ../rules/gas { Mix }
 import ../rules/sign { run }
 import ./bench { two_tubes }
 import ./cutting
+import ../wiring
 
 fn electrode_places(tube: Tube) -> List<Vec2> {
   Pole.all.filter_map(pole => tube.electrode(pole)).map(cell => tube.glass.cells[cell].at)
@@ -142,4 +143,25 @@ test "a cut that's mended from the right has its + and − clips where they were
   cutting.cut(edit sign, [vec2(40, 30)])
   draw(edit sign, [vec2(44, 30), vec2(36, 30)], :neon)
   expect electrode_places(sign.tubes[0]) == [vec2(20, 30), vec2(60, 30)]
+}
+
+type Clipped = Size where it <= 20
+
+test "a bridge changes a clip's pole only if both that it keeps had the same one" (
+  clips: [Clipped?; 4],
+  is_downward: Bool,
+) {
+  var sign = two_tubes()
+  for k, cell in clips { sign.tubes[k / 2].clip(Pole.all[k % 2], cell) }
+  before = wiring.leads(sign, 0).filter(lead => not lead.is_loose)
+  line: List<Vec2> = [vec2(30, 30), vec2(30, 50)]
+  draw(edit sign, if is_downward { line } else { line.reversed() }, :neon)
+  after = wiring.leads(sign, 0).filter(lead => not lead.is_loose)
+  expect after.all(lead => before.any(was => was.to == lead.to))
+
+  changed = after.count(lead => {
+    not before.any(was => was.to == lead.to and was.electrode.pole == lead.electrode.pole)
+  })
+
+  expect changed < max(after.size, 1)
 }
