@@ -168,7 +168,7 @@ fn extended(tube: Tube, cell: Size, line: [Vec2], kind: Gas) -> Tube {
   made
 }
 
-// Two tubes that are bridged become one. Each gives it the electrode that's farther from the weld.
+// Two tubes that are bridged become one.
 fn bridged(sign: Sign, start: Spot, stop: Spot, line: [Vec2], kind: Gas) -> Tube {
   require start.cell < sign.tubes[start.tube].glass.cells.size
     and stop.cell < sign.tubes[stop.tube].glass.cells.size
@@ -189,15 +189,31 @@ fn bridged(sign: Sign, start: Spot, stop: Spot, line: [Vec2], kind: Gas) -> Tube
   spec apart = glass
   ends = glasswork.lay(edit glass, line, kind, from: start.cell, to: stop.cell + offset)
   proof glasswork.bridge_makes_one_piece(apart, offset, glass, ends)
-  cathode = far_electrode(second, stop.cell).map(cell => cell + offset)
-  Tube.wired(glass, far_electrode(first, start.cell), cathode)
+
+  // Each gives the electrode that's farther from the weld, or both if the other has none. Those
+  // keep their poles, unless they had the same one.
+  (anode, cathode) = match (far_pole(first, start.cell), far_pole(second, stop.cell)) {
+    (_, none) => (first.electrode(:anode), first.electrode(:cathode))
+    (none, _) => (moved(second, :anode, offset), moved(second, :cathode, offset))
+    (some(:cathode), some(:anode)) => (moved(second, :anode, offset), first.electrode(:cathode))
+    (some(one), some(other)) => (first.electrode(one), moved(second, other, offset))
+  }
+
+  Tube.wired(glass, anode, cathode)
 }
 
-fn far_electrode(tube: Tube, weld: Size) -> Size? {
+fn far_pole(tube: Tube, weld: Size) -> Pole? {
   cells = tube.glass.cells
-  Pole.all
-    .filter_map(pole => tube.electrode(pole))
-    .max_by(cell => (cells[cell].at - cells[weld].at).length())
+  anode = tube.electrode(:anode) else return tube.electrode(:cathode).map(_ => Pole.cathode)
+  cathode = tube.electrode(:cathode) else return Pole.anode
+  at = cells[weld].at
+  is_anode_nearer = (cells[anode].at - at).length() < (cells[cathode].at - at).length()
+  if is_anode_nearer { Pole.cathode } else { Pole.anode }
+}
+
+// Where an electrode is, once its tube's cells come after `offset` others.
+fn moved(tube: Tube, pole: Pole, offset: Size) -> Size? {
+  tube.electrode(pole).map(cell => cell + offset)
 }
 
 // A word is one more tube, which is full of the gas that was chosen. The others are as they were.
