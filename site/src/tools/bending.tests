@@ -1,6 +1,7 @@
 import shading { vec2 }
-import ../rules/sign { run }
+import ../rules/sign { run, straight_tube }
 import ./bench { drag, two_tubes }
+import ./cutting
 
 test "a pull bends the glass near it, and the tube burns on" {
   var sign = two_tubes()
@@ -28,4 +29,23 @@ test "glass can't be pulled down onto the pavement" {
   var sign = two_tubes()
   drag(edit sign, :bend, [vec2(40, 50), vec2(40, 200)])
   expect sign.tubes[1].glass.cells.all(cell => cell.at.y < stage.ground_y)
+}
+
+fn level_tube() -> Sign {
+  Sign { tubes: [straight_tube(vec2(50, 40), vec2(110, 40), :neon)] }
+}
+
+test "a tube that's been pulled from side to side can still be cut anywhere" {
+  var sign = level_tube()
+  for _ in 0..6 {
+    drag(edit sign, :bend, [sign.tubes[0].glass.cells[0].at, vec2(-17, 40)])
+    drag(edit sign, :bend, [sign.tubes[0].glass.cells[30].at, vec2(177, 40)])
+  }
+
+  cells = sign.tubes[0].glass.cells
+  for k in 1..cells.size {
+    var trial = copy sign
+    x = (cells[k - 1].at.x + cells[k].at.x) / 2
+    expect cutting.cut(edit trial, [vec2(x, 30), vec2(x, 50)])
+  }
 }
