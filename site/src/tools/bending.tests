@@ -49,3 +49,28 @@ test "a tube that's been pulled from side to side can still be cut anywhere" {
     expect cutting.cut(edit trial, [vec2(x, 30), vec2(x, 50)])
   }
 }
+
+// A pull takes an end of the level tube, or its middle, to the wall's edge or its middle.
+data Tug { hold: Size where it < 3, x: Size where it < 3, y: Size where it < 3 }
+type Tugs = List<Tug> where it.size <= 4
+
+test "however it's pulled, a snip across any link cuts it" (tugs: Tugs, has_branch: Bool) {
+  var sign = level_tube()
+  if has_branch {
+    drag(edit sign, :draw, [vec2(60, 40), vec2(80, 20), vec2(100, 40)])
+  }
+
+  for tug in tugs + tugs + tugs {
+    to = vec2(F32(tug.x) * 100 - 20, F32(tug.y) * 45)
+    drag(edit sign, :bend, [sign.tubes[0].glass.cells[tug.hold * 15].at, to])
+  }
+
+  // A snip of this length is the hardest, since the cut looks for glass only at its two ends.
+  glass = sign.tubes[0].glass
+  for link in glass.links {
+    (a, b) = (glass.cells[link.a].at, glass.cells[link.b].at)
+    across = (b - a).perpendicular().normalize_or_zero() * 1.49
+    var trial = copy sign
+    expect cutting.cut(edit trial, [a.mix(b, 0.5) - across, a.mix(b, 0.5) + across])
+  }
+}
