@@ -8,7 +8,11 @@ import ../stage
 import ./effects
 import ./reach { Spot }
 
-const longest_link = spacing * 1.5
+// A link that's longer than this pulls on its neighbors.
+const taut_link = spacing * 1.5
+
+// No pull draws one out past this, or a cut could pass between its cells.
+const longest_link = spacing * 1.8
 
 // `rest` is where each cell was when the pull began, and `distances` is how far it is along the
 // glass from the one that's held.
@@ -25,21 +29,34 @@ pub fn Pull.new(sign: Sign, spot: Spot, start: Vec2) -> Pull {
 pub fn Pull.move(self, edit sign: Sign, to: Vec2) {
   claim effects.is_bent(@spot.tube, old sign, sign)
 
-  shift = to - @start
-  softened = 10 + shift.length() * 1.8
-  var places =
-    List.filled_by(@rest.size, k => @rest[k] + shift * smoothstep(softened, 0, @distances[k]))
   edit tube = sign.tubes[@spot.tube]
-  for _ in 0..40 { tighten(edit places, tube.glass.links) }
+  places = @places(to - @start, tube.glass.links)
   for cell, at in places { tube.move_cell(cell, stage.on_wall(at)) }
+}
+
+// Where the cells go. If the soft glass would be drawn out too far, more of it softens.
+fn Pull.places(self, shift: Vec2, links: [Link]) -> List<Vec2> {
+  var softened = 10 + shift.length() * 1.8
+  for _ in 0..16 {
+    var places =
+      List.filled_by(@rest.size, k => @rest[k] + shift * smoothstep(softened, 0, @distances[k]))
+    for _ in 0..40 { tighten(edit places, links) }
+    if links.all(link => (places[link.b] - places[link.a]).length() <= longest_link) {
+      return places
+    }
+
+    softened *= 1.2
+  }
+
+  @rest.map(at => at + shift)
 }
 
 // Glass stretches only so far, and then drags its neighbors along.
 fn tighten(edit places: List<Vec2>, links: [Link]) {
   for link in links {
     span = places[link.b] - places[link.a]
-    if span.length() <= longest_link { continue }
-    slack = span * ((1 - longest_link / span.length()) / 2)
+    if span.length() <= taut_link { continue }
+    slack = span * ((1 - taut_link / span.length()) / 2)
     places[link.a] += slack
     places[link.b] -= slack
   }
