@@ -134,3 +134,16 @@ test "the world's supplies give their whole limit, until the mains flicker" {
     expect meter.read(world.sign).entered == limit
   }
 }
+
+fn is_all_in_view(world: World) -> Bool {
+  world.sign.tubes.all(tube => tube.glass.cells.all(cell => {
+    uv = (cell.at - world.camera.top_left) / world.camera.size
+    0 <= uv.x <= 1 and 0 <= uv.y <= 1
+  }))
+}
+
+test "glass that a pull pushes past the window's edge comes back into view" {
+  var world = World()
+  use_tool(edit world, :bend, [vec2(72, 75), vec2(177, 75)])
+  expect is_all_in_view(world)
+}
