@@ -147,3 +147,25 @@ test "glass that a pull pushes past the window's edge comes back into view" {
   use_tool(edit world, :bend, [vec2(72, 75), vec2(177, 75)])
   expect is_all_in_view(world)
 }
+
+// A drag from one of the sign's cells to a place on the window's edge, or to its middle.
+data Drag { tool: Tool, tube: u8, cell: u8, x: Size where it < 3, y: Size where it < 3 }
+type Drags = List<Drag> where it.size <= 4
+
+fn use_drag(edit world: World, drag: Drag) {
+  tubes = world.sign.tubes
+  cells = (tubes.get(drag.tube % max(tubes.size, 1)) else return).glass.cells
+  from = cells[drag.cell % cells.size].at
+  to = world.camera.top_left + vec2(F32(drag.x), F32(drag.y)) / 2 * world.camera.size
+  use_tool(edit world, drag.tool, [from, to]) catch welding.Refusal(_) {}
+}
+
+test "after any tool is let go, the whole sign is in view" (drags: Drags, is_upright: Bool) {
+  set_time_limit(2m)
+  var world = World()
+  world.resize(if is_upright { 0.5 } else { 1.8 })
+  for drag in drags {
+    use_drag(edit world, drag)
+    expect is_all_in_view(world)
+  }
+}
