@@ -53,8 +53,8 @@ pub fn World.resize(edit self, aspect: F32) {
   if replace(edit @aspect, aspect) != aspect { @frame_sign() }
 }
 
-// Glass that was drawn in a wider window stays in view. This isn't done as the glass is worked, or
-// the wall would slide under the pointer.
+// Glass stays in view if it was drawn in a wider window, or pulled past this one's edge. This waits
+// for the tool to be let go, or the wall would slide under the pointer.
 fn World.frame_sign(edit self) {
   offsets =
     @sign.tubes.flat_map(tube => tube.glass.cells.map(cell => (cell.at.x - stage.middle.x).abs()))
@@ -138,7 +138,7 @@ pub fn World.apply(edit self, input: Input) {
     :redo => @history.redo(edit @sign)
   }
 
-  if input is :hang(_) | :undo | :redo { @frame_sign() }
+  if input is not :press(_) | :move(_) | :leave { @frame_sign() }
   prove is_obeyed(input, old self, released, self)
 }
 
