@@ -169,3 +169,12 @@ test "after any tool is let go, the whole sign is in view" (drags: Drags, is_upr
     expect is_all_in_view(world)
   }
 }
+
+test "a click on a clip leaves undone work to be redone" {
+  var world = World()
+  use_tool(edit world, :draw, [vec2(0, 10), vec2(0, 40)])
+  world.apply(:undo)
+  use_tool(edit world, :hand, [vec2(50, 55)])
+  world.apply(:redo)
+  expect world.sign.tubes.size == 6
+}
