@@ -178,3 +178,17 @@ test "a click on a clip leaves undone work to be redone" {
   world.apply(:redo)
   expect world.sign.tubes.size == 6
 }
+
+// A press on one of the diner's tubes, which then slides no way, a little way or out of reach.
+data Nudge { tool: Tool, tube: Size where it < 5, is_on_clip: Bool, slide: Size where it < 3 }
+
+// With the power off, and one gas to a tube, nothing changes the sign but the tool.
+test "a press makes a step of undo just if it changes the sign" (nudge: Nudge, kind: Gas) {
+  set_time_limit(2m)
+  var world = World()
+  world.settings = Settings { limit: 0, kind }
+  from = world.sign.tubes[nudge.tube].glass.cells[if nudge.is_on_clip { 0 } else { 10 }].at
+  to = from + vec2(0, F32(nudge.slide * nudge.slide) * 2)
+  use_tool(edit world, nudge.tool, [from, to]) catch welding.Refusal(_) {}
+  expect world.can_undo() == (world.sign != Design.diner.sign())
+}
