@@ -24,7 +24,7 @@ pub type Grip =
   | piping(flow: Flow, valve: Valve?)
 
 // `pointer` is a place on the wall, or none if the pointer is somewhere else. `has_worked` says
-// whether the latest press has done anything to the sign that's worth undoing.
+// whether the latest press has changed the sign, so that there's something to undo.
 pub type Bench {
   pub readonly pointer: Vec2? = none,
   pub readonly grip: Grip = :idle,
@@ -36,10 +36,11 @@ pub fn Bench.new() -> Bench { Bench {} }
 pub fn Bench.press(edit self, edit sign: Sign, at: Vec2, tool: Tool, kind: Gas) {
   claim effects.is_grip_of(@grip, tool, kind)
   claim effects.is_dragged(@grip, old sign, sign, at, at)
+  claim @has_worked or identical(sign, old sign)
 
   @pointer = at
   @grip = grip_at(sign, at, tool, kind)
-  @has_worked = @grip is :carrying(_) | :bending(_)
+  @has_worked = false
   @move(edit sign, at)
 }
 
@@ -57,13 +58,14 @@ fn grip_at(sign: Sign, at: Vec2, tool: Tool, kind: Gas) -> Grip {
 pub fn Bench.move(edit self, edit sign: Sign, at: Vec2) {
   claim effects.is_same_work(old @grip, @grip)
   claim effects.is_dragged(old @grip, old sign, sign, (old @pointer) else at, at)
+  claim @has_worked or (not old @has_worked and identical(sign, old sign))
 
   from = replace(edit @pointer, at) else at
   match edit @grip {
     :idle | :touching => {}
-    :carrying(electrode) => carry(edit sign, electrode, at)
+    :carrying(electrode) => if carry(edit sign, electrode, at) { @has_worked = true }
     :drawing(line, _) => lengthen(edit line, at)
-    :bending(pull) => pull.move(edit sign, at)
+    :bending(pull) => if pull.move(edit sign, at) { @has_worked = true }
     :cutting => if cutting.cut(edit sign, [from, at]) { @has_worked = true }
     :piping(_, valve) => follow(edit valve, sign, at)
   }
@@ -72,10 +74,10 @@ pub fn Bench.move(edit self, edit sign: Sign, at: Vec2) {
 pub fn Bench.tick(edit self, edit sign: Sign) {
   claim effects.is_held(old @grip, old sign, sign)
   claim effects.is_same_work(old @grip, @grip) and identical(@pointer, old @pointer)
+  claim @has_worked or (not old @has_worked and identical(sign, old sign))
 
   if edit @grip is :piping(flow, some(valve)) {
-    valve.tick(edit sign, flow)
-    @has_worked = true
+    if valve.tick(edit sign, flow) { @has_worked = true }
   }
 }
 
@@ -88,6 +90,7 @@ pub fn Bench.release(edit self, edit sign: Sign) {
   }
 
   claim @grip is :idle
+  claim @has_worked or (not old @has_worked and identical(sign, old sign))
 
   if replace(edit @grip, :idle) is :drawing(line, kind) {
     welding.draw(edit sign, line, kind)
@@ -102,9 +105,12 @@ pub fn Bench.finger(self) -> Vec2? {
 }
 
 // An electrode slides along its own tube while it's carried, and comes loose if it's pulled away.
-fn carry(edit sign: Sign, electrode: Electrode, to: Vec2) {
+// Returns whether it moved.
+fn carry(edit sign: Sign, electrode: Electrode, to: Vec2) -> Bool {
   edit tube = sign.tubes[electrode.tube]
+  was = tube.electrode(electrode.pole)
   tube.clip(electrode.pole, reach.nearest_cell(tube.glass, to))
+  tube.electrode(electrode.pole) != was
 }
 
 // The line stops growing before it's too long to be a tube.

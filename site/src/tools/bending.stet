@@ -26,16 +26,21 @@ pub fn Pull.new(sign: Sign, spot: Spot, start: Vec2) -> Pull {
 }
 
 // A longer pull softens more of the glass, and a very long one carries the whole tube along.
-pub fn Pull.move(self, edit sign: Sign, to: Vec2) {
+// Returns whether any of it moved.
+pub fn Pull.move(self, edit sign: Sign, to: Vec2) -> Bool {
   claim effects.is_bent(@spot.tube, old sign, sign)
+  claim result or identical(sign, old sign)
 
   edit tube = sign.tubes[@spot.tube]
   places = @places(to - @start, tube.glass.links)
+  if places == tube.glass.cells.map(cell => cell.at) { return false }
   for cell, at in places { tube.move_cell(cell, stage.on_wall(at)) }
+  true
 }
 
 // Where the cells go. If the soft glass would be drawn out too far, more of it softens.
 fn Pull.places(self, shift: Vec2, links: [Link]) -> List<Vec2> {
+  if shift == Vec2.zero() { return @rest }
   var softened = 10 + shift.length() * 1.8
   for _ in 0..16 {
     var places =

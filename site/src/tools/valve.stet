@@ -16,17 +16,24 @@ pub fn Valve.new(sign: Sign, spot: Spot) -> Valve {
 }
 
 // New gas pushes farther along the tube for as long as the valve is open. The pump's pull halves
-// with each link, so it empties one stretch of one branch.
-pub fn Valve.tick(edit self, edit sign: Sign, flow: Flow) {
+// with each link, so it empties one stretch of one branch. Returns whether any gas changed.
+pub fn Valve.tick(edit self, edit sign: Sign, flow: Flow) -> ignorable Bool {
   claim effects.is_piped(old @spot.tube, flow, old sign, sign)
+  claim result or identical(sign, old sign)
 
   @ticks_open += 1
   edit tube = sign.tubes[@spot.tube]
+  var has_changed = false
   for cell, found in @steps {
     steps = found else continue
+    had = tube.glass.cells[cell].mix
     match flow {
       :inward(kind) => if steps <= 2 + @ticks_open / 2 { tube.flush(cell, kind, whole / 10) }
       :outward => if steps < 8 { tube.pump(cell, (whole / 16) >> steps) }
     }
+
+    if tube.glass.cells[cell].mix != had { has_changed = true }
   }
+
+  has_changed
 }
