@@ -294,3 +294,16 @@ test "the pencil marks where it would weld" {
   ring = color_at(tab, 30.6, 57.2)
   expect ring.r > 130 and ring.r > ring.b + 30
 }
+
+test "work that's undone can be redone with no keyboard" {
+  set_time_limit(8m)
+  tab = open_street()
+  tab.click("Draw")
+  drag(tab, [(0, 20), (0, 60)])
+  expect tab.is_disabled("Redo")
+  tab.click("Undo")
+  tab.click("Redo")
+  wait(1s)
+  develop(tab)
+  expect color_at(tab, 0, 40).is_glowing() and tab.is_disabled("Redo")
+}
