@@ -1,4 +1,4 @@
-import test_tabs { css, open_tab, wait }
+import test_tabs { css, open_tab, role, wait }
 import ./rules/tube { ticks_per_second }
 import ./world { World }
 import ./helpers { color_at, develop, drag, open_street, point_at }
@@ -306,4 +306,22 @@ test "work that's undone can be redone with no keyboard" {
   wait(1s)
   develop(tab)
   expect color_at(tab, 0, 40).is_glowing() and tab.is_disabled("Redo")
+}
+
+table control_for(shortcut: Str) -> Str? {
+  "Next gas"        => "Neon"
+  "Power on or off" => "Power"
+  else              => none
+}
+
+test "every shortcut in the help has a button too" {
+  set_time_limit(8m)
+  tab = open_street()
+  tab.click("Help")
+  shortcuts = tab.texts(css(".shortcuts dt"))
+  tab.click("Back to the sign")
+  expect shortcuts.has("Undo")
+  for shortcut in shortcuts {
+    expect tab.count(role(:button, control_for(shortcut) else shortcut)) == 1
+  }
 }
