@@ -23,6 +23,7 @@ const longest_gap_ms = 70.0
 var screen: HTMLCanvasElement? = none
 var has_gpu: Bool? = none
 var can_undo = false
+var can_redo = false
 var reading = meter.Reading {}
 
 // A browser may take its GPU away, as after a long sleep, and then have none for a while.
@@ -73,6 +74,7 @@ fn show(edit world: World, canvas: HTMLCanvasElement) {
   world.resize(F32(max(canvas.width, 1)) / F32(max(canvas.height, 1)))
   picture.draw(world, canvas)
   @can_undo = world.can_undo()
+  @can_redo = world.can_redo()
   @reading = meter.read(world.sign)
 }
 
@@ -110,7 +112,8 @@ view Panel() {
   <div class="panel">
     <div class="captions"><p>{toolbox.hint_of(controls.tool)}</p><Meter reading={@reading}/></div>
     <div class="dock">
-      <Tools/><Gases/><SupplyControls/><SignControls/><Commands can_undo={@can_undo}/>
+      <Tools/><Gases/><SupplyControls/><SignControls/>
+      <Commands can_undo={@can_undo} can_redo={@can_redo}/>
     </div>
   </div>
 }

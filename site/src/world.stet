@@ -150,6 +150,8 @@ fn World.let_go(edit self) {
 
 pub fn World.can_undo(self) -> Bool { @history.can_undo() }
 
+pub fn World.can_redo(self) -> Bool { @history.can_redo() }
+
 // A drag can leave the window or the wall, but the tool stays on both.
 fn World.place_of(self, uv: Vec2) -> Vec2 {
   stage.on_wall(@camera.top_left + uv.map(saturate) * @camera.size)

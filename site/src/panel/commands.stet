@@ -38,7 +38,7 @@ pub fn press(event: KeyEvent) {
   }
 }
 
-pub view Commands(can_undo: Bool) {
+pub view Commands(can_undo: Bool, can_redo: Bool) {
   <div class="group">
     <button
       class="ghost icon"
@@ -48,6 +48,15 @@ pub view Commands(can_undo: Bool) {
       on.click={controls.send(:undo)}
     >
       <Icon name={icons.undo_2}/>
+    </button>
+    <button
+      class="ghost icon"
+      aria-label="Redo"
+      data-tip="Bring back what was undone"
+      disabled={not can_redo}
+      on.click={controls.send(:redo)}
+    >
+      <Icon name={icons.redo_2}/>
     </button>
     <button
       class="ghost icon"
