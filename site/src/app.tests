@@ -2,6 +2,7 @@ import test_tabs { css, open_tab, role, wait }
 import ./rules/tube { ticks_per_second }
 import ./world { World }
 import ./helpers { color_at, develop, drag, open_street, point_at }
+import ./stage
 
 with test_tabs
 
@@ -324,4 +325,17 @@ test "every shortcut in the help has a button too" {
   for shortcut in shortcuts {
     expect tab.count(role(:button, control_for(shortcut) else shortcut)) == 1
   }
+}
+
+// The height on the wall of the dock's top edge, in a window of this size.
+fn dock_top(tab: test_tabs.BrowserTab, width: Int, height: Int) -> F32 {
+  tab.resize(width, height)
+  (canvas, dock) = (tab.bounding_box(css("canvas")), tab.bounding_box(css(".dock")))
+  camera = stage.camera(F32(canvas.width / canvas.height))
+  camera.top_left.y + F32(dock.y / canvas.height) * camera.size.y
+}
+
+test "on a small phone that's turned sideways, the controls leave the wall clear" {
+  set_time_limit(8m)
+  expect dock_top(open_street(), 568, 320) >= stage.ground_y - 2
 }
