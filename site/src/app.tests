@@ -339,3 +339,13 @@ test "on a small phone that's turned sideways, the controls leave the wall clear
   set_time_limit(8m)
   expect dock_top(open_street(), 568, 320) >= stage.ground_y - 2
 }
+
+test "the controls leave the wall clear, in a window of any size from a small phone's up" {
+  set_time_limit(8m)
+  tab = open_street()
+  for width in [320, 400, 480, 568, 667, 740, 800, 921, 1241] {
+    for height in [320, 360, 400, 480, 481, 720] {
+      if max(width, height) >= 480 { expect dock_top(tab, width, height) >= stage.ground_y - 2 }
+    }
+  }
+}
