@@ -59,3 +59,8 @@ canvas { position: fixed; inset: 0; width: 100%; height: 100%; touch-action: non
   .dock input[type="range"] { width: 4rem; }
   .group { gap: 0; }
 }
+
+/* Here the dock wraps, and the pavement is too shallow to hold it. */
+@media (max-width: 780px) and (max-height: 480px) {
+  canvas { height: calc(100% - 40px); }
+}

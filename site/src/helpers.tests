@@ -3,14 +3,16 @@ import shading { vec2 }
 import test_tabs { BrowserTab, css, open_blank_tab, wait }
 import ./stage
 
+// The canvas's size. In a window this small, a strip below it is left for the dock.
 pub const width = 640
 pub const height = 400
+const strip = 40
 
 // Frames are drawn only when a test looks, since the GPU here is software.
 pub fn open_street() -> BrowserTab {
   tab = open_blank_tab()
   tab.add_gpu()
-  tab.resize(width, height)
+  tab.resize(width, height + strip)
   tab.set_gpu_drawing(false)
   tab.visit("/")
   tab
