@@ -349,3 +349,14 @@ test "the controls leave the wall clear, in a window of any size from a small ph
     }
   }
 }
+
+test "while the GPU is away, the scissors don't cut a sign that can't be seen" {
+  set_time_limit(8m)
+  tab = open_street()
+  tab.click("Cut")
+  tab.lose_gpu()
+  wait(3s)
+  drag(tab, [(34, 70), (34, 88)])
+  wait(5s)
+  expect tab.is_disabled("Undo")
+}
