@@ -1,5 +1,6 @@
-import test_tabs { css, open_tab, role, wait }
+import test_tabs { becomes_true, css, open_tab, role, wait }
 import ./rules/tube { ticks_per_second }
+import ./tools/bench { Tool }
 import ./world { World }
 import ./helpers { color_at, develop, drag, open_street, point_at }
 import ./stage
@@ -359,4 +360,29 @@ test "while the GPU is away, the scissors don't cut a sign that can't be seen" {
   drag(tab, [(34, 70), (34, 88)])
   wait(5s)
   expect tab.is_disabled("Undo")
+}
+
+test "no tool takes hold while there's no picture, and each does once it's back" {
+  set_time_limit(8m)
+  tab = open_street()
+  tab.lose_gpu(missing_for: 3s)
+  wait(100ms)
+  for tool in Tool.all { use_on_cup(tab, tool) }
+  expect becomes_true(10s, () => tab.count(css(".dock")) == 1 and meter_figures(tab)[0] > 50)
+  expect tab.is_disabled("Undo")
+
+  for tool in Tool.all {
+    use_on_cup(tab, tool)
+    expect not tab.is_disabled("Undo")
+    tab.click("Undo")
+  }
+}
+
+fn use_on_cup(tab: test_tabs.BrowserTab, tool: Tool) {
+  tab.press(toolbox.key_of(tool))
+  point_at(tab, 50, 55)
+  tab.pointer_down()
+  wait(50ms)
+  point_at(tab, 40, 65)
+  tab.pointer_up()
 }
