@@ -65,6 +65,8 @@ task play {
 fn obey(edit world: World) {
   world.settings = controls.settings
   for input in controls.take_inputs() {
+    // Nobody means to work on a sign that they can't see.
+    if input is :press(_) and @has_gpu != true { continue }
     world.apply(input) catch refusal { toasts.show(explain(refusal)) }
   }
 }
