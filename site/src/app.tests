@@ -2,7 +2,7 @@ import test_tabs { becomes_true, css, open_tab, role, wait }
 import ./rules/tube { ticks_per_second }
 import ./tools/bench { Tool }
 import ./world { World }
-import ./helpers { color_at, develop, drag, open_street, point_at }
+import ./helpers { color_at, develop, drag, on_screen, open_street, point_at }
 import ./stage
 
 with test_tabs
@@ -385,4 +385,30 @@ fn use_on_cup(tab: test_tabs.BrowserTab, tool: Tool) {
   wait(50ms)
   point_at(tab, 40, 65)
   tab.pointer_up()
+}
+
+fn press_again(tab: test_tabs.BrowserTab, key: Str, times: Size) {
+  for _ in 0..times { tab.press(key) }
+}
+
+// The keyboard's cursor starts in the middle, at (80, 52). An arrow moves it 2, or 10 with Shift.
+test "a tube can be drawn with only a keyboard" {
+  set_time_limit(8m)
+  tab = open_street()
+  tab.press("tab")
+  expect tab.is_focused(css("canvas"))
+  tab.press("d")
+  press_again(tab, "shift+left", 8)
+  tab.key_down("space")
+  press_again(tab, "up", 10)
+  tab.key_up("space")
+  wait(1s)
+  develop(tab)
+  lit = color_at(tab, 0.5, 40)
+  expect lit.is_glowing() and lit.b > lit.r and not color_at(tab, 0, 28).is_glowing()
+
+  mark = tab.bounding_box(css(".crosshair"))
+  (across, down) = on_screen(0, 32)
+  expect (mark.x + mark.width / 2 - across).abs() < 1
+    and (mark.y + mark.height / 2 - down).abs() < 1
 }

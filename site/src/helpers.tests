@@ -24,7 +24,7 @@ pub fn develop(tab: BrowserTab) {
   tab.set_gpu_drawing(false)
 }
 
-fn on_screen(x: F32, y: F32) -> (F64, F64) {
+pub fn on_screen(x: F32, y: F32) -> (F64, F64) {
   camera = stage.camera(F32(width) / height)
   uv = (vec2(x, y) - camera.top_left) / camera.size
   (F64(uv.x) * width, F64(uv.y) * height)
