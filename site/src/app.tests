@@ -412,3 +412,45 @@ test "a tube can be drawn with only a keyboard" {
   expect (mark.x + mark.width / 2 - across).abs() < 1
     and (mark.y + mark.height / 2 - down).abs() < 1
 }
+
+test "every tool works from the keyboard" {
+  set_time_limit(8m)
+  tab = open_street()
+  for tool in Tool.all {
+    // The + clip of the green words is in reach of the cursor.
+    tab.press_in(css("canvas"), toolbox.key_of(tool))
+    tab.key_down("space")
+    wait(50ms)
+    tab.press("shift+up")
+    tab.key_up("space")
+    expect not tab.is_disabled("Undo")
+    tab.press("shift+down")
+    tab.press("ctrl+z")
+    expect tab.is_disabled("Undo")
+  }
+}
+
+test "the keyboard and the mouse can't take the tool from each other, and Tab lets go of it" {
+  set_time_limit(8m)
+  tab = open_street()
+  tab.press_in(css("canvas"), "d")
+  tab.key_down("space")
+  tab.press("shift+up")
+  drag(tab, [(0, 20), (0, 60)])
+  expect tab.is_disabled("Undo")
+  tab.press("tab")
+  expect not tab.is_disabled("Undo")
+  tab.key_up("space")
+  tab.click("Undo")
+
+  point_at(tab, 0, 20)
+  tab.pointer_down()
+  point_at(tab, 0, 60)
+  tab.press("shift+left")
+  tab.press("space")
+  expect tab.is_disabled("Undo")
+  tab.pointer_up()
+  wait(1s)
+  develop(tab)
+  expect color_at(tab, 0, 40).is_glowing() and not color_at(tab, -8, 60).is_glowing()
+}
