@@ -3,7 +3,15 @@
 
 :root { color-scheme: dark; --font-size: 15px; --radius: 10px; }
 html, body { margin: 0; height: 100%; overflow: hidden; background: black; }
-canvas { position: fixed; inset: 0; width: 100%; height: 100%; touch-action: none; cursor: crosshair; }
+canvas, .steering { position: fixed; inset: 0; width: 100%; height: 100%; }
+canvas { touch-action: none; cursor: crosshair; outline: none; }
+
+/* The crosshair is how the canvas shows that it has the focus. */
+.steering { display: none; pointer-events: none; }
+canvas:focus-visible + .steering { display: block; }
+.steering p { width: fit-content; margin: 2.8rem auto; padding: 0.2rem 0.7rem; border-radius: var(--radius); background: #0d0c13d9; }
+.crosshair { position: absolute; width: 18px; height: 18px; translate: -50% -50%; border: 2px solid white; border-radius: 50%; box-shadow: 0 0 0 2px black, inset 0 0 0 2px black; }
+
 .no-gpu { position: fixed; inset: 40% 1rem auto; text-align: center; }
 
 /* The panel lies over the pavement, and only its dock takes the pointer. */
@@ -62,5 +70,5 @@ canvas { position: fixed; inset: 0; width: 100%; height: 100%; touch-action: non
 
 /* Here the dock wraps, and the pavement is too shallow to hold it. */
 @media (max-width: 780px) and (max-height: 480px) {
-  canvas { height: calc(100% - 40px); }
+  canvas, .steering { height: calc(100% - 40px); }
 }

@@ -12,6 +12,7 @@ import ./panel/supply { Meter, SupplyControls }
 import ./panel/toolbox { Gases, Tools }
 import ./rules/meter
 import ./rules/tube { ticks_per_second }
+import ./stage
 import ./tools/welding { Refusal }
 import ./world { World }
 
@@ -24,6 +25,7 @@ var screen: HTMLCanvasElement? = none
 var has_gpu: Bool? = none
 var can_undo = false
 var can_redo = false
+var in_view = stage.camera(1.6).size
 var reading = meter.Reading {}
 
 // A browser may take its GPU away, as after a long sleep, and then have none for a while.
@@ -77,6 +79,7 @@ fn show(edit world: World, canvas: HTMLCanvasElement) {
   picture.draw(world, canvas)
   @can_undo = world.can_undo()
   @can_redo = world.can_redo()
+  @in_view = world.camera.size
   @reading = meter.read(world.sign)
 }
 
@@ -90,7 +93,8 @@ table explain(refusal: Refusal) -> Str {
 view Page() {
   <main class="dark" on.keydown={commands.press(event)}>
     <canvas
-      role="img"
+      role="application"
+      tabindex="0"
       aria-label="A neon sign on a brick wall at night"
       on.mount={@screen = element}
       on.pointerdown={controls.press(event)}
@@ -98,7 +102,12 @@ view Page() {
       on.pointerup={controls.release(event)}
       on.pointercancel={controls.release(event)}
       on.pointerleave={controls.leave()}
+      on.keydown={controls.steer(event, @in_view)}
+      on.keyup={if event.key == " " { controls.release_key() }}
+      on.focus={controls.show_crosshair()}
+      on.blur={controls.release_key()}
     ></canvas>
+    if controls.is_steered { <Crosshair/> }
     if @has_gpu == false {
       <p class="no-gpu">"This page needs WebGPU."</p>
     } else {
@@ -108,6 +117,18 @@ view Page() {
     <toasts.ToastList/>
     <tooltips.Tooltips/>
   </main>
+}
+
+// The style sheet shows this only while the keyboard is on the canvas.
+view Crosshair() {
+  <div class="steering">
+    <p>"Move with the arrow keys, and hold Space to use the tool."</p>
+    <div
+      class="crosshair"
+      style.left="{controls.place.x * 100}%"
+      style.top="{controls.place.y * 100}%"
+    ></div>
+  </div>
 }
 
 view Panel() {

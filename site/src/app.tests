@@ -416,9 +416,12 @@ test "a tube can be drawn with only a keyboard" {
 test "every tool works from the keyboard" {
   set_time_limit(8m)
   tab = open_street()
+
+  // This puts the cursor by the + clip of the green words, at (74.4, 54.5).
+  tab.focus(css("canvas"))
+  press_again(tab, "left", 3)
   for tool in Tool.all {
-    // The + clip of the green words is in reach of the cursor.
-    tab.press_in(css("canvas"), toolbox.key_of(tool))
+    tab.press(toolbox.key_of(tool))
     tab.key_down("space")
     wait(50ms)
     tab.press("shift+up")

@@ -82,6 +82,10 @@ pub view Help() {
         "As that branch warms up it tires, and another gets its turn. "
         "A dead end only flashes while it fills with charge."
       </p>
+      <p>
+        "With no mouse, press Tab to reach the wall. "
+        "The arrow keys then move the tool, faster with Shift, and Space holds it down."
+      </p>
       <shortcuts.Sheet commands={@commands}/>
       <button class="primary" on.click={@shows_help = false}>"Back to the sign"</button>
     </dialog.Dialog>
