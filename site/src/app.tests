@@ -457,3 +457,16 @@ test "the keyboard and the mouse can't take the tool from each other, and Tab le
   develop(tab)
   expect color_at(tab, 0, 40).is_glowing() and not color_at(tab, -8, 60).is_glowing()
 }
+
+test "a drawn tube is still there after a reload" {
+  set_time_limit(8m)
+  tab = open_street()
+  tab.click("Draw")
+  drag(tab, [(0, 20), (0, 60)])
+  tab.reload()
+  tab.set_gpu_drawing(false)
+  wait(1s)
+  develop(tab)
+  lit = color_at(tab, 0.5, 40)
+  expect lit.is_glowing() and lit.b > lit.r and lit.r > lit.g
+}
