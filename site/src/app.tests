@@ -470,3 +470,59 @@ test "a drawn tube is still there after a reload" {
   lit = color_at(tab, 0.5, 40)
   expect lit.is_glowing() and lit.b > lit.r and lit.r > lit.g
 }
+
+// Each tube that has its + clip on adds 6 millicoulombs to the meter in a fifth of a second.
+fn burning_tubes(tab: test_tabs.BrowserTab) -> Int {
+  wait(100ms)
+  before = meter_figures(tab)[0]
+  wait(200ms)
+  (meter_figures(tab)[0] - before + 3) / 6
+}
+
+type Work = draw | cut | unclip | spell | undo | redo | hang
+
+fn do_work(tab: test_tabs.BrowserTab, work: Work) {
+  match work {
+    :draw => {
+      tab.click("Draw")
+      drag(tab, [(0, 20), (0, 60)])
+    }
+    :cut => {
+      tab.click("Cut")
+      drag(tab, [(0, 15), (0, 65)])
+    }
+    :unclip => {
+      tab.click("Touch")
+      drag(tab, [(12, 81), (-5, 70)])
+    }
+    :spell => {
+      tab.click("Spell a word")
+      tab.type("Word", "hi")
+      tab.press("enter")
+    }
+    :hang => {
+      tab.click("Signs")
+      tab.click("All-night diner")
+    }
+    :undo => {
+      do_work(tab, :draw)
+      tab.click("Undo")
+    }
+    :redo => {
+      do_work(tab, :undo)
+      tab.click("Redo")
+    }
+  }
+}
+
+test "each way to change the sign outlasts a reload" {
+  set_time_limit(8m)
+  tab = open_street()
+  counts = [6, 5, 4, 5, 5, 6, 5]
+  for k, work in Work.all {
+    do_work(tab, work)
+    tab.reload()
+    tab.set_gpu_drawing(false)
+    expect burning_tubes(tab) == counts[k]
+  }
+}
