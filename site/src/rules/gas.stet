@@ -1,4 +1,5 @@
 // The gases, and the mix of them that one cell holds.
+import json { Json }
 import ./charge { Share, Voltage, whole }
 
 // `threshold` is the voltage that lights one link of the pure gas, at its working pressure.
@@ -26,7 +27,9 @@ pub const vacuum = full / 25
 // Neighbors even out one part in this many of their difference at each tick.
 const diffusion_ticks = 16
 
+// Signs are saved with their amounts in the order of Gas's table, so that order has to stay.
 pub type Mix { amounts: [Amount; gas_count] = [0; gas_count] }
+pub Mix is Json
 
 pub fn Mix.pure(gas: Gas) -> Mix {
   claim every other: Gas {

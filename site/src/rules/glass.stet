@@ -1,4 +1,5 @@
 // A piece of sealed glass and the gas in it, as a row of cells that may branch and meet again.
+import json { Json }
 import shading { Vec2 }
 import ./charge { Share }
 import ./gas { Gas, Mix }
@@ -6,9 +7,11 @@ import ./joining { are_joined }
 
 // Paint hides a cell's light, as between the letters of a word. It changes nothing inside.
 pub data Cell { at: Vec2, mix: Mix, is_painted: Bool = false }
+pub Cell is Json
 
 // An opening between two cells, which gas and charge can cross.
 pub data Link { a: Size, b: Size } where a != b
+pub Link is Json
 
 pub type Glass { pub readonly cells: List<Cell> = [], pub readonly links: List<Link> = [] }
   claim every link in @links { link.a < @cells.size and link.b < @cells.size }

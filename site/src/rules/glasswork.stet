@@ -161,11 +161,17 @@ spec fn is_found(steps: [Size?], waiting: [(Size, Size)], cell: Size) -> Bool {
   steps.get(cell) is some(some(_)) or waiting.map(entry => entry.0).has(cell)
 }
 
+pub fn is_in_one_piece(glass: Glass) -> Bool {
+  claim if result { glass.is_one_piece() }
+
+  not steps_from(glass, 0).has(none)
+}
+
 // The ready-made signs are welded by eye, so a slip in one of their patterns is a panic.
 pub fn insist_on_one_piece(glass: Glass) {
   claim glass.is_one_piece()
 
-  if steps_from(glass, 0).has(none) { panic("some of a pattern's glass is sealed off") }
+  if not is_in_one_piece(glass) { panic("some of a pattern's glass is sealed off") }
 }
 
 // It's 1 at a tube's end, and 3 at a fork.

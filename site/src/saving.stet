@@ -1,0 +1,44 @@
+// What's kept of a sign between visits: its glass, its gas and its clips, but not its charge.
+import json { Json }
+import ./rules/glass { Cell, Glass, Link }
+import ./rules/glasswork
+import ./rules/sign { Sign }
+import ./rules/tube { Tube }
+
+pub data SavedTube { cells: List<Cell>, links: List<Link>, anode: Size?, cathode: Size? }
+pub SavedTube is Json
+
+pub data SavedSign { tubes: List<SavedTube> = [] }
+pub SavedSign is Json
+
+pub fn saved(sign: Sign) -> SavedSign {
+  SavedSign {
+    tubes: sign.tubes.map(tube => SavedTube {
+      cells: tube.glass.cells,
+      links: tube.glass.links,
+      anode: tube.electrode(:anode),
+      cathode: tube.electrode(:cathode),
+    }),
+  }
+}
+
+// What's saved may have been changed by hand, so this is none unless every tube is a sound one.
+pub fn SavedSign.restored(self) -> Sign? {
+  var sign = Sign {}
+  for tube in @tubes { sign.tubes.push(try tube.restored()) }
+  sign
+}
+
+fn SavedTube.restored(self) -> Tube? {
+  claim if result is some(tube) { tube.is_new() and identical(tube.glass.cells, @cells) }
+
+  count = @cells.size
+  if count == 0 or @links.any(link => link.a >= count or link.b >= count) { return none }
+  if [@anode, @cathode].any(clip => clip is some(cell) and cell >= count) { return none }
+
+  var glass = Glass()
+  for cell in @cells { _ = glass.add_cell(cell) }
+  for link in @links { glass.join(link.a, link.b) }
+  if not glasswork.is_in_one_piece(glass) { return none }
+  Tube.wired(glass, @anode, @cathode)
+}
