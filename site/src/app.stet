@@ -2,6 +2,7 @@
 import browser
 import gpu
 import graphics
+import storage
 import widgets/toasts
 import widgets/tooltips
 import ./controls
@@ -12,6 +13,7 @@ import ./panel/supply { Meter, SupplyControls }
 import ./panel/toolbox { Gases, Tools }
 import ./rules/meter
 import ./rules/tube { ticks_per_second }
+import ./saving { SavedSign }
 import ./stage
 import ./tools/welding { Refusal }
 import ./world { World }
@@ -27,6 +29,10 @@ var can_undo = false
 var can_redo = false
 var in_view = stage.camera(1.6).size
 var reading = meter.Reading {}
+
+// Tabs share one sign. Each puts up what another has saved, so that it won't save over that.
+live kept = storage.slot("sign", SavedSign {}, on.outside_change: @is_behind = true)
+var is_behind = false
 
 // A browser may take its GPU away, as after a long sleep, and then have none for a while.
 task find_gpu {
@@ -45,7 +51,7 @@ task find_gpu {
 task play {
   run while @screen is some(canvas)
 
-  var world = World()
+  var world = if @kept.found?.restored() is some(sign) { World(sign: sign) } else { World() }
   var last_frame = await Window.next_frame(), unspent_ms = tick_ms / 2.0
   loop {
     now = await Window.next_frame()
@@ -66,11 +72,18 @@ task play {
 
 fn obey(edit world: World) {
   world.settings = controls.settings
+  if replace(edit @is_behind, false) and @kept.found?.restored() is some(sign) {
+    controls.send(:put_up(sign))
+  }
+
+  edits = world.edits
   for input in controls.take_inputs() {
     // Nobody means to work on a sign that they can't see.
     if input is :press(_) and @has_gpu != true { continue }
     world.apply(input) catch refusal { toasts.show(explain(refusal)) }
   }
+
+  if world.edits != edits { @kept.set(saving.saved(world.sign)) }
 }
 
 fn show(edit world: World, canvas: HTMLCanvasElement) {

@@ -526,3 +526,26 @@ test "each way to change the sign outlasts a reload" {
     expect burning_tubes(tab) == counts[k]
   }
 }
+
+test "two tabs work on one sign, and neither loses what the other has made" {
+  set_time_limit(8m)
+  (first, second) = (open_street(), open_street())
+  second.hide()
+  do_work(first, :draw)
+  second.show()
+  do_work(second, :spell)
+  expect burning_tubes(first) == 7
+  first.click("Undo")
+  expect burning_tubes(second) == 6
+}
+
+test "a saved sign that can't be read gives way to the diner, and a bare wall stays bare" {
+  set_time_limit(8m)
+  tab = open_street()
+  for (text, count) in [("[", 5), (`{"tubes":[{"cells":[],"links":[]}]}`, 5), (`{"tubes":[]}`, 0)] {
+    tab.store(:local, "sign", text, is_heard: false)
+    tab.reload()
+    tab.set_gpu_drawing(false)
+    expect burning_tubes(tab) == count
+  }
+}

@@ -14,13 +14,15 @@ import ./tools/effects
 import ./tools/welding
 import ./wiring { Lead }
 
-// A pointer's place runs from (0, 0) to (1, 1) across the window.
+// A pointer's place runs from (0, 0) to (1, 1) across the window. `put_up` brings a sign that was
+// made in another tab.
 pub type Input =
   | press(Vec2)
   | move(Vec2)
   | release
   | leave
   | hang(Design)
+  | put_up(Sign)
   | spell(Text)
   | undo
   | redo
@@ -33,13 +35,14 @@ pub data Settings {
 }
 
 // `aspect` is the window's width over its height. While the pointer is down, `before` is the sign
-// as it was at the press.
+// as it was at the press. `edits` counts the changes that were made to it here.
 pub type World {
   pub readonly sign: Sign,
   pub readonly bench: Bench = Bench(),
   pub readonly swarm: List<Moth> = moths.swarm(),
   pub settings: Settings = Settings {},
   pub readonly camera: Camera2d = stage.camera(1.6),
+  pub readonly edits: Size = 0,
   aspect: F32 = 1.6,
   history: History<Sign> = History<Sign>.new(max_steps: 50),
   before: Sign? = none,
@@ -47,7 +50,11 @@ pub type World {
 }
   claim @before is not none or @bench.grip is :idle
 
-pub fn World.new() -> World { World { sign: Design.diner.sign() } }
+pub fn World.new(take sign: Sign = Design.diner.sign()) -> World {
+  var world = World { sign }
+  world.frame_sign()
+  world
+}
 
 pub fn World.resize(edit self, aspect: F32) {
   if replace(edit @aspect, aspect) != aspect { @frame_sign() }
@@ -102,6 +109,7 @@ spec fn is_obeyed(input: Input, before: World, sign: Sign, after: World) -> Bool
     :spell(_) => welding.is_spelled(sign, after.sign, before.settings.kind)
 
     // These put up a whole sign in place of this one.
+    :put_up(other) => identical(after.sign, other)
     :hang(_) | :undo | :redo => grip is :idle
   }
 }
@@ -131,11 +139,15 @@ pub fn World.apply(edit self, input: Input) {
     :move(uv) => @bench.move(edit @sign, @place_of(uv))
     :release => {}
     :leave => @bench.leave()
-    :hang(design) => @history.record(replace(edit @sign, design.sign()))
-    :spell(word) =>
-      @history.change(edit @sign, sign => welding.spell(edit sign, word, @settings.kind))
-    :undo => @history.undo(edit @sign)
-    :redo => @history.redo(edit @sign)
+    :hang(design) => @record(replace(edit @sign, design.sign()))
+    :put_up(other) => @history.record(replace(edit @sign, other))
+    :spell(word) => {
+      before = copy @sign
+      welding.spell(edit @sign, word, @settings.kind)
+      @record(before)
+    }
+    :undo => if @history.undo(edit @sign) { @edits += 1 }
+    :redo => if @history.redo(edit @sign) { @edits += 1 }
   }
 
   if input is not :press(_) | :move(_) | :leave { @frame_sign() }
@@ -145,7 +157,12 @@ pub fn World.apply(edit self, input: Input) {
 fn World.let_go(edit self) {
   before = @before.take() else return
   @bench.release(edit @sign)
-  if @bench.has_worked { @history.record(before) }
+  if @bench.has_worked { @record(before) }
+}
+
+fn World.record(edit self, take before: Sign) {
+  @history.record(before)
+  @edits += 1
 }
 
 pub fn World.can_undo(self) -> Bool { @history.can_undo() }

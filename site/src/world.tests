@@ -192,3 +192,10 @@ test "a press makes a step of undo just if it changes the sign" (nudge: Nudge, k
   use_tool(edit world, nudge.tool, [from, to]) catch welding.Refusal(_) {}
   expect world.can_undo() == (world.sign != Design.diner.sign())
 }
+
+test "a world opens with all of its sign in view, even one from a wider window" {
+  var wide = World()
+  wide.resize(2.2)
+  use_tool(edit wide, :draw, [vec2(-40, 10), vec2(-40, 40)])
+  expect is_all_in_view(World(sign: wide.sign))
+}
