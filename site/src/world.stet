@@ -83,6 +83,10 @@ fn World.after_valve(self) -> Sign {
 pub fn World.tick(edit self) {
   claim laws.all_obey((old self).after_valve(), @sign, old @settings.limit, (old @bench).finger())
 
+  // Time alone doesn't change the tool that's held, or the line that's been drawn.
+  claim old @bench.grip is :piping(_, _) or identical(@bench.grip, old @bench.grip)
+  claim effects.is_same_work(old @bench.grip, @bench.grip)
+
   @ticks += 1
   @bench.tick(edit @sign)
   @sign.tick(mains.available(@settings.limit, @ticks), @bench.finger())
@@ -98,14 +102,17 @@ spec fn is_obeyed(input: Input, before: World, sign: Sign, after: World) -> Bool
     :press(uv) => {
       at = before.place_of(uv)
       effects.is_grip_of(grip, before.settings.tool, before.settings.kind)
+        and effects.is_traced(:idle, grip, at)
         and effects.is_dragged(grip, sign, after.sign, at, at)
     }
     :move(uv) => {
       at = before.place_of(uv)
       effects.is_same_work(before.bench.grip, grip)
+        and effects.is_traced(before.bench.grip, grip, at)
         and effects.is_dragged(grip, sign, after.sign, before.bench.pointer else at, at)
     }
-    :release | :leave => identical(after.sign, sign)
+    :release => grip is :idle and identical(after.sign, sign)
+    :leave => identical(grip, before.bench.grip) and identical(after.sign, sign)
     :spell(_) => welding.is_spelled(sign, after.sign, before.settings.kind)
 
     // These put up a whole sign in place of this one.

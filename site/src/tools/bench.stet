@@ -34,7 +34,7 @@ pub type Bench {
 pub fn Bench.new() -> Bench { Bench {} }
 
 pub fn Bench.press(edit self, edit sign: Sign, at: Vec2, tool: Tool, kind: Gas) {
-  claim effects.is_grip_of(@grip, tool, kind)
+  claim effects.is_grip_of(@grip, tool, kind) and effects.is_traced(:idle, @grip, at)
   claim effects.is_dragged(@grip, old sign, sign, at, at)
   claim @has_worked or identical(sign, old sign)
 
@@ -56,7 +56,7 @@ fn grip_at(sign: Sign, at: Vec2, tool: Tool, kind: Gas) -> Grip {
 }
 
 pub fn Bench.move(edit self, edit sign: Sign, at: Vec2) {
-  claim effects.is_same_work(old @grip, @grip)
+  claim effects.is_same_work(old @grip, @grip) and effects.is_traced(old @grip, @grip, at)
   claim effects.is_dragged(old @grip, old sign, sign, (old @pointer) else at, at)
   claim @has_worked or (not old @has_worked and identical(sign, old sign))
 
@@ -74,6 +74,7 @@ pub fn Bench.move(edit self, edit sign: Sign, at: Vec2) {
 pub fn Bench.tick(edit self, edit sign: Sign) {
   claim effects.is_held(old @grip, old sign, sign)
   claim effects.is_same_work(old @grip, @grip) and identical(@pointer, old @pointer)
+  claim old @grip is :piping(_, _) or identical(@grip, old @grip)
   claim @has_worked or (not old @has_worked and identical(sign, old sign))
 
   if edit @grip is :piping(flow, some(valve)) {

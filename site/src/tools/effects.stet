@@ -31,6 +31,14 @@ pub spec fn is_same_work(before: Grip, after: Grip) -> Bool {
   }
 }
 
+// A line starts where the pencil is pressed, and grows only to where it's dragged. So its welds are
+// made by places that the person has pointed at.
+pub spec fn is_traced(before: Grip, after: Grip, at: Vec2) -> Bool {
+  :drawing(line, _) = after else return true
+  :drawing(earlier, _) = before else return every point in line { identical(point, at) }
+  identical(line, earlier) or identical(line, earlier + [at])
+}
+
 // What moving the pointer does. Only a cut changes any gas.
 pub spec fn is_dragged(grip: Grip, before: Sign, after: Sign, from: Vec2, to: Vec2) -> Bool {
   match grip {
