@@ -9,6 +9,24 @@ gets its turn. Now and then the mains flicker, and the branches race again.
     stet prove   # proves the claims
     stet test    # runs the tests, of which the page's need Chromium
 
+## Questions for the owner
+
+The spec doesn't settle these, so each is left as it was built.
+
+- **Should charge outlast a weld or a cut?** Either one empties the whole tube and starts its books
+  again, so the meter runs backward. Snipping one branch of the diner's arrow after ten seconds takes
+  it from 1,500 mC in to 1,200, and 14 mC that were stored leave by no electrode. The alternative is
+  for each cell to keep its charge, and for the meter to show what went with the scrap.
+- **May a hop overshoot?** It passes up to three quarters of the difference, which keeps long tubes
+  quick. So between ticks, 1 to 6 in 100 burning links show a voltage that's slightly against their
+  current, mostly at a + clip or a fork. Half at most would end that overshoot, but would take about
+  three times the hops, and the signs would need tuning again.
+- **Should a clip be allowed on a fork?** Its three branches then don't get equal turns. Of three
+  like ones at 30 mA, one had a third of another's share over a minute. It could slide off instead.
+- **Should there be a shelf of saved signs?** There's one, and undo doesn't outlast a reload. So a
+  sign that a ready-made one has replaced is gone for good after the next reload.
+- **Should a word with digits or accents be refused?** They become spaces, so "24 café" is "CAF".
+
 ## What you can do
 
 - **Touch** a glowing branch to send the light down another, or drag a + or − clip along its tube
@@ -19,8 +37,12 @@ gets its turn. Now and then the mains flicker, and the branches race again.
 - **Fill** it with any of six gases, which blend inside it, or **pump** it out until it breaks into
   beads and goes dark.
 - Turn up the **current limit** to keep more branches lit, or **show the charge** as it runs.
-- Hang one of four ready-made signs, or have a word bent for you. Work on the sign can be undone,
-  but it isn't kept after a reload. Press ? for the keys.
+- Hang one of four ready-made signs, or have a word bent for you. The last 50 changes can be undone.
+- With no mouse, press Tab to reach the wall. The arrow keys move the tool, and Space holds it down.
+  Press ? for the other keys.
+
+The browser keeps the glass, its gas and its clips as they were at the last change, and all its tabs
+share that sign. It doesn't keep the charge or the controls' settings.
 
 ## Its rules
 
@@ -33,7 +55,8 @@ The charge and the gas are whole numbers, in site/src/rules.
 - In every tube, the charge that has entered equals what has left plus what its cells store. The
   three figures that are worked out for the meter add up, and each is within a millicoulomb of the
   truth.
-- A hop moves charge toward the lower voltage, and never more than the difference.
+- A hop moves charge toward the lower voltage, and never more than the difference. It may leave that
+  cell the higher of the two.
 - A tube is in one piece: no part of it is sealed off from the rest.
 - A full cell of one gas has the threshold in that gas's table. A blend's is between its gases'
   until it's thin, and a vacuum's is as high as the supply's voltage.
@@ -68,6 +91,10 @@ With the tick's rule, this is how sealed tubes never mix their gases.
 - Drawing makes one new tube out of the line and the tubes that it starts and stops on, which are
   within reach of its ends. Each old cell keeps its gas, the new glass is full of the chosen gas,
   and every other tube is just as it was. A line that's refused changes nothing on the sign.
+- A line is made only of places that the pencil was pressed at or dragged to, and a release lets go
+  of any tool.
+- A welded tube has both clips on, unless the tubes that it was made of had fewer than two between
+  them. It then has as many as they had.
 - A word is one more tube, full of the chosen gas, and changes no other.
 - A cut leaves a tube that it misses just as it was. Each piece comes from just one tube that it
   met, each of its cells has the gas that it had, and no gas is made.
@@ -83,6 +110,8 @@ These proofs cover calls that return, and say nothing of one that panics. They s
 - That the honeycomb, and a ready-made tube with branches, are in one piece. Their glass is welded
   by where its points fall, so each is checked when it's hung, and a slip is a panic. The tests hang
   them all.
+- That each tube of a saved sign is in one piece, and names only cells that it has. If one doesn't,
+  the page opens with the diner.
 
 ### Only tested
 
@@ -93,10 +122,13 @@ These proofs cover calls that return, and say nothing of one that panics. They s
   stronger supply changes the route.
 - That a cut takes only the glass in its reach and the crumbs, and leaves the right links and clips.
   That's compared with a plain model, on generated tubes.
-- Where drawn or bent glass goes, and which links and clips a welded tube has.
+- Where drawn or bent glass goes, which links a welded tube has, and where its clips are. Generated
+  cases check that no fork has more than three arms, that the pencil marks just its welds, that a
+  stretched tube can still be cut, and that the whole sign is in view once a tool is let go.
 - Which tube and cells a tool reaches, and when the hand counts as a finger.
-- That undo and redo bring back the right sign, and the ready-made signs' shapes and gases, the
-  mains' flicker and the moths.
+- That undo and redo bring back the right sign, that a press makes a step of undo just if it changes
+  the sign, and that each change is saved and comes back.
+- The ready-made signs' shapes and gases, the mains' flicker and the moths.
 - That the page hands the world its inputs and its limit, and what it shows. Its tests read the
   picture on a software GPU. It hasn't been timed on a real one.
 
@@ -114,9 +146,10 @@ rules/laws.stet, which says what a tick may do.
 | tools/ | What a press or a drag does to the sign |
 | shop/ | Patterns, lettering and the ready-made signs |
 | world.stet | The sign, the tools, the moths and undo, moved on together |
+| saving.stet | What's kept of a sign between visits |
 | look/ | The shaders, which picture.stet puts in order |
 | app.stet, controls.stet, panel/ | The page and its controls |
 
 The controls use Stet's look, icons, dialog, menus, shortcuts, toasts and tooltips, and extra/undo.
-extra/zoomable and extra/gestures are left out, since the whole sign is always in view and every
-drag belongs to a tool.
+extra/zoomable and extra/gestures are left out, since the view fits itself to the whole sign and
+every drag belongs to a tool.
