@@ -111,7 +111,7 @@ spec fn is_obeyed(input: Input, before: World, sign: Sign, after: World) -> Bool
         and effects.is_traced(before.bench.grip, grip, at)
         and effects.is_dragged(grip, sign, after.sign, before.bench.pointer else at, at)
     }
-    :release => grip is :idle and identical(after.sign, sign)
+    :release => identical(after.sign, sign)
     :leave => identical(grip, before.bench.grip) and identical(after.sign, sign)
     :spell(_) => welding.is_spelled(sign, after.sign, before.settings.kind)
 
@@ -133,6 +133,9 @@ pub fn World.apply(edit self, input: Input) {
   } else {
     identical(@sign, old @sign) or effects.is_released(old @bench.grip, old @sign, @sign)
   }
+
+  // The tool is let go even if its work is refused.
+  claim input is :press(_) | :move(_) | :leave or @bench.grip is :idle
 
   // A grip names tubes and cells by their indexes, so it ends before anything else changes them.
   if input is not :move(_) | :leave { @let_go() }
