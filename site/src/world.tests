@@ -199,3 +199,73 @@ test "a world opens with all of its sign in view, even one from a wider window" 
   use_tool(edit wide, :draw, [vec2(-40, 10), vec2(-40, 40)])
   expect is_all_in_view(World(sign: wide.sign))
 }
+
+// No time passes in this, and the tool is still down at the end of it.
+fn hold_tool(edit world: World, tool: Tool, line: [Vec2]) {
+  world.settings.tool = tool
+  for k, at in line {
+    uv = (at - world.camera.top_left) / world.camera.size
+    world.apply(if k == 0 { :press(uv) } else { :move(uv) })
+  }
+}
+
+fn flick_tool(edit world: World, tool: Tool, line: [Vec2]) {
+  hold_tool(edit world, tool, line)
+  world.apply(:release)
+}
+
+fn burn(edit world: World, seconds: Size) {
+  for _ in 0..seconds * ticks_per_second { world.tick() }
+}
+
+// One neon tube of 61 cells, which has burned at 30 milliamps for ten seconds.
+fn burning_world() -> World {
+  var world = World(sign: Sign {})
+  world.settings.kind = :neon
+  flick_tool(edit world, :draw, [vec2(20, 52), vec2(140, 52)])
+  burn(edit world, 10)
+  world
+}
+
+fn are_lit(sparks: [spark.Spark]) -> Bool { sparks.all(state => state.is_lit()) }
+
+fn are_dark(sparks: [spark.Spark]) -> Bool { not sparks.any(state => state.is_lit()) }
+
+fn in_millicoulombs(charge: Int) -> Text { (F64(charge) / meter.millicoulomb).to_fixed(1) }
+
+test "a branch that's welded to a burning tube is dark and empty, and the rest burns on" {
+  var world = burning_world()
+  was = copy world.sign.tubes[0]
+  expect are_lit(was.sparks) and in_millicoulombs(was.charges.stored.sum()) == "6.4"
+  expect meter.read(world.sign) == meter.Reading { entered: 300, left: 293, stored: 7 }
+
+  flick_tool(edit world, :draw, [vec2(80, 52), vec2(80, 22)])
+  expect meter.read(world.sign) == meter.Reading { entered: 300, left: 293, stored: 7 }
+  [welded] = copy world.sign.tubes else panic("there's one tube")
+  expect welded.charges.stored == was.charges.stored + List.filled(15, 0)
+  expect welded.sparks == was.sparks + List.filled(15, spark.Spark())
+
+  for _ in 0..5 * ticks_per_second {
+    world.tick()
+    expect are_lit(world.sign.tubes[0].sparks[..60])
+  }
+}
+
+test "a burning tube's charge outlasts a cut, and then the weld that mends it" {
+  var world = burning_world()
+  flick_tool(edit world, :cut, [vec2(80, 42), vec2(80, 62)])
+  expect meter.read(world.sign) == meter.Reading { entered: 300, left: 293, stored: 7 }
+  expect world.sign.tubes.all(tube => are_lit(tube.sparks))
+  expect world.sign.tubes.map(tube => in_millicoulombs(tube.charges.stored.sum())) == ["4.6", "1.4"]
+
+  burn(edit world, 10)
+  [plus, minus] = copy world.sign.tubes else panic("there are two pieces")
+  expect are_dark(plus.sparks + minus.sparks)
+  expect in_millicoulombs(plus.charges.stored.sum()) == "45.3"
+
+  reading = meter.read(world.sign)
+  flick_tool(edit world, :draw, [vec2(76, 52), vec2(84, 52)])
+  [mended] = world.sign.tubes else panic("there's one tube")
+  expect mended.charges.stored == plus.charges.stored + minus.charges.stored + [0, 0, 0]
+  expect are_dark(mended.sparks) and meter.read(world.sign) == reading
+}
