@@ -5,7 +5,7 @@ import ./moths { Moth }
 import ./rules/gas { Gas }
 import ./rules/laws
 import ./rules/mains
-import ./rules/sign { Sign }
+import ./rules/sign { Sign, keeps_books }
 import ./rules/tube { Milliamps, ticks_per_second }
 import ./shop/gallery { Design }
 import ./stage
@@ -133,6 +133,9 @@ pub fn World.apply(edit self, input: Input) {
   } else {
     identical(@sign, old @sign) or effects.is_released(old @bench.grip, old @sign, @sign)
   }
+
+  // Only time puts charge in or lets it out, unless another sign takes this one's place.
+  claim input is :hang(_) | :put_up(_) | :undo | :redo or keeps_books(old @sign, @sign)
 
   // The tool is let go even if its work is refused.
   claim input is :press(_) | :move(_) | :leave or @bench.grip is :idle

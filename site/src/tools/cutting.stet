@@ -4,7 +4,7 @@ import ../rules/gas { Gas }
 import ../rules/glass { Cell, Glass }
 import ../rules/glasswork
 import ../rules/joining
-import ../rules/sign { Sign, total_in }
+import ../rules/sign { Sign, keeps_books, total_in }
 import ../rules/tube { Tube }
 
 pub const cut_reach: F32 = 2.4
@@ -33,9 +33,26 @@ pub spec fn is_met(tube: Tube, points: [Vec2]) -> Bool {
 
 spec fn is_left_of(tube: Tube, source: Tube, points: [Vec2]) -> Bool {
   if not is_met(source, points) { return identical(tube, source) }
-  tube.is_new()
-    and is_part(tube.glass, source.glass)
+  is_part(tube.glass, source.glass)
+    and keeps_discharge(tube, source)
     and every cell in tube.glass.cells { is_spared(cell, points) }
+}
+
+// Whether each cell has the charge that it had, and each link is as lit and as warm as it was.
+spec fn keeps_discharge(piece: Tube, source: Tube) -> Bool {
+  (cells, had) = (piece.glass.cells, source.glass.cells)
+  (every k, cell in cells {
+    any j, same in had {
+      identical(same, cell) and source.charges.stored[j] == piece.charges.stored[k]
+    }
+  })
+    and every k, link in piece.glass.links {
+      any j, same in source.glass.links {
+        identical(had[same.a], cells[link.a])
+          and identical(had[same.b], cells[link.b])
+          and source.sparks[j] == piece.sparks[k]
+      }
+    }
 }
 
 // Whether each cell is one of the source's, in the same place and with the same gas.
@@ -53,6 +70,7 @@ fn is_spared(cell: Cell, points: [Vec2]) -> Bool {
 // Returns whether the line met any glass.
 pub fn cut(edit sign: Sign, line: [Vec2]) -> ignorable Bool {
   claim is_cut(old sign.tubes, sign.tubes, glasswork.even_points(line))
+  claim keeps_books(old sign, sign)
   claim result or identical(sign, old sign)
 
   points = glasswork.even_points(line)

@@ -4,7 +4,8 @@ import shading { Vec2, vec2 }
 import ../rules/gas { Gas, Mix }
 import ../rules/glass { Cell, Glass }
 import ../rules/glasswork { spacing }
-import ../rules/sign { Sign }
+import ../rules/sign { Sign, keeps_books }
+import ../rules/spark { Spark }
 import ../rules/tube { Pole, Tube }
 import ../shop/gallery
 import ../shop/lettering
@@ -52,28 +53,36 @@ pub fn weld_spots(sign: Sign, line: [Vec2]) -> (Spot?, Spot?) {
   (from, beside.map(cell => Spot { tube: start.tube, cell }))
 }
 
-// What drawing a line does. The tubes that it starts and stops on become one new tube, in which
-// each of their cells has the gas that it had, and the new glass has the gas that was chosen. Every
-// other tube is just as it was. The new one has a loose clip only if they hadn't two to give it.
+// What drawing a line does. The line and the tubes that it starts and stops on become one tube.
+// Every other tube is just as it was, and no charge goes in or comes out.
 pub spec fn is_drawn(before: Sign, after: Sign, line: [Vec2], kind: Gas) -> Bool {
   made = after.tubes.last() else return false
   if line.is_empty() { return false }
   (from, to) = weld_spots(before, line)
   (first, second) = (from?.tube, to?.tube)
-  welded = cells_of(before, first) + (if second == first { [] } else { cells_of(before, second) })
-  clips = clips_of(before, first) + (if second == first { 0 } else { clips_of(before, second) })
-  made.is_new()
-    and glasswork.is_grown(welded, made.glass.cells, kind)
-    and clip_count(made) == (if first is none and second is none { 2 } else { min(clips, 2) })
+  is_made_of(
+    made,
+    tube_at(before, first) + (if second == first { [] } else { tube_at(before, second) }),
+    kind,
+  )
     and identical(after.tubes, all_but(before.tubes, first, second) + [made])
+    and keeps_books(before, after)
 }
 
-spec fn cells_of(sign: Sign, index: Size?) -> [Cell] {
-  if index is some(k) and k < sign.tubes.size { sign.tubes[k].glass.cells } else { [] }
+spec fn tube_at(sign: Sign, index: Size?) -> [Tube] {
+  if index is some(k) and k < sign.tubes.size { [sign.tubes[k]] } else { [] }
 }
 
-spec fn clips_of(sign: Sign, index: Size?) -> Int {
-  if index is some(k) and k < sign.tubes.size { clip_count(sign.tubes[k]) } else { 0 }
+// Each old cell has the gas and the charge that it had, and each old link is as lit and as warm.
+// The new glass is dark, empty and full of the gas that was chosen. A clip is loose only if the old
+// tubes hadn't two to give.
+spec fn is_made_of(made: Tube, welded: [Tube], kind: Gas) -> Bool {
+  stored = welded.flat_map(tube => tube.charges.stored)
+  sparks = welded.flat_map(tube => tube.sparks)
+  glasswork.is_grown(welded.flat_map(tube => tube.glass.cells), made.glass.cells, kind)
+    and (every k, charge in made.charges.stored { charge == (stored.get(k) else 0) })
+    and (every k, state in made.sparks { state == (sparks.get(k) else Spark()) })
+    and clip_count(made) == (if welded.is_empty() { 2 } else { min(welded.sum(clip_count), 2) })
 }
 
 spec fn clip_count(tube: Tube) -> Int { Pole.all.count(pole => tube.electrode(pole) is not none) }
@@ -136,8 +145,7 @@ fn smooth(drawn: [Vec2], start: Vec2?, stop: Vec2?) -> List<Vec2> {
 
 // A line that comes back to its start is a ring, whose two halves are branches.
 fn new_tube(line: [Vec2], kind: Gas) -> Tube {
-  claim result.is_new() and glasswork.is_grown([], result.glass.cells, kind)
-  claim clip_count(result) == 2
+  claim result.is_new() and is_made_of(result, [], kind)
 
   var glass = Glass()
   half = line.size / 2
@@ -153,8 +161,7 @@ fn new_tube(line: [Vec2], kind: Gas) -> Tube {
 
 // An electrode at the end that's being lengthened moves out to the new end.
 fn extended(tube: Tube, cell: Size, line: [Vec2], kind: Gas) -> Tube {
-  claim result.is_new() and glasswork.is_grown(tube.glass.cells, result.glass.cells, kind)
-  claim clip_count(result) == clip_count(tube)
+  claim is_made_of(result, [tube], kind)
 
   var glass = tube.glass
   is_tip = glasswork.arm_count(glass, cell) == 1
@@ -172,11 +179,8 @@ fn extended(tube: Tube, cell: Size, line: [Vec2], kind: Gas) -> Tube {
 fn bridged(sign: Sign, start: Spot, stop: Spot, line: [Vec2], kind: Gas) -> Tube {
   require start.cell < sign.tubes[start.tube].glass.cells.size
     and stop.cell < sign.tubes[stop.tube].glass.cells.size
-  spec taken_in = if start.tube == stop.tube { [] } else { cells_of(sign, stop.tube) }
-  claim result.is_new()
-    and glasswork.is_grown(cells_of(sign, start.tube) + taken_in, result.glass.cells, kind)
-  spec clips_taken_in = if start.tube == stop.tube { 0 } else { clips_of(sign, stop.tube) }
-  claim clip_count(result) == min(clips_of(sign, start.tube) + clips_taken_in, 2)
+  spec taken_in = if start.tube == stop.tube { [] } else { tube_at(sign, stop.tube) }
+  claim is_made_of(result, tube_at(sign, start.tube) + taken_in, kind)
 
   (first, second) = (sign.tubes[start.tube], sign.tubes[stop.tube])
   var glass = first.glass
