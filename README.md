@@ -13,10 +13,6 @@ gets its turn. Now and then the mains flicker, and the branches race again.
 
 The spec doesn't settle these, so each is left as it was built.
 
-- **Should charge outlast a weld or a cut?** Either one empties the whole tube and starts its books
-  again, so the meter runs backward. Snipping one branch of the diner's arrow after ten seconds takes
-  it from 1,500 mC in to 1,200, and 14 mC that were stored leave by no electrode. The alternative is
-  for each cell to keep its charge, and for the meter to show what went with the scrap.
 - **May a hop overshoot?** It passes up to three quarters of the difference, which keeps long tubes
   quick. So between ticks, 1 to 6 in 100 burning links show a voltage that's slightly against their
   current, mostly at a + clip or a fork. Half at most would end that overshoot, but would take about
@@ -33,13 +29,19 @@ The spec doesn't settle these, so each is left as it was built.
   or off it.
 - **Draw** a tube. It's welded where it starts or stops on another, and passes over any that it
   only crosses. Each tube comes with its own supply.
-- **Bend** a tube while it burns, or **cut** it into sealed pieces.
+- **Bend** a tube while it burns, or **cut** it into sealed pieces. Glass that's cut or welded keeps
+  its charge and its glow, and new glass starts dark and empty.
 - **Fill** it with any of six gases, which blend inside it, or **pump** it out until it breaks into
   beads and goes dark.
 - Turn up the **current limit** to keep more branches lit, or **show the charge** as it runs.
 - Hang one of four ready-made signs, or have a word bent for you. The last 50 changes can be undone.
 - With no mouse, press Tab to reach the wall. The arrow keys move the tool, and Space holds it down.
   Press ? for the other keys.
+
+The meter shows the charge that has gone into the sign, has come out and is stored. What was in glass
+that you cut away, crumbs included, is a fourth figure once it comes to a millicoulomb. The figures
+are rounded so that they add up, so a cut may move the one for out by 1. Undo and redo bring back the
+meter with the sign. A ready-made sign, a reload and a sign from another tab start it from zero.
 
 The browser keeps the glass, its gas and its clips as they were at the last change, and all its tabs
 share that sign. It doesn't keep the charge or the controls' settings.
@@ -52,9 +54,9 @@ The charge and the gas are whole numbers, in site/src/rules.
 
 **Always:**
 
-- In every tube, the charge that has entered equals what has left plus what its cells store. The
-  three figures that are worked out for the meter add up, and each is within a millicoulomb of the
-  truth.
+- All the charge that has gone into the sign has come out, is stored in its cells or was cut away.
+  The four figures that are worked out for the meter add up, and each is within a millicoulomb of
+  the truth. Between cuts, those for in, out and cut away hold still for as long as their charge does.
 - A hop moves charge toward the lower voltage, and never more than the difference. It may leave that
   cell the higher of the two.
 - A tube is in one piece: no part of it is sealed off from the rest.
@@ -71,7 +73,7 @@ open valve works first, so these go by the gas as it leaves it.
 - A supply gives no more than the limit that's set, and a loose electrode passes nothing.
 - Dark gas lights only when the voltage across it passes its threshold, and then it always does,
   unless a finger is on it. Under a finger, gas is lit just when the voltage passes four times that.
-- Each tube keeps just as much of every gas as it had.
+- Each tube keeps just as much of every gas as it had, and nothing is added to what was cut away.
 
 **Of gas that carries current,** at any current and in either direction (rules/spark.stet and
 rules/proofs/spark.stet). Each tick moves every link on by these rules, with the current that it
@@ -88,20 +90,23 @@ recorded.
 **Of each press, drag and release,** and of spelling a word (tools/effects.stet and `World.apply`).
 With the tick's rule, this is how sealed tubes never mix their gases.
 
-- Drawing makes one new tube out of the line and the tubes that it starts and stops on, which are
-  within reach of its ends. Each old cell keeps its gas, the new glass is full of the chosen gas,
-  and every other tube is just as it was. A line that's refused changes nothing on the sign.
+- None changes how much charge has gone in or come out. Only a cut changes what was cut away, which
+  grows by just what the wall stops storing.
+- Drawing makes one tube out of the line and the tubes that it starts and stops on, which are within
+  reach of its ends. Each old cell keeps its gas and its charge, and each old link is as lit and as
+  warm as it was. The new glass is dark, empty and full of the chosen gas, and every other tube is
+  just as it was. A line that's refused changes nothing on the sign.
 - A line is made only of places that the pencil was pressed at or dragged to, and a release lets go
   of any tool.
 - A welded tube has both clips on, unless the tubes that it was made of had fewer than two between
   them. It then has as many as they had.
-- A word is one more tube, full of the chosen gas, and changes no other.
+- A word is one more tube, which is dark, empty and full of the chosen gas, and changes no other.
 - A cut leaves a tube that it misses just as it was. Each piece comes from just one tube that it
-  met, each of its cells has the gas that it had, and no gas is made.
+  met, and no gas is made. Each of its cells has the gas and the charge that it had, and each of its
+  links is as lit and as warm as it was.
 - Bending a tube or moving its clip changes no gas, charge or link, and no other tube.
-- Filling adds only the chosen gas, and pumping adds none. Neither changes another tube.
-- Welding or cutting makes a tube anew, dark and with no charge, and its books start again from
-  zero. So the meter covers the tubes that are on the wall now.
+- Filling adds only the chosen gas, and pumping adds none. Neither changes any charge or glow, or
+  another tube.
 
 These proofs cover calls that return, and say nothing of one that panics. They stop at `World`.
 
@@ -122,12 +127,12 @@ These proofs cover calls that return, and say nothing of one that panics. They s
   stronger supply changes the route.
 - That a cut takes only the glass in its reach and the crumbs, and leaves the right links and clips.
   That's compared with a plain model, on generated tubes.
-- Where drawn or bent glass goes, which links a welded tube has, and where its clips are. Generated
+- Where drawn or bent glass goes, which new links a welded tube has, and where its clips are. Generated
   cases check that no fork has more than three arms, that the pencil marks just its welds, that a
   stretched tube can still be cut, and that the whole sign is in view once a tool is let go.
 - Which tube and cells a tool reaches, and when the hand counts as a finger.
-- That undo and redo bring back the right sign, that a press makes a step of undo just if it changes
-  the sign, and that each change is saved and comes back.
+- That undo and redo bring back the right sign and its meter, that a press makes a step of undo just
+  if it changes the sign, and that each change is saved and comes back.
 - The ready-made signs' shapes and gases, the mains' flicker and the moths.
 - That the page hands the world its inputs and its limit, and what it shows. Its tests read the
   picture on a software GPU. It hasn't been timed on a real one.

@@ -28,6 +28,7 @@ canvas:focus-visible + .steering { display: block; }
 .captions p { margin: 0; }
 .meter { font-variant-numeric: tabular-nums; color: #a9a6b8; }
 .meter b { font-weight: 500; color: #ffc477; }
+.cut-away { white-space: nowrap; }
 
 .dock {
   display: flex; flex-wrap: wrap; gap: 0.2rem 1rem; justify-content: center; padding: 0.35rem 0.6rem;
@@ -66,6 +67,11 @@ canvas:focus-visible + .steering { display: block; }
   .dock { column-gap: 0.4rem; padding-inline: 0.3rem; }
   .dock input[type="range"] { width: 4rem; }
   .group { gap: 0; }
+}
+
+/* Smaller type keeps four figures on one line, until they grow long. */
+@media (max-width: 420px) {
+  .meter:has(.cut-away) { font-size: 0.75rem; }
 }
 
 /* Here the dock wraps, and the pavement is too shallow to hold it. */

@@ -20,6 +20,14 @@ test "a burning sign comes back dark, with its blend of gases and its loose clip
     == Sign { tubes: [Tube.wired(was.glass, was.electrode(:anode), none)] }
 }
 
+test "a sign that was cut as it burned comes back with nothing on its meter" {
+  var sign = two_tubes()
+  run(edit sign, 1)
+  drag(edit sign, :cut, [vec2(20, 30), vec2(60, 30)])
+  expect sign.passed > 0 and sign.cut_away > 0
+  expect read_back(json.encode(saved(sign))) == Sign { tubes: [two_tubes().tubes[1]] }
+}
+
 // A tube of two neon cells, as it's saved today.
 fn two_cells(links: Str, clips: Str = "") -> Text {
   cell = `{"at":{"x":1,"y":2},"mix":{"amounts":[1000000,0,0,0,0,0]}}`

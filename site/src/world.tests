@@ -261,11 +261,28 @@ test "a burning tube's charge outlasts a cut, and then the weld that mends it" {
   burn(edit world, 10)
   [plus, minus] = copy world.sign.tubes else panic("there are two pieces")
   expect are_dark(plus.sparks + minus.sparks)
-  expect in_millicoulombs(plus.charges.stored.sum()) == "45.3"
+  expect in_millicoulombs(plus.charges.stored.sum()) == "45.2"
 
   reading = meter.read(world.sign)
   flick_tool(edit world, :draw, [vec2(76, 52), vec2(84, 52)])
   [mended] = world.sign.tubes else panic("there's one tube")
   expect mended.charges.stored == plus.charges.stored + minus.charges.stored + [0, 0, 0]
   expect are_dark(mended.sparks) and meter.read(world.sign) == reading
+}
+
+test "a tube that's cut away stays on the meter, which goes with the sign through undo and redo" {
+  var world = burning_world()
+  burning = copy world.sign
+  flick_tool(edit world, :cut, [vec2(15, 52), vec2(80, 52), vec2(145, 52)])
+  all_cut = meter.Reading { entered: 300, left: 294, stored: 0, cut_away: 6 }
+  expect world.sign.tubes.is_empty() and meter.read(world.sign) == all_cut
+
+  world.apply(:undo)
+  expect world.sign == burning
+  world.apply(:redo)
+  expect meter.read(world.sign) == all_cut
+  world.apply(:hang(:diner))
+  expect meter.read(world.sign) == meter.Reading {}
+  world.apply(:undo)
+  expect meter.read(world.sign) == all_cut
 }

@@ -42,5 +42,8 @@ pub view Meter(reading: Reading) {
     <b>{reading.entered.with_commas()}</b>" mC in = "
     <b>{reading.left.with_commas()}</b>" out + "
     <b>{reading.stored.with_commas()}</b>" stored"
+    if reading.cut_away > 0 {
+      " "<span class="cut-away">"+ "<b>{reading.cut_away.with_commas()}</b>" cut away"</span>
+    }
   </p>
 }

@@ -21,6 +21,11 @@ pub type Charges {
 
 pub fn Charges.new(cell_count: Size) -> Charges { Charges { stored: List.filled(cell_count, 0) } }
 
+// Cells that come from another tube bring their charge, which is the first entry in the books.
+pub fn Charges.holding(take stored: List<Voltage>) -> Charges {
+  Charges { entered: stored.sum(), stored }
+}
+
 // How far apart two cells' voltages are.
 pub fn Charges.across(self, a: Size, b: Size) -> Voltage {
   require a < @stored.size and b < @stored.size

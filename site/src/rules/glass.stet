@@ -49,6 +49,12 @@ pub fn Glass.join(edit self, a: Size, b: Size) {
 pub fn Glass.absorb(edit self, other: Glass) -> Size {
   claim every kind: Gas { @total(kind) == old @total(kind) + other.total(kind) }
   claim result == old @cells.size and identical(@cells, old @cells + other.cells)
+  claim @links.size == old @links.size + other.links.size and (old @links).is_prefix_of(@links)
+  claim every k, link in other.links {
+    moved = @links[old @links.size + k]
+    moved.a == link.a + result and moved.b == link.b + result
+  }
+
   claim if old @is_one_piece() and other.is_one_piece() { @is_two_pieces(result) }
 
   offset = @cells.size

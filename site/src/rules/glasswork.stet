@@ -80,7 +80,7 @@ pub fn lay(
   require (if from is some(cell) { cell < glass.cells.size })
     and (if to is some(cell) { cell < glass.cells.size })
   claim is_grown(old glass.cells, glass.cells, kind)
-  claim is_laid(old glass, glass, result)
+  claim is_laid(old glass, glass, result) and (old glass.links).is_prefix_of(glass.links)
   claim (from is none or from == result.first) and (to is none or to == result.last)
 
   // Paint goes on the cells between the ends, so there has to be one.

@@ -12,9 +12,11 @@ part proofs/laws
 
 // Every tube of the sign obeys the laws, and none comes or goes.
 pub spec fn all_obey(before: Sign, after: Sign, limit: Milliamps, finger: Vec2?) -> Bool {
-  after.tubes.size == before.tubes.size and every k, tube in after.tubes {
-    obeys(before.tubes[k], tube, limit) and burns(before.tubes[k], tube, finger)
-  }
+  sign.keeps_past(before, after)
+    and after.tubes.size == before.tubes.size
+    and every k, tube in after.tubes {
+      obeys(before.tubes[k], tube, limit) and burns(before.tubes[k], tube, finger)
+    }
 }
 
 pub spec fn obeys(before: Tube, after: Tube, limit: Milliamps) -> Bool {

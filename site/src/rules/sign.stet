@@ -7,15 +7,33 @@ import ./tube { Milliamps, Tube }
 
 pub const finger_reach: F32 = 4
 
-pub data Sign { tubes: List<Tube> = [] }
+// A tube that's cut or welded hands on only the charge that its glass stores, so the sign keeps the
+// rest of its books. `passed` is what had come out of such tubes, and `cut_away` is what was in the
+// glass that they lost.
+pub data Sign { tubes: List<Tube> = [], passed: Int = 0, cut_away: Int = 0 }
 
 // How much of one gas is in all of these tubes.
 pub spec fn total_in(tubes: [Tube], kind: Gas) -> Int { tubes.sum(tube => tube.glass.total(kind)) }
 
-// All the charge that has gone into the sign, and all that has come out of it.
-pub spec fn Sign.entered(self) -> Int { @tubes.sum(tube => tube.charges.entered) }
+pub spec fn entered_in(tubes: [Tube]) -> Int {
+  claim result == left_from(tubes) + stored_in(tubes)
 
-pub spec fn Sign.left(self) -> Int { @tubes.sum(tube => tube.charges.left) }
+  tubes.sum(tube => tube.charges.entered)
+}
+
+pub spec fn left_from(tubes: [Tube]) -> Int { tubes.sum(tube => tube.charges.left) }
+
+pub spec fn stored_in(tubes: [Tube]) -> Int { tubes.sum(tube => tube.charges.stored.sum()) }
+
+// All the charge that has gone into the sign, and all that has come out of it.
+pub spec fn Sign.entered(self) -> Int { @passed + @cut_away + entered_in(@tubes) }
+
+pub spec fn Sign.left(self) -> Int { @passed + left_from(@tubes) }
+
+// Whether the books of the tubes that are gone are as they were.
+pub spec fn keeps_past(before: Sign, after: Sign) -> Bool {
+  after.passed == before.passed and after.cut_away == before.cut_away
+}
 
 // Whether as much charge has gone in and come out as before.
 pub spec fn keeps_books(before: Sign, after: Sign) -> Bool {

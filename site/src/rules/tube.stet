@@ -1,6 +1,6 @@
 // A tube: one piece of glass, with its own pair of electrodes and the discharge between them.
 import shading { Vec2 }
-import ./charge { Charges, Share }
+import ./charge { Charges, Share, Voltage }
 import ./gas { Gas }
 import ./glass { Glass }
 import ./laws
@@ -48,6 +48,27 @@ pub fn Tube.wired(take glass: Glass, anode: Size?, cathode: Size?) -> Tube {
   proved require glass.is_one_piece()
 
   var tube = Tube(glass)
+  tube.clip(:anode, anode)
+  tube.clip(:cathode, cathode)
+  tube
+}
+
+// Glass that has been cut or welded burns on with the charge and the sparks that it had. Any cells
+// and links that come after those are new, and so are empty and dark.
+pub fn Tube.remade(
+  take glass: Glass,
+  take stored: List<Voltage>,
+  take sparks: List<Spark>,
+  anode: Size?,
+  cathode: Size?,
+) -> Tube {
+  proved require glass.is_one_piece()
+  require stored.size <= glass.cells.size and sparks.size <= glass.links.size
+  claim result.charges.entered == old stored.sum() and result.charges.left == 0
+
+  stored.grow_by(glass.cells.size - stored.size, 0)
+  sparks.grow_by(glass.links.size - sparks.size, Spark())
+  var tube = Tube { glass, charges: Charges.holding(stored), sparks }
   tube.clip(:anode, anode)
   tube.clip(:cathode, cathode)
   tube

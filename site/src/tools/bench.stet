@@ -2,7 +2,7 @@
 import shading { Vec2 }
 import ../rules/gas { Gas }
 import ../rules/glasswork
-import ../rules/sign { Sign }
+import ../rules/sign { Sign, keeps_books }
 import ../wiring { Electrode }
 import ./bending { Pull }
 import ./cutting
@@ -35,7 +35,7 @@ pub fn Bench.new() -> Bench { Bench {} }
 
 pub fn Bench.press(edit self, edit sign: Sign, at: Vec2, tool: Tool, kind: Gas) {
   claim effects.is_grip_of(@grip, tool, kind) and effects.is_traced(:idle, @grip, at)
-  claim effects.is_dragged(@grip, old sign, sign, at, at)
+  claim effects.is_dragged(@grip, old sign, sign, at, at) and keeps_books(old sign, sign)
   claim @has_worked or identical(sign, old sign)
 
   @pointer = at
@@ -58,6 +58,7 @@ fn grip_at(sign: Sign, at: Vec2, tool: Tool, kind: Gas) -> Grip {
 pub fn Bench.move(edit self, edit sign: Sign, at: Vec2) {
   claim effects.is_same_work(old @grip, @grip) and effects.is_traced(old @grip, @grip, at)
   claim effects.is_dragged(old @grip, old sign, sign, (old @pointer) else at, at)
+  claim keeps_books(old sign, sign)
   claim @has_worked or (not old @has_worked and identical(sign, old sign))
 
   from = replace(edit @pointer, at) else at

@@ -1,10 +1,12 @@
 // Cutting takes cells out of the sign, and seals the glass on each side.
 import shading { Vec2 }
+import ../rules/charge { Voltage }
 import ../rules/gas { Gas }
 import ../rules/glass { Cell, Glass }
 import ../rules/glasswork
 import ../rules/joining
-import ../rules/sign { Sign, keeps_books, total_in }
+import ../rules/sign { Sign, keeps_books, keeps_past, left_from, stored_in, total_in }
+import ../rules/spark { Spark }
 import ../rules/tube { Tube }
 
 pub const cut_reach: F32 = 2.4
@@ -12,12 +14,38 @@ pub const cut_reach: F32 = 2.4
 // A piece with fewer cells than this to show is swept up.
 const smallest_piece = 4
 
-// Glass and the electrodes on it. Unlike a tube, it may be in several pieces.
-data Remnant { glass: Glass, anode: Size?, cathode: Size? }
+// Glass, with the charge and sparks in it and the electrodes on it. Unlike a tube, it may be in
+// several pieces.
+type Remnant {
+  glass: Glass,
+  stored: List<Voltage>,
+  sparks: List<Spark>,
+  anode: Size?,
+  cathode: Size?,
+}
+  claim @stored.size == @glass.cells.size and @sparks.size == @glass.links.size
 
-// What a cut through these points does. A tube that it misses is just as it was. Any other tube is
-// a new piece of just one tube that it met, and no gas is made.
-pub spec fn is_cut(before: [Tube], after: [Tube], points: [Vec2]) -> Bool {
+fn Remnant.of(tube: Tube) -> Remnant {
+  Remnant {
+    glass: tube.glass,
+    stored: tube.charges.stored,
+    sparks: tube.sparks,
+    anode: tube.electrode(:anode),
+    cathode: tube.electrode(:cathode),
+  }
+}
+
+// What a cut through these points does. No charge goes in or comes out, so all that the wall loses
+// is counted as cut away.
+pub spec fn is_cut(before: Sign, after: Sign, points: [Vec2]) -> Bool {
+  are_cut(before.tubes, after.tubes, points)
+    and keeps_books(before, after)
+    and after.cut_away >= before.cut_away
+}
+
+// A tube that the cut misses is just as it was. Any other tube is a piece of just one tube that it
+// met, and no gas is made.
+spec fn are_cut(before: [Tube], after: [Tube], points: [Vec2]) -> Bool {
   (every tube in before {
     is_met(tube, points) or any same in after { identical(same, tube) }
   })
@@ -32,18 +60,19 @@ pub spec fn is_met(tube: Tube, points: [Vec2]) -> Bool {
 }
 
 spec fn is_left_of(tube: Tube, source: Tube, points: [Vec2]) -> Bool {
+  opaque
   if not is_met(source, points) { return identical(tube, source) }
-  is_part(tube.glass, source.glass)
-    and keeps_discharge(tube, source)
+  is_part(Remnant.of(tube), Remnant.of(source))
     and every cell in tube.glass.cells { is_spared(cell, points) }
 }
 
-// Whether each cell has the charge that it had, and each link is as lit and as warm as it was.
-spec fn keeps_discharge(piece: Tube, source: Tube) -> Bool {
+// Whether each cell is one of the source's, in the same place and with the same gas and charge, and
+// each link is one of the source's, as lit and as warm as it was.
+spec fn is_part(piece: Remnant, source: Remnant) -> Bool {
   (cells, had) = (piece.glass.cells, source.glass.cells)
   (every k, cell in cells {
     any j, same in had {
-      identical(same, cell) and source.charges.stored[j] == piece.charges.stored[k]
+      identical(same, cell) and source.stored[j] == piece.stored[k]
     }
   })
     and every k, link in piece.glass.links {
@@ -55,40 +84,37 @@ spec fn keeps_discharge(piece: Tube, source: Tube) -> Bool {
     }
 }
 
-// Whether each cell is one of the source's, in the same place and with the same gas.
-spec fn is_part(glass: Glass, source: Glass) -> Bool {
-  every cell in glass.cells {
-    any same in source.cells { identical(same, cell) }
-  }
-}
-
 fn is_spared(cell: Cell, points: [Vec2]) -> Bool {
   points.all(at => (cell.at - at).length() > cut_reach)
 }
 
-// Each piece that's left is made anew as a tube, with the gas and the electrodes that were on it.
+// Each piece that's left is a tube, with the gas, the charge and the electrodes that it had.
 // Returns whether the line met any glass.
 pub fn cut(edit sign: Sign, line: [Vec2]) -> ignorable Bool {
-  claim is_cut(old sign.tubes, sign.tubes, glasswork.even_points(line))
-  claim keeps_books(old sign, sign)
+  claim is_cut(old sign, sign, glasswork.even_points(line))
   claim result or identical(sign, old sign)
 
   points = glasswork.even_points(line)
   var tubes = List<Tube>(), has_cut = false
   for k, tube in take replace(edit sign.tubes, []) {
-    invariant is_cut((old sign.tubes)[..k], tubes, points)
-    invariant has_cut or identical(tubes, (old sign.tubes)[..k])
+    invariant are_cut((old sign.tubes)[..k], tubes, points)
+    invariant has_cut or (identical(tubes, (old sign.tubes)[..k]) and keeps_past(old sign, sign))
+    invariant sign.passed + left_from(tubes) == old sign.passed + left_from((old sign.tubes)[..k])
+    invariant sign.cut_away + stored_in(tubes)
+      == old sign.cut_away + stored_in((old sign.tubes)[..k])
+    invariant sign.cut_away >= old sign.cut_away
 
-    is_kept = tube.glass.cells.map(cell => is_spared(cell, points))
-    has_cut = has_cut or is_kept.has(false)
-    if is_kept.has(false) {
-      whole = Remnant {
-        glass: tube.glass,
-        anode: tube.electrode(:anode),
-        cathode: tube.electrode(:cathode),
-      }
-
-      tubes.append(swept(pieces_of(part(whole, is_kept))))
+    if tube.glass.cells.any(cell => not is_spared(cell, points)) {
+      has_cut = true
+      pieces = pieces_left(tube, points)
+      sign.passed += tube.charges.left
+      kept = pieces.sum(piece => piece.charges.stored.sum())
+      prove kept == stored_in(pieces)
+      prove stored_in(tubes + pieces) == stored_in(tubes) + kept
+      prove stored_in((old sign.tubes)[..k + 1])
+        == stored_in((old sign.tubes)[..k]) + tube.charges.stored.sum()
+      sign.cut_away += tube.charges.stored.sum() - kept
+      tubes.append(pieces)
     } else {
       tubes.push(tube)
     }
@@ -98,24 +124,43 @@ pub fn cut(edit sign: Sign, line: [Vec2]) -> ignorable Bool {
   has_cut
 }
 
+fn pieces_left(tube: Tube, points: [Vec2]) -> List<Tube> {
+  proved require is_met(tube, points)
+  claim every piece in result { is_left_of(piece, tube, points) }
+  claim every kind: Gas { total_in(result, kind) <= tube.glass.total(kind) }
+  claim stored_in(result) <= tube.charges.stored.sum() and left_from(result) == 0
+
+  is_kept = tube.glass.cells.map(cell => is_spared(cell, points))
+  swept(pieces_of(part(Remnant.of(tube), is_kept)))
+}
+
 fn swept(take pieces: List<Tube>) -> List<Tube> {
   claim every piece in result {
     any same in old pieces { identical(same, piece) }
   }
 
   claim every kind: Gas { total_in(result, kind) <= total_in(old pieces, kind) }
+  claim stored_in(result) <= stored_in(old pieces)
 
   pieces.filter(piece => piece.glass.cells.count(cell => not cell.is_painted) >= smallest_piece)
 }
 
 fn pieces_of(take remnant: Remnant) -> List<Tube> {
-  claim every piece in result { piece.is_new() and is_part(piece.glass, old remnant.glass) }
+  claim every piece in result {
+    piece.charges.left == 0 and is_part(Remnant.of(piece), old remnant)
+  }
+
   claim every kind: Gas { total_in(result, kind) == old remnant.glass.total(kind) }
+  claim stored_in(result) == old remnant.stored.sum()
 
   var pieces = List<Tube>(), rest = remnant
   while not rest.glass.cells.is_empty() {
-    invariant every piece in pieces { piece.is_new() and is_part(piece.glass, old remnant.glass) }
-    invariant is_part(rest.glass, old remnant.glass)
+    invariant every piece in pieces {
+      piece.charges.left == 0 and is_part(Remnant.of(piece), old remnant)
+    }
+
+    invariant is_part(rest, old remnant)
+    invariant stored_in(pieces) + rest.stored.sum() == old remnant.stored.sum()
     invariant every kind: Gas {
       total_in(pieces, kind) + rest.glass.total(kind) == old remnant.glass.total(kind)
     }
@@ -129,8 +174,9 @@ fn pieces_of(take remnant: Remnant) -> List<Tube> {
       kept_or_not(rest.glass.cells, is_joined, is_apart, kind)
     }
 
+    proof stored_kept_or_not(rest.stored, is_joined, is_apart)
     found = part(rest, is_joined)
-    pieces.push(Tube.wired(found.glass, found.anode, found.cathode))
+    pieces.push(Tube.remade(found.glass, found.stored, found.sparks, found.anode, found.cathode))
     rest = part(rest, is_apart)
   }
 
@@ -145,22 +191,39 @@ fn part(remnant: Remnant, is_kept: [Bool]) -> Remnant {
     any k, same in remnant.glass.cells { is_kept[k] and identical(same, cell) }
   }
 
+  claim is_part(result, remnant) and result.stored.sum() == stored_kept(remnant.stored, is_kept)
   claim every kind: Gas {
     result.glass.total(kind) == total_kept(remnant.glass.cells, is_kept, kind)
   }
 
-  var glass = Glass(), moved = List<Size?>()
+  var glass = Glass(), stored = List<Voltage>(), sparks = List<Spark>(), moved = List<Size?>()
   for k, cell in remnant.glass.cells {
     invariant every kind: Gas {
       glass.total(kind) == total_kept(remnant.glass.cells[..k], is_kept, kind)
     }
 
     invariant moved.size == k and every j, place in moved { (place is not none) == is_kept[j] }
+    invariant stored.size == glass.cells.size
+      and stored.sum() == stored_kept(remnant.stored[..k], is_kept)
+    invariant every j, place in moved {
+      if place is some(index) {
+        index < stored.size
+          and identical(glass.cells[index], remnant.glass.cells[j])
+          and stored[index] == remnant.stored[j]
+      }
+    }
 
     moved.push(if is_kept[k] { glass.add_cell(cell) } else { none })
+    if is_kept[k] { stored.push(remnant.stored[k]) }
   }
 
   for k, link in remnant.glass.links {
+    invariant sparks.size == glass.links.size and every index, made in glass.links {
+      any j, same in remnant.glass.links {
+        moved[same.a] == made.a and moved[same.b] == made.b and remnant.sparks[j] == sparks[index]
+      }
+    }
+
     invariant every done in remnant.glass.links[..k] {
       if moved[done.a] is some(a) and moved[done.b] is some(b) {
         joining.are_joined(glass.links, a, b)
@@ -168,6 +231,7 @@ fn part(remnant: Remnant, is_kept: [Bool]) -> Remnant {
     }
 
     if moved[link.a] is some(a) and moved[link.b] is some(b) { glass.join(a, b) }
+    if sparks.size < glass.links.size { sparks.push(remnant.sparks[k]) }
   }
 
   prove if is_one_piece_of(remnant.glass, is_kept) { glass.is_one_piece() } by {
@@ -176,7 +240,7 @@ fn part(remnant: Remnant, is_kept: [Bool]) -> Remnant {
 
   anode = if remnant.anode is some(cell) { moved[cell] } else { none }
   cathode = if remnant.cathode is some(cell) { moved[cell] } else { none }
-  Remnant { glass, anode, cathode }
+  Remnant { glass, stored, sparks, anode, cathode }
 }
 
 // Whether these are just the cells that are joined to the first one.
@@ -204,6 +268,24 @@ proof fn kept_or_not(cells: [Cell], is_kept: [Bool], is_left: [Bool], kind: Gas)
     == cells.sum(cell => Int(cell.mix.amount(kind)))
 
   if cells.size > 0 { kept_or_not(cells[..cells.size - 1], is_kept, is_left, kind) }
+}
+
+spec fn stored_kept(stored: [Voltage], is_kept: [Bool]) -> Int {
+  claim 0 <= result <= stored.sum()
+
+  last = stored.last() else return 0
+  k = stored.size - 1
+  stored_kept(stored[..k], is_kept) + (if is_kept.get(k) == true { last } else { 0 })
+}
+
+proof fn stored_kept_or_not(stored: [Voltage], is_kept: [Bool], is_left: [Bool]) {
+  require stored.size <= is_kept.size == is_left.size
+  require every k, kept in is_kept { is_left[k] != kept }
+  claim stored_kept(stored, is_kept) + stored_kept(stored, is_left) == stored.sum()
+
+  if stored.size > 0 {
+    stored_kept_or_not(stored[..stored.size - 1], is_kept, is_left)
+  }
 }
 
 // No link leaves the cells that are kept, so all that joined them has been copied with them.

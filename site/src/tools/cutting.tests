@@ -54,6 +54,15 @@ fn Maze.cell(self, id: Size) -> Cell {
   }
 }
 
+// No two cells have the same charge, and no two links the same spark.
+fn charge_of(id: Size) -> Voltage { 1 << id }
+
+fn spark_of(a: Size, b: Size) -> Spark {
+  var state = Spark()
+  state.carry((a * 16 + b) * 300)
+  state.excited(across: (a + b) % 2, threshold: 0)
+}
+
 fn Maze.is_open(self, a: Size, b: Size) -> Bool {
   a != b
     and ((a - b).abs() == 1
@@ -62,15 +71,17 @@ fn Maze.is_open(self, a: Size, b: Size) -> Bool {
 
 // The tube that has just these cells of the maze.
 fn Maze.tube(self, ids: [Size]) -> Tube {
-  var glass = Glass()
+  var glass = Glass(), sparks = List<Spark>()
   for id in ids { _ = glass.add_cell(@cell(id)) }
   for a in 0..ids.size {
     for b in a..ids.size {
-      if @is_open(ids[a], ids[b]) { glass.join(a, b) }
+      if not @is_open(ids[a], ids[b]) { continue }
+      glass.join(a, b)
+      sparks.push(spark_of(ids[a], ids[b]))
     }
   }
 
-  Tube.wired(glass, ids.find(@anode), ids.find(@cathode))
+  Tube.remade(glass, ids.map(charge_of), sparks, ids.find(@anode), ids.find(@cathode))
 }
 
 // Each cell takes the lowest id that it can reach, and those with the same one are a piece.
@@ -91,7 +102,10 @@ fn Maze.pieces(self, ids: [Size]) -> List<List<Size>> {
 
 type Snips = List<Id> where it.size <= 4
 
-test "cuts leave the same glass, gas and clips as a plain model" (maze: Maze, snips: Snips) {
+test "cuts leave the same glass, gas, charge and clips as a plain model" (
+  maze: Maze,
+  snips: Snips,
+) {
   var model: List<List<Size>> = [List<Size>.filled_by(16, id => id)]
   var sign = Sign { tubes: [maze.tube(model[0])] }
   for snip in snips {
@@ -103,19 +117,23 @@ test "cuts leave the same glass, gas and clips as a plain model" (maze: Maze, sn
     })
 
     expect sign.tubes == model.map(ids => maze.tube(ids))
+    gone = List<Size>.filled_by(16, id => id).filter(id => not model.any(ids => ids.has(id)))
+    expect sign.cut_away == gone.sum(id => Int(charge_of(id)))
   }
 }
 
-test "the pieces of a tube whose gases have begun to blend keep that blend, but no charge" {
+test "the pieces of a tube whose gases have begun to blend keep that blend, and their charge" {
   var sign = two_tubes()
   welding.draw(edit sign, [vec2(60, 30), vec2(60, 50)], :helium)
   run(edit sign, 1)
-  cells = copy sign.tubes[0].glass.cells
+  (cells, stored) = (copy sign.tubes[0].glass.cells, copy sign.tubes[0].charges.stored)
   cut(edit sign, [vec2(40, 50)])
   [blended, argon] = sign.tubes else panic("there are two tubes")
   expect blended.glass.cells == cells[..21] + cells[33..] and argon.glass.cells == cells[21..30]
   expect 0 < blended.glass.cells[20].mix.amount(:helium) < gas.full
-  expect sign.tubes.all(tube => tube.charges.entered == 0 and tube.charges.stored.sum() == 0)
+  expect blended.charges.stored == stored[..21] + stored[33..]
+    and argon.charges.stored == stored[21..30]
+  expect sign.cut_away == stored[30..33].sum() and sign.cut_away > 0
 }
 
 test "a cut takes the glass that's within its reach, and nothing just beyond" {

@@ -3,7 +3,7 @@ import shading { Vec2 }
 import ../rules/gas { Gas }
 import ../rules/glasswork
 import ../rules/laws
-import ../rules/sign { Sign }
+import ../rules/sign { Sign, keeps_past }
 import ../rules/tube { Tube }
 import ./bench { Grip, Tool }
 import ./cutting
@@ -42,7 +42,7 @@ pub spec fn is_traced(before: Grip, after: Grip, at: Vec2) -> Bool {
 // What moving the pointer does. Only a cut changes any gas.
 pub spec fn is_dragged(grip: Grip, before: Sign, after: Sign, from: Vec2, to: Vec2) -> Bool {
   match grip {
-    :cutting => cutting.is_cut(before.tubes, after.tubes, glasswork.even_points([from, to]))
+    :cutting => cutting.is_cut(before, after, glasswork.even_points([from, to]))
     :carrying(electrode) => spares_all_but(electrode.tube, before, after)
       and keeps_contents(before.tubes[electrode.tube], after.tubes[electrode.tube])
     :bending(pull) => is_bent(pull.spot.tube, before, after)
@@ -94,7 +94,8 @@ pub spec fn is_tube_piped(flow: Flow, before: Tube, after: Tube) -> Bool {
 
 // No tube comes or goes, and all but one are just as they were.
 spec fn spares_all_but(index: Size, before: Sign, after: Sign) -> Bool {
-  index < before.tubes.size == after.tubes.size
+  keeps_past(before, after)
+    and index < before.tubes.size == after.tubes.size
     and every k, tube in after.tubes { k == index or identical(tube, before.tubes[k]) }
 }
 

@@ -4,7 +4,7 @@ import shading { Vec2, vec2 }
 import ../rules/gas { Gas, Mix }
 import ../rules/glass { Cell, Glass }
 import ../rules/glasswork { spacing }
-import ../rules/sign { Sign, keeps_books }
+import ../rules/sign { Sign, keeps_books, keeps_past, left_from, stored_in }
 import ../rules/spark { Spark }
 import ../rules/tube { Pole, Tube }
 import ../shop/gallery
@@ -67,6 +67,7 @@ pub spec fn is_drawn(before: Sign, after: Sign, line: [Vec2], kind: Gas) -> Bool
   )
     and identical(after.tubes, all_but(before.tubes, first, second) + [made])
     and keeps_books(before, after)
+    and after.cut_away == before.cut_away
 }
 
 spec fn tube_at(sign: Sign, index: Size?) -> [Tube] {
@@ -80,9 +81,23 @@ spec fn is_made_of(made: Tube, welded: [Tube], kind: Gas) -> Bool {
   stored = welded.flat_map(tube => tube.charges.stored)
   sparks = welded.flat_map(tube => tube.sparks)
   glasswork.is_grown(welded.flat_map(tube => tube.glass.cells), made.glass.cells, kind)
+    and made.charges.entered == stored_in(welded)
+    and made.charges.left == 0
+    and (every k, tube in welded { has_links_of(made, tube, welded[..k]) })
     and (every k, charge in made.charges.stored { charge == (stored.get(k) else 0) })
     and (every k, state in made.sparks { state == (sparks.get(k) else Spark()) })
     and clip_count(made) == (if welded.is_empty() { 2 } else { min(welded.sum(clip_count), 2) })
+}
+
+// Whether a tube's links are in the same order, between the same cells, after those of others.
+spec fn has_links_of(made: Tube, tube: Tube, others: [Tube]) -> Bool {
+  (cell_count, link_count) =
+    (others.sum(other => other.glass.cells.size), others.sum(other => other.glass.links.size))
+  every k, link in tube.glass.links {
+    made.glass.links.get(link_count + k) is some(same)
+      and same.a == cell_count + link.a
+      and same.b == cell_count + link.b
+  }
 }
 
 spec fn clip_count(tube: Tube) -> Int { Pole.all.count(pole => tube.electrode(pole) is not none) }
@@ -93,7 +108,7 @@ spec fn all_but(tubes: [Tube], first: Size?, second: Size?) -> [Tube] {
   all_but(tubes[..k], first, second) + (if first == k or second == k { [] } else { [last] })
 }
 
-// A tube that's welded is made anew, so it starts dark and has to strike again.
+// A tube that's welded burns on.
 pub fn draw(edit sign: Sign, drawn: [Vec2], kind: Gas) {
   claim if fails { identical(sign, old sign) } else { is_drawn(old sign, sign, drawn, kind) }
 
@@ -107,16 +122,29 @@ pub fn draw(edit sign: Sign, drawn: [Vec2], kind: Gas) {
     (some(start), some(stop)) => bridged(sign, start, stop, line, kind)
   }
 
-  var others = List<Tube>()
+  var others = List<Tube>(), passed = sign.passed
   for k, tube in sign.tubes {
+    invariant passed + left_from(others) == sign.passed + left_from(sign.tubes[..k])
+    invariant stored_in(others)
+        + (if from is some(spot) and spot.tube < k {
+          sign.tubes[spot.tube].charges.stored.sum()
+        } else {
+          0
+        })
+        + (if to is some(spot) and spot.tube < k and spot.tube != from?.tube {
+          sign.tubes[spot.tube].charges.stored.sum()
+        } else {
+          0
+        })
+      == stored_in(sign.tubes[..k])
     invariant identical(others, all_but(sign.tubes[..k], from?.tube, to?.tube))
 
-    if k != from?.tube and k != to?.tube { others.push(tube) }
+    if k != from?.tube and k != to?.tube { others.push(tube) } else { passed += tube.charges.left }
   }
 
   check_room(others, made)
   others.push(made)
-  sign.tubes = others
+  (sign.tubes, sign.passed) = (others, passed)
 }
 
 fn check_room(others: [Tube], made: Tube) {
@@ -166,7 +194,7 @@ fn extended(tube: Tube, cell: Size, line: [Vec2], kind: Gas) -> Tube {
   var glass = tube.glass
   is_tip = glasswork.arm_count(glass, cell) == 1
   ends = glasswork.lay(edit glass, line, kind, from: cell)
-  var made = Tube(glass)
+  var made = Tube.remade(glass, tube.charges.stored, tube.sparks, none, none)
   for pole in Pole.all {
     was = tube.electrode(pole)
     made.clip(pole, if is_tip and was == cell { ends.last } else { was })
@@ -186,7 +214,13 @@ fn bridged(sign: Sign, start: Spot, stop: Spot, line: [Vec2], kind: Gas) -> Tube
   var glass = first.glass
   if start.tube == stop.tube {
     _ = glasswork.lay(edit glass, line, kind, from: start.cell, to: stop.cell)
-    return Tube.wired(glass, first.electrode(:anode), first.electrode(:cathode))
+    return Tube.remade(
+      glass,
+      first.charges.stored,
+      first.sparks,
+      first.electrode(:anode),
+      first.electrode(:cathode),
+    )
   }
 
   offset = glass.absorb(second.glass)
@@ -203,7 +237,8 @@ fn bridged(sign: Sign, start: Spot, stop: Spot, line: [Vec2], kind: Gas) -> Tube
     (some(one), some(other)) => (first.electrode(one), moved(second, other, offset))
   }
 
-  Tube.wired(glass, anode, cathode)
+  stored = first.charges.stored + second.charges.stored
+  Tube.remade(glass, stored, first.sparks + second.sparks, anode, cathode)
 }
 
 fn far_pole(tube: Tube, weld: Size) -> Pole? {
@@ -224,6 +259,7 @@ fn moved(tube: Tube, pole: Pole, offset: Size) -> Size? {
 pub spec fn is_spelled(before: Sign, after: Sign, kind: Gas) -> Bool {
   made = after.tubes.last() else return false
   identical(after.tubes, before.tubes + [made])
+    and keeps_past(before, after)
     and made.is_new()
     and every cell in made.glass.cells { cell.mix == Mix.pure(kind) }
 }

@@ -1,4 +1,5 @@
 import ../rules/gas { Mix }
+import ../rules/meter
 import ../rules/sign { run }
 import ./bench { two_tubes }
 import ./cutting
@@ -88,10 +89,11 @@ test "welded glass has the gas that was chosen, and the old glass keeps its own"
   for (line, counts) in lines {
     var sign = two_tubes()
     run(edit sign, 1)
+    entered = meter.read(sign).entered
     draw(edit sign, line, :krypton)
     made = sign.tubes[sign.tubes.size - 1]
     expect [Gas.neon, :argon, :krypton].map(kind => count_of(made, kind)) == counts
-    expect made.glass.cells.size == counts.sum() and made.charges.entered == 0
+    expect made.glass.cells.size == counts.sum() and meter.read(sign).entered == entered
   }
 }
 
