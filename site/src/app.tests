@@ -574,3 +574,11 @@ test "a saved sign that can't be read gives way to the diner, and a bare wall st
     expect burning_tubes(tab) == count
   }
 }
+
+test "the field for a word doesn't drop the end of a long one" {
+  set_time_limit(8m)
+  tab = open_street()
+  tab.click("Spell a word")
+  tab.type("Word", "Open 24 hours a day")
+  expect tab.value("Word") == "Open 24 hours a day"
+}

@@ -167,3 +167,15 @@ test "a bridge changes a clip's pole only if both that it keeps had the same one
 
   expect changed < max(after.size, 1)
 }
+
+fn spelled(word: Str) -> Sign {
+  var sign = Sign {}
+  spell(edit sign, word, :neon)
+  sign
+}
+
+test "a word keeps its digits and its apostrophe, and isn't bent without its accent" {
+  expect spelled("24 hours") != spelled("hours")
+  expect spelled("Joe's") != spelled("Joe s") and spelled("Joe's") == spelled("Joe’s")
+  expect spelled("CAFÉ") fails Refusal(_)
+}
