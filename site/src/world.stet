@@ -113,7 +113,7 @@ spec fn is_obeyed(input: Input, before: World, sign: Sign, after: World) -> Bool
     }
     :release => identical(after.sign, sign)
     :leave => identical(grip, before.bench.grip) and identical(after.sign, sign)
-    :spell(_) => welding.is_spelled(sign, after.sign, before.settings.kind)
+    :spell(word) => welding.is_spelled(sign, after.sign, word, before.settings.kind)
 
     // These put up a whole sign in place of this one.
     :put_up(other) => identical(after.sign, other)

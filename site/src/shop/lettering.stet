@@ -38,6 +38,13 @@ table pattern_of(letter: Char) -> Str? {
   else => none
 }
 
+// Whether it has only letters, digits, apostrophes and spaces.
+pub spec fn is_bendable(text: Str) -> Bool {
+  every typed in text.chars {
+    typed is 'A'..='Z' | 'a'..='z' | '0'..='9' | '\'' | '‘' | '’' | ' '
+  }
+}
+
 // The legs that spell out a text, centered on a point. They're `height` tall, unless that would
 // make them wider than `room`. Anything but the letters A to Z leaves a space.
 pub fn spell(text: Str, center: Vec2, height: F32, room: F32 = 150) -> List<Leg> {

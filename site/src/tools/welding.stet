@@ -256,9 +256,10 @@ fn moved(tube: Tube, pole: Pole, offset: Size) -> Size? {
 }
 
 // A word is one more tube, which is full of the gas that was chosen. The others are as they were.
-pub spec fn is_spelled(before: Sign, after: Sign, kind: Gas) -> Bool {
+pub spec fn is_spelled(before: Sign, after: Sign, word: Str, kind: Gas) -> Bool {
   made = after.tubes.last() else return false
-  identical(after.tubes, before.tubes + [made])
+  lettering.is_bendable(word)
+    and identical(after.tubes, before.tubes + [made])
     and keeps_past(before, after)
     and made.is_new()
     and every cell in made.glass.cells { cell.mix == Mix.pure(kind) }
@@ -266,7 +267,7 @@ pub spec fn is_spelled(before: Sign, after: Sign, kind: Gas) -> Bool {
 
 // Hangs a word in whichever third of the wall has the least glass.
 pub fn spell(edit sign: Sign, word: Str, kind: Gas) {
-  claim if fails { identical(sign, old sign) } else { is_spelled(old sign, sign, kind) }
+  claim if fails { identical(sign, old sign) } else { is_spelled(old sign, sign, word, kind) }
 
   heights: [F32; 3] = [45, 16, 74]
   y = heights.min_by(

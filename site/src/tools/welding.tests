@@ -179,3 +179,30 @@ test "a word keeps its digits and its apostrophe, and isn't bent without its acc
   expect spelled("Joe's") != spelled("Joe s") and spelled("Joe's") == spelled("Joe’s")
   expect spelled("CAFÉ") fails Refusal(_)
 }
+
+// Most of what's typed is on a plain keyboard, but anything can be pasted.
+type Printable = u8 where 32 <= it <= 126
+type Key = plain(Printable) | pasted(Char)
+type Keys = List<Key> where it.size <= 6
+
+fn typed(keys: [Key]) -> Text {
+  var word = ""
+  for key in keys {
+    match key {
+      :plain(code) => word.push_char(Char(code))
+      :pasted(character) => word.push_char(character)
+    }
+  }
+
+  word
+}
+
+test "a word is refused, or else each of its characters shows in the glass" (keys: Keys) {
+  word = typed(keys)
+  whole = spelled("I{word}") catch Refusal(_) { return }
+  for character in word.chars {
+    if character != ' ' {
+      expect spelled("I" + word.replace("{character}", " ")) != whole
+    }
+  }
+}
