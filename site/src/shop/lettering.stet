@@ -6,8 +6,10 @@ const capital_height: F32 = 10
 const letter_gap: F32 = 2.8
 const space_width: F32 = 4.5
 const slant: F32 = 0.14
+const apostrophe = "M 0.6,0 L 0,3"
 
-// Each letter's pattern starts at x = 0, and is `capital_height` tall.
+// Each pattern starts at x = 0, and all but the apostrophe's are `capital_height` tall. A phone
+// curls an apostrophe either way, by where it's typed.
 table pattern_of(letter: Char) -> Str? {
   'A'  => "M 0,10 L 3.5,0 L 7,10 M 1.3,6.8 L 5.7,6.8"
   'B'  => "M 0,10 L 0,0 L 2.6,0 C 6.2,0 6.2,4.7 2.6,4.7 L 1,4.7 M 2.8,4.7 C 7,4.7 7,10 2.8,10 L 1,10"
@@ -35,6 +37,19 @@ table pattern_of(letter: Char) -> Str? {
   'X'  => "M 0,10 L 6.2,0 M 0,0 L 6.2,10"
   'Y'  => "M 0,0 L 3.2,5.4 L 6.4,0 M 3.2,5.8 L 3.2,10"
   'Z'  => "M 0,0 L 6,0 L 0,10 L 6,10"
+  '0'  => "M 2.3,0 C -0.8,0.3 -0.8,10 2.7,10 C 6.2,10 6.2,0.3 3.1,0"
+  '1'  => "M 0,2.4 L 2.8,0 L 2.8,10"
+  '2'  => "M 0.2,2.4 C 0.8,-1.2 6.8,-0.6 5.2,3.8 C 4.6,5.4 2,7.6 0,10 L 5.8,10"
+  '3'  => "M 0.3,1.2 C 4,-2.2 8,3.8 2,4.7 C 8.8,4.8 5,12.8 0,8.8"
+  '4'  => "M 4.8,10 L 4.8,0 L 0,7 L 6.6,7"
+  '5'  => "M 5.4,0 L 0.9,0 L 0.4,4.5 C 7.2,1.8 7.8,13 0,9.2"
+  '6'  => "M 4.8,0.3 C 1.6,-1 0,2.6 0,6.4 C 0,11.2 5.8,11.2 5.8,6.8 C 5.8,3.4 2,3.2 0.8,5.4"
+  '7'  => "M 0,0 L 5.8,0 L 1.8,10"
+  '8'  => "M 2.9,4.7 C -0.6,3.4 0,0 2.9,0 C 5.8,0 6.4,3.4 2.9,4.7 C -1.2,6.2 -0.6,10 2.9,10 C 6.4,10 7,6.4 3.5,5"
+  '9'  => "M 1,9.7 C 4.2,11 5.8,7.4 5.8,3.6 C 5.8,-1.2 0,-1.2 0,3.2 C 0,6.6 3.8,6.8 5,4.6"
+  '\'' => apostrophe
+  '‘'  => apostrophe
+  '’'  => apostrophe
   else => none
 }
 
@@ -46,7 +61,7 @@ pub spec fn is_bendable(text: Str) -> Bool {
 }
 
 // The legs that spell out a text, centered on a point. They're `height` tall, unless that would
-// make them wider than `room`. Anything but the letters A to Z leaves a space.
+// make them wider than `room`. Anything that has no pattern leaves a space.
 pub fn spell(text: Str, center: Vec2, height: F32, room: F32 = 150) -> List<Leg> {
   var legs = List<Leg>(), width: F32 = 0, left: F32 = 0
   for letter in text.upper_ascii().chars {

@@ -2,11 +2,23 @@ fn points_of(text: Str, room: F32 = 150) -> List<Vec2> {
   spell(text, vec2(80, 40), 20, room: room).flat_map(leg => leg.line)
 }
 
-test "every letter has a pattern, of about the height that's asked for" {
-  for letter in "abcdefghijklmnopqrstuvwxyz".chars {
+test "every letter and digit has a pattern, of about the height that's asked for" {
+  for letter in "abcdefghijklmnopqrstuvwxyz0123456789".chars {
     heights = points_of("{letter}").map(point => point.y)
     expect 29 < (heights.min() else 0) < 31 and 49 < (heights.max() else 0) < 52
   }
+}
+
+test "no two letters or digits have the same pattern" {
+  shapes = "abcdefghijklmnopqrstuvwxyz0123456789".chars.list().map(letter => points_of("{letter}"))
+  expect shapes.all(shape => shapes.count(other => other == shape) == 1)
+}
+
+test "an apostrophe is one short stroke at the top, however it's typed" {
+  legs = spell("I'", vec2(0, 5), 10)
+  expect legs.map(leg => leg.is_painted) == [false, true, false]
+  expect legs[2].line.all(point => -0.1 < point.y < 3.1)
+  expect points_of("I’") == points_of("I'") and points_of("‘I") == points_of("'I")
 }
 
 test "letters are joined by painted glass" {

@@ -70,7 +70,7 @@ test "a second word goes where there's room, and a word needs a letter" {
   spell(edit sign, "Bar", :argon)
   expect sign.tubes[0].glass.cells.all(cell => 30 < cell.at.y < 60)
   expect sign.tubes[1].glass.cells.all(cell => cell.at.y < 30 and cell.mix == Mix.pure(:argon))
-  expect spell(edit sign, "123", :neon) fails Refusal.no_letters
+  expect spell(edit sign, "  ", :neon) fails Refusal.no_letters
 }
 
 fn count_of(tube: Tube, kind: Gas) -> Size {
@@ -205,4 +205,11 @@ test "a word is refused, or else each of its characters shows in the glass" (key
       expect spelled("I" + word.replace("{character}", " ")) != whole
     }
   }
+}
+
+test "a word with digits is one tube, which lights from end to end" {
+  var sign = spelled(each("Open 24 hours", "0123456789", "Joe's", "88888888888888"))
+  run(edit sign, 5)
+  [word] = sign.tubes else panic("there's one tube")
+  expect word.sparks.all(state => state.is_lit()) and word.charges.left > 0
 }
