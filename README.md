@@ -21,7 +21,6 @@ The spec doesn't settle these, so each is left as it was built.
   like ones at 30 mA, one had a third of another's share over a minute. It could slide off instead.
 - **Should there be a shelf of saved signs?** There's one, and undo doesn't outlast a reload. So a
   sign that a ready-made one has replaced is gone for good after the next reload.
-- **Should a word with digits or accents be refused?** They become spaces, so "24 café" is "CAF".
 
 ## What you can do
 
@@ -37,6 +36,10 @@ The spec doesn't settle these, so each is left as it was built.
 - Hang one of four ready-made signs, or have a word bent for you. The last 50 changes can be undone.
 - With no mouse, press Tab to reach the wall. The arrow keys move the tool, and Space holds it down.
   Press ? for the other keys.
+
+A word has up to 14 letters, digits, apostrophes and spaces, not counting spaces at its ends. An
+apostrophe may be straight, or curl either way. A word that has any other character, has no letter or
+digit, or is too long is refused whole, with a message that says which.
 
 The meter shows the charge that has gone into the sign, has come out and is stored. What was in glass
 that you cut away, crumbs included, is a fourth figure once it comes to a millicoulomb. The figures
@@ -101,6 +104,7 @@ With the tick's rule, this is how sealed tubes never mix their gases.
 - A welded tube has both clips on, unless the tubes that it was made of had fewer than two between
   them. It then has as many as they had.
 - A word is one more tube, which is dark, empty and full of the chosen gas, and changes no other.
+  One that has a character which can't be bent is refused, and a refusal leaves the sign as it was.
 - A cut leaves a tube that it misses just as it was. Each piece comes from just one tube that it
   met, and no gas is made. Each of its cells has the gas and the charge that it had, and each of its
   links is as lit and as warm as it was.
@@ -133,6 +137,7 @@ These proofs cover calls that return, and say nothing of one that panics. They s
 - Which tube and cells a tool reaches, and when the hand counts as a finger.
 - That undo and redo bring back the right sign and its meter, that a press makes a step of undo just
   if it changes the sign, and that each change is saved and comes back.
+- That each character of a word shows in its glass, and that a refusal names the right one.
 - The ready-made signs' shapes and gases, the mains' flicker and the moths.
 - That the page hands the world its inputs and its limit, and what it shows. Its tests read the
   picture on a software GPU. It hasn't been timed on a real one.

@@ -15,7 +15,7 @@ import ./rules/meter
 import ./rules/tube { ticks_per_second }
 import ./saving { SavedSign }
 import ./stage
-import ./tools/welding { Refusal }
+import ./tools/welding { Refusal, longest_word }
 import ./world { World }
 
 const tick_ms = 1000.0 / ticks_per_second
@@ -96,11 +96,16 @@ fn show(edit world: World, canvas: HTMLCanvasElement) {
   @reading = meter.read(world.sign)
 }
 
-table explain(refusal: Refusal) -> Str {
-  :too_short     => "Drag farther to draw a tube."
-  :tube_too_long => "That would make the tube too long to light."
-  :wall_full     => "The wall is full. Cut some glass away first."
-  :no_letters    => "The shop has patterns only for the letters A to Z."
+fn explain(refusal: Refusal) -> Text {
+  match refusal {
+    :too_short => "Drag farther to draw a tube."
+    :tube_too_long => "That would make the tube too long to light."
+    :wall_full => "The wall is full. Cut some glass away first."
+    :no_pattern(typed) =>
+      "The shop has no pattern for “{typed}”. Use A to Z, 0 to 9 and apostrophes."
+    :no_letters => "A word needs a letter or a digit."
+    :word_too_long => "The shop bends at most {longest_word} characters at a time."
+  }
 }
 
 view Page() {

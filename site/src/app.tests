@@ -582,3 +582,21 @@ test "the field for a word doesn't drop the end of a long one" {
   tab.type("Word", "Open 24 hours a day")
   expect tab.value("Word") == "Open 24 hours a day"
 }
+
+test "a word that can't be bent is refused, with the reason" {
+  set_time_limit(8m)
+  tab = open_street()
+  reasons = [
+    ("Café!", "The shop has no pattern for “é”. Use A to Z, 0 to 9 and apostrophes."),
+    ("'", "A word needs a letter or a digit."),
+    ("Open 24 hours a day", "The shop bends at most 14 characters at a time."),
+  ]
+
+  for (word, reason) in reasons {
+    tab.click("Spell a word")
+    tab.type("Word", word)
+    tab.press("enter")
+    wait(50ms)
+    expect tab.is_visible(reason) and tab.is_disabled("Undo")
+  }
+}

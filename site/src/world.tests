@@ -286,3 +286,17 @@ test "a tube that's cut away stays on the meter, which goes with the sign throug
   world.apply(:undo)
   expect meter.read(world.sign) == all_cut
 }
+
+test "a word that's refused changes neither the wall nor what Undo and Redo do" {
+  var world = World(sign: Sign {})
+  for word in ["a", "b"] { world.apply(:spell(word)) }
+  world.apply(:undo)
+  var untroubled = copy world
+  expect world.apply(:spell(each("Café!", "'", "Open 24 hours a day"))) fails welding.Refusal(_)
+  expect world.sign == untroubled.sign and world.edits == untroubled.edits
+
+  input = each(Input.undo, :redo)
+  world.apply(input)
+  untroubled.apply(input)
+  expect world.sign == untroubled.sign
+}

@@ -35,9 +35,9 @@ view WordForm() {
   >
     <label>
       "Word"
-      <input autofocus autocomplete="off" maxlength="14" value={edit @word}/>
+      <input autofocus autocomplete="off" value={edit @word}/>
     </label>
-    <button class="primary" disabled={@word.is_blank()}>
+    <button class="primary" disabled={@word.is_empty()}>
       "Bend it in {controls.kind.label.lower_ascii()}"
     </button>
   </form>

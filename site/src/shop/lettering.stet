@@ -1,5 +1,6 @@
 // Words in glass. A word is one tube, which is painted black between its strokes.
 import shading { Vec2, vec2 }
+import unicode
 import ./pattern { Leg }
 
 const capital_height: F32 = 10
@@ -53,19 +54,37 @@ table pattern_of(letter: Char) -> Str? {
   else => none
 }
 
+spec fn is_allowed(typed: Char) -> Bool {
+  typed is 'A'..='Z' | 'a'..='z' | '0'..='9' | '\'' | '‘' | '’' | ' '
+}
+
 // Whether it has only letters, digits, apostrophes and spaces.
 pub spec fn is_bendable(text: Str) -> Bool {
-  every typed in text.chars {
-    typed is 'A'..='Z' | 'a'..='z' | '0'..='9' | '\'' | '‘' | '’' | ' '
-  }
+  every typed in text.chars { is_allowed(typed) }
+}
+
+fn can_bend(typed: Char) -> Bool {
+  claim result == is_allowed(typed)
+
+  typed == ' ' or pattern_of(typed.upper_ascii()) is not none
+}
+
+// The first character that can't be bent, with any accent or other mark that's part of it.
+pub fn first_unbendable(text: Str) -> Str? {
+  claim (result is none) == is_bendable(text)
+
+  odd = try text.chars.list().first_where(typed => not can_bend(typed))
+  at = text.cut_text("{odd}").0.size
+  unicode.first_graphemes(text[unicode.grapheme_start(text, at)..], 1)
 }
 
 // The legs that spell out a text, centered on a point. They're `height` tall, unless that would
-// make them wider than `room`. Anything that has no pattern leaves a space.
+// make them wider than `room`. It panics unless the text can be bent.
 pub fn spell(text: Str, center: Vec2, height: F32, room: F32 = 150) -> List<Leg> {
   var legs = List<Leg>(), width: F32 = 0, left: F32 = 0
   for letter in text.upper_ascii().chars {
-    if pattern_of(letter) is some(written) {
+    if letter != ' ' {
+      written = pattern_of(letter) else panic("a character has no pattern")
       add_letter(edit legs, pattern.read(written), left)
       width = right_edge(legs)
       left = width + letter_gap

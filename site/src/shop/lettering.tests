@@ -30,8 +30,18 @@ test "a long word shrinks to fit, and stays centered" {
   expect 49 < (across.min() else 0) < 51 and 109 < (across.max() else 0) < 111
 }
 
-test "other characters are spaces, which count only between letters" {
-  expect points_of(" é?").is_empty()
-  expect points_of(" I-I!") == points_of("I I")
+test first_unbendable {
+  "Joe’s 24"     => none
+  "Café!"        => "é"
+  "’É"           => "É"
+  "Cafe\u{301}!" => "e\u{301}"
+  "I-I!"         => "-"
+  "a\tb"         => "\t"
+  "go 🇫🇷🇮🇹"      => "🇫🇷"
+}
+
+test "spaces count only between letters" {
+  expect points_of("  ").is_empty()
+  expect points_of(" I I ") == points_of("I I")
   expect points_of("I I") != points_of("II")
 }

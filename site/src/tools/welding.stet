@@ -18,7 +18,16 @@ pub const most_cells_in_sign = 1600
 
 const shortest_line = 3 * spacing
 
-pub type Refusal = too_short | tube_too_long | wall_full | no_letters
+// A longer word would be too small to read.
+pub const longest_word = 14
+
+pub type Refusal =
+  | too_short
+  | tube_too_long
+  | wall_full
+  | no_pattern(Text)
+  | no_letters
+  | word_too_long
 
 // Where a line that starts or stops here would be welded. A tube's end is preferred to its side.
 pub fn weld_spot(sign: Sign, at: Vec2) -> Spot? {
@@ -269,13 +278,27 @@ pub spec fn is_spelled(before: Sign, after: Sign, word: Str, kind: Gas) -> Bool 
 pub fn spell(edit sign: Sign, word: Str, kind: Gas) {
   claim if fails { identical(sign, old sign) } else { is_spelled(old sign, sign, word, kind) }
 
+  check_word(word)
   heights: [F32; 3] = [45, 16, 74]
   y = heights.min_by(
     y => sign.tubes.sum(tube => tube.glass.cells.count(cell => (cell.at.y - y).abs() < 14))
   ) else panic("there are three heights")
   legs = lettering.spell(word, vec2(stage.middle.x, y), 21)
-  if legs.is_empty() { fail Refusal.no_letters }
   made = gallery.tube_of(kind, legs)
   check_room(sign.tubes, made)
   sign.tubes.push(made)
 }
+
+fn check_word(word: Str) {
+  spec is_bendable = lettering.is_bendable(word)
+  spec has_letter = any typed in word.chars { is_letter_or_digit(typed) }
+  claim (fails Refusal.no_pattern(_)) == not is_bendable
+  claim (fails Refusal.no_letters) == (is_bendable and not has_letter)
+  claim succeeds == (is_bendable and has_letter and word.trim().char_count() <= longest_word)
+
+  if lettering.first_unbendable(word) is some(typed) { fail Refusal.no_pattern(typed) }
+  if not word.chars.any(is_letter_or_digit) { fail Refusal.no_letters }
+  if word.trim().char_count() > longest_word { fail Refusal.word_too_long }
+}
+
+fn is_letter_or_digit(typed: Char) -> Bool { typed is 'A'..='Z' | 'a'..='z' | '0'..='9' }

@@ -213,3 +213,12 @@ test "a word with digits is one tube, which lights from end to end" {
   [word] = sign.tubes else panic("there's one tube")
   expect word.sparks.all(state => state.is_lit()) and word.charges.left > 0
 }
+
+test "a word is refused for its first odd character, then for having no letter, then for its length" {
+  expect spelled("Café!") fails Refusal.no_pattern("é")
+  expect spelled("'?") fails Refusal.no_pattern("?")
+  expect spelled("Open all day & night") fails Refusal.no_pattern("&")
+  expect spelled(each("", "'", " ’ ‘", "'".repeat(15))) fails Refusal.no_letters
+  expect spelled("Open 24 hours 7") fails Refusal.word_too_long
+  expect spelled(" Joe’s 24 hours ") == spelled("JOE'S 24 HOURS")
+}
