@@ -300,3 +300,17 @@ test "a word that's refused changes neither the wall nor what Undo and Redo do" 
   untroubled.apply(input)
   expect world.sign == untroubled.sign
 }
+
+test "undo works while the pencil is held still, and letting go then draws nothing" {
+  var world = burning_world()
+  burning = copy world.sign
+  hold_tool(edit world, :draw, [vec2(80, 20)])
+  world.apply(:undo)
+  expect world.sign.tubes.is_empty() and world.can_redo()
+
+  world.apply(:move(vec2(0.8, 0.2)))
+  world.apply(:release)
+  expect world.sign.tubes.is_empty()
+  world.apply(:redo)
+  expect world.sign == burning
+}
