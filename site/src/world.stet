@@ -134,6 +134,9 @@ pub fn World.apply(edit self, input: Input) {
     identical(@sign, old @sign) or effects.is_released(old @bench.grip, old @sign, @sign)
   }
 
+  // Only the input that asks for new glass can be refused.
+  claim succeeds or input is :release | :spell(_)
+
   // Only time puts charge in or lets it out, unless another sign takes this one's place.
   claim input is :hang(_) | :put_up(_) | :undo | :redo or keeps_books(old @sign, @sign)
 

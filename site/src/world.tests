@@ -2,6 +2,7 @@ import shading { vec2 }
 import ./rules/gas { Mix }
 import ./rules/glasswork
 import ./rules/meter
+import ./rules/sign { straight_tube }
 import ./rules/spark
 
 fn glowing_links(world: World) -> List<Bool> {
@@ -313,4 +314,44 @@ test "undo works while the pencil is held still, and letting go then draws nothi
   expect world.sign.tubes.is_empty()
   world.apply(:redo)
   expect world.sign == burning
+}
+
+// Three tubes that are nearly as long as can be, with a word to undo and another to redo.
+fn crowded_world() -> World {
+  tubes = List.filled_by(3, k => straight_tube(vec2(0, F32(k) * 10), vec2(990, F32(k) * 10), :neon))
+  var world = World(sign: Sign { tubes })
+  for word in ["i", "l"] { world.apply(:spell(word)) }
+  world.apply(:undo)
+  world
+}
+
+// What the world says to an input, if it refuses it.
+fn refusal_of(edit world: World, input: Input) -> welding.Refusal? {
+  world.apply(input) catch refusal { return refusal }
+  none
+}
+
+test "a held line that can't be made, for any reason, makes no difference to what's asked next" {
+  lines: List<(List<Vec2>, welding.Refusal)> = [
+    ([vec2(0, 60)], :too_short),
+    ([vec2(0, 20), vec2(0, 60)], :tube_too_long),
+    ([vec2(0, 60), vec2(300, 60)], :wall_full),
+  ]
+
+  inputs: List<Input> = [
+    :undo, :redo, :hang(:storm), :spell("it"), :spell("é"), :put_up(Design.hive.sign()),
+  ]
+  for (line, reason) in lines {
+    for input in inputs {
+      var holding = crowded_world(), empty_handed = crowded_world()
+      hold_tool(edit holding, :draw, line)
+      var released = copy holding
+      expect refusal_of(edit released, :release) == reason
+
+      for next in [input, :release, :undo, :redo] {
+        expect refusal_of(edit holding, next) == refusal_of(edit empty_handed, next)
+        expect holding.sign == empty_handed.sign and holding.edits == empty_handed.edits
+      }
+    }
+  }
 }
