@@ -41,6 +41,9 @@ A word has up to 14 letters, digits, apostrophes and spaces, not counting spaces
 apostrophe may be straight, or curl either way. A word that has any other character, has no letter or
 digit, or is too long is refused whole, with a message that says which.
 
+Undo, redo, a word and another sign all let go of the tool first. A held line is made then if it can
+be, as a step of its own, and is otherwise dropped without a message.
+
 The meter shows the charge that has gone into the sign, has come out and is stored. What was in glass
 that you cut away, crumbs included, is a fourth figure once it comes to a millicoulomb. The figures
 are rounded so that they add up, so a cut may move the one for out by 1. Undo and redo bring back the
@@ -100,7 +103,7 @@ With the tick's rule, this is how sealed tubes never mix their gases.
   warm as it was. The new glass is dark, empty and full of the chosen gas, and every other tube is
   just as it was. A line that's refused changes nothing on the sign.
 - A line is made only of places that the pencil was pressed at or dragged to, and a release lets go
-  of any tool.
+  of any tool. Nothing but a release or a word is ever refused.
 - A welded tube has both clips on, unless the tubes that it was made of had fewer than two between
   them. It then has as many as they had.
 - A word is one more tube, which is dark, empty and full of the chosen gas, and changes no other.
@@ -137,6 +140,8 @@ These proofs cover calls that return, and say nothing of one that panics. They s
 - Which tube and cells a tool reaches, and when the hand counts as a finger.
 - That undo and redo bring back the right sign and its meter, that a press makes a step of undo just
   if it changes the sign, and that each change is saved and comes back.
+- That a held line is dropped only if it can't be made, and then makes no difference to what was
+  asked for.
 - That each character of a word shows in its glass, and that a refusal names the right one.
 - The ready-made signs' shapes and gases, the mains' flicker and the moths.
 - That the page hands the world its inputs and its limit, and what it shows. Its tests read the

@@ -335,6 +335,23 @@ test "work that's undone can be redone with no keyboard" {
   expect color_at(tab, 0, 40).is_glowing() and tab.is_disabled("Redo")
 }
 
+test "Ctrl+Z undoes while the pencil is held still, with no complaint about the line" {
+  set_time_limit(8m)
+  tab = open_street()
+  tab.click("Draw")
+  drag(tab, [(0, 20), (0, 60)])
+  point_at(tab, -10, 20)
+  tab.pointer_down()
+  tab.press("ctrl+z")
+  expect tab.is_disabled("Undo") and not tab.is_disabled("Redo")
+
+  point_at(tab, -10, 60)
+  tab.pointer_up()
+  expect burning_tubes(tab) == 5 and not tab.is_visible("Drag farther to draw a tube.")
+  tab.click("Redo")
+  expect burning_tubes(tab) == 6
+}
+
 table control_for(shortcut: Str) -> Str? {
   "Next gas"        => "Neon"
   "Power on or off" => "Power"

@@ -9,7 +9,7 @@ import ./rules/sign { Sign, keeps_books }
 import ./rules/tube { Milliamps, ticks_per_second }
 import ./shop/gallery { Design }
 import ./stage
-import ./tools/bench { Bench, Tool }
+import ./tools/bench { Bench, Grip, Tool }
 import ./tools/effects
 import ./tools/welding
 import ./wiring { Lead }
@@ -95,6 +95,12 @@ pub fn World.tick(edit self) {
   }
 }
 
+// What ending a grip does. A line that can't be made is dropped, if something else was asked for.
+spec fn is_let_go(input: Input, grip: Grip, before: Sign, after: Sign) -> Bool {
+  effects.is_released(grip, before, after)
+    or (grip is :drawing(_, _) and input is not :release and identical(after, before))
+}
+
 // What an input does to the sign, once any grip that it ends has been let go.
 spec fn is_obeyed(input: Input, before: World, sign: Sign, after: World) -> Bool {
   grip = after.bench.grip
@@ -121,13 +127,13 @@ spec fn is_obeyed(input: Input, before: World, sign: Sign, after: World) -> Bool
   }
 }
 
-// This fails with a `welding.Refusal` if there's new glass that can't be made.
+// This fails with a `welding.Refusal` if it asks for new glass that can't be made.
 pub fn World.apply(edit self, input: Input) {
   claim if input is :move(_) | :leave {
     succeeds and is_obeyed(input, old self, old @sign, self)
   } else if succeeds {
     any released: Sign {
-      effects.is_released(old @bench.grip, old @sign, released)
+      is_let_go(input, old @bench.grip, old @sign, released)
         and is_obeyed(input, old self, released, self)
     }
   } else {
@@ -144,7 +150,12 @@ pub fn World.apply(edit self, input: Input) {
   claim input is :press(_) | :move(_) | :leave or @bench.grip is :idle
 
   // A grip names tubes and cells by their indexes, so it ends before anything else changes them.
-  if input is not :move(_) | :leave { @let_go() }
+  if input is not :move(_) | :leave {
+    @let_go() catch refusal {
+      if input is :release { fail refusal }
+    }
+  }
+
   spec released = @sign
 
   match input {

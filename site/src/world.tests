@@ -355,3 +355,12 @@ test "a held line that can't be made, for any reason, makes no difference to wha
     }
   }
 }
+
+test "a held line that can be made is made first, so undo takes back just that" {
+  var world = burning_world()
+  hold_tool(edit world, :draw, [vec2(20, 20), vec2(60, 20)])
+  world.apply(:undo)
+  expect world.sign.tubes.size == 1
+  world.apply(:redo)
+  expect world.sign.tubes.size == 2
+}
