@@ -9,23 +9,10 @@ gets its turn. Now and then the mains flicker, and the branches race again.
     stet prove   # proves the claims
     stet test    # runs the tests, of which the page's need Chromium
 
-## Questions for the owner
-
-The spec doesn't settle these, so each is left as it was built.
-
-- **May a hop overshoot?** It passes up to three quarters of the difference, which keeps long tubes
-  quick. So between ticks, 1 to 6 in 100 burning links show a voltage that's slightly against their
-  current, mostly at a + clip or a fork. Half at most would end that overshoot, but would take about
-  three times the hops, and the signs would need tuning again.
-- **Should a clip be allowed on a fork?** Its three branches then don't get equal turns. Of three
-  like ones at 30 mA, one had a third of another's share over a minute. It could slide off instead.
-- **Should there be a shelf of saved signs?** There's one, and undo doesn't outlast a reload. So a
-  sign that a ready-made one has replaced is gone for good after the next reload.
-
 ## What you can do
 
 - **Touch** a glowing branch to send the light down another, or drag a + or − clip along its tube
-  or off it.
+  or off it. A clip may sit on a fork, whose three branches then don't get equal turns.
 - **Draw** a tube. It's welded where it starts or stops on another, and passes over any that it
   only crosses. Each tube comes with its own supply.
 - **Bend** a tube while it burns, or **cut** it into sealed pieces. Glass that's cut or welded keeps
@@ -50,11 +37,16 @@ are rounded so that they add up, so a cut may move the one for out by 1. Undo an
 meter with the sign. A ready-made sign, a reload and a sign from another tab start it from zero.
 
 The browser keeps the glass, its gas and its clips as they were at the last change, and all its tabs
-share that sign. It doesn't keep the charge or the controls' settings.
+share that sign. It keeps only one, and doesn't keep the charge, undo or the controls' settings. So a
+sign that a ready-made one has replaced is gone for good after the next reload.
 
 ## Its rules
 
 The charge and the gas are whole numbers, in site/src/rules.
+
+A hop may overshoot. It passes up to three quarters of the difference, which keeps long tubes quick.
+So between ticks, 1 to 6 in 100 burning links show a voltage that's slightly against their current,
+mostly at a + clip or a fork.
 
 ### Proved
 
@@ -63,8 +55,7 @@ The charge and the gas are whole numbers, in site/src/rules.
 - All the charge that has gone into the sign has come out, is stored in its cells or was cut away.
   The four figures that are worked out for the meter add up, and each is within a millicoulomb of
   the truth. Between cuts, those for in, out and cut away hold still for as long as their charge does.
-- A hop moves charge toward the lower voltage, and never more than the difference. It may leave that
-  cell the higher of the two.
+- A hop moves charge toward the lower voltage, and never more than the difference.
 - A tube is in one piece: no part of it is sealed off from the rest.
 - A full cell of one gas has the threshold in that gas's table. A blend's is between its gases'
   until it's thin, and a vacuum's is as high as the supply's voltage.
