@@ -25,20 +25,21 @@ gets its turn. Now and then the mains flicker, and the branches race again.
   Press ? for the other keys.
 
 A word has up to 14 letters, digits, apostrophes and spaces, not counting spaces at its ends. An
-apostrophe may be straight, or curl either way. A word that has any other character, has no letter or
-digit, or is too long is refused whole, with a message that says which.
+apostrophe may be straight, or curl either way. A word that has any other character, has no letter
+or digit, or is too long is refused whole, with a message that says which.
 
 Undo, redo, a word and another sign all let go of the tool first. A held line is made then if it can
 be, as a step of its own, and is otherwise dropped without a message.
 
-The meter shows the charge that has gone into the sign, has come out and is stored. What was in glass
-that you cut away, crumbs included, is a fourth figure once it comes to a millicoulomb. The figures
-are rounded so that they add up, so a cut may move the one for out by 1. Undo and redo bring back the
-meter with the sign. A ready-made sign, a reload and a sign from another tab start it from zero.
+The meter shows the charge that has gone into the sign, has come out and is stored. What was in
+glass that you cut away, crumbs included, is a fourth figure once it comes to a millicoulomb. The
+figures are rounded so that they add up, so a cut may move the one for out by 1. Undo and redo bring
+back the meter with the sign. A ready-made sign, a reload and a sign from another tab start it from
+zero.
 
 The browser keeps the glass, its gas and its clips as they were at the last change, and all its tabs
-share that sign. It keeps only one, and doesn't keep the charge, undo or the controls' settings. So a
-sign that a ready-made one has replaced is gone for good after the next reload.
+share that sign. It keeps only one, and doesn't keep the charge, undo or the controls' settings. So
+a sign that a ready-made one has replaced is gone for good after the next reload.
 
 ## Its rules
 
@@ -54,7 +55,8 @@ mostly at a + clip or a fork.
 
 - All the charge that has gone into the sign has come out, is stored in its cells or was cut away.
   The four figures that are worked out for the meter add up, and each is within a millicoulomb of
-  the truth. Between cuts, those for in, out and cut away hold still for as long as their charge does.
+  the truth. Between cuts, those for in, out and cut away hold still for as long as their charge
+  does.
 - A hop moves charge toward the lower voltage, and never more than the difference.
 - A tube is in one piece: no part of it is sealed off from the rest.
 - A full cell of one gas has the threshold in that gas's table. A blend's is between its gases'
@@ -98,7 +100,7 @@ With the tick's rule, this is how sealed tubes never mix their gases.
 - A welded tube has both clips on, unless the tubes that it was made of had fewer than two between
   them. It then has as many as they had.
 - A word is one more tube, which is dark, empty and full of the chosen gas, and changes no other.
-  One that has a character which can't be bent is refused, and a refusal leaves the sign as it was.
+  One that has a character which can't be bent is refused, and a refused word adds nothing.
 - A cut leaves a tube that it misses just as it was. Each piece comes from just one tube that it
   met, and no gas is made. Each of its cells has the gas and the charge that it had, and each of its
   links is as lit and as warm as it was.
@@ -125,9 +127,9 @@ These proofs cover calls that return, and say nothing of one that panics. They s
   stronger supply changes the route.
 - That a cut takes only the glass in its reach and the crumbs, and leaves the right links and clips.
   That's compared with a plain model, on generated tubes.
-- Where drawn or bent glass goes, which new links a welded tube has, and where its clips are. Generated
-  cases check that no fork has more than three arms, that the pencil marks just its welds, that a
-  stretched tube can still be cut, and that the whole sign is in view once a tool is let go.
+- Where drawn or bent glass goes, which new links a welded tube has, and where its clips are.
+  Generated cases check that no fork has more than three arms, that the pencil marks just its welds,
+  that a stretched tube can still be cut, and that the whole sign is in view once a tool is let go.
 - Which tube and cells a tool reaches, and when the hand counts as a finger.
 - That undo and redo bring back the right sign and its meter, that a press makes a step of undo just
   if it changes the sign, and that each change is saved and comes back.

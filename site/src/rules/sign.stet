@@ -15,18 +15,16 @@ pub data Sign { tubes: List<Tube> = [], passed: Int = 0, cut_away: Int = 0 }
 // How much of one gas is in all of these tubes.
 pub spec fn total_in(tubes: [Tube], kind: Gas) -> Int { tubes.sum(tube => tube.glass.total(kind)) }
 
-pub spec fn entered_in(tubes: [Tube]) -> Int {
-  claim result == left_from(tubes) + stored_in(tubes)
-
-  tubes.sum(tube => tube.charges.entered)
-}
-
 pub spec fn left_from(tubes: [Tube]) -> Int { tubes.sum(tube => tube.charges.left) }
 
 pub spec fn stored_in(tubes: [Tube]) -> Int { tubes.sum(tube => tube.charges.stored.sum()) }
 
-// All the charge that has gone into the sign, and all that has come out of it.
-pub spec fn Sign.entered(self) -> Int { @passed + @cut_away + entered_in(@tubes) }
+// All the charge that has gone into the sign has come out, is stored on the wall or was cut away.
+pub spec fn Sign.entered(self) -> Int {
+  claim result == @left() + stored_in(@tubes) + @cut_away
+
+  @passed + @cut_away + @tubes.sum(tube => tube.charges.entered)
+}
 
 pub spec fn Sign.left(self) -> Int { @passed + left_from(@tubes) }
 

@@ -109,10 +109,7 @@ pub fn cut(edit sign: Sign, line: [Vec2]) -> ignorable Bool {
       pieces = pieces_left(tube, points)
       sign.passed += tube.charges.left
       kept = pieces.sum(piece => piece.charges.stored.sum())
-      prove kept == stored_in(pieces)
       prove stored_in(tubes + pieces) == stored_in(tubes) + kept
-      prove stored_in((old sign.tubes)[..k + 1])
-        == stored_in((old sign.tubes)[..k]) + tube.charges.stored.sum()
       sign.cut_away += tube.charges.stored.sum() - kept
       tubes.append(pieces)
     } else {
@@ -231,6 +228,8 @@ fn part(remnant: Remnant, is_kept: [Bool]) -> Remnant {
     }
 
     if moved[link.a] is some(a) and moved[link.b] is some(b) { glass.join(a, b) }
+
+    // If the link was copied, its spark goes with it.
     if sparks.size < glass.links.size { sparks.push(remnant.sparks[k]) }
   }
 

@@ -69,18 +69,10 @@ pub spec fn is_drawn(before: Sign, after: Sign, line: [Vec2], kind: Gas) -> Bool
   if line.is_empty() { return false }
   (from, to) = weld_spots(before, line)
   (first, second) = (from?.tube, to?.tube)
-  is_made_of(
-    made,
-    tube_at(before, first) + (if second == first { [] } else { tube_at(before, second) }),
-    kind,
-  )
+  is_made_of(made, just(before.tubes, first, second), kind)
     and identical(after.tubes, all_but(before.tubes, first, second) + [made])
     and keeps_books(before, after)
     and after.cut_away == before.cut_away
-}
-
-spec fn tube_at(sign: Sign, index: Size?) -> [Tube] {
-  if index is some(k) and k < sign.tubes.size { [sign.tubes[k]] } else { [] }
 }
 
 // Each old cell has the gas and the charge that it had, and each old link is as lit and as warm.
@@ -111,6 +103,14 @@ spec fn has_links_of(made: Tube, tube: Tube, others: [Tube]) -> Bool {
 
 spec fn clip_count(tube: Tube) -> Int { Pole.all.count(pole => tube.electrode(pole) is not none) }
 
+spec fn just(tubes: [Tube], first: Size?, second: Size?) -> [Tube] {
+  tube_at(tubes, first) + (if second == first { [] } else { tube_at(tubes, second) })
+}
+
+spec fn tube_at(tubes: [Tube], index: Size?) -> [Tube] {
+  if index is some(k) and k < tubes.size { [tubes[k]] } else { [] }
+}
+
 spec fn all_but(tubes: [Tube], first: Size?, second: Size?) -> [Tube] {
   last = tubes.last() else return []
   k = tubes.size - 1
@@ -134,17 +134,7 @@ pub fn draw(edit sign: Sign, drawn: [Vec2], kind: Gas) {
   var others = List<Tube>(), passed = sign.passed
   for k, tube in sign.tubes {
     invariant passed + left_from(others) == sign.passed + left_from(sign.tubes[..k])
-    invariant stored_in(others)
-        + (if from is some(spot) and spot.tube < k {
-          sign.tubes[spot.tube].charges.stored.sum()
-        } else {
-          0
-        })
-        + (if to is some(spot) and spot.tube < k and spot.tube != from?.tube {
-          sign.tubes[spot.tube].charges.stored.sum()
-        } else {
-          0
-        })
+    invariant stored_in(others) + stored_in(just(sign.tubes[..k], from?.tube, to?.tube))
       == stored_in(sign.tubes[..k])
     invariant identical(others, all_but(sign.tubes[..k], from?.tube, to?.tube))
 
@@ -216,8 +206,7 @@ fn extended(tube: Tube, cell: Size, line: [Vec2], kind: Gas) -> Tube {
 fn bridged(sign: Sign, start: Spot, stop: Spot, line: [Vec2], kind: Gas) -> Tube {
   require start.cell < sign.tubes[start.tube].glass.cells.size
     and stop.cell < sign.tubes[stop.tube].glass.cells.size
-  spec taken_in = if start.tube == stop.tube { [] } else { tube_at(sign, stop.tube) }
-  claim is_made_of(result, tube_at(sign, start.tube) + taken_in, kind)
+  claim is_made_of(result, just(sign.tubes, start.tube, stop.tube), kind)
 
   (first, second) = (sign.tubes[start.tube], sign.tubes[stop.tube])
   var glass = first.glass
