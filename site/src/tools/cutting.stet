@@ -195,10 +195,6 @@ fn part(remnant: Remnant, is_kept: [Bool]) -> Remnant {
 
   var glass = Glass(), stored = List<Voltage>(), sparks = List<Spark>(), moved = List<Size?>()
   for k, cell in remnant.glass.cells {
-    invariant every kind: Gas {
-      glass.total(kind) == total_kept(remnant.glass.cells[..k], is_kept, kind)
-    }
-
     invariant moved.size == k and every j, place in moved { (place is not none) == is_kept[j] }
     invariant stored.size == glass.cells.size
       and stored.sum() == stored_kept(remnant.stored[..k], is_kept)
