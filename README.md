@@ -19,8 +19,12 @@ gets its turn. Now and then the mains flicker, and the branches race again.
   its charge and its glow, and new glass starts dark and empty.
 - **Fill** it with any of six gases, which blend inside it, or **pump** it out until it breaks into
   beads and goes dark.
+- **Clip** up to eight − clips onto a tube, so that its branches compete for the glow, or take one
+  off again.
+- **Flash** a tube quickly or slowly, and its − clips take turns. A long tube takes seconds to fill
+  and drain, so it wants slow beats.
 - Turn up the **current limit** to keep more branches lit, or **show the charge** as it runs.
-- Hang one of four ready-made signs, or have a word bent for you. The last 50 changes can be undone.
+- Hang one of five ready-made signs, or have a word bent for you. The last 50 changes can be undone.
 - With no mouse, press Tab to reach the wall. The arrow keys move the tool, and Space holds it down.
   Press ? for the other keys.
 
@@ -37,9 +41,42 @@ figures are rounded so that they add up, so a cut may move the one for out by 1.
 back the meter with the sign. A ready-made sign, a reload and a sign from another tab start it from
 zero.
 
-The browser keeps the glass, its gas and its clips as they were at the last change, and all its tabs
-share that sign. It keeps only one, and doesn't keep the charge, undo or the controls' settings. So
-a sign that a ready-made one has replaced is gone for good after the next reload.
+The browser keeps the glass, its gas, its clips and its flashers as they were at the last change,
+and all its tabs share that sign. It keeps only one, and doesn't keep the charge, undo or the
+controls' settings. So a sign that a ready-made one has replaced is gone for good after the next
+reload. A saved sign opens at the start of its rounds.
+
+### Clips
+
+A tube has one + clip and up to eight − clips, no two of which share a cell. Charge leaves by all of
+them, and the meter's "out" counts them all.
+
+- A press with Clip takes off a − clip that's as near as Touch would need it. Anywhere else on the
+  glass it puts one on the nearest cell, and a ninth is refused with a message. If the press is on
+  another tube and clear of the clip itself, it's for that tube.
+- Touch drags a − clip to its tube's nearest cell that has no other. One that's taken off, or let go
+  away from its tube, is gone. Only a tube's last hangs loose, and it's the next to be put on.
+- Each piece of a cut keeps the clips that are on it. A weld within one tube keeps them all, one at
+  an end that's lengthened moves out, and a new branch gets none.
+- Two tubes with at most one − clip each are bridged with just a + and a −, since each gives the
+  clip that's farther from the weld. Otherwise all their − clips stay, and the + is that of the tube
+  where the line began, or the other's if that one is loose. More than eight refuse the line.
+
+### Flashers
+
+A press with Flash turns a tube's flasher from off to quick, to slow, and to off again. A quick beat
+lasts one second, and a slow one four.
+
+- A round has a beat for each − clip on the glass, and then one of rest. In a clip's beat, charge
+  leaves by that clip alone. In the rest the supply gives nothing, and charge may leave by them all.
+- The clip that's the fewest links from the + clip goes first. Of two that tie, it's the one whose
+  glass was laid first, or after a bridge, the one on the tube where the line began.
+- With a loose + clip, or no − clip on the glass, a flashing tube just rests.
+- A tube starts a new round when its flasher is set, its clips change, or it's cut or welded. The
+  switch, the limit and the flicker don't stop the count. Undo and redo bring each tube back at the
+  point of its round where it was, as they do its charge.
+- Each piece of a cut keeps its tube's flasher. A bridged tube's is slow if either was, or else
+  quick if either was.
 
 ## Its rules
 
