@@ -15,7 +15,7 @@ test "moths gather at the tube that glows, and leave when it goes out" {
   }
 
   var moths = swarm()
-  sign.tubes[0].clip(:anode, none)
+  sign.tubes[0].clip_anode(none)
   run(edit sign, 1)
   fly(edit moths, sign, 20)
   expect moths.all(moth => (moth.at - vec2(130, 60)).length() < 25)

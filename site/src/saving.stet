@@ -16,8 +16,8 @@ pub fn saved(sign: Sign) -> SavedSign {
     tubes: sign.tubes.map(tube => SavedTube {
       cells: tube.glass.cells,
       links: tube.glass.links,
-      anode: tube.electrode(:anode),
-      cathode: tube.electrode(:cathode),
+      anode: tube.anode,
+      cathode: tube.cathodes.first(),
     }),
   }
 }
@@ -40,5 +40,5 @@ fn SavedTube.restored(self) -> Tube? {
   for cell in @cells { _ = glass.add_cell(cell) }
   for link in @links { glass.join(link.a, link.b) }
   if not glasswork.is_in_one_piece(glass) { return none }
-  Tube.wired(glass, @anode, @cathode)
+  Tube.wired(glass, @anode, [@cathode].filter_map(cell => cell))
 }

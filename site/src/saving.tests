@@ -13,11 +13,11 @@ test "every ready-made sign comes back just as it was" (design: Design) {
 test "a burning sign comes back dark, with its blend of gases and its loose clip" {
   var sign = two_tubes()
   drag(edit sign, :draw, [vec2(40, 30), vec2(40, 50)])
-  sign.tubes[0].clip(:cathode, none)
+  sign.tubes[0].clip_cathodes([])
   run(edit sign, 1)
   was = sign.tubes[0]
   expect read_back(json.encode(saved(sign)))
-    == Sign { tubes: [Tube.wired(was.glass, was.electrode(:anode), none)] }
+    == Sign { tubes: [Tube.wired(was.glass, was.anode, [])] }
 }
 
 test "a sign that was cut as it burned comes back with nothing on its meter" {
@@ -37,7 +37,7 @@ fn two_cells(links: Str, clips: Str = "") -> Text {
 test "a saved tube is refused if it's empty or in pieces, or names a cell that it hasn't got" {
   sign = read_back(two_cells(`{"a":0,"b":1}`, clips: `,"anode":1`)) else panic("it's sound")
   expect sign.tubes[0].glass.cells[1].mix == gas.Mix.pure(:neon)
-  expect sign.tubes[0].electrode(:anode) == 1
+  expect sign.tubes[0].anode == 1
 
   expect read_back(`{"tubes":[{"cells":[],"links":[]}]}`) is none
   expect read_back(two_cells("")) is none

@@ -1,18 +1,20 @@
-// Where each tube's supply sits on the rail, and where its two leads run.
+// Where each tube's supply sits on the rail, and where its leads run.
 import shading { Vec2, sin, vec2 }
 import ./rules/sign { Sign }
-import ./rules/tube { Pole }
+import ./rules/tube { Pole, Tube }
 import ./stage { rail_y }
 
 const slot_count = 16
 const slot_width: F32 = 10
 const loose_length: F32 = 4
 
-// An electrode, named by its tube's index.
-pub data Electrode { tube: Size, pole: Pole }
+// An electrode, named by its tube's index and the cell that it's on, which is none if it's loose.
+pub data Electrode { tube: Size, pole: Pole, cell: Size? }
 
 // A cable from a terminal of a supply to its electrode.
-pub data Lead { electrode: Electrode, from: Vec2, to: Vec2, is_loose: Bool }
+pub data Lead { electrode: Electrode, from: Vec2, to: Vec2 }
+
+pub fn Lead.is_loose(self) -> Bool { @electrode.cell is none }
 
 // Each tube in turn takes the emptiest slot that's nearest to it.
 pub fn supplies(sign: Sign) -> List<Vec2> {
@@ -35,17 +37,31 @@ pub fn supplies(sign: Sign) -> List<Vec2> {
 
 fn slot_x(slot: Int) -> F32 { (F32(slot) + 0.5) * slot_width }
 
+// Where the cables of one pole leave a supply.
+pub fn terminal(supply: Vec2, pole: Pole) -> Vec2 {
+  supply + vec2(if pole == :anode { -2.4 } else { 2.4 }, 1.8)
+}
+
 // A lead that isn't clipped to the glass swings a little below its supply.
 pub fn leads(sign: Sign, time: F32) -> List<Lead> {
   var found = List<Lead>()
   for k, supply in supplies(sign) {
-    for pole in Pole.all {
-      from = supply + vec2(if pole == :anode { -2.4 } else { 2.4 }, 1.8)
+    for electrode in electrodes(sign.tubes[k], k) {
+      from = terminal(supply, electrode.pole)
       hanging = from + vec2(sin(time * 1.7 + from.x) * 0.5, loose_length)
-      clipped = sign.tubes[k].electrode(pole).map(cell => sign.tubes[k].glass.cells[cell].at)
-      electrode = Electrode { tube: k, pole }
-      found.push(Lead { electrode, from, to: clipped else hanging, is_loose: clipped is none })
+      clipped = electrode.cell.map(cell => sign.tubes[k].glass.cells[cell].at)
+      found.push(Lead { electrode, from, to: clipped else hanging })
     }
+  }
+
+  found
+}
+
+fn electrodes(tube: Tube, index: Size) -> List<Electrode> {
+  var found: List<Electrode> = [Electrode { tube: index, pole: :anode, cell: tube.anode }]
+  for cell in tube.cathodes { found.push(Electrode { tube: index, pole: :cathode, cell }) }
+  if tube.cathodes.is_empty() {
+    found.push(Electrode { tube: index, pole: :cathode, cell: none })
   }
 
   found

@@ -201,13 +201,13 @@ fn World.place_of(self, uv: Vec2) -> Vec2 {
   stage.on_wall(@camera.top_left + uv.map(saturate) * @camera.size)
 }
 
-// A loose lead that's being carried follows the pointer.
+// A lead that's being carried follows the pointer while it's off the glass.
 pub fn World.leads(self) -> List<Lead> {
   var leads = wiring.leads(@sign, @seconds())
-  for edit lead in leads {
-    if lead.is_loose and @bench.grip == :carrying(lead.electrode) and @bench.pointer is some(at) {
-      lead.to = at
-    }
+  if @bench.grip is :carrying(held) and held.cell is none and @bench.pointer is some(at) {
+    from = wiring.terminal(wiring.supplies(@sign)[held.tube], held.pole)
+    leads.retain(lead => lead.electrode != held)
+    leads.push(Lead { electrode: held, from, to: at })
   }
 
   leads

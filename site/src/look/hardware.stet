@@ -57,7 +57,7 @@ pub fn draw_clips(edit pass: RenderPass, leads: [Lead], lighting: Lighting) {
 
 // The meter reads the current in the links at the anode, on a scale that spreads out small ones.
 fn load_of(tube: Tube) -> F32 {
-  anode = tube.electrode(:anode) else return 0
+  anode = tube.anode else return 0
   var carried = 0
   for k, link in tube.glass.links {
     if link.a == anode or link.b == anode { carried += tube.sparks[k].carried.abs() }
@@ -78,7 +78,7 @@ fn clip_of(lead: Lead) -> Clip {
 
 // A cable keeps to the shadows unless it's loose, when it shows which supply it comes from.
 fn segments_of(lead: Lead) -> List<Segment> {
-  sheath = if lead.is_loose { enamel_of(lead.electrode.pole) * 0.6 } else { gray(0.002) }
+  sheath = if lead.is_loose() { enamel_of(lead.electrode.pole) * 0.6 } else { gray(0.002) }
   List.filled_by(segments_per_cable, k => Segment {
     from: lead.point(F32(k) / segments_per_cable),
     to: lead.point(F32(k + 1) / segments_per_cable),

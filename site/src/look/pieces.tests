@@ -6,8 +6,8 @@ test "beads of charge run from the anode toward the cathode, whichever end that'
 ) {
   var sign = Sign { tubes: [straight_tube(vec2(0, 0), vec2(20, 0), :neon)] }
   if is_swapped {
-    sign.tubes[0].clip(:anode, 10)
-    sign.tubes[0].clip(:cathode, 0)
+    sign.tubes[0].clip_anode(10)
+    sign.tubes[0].clip_cathodes([0])
   }
 
   run(edit sign, 1)

@@ -33,8 +33,8 @@ pub spec fn obeys(before: Tube, after: Tube, limit: Milliamps) -> Bool {
 pub spec fn keeps_shape(before: Tube, after: Tube) -> Bool {
   after.glass.cells.size == before.glass.cells.size
     and after.glass.links == before.glass.links
-    and after.electrode(:anode) == before.electrode(:anode)
-    and after.electrode(:cathode) == before.electrode(:cathode)
+    and after.anode == before.anode
+    and after.cathodes == before.cathodes
 }
 
 // No gas gets in or out, or turns into another.
@@ -48,8 +48,8 @@ pub spec fn keeps_limit(before: Tube, after: Tube, limit: Milliamps) -> Bool {
   left = after.charges.left - before.charges.left
   0 <= entered <= limit * spark.milliamp
     and 0 <= left
-    and (before.electrode(:anode) is not none or entered == 0)
-    and (before.electrode(:cathode) is not none or left == 0)
+    and (before.anode is not none or entered == 0)
+    and (not before.cathodes.is_empty() or left == 0)
 }
 
 // Whether the voltage across a link is past its gas's threshold.
@@ -93,13 +93,15 @@ pub spec fn burns(before: Tube, after: Tube, finger: Vec2?) -> Bool {
   }
 }
 
+pub spec fn is_cathode(tube: Tube, cell: Int) -> Bool {
+  any clipped in tube.cathodes { clipped == cell }
+}
+
 // Whether a cell has no electrode, and no lit link.
 pub spec fn is_cut_off(tube: Tube, cell: Int) -> Bool {
-  tube.electrode(:anode) != cell
-    and tube.electrode(:cathode) != cell
-    and every k, link in tube.glass.links {
-      not tube.sparks[k].is_lit() or (link.a != cell and link.b != cell)
-    }
+  tube.anode != cell and not is_cathode(tube, cell) and every k, link in tube.glass.links {
+    not tube.sparks[k].is_lit() or (link.a != cell and link.b != cell)
+  }
 }
 
 // No charge crosses dark gas, so a cell with that on every side keeps just what it had.
@@ -121,28 +123,27 @@ pub spec fn vacuum_passes_nothing(before: Tube, after: Tube) -> Bool {
 }
 
 // A cell gains just what its links say that they've carried to it. Besides that, all that entered
-// the tube went into the anode's cell, and all that left came out of the cathode's.
+// the tube went into the anode's cell, and all that left came out of the cathodes'.
 pub spec fn every_cell_balances(before: Tube, after: Tube) -> Bool {
+  cells = range_list(0, before.charges.stored.size)
   after.charges.stored.size == before.charges.stored.size
-    and every cell, stored in after.charges.stored {
-      stored
-        == before.charges.stored[cell]
-          + inflow(after.glass.links, after.sparks.map(state => state.carried), cell)
-          + through_clips(before, after, cell)
-    }
+    and (every cell in 0..before.charges.stored.size {
+      amount = let_out(before, after, cell)
+      if is_cathode(before, cell) { amount >= 0 } else { amount == 0 }
+    })
+    and cells.sum(cell => let_out(before, after, cell)) == after.charges.left - before.charges.left
 }
 
-pub spec fn through_clips(before: Tube, after: Tube, cell: Int) -> Int {
-  (if before.electrode(:anode) == cell {
-    after.charges.entered - before.charges.entered
-  } else {
-    0
-  })
-    - (if before.electrode(:cathode) == cell {
-      after.charges.left - before.charges.left
-    } else {
-      0
-    })
+// What has left the tube at a cell, which is all that it had or was given and hasn't kept.
+pub spec fn let_out(before: Tube, after: Tube, cell: Int) -> Int {
+  (before.charges.stored.get(cell) else 0)
+    + inflow(after.glass.links, after.sparks.map(state => state.carried), cell)
+    + fed(before, after, cell)
+    - (after.charges.stored.get(cell) else 0)
+}
+
+pub spec fn fed(before: Tube, after: Tube, cell: Int) -> Int {
+  if before.anode == cell { after.charges.entered - before.charges.entered } else { 0 }
 }
 
 // What the links have brought to a cell, less what they've taken from it.
@@ -174,11 +175,10 @@ pub proof fn walled_off_stretch_keeps_its_charge(
   }
 
   spec entered = after.charges.entered - before.charges.entered
-  spec left = after.charges.left - before.charges.left
   claim stored_in(after, stretch)
     == stored_in(before, stretch)
-      + (if before.electrode(:anode) is some(cell) and stretch.has(cell) { entered } else { 0 })
-      - (if before.electrode(:cathode) is some(cell) and stretch.has(cell) { left } else { 0 })
+      + (if before.anode is some(cell) and stretch.has(cell) { entered } else { 0 })
+      - stretch.sum(cell => if is_cathode(before, cell) { let_out(before, after, cell) } else { 0 })
 
   prove every cell: Size? {
     times_in(stretch, cell) == (if cell is some(index) and stretch.has(index) { 1 } else { 0 })

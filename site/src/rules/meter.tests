@@ -3,7 +3,7 @@ import ./sign { run, straight_tube }
 
 test "two tubes at 30 milliamps take in 60 millicoulombs a second" {
   var sign = Sign { tubes: List.filled(2, straight_tube(vec2(0, 0), vec2(200, 0), :neon)) }
-  sign.tubes[1].clip(:cathode, none)
+  sign.tubes[1].clip_cathodes([])
   run(edit sign, 2)
   reading = read(sign)
   expect reading.entered == 120
@@ -26,7 +26,7 @@ test "as a tube with no way out fills, only the figures for in and stored move" 
     cut_away: millicoulomb * 17 / 10,
   }
 
-  sign.tubes[0].clip(:cathode, none)
+  sign.tubes[0].clip_cathodes([])
   for tick in 1..=20 {
     sign.tick(30)
     stored = (3 * 4 + tick * 10) / 40

@@ -6,7 +6,7 @@ import ./tube { ticks_per_second }
 pub fn straight_tube(from: Vec2, to: Vec2, kind: Gas) -> Tube {
   var glass = Glass()
   ends = glasswork.lay(edit glass, [from, to], kind)
-  Tube.wired(glass, ends.first, ends.last)
+  Tube.wired(glass, ends.first, [ends.last])
 }
 
 pub fn run(edit sign: Sign, seconds: Size, finger: Vec2? = none) {

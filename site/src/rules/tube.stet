@@ -1,4 +1,4 @@
-// A tube: one piece of glass, with its own pair of electrodes and the discharge between them.
+// A tube: one piece of glass, with its own electrodes and the discharge between them.
 import shading { Vec2 }
 import ./charge { Charges, Share, Voltage }
 import ./gas { Gas }
@@ -10,23 +10,31 @@ pub const ticks_per_second = 120
 
 pub type Milliamps = Int where 0 <= it <= 120
 
-// Charge enters at the anode, and leaves at the cathode.
+// Charge enters at the anode, and leaves at the cathodes.
 pub type Pole = anode | cathode
 
-// There's a spark for each link. An electrode is the cell that it's clipped to, or none if it hangs
-// loose.
+pub const most_cathodes = 8
+
+// There's a spark for each link. An electrode is the cell that it's clipped to. The anode is none
+// if it hangs loose, and one cathode hangs loose if there are none on the glass.
 pub type Tube {
   pub readonly glass: Glass,
   pub readonly charges: Charges,
   pub readonly sparks: List<Spark>,
-  anode: Size? = none,
-  cathode: Size? = none,
+  pub readonly anode: Size? = none,
+  pub readonly cathodes: List<Size> = [],
 }
   // No part of a tube is sealed off from the rest, so gas that's sealed off is in another tube.
   claim @glass.is_one_piece()
   claim @charges.stored.size == @glass.cells.size and @sparks.size == @glass.links.size
   claim if @anode is some(cell) { cell < @glass.cells.size }
-  claim if @cathode is some(cell) { cell < @glass.cells.size }
+  claim can_be_cathodes(@cathodes, @glass.cells.size)
+
+// Whether there are few enough, and each has a cell of the glass to itself.
+pub fn can_be_cathodes(cells: [Size], cell_count: Size) -> Bool {
+  cells.size <= most_cathodes
+    and cells.all(cell => cell < cell_count and cells.count(other => other == cell) == 1)
+}
 
 // Whether it's dark, holds no charge and has nothing on its books.
 pub spec fn Tube.is_new(self) -> Bool {
@@ -44,12 +52,12 @@ pub fn Tube.new(take glass: Glass) -> Tube {
   Tube { charges: Charges(glass.cells.size), sparks: List.filled(glass.links.size, Spark()), glass }
 }
 
-pub fn Tube.wired(take glass: Glass, anode: Size?, cathode: Size?) -> Tube {
-  proved require glass.is_one_piece()
+pub fn Tube.wired(take glass: Glass, anode: Size?, cathodes: [Size]) -> Tube {
+  proved require glass.is_one_piece() and can_be_cathodes(cathodes, glass.cells.size)
 
   var tube = Tube(glass)
-  tube.clip(:anode, anode)
-  tube.clip(:cathode, cathode)
+  tube.clip_anode(anode)
+  tube.clip_cathodes(cathodes)
   tube
 }
 
@@ -60,34 +68,30 @@ pub fn Tube.remade(
   take stored: List<Voltage>,
   take sparks: List<Spark>,
   anode: Size?,
-  cathode: Size?,
+  cathodes: [Size],
 ) -> Tube {
-  proved require glass.is_one_piece()
+  proved require glass.is_one_piece() and can_be_cathodes(cathodes, glass.cells.size)
   require stored.size <= glass.cells.size and sparks.size <= glass.links.size
   claim result.charges.entered == old stored.sum() and result.charges.left == 0
 
   stored.grow_by(glass.cells.size - stored.size, 0)
   sparks.grow_by(glass.links.size - sparks.size, Spark())
   var tube = Tube { glass, charges: Charges.holding(stored), sparks }
-  tube.clip(:anode, anode)
-  tube.clip(:cathode, cathode)
+  tube.clip_anode(anode)
+  tube.clip_cathodes(cathodes)
   tube
 }
 
-pub fn Tube.electrode(self, pole: Pole) -> Size? {
-  match pole {
-    :anode => @anode
-    :cathode => @cathode
-  }
-}
-
-pub fn Tube.clip(edit self, pole: Pole, cell: Size?) {
+pub fn Tube.clip_anode(edit self, cell: Size?) {
   require if cell is some(index) { index < @glass.cells.size }
 
-  match pole {
-    :anode => @anode = cell
-    :cathode => @cathode = cell
-  }
+  @anode = cell
+}
+
+pub fn Tube.clip_cathodes(edit self, cells: [Size]) {
+  proved require can_be_cathodes(cells, @glass.cells.size)
+
+  @cathodes = cells.sorted()
 }
 
 pub fn Tube.move_cell(edit self, cell: Size, to: Vec2) { @glass.move_cell(cell, to) }
@@ -149,6 +153,7 @@ fn Tube.conduct(edit self, limit: Milliamps, shares: [Share]) {
   rounds = 2 * max(32, shares.size / 6)
   portion = limit * spark.milliamp / rounds
   var carried = List.filled(shares.size, 0)
+  spec var drained = List.filled(@glass.cells.size, 0)
   prove every cell in 0..@glass.cells.size { laws.inflow(@glass.links, carried, cell) == 0 }
 
   for round in 0..rounds {
@@ -160,7 +165,8 @@ fn Tube.conduct(edit self, limit: Milliamps, shares: [Share]) {
       stored
         == (old @charges.stored)[cell]
           + laws.inflow(@glass.links, carried, cell)
-          + laws.through_clips(old self, self, cell)
+          + laws.fed(old self, self, cell)
+          - drained[cell]
     }
 
     if @anode is some(cell) { @charges.feed(cell, portion) }
@@ -179,7 +185,10 @@ fn Tube.conduct(edit self, limit: Milliamps, shares: [Share]) {
       }
     }
 
-    if @cathode is some(cell) { @charges.drain(cell) }
+    for cell in @cathodes {
+      spec drained[cell] += @charges.stored[cell]
+      @charges.drain(cell)
+    }
   }
 
   for k, amount in carried { @sparks[k].carry(amount) }

@@ -32,7 +32,7 @@ fn Fork.new(lengths: [Size]) -> Fork {
   }
 
   end = add_run(edit glass, meeting, 5)
-  Fork { tube: Tube.wired(glass, start, end), middles }
+  Fork { tube: Tube.wired(glass, start, [end]), middles }
 }
 
 fn Fork.run(edit self, seconds: Size, limit: Milliamps = 30, touched: [Size] = []) {
@@ -110,7 +110,7 @@ test "with no supply, the tube goes dark" {
 
 test "with no way out, the tube stores all that enters" {
   var fork = Fork([10])
-  fork.tube.clip(:cathode, none)
+  fork.tube.clip_cathodes([])
   fork.run(1)
   expect fork.tube.charges.stored.sum() == 30 * spark.milliamp * ticks_per_second
   expect fork.tube.charges.left == 0
@@ -129,8 +129,8 @@ test "a lit stretch that's walled off by dark gas evens out its charge, and lose
 
 test "charge enters at the anode's cell and leaves at the cathode's, wherever they're clipped" {
   var fork = Fork([30])
-  fork.tube.clip(:anode, 20)
-  fork.tube.clip(:cathode, 12)
+  fork.tube.clip_anode(20)
+  fork.tube.clip_cathodes([12])
   fork.tube.tick(30)
   expect fork.tube.charges.stored[20] == 96_000 and fork.tube.charges.stored.sum() == 96_000
 
@@ -151,4 +151,14 @@ fn resistance_at(limit: Milliamps) -> Int {
 
 test "a tube that carries more current needs less voltage for each milliamp" {
   for limit in 10..24 { expect resistance_at(limit + 1) < resistance_at(limit) }
+}
+
+test "charge leaves by every cathode, and all of it is on the books" {
+  var fork = Fork([60])
+  fork.tube.clip_anode(36)
+  fork.tube.clip_cathodes([16, 56])
+  fork.run(4, limit: 100)
+  expect fork.tube.charges.stored[16] == 0 and fork.tube.charges.stored[56] == 0
+  expect [26, 46].all(k => 45 <= fork.tube.sparks[k].carried.abs() / spark.milliamp <= 55)
+  expect fork.tube.charges.entered == 400 * spark.milliamp * ticks_per_second
 }

@@ -42,7 +42,7 @@ pub fn tube_of(kind: Gas, trunk: [Leg], branches: [Str] = []) -> Tube {
 
   // A trunk is proved to be one piece, but a branch is welded only if it ends near other glass.
   if not branches.is_empty() { glasswork.insist_on_one_piece(glass) }
-  Tube.wired(glass, ends.first, ends.last)
+  Tube.wired(glass, ends.first, [ends.last])
 }
 
 fn shape(kind: Gas, trunk: Str, branches: [Str] = []) -> Tube {

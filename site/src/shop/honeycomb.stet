@@ -23,7 +23,8 @@ pub fn tube(middle: Vec2) -> Tube {
 
   glasswork.insist_on_one_piece(glass)
   end = vec2(4 * across, 0)
-  Tube.wired(glass, cell_at(glass, middle - end), cell_at(glass, middle + end))
+  cathode = cell_at(glass, middle + end) else panic("the comb has a corner at each end")
+  Tube.wired(glass, cell_at(glass, middle - end), [cathode])
 }
 
 // The gases start in bands, and blend over a few minutes.

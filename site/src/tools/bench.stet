@@ -5,6 +5,7 @@ import ../rules/glasswork
 import ../rules/sign { Sign, keeps_books }
 import ../wiring { Electrode }
 import ./bending { Pull }
+import ./clipping
 import ./cutting
 import ./effects
 import ./reach
@@ -64,7 +65,7 @@ pub fn Bench.move(edit self, edit sign: Sign, at: Vec2) {
   from = replace(edit @pointer, at) else at
   match edit @grip {
     :idle | :touching => {}
-    :carrying(electrode) => if carry(edit sign, electrode, at) { @has_worked = true }
+    :carrying(electrode) => if clipping.carry(edit sign, edit electrode, at) { @has_worked = true }
     :drawing(line, _) => lengthen(edit line, at)
     :bending(pull) => if pull.move(edit sign, at) { @has_worked = true }
     :cutting => if cutting.cut(edit sign, [from, at]) { @has_worked = true }
@@ -104,15 +105,6 @@ pub fn Bench.leave(edit self) { @pointer = none }
 
 pub fn Bench.finger(self) -> Vec2? {
   if @grip is :touching { @pointer } else { none }
-}
-
-// An electrode slides along its own tube while it's carried, and comes loose if it's pulled away.
-// Returns whether it moved.
-fn carry(edit sign: Sign, electrode: Electrode, to: Vec2) -> Bool {
-  edit tube = sign.tubes[electrode.tube]
-  was = tube.electrode(electrode.pole)
-  tube.clip(electrode.pole, reach.nearest_cell(tube.glass, to))
-  tube.electrode(electrode.pole) != was
 }
 
 // The line stops growing before it's too long to be a tube.

@@ -31,17 +31,17 @@ test "the hand is a finger on the glass for as long as it's pressed" {
 test "the hand slides an electrode along its tube" {
   var sign = two_tubes()
   drag(edit sign, :hand, [vec2(61, 51), vec2(40.4, 52)])
-  expect sign.tubes[1].electrode(:cathode) == 10
-  expect sign.tubes[1].electrode(:anode) == 0 and sign.tubes[0] == two_tubes().tubes[0]
+  expect sign.tubes[1].cathodes == [10]
+  expect sign.tubes[1].anode == 0 and sign.tubes[0] == two_tubes().tubes[0]
 }
 
 test "an electrode that's dropped off its own tube hangs loose, and can be clipped on again" {
   var sign = two_tubes()
   drag(edit sign, :hand, [vec2(20, 30), vec2(30, 50)])
-  expect sign.tubes[0].electrode(:anode) is none
+  expect sign.tubes[0].anode is none
 
   drag(edit sign, :hand, [wiring.leads(sign, 0)[0].to, vec2(30, 30)])
-  expect sign.tubes[0].electrode(:anode) == 5
+  expect sign.tubes[0].anode == 5
 }
 
 test "a scribble that goes on and on still makes a tube" {

@@ -21,7 +21,7 @@ type Remnant {
   stored: List<Voltage>,
   sparks: List<Spark>,
   anode: Size?,
-  cathode: Size?,
+  cathodes: List<Size>,
 }
   claim @stored.size == @glass.cells.size and @sparks.size == @glass.links.size
 
@@ -30,8 +30,8 @@ fn Remnant.of(tube: Tube) -> Remnant {
     glass: tube.glass,
     stored: tube.charges.stored,
     sparks: tube.sparks,
-    anode: tube.electrode(:anode),
-    cathode: tube.electrode(:cathode),
+    anode: tube.anode,
+    cathodes: tube.cathodes,
   }
 }
 
@@ -173,7 +173,7 @@ fn pieces_of(take remnant: Remnant) -> List<Tube> {
 
     proof stored_kept_or_not(rest.stored, is_joined, is_apart)
     found = part(rest, is_joined)
-    pieces.push(Tube.remade(found.glass, found.stored, found.sparks, found.anode, found.cathode))
+    pieces.push(Tube.remade(found.glass, found.stored, found.sparks, found.anode, found.cathodes))
     rest = part(rest, is_apart)
   }
 
@@ -234,8 +234,8 @@ fn part(remnant: Remnant, is_kept: [Bool]) -> Remnant {
   }
 
   anode = if remnant.anode is some(cell) { moved[cell] } else { none }
-  cathode = if remnant.cathode is some(cell) { moved[cell] } else { none }
-  Remnant { glass, stored, sparks, anode, cathode }
+  cathodes = remnant.cathodes.filter_map(cell => moved[cell])
+  Remnant { glass, stored, sparks, anode, cathodes }
 }
 
 // Whether these are just the cells that are joined to the first one.

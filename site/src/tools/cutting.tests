@@ -12,8 +12,8 @@ test "a cut makes two tubes of one, and each keeps the electrode that was on it"
   cut(edit sign, [vec2(40, 20), vec2(40, 40)])
   [left, right, uncut] = sign.tubes else panic("there are three tubes")
   expect (left.glass.cells.size, right.glass.cells.size) == (9, 9)
-  expect left.electrode(:anode) == 0 and left.electrode(:cathode) is none
-  expect right.electrode(:anode) is none and right.electrode(:cathode) == 8
+  expect left.anode == 0 and left.cathodes.is_empty()
+  expect right.anode is none and right.cathodes == [8]
   expect uncut == two_tubes().tubes[1]
 }
 
@@ -44,7 +44,8 @@ test "a sweep along a tube takes it all away, crumbs included" {
 // A maze has sixteen cells, which are so far apart that a snip takes just one. Each opens into the
 // next, and `shortcuts` join others too.
 type Id = Size where it < 16
-data Maze { shortcuts: List<(Id, Id)>, painted: List<Id>, anode: Id, cathode: Id }
+type Cathodes = List<Id> where it.size <= 8
+data Maze { shortcuts: List<(Id, Id)>, painted: List<Id>, anode: Id, cathodes: Cathodes }
 
 fn Maze.cell(self, id: Size) -> Cell {
   Cell {
@@ -81,7 +82,8 @@ fn Maze.tube(self, ids: [Size]) -> Tube {
     }
   }
 
-  Tube.remade(glass, ids.map(charge_of), sparks, ids.find(@anode), ids.find(@cathode))
+  cathodes = List<Size>.filled_by(ids.size, k => k).filter(k => @cathodes.any(id => id == ids[k]))
+  Tube.remade(glass, ids.map(charge_of), sparks, ids.find(@anode), cathodes)
 }
 
 // Each cell takes the lowest id that it can reach, and those with the same one are a piece.

@@ -27,6 +27,7 @@ pub spec fn is_same_work(before: Grip, after: Grip) -> Bool {
   match before {
     :drawing(_, kind) => after is :drawing(_, held) and held == kind
     :piping(flow, _) => after is :piping(held, _) and held == flow
+    :carrying(was) => after is :carrying(held) and held.tube == was.tube and held.pole == was.pole
     else => identical(after, before)
   }
 }

@@ -22,7 +22,9 @@ test "a tool reaches four units, and no farther" {
 }
 
 test "the hand takes the nearer clip, if there's one in reach" {
-  expect nearest_electrode(close_tubes(), vec2(20, 31.5)) == Electrode { tube: 0, pole: :anode }
-  expect nearest_electrode(close_tubes(), vec2(60, 32.5)) == Electrode { tube: 1, pole: :cathode }
+  expect nearest_electrode(close_tubes(), vec2(20, 31.5))
+    == Electrode { tube: 0, pole: :anode, cell: 0 }
+  expect nearest_electrode(close_tubes(), vec2(60, 32.5))
+    == Electrode { tube: 1, pole: :cathode, cell: 20 }
   expect nearest_electrode(close_tubes(), vec2(15.9, 30)) is none
 }

@@ -87,7 +87,11 @@ spec fn is_made_of(made: Tube, welded: [Tube], kind: Gas) -> Bool {
     and (every k, tube in welded { has_links_of(made, tube, welded[..k]) })
     and (every k, charge in made.charges.stored { charge == (stored.get(k) else 0) })
     and (every k, state in made.sparks { state == (sparks.get(k) else Spark()) })
-    and clip_count(made) == (if welded.is_empty() { 2 } else { min(welded.sum(clip_count), 2) })
+    and clip_count(made) == (match welded {
+      [] => 2
+      [tube] => clip_count(tube)
+      else => min(welded.sum(clip_count), 2)
+    })
 }
 
 // Whether a tube's links are in the same order, between the same cells, after those of others.
@@ -101,7 +105,9 @@ spec fn has_links_of(made: Tube, tube: Tube, others: [Tube]) -> Bool {
   }
 }
 
-spec fn clip_count(tube: Tube) -> Int { Pole.all.count(pole => tube.electrode(pole) is not none) }
+spec fn clip_count(tube: Tube) -> Int {
+  (if tube.anode is none { 0 } else { 1 }) + tube.cathodes.size
+}
 
 spec fn just(tubes: [Tube], first: Size?, second: Size?) -> [Tube] {
   tube_at(tubes, first) + (if second == first { [] } else { tube_at(tubes, second) })
@@ -183,7 +189,7 @@ fn new_tube(line: [Vec2], kind: Gas) -> Tube {
     _ = glasswork.lay(edit glass, back, kind, from: ends.last, to: ends.first)
   }
 
-  Tube.wired(glass, ends.first, ends.last)
+  Tube.wired(glass, ends.first, [ends.last])
 }
 
 // An electrode at the end that's being lengthened moves out to the new end.
@@ -191,15 +197,11 @@ fn extended(tube: Tube, cell: Size, line: [Vec2], kind: Gas) -> Tube {
   claim is_made_of(result, [tube], kind)
 
   var glass = tube.glass
-  is_tip = glasswork.arm_count(glass, cell) == 1
+  tip: Size? = if glasswork.arm_count(glass, cell) == 1 { cell } else { none }
   ends = glasswork.lay(edit glass, line, kind, from: cell)
-  var made = Tube.remade(glass, tube.charges.stored, tube.sparks, none, none)
-  for pole in Pole.all {
-    was = tube.electrode(pole)
-    made.clip(pole, if is_tip and was == cell { ends.last } else { was })
-  }
-
-  made
+  anode = tube.anode.map(was => if was == tip { ends.last } else { was })
+  cathodes = tube.cathodes.map(was => if was == tip { ends.last } else { was })
+  Tube.remade(glass, tube.charges.stored, tube.sparks, anode, cathodes)
 }
 
 // Two tubes that are bridged become one.
@@ -212,13 +214,7 @@ fn bridged(sign: Sign, start: Spot, stop: Spot, line: [Vec2], kind: Gas) -> Tube
   var glass = first.glass
   if start.tube == stop.tube {
     _ = glasswork.lay(edit glass, line, kind, from: start.cell, to: stop.cell)
-    return Tube.remade(
-      glass,
-      first.charges.stored,
-      first.sparks,
-      first.electrode(:anode),
-      first.electrode(:cathode),
-    )
+    return Tube.remade(glass, first.charges.stored, first.sparks, first.anode, first.cathodes)
   }
 
   offset = glass.absorb(second.glass)
@@ -229,20 +225,26 @@ fn bridged(sign: Sign, start: Spot, stop: Spot, line: [Vec2], kind: Gas) -> Tube
   // Each gives the electrode that's farther from the weld, or both if the other has none. Those
   // keep their poles, unless they had the same one.
   (anode, cathode) = match (far_pole(first, start.cell), far_pole(second, stop.cell)) {
-    (_, none) => (first.electrode(:anode), first.electrode(:cathode))
+    (_, none) => (first.anode, first.cathodes.first())
     (none, _) => (moved(second, :anode, offset), moved(second, :cathode, offset))
-    (some(:cathode), some(:anode)) => (moved(second, :anode, offset), first.electrode(:cathode))
-    (some(one), some(other)) => (first.electrode(one), moved(second, other, offset))
+    (some(:cathode), some(:anode)) => (moved(second, :anode, offset), first.cathodes.first())
+    (some(one), some(other)) => (moved(first, one, 0), moved(second, other, offset))
   }
 
   stored = first.charges.stored + second.charges.stored
-  Tube.remade(glass, stored, first.sparks + second.sparks, anode, cathode)
+  Tube.remade(
+    glass,
+    stored,
+    first.sparks + second.sparks,
+    anode,
+    [cathode].filter_map(cell => cell),
+  )
 }
 
 fn far_pole(tube: Tube, weld: Size) -> Pole? {
   cells = tube.glass.cells
-  anode = tube.electrode(:anode) else return tube.electrode(:cathode).map(_ => Pole.cathode)
-  cathode = tube.electrode(:cathode) else return Pole.anode
+  anode = tube.anode else return tube.cathodes.first().map(_ => Pole.cathode)
+  cathode = tube.cathodes.first() else return Pole.anode
   at = cells[weld].at
   is_anode_nearer = (cells[anode].at - at).length() < (cells[cathode].at - at).length()
   if is_anode_nearer { Pole.cathode } else { Pole.anode }
@@ -250,7 +252,7 @@ fn far_pole(tube: Tube, weld: Size) -> Pole? {
 
 // Where an electrode is, once its tube's cells come after `offset` others.
 fn moved(tube: Tube, pole: Pole, offset: Size) -> Size? {
-  tube.electrode(pole).map(cell => cell + offset)
+  (if pole == :anode { tube.anode } else { tube.cathodes.first() }).map(cell => cell + offset)
 }
 
 // A word is one more tube, which is full of the gas that was chosen. The others are as they were.

@@ -6,7 +6,7 @@ import ./cutting
 import ../wiring
 
 fn electrode_places(tube: Tube) -> List<Vec2> {
-  Pole.all.filter_map(pole => tube.electrode(pole)).map(cell => tube.glass.cells[cell].at)
+  ([tube.anode].filter_map(cell => cell) + tube.cathodes).map(cell => tube.glass.cells[cell].at)
 }
 
 test "a line that only crosses tubes is a sealed tube of its own, with a clip at each end" {
@@ -99,7 +99,7 @@ test "welded glass has the gas that was chosen, and the old glass keeps its own"
 
 test "a clip on a tube's side stays there when a branch is welded under it" {
   var sign = two_tubes()
-  sign.tubes[1].clip(:cathode, 10)
+  sign.tubes[1].clip_cathodes([10])
   draw(edit sign, [vec2(40, 50), vec2(40, 70)], :neon)
   expect electrode_places(sign.tubes[1]) == [vec2(20, 50), vec2(40, 50)]
 }
@@ -134,7 +134,8 @@ test "however lines are drawn, no fork has more than three arms" (strokes: Strok
 
 test "a tube that's bridged to glass with no clips keeps both of its own" (is_from_it: Bool) {
   var sign = two_tubes()
-  for pole in Pole.all { sign.tubes[1].clip(pole, none) }
+  sign.tubes[1].clip_anode(none)
+  sign.tubes[1].clip_cathodes([])
   line: List<Vec2> = [vec2(40, 30), vec2(40, 50)]
   draw(edit sign, if is_from_it { line } else { line.reversed() }, :neon)
   expect electrode_places(sign.tubes[0]) == [vec2(20, 30), vec2(60, 30)]
@@ -154,11 +155,15 @@ test "a bridge changes a clip's pole only if both that it keeps had the same one
   is_downward: Bool,
 ) {
   var sign = two_tubes()
-  for k, cell in clips { sign.tubes[k / 2].clip(Pole.all[k % 2], cell) }
-  before = wiring.leads(sign, 0).filter(lead => not lead.is_loose)
+  for k, edit tube in sign.tubes {
+    tube.clip_anode(clips[2 * k])
+    tube.clip_cathodes(if clips[2 * k + 1] is some(cell) { [cell] } else { [] })
+  }
+
+  before = wiring.leads(sign, 0).filter(lead => not lead.is_loose())
   line: List<Vec2> = [vec2(30, 30), vec2(30, 50)]
   draw(edit sign, if is_downward { line } else { line.reversed() }, :neon)
-  after = wiring.leads(sign, 0).filter(lead => not lead.is_loose)
+  after = wiring.leads(sign, 0).filter(lead => not lead.is_loose())
   expect after.all(lead => before.any(was => was.to == lead.to))
 
   changed = after.count(lead => {
@@ -221,4 +226,19 @@ test "a word is refused for its first odd character, then for having no letter, 
   expect spelled(each("", "'", " ’ ‘", "'".repeat(15))) fails Refusal.no_letters
   expect spelled("Open 24 hours 7") fails Refusal.word_too_long
   expect spelled(" Joe’s 24 hours ") == spelled("JOE'S 24 HOURS")
+}
+
+test "a weld within a tube keeps its − clips, moves out one at a lengthened end, and adds none" {
+  lines: List<(List<Vec2>, F32)> = [
+    ([vec2(60, 50), vec2(80, 50)], 80),
+    ([vec2(40, 50), vec2(40, 70)], 60),
+    ([vec2(60, 50), vec2(50, 70), vec2(40, 50)], 60),
+  ]
+
+  for (line, end) in lines {
+    var sign = two_tubes()
+    sign.tubes[1].clip_cathodes([5, 10, 20])
+    draw(edit sign, line, :neon)
+    expect electrode_places(sign.tubes[1]) == [20, 30, 40, end].map(x => vec2(x, 50))
+  }
 }

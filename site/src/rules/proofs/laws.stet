@@ -26,10 +26,8 @@ proof fn stretch_balances(before: Tube, after: Tube, stretch: [Size]) {
   claim stored_in(after, stretch)
     == stored_in(before, stretch)
       + inflow_to(stretch, after.glass.links, after.sparks.map(state => state.carried))
-      + times_in(stretch, before.electrode(:anode)) * (
-        after.charges.entered - before.charges.entered
-      )
-      - times_in(stretch, before.electrode(:cathode)) * (after.charges.left - before.charges.left)
+      + times_in(stretch, before.anode) * (after.charges.entered - before.charges.entered)
+      - stretch.sum(cell => if is_cathode(before, cell) { let_out(before, after, cell) } else { 0 })
 
   if stretch.size > 0 { stretch_balances(before, after, stretch[..stretch.size - 1]) }
 }
