@@ -12,7 +12,7 @@ import ./panel/signs { SignControls }
 import ./panel/supply { Meter, SupplyControls }
 import ./panel/toolbox { Gases, Tools }
 import ./rules/meter
-import ./rules/tube { ticks_per_second }
+import ./rules/tube { most_cathodes, ticks_per_second }
 import ./saving { SavedSign }
 import ./stage
 import ./tools/welding { Refusal, longest_word }
@@ -101,6 +101,7 @@ fn explain(refusal: Refusal) -> Text {
     :too_short => "Drag farther to draw a tube."
     :tube_too_long => "That would make the tube too long to light."
     :wall_full => "The wall is full. Cut some glass away first."
+    :too_many_clips => "A tube can have at most {most_cathodes} − clips. Take one off first."
     :no_pattern(typed) =>
       "The shop has no pattern for “{typed}”. Use A to Z, 0 to 9 and apostrophes."
     :no_letters => "A word needs a letter or a digit."

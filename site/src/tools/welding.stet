@@ -4,9 +4,10 @@ import shading { Vec2, vec2 }
 import ../rules/gas { Gas, Mix }
 import ../rules/glass { Cell, Glass }
 import ../rules/glasswork { spacing }
+import ../rules/laws
 import ../rules/sign { Sign, keeps_books, keeps_past, left_from, stored_in }
 import ../rules/spark { Spark }
-import ../rules/tube { Pole, Tube }
+import ../rules/tube { Pole, Tube, most_cathodes }
 import ../shop/gallery
 import ../shop/lettering
 import ../stage
@@ -25,6 +26,7 @@ pub type Refusal =
   | too_short
   | tube_too_long
   | wall_full
+  | too_many_clips
   | no_pattern(Text)
   | no_letters
   | word_too_long
@@ -76,8 +78,7 @@ pub spec fn is_drawn(before: Sign, after: Sign, line: [Vec2], kind: Gas) -> Bool
 }
 
 // Each old cell has the gas and the charge that it had, and each old link is as lit and as warm.
-// The new glass is dark, empty and full of the gas that was chosen. A clip is loose only if the old
-// tubes hadn't two to give.
+// The new glass is dark, empty and full of the gas that was chosen.
 spec fn is_made_of(made: Tube, welded: [Tube], kind: Gas) -> Bool {
   stored = welded.flat_map(tube => tube.charges.stored)
   sparks = welded.flat_map(tube => tube.sparks)
@@ -87,11 +88,38 @@ spec fn is_made_of(made: Tube, welded: [Tube], kind: Gas) -> Bool {
     and (every k, tube in welded { has_links_of(made, tube, welded[..k]) })
     and (every k, charge in made.charges.stored { charge == (stored.get(k) else 0) })
     and (every k, state in made.sparks { state == (sparks.get(k) else Spark()) })
-    and clip_count(made) == (match welded {
-      [] => 2
-      [tube] => clip_count(tube)
-      else => min(welded.sum(clip_count), 2)
-    })
+    and has_clips_of(made, welded)
+}
+
+// A weld within a tube keeps its clips, of which only one at a tube's end may move. A bridge keeps
+// every − clip where it was, unless neither tube has more than one. Then a clip is loose only if
+// they hadn't two to give.
+spec fn has_clips_of(made: Tube, welded: [Tube]) -> Bool {
+  match welded {
+    [] => made.anode is not none and made.cathodes.size == 1
+    [tube] => (made.anode is none) == (tube.anode is none)
+      and made.cathodes.size == tube.cathodes.size
+      and every cell in tube.cathodes {
+        made.cathodes.has(cell) or glasswork.arm_count(tube.glass, cell) == 1
+      }
+    [first, second, ..] => if first.cathodes.size <= 1 and second.cathodes.size <= 1 {
+      made.cathodes.size <= 1 and clip_count(made) == min(clip_count(first) + clip_count(second), 2)
+    } else {
+      has_all_clips(made, first, second)
+    }
+  }
+}
+
+spec fn has_all_clips(made: Tube, first: Tube, second: Tube) -> Bool {
+  offset = first.glass.cells.size
+  made.cathodes.size == first.cathodes.size + second.cathodes.size
+    and (every cell in first.cathodes { laws.is_cathode(made, cell) })
+    and (every cell in second.cathodes { laws.is_cathode(made, cell + offset) })
+    and if first.anode is none and second.anode is some(cell) {
+      made.anode == cell + offset
+    } else {
+      made.anode == first.anode
+    }
 }
 
 // Whether a tube's links are in the same order, between the same cells, after those of others.
@@ -208,7 +236,11 @@ fn extended(tube: Tube, cell: Size, line: [Vec2], kind: Gas) -> Tube {
 fn bridged(sign: Sign, start: Spot, stop: Spot, line: [Vec2], kind: Gas) -> Tube {
   require start.cell < sign.tubes[start.tube].glass.cells.size
     and stop.cell < sign.tubes[stop.tube].glass.cells.size
-  claim is_made_of(result, just(sign.tubes, start.tube, stop.tube), kind)
+  claim if succeeds {
+    is_made_of(result, just(sign.tubes, start.tube, stop.tube), kind)
+  }
+
+  claim fails == (just(sign.tubes, start.tube, stop.tube).sum(it => it.cathodes.size) > 8)
 
   (first, second) = (sign.tubes[start.tube], sign.tubes[stop.tube])
   var glass = first.glass
@@ -222,23 +254,35 @@ fn bridged(sign: Sign, start: Spot, stop: Spot, line: [Vec2], kind: Gas) -> Tube
   ends = glasswork.lay(edit glass, line, kind, from: start.cell, to: stop.cell + offset)
   proof glasswork.bridge_makes_one_piece(apart, offset, glass, ends)
 
-  // Each gives the electrode that's farther from the weld, or both if the other has none. Those
-  // keep their poles, unless they had the same one.
-  (anode, cathode) = match (far_pole(first, start.cell), far_pole(second, stop.cell)) {
+  (anode, cathodes) = if first.cathodes.size <= 1 and second.cathodes.size <= 1 {
+    far_clips(first, start.cell, second, stop.cell)
+  } else {
+    all_clips(first, second)
+  }
+
+  stored = first.charges.stored + second.charges.stored
+  Tube.remade(glass, stored, first.sparks + second.sparks, anode, cathodes)
+}
+
+fn all_clips(first: Tube, second: Tube) -> (Size?, List<Size>) {
+  if first.cathodes.size + second.cathodes.size > most_cathodes { fail Refusal.too_many_clips }
+  offset = first.glass.cells.size
+  anode = if first.anode is none { moved(second, :anode, offset) } else { first.anode }
+  (anode, first.cathodes + second.cathodes.map(cell => Size(cell + offset)))
+}
+
+// Each gives the electrode that's farther from the weld, or both if the other has none. Those keep
+// their poles, unless they had the same one.
+fn far_clips(first: Tube, start: Size, second: Tube, stop: Size) -> (Size?, List<Size>) {
+  offset = first.glass.cells.size
+  (anode, cathode) = match (far_pole(first, start), far_pole(second, stop)) {
     (_, none) => (first.anode, first.cathodes.first())
     (none, _) => (moved(second, :anode, offset), moved(second, :cathode, offset))
     (some(:cathode), some(:anode)) => (moved(second, :anode, offset), first.cathodes.first())
     (some(one), some(other)) => (moved(first, one, 0), moved(second, other, offset))
   }
 
-  stored = first.charges.stored + second.charges.stored
-  Tube.remade(
-    glass,
-    stored,
-    first.sparks + second.sparks,
-    anode,
-    [cathode].filter_map(cell => cell),
-  )
+  (anode, if cathode is some(cell) { [cell] } else { [] })
 }
 
 fn far_pole(tube: Tube, weld: Size) -> Pole? {
@@ -250,7 +294,7 @@ fn far_pole(tube: Tube, weld: Size) -> Pole? {
   if is_anode_nearer { Pole.cathode } else { Pole.anode }
 }
 
-// Where an electrode is, once its tube's cells come after `offset` others.
+// Where a pole's first electrode is, once its tube's cells come after `offset` others.
 fn moved(tube: Tube, pole: Pole, offset: Size) -> Size? {
   (if pole == :anode { tube.anode } else { tube.cathodes.first() }).map(cell => cell + offset)
 }

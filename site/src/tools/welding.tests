@@ -242,3 +242,43 @@ test "a weld within a tube keeps its − clips, moves out one at a lengthened en
     expect electrode_places(sign.tubes[1]) == [20, 30, 40, end].map(x => vec2(x, 50))
   }
 }
+
+test "a bridge keeps every − clip if either tube has two, and the + of the tube where it began" {
+  (upper, lower) = (vec2(40, 30), vec2(40, 50))
+  for (line, loose, plus) in [
+    ([upper, lower], Size(1), vec2(20, 30)),
+    ([upper, lower], 0, vec2(20, 50)),
+    ([upper, lower], 2, vec2(20, 30)),
+    ([lower, upper], 2, vec2(20, 50)),
+  ] {
+    var sign = two_tubes()
+    sign.tubes[0].clip_cathodes([5, 20])
+    if edit sign.tubes.get(loose) is some(tube) { tube.clip_anode(none) }
+    draw(edit sign, line, :neon)
+    places = electrode_places(sign.tubes[0])
+    expect places[0] == plus
+    expect places[1..].sorted_by(at => (at.y, at.x)) == [vec2(30, 30), vec2(60, 30), vec2(60, 50)]
+  }
+}
+
+test "a bridge that keeps every − clip makes no + of one, and adds none for one that's loose" {
+  var sign = two_tubes()
+  for edit tube in sign.tubes { tube.clip_anode(none) }
+  sign.tubes[0].clip_cathodes([5, 20])
+  sign.tubes[1].clip_cathodes([])
+  draw(edit sign, [vec2(40, 30), vec2(40, 50)], :neon)
+  expect sign.tubes[0].anode is none and sign.tubes[0].cathodes == [5, 20]
+}
+
+test "a bridge may make eight − clips but not nine, and a loop doesn't count its tube's twice" {
+  var sign = two_tubes()
+  sign.tubes[0].clip_cathodes([1, 2, 3, 4, 5, 6, 7, 8])
+  before = copy sign
+  expect draw(edit sign, [vec2(40, 30), vec2(40, 50)], :neon) fails Refusal.too_many_clips
+  expect sign == before
+
+  draw(edit sign, [vec2(30, 30), vec2(40, 10), vec2(50, 30)], :neon)
+  sign.tubes[0].clip_cathodes([])
+  draw(edit sign, [vec2(40, 30), vec2(40, 50)], :neon)
+  expect sign.tubes.map(tube => tube.cathodes.size) == [8]
+}
