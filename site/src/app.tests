@@ -617,3 +617,26 @@ test "a word that can't be bent is refused, with the reason" {
     expect tab.is_visible(reason) and tab.is_disabled("Undo")
   }
 }
+
+test "Clip puts − clips on, and says why it won't put on a ninth" {
+  set_time_limit(8m)
+  tab = open_street()
+  tab.press("d")
+  drag(tab, [(0, 5), (0, 85)])
+  tab.press("k")
+  expect tab.attribute("Clip", "aria-pressed") == "true"
+  expect tab.has_text(css(".captions"), "Press the glass to put another − clip on it")
+  refusal = "A tube can have at most 8 − clips. Take one off first."
+  for k in 0..7 { drag(tab, [(0, 25 + F32(k) * 8)]) }
+  wait(50ms)
+  expect not tab.is_visible(refusal)
+
+  drag(tab, [(0, 15)])
+  wait(1s)
+  develop(tab)
+  expect tab.is_visible(refusal)
+  expect color_at(tab, 0, 15).is_glowing() and not color_at(tab, 0, 37).is_glowing()
+  for y in [F32(33), 73] {
+    expect color_at(tab, 1.4, y).b > color_at(tab, 1.4, y).r + 80
+  }
+}

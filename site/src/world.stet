@@ -109,7 +109,7 @@ spec fn is_obeyed(input: Input, before: World, sign: Sign, after: World) -> Bool
       at = before.place_of(uv)
       effects.is_grip_of(grip, before.settings.tool, before.settings.kind)
         and effects.is_traced(:idle, grip, at)
-        and effects.is_dragged(grip, sign, after.sign, at, at)
+        and effects.is_pressed(before.settings.tool, grip, sign, after.sign, at)
     }
     :move(uv) => {
       at = before.place_of(uv)
@@ -127,7 +127,8 @@ spec fn is_obeyed(input: Input, before: World, sign: Sign, after: World) -> Bool
   }
 }
 
-// This fails with a `welding.Refusal` if it asks for new glass that can't be made.
+// This fails with a `welding.Refusal` if it asks for new glass that can't be made, or for one −
+// clip too many.
 pub fn World.apply(edit self, input: Input) {
   claim if input is :move(_) | :leave {
     succeeds and is_obeyed(input, old self, old @sign, self)
@@ -140,8 +141,10 @@ pub fn World.apply(edit self, input: Input) {
     identical(@sign, old @sign) or effects.is_released(old @bench.grip, old @sign, @sign)
   }
 
-  // Only the input that asks for new glass can be refused.
-  claim succeeds or input is :release | :spell(_)
+  // Only an input that asks for new glass or a clip can be refused.
+  claim succeeds
+    or input is :release | :spell(_)
+    or (input is :press(_) and old @settings.tool == :clip)
 
   // Only time puts charge in or lets it out, unless another sign takes this one's place.
   claim input is :hang(_) | :put_up(_) | :undo | :redo or keeps_books(old @sign, @sign)

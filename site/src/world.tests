@@ -46,7 +46,7 @@ test "every tool's work can be undone in one step" (tool: Tool) {
 test "a touch, and a tool that meets no glass, leave nothing to undo" {
   var world = World()
   use_tool(edit world, :hand, [vec2(30, 55)])
-  for tool in [Tool.bend, :cut, :fill, :pump] {
+  for tool in [Tool.bend, :cut, :fill, :pump, :clip] {
     use_tool(edit world, tool, [vec2(0, 9), vec2(0, 30)])
   }
 
@@ -101,7 +101,14 @@ test "whatever is done, in any order, every tube stays in one piece" (steps: Lis
     world.apply(input) catch welding.Refusal(_) {}
   }
 
-  expect world.leads().size == 2 * world.sign.tubes.size
+  // A − clip that's carried off the glass has a lead besides those of the clips that it has left.
+  is_one_more = world.bench.grip is :carrying(held)
+    and held.pole == :cathode
+    and held.cell is none
+    and not world.sign.tubes[held.tube].cathodes.is_empty()
+  expect world.leads().size
+    == world.sign.tubes.sum(tube => 1 + max(tube.cathodes.size, 1))
+      + (if is_one_more { 1 } else { 0 })
   for tube in world.sign.tubes {
     expect not glasswork.steps_from(tube.glass, 0).has(none)
     expect tube.glass.cells.all(cell => cell.at.is_finite() and cell.at.y < stage.ground_y)
@@ -202,7 +209,7 @@ test "a world opens with all of its sign in view, even one from a wider window" 
 }
 
 // No time passes in this, and the tool is still down at the end of it.
-fn hold_tool(edit world: World, tool: Tool, line: [Vec2]) {
+pub fn hold_tool(edit world: World, tool: Tool, line: [Vec2]) {
   world.settings.tool = tool
   for k, at in line {
     uv = (at - world.camera.top_left) / world.camera.size
@@ -210,7 +217,7 @@ fn hold_tool(edit world: World, tool: Tool, line: [Vec2]) {
   }
 }
 
-fn flick_tool(edit world: World, tool: Tool, line: [Vec2]) {
+pub fn flick_tool(edit world: World, tool: Tool, line: [Vec2]) {
   hold_tool(edit world, tool, line)
   world.apply(:release)
 }

@@ -74,13 +74,17 @@ pub view Help() {
     <dialog.Dialog class="help" aria-label="How it works" on.close={@shows_help = false}>
       <h2>"Bending a Neon Sign"</h2>
       <p>
-        "Charge enters each tube at its + clip, and hops toward lower voltage until it leaves at the − clip. "
+        "Charge enters each tube at its + clip, and hops toward lower voltage until it leaves at a − clip. "
         "Dark gas lights when the voltage across it passes its threshold."
       </p>
       <p>
         "Gas that carries current conducts better, so one branch steals the glow. "
         "As that branch warms up it tires, and another gets its turn. "
         "A dead end only flashes while it fills with charge."
+      </p>
+      <p>
+        "Clip puts up to eight − clips on a tube, or takes one off. "
+        "Charge leaves by all of them, so a branch that has one can win the glow."
       </p>
       <p>
         "With no mouse, press Tab to reach the wall. "

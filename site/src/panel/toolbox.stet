@@ -11,6 +11,7 @@ pub table label_of(tool: Tool) -> Str {
   :cut  => "Cut"
   :fill => "Fill"
   :pump => "Pump"
+  :clip => "Clip"
 }
 
 pub table key_of(tool: Tool) -> Str {
@@ -20,6 +21,7 @@ pub table key_of(tool: Tool) -> Str {
   :cut  => "c"
   :fill => "f"
   :pump => "p"
+  :clip => "k"
 }
 
 pub table hint_of(tool: Tool) -> Str {
@@ -29,6 +31,7 @@ pub table hint_of(tool: Tool) -> Str {
   :cut  => "Drag across the glass to cut it away. The cut ends are sealed."
   :fill => "Hold on a tube to let the chosen gas in."
   :pump => "Hold on a tube to pump its gas out, until the light looks for another way."
+  :clip => "Press the glass to put another − clip on it, or press a − clip to take it off."
 }
 
 table icon_of(tool: Tool) -> icons.Drawing {
@@ -38,6 +41,7 @@ table icon_of(tool: Tool) -> icons.Drawing {
   :cut  => icons.scissors
   :fill => icons.droplet
   :pump => icons.wind
+  :clip => icons.circle_minus
 }
 
 pub view Tools() {

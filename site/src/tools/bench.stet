@@ -12,7 +12,7 @@ import ./reach
 import ./valve { Flow, Valve }
 import ./welding
 
-pub type Tool = hand | draw | bend | cut | fill | pump
+pub type Tool = hand | draw | bend | cut | fill | pump | clip
 
 // What the pointer is doing while it's held down.
 pub type Grip =
@@ -34,14 +34,25 @@ pub type Bench {
 
 pub fn Bench.new() -> Bench { Bench {} }
 
+// This fails with a `welding.Refusal` if it asks for one − clip too many.
 pub fn Bench.press(edit self, edit sign: Sign, at: Vec2, tool: Tool, kind: Gas) {
   claim effects.is_grip_of(@grip, tool, kind) and effects.is_traced(:idle, @grip, at)
-  claim effects.is_dragged(@grip, old sign, sign, at, at) and keeps_books(old sign, sign)
+  claim fails
+    == (tool == :clip
+      and clipping.target(old sign, at) is some(spot)
+      and effects.is_ninth_clip(spot, old sign))
+  claim if fails { not @has_worked } else { effects.is_pressed(tool, @grip, old sign, sign, at) }
+  claim keeps_books(old sign, sign)
   claim @has_worked or identical(sign, old sign)
 
   @pointer = at
   @grip = grip_at(sign, at, tool, kind)
   @has_worked = false
+  if tool == :clip and clipping.target(sign, at) is some(spot) {
+    clipping.toggle(edit sign, spot)
+    @has_worked = true
+  }
+
   @move(edit sign, at)
 }
 
@@ -53,6 +64,7 @@ fn grip_at(sign: Sign, at: Vec2, tool: Tool, kind: Gas) -> Grip {
     :cut => :cutting
     :fill => :piping(:inward(kind), none)
     :pump => :piping(:outward, none)
+    :clip => :idle
   }
 }
 

@@ -1,9 +1,46 @@
-// Moving a tube's clips. It changes nothing in the glass, so the tube burns on.
+// Moving a tube's clips, and putting − clips on or taking them off. None of that changes what's in
+// the glass, so the tube burns on.
 import shading { Vec2 }
 import ../rules/sign { Sign }
-import ../rules/tube { Tube }
+import ../rules/tube { Tube, most_cathodes }
 import ../wiring { Electrode }
-import ./reach
+import ./effects
+import ./reach { Spot, grasp }
+import ./welding { Refusal }
+
+// A press this near to a clip is on it, whatever other glass runs under it.
+const clip_reach: F32 = 2
+
+// The − clip that a press is on, or else the nearest cell. A press that's on one tube doesn't reach
+// across to a neighbor's clip.
+pub fn target(sign: Sign, at: Vec2) -> Spot? {
+  nearest = try reach.nearest_spot(sign, at)
+  var clips = List<Spot>()
+  for k, tube in sign.tubes {
+    limit = if k == nearest.tube { grasp } else { clip_reach }
+    for cell in tube.cathodes {
+      if (tube.glass.cells[cell].at - at).length() <= limit { clips.push(Spot { tube: k, cell }) }
+    }
+  }
+
+  clips.min_by(clip => (clip.place(sign) - at).length()) else nearest
+}
+
+// Takes off the − clip that's at a cell, or puts one on if there's none.
+pub fn toggle(edit sign: Sign, spot: Spot) {
+  require spot.tube < sign.tubes.size and spot.cell < sign.tubes[spot.tube].glass.cells.size
+  claim fails == effects.is_ninth_clip(spot, old sign)
+  claim if fails { identical(sign, old sign) } else { effects.is_clipped(spot, old sign, sign) }
+
+  edit tube = sign.tubes[spot.tube]
+  if tube.cathodes.has(spot.cell) {
+    tube.clip_cathodes(tube.cathodes.filter(cell => cell != spot.cell))
+  } else if tube.cathodes.size < most_cathodes {
+    tube.clip_cathodes(tube.cathodes + [spot.cell])
+  } else {
+    fail Refusal.too_many_clips
+  }
+}
 
 // An electrode slides along its own tube while it's carried, and comes off if it's pulled away.
 // Returns whether it moved.

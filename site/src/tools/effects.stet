@@ -6,7 +6,9 @@ import ../rules/laws
 import ../rules/sign { Sign, keeps_past }
 import ../rules/tube { Tube }
 import ./bench { Grip, Tool }
+import ./clipping
 import ./cutting
+import ./reach { Spot }
 import ./valve { Flow }
 import ./welding
 
@@ -19,6 +21,7 @@ pub spec fn is_grip_of(grip: Grip, tool: Tool, kind: Gas) -> Bool {
     :cut => grip is :cutting
     :fill => grip is :piping(flow, _) and flow == :inward(kind)
     :pump => grip is :piping(:outward, _)
+    :clip => grip is :idle
   }
 }
 
@@ -38,6 +41,15 @@ pub spec fn is_traced(before: Grip, after: Grip, at: Vec2) -> Bool {
   :drawing(line, _) = after else return true
   :drawing(earlier, _) = before else return every point in line { identical(point, at) }
   identical(line, earlier) or identical(line, earlier + [at])
+}
+
+// What a press does, unless it's refused. `grip` is the one that it takes up.
+pub spec fn is_pressed(tool: Tool, grip: Grip, before: Sign, after: Sign, at: Vec2) -> Bool {
+  if tool == :clip and clipping.target(before, at) is some(spot) {
+    is_clipped(spot, before, after)
+  } else {
+    is_dragged(grip, before, after, at, at)
+  }
 }
 
 // What moving the pointer does. Only a cut changes any gas.
@@ -73,6 +85,24 @@ pub spec fn is_bent(index: Size, before: Sign, after: Sign) -> Bool {
   spares_all_but(index, before, after)
     and laws.keeps_shape(before.tubes[index], after.tubes[index])
     and keeps_contents(before.tubes[index], after.tubes[index])
+}
+
+// One cell gains a − clip or loses it, and every other clip stays where it is.
+pub spec fn is_clipped(spot: Spot, before: Sign, after: Sign) -> Bool {
+  if not spares_all_but(spot.tube, before, after) { return false }
+  (was, now) = (before.tubes[spot.tube], after.tubes[spot.tube])
+  identical(now.glass, was.glass)
+    and keeps_charge(was, now)
+    and now.anode == was.anode
+    and every cell: Size {
+      now.cathodes.has(cell) == (was.cathodes.has(cell) != (cell == spot.cell))
+    }
+}
+
+pub spec fn is_ninth_clip(spot: Spot, sign: Sign) -> Bool {
+  sign.tubes.get(spot.tube) is some(tube)
+    and tube.cathodes.size == 8
+    and not tube.cathodes.has(spot.cell)
 }
 
 // The valve leaves the charge alone. Filling adds no gas but the one that was chosen, and pumping

@@ -1,0 +1,134 @@
+// Tubes with several − clips, made and worked on as a person would.
+import shading { Vec2, vec2 }
+import ./rules/meter { millicoulomb }
+import ./rules/sign { Sign, run }
+import ./rules/spark { milliamp }
+import ./rules/tube { Milliamps, Tube, ticks_per_second }
+import ./tools/reach
+import ./tools/welding { Refusal }
+import ./world { World, flick_tool, hold_tool }
+
+// A neon tube with a cell at every second x from 20 to 140, and + at its left end. It gets a − clip
+// at each of these places, besides the one at its right end.
+pub fn line_with_clips(places: [F32]) -> World {
+  var world = World(sign: Sign {})
+  world.settings.kind = :neon
+  flick_tool(edit world, :draw, [vec2(20, 45), vec2(140, 45)])
+  for x in places { flick_tool(edit world, :clip, [vec2(x, 45)]) }
+  world
+}
+
+pub fn place_of(tube: Tube, cell: Size) -> Vec2 { tube.glass.cells[cell].at.map(it => it.round()) }
+
+pub fn clip_places(tube: Tube) -> List<Vec2> { tube.cathodes.map(cell => place_of(tube, cell)) }
+
+pub fn on_line(places: [F32]) -> List<Vec2> { places.map(x => vec2(x, 45)) }
+
+// The charge that has gone into a tube, and that has left by each of its − clips.
+pub data Tally { entered: Int, left: List<Int> }
+
+// Burns a sign, with no flicker in the mains, and tallies its first tube. What left by a clip is
+// what the links brought to its cell, less what that has gained.
+pub fn tally(edit sign: Sign, seconds: Size, limit: Milliamps = 30) -> Tally {
+  was = copy sign.tubes[0]
+  var left = was.cathodes.map(cell => Int(was.charges.stored[cell]))
+  for _ in 0..seconds * ticks_per_second {
+    sign.tick(limit)
+    for k, link in was.glass.links {
+      carried = sign.tubes[0].sparks[k].carried
+      if was.cathodes.find(link.a) is some(clip) { left[clip] -= carried }
+      if was.cathodes.find(link.b) is some(clip) { left[clip] += carried }
+    }
+  }
+
+  charges = sign.tubes[0].charges
+  for clip, cell in was.cathodes { left[clip] -= charges.stored[cell] }
+  expect left.sum() == charges.left - was.charges.left
+  Tally { entered: charges.entered - was.charges.entered, left }
+}
+
+// How many of its links are lit, if they're all at its start.
+pub fn lit_links(tube: Tube) -> Size {
+  count = tube.sparks.count(state => state.is_lit())
+  expect tube.sparks[..count].all(state => state.is_lit())
+  count
+}
+
+fn forked_line() -> Sign {
+  var world = line_with_clips([])
+  flick_tool(edit world, :draw, [vec2(80, 45), vec2(128, 9)])
+  flick_tool(edit world, :clip, [vec2(128, 9)])
+  expect clip_places(world.sign.tubes[0]) == [vec2(140, 45), vec2(128, 9)]
+  world.sign
+}
+
+test "two arms with a − clip each take turns at 30 milliamps" {
+  var sign = forked_line(), seconds = List<List<Int>>()
+  for _ in 0..20 { seconds.push(tally(edit sign, 1).left) }
+  for arm in 0..2 {
+    expect seconds.any(left => left[arm] > 25 * millicoulomb and left[1 - arm] < 5 * millicoulomb)
+  }
+}
+
+test "two arms with a − clip each both stay lit at 100 milliamps" {
+  var sign = forked_line()
+  _ = tally(edit sign, 5, limit: 100)
+  for _ in 0..15 {
+    expect lit_links(sign.tubes[0]) == 90
+    expect [45, 75].all(k => 40 * milliamp <= sign.tubes[0].sparks[k].carried <= 60 * milliamp)
+    _ = tally(edit sign, 1, limit: 100)
+  }
+}
+
+test "the nearest − clip on a line takes all the charge, and the glass beyond it is dark" {
+  var sign = line_with_clips([100, 60]).sign
+  expect tally(edit sign, 5).left[1..] == [0, 0] and lit_links(sign.tubes[0]) == 20
+}
+
+test "a ninth − clip is refused, from Clip or from a bridge, and makes no step of undo" {
+  var world = line_with_clips([35, 50, 65, 80, 95, 110, 125])
+  full = copy world.sign
+  expect full.tubes[0].cathodes.size == 8
+  expect hold_tool(edit world, :clip, [vec2(42, 45)]) fails Refusal.too_many_clips
+  world.apply(:release)
+  expect world.sign == full and world.edits == 8
+
+  bridge: List<Vec2> = [vec2(72, 45), vec2(72, 70)]
+  flick_tool(edit world, :draw, [vec2(20, 70), vec2(140, 70)])
+  apart = copy world.sign
+  expect flick_tool(edit world, :draw, bridge) fails Refusal.too_many_clips
+  expect world.sign == apart and world.edits == 9
+
+  flick_tool(edit world, :clip, [vec2(50, 45)])
+  flick_tool(edit world, :draw, bridge)
+  expect world.sign.tubes.map(tube => tube.cathodes.size) == [8]
+  for _ in 0..3 { world.apply(:undo) }
+  expect world.sign == full
+}
+
+fn loose_leads(world: World) -> Size { world.leads().count(lead => lead.is_loose()) }
+
+test "− clips that come off are gone but for the last, and each is one step of undo" {
+  var world = line_with_clips([100, 60])
+  three = copy world.sign
+  flick_tool(edit world, :clip, [vec2(60, 45)])
+  flick_tool(edit world, :hand, [vec2(100, 45), vec2(100, 20)])
+  expect clip_places(world.sign.tubes[0]) == on_line([140]) and loose_leads(world) == 0
+
+  flick_tool(edit world, :clip, [vec2(140, 45)])
+  expect world.sign.tubes[0].cathodes.is_empty() and loose_leads(world) == 1
+  flick_tool(edit world, :clip, [vec2(80, 45)])
+  expect clip_places(world.sign.tubes[0]) == on_line([80]) and loose_leads(world) == 0
+
+  for _ in 0..4 { world.apply(:undo) }
+  expect world.sign == three and clip_places(three.tubes[0]) == on_line([60, 100, 140])
+}
+
+test "a − clip that's carried off the glass follows the pointer until it's let go" {
+  var world = line_with_clips([100])
+  hold_tool(edit world, :hand, [vec2(100, 45), vec2(100, 20)])
+  expect world.leads().map(lead => lead.to.map(it => it.round()))
+    == on_line([20, 140]) + [vec2(100, 20)]
+  world.apply(:release)
+  expect world.leads().size == 2
+}
