@@ -6,7 +6,7 @@ import ./glass { Link }
 import ./glasswork
 import ./sign { Sign }
 import ./spark
-import ./tube { Milliamps, Tube }
+import ./tube { Milliamps, Tube, ticks_per_second }
 
 part proofs/laws
 
@@ -27,14 +27,17 @@ pub spec fn obeys(before: Tube, after: Tube, limit: Milliamps) -> Bool {
     and dark_gas_passes_nothing(before, after)
     and vacuum_passes_nothing(before, after)
     and every_cell_balances(before, after)
+    and empties_outlets(before, after)
+    and keeps_time(before, after)
 }
 
-// The same cells open into each other, and the electrodes stay where they are.
+// The same cells open into each other, and the electrodes and the flasher stay as they are.
 pub spec fn keeps_shape(before: Tube, after: Tube) -> Bool {
   after.glass.cells.size == before.glass.cells.size
     and after.glass.links == before.glass.links
     and after.anode == before.anode
     and after.cathodes == before.cathodes
+    and after.flasher == before.flasher
 }
 
 // No gas gets in or out, or turns into another.
@@ -42,14 +45,59 @@ pub spec fn keeps_gas(before: Tube, after: Tube) -> Bool {
   every kind: Gas { after.glass.total(kind) == before.glass.total(kind) }
 }
 
-// The supply keeps to its limit, and charge passes only through an electrode that's clipped on.
+// The supply keeps to its limit, and gives nothing in a flasher's rest. Charge passes only through
+// an electrode that's clipped on.
 pub spec fn keeps_limit(before: Tube, after: Tube, limit: Milliamps) -> Bool {
   entered = after.charges.entered - before.charges.entered
   left = after.charges.left - before.charges.left
   0 <= entered <= limit * spark.milliamp
     and 0 <= left
     and (before.anode is not none or entered == 0)
+    and (not is_resting(before) or entered == 0)
     and (not before.cathodes.is_empty() or left == 0)
+}
+
+// A flasher's count goes on at every tick, whatever the supply gives, and starts over after a beat
+// for each cathode and one more.
+pub spec fn keeps_time(before: Tube, after: Tube) -> Bool {
+  next = before.ticks_into_round + 1
+  after.ticks_into_round == (if next < round_length(before) { next } else { 0 })
+}
+
+pub spec fn beat_length(tube: Tube) -> Int {
+  match tube.flasher {
+    :off => 0
+    :quick => ticks_per_second
+    :slow => 4 * ticks_per_second
+  }
+}
+
+pub spec fn round_length(tube: Tube) -> Int { (tube.cathodes.size + 1) * beat_length(tube) }
+
+// Whether it's the beat of the cathode that has this place in the order.
+pub spec fn has_beat(tube: Tube, k: Int) -> Bool {
+  tube.anode is not none
+    and k * beat_length(tube) <= tube.ticks_into_round < (k + 1) * beat_length(tube)
+}
+
+pub spec fn is_resting(tube: Tube) -> Bool {
+  tube.flasher != :off
+    and (tube.anode is none or tube.ticks_into_round >= tube.cathodes.size * beat_length(tube))
+}
+
+// Whether charge may leave at a cell. In a cathode's beat it leaves by that one alone, and at any
+// other time by them all.
+pub spec fn is_outlet(tube: Tube, cell: Int) -> Bool {
+  any k, clipped in tube.cathodes {
+    clipped == cell and (tube.flasher == :off or is_resting(tube) or has_beat(tube, k))
+  }
+}
+
+// Each outlet takes all the charge that has reached it.
+pub spec fn empties_outlets(before: Tube, after: Tube) -> Bool {
+  every cell, stored in after.charges.stored {
+    if is_outlet(before, cell) { stored == 0 }
+  }
 }
 
 // Whether the voltage across a link is past its gas's threshold.
@@ -123,13 +171,13 @@ pub spec fn vacuum_passes_nothing(before: Tube, after: Tube) -> Bool {
 }
 
 // A cell gains just what its links say that they've carried to it. Besides that, all that entered
-// the tube went into the anode's cell, and all that left came out of the cathodes'.
+// the tube went into the anode's cell, and all that left came out of its outlets.
 pub spec fn every_cell_balances(before: Tube, after: Tube) -> Bool {
   cells = range_list(0, before.charges.stored.size)
   after.charges.stored.size == before.charges.stored.size
     and (every cell in 0..before.charges.stored.size {
       amount = let_out(before, after, cell)
-      if is_cathode(before, cell) { amount >= 0 } else { amount == 0 }
+      if is_outlet(before, cell) { amount >= 0 } else { amount == 0 }
     })
     and cells.sum(cell => let_out(before, after, cell)) == after.charges.left - before.charges.left
 }
@@ -178,7 +226,7 @@ pub proof fn walled_off_stretch_keeps_its_charge(
   claim stored_in(after, stretch)
     == stored_in(before, stretch)
       + (if before.anode is some(cell) and stretch.has(cell) { entered } else { 0 })
-      - stretch.sum(cell => if is_cathode(before, cell) { let_out(before, after, cell) } else { 0 })
+      - stretch.sum(cell => if is_outlet(before, cell) { let_out(before, after, cell) } else { 0 })
 
   prove every cell: Size? {
     times_in(stretch, cell) == (if cell is some(index) and stretch.has(index) { 1 } else { 0 })

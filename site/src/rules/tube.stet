@@ -1,8 +1,10 @@
 // A tube: one piece of glass, with its own electrodes and the discharge between them.
 import shading { Vec2 }
 import ./charge { Charges, Share, Voltage }
+import ./flasher { Beat, Flasher }
 import ./gas { Gas }
 import ./glass { Glass }
+import ./glasswork
 import ./laws
 import ./spark { Spark }
 
@@ -16,19 +18,23 @@ pub type Pole = anode | cathode
 pub const most_cathodes = 8
 
 // There's a spark for each link. An electrode is the cell that it's clipped to. The anode is none
-// if it hangs loose, and one cathode hangs loose if there are none on the glass.
+// if it hangs loose, and one cathode hangs loose if there are none on the glass. The cathodes are
+// in the order of their beats.
 pub type Tube {
   pub readonly glass: Glass,
   pub readonly charges: Charges,
   pub readonly sparks: List<Spark>,
   pub readonly anode: Size? = none,
   pub readonly cathodes: List<Size> = [],
+  pub readonly flasher: Flasher = :off,
+  pub readonly ticks_into_round: Size = 0,
 }
   // No part of a tube is sealed off from the rest, so gas that's sealed off is in another tube.
   claim @glass.is_one_piece()
   claim @charges.stored.size == @glass.cells.size and @sparks.size == @glass.links.size
   claim if @anode is some(cell) { cell < @glass.cells.size }
   claim can_be_cathodes(@cathodes, @glass.cells.size)
+  claim @ticks_into_round == 0 or @ticks_into_round < (@cathodes.size + 1) * @flasher.beat_ticks
 
 // Whether there are few enough, and each has a cell of the glass to itself.
 pub fn can_be_cathodes(cells: [Size], cell_count: Size) -> Bool {
@@ -86,12 +92,57 @@ pub fn Tube.clip_anode(edit self, cell: Size?) {
   require if cell is some(index) { index < @glass.cells.size }
 
   @anode = cell
+  @start_round()
 }
 
 pub fn Tube.clip_cathodes(edit self, cells: [Size]) {
   proved require can_be_cathodes(cells, @glass.cells.size)
 
-  @cathodes = cells.sorted()
+  (@cathodes, @ticks_into_round) = (cells, 0)
+  @start_round()
+}
+
+pub fn Tube.set_flasher(edit self, flasher: Flasher) {
+  (@flasher, @ticks_into_round) = (flasher, 0)
+}
+
+// The cathode that's the fewest links from the anode goes first. A tie goes to the earlier cell.
+fn Tube.start_round(edit self) {
+  claim identical(self, Tube { ..old self, cathodes: @cathodes, ticks_into_round: 0 })
+  claim is_permutation(@cathodes, old @cathodes)
+
+  steps = @steps_from_anode()
+  @cathodes.sort_by(cell => (steps[cell], cell))
+  @ticks_into_round = 0
+}
+
+// While the anode is loose, every cell ties.
+fn Tube.steps_from_anode(self) -> List<Size> {
+  anode = @anode else return List.filled(@glass.cells.size, 0)
+  glasswork.steps_from(@glass, anode).map(steps => steps else panic("a tube is all in one piece"))
+}
+
+pub fn Tube.beat(self) -> Beat {
+  claim match result {
+    :steady => @flasher == :off
+    :cathode(cell) => any k, clipped in @cathodes { clipped == cell and laws.has_beat(self, k) }
+    :rest => laws.is_resting(self)
+  }
+
+  if @flasher == :off { return :steady }
+  if @anode is none { return :rest }
+  if @cathodes.get(@ticks_into_round / @flasher.beat_ticks) is some(cell) {
+    :cathode(cell)
+  } else {
+    :rest
+  }
+}
+
+// The cathodes that charge may leave by in this beat.
+fn Tube.outlets(self) -> List<Size> {
+  claim every cell: Size { result.has(cell) == laws.is_outlet(self, cell) }
+
+  if @beat() is :cathode(cell) { [cell] } else { @cathodes }
 }
 
 pub fn Tube.move_cell(edit self, cell: Size, to: Vec2) { @glass.move_cell(cell, to) }
@@ -110,8 +161,11 @@ pub fn Tube.tick(edit self, limit: Milliamps, touched: [Size] = []) {
   }
 
   @excite(touched)
-  @conduct(limit, @shares())
+  @conduct(if @beat() == :rest { 0 } else { limit }, @shares())
   @glass.diffuse()
+  if @flasher != :off {
+    @ticks_into_round = (@ticks_into_round + 1) % ((@cathodes.size + 1) * @flasher.beat_ticks)
+  }
 }
 
 fn Tube.excite(edit self, touched: [Size]) {
@@ -152,6 +206,7 @@ fn Tube.conduct(edit self, limit: Milliamps, shares: [Share]) {
   // A long tube gets more rounds of hops, or its far end would starve while it fills.
   rounds = 2 * max(32, shares.size / 6)
   portion = limit * spark.milliamp / rounds
+  outlets = @outlets()
   var carried = List.filled(shares.size, 0)
   spec var drained = List.filled(@glass.cells.size, 0)
   prove every cell in 0..@glass.cells.size { laws.inflow(@glass.links, carried, cell) == 0 }
@@ -185,7 +240,7 @@ fn Tube.conduct(edit self, limit: Milliamps, shares: [Share]) {
       }
     }
 
-    for cell in @cathodes {
+    for cell in outlets {
       spec drained[cell] += @charges.stored[cell]
       @charges.drain(cell)
     }

@@ -162,3 +162,46 @@ test "charge leaves by every cathode, and all of it is on the books" {
   expect [26, 46].all(k => 45 <= fork.tube.sparks[k].carried.abs() / spark.milliamp <= 55)
   expect fork.tube.charges.entered == 400 * spark.milliamp * ticks_per_second
 }
+
+test "the beats go outward by links, from wherever the anode is, and a tie goes to the earlier cell" {
+  // The longer branch has cells 7 to 26, the shorter has 27 to 30, and they meet at cell 6.
+  var fork = Fork([20, 4])
+  fork.tube.clip_cathodes([35, 12, 26, 28, 8])
+  expect fork.tube.cathodes == [8, 28, 12, 26, 35]
+  fork.tube.clip_anode(16)
+  expect fork.tube.cathodes == [12, 8, 26, 28, 35]
+}
+
+test "each round has a beat for each cathode and then a rest, with or without a supply" {
+  (flasher, seconds) = each((Flasher.quick, 1), (Flasher.slow, 4))
+  limit: Milliamps = each(0, 30)
+  var fork = Fork([4])
+  fork.tube.clip_cathodes([15, 3])
+  fork.tube.set_flasher(flasher)
+  for beat in [Beat.cathode(3), :cathode(15), :rest, :cathode(3)] {
+    entered = fork.tube.charges.entered
+    for _ in 0..seconds * ticks_per_second {
+      expect fork.tube.beat() == beat
+      fork.tube.tick(limit)
+    }
+
+    given = if beat == :rest { 0 } else { limit * spark.milliamp * seconds * ticks_per_second }
+    expect fork.tube.charges.entered - entered == given
+  }
+}
+
+test "with a loose anode or no cathode, a flashing tube just rests" (has_anode: Bool) {
+  var fork = Fork([4])
+  fork.tube.clip_cathodes([3, 15])
+  fork.run(1)
+  was = copy fork.tube.charges
+  fork.tube.set_flasher(:quick)
+  if has_anode { fork.tube.clip_cathodes([]) } else { fork.tube.clip_anode(none) }
+  for _ in 0..4 * ticks_per_second {
+    expect fork.tube.beat() == :rest
+    fork.tube.tick(30)
+  }
+
+  expect fork.tube.charges.entered == was.entered
+  expect (fork.tube.charges.left == was.left) == has_anode
+}

@@ -27,7 +27,7 @@ proof fn stretch_balances(before: Tube, after: Tube, stretch: [Size]) {
     == stored_in(before, stretch)
       + inflow_to(stretch, after.glass.links, after.sparks.map(state => state.carried))
       + times_in(stretch, before.anode) * (after.charges.entered - before.charges.entered)
-      - stretch.sum(cell => if is_cathode(before, cell) { let_out(before, after, cell) } else { 0 })
+      - stretch.sum(cell => if is_outlet(before, cell) { let_out(before, after, cell) } else { 0 })
 
   if stretch.size > 0 { stretch_balances(before, after, stretch[..stretch.size - 1]) }
 }

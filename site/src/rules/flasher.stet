@@ -1,0 +1,11 @@
+// A flasher gives each of a tube's cathodes a beat in turn, and then rests for one.
+import ./tube { ticks_per_second }
+
+pub table Flasher | beat_ticks: Size {
+  off   | 0
+  quick | ticks_per_second
+  slow  | 4 * ticks_per_second
+}
+
+// What a tube's supply is doing. In a cathode's beat, this has that one's cell.
+pub type Beat = steady | cathode(Size) | rest
