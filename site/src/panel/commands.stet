@@ -87,6 +87,10 @@ pub view Help() {
         "Charge leaves by all of them, so a branch that has one can win the glow."
       </p>
       <p>
+        "Flash gives each of a tube’s − clips a beat in turn, nearest first, and then rests for one. "
+        "A long tube wants slow beats."
+      </p>
+      <p>
         "With no mouse, press Tab to reach the wall. "
         "The arrow keys then move the tool, faster with Shift, and Space holds it down."
       </p>

@@ -12,6 +12,7 @@ pub table label_of(tool: Tool) -> Str {
   :fill => "Fill"
   :pump => "Pump"
   :clip => "Clip"
+  :flash => "Flash"
 }
 
 pub table key_of(tool: Tool) -> Str {
@@ -22,6 +23,7 @@ pub table key_of(tool: Tool) -> Str {
   :fill => "f"
   :pump => "p"
   :clip => "k"
+  :flash => "l"
 }
 
 pub table hint_of(tool: Tool) -> Str {
@@ -32,6 +34,7 @@ pub table hint_of(tool: Tool) -> Str {
   :fill => "Hold on a tube to let the chosen gas in."
   :pump => "Hold on a tube to pump its gas out, until the light looks for another way."
   :clip => "Press the glass to put another − clip on it, or press a − clip to take it off."
+  :flash => "Press a tube to make it flash quickly, again for slowly, and again to stop."
 }
 
 table icon_of(tool: Tool) -> icons.Drawing {
@@ -42,6 +45,7 @@ table icon_of(tool: Tool) -> icons.Drawing {
   :fill => icons.droplet
   :pump => icons.wind
   :clip => icons.circle_minus
+  :flash => icons.siren
 }
 
 pub view Tools() {

@@ -7,5 +7,12 @@ pub table Flasher | beat_ticks: Size {
   slow  | 4 * ticks_per_second
 }
 
+// What a press turns it to.
+pub table next(flasher: Flasher) -> Flasher {
+  :off   => :quick
+  :quick => :slow
+  :slow  => :off
+}
+
 // What a tube's supply is doing. In a cathode's beat, this has that one's cell.
 pub type Beat = steady | cathode(Size) | rest

@@ -1,5 +1,6 @@
 // The bench turns presses and drags into work on the sign, by whichever tool is in hand.
 import shading { Vec2 }
+import ../rules/flasher
 import ../rules/gas { Gas }
 import ../rules/glasswork
 import ../rules/sign { Sign, keeps_books }
@@ -12,7 +13,7 @@ import ./reach
 import ./valve { Flow, Valve }
 import ./welding
 
-pub type Tool = hand | draw | bend | cut | fill | pump | clip
+pub type Tool = hand | draw | bend | cut | fill | pump | clip | flash
 
 // What the pointer is doing while it's held down.
 pub type Grip =
@@ -51,6 +52,10 @@ pub fn Bench.press(edit self, edit sign: Sign, at: Vec2, tool: Tool, kind: Gas) 
   if tool == :clip and clipping.target(sign, at) is some(spot) {
     clipping.toggle(edit sign, spot)
     @has_worked = true
+  } else if tool == :flash and reach.nearest_spot(sign, at) is some(spot) {
+    edit tube = sign.tubes[spot.tube]
+    tube.set_flasher(flasher.next(tube.flasher))
+    @has_worked = true
   }
 
   @move(edit sign, at)
@@ -64,7 +69,7 @@ fn grip_at(sign: Sign, at: Vec2, tool: Tool, kind: Gas) -> Grip {
     :cut => :cutting
     :fill => :piping(:inward(kind), none)
     :pump => :piping(:outward, none)
-    :clip => :idle
+    :clip | :flash => :idle
   }
 }
 

@@ -21,7 +21,7 @@ pub spec fn is_grip_of(grip: Grip, tool: Tool, kind: Gas) -> Bool {
     :cut => grip is :cutting
     :fill => grip is :piping(flow, _) and flow == :inward(kind)
     :pump => grip is :piping(:outward, _)
-    :clip => grip is :idle
+    :clip | :flash => grip is :idle
   }
 }
 
@@ -47,6 +47,8 @@ pub spec fn is_traced(before: Grip, after: Grip, at: Vec2) -> Bool {
 pub spec fn is_pressed(tool: Tool, grip: Grip, before: Sign, after: Sign, at: Vec2) -> Bool {
   if tool == :clip and clipping.target(before, at) is some(spot) {
     is_clipped(spot, before, after)
+  } else if tool == :flash and reach.nearest_spot(before, at) is some(spot) {
+    is_flashed(spot.tube, before, after)
   } else {
     is_dragged(grip, before, after, at, at)
   }
@@ -56,8 +58,7 @@ pub spec fn is_pressed(tool: Tool, grip: Grip, before: Sign, after: Sign, at: Ve
 pub spec fn is_dragged(grip: Grip, before: Sign, after: Sign, from: Vec2, to: Vec2) -> Bool {
   match grip {
     :cutting => cutting.is_cut(before, after, glasswork.even_points([from, to]))
-    :carrying(electrode) => spares_all_but(electrode.tube, before, after)
-      and keeps_contents(before.tubes[electrode.tube], after.tubes[electrode.tube])
+    :carrying(electrode) => is_rewired(electrode.tube, before, after)
     :bending(pull) => is_bent(pull.spot.tube, before, after)
     :idle | :touching | :drawing(_, _) | :piping(_, _) => identical(after, before)
   }
@@ -85,24 +86,43 @@ pub spec fn is_bent(index: Size, before: Sign, after: Sign) -> Bool {
   spares_all_but(index, before, after)
     and laws.keeps_shape(before.tubes[index], after.tubes[index])
     and keeps_contents(before.tubes[index], after.tubes[index])
+    and after.tubes[index].ticks_into_round == before.tubes[index].ticks_into_round
+}
+
+// Nothing changes but one tube's clips, and if they do, it starts a new round.
+pub spec fn is_rewired(index: Size, before: Sign, after: Sign) -> Bool {
+  if not spares_all_but(index, before, after) { return false }
+  (was, now) = (before.tubes[index], after.tubes[index])
+  identical(now.glass, was.glass)
+    and keeps_charge(was, now)
+    and now.flasher == was.flasher
+    and (now.ticks_into_round == 0 or identical(now, was))
 }
 
 // One cell gains a − clip or loses it, and every other clip stays where it is.
 pub spec fn is_clipped(spot: Spot, before: Sign, after: Sign) -> Bool {
-  if not spares_all_but(spot.tube, before, after) { return false }
+  if not is_rewired(spot.tube, before, after) { return false }
   (was, now) = (before.tubes[spot.tube], after.tubes[spot.tube])
-  identical(now.glass, was.glass)
-    and keeps_charge(was, now)
-    and now.anode == was.anode
-    and every cell: Size {
-      now.cathodes.has(cell) == (was.cathodes.has(cell) != (cell == spot.cell))
-    }
+  now.anode == was.anode and every cell: Size {
+    now.cathodes.has(cell) == (was.cathodes.has(cell) != (cell == spot.cell))
+  }
 }
 
 pub spec fn is_ninth_clip(spot: Spot, sign: Sign) -> Bool {
   sign.tubes.get(spot.tube) is some(tube)
     and tube.cathodes.size == 8
     and not tube.cathodes.has(spot.cell)
+}
+
+// One tube's flasher goes on to its next setting and starts a new round, and nothing else changes.
+spec fn is_flashed(index: Size, before: Sign, after: Sign) -> Bool {
+  if not spares_all_but(index, before, after) { return false }
+  (was, now) = (before.tubes[index], after.tubes[index])
+  identical(now.glass, was.glass)
+    and keeps_charge(was, now)
+    and (now.anode, now.cathodes) == (was.anode, was.cathodes)
+    and (was.flasher, now.flasher) is (:off, :quick) | (:quick, :slow) | (:slow, :off)
+    and now.ticks_into_round == 0
 }
 
 // The valve leaves the charge alone. Filling adds no gas but the one that was chosen, and pumping
@@ -115,6 +135,7 @@ pub spec fn is_piped(index: Size, flow: Flow, before: Sign, after: Sign) -> Bool
 pub spec fn is_tube_piped(flow: Flow, before: Tube, after: Tube) -> Bool {
   laws.keeps_shape(before, after)
     and keeps_charge(before, after)
+    and after.ticks_into_round == before.ticks_into_round
     and every k, cell in after.glass.cells {
       every kind: Gas {
         (had, has) = (before.glass.cells[k].mix.amount(kind), cell.mix.amount(kind))
