@@ -114,13 +114,16 @@ test "neither Clip nor Flash moves charge or lights gas" {
   expect now != was and (now.charges, now.sparks, now.glass) == (was.charges, was.sparks, was.glass)
 }
 
-test "a round starts over when the flasher is set or a clip changes, and for no other tool" {
+test "a round starts over for a new setting, a change of clips, a cut or a weld, and for no less" {
   work: List<(Tool, List<Vec2>, Size)> = [
     (:flash, [vec2(80, 45)], 0),
     (:clip, [vec2(80, 45)], 0),
     (:clip, [vec2(100, 45)], 0),
     (:hand, [vec2(100, 45), vec2(110, 45)], 0),
     (:hand, [vec2(20, 45), vec2(30, 45)], 0),
+    (:cut, [vec2(120, 45)], 0),
+    (:draw, [vec2(80, 45), vec2(80, 20)], 0),
+    (:draw, [vec2(70, 45), vec2(80, 20), vec2(90, 45)], 0),
     (:hand, [vec2(100, 45)], 150),
     (:hand, [vec2(80, 45)], 150),
     (:bend, [vec2(80, 45), vec2(80, 30)], 150),
@@ -135,8 +138,9 @@ test "a round starts over when the flasher is set or a clip changes, and for no 
   for (tool, line, ticks) in work {
     var world = copy burning
     hold_tool(edit world, tool, line)
-    world.tick()
+    if tool is :fill | :pump { world.tick() }
     world.apply(:release)
+    if tool is not :fill | :pump { world.tick() }
     expect world.sign.tubes[0].ticks_into_round == ticks + 1
   }
 }
@@ -152,4 +156,39 @@ test "a + clip that's dragged to the far end turns the beats around" {
   var world = flashing_line()
   flick_tool(edit world, :hand, [vec2(20, 45), vec2(130, 45)])
   expect clip_places(world.sign.tubes[0]) == on_line([140, 100, 60])
+}
+
+test "a flashing line that's cut and bridged again, from either side, has the round that it had" {
+  var world = flashing_line()
+  run_ticks(edit world, 150)
+  flick_tool(edit world, :cut, [vec2(80, 35), vec2(80, 55)])
+  [left, right] = copy world.sign.tubes else panic("there are two pieces")
+  expect left.anode == 0 and clip_places(left) == on_line([60])
+  expect right.anode is none and clip_places(right) == on_line([100, 140])
+
+  var sign = copy world.sign
+  for _ in 0..3 { expect tally(edit sign, 2).entered == 30 * millicoulomb }
+  expect sign.tubes[1].charges.entered == right.charges.entered and right.flasher == :quick
+
+  run_ticks(edit world, 100)
+  reading = meter.read(world.sign)
+  flick_tool(edit world, :draw, on_line(each([76, 84], [84, 76])))
+  [mended] = copy world.sign.tubes else panic("there's one tube")
+  expect mended.anode.map(cell => place_of(mended, cell)) == vec2(20, 45)
+  expect clip_places(mended) == on_line([60, 100, 140]) and meter.read(world.sign) == reading
+
+  sign = copy world.sign
+  for second in 0..8 {
+    expect tally(edit sign, 1).entered == (if second % 4 == 3 { 0 } else { 30 * millicoulomb })
+  }
+}
+
+test "undo brings back a tube at the point of its round where it was" {
+  var world = flashing_line()
+  run_ticks(edit world, 150)
+  was = copy world.sign
+  flick_tool(edit world, :flash, [vec2(80, 45)])
+  run_ticks(edit world, 30)
+  world.apply(:undo)
+  expect world.sign == was
 }

@@ -14,5 +14,8 @@ pub table next(flasher: Flasher) -> Flasher {
   :slow  => :off
 }
 
+// What two tubes have once they're bridged.
+pub fn slower(a: Flasher, b: Flasher) -> Flasher { if a.beat_ticks < b.beat_ticks { b } else { a } }
+
 // What a tube's supply is doing. In a cathode's beat, this has that one's cell.
 pub type Beat = steady | cathode(Size) | rest

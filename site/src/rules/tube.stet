@@ -68,13 +68,14 @@ pub fn Tube.wired(take glass: Glass, anode: Size?, cathodes: [Size]) -> Tube {
 }
 
 // Glass that has been cut or welded burns on with the charge and the sparks that it had. Any cells
-// and links that come after those are new, and so are empty and dark.
+// and links that come after those are new, and so are empty and dark. It starts a new round.
 pub fn Tube.remade(
   take glass: Glass,
   take stored: List<Voltage>,
   take sparks: List<Spark>,
   anode: Size?,
   cathodes: [Size],
+  flasher: Flasher,
 ) -> Tube {
   proved require glass.is_one_piece() and can_be_cathodes(cathodes, glass.cells.size)
   require stored.size <= glass.cells.size and sparks.size <= glass.links.size
@@ -82,7 +83,7 @@ pub fn Tube.remade(
 
   stored.grow_by(glass.cells.size - stored.size, 0)
   sparks.grow_by(glass.links.size - sparks.size, Spark())
-  var tube = Tube { glass, charges: Charges.holding(stored), sparks }
+  var tube = Tube { glass, charges: Charges.holding(stored), sparks, flasher }
   tube.clip_anode(anode)
   tube.clip_cathodes(cathodes)
   tube

@@ -1,6 +1,7 @@
 // Cutting takes cells out of the sign, and seals the glass on each side.
 import shading { Vec2 }
 import ../rules/charge { Voltage }
+import ../rules/flasher { Flasher }
 import ../rules/gas { Gas }
 import ../rules/glass { Cell, Glass }
 import ../rules/glasswork
@@ -44,7 +45,7 @@ pub spec fn is_cut(before: Sign, after: Sign, points: [Vec2]) -> Bool {
 }
 
 // A tube that the cut misses is just as it was. Any other tube is a piece of just one tube that it
-// met, and no gas is made.
+// met, whose flasher it has, at the start of a round. No gas is made.
 spec fn are_cut(before: [Tube], after: [Tube], points: [Vec2]) -> Bool {
   (every tube in before {
     is_met(tube, points) or any same in after { identical(same, tube) }
@@ -63,6 +64,8 @@ spec fn is_left_of(tube: Tube, source: Tube, points: [Vec2]) -> Bool {
   opaque
   if not is_met(source, points) { return identical(tube, source) }
   is_part(Remnant.of(tube), Remnant.of(source))
+    and tube.flasher == source.flasher
+    and tube.ticks_into_round == 0
     and every cell in tube.glass.cells { is_spared(cell, points) }
 }
 
@@ -88,8 +91,8 @@ fn is_spared(cell: Cell, points: [Vec2]) -> Bool {
   points.all(at => (cell.at - at).length() > cut_reach)
 }
 
-// Each piece that's left is a tube, with the gas, the charge and the electrodes that it had.
-// Returns whether the line met any glass.
+// Each piece that's left is a tube, with the gas, the charge, the electrodes and the flasher that
+// it had. Returns whether the line met any glass.
 pub fn cut(edit sign: Sign, line: [Vec2]) -> ignorable Bool {
   claim is_cut(old sign, sign, glasswork.even_points(line))
   claim result or identical(sign, old sign)
@@ -128,7 +131,7 @@ fn pieces_left(tube: Tube, points: [Vec2]) -> List<Tube> {
   claim stored_in(result) <= tube.charges.stored.sum() and left_from(result) == 0
 
   is_kept = tube.glass.cells.map(cell => is_spared(cell, points))
-  swept(pieces_of(part(Remnant.of(tube), is_kept)))
+  swept(pieces_of(part(Remnant.of(tube), is_kept), tube.flasher))
 }
 
 fn swept(take pieces: List<Tube>) -> List<Tube> {
@@ -142,7 +145,8 @@ fn swept(take pieces: List<Tube>) -> List<Tube> {
   pieces.filter(piece => piece.glass.cells.count(cell => not cell.is_painted) >= smallest_piece)
 }
 
-fn pieces_of(take remnant: Remnant) -> List<Tube> {
+fn pieces_of(take remnant: Remnant, flasher: Flasher) -> List<Tube> {
+  claim every piece in result { piece.flasher == flasher and piece.ticks_into_round == 0 }
   claim every piece in result {
     piece.charges.left == 0 and is_part(Remnant.of(piece), old remnant)
   }
@@ -173,7 +177,9 @@ fn pieces_of(take remnant: Remnant) -> List<Tube> {
 
     proof stored_kept_or_not(rest.stored, is_joined, is_apart)
     found = part(rest, is_joined)
-    pieces.push(Tube.remade(found.glass, found.stored, found.sparks, found.anode, found.cathodes))
+    pieces.push(
+      Tube.remade(found.glass, found.stored, found.sparks, found.anode, found.cathodes, flasher)
+    )
     rest = part(rest, is_apart)
   }
 

@@ -45,7 +45,14 @@ test "a sweep along a tube takes it all away, crumbs included" {
 // next, and `shortcuts` join others too.
 type Id = Size where it < 16
 type Cathodes = List<Id> where it.size <= 8
-data Maze { shortcuts: List<(Id, Id)>, painted: List<Id>, anode: Id, cathodes: Cathodes }
+
+data Maze {
+  shortcuts: List<(Id, Id)>,
+  painted: List<Id>,
+  anode: Id,
+  cathodes: Cathodes,
+  flasher: Flasher,
+}
 
 fn Maze.cell(self, id: Size) -> Cell {
   Cell {
@@ -83,7 +90,7 @@ fn Maze.tube(self, ids: [Size]) -> Tube {
   }
 
   cathodes = List<Size>.filled_by(ids.size, k => k).filter(k => @cathodes.any(id => id == ids[k]))
-  Tube.remade(glass, ids.map(charge_of), sparks, ids.find(@anode), cathodes)
+  Tube.remade(glass, ids.map(charge_of), sparks, ids.find(@anode), cathodes, @flasher)
 }
 
 // Each cell takes the lowest id that it can reach, and those with the same one are a piece.
@@ -104,7 +111,7 @@ fn Maze.pieces(self, ids: [Size]) -> List<List<Size>> {
 
 type Snips = List<Id> where it.size <= 4
 
-test "cuts leave the same glass, gas, charge and clips as a plain model" (
+test "cuts leave the same glass, gas, charge, clips and flasher as a plain model" (
   maze: Maze,
   snips: Snips,
 ) {

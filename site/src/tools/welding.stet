@@ -1,6 +1,7 @@
 // Turns a drawn line into glass. It's welded to a tube only where it starts or stops on one, so a
 // line that crosses a tube passes over it and stays sealed.
 import shading { Vec2, vec2 }
+import ../rules/flasher
 import ../rules/gas { Gas, Mix }
 import ../rules/glass { Cell, Glass }
 import ../rules/glasswork { spacing }
@@ -89,6 +90,19 @@ spec fn is_made_of(made: Tube, welded: [Tube], kind: Gas) -> Bool {
     and (every k, charge in made.charges.stored { charge == (stored.get(k) else 0) })
     and (every k, state in made.sparks { state == (sparks.get(k) else Spark()) })
     and has_clips_of(made, welded)
+    and has_flasher_of(made, welded)
+}
+
+// It's slow if either was, or else quick if either was, and starts a new round.
+spec fn has_flasher_of(made: Tube, welded: [Tube]) -> Bool {
+  made.ticks_into_round == 0
+    and if any tube in welded { tube.flasher == :slow } {
+      made.flasher == :slow
+    } else if any tube in welded { tube.flasher == :quick } {
+      made.flasher == :quick
+    } else {
+      made.flasher == :off
+    }
 }
 
 // A weld within a tube keeps its clips, of which only one at a tube's end may move. A bridge keeps
@@ -229,7 +243,7 @@ fn extended(tube: Tube, cell: Size, line: [Vec2], kind: Gas) -> Tube {
   ends = glasswork.lay(edit glass, line, kind, from: cell)
   anode = tube.anode.map(was => if was == tip { ends.last } else { was })
   cathodes = tube.cathodes.map(was => if was == tip { ends.last } else { was })
-  Tube.remade(glass, tube.charges.stored, tube.sparks, anode, cathodes)
+  Tube.remade(glass, tube.charges.stored, tube.sparks, anode, cathodes, tube.flasher)
 }
 
 // Two tubes that are bridged become one.
@@ -246,7 +260,9 @@ fn bridged(sign: Sign, start: Spot, stop: Spot, line: [Vec2], kind: Gas) -> Tube
   var glass = first.glass
   if start.tube == stop.tube {
     _ = glasswork.lay(edit glass, line, kind, from: start.cell, to: stop.cell)
-    return Tube.remade(glass, first.charges.stored, first.sparks, first.anode, first.cathodes)
+    return Tube.remade(
+      glass, first.charges.stored, first.sparks, first.anode, first.cathodes, first.flasher,
+    )
   }
 
   offset = glass.absorb(second.glass)
@@ -261,7 +277,8 @@ fn bridged(sign: Sign, start: Spot, stop: Spot, line: [Vec2], kind: Gas) -> Tube
   }
 
   stored = first.charges.stored + second.charges.stored
-  Tube.remade(glass, stored, first.sparks + second.sparks, anode, cathodes)
+  setting = flasher.slower(first.flasher, second.flasher)
+  Tube.remade(glass, stored, first.sparks + second.sparks, anode, cathodes, setting)
 }
 
 fn all_clips(first: Tube, second: Tube) -> (Size?, List<Size>) {

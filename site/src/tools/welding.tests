@@ -1,3 +1,4 @@
+import ../rules/flasher { Flasher }
 import ../rules/gas { Mix }
 import ../rules/meter
 import ../rules/sign { run }
@@ -281,4 +282,22 @@ test "a bridge may make eight − clips but not nine, and a loop doesn't count i
   sign.tubes[0].clip_cathodes([])
   draw(edit sign, [vec2(40, 30), vec2(40, 50)], :neon)
   expect sign.tubes.map(tube => tube.cathodes.size) == [8]
+}
+
+fn bridged_flasher(upper: Flasher, lower: Flasher) -> Flasher {
+  var sign = two_tubes()
+  sign.tubes[0].set_flasher(upper)
+  sign.tubes[1].set_flasher(lower)
+  draw(edit sign, [vec2(40, 30), vec2(40, 50)], :neon) catch Refusal(_) { panic("it fits") }
+  sign.tubes[0].flasher
+}
+
+test bridged_flasher {
+  :off, :off     => :off
+  :off, :quick   => :quick
+  :quick, :off   => :quick
+  :quick, :quick => :quick
+  :off, :slow    => :slow
+  :quick, :slow  => :slow
+  :slow, :quick  => :slow
 }
