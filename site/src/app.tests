@@ -640,3 +640,56 @@ test "Clip puts − clips on, and says why it won't put on a ninth" {
     expect color_at(tab, 1.4, y).b > color_at(tab, 1.4, y).r + 80
   }
 }
+
+// What goes in, to the nearest five millicoulombs, in the middle half of each of the next seconds.
+fn intake_by_second(tab: test_tabs.BrowserTab, seconds: Size) -> List<Int> {
+  List.filled_by(seconds, _ => {
+    wait(250ms)
+    before = meter_figures(tab)[0]
+    wait(500ms)
+    taken = meter_figures(tab)[0] - before
+    wait(250ms)
+    (taken + 2) / 5 * 5
+  })
+}
+
+test "a flashing tree starts from its first beat after a reload, and is the same in a second tab" {
+  set_time_limit(8m)
+  tab = open_street()
+  tab.click("Signs")
+  tab.click("A bare wall")
+  tab.click("Krypton")
+  drag(tab, [(35, 85), (35, 10)])
+  tips: List<(F32, F32)> = [(10, 45), (60, 35), (15, 25), (55, 15)]
+  for k, tip in tips { drag(tab, [(35, 65 - F32(k) * 10), tip]) }
+  tab.click("Clip")
+  for tip in tips { drag(tab, [tip]) }
+  tab.click("Flash")
+  drag(tab, [(35, 75)])
+  wait(2500ms)
+
+  tab.reload()
+  tab.set_gpu_drawing(false)
+  expect intake_by_second(tab, 7) == [15, 15, 15, 15, 15, 0, 15]
+
+  second = open_street()
+  wait(800ms)
+  develop(second)
+  expect color_at(second, 22.5, 55).is_glowing() and not color_at(second, 35, 30).is_glowing()
+
+  // The first tab follows a change that's made in the second.
+  second.press("k")
+  for tip in tips[1..] { drag(second, [tip]) }
+  expect intake_by_second(tab, 4) == [15, 15, 0, 15]
+}
+
+test "a sign that was saved before there were flashers opens, and burns steadily" {
+  set_time_limit(8m)
+  tab = open_street()
+  cell = `{"at":{"x":1,"y":2},"mix":{"amounts":[1000000,0,0,0,0,0]},"is_painted":false}`
+  tube = `{"cells":[` + "{cell},{cell}" + `],"links":[{"a":0,"b":1}],"anode":0,"cathode":1}`
+  tab.store(:local, "sign", `{"tubes":[` + tube + "]}", is_heard: false)
+  tab.reload()
+  tab.set_gpu_drawing(false)
+  expect intake_by_second(tab, 6) == List.filled(6, 15) and meter_figures(tab)[2] <= 1
+}

@@ -28,7 +28,7 @@ test "a sign that was cut as it burned comes back with nothing on its meter" {
   expect read_back(json.encode(saved(sign))) == Sign { tubes: [two_tubes().tubes[1]] }
 }
 
-// A tube of two neon cells, as it's saved today.
+// A tube of two neon cells, as it was first saved.
 fn two_cells(links: Str, clips: Str = "") -> Text {
   cell = `{"at":{"x":1,"y":2},"mix":{"amounts":[1000000,0,0,0,0,0]}}`
   `{"tubes":[{"cells":[` + "{cell},{cell}" + `],"links":[` + "{links}]{clips}" + `}]}`
@@ -49,4 +49,32 @@ test "whatever was saved, a sign that's restored can burn" (found: SavedSign) {
   var sign = found.restored() else return
   sign.tick(30)
   expect sign.tubes.size == found.tubes.size
+}
+
+test "a flashing tube comes back with its − clips, at the start of its round" (flasher: Flasher) {
+  var sign = two_tubes()
+  sign.tubes[0].clip_anode(8)
+  sign.tubes[0].clip_cathodes([1, 3, 5, 7, 9, 11, 13, 20])
+  sign.tubes[0].set_flasher(flasher)
+  fresh = copy sign
+  run(edit sign, 2)
+  expect read_back(json.encode(saved(sign))) == fresh
+}
+
+test "a sign that was saved before there were flashers has its clips where they were, and none" {
+  cases: List<(Str, List<Size>)> = [("0", [0]), ("null", [])]
+  for (cathode, cathodes) in cases {
+    text = two_cells(`{"a":0,"b":1}`, clips: `,"anode":1,"cathode":` + cathode)
+    [tube] = (read_back(text) else panic("it's sound")).tubes else panic("there's one tube")
+    expect tube.anode == 1 and tube.cathodes == cathodes and tube.flasher == :off
+  }
+}
+
+test "a saved tube is refused if its − clips are too many, share a cell or aren't on its glass" {
+  var found = saved(two_tubes())
+  found.tubes[0].other_cathodes = [0, 1, 2, 3, 4, 5, 6]
+  expect found.restored() is not none
+
+  found.tubes[0].other_cathodes = each([0, 1, 2, 3, 4, 5, 6, 7], [20], [3, 3], [21])
+  expect found.restored() is none
 }

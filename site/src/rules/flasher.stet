@@ -1,4 +1,5 @@
 // A flasher gives each of a tube's cathodes a beat in turn, and then rests for one.
+import json { Json }
 import ./tube { ticks_per_second }
 
 pub table Flasher | beat_ticks: Size {
@@ -6,6 +7,8 @@ pub table Flasher | beat_ticks: Size {
   quick | ticks_per_second
   slow  | 4 * ticks_per_second
 }
+
+pub Flasher is Json
 
 // What a press turns it to.
 pub table next(flasher: Flasher) -> Flasher {

@@ -58,10 +58,16 @@ pub fn Tube.new(take glass: Glass) -> Tube {
   Tube { charges: Charges(glass.cells.size), sparks: List.filled(glass.links.size, Spark()), glass }
 }
 
-pub fn Tube.wired(take glass: Glass, anode: Size?, cathodes: [Size]) -> Tube {
+pub fn Tube.wired(
+  take glass: Glass,
+  anode: Size?,
+  cathodes: [Size],
+  flasher: Flasher = :off,
+) -> Tube {
   proved require glass.is_one_piece() and can_be_cathodes(cathodes, glass.cells.size)
 
   var tube = Tube(glass)
+  tube.set_flasher(flasher)
   tube.clip_anode(anode)
   tube.clip_cathodes(cathodes)
   tube
