@@ -693,3 +693,41 @@ test "a sign that was saved before there were flashers opens, and burns steadily
   tab.set_gpu_drawing(false)
   expect intake_by_second(tab, 6) == List.filled(6, 15) and meter_figures(tab)[2] <= 1
 }
+
+fn has_halo(tab: test_tabs.BrowserTab, x: F32) -> Bool { color_at(tab, x, 42.6).g > 180 }
+
+// The line's supply is at x = 75. It has a dot at its middle, and a gap beside that.
+fn flasher_lamps(tab: test_tabs.BrowserTab) -> List<Bool> {
+  [75, 76.3].map(x => color_at(tab, F32(x), -7.3).g > 120)
+}
+
+test "a ring shows which − clip has the beat, and the supply shows its flasher's setting" {
+  set_time_limit(8m)
+  tab = open_street()
+  tab.click("Signs")
+  tab.click("A bare wall")
+  tab.click("Neon")
+  drag(tab, [(18, 45), (138, 45)])
+  tab.press("k")
+  drag(tab, [(60, 45)])
+  tab.press("l")
+  expect tab.has_text(css(".captions"), "Press a tube to make it flash quickly")
+  drag(tab, [(80, 45)])
+  for halos in [[true, false], [false, true], [false, false]] {
+    wait(500ms)
+    develop(tab)
+    expect [has_halo(tab, 60), has_halo(tab, 138)] == halos and flasher_lamps(tab) == [true, false]
+    wait(465ms)
+  }
+
+  for (halo, lamps) in [(true, [true, true]), (false, [false, false])] {
+    drag(tab, [(80, 45)])
+    wait(1500ms)
+    develop(tab)
+    expect has_halo(tab, 60) == halo and not has_halo(tab, 138) and flasher_lamps(tab) == lamps
+  }
+
+  tab.click("Help")
+  expect tab.has_text(css("dialog"), "Clip puts up to eight − clips on a tube")
+  expect tab.has_text(css("dialog"), "The clip whose beat it is has a white ring.")
+}

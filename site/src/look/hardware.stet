@@ -1,7 +1,10 @@
 // The rail, the supplies on it, their cables, and the clips that hold those to the glass.
 import gpu
 import graphics { RenderPass }
-import shading { Quad, Rgb, Rgba, Vec2, abs, fract, gray, rgb, saturate, smoothstep, step, vec2 }
+import shading {
+  Quad, Rgb, Rgba, Vec2, abs, fract, gray, rgb, saturate, smoothstep, step, transparent, vec2,
+}
+import ../rules/flasher { Flasher }
 import ../rules/sign { Sign }
 import ../rules/spark
 import ../rules/tube { Pole, Tube }
@@ -13,11 +16,20 @@ const supply_half_size = vec2(4.3, 2.1)
 const cable_radius: F32 = 0.17
 const segments_per_cable = 20
 const clip_radius: F32 = 1.55
+const halo_radius: F32 = 2.4
 
 // `load` is how much of its meter is lit, from 0 to 1.
-data Supply { at: Vec2, load: F32 }
+data Supply { at: Vec2, load: F32, flasher: Flasher }
 data Segment { from: Vec2, to: Vec2, sheath: Rgb }
-data Clip { at: Vec2, is_anode: Bool, enamel: Rgb }
+
+// In one − clip's beat, the others on its tube are waiting.
+data Clip {
+  at: Vec2,
+  is_anode: Bool,
+  enamel: Rgb,
+  has_beat: Bool = false,
+  is_waiting: Bool = false,
+}
 
 // These are the parts that the glass hangs in front of.
 pub fn draw_behind(edit pass: RenderPass, sign: Sign, leads: [Lead], lighting: Lighting) {
@@ -39,6 +51,7 @@ pub fn draw_behind(edit pass: RenderPass, sign: Sign, leads: [Lead], lighting: L
     gpu.Buffer.of(List.filled_by(places.size, k => Supply {
       at: places[k],
       load: load_of(sign.tubes[k]),
+      flasher: sign.tubes[k].flasher,
     })),
     :alpha,
     supply => Quad.square(supply.at, supply_half_size.x + 1),
@@ -46,11 +59,11 @@ pub fn draw_behind(edit pass: RenderPass, sign: Sign, leads: [Lead], lighting: L
   )
 }
 
-pub fn draw_clips(edit pass: RenderPass, leads: [Lead], lighting: Lighting) {
+pub fn draw_clips(edit pass: RenderPass, sign: Sign, leads: [Lead], lighting: Lighting) {
   pass.draw_quads(
-    gpu.Buffer.of(leads.map(lead => clip_of(lead))),
+    gpu.Buffer.of(leads.map(lead => clip_of(lead, sign)).sorted_by(clip => clip.has_beat)),
     :alpha,
-    clip => Quad.square(clip.at, clip_radius + 0.5),
+    clip => Quad.square(clip.at, halo_radius + 1),
     (pixel, clip) => clip.color_at(pixel.position_2d(), lighting),
   )
 }
@@ -71,9 +84,15 @@ table enamel_of(pole: Pole) -> Rgb {
   :cathode => rgb(0.04, 0.2, 0.9)
 }
 
-fn clip_of(lead: Lead) -> Clip {
+fn clip_of(lead: Lead, sign: Sign) -> Clip {
   pole = lead.electrode.pole
-  Clip { at: lead.to, is_anode: pole == :anode, enamel: enamel_of(pole) }
+  var clip = Clip { at: lead.to, is_anode: pole == :anode, enamel: enamel_of(pole) }
+  if pole == :cathode and sign.tubes[lead.electrode.tube].beat() is :cathode(cell) {
+    clip.has_beat = lead.electrode.cell == cell
+    clip.is_waiting = not clip.has_beat
+  }
+
+  clip
 }
 
 // A cable keeps to the shadows unless it's loose, when it shows which supply it comes from.
@@ -113,10 +132,23 @@ fn Supply.color_at(self, at: Vec2, lighting: Lighting) -> Rgba {
     smoothstep(0.42, 0.3, abs(fract(position * 8) - 0.5)) * smoothstep(0.6, 0.45, abs(offset.y))
   is_on = step((position * 8).floor() + 0.5, @load * 8)
   meter = rgb(1, 0.42, 0.06) * (lamp * (0.02 + is_on * 0.9))
-  casing.mix(meter, in_window).with_alpha(lighting.coverage(outside))
+  body = casing.mix(meter, in_window).with_alpha(lighting.coverage(outside))
+  if outside > 0.3 { @flasher_lamps(offset - vec2(0, -3.3), lighting) } else { body }
 }
 
-// A black cap, with a red ring and a plus for the anode, or a blue ring and a minus.
+// Above the supply, a quick flasher has three green dots and a slow one has a long blue dash.
+fn Supply.flasher_lamps(self, offset: Vec2, lighting: Lighting) -> Rgba {
+  dots = vec2(min(abs(offset.x), abs(abs(offset.x) - 2.6)), offset.y).length()
+  dash = vec2(max(abs(offset.x) - 2.6, 0), offset.y).length()
+  match @flasher {
+    :off => transparent
+    :quick => rgb(0.1, 1, 0.2).with_alpha(lighting.coverage(dots - 0.7))
+    :slow => rgb(0.15, 0.6, 1).with_alpha(lighting.coverage(dash - 0.7))
+  }
+}
+
+// A black cap, with a red ring and a plus for the anode, or a blue ring and a minus. It has a white
+// halo in its beat, and is dim while it waits for one.
 fn Clip.color_at(self, at: Vec2, lighting: Lighting) -> Rgba {
   offset = (at - @at).abs()
   minus = max(offset.x - 0.75, offset.y - 0.17)
@@ -124,5 +156,11 @@ fn Clip.color_at(self, at: Vec2, lighting: Lighting) -> Rgba {
   mark = lighting.coverage(if @is_anode { plus } else { minus })
   ring = lighting.coverage(clip_radius - 0.3 - offset.length())
   color = (lighting.on(at) * 0.03).mix(@enamel, ring).mix(gray(0.9), mark)
-  color.with_alpha(lighting.coverage(offset.length() - clip_radius))
+  if @has_beat and offset.length() > clip_radius + 0.3 {
+    return gray(1).with_alpha(lighting.coverage(abs(offset.length() - halo_radius) - 0.25))
+  }
+
+  (color * (if @is_waiting { 0.3 } else { 1 })).with_alpha(
+    lighting.coverage(offset.length() - clip_radius)
+  )
 }

@@ -40,7 +40,7 @@ pub fn draw(world: World, canvas: HTMLCanvasElement) {
     })
 
     // These go over the glare, so that they're easy to find.
-    hardware.draw_clips(edit pass, leads, lighting)
+    hardware.draw_clips(edit pass, world.sign, leads, lighting)
     wings.draw(edit pass, world.swarm, lighting)
     cursor.draw(edit pass, world, lighting)
   })

@@ -88,7 +88,8 @@ pub view Help() {
       </p>
       <p>
         "Flash gives each of a tube’s − clips a beat in turn, nearest first, and then rests for one. "
-        "A long tube wants slow beats."
+        "The clip whose beat it is has a white ring. "
+        "The supply shows dots for quick beats, and a dash for the slow ones that a long tube wants."
       </p>
       <p>
         "With no mouse, press Tab to reach the wall. "
