@@ -1,10 +1,11 @@
 // The signs that the shop has made already.
 import shading { Vec2, vec2 }
+import ../rules/flasher { Flasher }
 import ../rules/gas { Gas, Mix }
 import ../rules/glass { Glass }
 import ../rules/glasswork
 import ../rules/sign { Sign }
-import ../rules/tube { Milliamps, Tube }
+import ../rules/tube { Milliamps, Tube, can_be_cathodes }
 import ./honeycomb
 import ./lettering
 import ./pattern { Leg }
@@ -15,6 +16,7 @@ pub table Design | title: Str        | limit: Milliamps {
   tattoo         | "Tattoo parlor"   | 70
   storm          | "Thunderstorm"    | 35
   hive           | "Honeycomb"       | 50
+  tiki           | "Tiki bar"        | 40
   bare           | "A bare wall"     | 30
 }
 
@@ -26,6 +28,7 @@ pub fn Design.sign(self) -> Sign {
     :hive => Sign {
       tubes: [honeycomb.tube(vec2(80, 35)), word(:mercury, "HONEY", vec2(80, 80), 13)],
     }
+    :tiki => tiki()
     :bare => Sign {}
   }
 }
@@ -51,6 +54,28 @@ fn shape(kind: Gas, trunk: Str, branches: [Str] = []) -> Tube {
 
 fn word(kind: Gas, text: Str, center: Vec2, height: F32) -> Tube {
   tube_of(kind, lettering.spell(text, center, height))
+}
+
+// Gives a tube a flasher, and a − clip at each of these places instead of the one that it had.
+fn flashing(take tube: Tube, flasher: Flasher, places: [Vec2]) -> Tube {
+  cells = places.map(
+    at => glasswork.cells_near(tube.glass, at, 0.1).first() else panic("a clip is off the glass")
+  )
+  if not can_be_cathodes(cells, tube.glass.cells.size) { panic("a pattern's clips don't fit") }
+  tube.clip_cathodes(cells)
+  tube.set_flasher(flasher)
+  tube
+}
+
+// A word spells itself out if it has a − clip where each letter ends.
+fn spelling(kind: Gas, text: Str, center: Vec2, height: F32, flasher: Flasher) -> Tube {
+  legs = lettering.spell(text, center, height)
+  ends = List.filled_by(text.size, k => {
+    line = legs[lettering.spell(text[..k + 1], center, height).size - 1].line
+    line[line.size - 1]
+  })
+
+  flashing(tube_of(kind, legs), flasher, ends)
 }
 
 fn diner() -> Sign {
@@ -117,4 +142,31 @@ fn storm() -> Sign {
   hills =
     shape(:krypton, "M 6,88 Q 22,72 38,84 Q 50,78 64,89 M 96,89 Q 114,74 128,84 Q 142,76 154,88")
   Sign { tubes: [cloud, bolts, house, hills] }
+}
+
+// The palm's trunk curls over at the top, so each frond is farther along it than the last.
+fn tiki() -> Sign {
+  palm = shape(:krypton, "M 30,80 Q 27,55 36,34 Q 37,27 42,28 L 45,31 Q 62,35 61,56", [
+    "M 35.2,36 Q 20,32 13,50",
+    "M 36.4,32 Q 22,18 9,28",
+    "M 38,29 Q 35,13 23,8",
+    "M 41,28 Q 46,12 59,9",
+    "M 44,30 Q 59,18 70,31",
+  ])
+  tips = [vec2(13, 50), vec2(9, 28), vec2(23, 8), vec2(59, 9), vec2(70, 31), vec2(61, 56)]
+  island = shape(:sodium, "M 6,88 Q 32,77 60,88")
+  sea = shape(:mercury, """
+    M 66,86 Q 77,88 81,79 Q 85,87 92,86 Q 100,87 104,79 Q 108,87 115,86 Q 123,87 127,79
+    Q 131,87 138,86 Q 146,87 152,81
+    """)
+  tiki = spelling(:neon, "TIKI", vec2(116, 26), 22, :quick)
+  Sign {
+    tubes: [
+      flashing(palm, :quick, tips),
+      tiki,
+      word(:helium, "BAR", vec2(113, 58), 17),
+      island,
+      sea,
+    ],
+  }
 }

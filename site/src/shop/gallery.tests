@@ -1,5 +1,6 @@
 import ../rules/glasswork
 import ../rules/sign { run }
+import ../rules/spark
 import ../tools/welding
 
 test "every tube is in one piece, has forks of three arms, and fits the limits" (design: Design) {
@@ -41,4 +42,30 @@ test "a tube with one − clip and no flasher burns exactly as it always has" {
   set_time_limit(2m)
   prints = [Design.diner, :tattoo, :storm, :hive].map(it => fingerprint(it.sign(), it.limit, 360))
   expect prints == [785431544, 155135904, 79659491, 770752421]
+}
+
+// Where the light ends in a tube that has no loops, apart from at its + clip.
+fn glowing_ends(tube: Tube) -> List<Vec2> {
+  var arms = List.filled(tube.glass.cells.size, 0)
+  for k, link in tube.glass.links {
+    if tube.sparks[k].carried.abs() < 8 * spark.milliamp { continue }
+    arms[link.a] += 1
+    arms[link.b] += 1
+  }
+
+  List<Size>
+    .filled_by(arms.size, cell => cell)
+    .filter(cell => arms[cell] == 1 and cell != tube.anode)
+    .map(cell => tube.glass.cells[cell].at.map(it => it.round()))
+}
+
+test "the tiki bar's word spells itself out, and its palm's fronds light from left to right" {
+  fronds = [vec2(13, 50), vec2(9, 28), vec2(23, 8), vec2(59, 9), vec2(70, 31), vec2(61, 56)]
+  letters = [vec2(99, 37), vec2(115, 15), vec2(131, 37), vec2(140, 15)]
+  var sign = Design.tiki.sign()
+  for second in 0..15 {
+    for _ in 0..tube.ticks_per_second { sign.tick(Design.tiki.limit) }
+    expect glowing_ends(sign.tubes[0]) == fronds.chunk_up_to(second % 7, 1)
+    expect glowing_ends(sign.tubes[1]) == letters.chunk_up_to(second % 5, 1)
+  }
 }
