@@ -62,7 +62,8 @@ canvas:focus-visible + .steering { display: block; }
 .help p { color: inherit; }
 .help dl.shortcuts { display: grid; grid-template-columns: repeat(auto-fill, minmax(10.5rem, 1fr)); gap: 0 1.5rem; margin-block: 1rem; }
 
-@media (max-width: 920px) {
+/* These are the widths at which the dock would just fail to fit on one line. */
+@media (max-width: 990px), (1240px < width <= 1390px) {
   :root { --font-size: 14px; --spacing: 3.5px; }
   .dock { column-gap: 0.4rem; padding-inline: 0.3rem; }
   .dock input[type="range"] { width: 4rem; }
@@ -75,6 +76,6 @@ canvas:focus-visible + .steering { display: block; }
 }
 
 /* Here the dock wraps, and the pavement is too shallow to hold it. */
-@media (max-width: 780px) and (max-height: 480px) {
+@media (max-width: 843px) and (max-height: 480px) {
   canvas, .steering { height: calc(100% - 40px); }
 }

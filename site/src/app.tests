@@ -386,9 +386,21 @@ test "on a small phone that's turned sideways, the controls leave the wall clear
 test "the controls leave the wall clear, in a window of any size from a small phone's up" {
   set_time_limit(8m)
   tab = open_street()
-  for width in [320, 400, 480, 568, 667, 740, 800, 921, 1241] {
+  for width in [320, 400, 480, 568, 667, 740, 800, 844, 921, 991, 1241, 1391] {
     for height in [320, 360, 400, 480, 481, 720] {
       if max(width, height) >= 480 { expect dock_top(tab, width, height) >= stage.ground_y - 2 }
+    }
+  }
+}
+
+test "every tool's button is in view on a small phone, and has its name on a laptop" {
+  set_time_limit(8m)
+  tab = open_street()
+  for (width, height, least_width) in [(320, 568, 28.0), (1280, 720, 50.0)] {
+    tab.resize(width, height)
+    for tool in Tool.all {
+      button = tab.bounding_box(toolbox.label_of(tool))
+      expect button.x >= 0 and button.x + button.width <= F64(width) and button.width > least_width
     }
   }
 }
