@@ -59,6 +59,7 @@ canvas:focus-visible + .steering { display: block; }
 }
 
 .help { width: 40rem; }
+.help h2 { outline: none; }
 .help p { color: inherit; }
 .help dl.shortcuts { display: grid; grid-template-columns: repeat(auto-fill, minmax(10.5rem, 1fr)); gap: 0 1.5rem; margin-block: 1rem; }
 

@@ -743,3 +743,11 @@ test "a ring shows which − clip has the beat, and the supply shows its flasher
   expect tab.has_text(css("dialog"), "Clip puts up to eight − clips on a tube")
   expect tab.has_text(css("dialog"), "The clip whose beat it is has a white ring.")
 }
+
+test "on a phone, the help opens at its top" {
+  set_time_limit(8m)
+  tab = open_street()
+  tab.resize(320, 568)
+  tab.click("Help")
+  expect tab.bounding_box(css("dialog h2")).y > 0
+}

@@ -72,7 +72,8 @@ pub view Commands(can_undo: Bool, can_redo: Bool) {
 pub view Help() {
   if @shows_help {
     <dialog.Dialog class="help" aria-label="How it works" on.close={@shows_help = false}>
-      <h2>"Bending a Neon Sign"</h2>
+      // Without the focus here, a short window would open it scrolled down to its button.
+      <h2 tabindex="-1" autofocus>"Bending a Neon Sign"</h2>
       <p>
         "Charge enters each tube at its + clip, and hops toward lower voltage until it leaves at a − clip. "
         "Dark gas lights when the voltage across it passes its threshold."
