@@ -239,3 +239,26 @@ pub proof fn walled_off_stretch_keeps_its_charge(
 pub spec fn stored_in(tube: Tube, stretch: [Size]) -> Int {
   stretch.sum(cell => tube.charges.stored.get(cell) else 0)
 }
+
+// It also follows that a whole round gives each cathode just one beat, in their order, and then
+// rests for one and starts over. `round` has the tube before each of its ticks, and after the last.
+pub proof fn round_gives_each_cathode_one_beat(round: [Tube]) {
+  require round.size > 0 and round.size == round_length(round[0]) + 1
+  require round[0].flasher != :off and round[0].anode is not none
+  require round[0].ticks_into_round == 0
+  require every tick in 1..round.size {
+    keeps_shape(round[tick - 1], round[tick]) and keeps_time(round[tick - 1], round[tick])
+  }
+
+  spec (cathodes, beat) = (round[0].cathodes, beat_length(round[0]))
+  claim every tick in 0..cathodes.size * beat {
+    not is_resting(round[tick]) and every k, cell in cathodes {
+      is_outlet(round[tick], cell) == (k * beat <= tick < (k + 1) * beat)
+    }
+  }
+
+  claim every tick in cathodes.size * beat..round.size - 1 { is_resting(round[tick]) }
+  claim round[round.size - 1].ticks_into_round == 0
+
+  counts_ticks(round[..round.size - 1])
+}

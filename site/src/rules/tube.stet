@@ -65,6 +65,7 @@ pub fn Tube.wired(
   flasher: Flasher = :off,
 ) -> Tube {
   proved require glass.is_one_piece() and can_be_cathodes(cathodes, glass.cells.size)
+  claim is_permutation(result.cathodes, cathodes) and result.is_in_order()
 
   var tube = Tube(glass)
   tube.set_flasher(flasher)
@@ -86,6 +87,7 @@ pub fn Tube.remade(
   proved require glass.is_one_piece() and can_be_cathodes(cathodes, glass.cells.size)
   require stored.size <= glass.cells.size and sparks.size <= glass.links.size
   claim result.charges.entered == old stored.sum() and result.charges.left == 0
+  claim is_permutation(result.cathodes, cathodes) and result.is_in_order()
 
   stored.grow_by(glass.cells.size - stored.size, 0)
   sparks.grow_by(glass.links.size - sparks.size, Spark())
@@ -97,6 +99,7 @@ pub fn Tube.remade(
 
 pub fn Tube.clip_anode(edit self, cell: Size?) {
   require if cell is some(index) { index < @glass.cells.size }
+  claim @is_in_order()
 
   @anode = cell
   @start_round()
@@ -104,6 +107,7 @@ pub fn Tube.clip_anode(edit self, cell: Size?) {
 
 pub fn Tube.clip_cathodes(edit self, cells: [Size]) {
   proved require can_be_cathodes(cells, @glass.cells.size)
+  claim is_permutation(@cathodes, cells) and @is_in_order()
 
   (@cathodes, @ticks_into_round) = (cells, 0)
   @start_round()
@@ -114,19 +118,29 @@ pub fn Tube.set_flasher(edit self, flasher: Flasher) {
 }
 
 // The cathode that's the fewest links from the anode goes first. A tie goes to the earlier cell.
+pub spec fn Tube.is_in_order(self) -> Bool {
+  steps = steps_from_anode(@glass, @anode)
+  every k in 1..@cathodes.size {
+    (earlier, later) = (@cathodes[k - 1], @cathodes[k])
+    steps[earlier] < steps[later] or (steps[earlier] == steps[later] and earlier < later)
+  }
+}
+
 fn Tube.start_round(edit self) {
   claim identical(self, Tube { ..old self, cathodes: @cathodes, ticks_into_round: 0 })
-  claim is_permutation(@cathodes, old @cathodes)
+  claim is_permutation(@cathodes, old @cathodes) and @is_in_order()
 
-  steps = @steps_from_anode()
+  steps = steps_from_anode(@glass, @anode)
   @cathodes.sort_by(cell => (steps[cell], cell))
   @ticks_into_round = 0
 }
 
 // While the anode is loose, every cell ties.
-fn Tube.steps_from_anode(self) -> List<Size> {
-  anode = @anode else return List.filled(@glass.cells.size, 0)
-  glasswork.steps_from(@glass, anode).map(steps => steps else panic("a tube is all in one piece"))
+fn steps_from_anode(glass: Glass, anode: Size?) -> List<Size> {
+  claim result.size == glass.cells.size
+
+  start = anode else return List.filled(glass.cells.size, 0)
+  glasswork.steps_from(glass, start).map(steps => steps else panic("a tube is all in one piece"))
 }
 
 pub fn Tube.beat(self) -> Beat {
@@ -168,7 +182,7 @@ pub fn Tube.tick(edit self, limit: Milliamps, touched: [Size] = []) {
   }
 
   @excite(touched)
-  @conduct(if @beat() == :rest { 0 } else { limit }, @shares())
+  @conduct(limit, @shares())
   @glass.diffuse()
   if @flasher != :off {
     @ticks_into_round = (@ticks_into_round + 1) % ((@cathodes.size + 1) * @flasher.beat_ticks)
@@ -199,7 +213,7 @@ fn Tube.conduct(edit self, limit: Milliamps, shares: [Share]) {
     if laws.is_cut_off(old self, cell) { @charges.stored[cell] == (old @charges.stored)[cell] }
   }
 
-  claim laws.every_cell_balances(old self, self)
+  claim laws.every_cell_balances(old self, self) and laws.empties_outlets(old self, self)
   claim @sparks.size == old @sparks.size
   claim every k in 0..@sparks.size {
     (state, was) = (@sparks[k], (old @sparks)[k])
@@ -212,7 +226,7 @@ fn Tube.conduct(edit self, limit: Milliamps, shares: [Share]) {
 
   // A long tube gets more rounds of hops, or its far end would starve while it fills.
   rounds = 2 * max(32, shares.size / 6)
-  portion = limit * spark.milliamp / rounds
+  portion = if @beat() == :rest { 0 } else { limit * spark.milliamp / rounds }
   outlets = @outlets()
   var carried = List.filled(shares.size, 0)
   spec var drained = List.filled(@glass.cells.size, 0)
@@ -221,6 +235,13 @@ fn Tube.conduct(edit self, limit: Milliamps, shares: [Share]) {
   for round in 0..rounds {
     invariant 0 <= @charges.entered - old @charges.entered <= round * portion
     invariant every k in 0..shares.size { shares[k] > 0 or carried[k] == 0 }
+
+    invariant round == 0 or every cell in outlets { @charges.stored[cell] == 0 }
+    invariant drained.size == @glass.cells.size
+    invariant drained.sum() == @charges.left - old @charges.left
+    invariant every cell, amount in drained {
+      if laws.is_outlet(old self, cell) { amount >= 0 } else { amount == 0 }
+    }
 
     // Each cell's books balance after every hop, by what its links have carried so far.
     invariant every cell, stored in @charges.stored {
@@ -247,7 +268,9 @@ fn Tube.conduct(edit self, limit: Milliamps, shares: [Share]) {
       }
     }
 
-    for cell in outlets {
+    for k, cell in outlets {
+      invariant every done in outlets[..k] { @charges.stored[done] == 0 }
+
       spec drained[cell] += @charges.stored[cell]
       @charges.drain(cell)
     }
@@ -255,4 +278,6 @@ fn Tube.conduct(edit self, limit: Milliamps, shares: [Share]) {
 
   for k, amount in carried { @sparks[k].carry(amount) }
   prove @sparks.map(state => state.carried) == carried
+  prove every cell, amount in drained { laws.let_out(old self, self, cell) == amount }
+  prove range_list(0, drained.size).map(cell => laws.let_out(old self, self, cell)) == drained
 }

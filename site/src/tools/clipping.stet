@@ -2,7 +2,7 @@
 // the glass, so the tube burns on.
 import shading { Vec2 }
 import ../rules/sign { Sign }
-import ../rules/tube { Tube, most_cathodes }
+import ../rules/tube { Pole, Tube, most_cathodes }
 import ../wiring { Electrode }
 import ./effects
 import ./reach { Spot, grasp }
@@ -45,6 +45,21 @@ pub fn toggle(edit sign: Sign, spot: Spot) {
 // An electrode slides along its own tube while it's carried, and comes off if it's pulled away.
 // Returns whether it moved.
 pub fn carry(edit sign: Sign, edit held: Electrode, to: Vec2) -> Bool {
+  // A cathode that's in the hand has left room for itself.
+  require held.pole == :anode
+    or sign.tubes[held.tube].cathodes.count(cell => cell != held.cell) < most_cathodes
+  claim held.tube == old held.tube and held.pole == old held.pole
+  claim effects.is_rewired(held.tube, old sign, sign) and (result or identical(sign, old sign))
+  claim if result {
+    is_moved(
+      held.pole,
+      old held.cell,
+      held.cell,
+      (old sign).tubes[held.tube],
+      sign.tubes[held.tube],
+    )
+  }
+
   edit tube = sign.tubes[held.tube]
   was = held.cell
   others = if held.pole == :anode { [] } else { tube.cathodes.filter(cell => cell != was) }
@@ -59,9 +74,21 @@ pub fn carry(edit sign: Sign, edit held: Electrode, to: Vec2) -> Bool {
   true
 }
 
+// One clip has gone from one cell to another, or come on or off, and every other is where it was.
+spec fn is_moved(pole: Pole, from: Size?, to: Size?, was: Tube, now: Tube) -> Bool {
+  match pole {
+    :anode => now.anode == to and is_permutation(now.cathodes, was.cathodes)
+    :cathode => now.anode == was.anode and every cell: Size {
+      now.cathodes.has(cell) == (cell == to or (cell != from and was.cathodes.has(cell)))
+    }
+  }
+}
+
 // The nearest cell that isn't taken, if any of the tube is in reach. That cell needn't be, so a
 // clip isn't lost by letting go of it over a row of others.
 fn free_cell(tube: Tube, at: Vec2, taken: [Size]) -> Size? {
+  claim if result is some(cell) { cell < tube.glass.cells.size and not taken.has(cell) }
+
   if reach.nearest_cell(tube.glass, at) is none { return none }
   List<Size>
     .filled_by(tube.glass.cells.size, cell => cell)

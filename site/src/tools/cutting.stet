@@ -8,7 +8,7 @@ import ../rules/glasswork
 import ../rules/joining
 import ../rules/sign { Sign, keeps_books, keeps_past, left_from, stored_in, total_in }
 import ../rules/spark { Spark }
-import ../rules/tube { Tube }
+import ../rules/tube { Tube, can_be_cathodes }
 
 pub const cut_reach: F32 = 2.4
 
@@ -25,6 +25,7 @@ type Remnant {
   cathodes: List<Size>,
 }
   claim @stored.size == @glass.cells.size and @sparks.size == @glass.links.size
+  claim can_be_cathodes(@cathodes, @glass.cells.size)
 
 fn Remnant.of(tube: Tube) -> Remnant {
   Remnant {
@@ -212,6 +213,10 @@ fn part(remnant: Remnant, is_kept: [Bool]) -> Remnant {
       }
     }
 
+    invariant every j, place in moved {
+      every i in 0..j { place is none or moved[i] != place }
+    }
+
     moved.push(if is_kept[k] { glass.add_cell(cell) } else { none })
     if is_kept[k] { stored.push(remnant.stored[k]) }
   }
@@ -240,7 +245,16 @@ fn part(remnant: Remnant, is_kept: [Bool]) -> Remnant {
   }
 
   anode = if remnant.anode is some(cell) { moved[cell] } else { none }
-  cathodes = remnant.cathodes.filter_map(cell => moved[cell])
+  var cathodes = List<Size>()
+  for k, cell in remnant.cathodes {
+    invariant cathodes.size <= k and can_be_cathodes(cathodes, glass.cells.size)
+    invariant every index in cathodes {
+      any done in remnant.cathodes[..k] { moved[done] == index }
+    }
+
+    if moved[cell] is some(index) { cathodes.push(index) }
+  }
+
   Remnant { glass, stored, sparks, anode, cathodes }
 }
 

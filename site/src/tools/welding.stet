@@ -176,7 +176,10 @@ pub fn draw(edit sign: Sign, drawn: [Vec2], kind: Gas) {
     (none, none) => new_tube(line, kind)
     (some(spot), none) => extended(sign.tubes[spot.tube], spot.cell, line, kind)
     (none, some(spot)) => extended(sign.tubes[spot.tube], spot.cell, line.reversed(), kind)
-    (some(start), some(stop)) => bridged(sign, start, stop, line, kind)
+    (some(start), some(stop)) if start.tube == stop.tube =>
+      looped(sign.tubes[start.tube], start.cell, stop.cell, line, kind)
+    (some(start), some(stop)) =>
+      bridged(sign.tubes[start.tube], start.cell, sign.tubes[stop.tube], stop.cell, line, kind)
   }
 
   var others = List<Tube>(), passed = sign.passed
@@ -246,32 +249,29 @@ fn extended(tube: Tube, cell: Size, line: [Vec2], kind: Gas) -> Tube {
   Tube.remade(glass, tube.charges.stored, tube.sparks, anode, cathodes, tube.flasher)
 }
 
+// A line from one of a tube's cells to another leaves all of its clips where they are.
+fn looped(tube: Tube, start: Size, stop: Size, line: [Vec2], kind: Gas) -> Tube {
+  claim is_made_of(result, [tube], kind)
+
+  var glass = tube.glass
+  _ = glasswork.lay(edit glass, line, kind, from: start, to: stop)
+  Tube.remade(glass, tube.charges.stored, tube.sparks, tube.anode, tube.cathodes, tube.flasher)
+}
+
 // Two tubes that are bridged become one.
-fn bridged(sign: Sign, start: Spot, stop: Spot, line: [Vec2], kind: Gas) -> Tube {
-  require start.cell < sign.tubes[start.tube].glass.cells.size
-    and stop.cell < sign.tubes[stop.tube].glass.cells.size
-  claim if succeeds {
-    is_made_of(result, just(sign.tubes, start.tube, stop.tube), kind)
-  }
+fn bridged(first: Tube, start: Size, second: Tube, stop: Size, line: [Vec2], kind: Gas) -> Tube {
+  require start < first.glass.cells.size and stop < second.glass.cells.size
+  claim if succeeds { is_made_of(result, [first, second], kind) }
+  claim fails == (first.cathodes.size + second.cathodes.size > 8)
 
-  claim fails == (just(sign.tubes, start.tube, stop.tube).sum(it => it.cathodes.size) > 8)
-
-  (first, second) = (sign.tubes[start.tube], sign.tubes[stop.tube])
   var glass = first.glass
-  if start.tube == stop.tube {
-    _ = glasswork.lay(edit glass, line, kind, from: start.cell, to: stop.cell)
-    return Tube.remade(
-      glass, first.charges.stored, first.sparks, first.anode, first.cathodes, first.flasher,
-    )
-  }
-
   offset = glass.absorb(second.glass)
   spec apart = glass
-  ends = glasswork.lay(edit glass, line, kind, from: start.cell, to: stop.cell + offset)
+  ends = glasswork.lay(edit glass, line, kind, from: start, to: stop + offset)
   proof glasswork.bridge_makes_one_piece(apart, offset, glass, ends)
 
   (anode, cathodes) = if first.cathodes.size <= 1 and second.cathodes.size <= 1 {
-    far_clips(first, start.cell, second, stop.cell)
+    far_clips(first, start, second, stop)
   } else {
     all_clips(first, second)
   }

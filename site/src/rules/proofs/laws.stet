@@ -1,4 +1,4 @@
-// Lemmas about what the links carry to a cell, and to a stretch of cells.
+// Lemmas about what the links carry to a cell, and to a stretch of cells, and about a round.
 part of laws
 
 pub proof fn one_link_carries_more(links: [Link], before: [Int], after: [Int], k: Int, cell: Int) {
@@ -56,4 +56,16 @@ proof fn last_link_flows(stretch: [Size], links: [Link], carried: [Int]) {
       + (times_in(stretch, links[last].b) - times_in(stretch, links[last].a)) * carried[last]
 
   if stretch.size > 0 { last_link_flows(stretch[..stretch.size - 1], links, carried) }
+}
+
+// Within a round, the count is just the number of ticks so far.
+proof fn counts_ticks(round: [Tube]) {
+  require 0 < round.size <= round_length(round[0]) and round[0].ticks_into_round == 0
+  require every tick in 1..round.size {
+    keeps_shape(round[tick - 1], round[tick]) and keeps_time(round[tick - 1], round[tick])
+  }
+
+  claim every tick, now in round { keeps_shape(round[0], now) and now.ticks_into_round == tick }
+
+  if round.size > 1 { counts_ticks(round[..round.size - 1]) }
 }
