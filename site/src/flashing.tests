@@ -5,7 +5,9 @@ import ./rules/glasswork
 import ./rules/meter { millicoulomb }
 import ./rules/sign { Sign, run }
 import ./rules/tube { Tube, ticks_per_second }
+import ./saving
 import ./tools/bench { Tool }
+import ./tools/welding { Refusal }
 import ./world { World, flick_tool, hold_tool }
 
 fn run_ticks(edit world: World, ticks: Size) {
@@ -191,4 +193,38 @@ test "undo brings back a tube at the point of its round where it was" {
   run_ticks(edit world, 30)
   world.apply(:undo)
   expect world.sign == was
+}
+
+// These are along the line, on a second tube below it, or between the two.
+data Place { x: Size where it < 9, y: Size where it < 3 }
+type Step = press(Tool, Place) | move(Place) | release | wait | undo | redo
+
+fn uv_of(world: World, place: Place) -> Vec2 {
+  at = vec2(20 + F32(place.x) * 15, 45 + F32(place.y) * 10)
+  (at - world.camera.top_left) / world.camera.size
+}
+
+test "whatever is done to a flashing tube with eight − clips, the sign can be saved and opened" (
+  steps: List<Step>,
+) {
+  set_time_limit(2m)
+  var world = line_with_clips([35, 50, 65, 80, 95, 110, 125])
+  flick_tool(edit world, :flash, [vec2(80, 45)])
+  flick_tool(edit world, :draw, [vec2(20, 65), vec2(140, 65)])
+  for step in steps {
+    if step is :press(tool, _) { world.settings.tool = tool }
+    match step {
+      :press(_, place) => world.apply(:press(uv_of(world, place)))
+      :move(place) => world.apply(:move(uv_of(world, place)))
+      :release => world.apply(:release)
+      :wait => run_ticks(edit world, 20)
+      :undo => world.apply(:undo)
+      :redo => world.apply(:redo)
+    } catch Refusal(_) {}
+
+    opened = saving.saved(world.sign).restored() else panic("it's sound")
+    expect opened.tubes.map(tube => (tube.anode, tube.cathodes, tube.flasher))
+      == world.sign.tubes.map(tube => (tube.anode, tube.cathodes, tube.flasher))
+    expect world.leads().all(lead => lead.to.is_finite())
+  }
 }

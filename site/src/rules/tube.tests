@@ -205,3 +205,28 @@ test "with a loose anode or no cathode, a flashing tube just rests" (has_anode: 
   expect fork.tube.charges.entered == was.entered
   expect (fork.tube.charges.left == was.left) == has_anode
 }
+
+type Id = Size where it < 24
+type Ids = List<Id> where it.size <= 8
+
+test "the beats are in the order that a plain count of links gives, in glass with any loops" (
+  shortcuts: List<(Id, Id)>,
+  anode: Id,
+  clipped: Ids,
+) {
+  var glass = Glass()
+  first = add_neon(edit glass)
+  _ = add_run(edit glass, first, 23)
+  for (a, b) in shortcuts { glass.join(a, b) }
+  cells = List<Size>.filled_by(24, id => id).filter(id => clipped.any(it => it == id))
+
+  var distances = List.filled_by(24, id => if id == anode { 0 } else { 24 })
+  for _ in 0..24 {
+    for link in glass.links {
+      distances[link.a] = min(distances[link.a], distances[link.b] + 1)
+      distances[link.b] = min(distances[link.b], distances[link.a] + 1)
+    }
+  }
+
+  expect Tube.wired(glass, anode, cells.reversed()).cathodes == cells.sorted_by(id => distances[id])
+}
