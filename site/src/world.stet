@@ -10,6 +10,7 @@ import ./rules/tube { Milliamps, ticks_per_second }
 import ./shop/gallery { Design }
 import ./stage
 import ./tools/bench { Bench, Grip, Tool }
+import ./tools/clipping
 import ./tools/effects
 import ./tools/welding
 import ./wiring { Lead }
@@ -141,10 +142,13 @@ pub fn World.apply(edit self, input: Input) {
     identical(@sign, old @sign) or effects.is_released(old @bench.grip, old @sign, @sign)
   }
 
-  // Only an input that asks for new glass or a clip can be refused.
+  // Only an input that asks for new glass or a ninth − clip can be refused.
   claim succeeds
     or input is :release | :spell(_)
-    or (input is :press(_) and old @settings.tool == :clip)
+    or (input is :press(uv)
+      and old @settings.tool == :clip
+      and clipping.target(@sign, @place_of(uv)) is some(spot)
+      and effects.is_ninth_clip(spot, @sign))
 
   // Only time puts charge in or lets it out, unless another sign takes this one's place.
   claim input is :hang(_) | :put_up(_) | :undo | :redo or keeps_books(old @sign, @sign)

@@ -159,11 +159,10 @@ fn tiki() -> Sign {
     M 66,86 Q 77,88 81,79 Q 85,87 92,86 Q 100,87 104,79 Q 108,87 115,86 Q 123,87 127,79
     Q 131,87 138,86 Q 146,87 152,81
     """)
-  tiki = spelling(:neon, "TIKI", vec2(116, 26), 22, :quick)
   Sign {
     tubes: [
       flashing(palm, :quick, tips),
-      tiki,
+      spelling(:neon, "TIKI", vec2(116, 26), 22, :quick),
       word(:helium, "BAR", vec2(113, 58), 17),
       island,
       sea,
