@@ -26,7 +26,7 @@ gets its turn. Now and then the mains flicker, and the branches race again.
 - Turn up the **current limit** to keep more branches lit, or **show the charge** as it runs.
 - Hang one of five ready-made signs, or have a word bent for you. The last 50 changes can be undone.
 - With no mouse, press Tab to reach the wall. The arrow keys move the tool, and Space holds it down.
-  Press ? for the other keys.
+  K is Clip and L is Flash, and ? lists the other keys.
 
 A word has up to 14 letters, digits, apostrophes and spaces, not counting spaces at its ends. An
 apostrophe may be straight, or curl either way. A word that has any other character, has no letter
@@ -65,7 +65,8 @@ them, and the meter's "out" counts them all.
 ### Flashers
 
 A press with Flash turns a tube's flasher from off to quick, to slow, and to off again. A quick beat
-lasts one second, and a slow one four.
+lasts one second, and a slow one four. Its supply shows three green dots for quick and a blue dash
+for slow, and the − clip whose beat it is has a white ring.
 
 - A round has a beat for each − clip on the glass, and then one of rest. In a clip's beat, charge
   leaves by that clip alone. In the rest the supply gives nothing, and charge may leave by them all.
@@ -96,6 +97,7 @@ mostly at a + clip or a fork.
   does.
 - A hop moves charge toward the lower voltage, and never more than the difference.
 - A tube is in one piece: no part of it is sealed off from the rest.
+- A tube has at most eight − clips, each on a cell of its own.
 - A full cell of one gas has the threshold in that gas's table. A blend's is between its gases'
   until it's thin, and a vacuum's is as high as the supply's voltage.
 
@@ -103,10 +105,16 @@ mostly at a + clip or a fork.
 open valve works first, so these go by the gas as it leaves it.
 
 - A cell gains or loses just what its links record. Besides that, charge enters only at the + clip's
-  cell and leaves only at the − clip's.
+  cell and leaves only at the − clips', and what leaves at them all is what the tube counts as out.
+- In a clip's beat, charge leaves by that clip alone. In the rest none enters, and a flashing tube
+  with a loose + or no − clip always rests. Each clip that charge may leave by takes all that has
+  reached it.
+- A flasher's count goes on by one, whatever the supply gives. So a whole round gives each − clip
+  just one beat, of one second or four, and then rests for one and starts over.
 - No charge crosses dark gas or a vacuum. So a stretch that's walled off by dark gas, lit or not,
   keeps what it has, but for what passes a clip inside it.
-- A supply gives no more than the limit that's set, and a loose electrode passes nothing.
+- A supply gives no more than the limit that's set, however many clips its tube has, and a loose
+  electrode passes nothing.
 - Dark gas lights only when the voltage across it passes its threshold, and then it always does,
   unless a finger is on it. Under a finger, gas is lit just when the voltage passes four times that.
 - Each tube keeps just as much of every gas as it had, and nothing is added to what was cut away.
@@ -133,17 +141,26 @@ With the tick's rule, this is how sealed tubes never mix their gases.
   warm as it was. The new glass is dark, empty and full of the chosen gas, and every other tube is
   just as it was. A line that's refused changes nothing on the sign.
 - A line is made only of places that the pencil was pressed at or dragged to, and a release lets go
-  of any tool. Nothing but a release or a word is ever refused.
-- A welded tube has both clips on, unless the tubes that it was made of had fewer than two between
-  them. It then has as many as they had.
+  of any tool. Nothing but a release, a word or a press with Clip is ever refused.
+- A weld within one tube leaves it as many clips of each kind, and moves no − clip but one at a
+  tube's end. A bridge of tubes with at most one − clip each has both clips on, unless they had
+  fewer than two between them. It then has as many as they had. Any other bridge has just their −
+  clips, where they were, and the + of the first tube, or else of the second.
+- A welded tube's flasher is the slowest that any of its tubes had on, and it starts a new round.
 - A word is one more tube, which is dark, empty and full of the chosen gas, and changes no other.
   One that has a character which can't be bent is refused, and a refused word adds nothing.
 - A cut leaves a tube that it misses just as it was. Each piece comes from just one tube that it
   met, and no gas is made. Each of its cells has the gas and the charge that it had, and each of its
-  links is as lit and as warm as it was.
-- Bending a tube or moving its clip changes no gas, charge or link, and no other tube.
-- Filling adds only the chosen gas, and pumping adds none. Neither changes any charge or glow, or
-  another tube.
+  links is as lit and as warm as it was. It has that tube's flasher, and starts a new round.
+- Bending a tube, moving its clip, Clip and Flash change no gas, charge or link, and no other tube.
+  Bending leaves its round alone, and the others start a new one if they change anything.
+- Clip puts one − clip on or takes one off, and leaves every other where it is. It's refused just
+  when that would be a ninth. Flash goes from off to quick to slow to off, and moves no clip.
+- Filling adds only the chosen gas, and pumping adds none. Neither changes any charge, glow or
+  round, or another tube.
+
+**Whenever a tube is made or its clips change,** its − clips are put in order of their distance from
+the + clip, with a tie going to the earlier cell. Finding those distances is only tested.
 
 These proofs cover calls that return, and say nothing of one that panics. They stop at `World`.
 
@@ -152,8 +169,10 @@ These proofs cover calls that return, and say nothing of one that panics. They s
 - That the honeycomb, and a ready-made tube with branches, are in one piece. Their glass is welded
   by where its points fall, so each is checked when it's hung, and a slip is a panic. The tests hang
   them all.
-- That each tube of a saved sign is in one piece, and names only cells that it has. If one doesn't,
-  the page opens with the diner.
+- That a ready-made tube's − clips are on its glass, and that a − clip which is dragged back onto
+  its tube isn't a ninth. A slip in either is a panic.
+- That each tube of a saved sign is in one piece, names only cells that it has, and has at most
+  eight − clips, on different cells. If one doesn't, the page opens with the diner.
 
 ### Only tested
 
@@ -161,13 +180,19 @@ These proofs cover calls that return, and say nothing of one that panics. They s
   that gas spreads, and that the valve does fill and pump. The claims would allow any of those to
   do nothing.
 - That a branch steals the glow and later loses it as it warms, and that a finger, a pump or a
-  stronger supply changes the route.
+  stronger supply changes the route. That branches with a − clip each compete in the same way, and
+  that a flasher's beats light the glass up to their clips.
+- That a tube with one − clip and no flasher burns exactly as it did before there were flashers.
+  Every cell and link of four ready-made signs is compared with that program's, for three seconds.
+- That a clip's distance from the + clip is the fewest links. That's compared with a plain model, on
+  generated glass with loops.
 - That a cut takes only the glass in its reach and the crumbs, and leaves the right links and clips.
   That's compared with a plain model, on generated tubes.
-- Where drawn or bent glass goes, which new links a welded tube has, and where its clips are.
-  Generated cases check that no fork has more than three arms, that the pencil marks just its welds,
-  that a stretched tube can still be cut, and that the whole sign is in view once a tool is let go.
-- Which tube and cells a tool reaches, and when the hand counts as a finger.
+- Where drawn or bent glass goes, which new links a welded tube has, and where its clips are,
+  beyond what's said above. Generated cases check that no fork has more than three arms, that the
+  pencil marks just its welds, that a stretched tube can still be cut, and that the whole sign is in
+  view once a tool is let go.
+- Which tube, cells and clip a tool reaches, and when the hand counts as a finger.
 - That undo and redo bring back the right sign and its meter, that a press makes a step of undo just
   if it changes the sign, and that each change is saved and comes back.
 - That a held line is dropped only if it can't be made, and then makes no difference to what was
@@ -186,7 +211,7 @@ rules/laws.stet, which says what a tick may do.
 
 | | |
 |-|-|
-| rules/ | Charge, gas, glass, and the tubes and sign that are made of them |
+| rules/ | Charge, gas, glass, flashers, and the tubes and sign that are made of them |
 | rules/proofs/ | Lemmas, which the page never runs |
 | tools/ | What a press or a drag does to the sign |
 | shop/ | Patterns, lettering and the ready-made signs |
