@@ -23,17 +23,22 @@ gets its turn. Now and then the mains flicker, and the branches race again.
   off again.
 - **Flash** a tube quickly or slowly, and its − clips take turns. A long tube takes seconds to fill
   and drain, so it wants slow beats.
+- **Copy** a tube by dragging its outline away. The twin has its gas and its clips, and flashes in
+  step with it.
 - Turn up the **current limit** to keep more branches lit, or **show the charge** as it runs.
 - Hang one of five ready-made signs, or have a word bent for you. The last 50 changes can be undone.
 - With no mouse, press Tab to reach the wall. The arrow keys move the tool, and Space holds it down.
-  K is Clip and L is Flash, and ? lists the other keys.
+  K is Clip, L is Flash and Y is Copy, and ? lists the other keys.
 
 A word has up to 14 letters, digits, apostrophes and spaces, not counting spaces at its ends. An
 apostrophe may be straight, or curl either way. A word that has any other character, has no letter
 or digit, or is too long is refused whole, with a message that says which.
 
-Undo, redo, a word and another sign all let go of the tool first. A held line is made then if it can
-be, as a step of its own, and is otherwise dropped without a message.
+Undo, redo, a word and another sign all let go of the tool first. A held line or copy is made then
+if it can be, as a step of its own, and is otherwise dropped without a message.
+
+The wall has room for 1,600 cells of glass. The rail has places for sixteen supplies, so past
+sixteen tubes, supplies share places and hide one another. Each tube still has a supply of its own.
 
 The meter shows the charge that has gone into the sign, has come out and is stored. What was in
 glass that you cut away, crumbs included, is a fourth figure once it comes to a millicoulomb. The
@@ -78,6 +83,21 @@ for slow, and the − clip whose beat it is has a white ring.
   point of its round where it was, as they do its charge.
 - Each piece of a cut keeps its tube's flasher. A bridged tube's is slow if either was, or else
   quick if either was.
+
+### Copies
+
+A press with Copy takes the nearest tube within 4 units, and does nothing if there's none. An
+outline of the whole tube then moves as far as the pointer does, and becomes a tube when it's let go.
+
+- The outline keeps its shape. It stops at the top and the bottom of the wall and at the window's
+  sides, and slides along them.
+- The copy has the glass, the paint, each cell's gas, the clips and the flasher that its tube has
+  when it's let go, at the same point of the round. A loose clip is still loose.
+- It starts dark and empty, as all new glass does, even if its tube is burning. Charge gets into the
+  sign only through a supply, so the meter doesn't move.
+- It has its own supply, and is never welded to glass that it lands on. It's one step of undo.
+- It's refused with a message if the outline is less than 4 units from its tube, however far the
+  pointer went, or if the wall has no room for its cells. Two steps of an arrow key are just enough.
 
 ## Its rules
 
