@@ -99,6 +99,7 @@ fn show(edit world: World, canvas: HTMLCanvasElement) {
 fn explain(refusal: Refusal) -> Text {
   match refusal {
     :too_short => "Drag farther to draw a tube."
+    :too_near => "Drag the copy farther from its tube."
     :tube_too_long => "That would make the tube too long to light."
     :wall_full => "The wall is full. Cut some glass away first."
     :too_many_clips => "A tube can have at most {most_cathodes} − clips. Take one off first."

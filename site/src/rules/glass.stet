@@ -98,6 +98,10 @@ pub fn Glass.diffuse(edit self) {
   }
 }
 
+pub fn Glass.shifted(self, shift: Vec2) -> Glass {
+  Glass { cells: @cells.map(cell => Cell { ..cell, at: cell.at + shift }), links: @links }
+}
+
 pub fn Glass.move_cell(edit self, cell: Size, to: Vec2) {
   require cell < @cells.size
 

@@ -97,6 +97,16 @@ pub fn Tube.remade(
   tube
 }
 
+// A tube like this one in another place. It's dark and empty, since only a supply gives charge.
+pub fn Tube.twin(self, shift: Vec2) -> Tube {
+  Tube {
+    ..self,
+    glass: @glass.shifted(shift),
+    charges: Charges(@glass.cells.size),
+    sparks: List.filled(@sparks.size, Spark()),
+  }
+}
+
 pub fn Tube.clip_anode(edit self, cell: Size?) {
   require if cell is some(index) { index < @glass.cells.size }
   claim @is_in_order()

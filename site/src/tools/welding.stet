@@ -25,6 +25,7 @@ pub const longest_word = 14
 
 pub type Refusal =
   | too_short
+  | too_near
   | tube_too_long
   | wall_full
   | too_many_clips
@@ -198,9 +199,12 @@ pub fn draw(edit sign: Sign, drawn: [Vec2], kind: Gas) {
 }
 
 fn check_room(others: [Tube], made: Tube) {
-  size = made.glass.cells.size
-  if size > most_cells_in_tube { fail Refusal.tube_too_long }
-  if others.sum(tube => tube.glass.cells.size) + size > most_cells_in_sign {
+  if made.glass.cells.size > most_cells_in_tube { fail Refusal.tube_too_long }
+  check_wall(others, made)
+}
+
+pub fn check_wall(others: [Tube], made: Tube) {
+  if others.sum(tube => tube.glass.cells.size) + made.glass.cells.size > most_cells_in_sign {
     fail Refusal.wall_full
   }
 }
