@@ -64,11 +64,16 @@ canvas:focus-visible + .steering { display: block; }
 .help dl.shortcuts { display: grid; grid-template-columns: repeat(auto-fill, minmax(10.5rem, 1fr)); gap: 0 1.5rem; margin-block: 1rem; }
 
 /* These are the widths at which the dock would just fail to fit on one line. */
-@media (max-width: 990px), (1240px < width <= 1390px) {
+@media (max-width: 1025px), (1240px < width <= 1467px) {
   :root { --font-size: 14px; --spacing: 3.5px; }
   .dock { column-gap: 0.4rem; padding-inline: 0.3rem; }
   .dock input[type="range"] { width: 4rem; }
   .group { gap: 0; }
+}
+
+/* Here the gases would just fail to fit beside the tools, and the dock would take a third line. */
+@media (473px <= width <= 520px) {
+  .dock .tool { padding-inline: 0.42rem; }
 }
 
 /* Smaller type keeps four figures on one line, until they grow long. */
@@ -77,6 +82,6 @@ canvas:focus-visible + .steering { display: block; }
 }
 
 /* Here the dock wraps, and the pavement is too shallow to hold it. */
-@media (max-width: 843px) and (max-height: 480px) {
+@media (max-width: 875px) and (max-height: 480px) {
   canvas, .steering { height: calc(100% - 40px); }
 }

@@ -386,7 +386,9 @@ test "on a small phone that's turned sideways, the controls leave the wall clear
 test "the controls leave the wall clear, in a window of any size from a small phone's up" {
   set_time_limit(8m)
   tab = open_street()
-  for width in [320, 400, 480, 568, 667, 740, 800, 844, 921, 991, 1241, 1391] {
+  for width in [
+    320, 400, 480, 521, 568, 667, 740, 800, 844, 876, 921, 991, 1026, 1241, 1391, 1468,
+  ] {
     for height in [320, 360, 400, 480, 481, 720] {
       if max(width, height) >= 480 { expect dock_top(tab, width, height) >= stage.ground_y - 2 }
     }

@@ -10,7 +10,7 @@ import ./tools/bench { Tool }
 import ./tools/welding { Refusal }
 import ./world { World, flick_tool, hold_tool }
 
-fn run_ticks(edit world: World, ticks: Size) {
+pub fn run_ticks(edit world: World, ticks: Size) {
   for _ in 0..ticks { world.tick() }
 }
 

@@ -190,7 +190,7 @@ pub fn World.apply(edit self, input: Input) {
 
 fn World.let_go(edit self) {
   before = @before.take() else return
-  @bench.release(edit @sign)
+  @bench.release(edit @sign, @camera)
   if @bench.has_worked { @record(before) }
 }
 

@@ -46,7 +46,7 @@ test "every tool's work can be undone in one step" (tool: Tool) {
 test "a touch, and a tool that meets no glass, leave nothing to undo" {
   var world = World()
   use_tool(edit world, :hand, [vec2(30, 55)])
-  for tool in [Tool.bend, :cut, :fill, :pump, :clip, :flash] {
+  for tool in [Tool.bend, :cut, :fill, :pump, :clip, :flash, :copy] {
     use_tool(edit world, tool, [vec2(0, 9), vec2(0, 30)])
   }
 
@@ -333,7 +333,7 @@ fn crowded_world() -> World {
 }
 
 // What the world says to an input, if it refuses it.
-fn refusal_of(edit world: World, input: Input) -> welding.Refusal? {
+pub fn refusal_of(edit world: World, input: Input) -> welding.Refusal? {
   world.apply(input) catch refusal { return refusal }
   none
 }

@@ -1,4 +1,5 @@
 import shading { vec2 }
+import ../stage
 import ../tools/bench { two_tubes }
 
 // The bench, with the pencil still down at the end of this line.
@@ -37,7 +38,7 @@ test "the marks are on just those cells that a line is then welded to" (
   var sign = two_tubes()
   var bench = drawing(edit sign, [start.at(), vec2(33, 7), vec2(47, 7), passed.at(), stop.at()])
   marks = patches(bench, sign, :draw).map(patch => patch.at)
-  bench.release(edit sign)
+  bench.release(edit sign, stage.camera(1.6))
   for cell in two_tubes().tubes.flat_map(tube => tube.glass.cells) {
     expect marks.has(cell.at) == (arms_at(sign, cell.at) > arms_at(two_tubes(), cell.at))
   }

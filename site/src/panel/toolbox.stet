@@ -13,6 +13,7 @@ pub table label_of(tool: Tool) -> Str {
   :pump  => "Pump"
   :clip  => "Clip"
   :flash => "Flash"
+  :copy  => "Copy"
 }
 
 pub table key_of(tool: Tool) -> Str {
@@ -24,6 +25,7 @@ pub table key_of(tool: Tool) -> Str {
   :pump  => "p"
   :clip  => "k"
   :flash => "l"
+  :copy  => "y"
 }
 
 pub table hint_of(tool: Tool) -> Str {
@@ -35,6 +37,7 @@ pub table hint_of(tool: Tool) -> Str {
   :pump  => "Hold on a tube to pump its gas out, until the light looks for another way."
   :clip  => "Press the glass to put another − clip on it, or press a − clip to take it off."
   :flash => "Press a tube to make it flash quickly, again for slowly, and again to stop."
+  :copy  => "Press a tube and drag its outline away. Let go to hang a copy there."
 }
 
 table icon_of(tool: Tool) -> icons.Drawing {
@@ -46,6 +49,7 @@ table icon_of(tool: Tool) -> icons.Drawing {
   :pump  => icons.wind
   :clip  => icons.circle_minus
   :flash => icons.siren
+  :copy  => icons.copy_icon
 }
 
 pub view Tools() {

@@ -1,5 +1,5 @@
 // The bench turns presses and drags into work on the sign, by whichever tool is in hand.
-import shading { Vec2 }
+import shading { Camera2d, Vec2 }
 import ../rules/flasher
 import ../rules/gas { Gas }
 import ../rules/glasswork
@@ -7,13 +7,14 @@ import ../rules/sign { Sign, keeps_books }
 import ../wiring { Electrode }
 import ./bending { Pull }
 import ./clipping
+import ./copying { Outline }
 import ./cutting
 import ./effects
 import ./reach
 import ./valve { Flow, Valve }
 import ./welding
 
-pub type Tool = hand | draw | bend | cut | fill | pump | clip | flash
+pub type Tool = hand | draw | bend | cut | fill | pump | clip | flash | copy
 
 // What the pointer is doing while it's held down.
 pub type Grip =
@@ -24,6 +25,7 @@ pub type Grip =
   | bending(Pull)
   | cutting
   | piping(flow: Flow, valve: Valve?)
+  | copying(Outline)
 
 // `pointer` is a place on the wall, or none if the pointer is somewhere else. `has_worked` says
 // whether the latest press has changed the sign, so that there's something to undo.
@@ -70,6 +72,10 @@ fn grip_at(sign: Sign, at: Vec2, tool: Tool, kind: Gas) -> Grip {
     :fill => :piping(:inward(kind), none)
     :pump => :piping(:outward, none)
     :clip | :flash => :idle
+    :copy => {
+      spot = reach.nearest_spot(sign, at) else return :idle
+      :copying(Outline { tube: spot.tube, from: at, to: at })
+    }
   }
 }
 
@@ -87,6 +93,7 @@ pub fn Bench.move(edit self, edit sign: Sign, at: Vec2) {
     :bending(pull) => if pull.move(edit sign, at) { @has_worked = true }
     :cutting => if cutting.cut(edit sign, [from, at]) { @has_worked = true }
     :piping(_, valve) => follow(edit valve, sign, at)
+    :copying(outline) => outline.to = at
   }
 }
 
@@ -101,8 +108,9 @@ pub fn Bench.tick(edit self, edit sign: Sign) {
   }
 }
 
-// This fails with a `welding.Refusal` if a line that was drawn can't be made into glass.
-pub fn Bench.release(edit self, edit sign: Sign) {
+// This fails with a `welding.Refusal` if a line or a copy can't be made into glass. `view` is what
+// the window shows.
+pub fn Bench.release(edit self, edit sign: Sign, view: Camera2d) {
   claim if fails {
     identical(sign, old sign)
   } else {
@@ -112,10 +120,13 @@ pub fn Bench.release(edit self, edit sign: Sign) {
   claim @grip is :idle
   claim @has_worked or (not old @has_worked and identical(sign, old sign))
 
-  if replace(edit @grip, :idle) is :drawing(line, kind) {
-    welding.draw(edit sign, line, kind)
-    @has_worked = true
+  match replace(edit @grip, :idle) {
+    :drawing(line, kind) => welding.draw(edit sign, line, kind)
+    :copying(outline) => copying.hang(edit sign, outline, view)
+    else => return
   }
+
+  @has_worked = true
 }
 
 pub fn Bench.leave(edit self) { @pointer = none }

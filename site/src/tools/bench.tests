@@ -1,5 +1,6 @@
 import shading { vec2 }
 import ../rules/sign { straight_tube }
+import ../stage
 
 // Two level tubes, each of which has a cell at every second x from 20 to 60.
 pub fn two_tubes() -> Sign {
@@ -15,7 +16,7 @@ pub fn drag(edit sign: Sign, tool: Tool, line: [Vec2]) {
   var bench = Bench()
   bench.press(edit sign, line[0], tool, :helium)
   for at in line[1..] { bench.move(edit sign, at) }
-  bench.release(edit sign)
+  bench.release(edit sign, stage.camera(1.6))
 }
 
 test "the hand is a finger on the glass for as long as it's pressed" {
@@ -24,7 +25,7 @@ test "the hand is a finger on the glass for as long as it's pressed" {
   expect bench.finger() is none
   bench.press(edit sign, vec2(40, 31), :hand, :helium)
   expect bench.finger() == vec2(40, 31)
-  bench.release(edit sign)
+  bench.release(edit sign, stage.camera(1.6))
   expect bench.finger() is none
 }
 

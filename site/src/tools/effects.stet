@@ -22,6 +22,7 @@ pub spec fn is_grip_of(grip: Grip, tool: Tool, kind: Gas) -> Bool {
     :fill => grip is :piping(flow, _) and flow == :inward(kind)
     :pump => grip is :piping(:outward, _)
     :clip | :flash => grip is :idle
+    :copy => grip is :idle | :copying(_)
   }
 }
 
@@ -60,7 +61,7 @@ pub spec fn is_dragged(grip: Grip, before: Sign, after: Sign, from: Vec2, to: Ve
     :cutting => cutting.is_cut(before, after, glasswork.even_points([from, to]))
     :carrying(electrode) => is_rewired(electrode.tube, before, after)
     :bending(pull) => is_bent(pull.spot.tube, before, after)
-    :idle | :touching | :drawing(_, _) | :piping(_, _) => identical(after, before)
+    :idle | :touching | :drawing(_, _) | :piping(_, _) | :copying(_) => identical(after, before)
   }
 }
 

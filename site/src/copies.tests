@@ -1,0 +1,227 @@
+// Tubes that are copied, as a person would.
+import shading { Vec2, vec2 }
+import ./clips { clip_places, line_with_clips, lit_links, place_of }
+import ./flashing { run_ticks }
+import ./rules/gas { Mix }
+import ./rules/meter
+import ./rules/sign { Sign, run }
+import ./rules/tube { Tube, ticks_per_second }
+import ./saving
+import ./tools/welding { Refusal }
+import ./wiring
+import ./world { Input, World, flick_tool, hold_tool, refusal_of }
+
+fn dark_wall() -> World {
+  var world = World(sign: Sign {})
+  (world.settings.kind, world.settings.limit) = (:neon, 0)
+  world
+}
+
+// It runs from (20, 45) to (140, 45), and the power is off.
+fn dark_line(clips: [F32] = []) -> World {
+  var world = line_with_clips(clips)
+  world.settings.limit = 0
+  world
+}
+
+fn ends_of(tube: Tube) -> List<Vec2> {
+  [place_of(tube, 0), place_of(tube, tube.glass.cells.size - 1)]
+}
+
+const twenty_down = [vec2(50, 45), vec2(50, 65)]
+
+test "a copy has its tube's gas and not the chosen one, and burns on its own supply" {
+  var world = dark_line()
+  world.settings.kind = :argon
+  line = copy world.sign
+  hold_tool(edit world, :copy, [vec2(50, 45), vec2(55, 65)])
+  expect world.sign == line
+
+  world.apply(:release)
+  [first, made] = world.sign.tubes else panic("there are two tubes")
+  expect first == line.tubes[0] and ends_of(made) == [vec2(25, 65), vec2(145, 65)]
+  expect made.anode == 0 and made.glass.cells.all(cell => cell.mix == Mix.pure(:neon))
+  expect wiring.supplies(world.sign)[0] != wiring.supplies(world.sign)[1]
+
+  var sign = copy world.sign
+  run(edit sign, 5)
+  expect sign.tubes.map(lit_links) == [60, 60] and meter.read(sign).entered == 300
+  run(edit sign, 1)
+  expect meter.read(sign).entered == 360
+}
+
+test "a copy takes up its tube's round as that is on release, and they flash in step" {
+  var world = dark_line(clips: [60, 100])
+  flick_tool(edit world, :flash, [vec2(80, 45)])
+  run_ticks(edit world, 180)
+  hold_tool(edit world, :copy, twenty_down)
+  run_ticks(edit world, 120)
+  world.apply(:release)
+  expect clip_places(world.sign.tubes[1]) == [vec2(60, 65), vec2(100, 65), vec2(140, 65)]
+  expect world.sign.tubes.all(tube => tube.ticks_into_round == 300 and tube.beat() == :cathode(60))
+
+  var sign = copy world.sign
+  for round in 1..=3 {
+    for _ in 0..4 * ticks_per_second {
+      sign.tick(30)
+      expect sign.tubes[0].beat() == sign.tubes[1].beat()
+    }
+
+    expect meter.read(sign).entered == 180 * round
+  }
+}
+
+test "a word's copy has each cell's paint and gas as they are on release, and its loose clip" {
+  var world = dark_wall()
+  world.apply(:spell("OPEN"))
+  places = world.sign.tubes[0].glass.cells.map(cell => cell.at)
+  world.settings.kind = :argon
+  hold_tool(edit world, :fill, [places[20]])
+  run_ticks(edit world, 20)
+  hold_tool(edit world, :pump, [places[90]])
+  run_ticks(edit world, 60)
+  flick_tool(edit world, :hand, [places[0], vec2(10, 10)])
+
+  hold_tool(edit world, :copy, [places[50], places[50] + vec2(0, 25)])
+  pressed = copy world.sign.tubes[0].glass
+  run_ticks(edit world, 60)
+  world.apply(:release)
+  [word, made] = world.sign.tubes else panic("there are two tubes")
+  expect word.glass != pressed and word.glass.cells.any(cell => cell.is_painted)
+  expect made.glass.cells.size == places.size
+  for k, cell in made.glass.cells {
+    above = word.glass.cells[k]
+    expect (cell.mix, cell.is_painted) == (above.mix, above.is_painted)
+    expect (cell.at - above.at - vec2(0, 25)).length() < 0.001
+  }
+
+  loose = world.leads().filter(lead => lead.is_loose())
+  expect loose.map(lead => (lead.electrode.tube, lead.electrode.pole)) == [(0, :anode), (1, :anode)]
+}
+
+test "a copy whose end meets its tube's isn't welded to it" {
+  set_time_limit(2m)
+  var world = dark_wall()
+  flick_tool(edit world, :draw, [vec2(20, 45), vec2(60, 45)])
+  flick_tool(edit world, :copy, [vec2(30, 45), vec2(70, 45)])
+  world.settings.kind = :argon
+  hold_tool(edit world, :fill, [vec2(90, 45)])
+  run_ticks(edit world, ticks_per_second)
+  world.apply(:release)
+  run_ticks(edit world, 60 * ticks_per_second)
+
+  [first, made] = world.sign.tubes else panic("there are two tubes")
+  expect ends_of(made) == [vec2(60, 45), vec2(100, 45)]
+  expect made.glass.cells.all(cell => cell.mix.amount(:argon) > 0)
+  expect first.glass.cells.all(cell => cell.mix == Mix.pure(:neon))
+}
+
+test "a copy that's dragged toward the pavement stops at the foot of the wall" {
+  var world = dark_wall()
+  flick_tool(edit world, :draw, [vec2(40, 20), vec2(40, 60)])
+  flick_tool(edit world, :copy, [vec2(40, 25), vec2(80, 85)])
+  expect ends_of(world.sign.tubes[1]) == [vec2(80, 50), vec2(80, 90)]
+}
+
+test "a copy stops at the window's side, even if the window has changed since the last move" {
+  (aspect, edge) = each((F32(1.6), F32(178)), (F32(0.5), F32(162)))
+  var world = dark_line()
+  hold_tool(edit world, :copy, [vec2(50, 45), vec2(170, 65)])
+  world.resize(aspect)
+  world.apply(:release)
+  expect ends_of(world.sign.tubes[1]) == [vec2(edge - 120, 65), vec2(edge, 65)]
+}
+
+test "a short drag is refused, one on no glass does nothing, and neither is a step of undo" {
+  var world = dark_line()
+  line = copy world.sign
+  expect flick_tool(edit world, :copy, [vec2(50, 45), vec2(52, 45)]) fails Refusal.too_near
+  expect flick_tool(edit world, :copy, [
+    vec2(50, 45), vec2(170, 90), vec2(52, 45),
+  ]) fails Refusal.too_near
+  flick_tool(edit world, :copy, [vec2(50, 20), vec2(50, 30)])
+  flick_tool(edit world, :copy, [vec2(50, 20), vec2(50, 45), vec2(50, 65)])
+  expect world.sign == line and world.edits == 1
+  world.apply(:undo)
+  expect world.sign.tubes.is_empty()
+}
+
+test "a drag of just four units is enough, wherever it starts" {
+  shift = each(vec2(4, 0), vec2(-4, 0), vec2(0, 4), vec2(0, -4))
+  for x in 20..=140 {
+    var world = dark_line()
+    flick_tool(edit world, :copy, [vec2(F32(x), 45), vec2(F32(x), 45) + shift])
+    expect world.sign.tubes.size == 2
+  }
+}
+
+fn wall_of_copies() -> World {
+  var world = dark_line()
+  for k in 0..25 {
+    flick_tool(edit world, :copy, [vec2(50, 45), vec2(50, 55 + F32(k))])
+  }
+
+  world
+}
+
+test "the wall has room for 25 copies of the line, whose supplies share sixteen places" {
+  var world = wall_of_copies()
+  full = copy world.sign
+  expect full.tubes.map(tube => tube.glass.cells.size) == List.filled(26, 61)
+  expect flick_tool(edit world, :copy, [vec2(50, 45), vec2(50, 20)]) fails Refusal.wall_full
+  expect world.sign == full and world.edits == 26
+
+  places = wiring.supplies(full)
+  for k, place in places { expect places[..k].has(place) == (k >= 16) }
+}
+
+test "a copy is one step of undo, and is saved with the sign" {
+  var world = dark_line()
+  flick_tool(edit world, :copy, twenty_down)
+  both = copy world.sign
+  world.apply(:undo)
+  expect world.sign == dark_line().sign
+  world.apply(:redo)
+  expect world.sign == both and both.tubes.size == 2
+  expect saving.saved(world.sign).restored() == both
+}
+
+fn each_interruption() -> Input {
+  each(Input.undo, :redo, :spell("i"), :spell("é"), :hang(:storm), :put_up(Sign {}))
+}
+
+fn expect_alike(take holding: World, take other: World, input: Input) {
+  for next in [input, :move(vec2(0.5, 0.1)), :release, :undo, :undo, :redo, :redo, :redo] {
+    expect refusal_of(edit holding, next) == refusal_of(edit other, next)
+    expect holding.sign == other.sign and holding.edits == other.edits
+  }
+}
+
+test "a held copy is made first, as a step of its own, when something else is asked for" {
+  var holding = dark_line(), released = dark_line()
+  hold_tool(edit holding, :copy, twenty_down)
+  flick_tool(edit released, :copy, twenty_down)
+  expect_alike(holding, released, each_interruption())
+}
+
+test "a held copy that can't be made is dropped without a word, and leaves redo alone" {
+  (start, to) = each((dark_line(), vec2(52, 45)), (wall_of_copies(), vec2(50, 20)))
+  var empty_handed = start
+  flick_tool(edit empty_handed, :flash, [vec2(50, 45)])
+  empty_handed.apply(:undo)
+  var holding = empty_handed
+  hold_tool(edit holding, :copy, [vec2(50, 45), to])
+  expect_alike(holding, empty_handed, each_interruption())
+}
+
+test "a copy can be copied, and then cut without harm to the others" {
+  var world = dark_line()
+  flick_tool(edit world, :copy, twenty_down)
+  flick_tool(edit world, :clip, [vec2(60, 65)])
+  flick_tool(edit world, :copy, [vec2(50, 65), vec2(50, 85)])
+  [first, _, third] = copy world.sign.tubes else panic("there are three tubes")
+  expect clip_places(third) == [vec2(60, 85), vec2(140, 85)]
+
+  flick_tool(edit world, :cut, [vec2(80, 65)])
+  expect world.sign.tubes.size == 4 and world.sign.tubes.has(first) and world.sign.tubes.has(third)
+}
