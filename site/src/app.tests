@@ -753,3 +753,77 @@ test "on a phone, the help opens at its top" {
   tab.click("Help")
   expect tab.bounding_box(css("dialog h2")).y > 0
 }
+
+// A bare wall with a neon tube from (20, 45) to (140, 45), and the power off.
+fn open_dark_line() -> test_tabs.BrowserTab {
+  tab = open_street()
+  for button in ["Signs", "A bare wall", "Power", "Neon"] { tab.click(button) }
+  drag(tab, [(20, 45), (140, 45)])
+  tab
+}
+
+// Whether there's a pale line along the top of where level glass would be.
+fn is_outlined(tab: test_tabs.BrowserTab, x: F32, y: F32) -> Bool {
+  [0.65, 0.9].any(above => color_at(tab, x, y - F32(above)).b > 170)
+}
+
+test "an outline follows Copy, and becomes a tube that outlasts undo, redo and a reload" {
+  set_time_limit(8m)
+  tab = open_dark_line()
+  tab.click("Argon")
+  tab.click("Copy")
+  point_at(tab, 50, 45)
+  tab.pointer_down()
+  point_at(tab, 55, 65)
+  develop(tab)
+  expect [22, 26, 85, 144, 148].map(x => is_outlined(tab, F32(x), 65))
+    == [false, true, true, true, false]
+
+  tab.pointer_up()
+  develop(tab)
+  expect not is_outlined(tab, 85, 65)
+  tab.click("Power")
+  wait(2s)
+  develop(tab)
+  lit = color_at(tab, 85, 65.5)
+  expect lit.is_glowing() and lit.r > lit.b + 20
+
+  tab.click("Undo")
+  expect burning_tubes(tab) == 1
+  tab.click("Redo")
+  tab.reload()
+  tab.set_gpu_drawing(false)
+  expect burning_tubes(tab) == 2
+}
+
+test "Copy has a key, a hint and help, and two steps of an arrow key are enough for a saved copy" {
+  set_time_limit(8m)
+  tab = open_dark_line()
+  tab.press_in(css("canvas"), "y")
+  expect tab.attribute("Copy", "aria-pressed") == "true"
+  expect tab.has_text(css(".captions"), "Press a tube and drag its outline away.")
+  for steps in [2, 1] {
+    tab.key_down("space")
+    press_again(tab, "left", steps)
+    tab.key_up("space")
+    wait(50ms)
+    expect tab.is_visible("Drag the copy farther from its tube.") == (steps == 1)
+  }
+
+  tab.reload()
+  tab.set_gpu_drawing(false)
+  expect burning_tubes(tab) == 2
+  tab.click("Help")
+  expect tab.has_text(css("dialog"), "Copy drags an outline off a tube")
+}
+
+test "Copy says so when the wall has no room" {
+  set_time_limit(8m)
+  tab = open_dark_line()
+  tab.click("Copy")
+  for k in 1..=26 {
+    drag(tab, [(50, 45), (50, 55 + F32(k))])
+    wait(20ms)
+    expect tab.is_visible("The wall is full. Cut some glass away first.") == (k == 26)
+  }
+}

@@ -11,6 +11,8 @@ import ../tools/welding
 import ../world { World }
 import ./lighting { Lighting }
 import ./palette
+import ./pieces { Piece }
+import ./tubing
 
 const frost = rgb(0.55, 0.8, 1)
 const flame = rgb(1, 0.6, 0.2)
@@ -45,7 +47,19 @@ fn weld_marks(sign: Sign, spots: [Spot?]) -> List<Patch> {
   spots.filter_map(spot => Patch { at: try spot?.place(sign), radius: 2.2, color: flame })
 }
 
+// The glass that a held copy would be, if it were let go now.
+fn outlined(world: World) -> List<Piece> {
+  :copying(outline) = world.bench.grip else return []
+  pieces.of(world.sign.tubes[outline.tube].twin(outline.shift(world.sign, world.camera)))
+}
+
 pub fn draw(edit pass: RenderPass, world: World, lighting: Lighting) {
+  pass.draw_quads(
+    gpu.Buffer.of(outlined(world)),
+    :alpha,
+    piece => tubing.quad(piece),
+    (pixel, piece) => frost.with_alpha(tubing.edge_at(piece, lighting.place_of(pixel), lighting)),
+  )
   pass.draw_quads(
     gpu.Buffer.of(patches(world.bench, world.sign, world.settings.tool)),
     :alpha,

@@ -1,6 +1,7 @@
 import shading { vec2 }
 import ../stage
 import ../tools/bench { two_tubes }
+import ../world { hold_tool }
 
 // The bench, with the pencil still down at the end of this line.
 fn drawing(edit sign: Sign, line: [Vec2]) -> Bench {
@@ -42,4 +43,12 @@ test "the marks are on just those cells that a line is then welded to" (
   for cell in two_tubes().tubes.flat_map(tube => tube.glass.cells) {
     expect marks.has(cell.at) == (arms_at(sign, cell.at) > arms_at(two_tubes(), cell.at))
   }
+}
+
+test "a held copy is outlined just where it's then hung, even if an edge has stopped it" {
+  var world = World(sign: two_tubes())
+  hold_tool(edit world, :copy, [vec2(30, 52), each(vec2(45, 70), vec2(175, 0))])
+  shown = outlined(world)
+  world.apply(:release)
+  expect shown.size == 21 and shown == pieces.of(world.sign.tubes[2]) and outlined(world).is_empty()
 }

@@ -56,6 +56,14 @@ pub fn color_at(piece: Piece, at: Vec2, lighting: Lighting) -> Rgba? {
   (unlit + glow(piece, found, at, lighting.time)).with_alpha(0.6 + rim * 0.3) * coverage
 }
 
+// How much of a pixel is covered by a line around the glass, which is over a pixel wide in any
+// window.
+pub fn edge_at(piece: Piece, at: Vec2, lighting: Lighting) -> F32 {
+  found = nearest(piece, at)
+  if belongs_to_neighbor(piece, found, at) { return 0 }
+  lighting.coverage((found.offset.length() - radius).abs() - max(0.1, lighting.pixel * 0.7))
+}
+
 // The street lamp's reflection, which runs along the upper left of the glass.
 fn gleam(across: Vec2) -> F32 {
   outward = across.normalize_or_zero()

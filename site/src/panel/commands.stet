@@ -93,6 +93,10 @@ pub view Help() {
         "The supply shows dots for quick beats, and a dash for the slow ones that a long tube wants."
       </p>
       <p>
+        "Copy drags an outline off a tube, and hangs its twin where you let go. "
+        "The twin has the same gas and clips, and flashes in step."
+      </p>
+      <p>
         "With no mouse, press Tab to reach the wall. "
         "The arrow keys then move the tool, faster with Shift, and Space holds it down."
       </p>
