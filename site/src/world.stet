@@ -11,6 +11,7 @@ import ./shop/gallery { Design }
 import ./stage
 import ./tools/bench { Bench, Grip, Tool }
 import ./tools/clipping
+import ./tools/copying
 import ./tools/effects
 import ./tools/welding
 import ./wiring { Lead }
@@ -96,10 +97,13 @@ pub fn World.tick(edit self) {
   }
 }
 
-// What ending a grip does. A line that can't be made is dropped, if something else was asked for.
-spec fn is_let_go(input: Input, grip: Grip, before: Sign, after: Sign) -> Bool {
-  effects.is_released(grip, before, after)
-    or (grip is :drawing(_, _) and input is not :release and identical(after, before))
+// What ending a grip does. A line or a copy that can't be made is dropped, if something else was
+// asked for.
+spec fn is_let_go(input: Input, grip: Grip, before: Sign, after: Sign, view: Camera2d) -> Bool {
+  may_drop = grip is :drawing(_, _)
+    or (grip is :copying(outline) and not copying.can_hang(before, outline, view))
+  effects.is_released(grip, before, after, view)
+    or (may_drop and input is not :release and identical(after, before))
 }
 
 // What an input does to the sign, once any grip that it ends has been let go.
@@ -135,11 +139,22 @@ pub fn World.apply(edit self, input: Input) {
     succeeds and is_obeyed(input, old self, old @sign, self)
   } else if succeeds {
     any released: Sign {
-      is_let_go(input, old @bench.grip, old @sign, released)
+      is_let_go(input, old @bench.grip, old @sign, released, old @camera)
         and is_obeyed(input, old self, released, self)
     }
   } else {
-    identical(@sign, old @sign) or effects.is_released(old @bench.grip, old @sign, @sign)
+    identical(@sign, old @sign)
+      or effects.is_released(old @bench.grip, old @sign, @sign, old @camera)
+  }
+
+  // A copy is refused just when it's too near or there's no room. There's then nothing to undo or
+  // to save.
+  claim if input is :release and old @bench.grip is :copying(outline) {
+    succeeds == copying.can_hang(old @sign, outline, old @camera)
+  }
+
+  claim if input is :release and fails {
+    identical(@sign, old @sign) and identical(@history, old @history) and @edits == old @edits
   }
 
   // Only an input that asks for new glass or a ninth − clip can be refused.

@@ -262,3 +262,27 @@ pub proof fn round_gives_each_cathode_one_beat(round: [Tube]) {
 
   counts_ticks(round[..round.size - 1])
 }
+
+// Whether two tubes have the same clips and the same flasher, at the same point of its round.
+pub spec fn are_in_step(one: Tube, other: Tube) -> Bool {
+  one.anode == other.anode
+    and one.cathodes == other.cathodes
+    and one.flasher == other.flasher
+    and one.ticks_into_round == other.ticks_into_round
+}
+
+// So a tube and its copy have the same beat after every tick, whatever else happens in them.
+pub proof fn tubes_stay_in_step(
+  before: Sign,
+  after: Sign,
+  limit: Milliamps,
+  finger: Vec2?,
+  one: Size,
+  other: Size,
+) {
+  require all_obey(before, after, limit, finger)
+  require one < before.tubes.size and other < before.tubes.size
+  require are_in_step(before.tubes[one], before.tubes[other])
+  claim are_in_step(after.tubes[one], after.tubes[other])
+  claim after.tubes[one].beat() == after.tubes[other].beat()
+}

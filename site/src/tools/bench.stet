@@ -114,9 +114,10 @@ pub fn Bench.release(edit self, edit sign: Sign, view: Camera2d) {
   claim if fails {
     identical(sign, old sign)
   } else {
-    effects.is_released(old @grip, old sign, sign)
+    effects.is_released(old @grip, old sign, sign, view)
   }
 
+  claim if old @grip is :copying(outline) { succeeds == copying.can_hang(old sign, outline, view) }
   claim @grip is :idle
   claim @has_worked or (not old @has_worked and identical(sign, old sign))
 

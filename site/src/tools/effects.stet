@@ -1,5 +1,5 @@
 // All that each tool may do to the sign. The bench and the world claim these.
-import shading { Vec2 }
+import shading { Camera2d, Vec2 }
 import ../rules/gas { Gas }
 import ../rules/glasswork
 import ../rules/laws
@@ -7,6 +7,7 @@ import ../rules/sign { Sign, keeps_past }
 import ../rules/tube { Tube }
 import ./bench { Grip, Tool }
 import ./clipping
+import ./copying
 import ./cutting
 import ./reach { Spot }
 import ./valve { Flow }
@@ -32,13 +33,20 @@ pub spec fn is_same_work(before: Grip, after: Grip) -> Bool {
     :drawing(_, kind) => after is :drawing(_, held) and held == kind
     :piping(flow, _) => after is :piping(held, _) and held == flow
     :carrying(was) => after is :carrying(held) and held.tube == was.tube and held.pole == was.pole
+    :copying(was) => after is :copying(held) and held.tube == was.tube
     else => identical(after, before)
   }
 }
 
 // A line starts where the pencil is pressed, and grows only to where it's dragged. So its welds are
-// made by places that the person has pointed at.
+// made by places that the person has pointed at. An outline is dragged from the press to the
+// pointer.
 pub spec fn is_traced(before: Grip, after: Grip, at: Vec2) -> Bool {
+  if after is :copying(outline) {
+    from = if before is :copying(was) { was.from } else { at }
+    return identical(outline.from, from) and identical(outline.to, at)
+  }
+
   :drawing(line, _) = after else return true
   :drawing(earlier, _) = before else return every point in line { identical(point, at) }
   identical(line, earlier) or identical(line, earlier + [at])
@@ -75,11 +83,11 @@ pub spec fn is_held(grip: Grip, before: Sign, after: Sign) -> Bool {
 }
 
 // What letting go does, unless it's refused.
-pub spec fn is_released(grip: Grip, before: Sign, after: Sign) -> Bool {
-  if grip is :drawing(line, kind) {
-    welding.is_drawn(before, after, line, kind)
-  } else {
-    identical(after, before)
+pub spec fn is_released(grip: Grip, before: Sign, after: Sign, view: Camera2d) -> Bool {
+  match grip {
+    :drawing(line, kind) => welding.is_drawn(before, after, line, kind)
+    :copying(outline) => copying.is_copied(before, after, outline, view)
+    else => identical(after, before)
   }
 }
 
