@@ -87,7 +87,7 @@ for slow, and the − clip whose beat it is has a white ring.
 ### Copies
 
 A press with Copy takes the nearest tube within 4 units, and does nothing if there's none. An
-outline of the whole tube then moves as far as the pointer does, and becomes a tube when it's let go.
+outline of the whole tube then moves as far as the pointer, and becomes a tube when it's let go.
 
 - The outline keeps its shape. It stops at the top and the bottom of the wall and at the window's
   sides, and slides along them.
@@ -131,6 +131,8 @@ open valve works first, so these go by the gas as it leaves it.
   reached it.
 - A flasher's count goes on by one, whatever the supply gives. So a whole round gives each − clip
   just one beat, of one second or four, and then rests for one and starts over.
+- Two tubes with the same clips and flasher, at the same point of the round, stay so and have the
+  same beat. That's how a copy keeps in step.
 - No charge crosses dark gas or a vacuum. So a stretch that's walled off by dark gas, lit or not,
   keeps what it has, but for what passes a clip inside it.
 - A supply gives no more than the limit that's set, however many clips its tube has, and a loose
@@ -169,6 +171,12 @@ With the tick's rule, this is how sealed tubes never mix their gases.
 - A welded tube's flasher is the slowest that any of its tubes had on, and it starts a new round.
 - A word is one more tube, which is dark, empty and full of the chosen gas, and changes no other.
   One that has a character which can't be bent is refused, and a refused word adds nothing.
+- A copy is one more tube, which is dark and empty, and changes no other. It has its tube's links,
+  clips, flasher and point of the round. Each cell has the gas and the paint of the tube's, and all
+  are moved by the outline's shift. Working out that shift is only tested.
+- A copy is refused just when that shift is under 4 units, less a thousandth for rounding, or the
+  wall would have more than 1,600 cells. That changes neither the sign nor undo and redo. A held
+  copy is dropped only if it would be refused.
 - A cut leaves a tube that it misses just as it was. Each piece comes from just one tube that it
   met, and no gas is made. Each of its cells has the gas and the charge that it had, and each of its
   links is as lit and as warm as it was. It has that tube's flasher, and starts a new round.
@@ -212,6 +220,8 @@ These proofs cover calls that return, and say nothing of one that panics. They s
   beyond what's said above. Generated cases check that no fork has more than three arms, that the
   pencil marks just its welds, that a stretched tube can still be cut, and that the whole sign is in
   view once a tool is let go.
+- That a copy's outline moves as far as the pointer, stops at the edges of the wall and the window,
+  and is drawn where the copy will hang. That supplies share places only past sixteen tubes.
 - Which tube, cells and clip a tool reaches, and when the hand counts as a finger.
 - That undo and redo bring back the right sign and its meter, that a press makes a step of undo just
   if it changes the sign, and that each change is saved and comes back.
