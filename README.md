@@ -101,7 +101,8 @@ outline of the whole tube then moves as far as the pointer, and becomes a tube w
 
 ## Its rules
 
-The charge and the gas are whole numbers, in site/src/rules.
+The charge and the gas are whole numbers, in site/src/rules. A link is the opening between two
+neighboring cells, and a hop moves charge across one. Time goes in ticks, 120 to the second.
 
 A hop may overshoot. It passes up to three quarters of the difference, which keeps long tubes quick.
 So between ticks, 1 to 6 in 100 burning links show a voltage that's slightly against their current,
@@ -112,25 +113,25 @@ mostly at a + clip or a fork.
 **Always:**
 
 - All the charge that has gone into the sign has come out, is stored in its cells or was cut away.
-  The four figures that are worked out for the meter add up, and each is within a millicoulomb of
-  the truth. Between cuts, those for in, out and cut away hold still for as long as their charge
-  does.
+  The meter's four figures add up, and each is within a millicoulomb of the truth. Between cuts,
+  rounding alone never moves the figure for in, out or cut away.
 - A hop moves charge toward the lower voltage, and never more than the difference.
 - A tube is in one piece: no part of it is sealed off from the rest.
-- A tube has at most eight − clips, each on a cell of its own.
+- A tube has at most eight − clips, and no two of them share a cell. Nothing keeps one off the +
+  clip's cell, where it shorts the tube.
 - A full cell of one gas has the threshold in that gas's table. A blend's is between its gases'
   until it's thin, and a vacuum's is as high as the supply's voltage.
 
-**Of each tick** of a tube, of the sign, and of the world that the page runs (rules/laws.stet). An
-open valve works first, so these go by the gas as it leaves it.
+**Of each tick** (rules/laws.stet). If Fill or Pump is held, it changes the gas first, and these
+rules apply from there.
 
-- A cell gains or loses just what its links record. Besides that, charge enters only at the + clip's
-  cell and leaves only at the − clips', and what leaves at them all is what the tube counts as out.
+- Charge enters a tube only at its + clip, and leaves only at its − clips, which all count as out.
+  Apart from that, a cell gains or loses just the current that its links carry.
 - In a clip's beat, charge leaves by that clip alone. In the rest none enters, and a flashing tube
   with a loose + or no − clip always rests. Each clip that charge may leave by takes all that has
   reached it.
-- A flasher's count goes on by one, whatever the supply gives. So a whole round gives each − clip
-  just one beat, of one second or four, and then rests for one and starts over.
+- A flasher keeps time, whatever the supply gives. So a whole round gives each − clip just one beat,
+  of one second or four, and then rests for one and starts over.
 - Two tubes with the same clips and flasher, at the same point of the round, stay so and have the
   same beat. That's how a copy keeps in step.
 - No charge crosses dark gas or a vacuum. So a stretch that's walled off by dark gas, lit or not,
@@ -142,32 +143,34 @@ open valve works first, so these go by the gas as it leaves it.
 - Each tube keeps just as much of every gas as it had, and nothing is added to what was cut away.
 
 **Of gas that carries current,** at any current and in either direction (rules/spark.stet and
-rules/proofs/spark.stet). Each tick moves every link on by these rules, with the current that it
-recorded.
+rules/proofs/spark.stet). Every link follows these rules at each tick, by the current that it
+carried in the last.
 
 - At the same voltage and threshold, a link that's no less ionized than another and carries no less
   stays so. Gas that's more ionized conducts no worse, unless it's warmer too.
-- Of two like links below their threshold, in gas that isn't thin, the one that carried a milliamp
-  more is then more ionized, if it's lit at all, and conducts no worse. That holds up to 24 mA,
-  where the gas saturates.
+- If two links are alike, the one that carries a milliamp more becomes more ionized, unless it goes
+  dark, and conducts no worse. That holds below their threshold, in gas that isn't thin, and up to
+  24 mA, where the gas saturates.
 - With no finger on it, gas that has struck stays lit for at least three quarters of a second, and
   for as long as it carries 9 mA. With no current, and below its threshold, it fades at every tick.
 
 **Of each press, drag and release,** and of spelling a word (tools/effects.stet and `World.apply`).
-With the tick's rule, this is how sealed tubes never mix their gases.
+Since a tick also keeps each tube's gas, sealed tubes never mix their gases.
 
 - None changes how much charge has gone in or come out. Only a cut changes what was cut away, which
   grows by just what the wall stops storing.
-- Drawing makes one tube out of the line and the tubes that it starts and stops on, which are within
-  reach of its ends. Each old cell keeps its gas and its charge, and each old link is as lit and as
-  warm as it was. The new glass is dark, empty and full of the chosen gas, and every other tube is
-  just as it was. A line that's refused changes nothing on the sign.
-- A line is made only of places that the pencil was pressed at or dragged to, and a release lets go
-  of any tool. Nothing but a release, a word or a press with Clip is ever refused.
+- Drawing makes one tube out of the line and the tubes that it's welded to, which are within 4 units
+  of its ends. Each old cell keeps its gas and its charge, and each old link is as lit and as warm
+  as it was. The new glass is dark, empty and full of the chosen gas, and every other tube is just
+  as it was. A line that's refused changes nothing on the sign.
+- A line is made only of places that the pencil was pressed at or dragged to. It isn't proved to end
+  where the pencil is let go: a very long one stops early, and can be welded where it stops.
+- A release lets go of any tool. Nothing but a release, a word or a press with Clip is ever refused.
 - A weld within one tube leaves it as many clips of each kind, and moves no − clip but one at a
-  tube's end. A bridge of tubes with at most one − clip each has both clips on, unless they had
-  fewer than two between them. It then has as many as they had. Any other bridge has just their −
-  clips, where they were, and the + of the first tube, or else of the second.
+  tube's end.
+- Bridging two tubes with at most one − clip each leaves a + and a − on the glass. If they had fewer
+  than two clips on between them, it leaves that many. Any other bridge keeps all their − clips
+  where they were, and the + of the tube where the line began, or the other's if that one is loose.
 - A welded tube's flasher is the slowest that any of its tubes had on, and it starts a new round.
 - A word is one more tube, which is dark, empty and full of the chosen gas, and changes no other.
   One that has a character which can't be bent is refused, and a refused word adds nothing.
@@ -175,8 +178,8 @@ With the tick's rule, this is how sealed tubes never mix their gases.
   clips, flasher and point of the round. Each cell has the gas and the paint of the tube's, and all
   are moved by the outline's shift. Working out that shift is only tested.
 - A copy is refused just when that shift is under 4 units, less a thousandth for rounding, or the
-  wall would have more than 1,600 cells. That changes neither the sign nor undo and redo. A held
-  copy is dropped only if it would be refused.
+  wall would have more than 1,600 cells. A refusal changes neither the sign nor undo and redo. A
+  held copy is dropped only if it would be refused.
 - A cut leaves a tube that it misses just as it was. Each piece comes from just one tube that it
   met, and no gas is made. Each of its cells has the gas and the charge that it had, and each of its
   links is as lit and as warm as it was. It has that tube's flasher, and starts a new round.
@@ -190,7 +193,10 @@ With the tick's rule, this is how sealed tubes never mix their gases.
 **Whenever a tube is made or its clips change,** its − clips are put in order of their distance from
 the + clip, with a tie going to the earlier cell. Finding those distances is only tested.
 
-These proofs cover calls that return, and say nothing of one that panics. They stop at `World`.
+**What all of these leave out.** They say nothing of a call that panics, or of the page around the
+world, which reads the controls, keeps time, draws and saves. They say what a tool does to the glass
+that it takes, but not that it takes the glass under the pointer. REVIEWS.md has cases where it
+doesn't, and others that break a rule which is only tested.
 
 ### Checked as it runs
 
@@ -222,7 +228,10 @@ These proofs cover calls that return, and say nothing of one that panics. They s
   view once a tool is let go.
 - That a copy's outline moves as far as the pointer, stops at the edges of the wall and the window,
   and is drawn where the copy will hang. That supplies share places only past sixteen tubes.
-- Which tube, cells and clip a tool reaches, and when the hand counts as a finger.
+- Where on the wall the pointer is, which tube, cells and clip a tool reaches from there, and when
+  the hand counts as a finger.
+- That a good line or word is made, and that a line is refused if its tube would pass 500 cells or
+  the wall 1,600. The claims would allow every line and word to be refused.
 - That undo and redo bring back the right sign and its meter, that a press makes a step of undo just
   if it changes the sign, and that each change is saved and comes back.
 - That a held line is dropped only if it can't be made, and then makes no difference to what was
