@@ -74,3 +74,68 @@ back the Redo that bug 4 loses.
   repeated 1 to 14 times as a word, 400 tubes, tubes of 483 cells at 10 to 100 mA, and 60 changes
   followed by undo.
 - Not tried: a real GPU, a real phone, or frame times.
+
+## 2027-01-09, of 437da04 (a second look after Copy)
+
+The code is the same as in the review above, whose findings aren't repeated. This one drove the
+built page in headless Chromium with the browser's own mouse, touch and key events, and read the
+saved sign. Places are in the wall's units, in a window of 1280 × 720. Unless a case names a sign,
+it starts on a bare wall.
+
+### Bugs, worst first
+
+**1. A line that starts on one tube is welded to another, and their gases mix.**
+
+- Input: draw a neon tube from (20, 45) to (80, 45), and an argon one across it from (74, 20) to
+  (74, 70). Then draw with neon from (76.5, 45), which is on the middle of the neon tube's glass,
+  to (110, 20).
+- Right: the line joins the neon tube, since README.md says that it's "welded where it starts or
+  stops on another". It never touches the argon tube, which should stay sealed.
+- Seen: it's welded to the argon tube, 2.5 units away, which now has 48 cells and holds both gases.
+  The neon tube is unchanged. The same happens if the line is drawn the other way. One that starts
+  a unit farther right, at (77.5, 45), does join the neon tube.
+- On Thunderstorm, a line from (85.5, 28), on the glowing cloud, to (130, 40) is welded to the
+  lightning's painted pipe behind the cloud.
+- After the ticket's case 4, a helium line from (63.5, 45), on the copy, to (63.5, 70) is welded to
+  the first tube, and takes that tube's − clip out to its end.
+
+**2. A drag that ends where it began changes nothing, but makes a step of undo and loses Redo.**
+
+- Input: draw from (20, 45) to (140, 45). Draw another tube, and undo it. With Bend, press at
+  (80, 45), pull to (80, 30), think better of it, go back to (80, 45) and let go.
+- Right: Redo still brings back the second tube. README.md says that a press makes a step of undo
+  just if it changes the sign.
+- Seen: the saved sign is the same to the byte, but Redo is disabled, so the undone tube is gone for
+  good. The next Undo changes no glass.
+- With Touch it doesn't take a steady hand, since a clip snaps to its cell. Sliding the − clip from
+  (140, 45) to (130, 45) and back loses Redo in the same way. Bug 4 above has the same harm, from
+  Draw.
+
+### For the owner to decide
+
+- **Should a finger on one tube take another's clip?** On the diner, press with Touch on the cup's
+  rim at (34, 55), and slide along the rim to (20, 55). That pulls the + clip off the steam, 3 units
+  above, and it's saved loose. README.md rules this out for Clip, but says nothing of Touch.
+- **May Bend crush glass against the wall's top or foot?** Draw from (80, 10) to (80, 50), and pull
+  the lower end to (80, 2). All 21 cells end up between y = 0 and y = 2, where the two clips cover
+  them. Undo brings the tube back, but not after a reload.
+- **Where should a fourth word go?** It's hung over one of the first three, with no message. After
+  OPEN, BAR and EAT, HOT lands on EAT. A fourth OPEN 24 HOURS lies exactly on another, so nothing
+  seems to have been added, though it takes 284 of the wall's cells.
+- **The sputtering at low limits isn't only in long tubes, or only at 10 mA.** Through `World`, OPEN
+  in helium at 15 mA had 21 to 67 of its 153 links lit, at each fifth second of its first thirty. At
+  10 mA, a plain helium line of 60 links was once down to 16. At 30 mA both were fully lit.
+
+### What else was tried, and held
+
+- Input: opening the help during a held cut, shortcuts under the help and the Signs menu, the right
+  button during a drag, two fingers at once, and lines of three arrow steps. A touch that the
+  browser cancels counts as a release, so it hangs a held copy.
+- Tabs: going Back to the page, and waking a frozen tab, after another had changed the sign. Neither
+  saved over the other's work.
+- Windows of 5120 × 1440 and 200 × 30 gave no error. Every letter and digit is legible in a picture.
+- Time: with drawing left out, the meter kept to real time on three ready-made signs and on 1,499
+  cells, and was within 5% of it with the processor slowed four times.
+- Through `World`: helium tubes of 60 to 360 links, at 10 to 100 mA, all lit again after being
+  pumped and refilled, unclipped and clipped, or switched off and on.
+- Not tried: a real GPU, a real phone, or any browser but Chromium.
