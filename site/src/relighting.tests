@@ -1,9 +1,11 @@
 // Long tubes that have gone out, and have to light again.
+import shading { vec2 }
 import ./flashing { run_ticks }
+import ./rules/charge { Voltage, supply_voltage }
 import ./rules/gas { Gas }
 import ./rules/meter
-import ./rules/sign { Sign }
-import ./rules/tube { Milliamps, ticks_per_second }
+import ./rules/sign { Sign, straight_tube }
+import ./rules/tube { Milliamps, Tube, ticks_per_second }
 import ./world { World }
 
 const ten_seconds = 10 * ticks_per_second
@@ -50,4 +52,41 @@ test "a long word that's left alone at 25 milliamps is never dark for ten second
     dark_ticks = if is_lit { 0 } else { dark_ticks + 1 }
     expect dark_ticks < ten_seconds
   }
+}
+
+// The voltage climbs from the − clip by one of these at each link, as far as `top`. All of them are
+// too little to light any gas.
+type Rise = Int where 0 <= it <= 10
+type Rises = List<Rise> where 1 <= it.size <= 4
+type Power = Int where 2 <= it <= 20
+
+// A dark tube with a cell at every second x. Its + clip is at the start, and its − clip at the end.
+fn charged_tube(cell_count: Size, kind: Gas, rises: [Rise], top: Voltage) -> Tube {
+  var stored: List<Voltage> = [0]
+  for k in 1..cell_count {
+    stored.push(min(stored[k - 1] + (10 - rises[k * rises.size / cell_count]) * 1000, top))
+  }
+
+  glass = straight_tube(vec2(0, 0), vec2(F32(cell_count - 1) * 2, 0), kind).glass
+  Tube.remade(glass, stored.reversed(), [], 0, [cell_count - 1], :off)
+}
+
+fn ticks_until_charge_leaves(take tube: Tube, limit: Milliamps) -> Size? {
+  for tick in 0..ten_seconds {
+    tube.tick(limit)
+    if tube.charges.left > 0 { return tick }
+  }
+
+  none
+}
+
+test "whatever charge a dark tube holds, its current gets through within ten seconds" (
+  kind: Gas,
+  rises: Rises,
+  power: Power,
+  is_long: Bool,
+) {
+  set_time_limit(4m)
+  tube = charged_tube(if is_long { 160 } else { 70 }, kind, rises, supply_voltage)
+  expect ticks_until_charge_leaves(tube, power * 5) is not none
 }

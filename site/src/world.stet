@@ -84,6 +84,7 @@ fn World.after_valve(self) -> Sign {
 
 pub fn World.tick(edit self) {
   claim laws.all_obey((old self).after_valve(), @sign, old @settings.limit, (old @bench).finger())
+  claim laws.none_stalls((old self).after_valve(), @sign, mains.available(@settings.limit, @ticks))
 
   // Time alone doesn't change the tool that's held, or the line that's been drawn.
   claim old @bench.grip is :piping(_, _) or identical(@bench.grip, old @bench.grip)

@@ -1,9 +1,11 @@
 // What one tick may do to a tube. The tube, the sign and the world each claim these of their own
 // tick, so nothing between a tube and the page can get around them.
 import shading { Vec2 }
+import ./charge { Voltage, supply_voltage }
 import ./gas { Gas }
 import ./glass { Link }
 import ./glasswork
+import ./joining
 import ./sign { Sign }
 import ./spark
 import ./tube { Milliamps, Tube, ticks_per_second }
@@ -205,6 +207,46 @@ pub spec fn brought(link: Link, amount: Int, cell: Int) -> Int {
   if link.b == cell { amount } else if link.a == cell { -amount } else { 0 }
 }
 
+// No gas that isn't thin has a higher threshold than helium.
+const hardest_threshold = Gas.helium.threshold
+
+// The tools make no tube of more cells than this, nor a fork of more than three arms.
+const most_cells = 500
+
+// Whether a tube ought to light. Its clips are on, none of its gas is thin, and it's neither
+// shorted nor in a flasher's rest.
+pub spec fn is_sound(tube: Tube) -> Bool {
+  anode = tube.anode else return false
+  not tube.cathodes.is_empty()
+    and not is_outlet(tube, anode)
+    and not is_resting(tube)
+    and (every cell in tube.glass.cells { cell.mix.pressure() >= gas.thin })
+    and tube.glass.cells.size <= most_cells
+    and tube.glass.links.size <= most_cells * 3 / 2
+}
+
+pub spec fn is_dark(tube: Tube) -> Bool {
+  every state in tube.sparks { not state.is_lit() }
+}
+
+// While a sound tube is dark, a supply of ten milliamps or more raises its anode by more than two
+// thresholds at each tick, as far as any dark gas could hold. It may pause once, at its usual
+// voltage.
+pub spec fn never_stalls(before: Tube, after: Tube, limit: Milliamps) -> Bool {
+  anode = before.anode else return true
+  was = before.charges.stored[anode]
+  if is_sound(before) and is_dark(after) and limit >= 10 and was <= most_cells * hardest_threshold {
+    after.charges.stored.get(anode) is some(now)
+      and (now > was + 2 * hardest_threshold or was < now == supply_voltage)
+  }
+}
+
+pub spec fn none_stalls(before: Sign, after: Sign, limit: Milliamps) -> Bool {
+  after.tubes.size == before.tubes.size and every k, tube in after.tubes {
+    never_stalls(before.tubes[k], tube, limit)
+  }
+}
+
 // It follows that a stretch of any size and shape, lit or not, can't gain or lose charge across the
 // dark gas that walls it off. Only an electrode inside it can change what it stores.
 pub proof fn walled_off_stretch_keeps_its_charge(
@@ -285,4 +327,30 @@ pub proof fn tubes_stay_in_step(
   require are_in_step(before.tubes[one], before.tubes[other])
   claim are_in_step(after.tubes[one], after.tubes[other])
   claim after.tubes[one].beat() == after.tubes[other].beat()
+}
+
+// So whatever charge a sound tube holds, if it has power and no finger on it, it isn't dark for
+// four ticks running. `run` has the tube before each of those, and after the last.
+pub proof fn sound_tube_lights_again(run: [Tube], limits: [Milliamps]) {
+  require run.size == 5 and limits.size == 4
+  require every tick, limit in limits {
+    (before, after) = (run[tick], run[tick + 1])
+    is_sound(before)
+      and limit >= 10
+      and obeys(before, after, limit)
+      and burns(before, after, none)
+      and never_stalls(before, after, limit)
+  }
+
+  claim any tube in run[1..] { not is_dark(tube) }
+
+  if every tube in run[1..] { is_dark(tube) } {
+    dark_tube_was_slack(run[1], run[2])
+    dark_tube_was_slack(run[2], run[3])
+    dark_tube_was_slack(run[3], run[4])
+    slack_tube_holds_little(run[0], run[1], limits[0])
+    slack_tube_holds_little(run[1], run[2], limits[1])
+    slack_anode_gains_little(run[1], run[2], limits[1])
+    slack_anode_gains_little(run[2], run[3], limits[2])
+  }
 }

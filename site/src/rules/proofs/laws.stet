@@ -1,4 +1,5 @@
-// Lemmas about what the links carry to a cell, and to a stretch of cells, and about a round.
+// Lemmas about what the links carry to a cell, and to a stretch of cells, about a round, and about
+// how much a dark tube can hold.
 part of laws
 
 pub proof fn one_link_carries_more(links: [Link], before: [Int], after: [Int], k: Int, cell: Int) {
@@ -68,4 +69,93 @@ proof fn counts_ticks(round: [Tube]) {
   claim every tick, now in round { keeps_shape(round[0], now) and now.ticks_into_round == tick }
 
   if round.size > 1 { counts_ticks(round[..round.size - 1]) }
+}
+
+// Whether no link has enough voltage across it to light every gas.
+spec fn is_slack(links: [Link], stored: [Voltage]) -> Bool {
+  every link in links {
+    link.a < stored.size
+      and link.b < stored.size
+      and (stored[link.a] - stored[link.b]).abs() <= hardest_threshold
+  }
+}
+
+proof fn dark_tube_was_slack(before: Tube, after: Tube) {
+  require is_sound(before) and burns(before, after, none) and is_dark(after)
+  claim is_slack(before.glass.links, before.charges.stored)
+}
+
+// The last tick emptied an outlet, and no cell is far enough from there to hold more than this.
+proof fn slack_tube_holds_little(before: Tube, after: Tube, limit: Milliamps) {
+  require is_sound(before) and obeys(before, after, limit)
+  require is_slack(after.glass.links, after.charges.stored)
+  claim if after.anode is some(anode) {
+    after.charges.stored[anode] <= most_cells * hardest_threshold
+  }
+
+  spec outlet = if before.beat() is :cathode(cell) { cell } else { before.cathodes[0] }
+  prove is_outlet(before, outlet)
+  if after.anode is some(anode) {
+    prove joining.are_joined(after.glass.links, 0, outlet)
+    prove joining.are_joined(after.glass.links, 0, anode)
+    each_step_has_a_cell(after.glass.links, after.charges.stored, outlet, anode, most_cells)
+  }
+}
+
+// On the way up from an empty cell, each step of one threshold passes at least one more cell.
+proof fn each_step_has_a_cell(links: [Link], stored: [Voltage], low: Size, high: Size, steps: Size) {
+  require low < stored.size and high < stored.size and stored[low] == 0
+  require is_slack(links, stored) and joining.are_joined(links, low, high)
+  spec level = steps * hardest_threshold
+  claim stored[high] <= level or count_up_to(stored, level) > steps
+
+  if steps == 0 {
+    counts_more(stored, -1, 0, low)
+  } else if stored[high] > level {
+    each_step_has_a_cell(links, stored, low, high, steps - 1)
+    spec below = level - hardest_threshold
+    spec sides = stored.map(voltage => voltage <= below)
+    prove sides.get(low) != sides.get(high)
+    prove not joining.are_sealed(links, sides)
+    prove every cell, voltage in stored {
+      if below < voltage <= level { count_up_to(stored, level) > count_up_to(stored, below) }
+    } by {
+      counts_more(stored, below, level, cell)
+    }
+  }
+}
+
+spec fn count_up_to(stored: [Voltage], level: Int) -> Int { stored.count(it => it <= level) }
+
+proof fn counts_more(stored: [Voltage], low: Int, high: Int, cell: Size) {
+  require low <= high
+  spec is_between = cell < stored.size and low < stored[cell] <= high
+  claim count_up_to(stored, high) >= count_up_to(stored, low) + (if is_between { 1 } else { 0 })
+
+  if stored.size > 0 { counts_more(stored[..stored.size - 1], low, high, cell) }
+}
+
+// In the dark no other cell gains any charge, so the anode can't get far ahead of its neighbor.
+proof fn slack_anode_gains_little(before: Tube, after: Tube, limit: Milliamps) {
+  require is_sound(before) and obeys(before, after, limit) and is_dark(after)
+  require is_slack(before.glass.links, before.charges.stored)
+  require is_slack(after.glass.links, after.charges.stored)
+  claim if before.anode is some(anode) {
+    after.charges.stored[anode] <= before.charges.stored[anode] + 2 * hardest_threshold
+  }
+
+  anode = before.anode else return
+  spec links = before.glass.links
+  spec outlet = if before.beat() is :cathode(cell) { cell } else { before.cathodes[0] }
+  prove is_outlet(before, outlet)
+  spec sides = range_list(0, before.glass.cells.size).map(cell => cell == anode)
+  prove joining.are_joined(links, 0, outlet) and joining.are_joined(links, 0, anode)
+  prove sides.get(anode) != sides.get(outlet)
+  prove not joining.are_sealed(links, sides)
+  prove every cell, stored in after.charges.stored {
+    cell == anode or stored <= before.charges.stored[cell]
+  } by {
+    prove inflow(links, after.sparks.map(state => state.carried), cell) == 0
+    prove let_out(before, after, cell) >= 0
+  }
 }
