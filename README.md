@@ -108,6 +108,10 @@ A hop may overshoot. It passes up to three quarters of the difference, which kee
 So between ticks, 1 to 6 in 100 burning links show a voltage that's slightly against their current,
 mostly at a + clip or a fork.
 
+A long tube can stall, after a flicker or the switch, with its charge standing in steps that are each
+too small to light the gas. Once it's wholly dark, its supply pushes past its usual voltage, within
+its limit, until the glow reaches a − clip. It doesn't for a tube that has thin gas or no − clip on.
+
 ### Proved
 
 **Always:**
@@ -120,7 +124,7 @@ mostly at a + clip or a fork.
 - A tube has at most eight − clips, and no two of them share a cell. Nothing keeps one off the +
   clip's cell, where it shorts the tube.
 - A full cell of one gas has the threshold in that gas's table. A blend's is between its gases'
-  until it's thin, and a vacuum's is as high as the supply's voltage.
+  until it's thin, and a vacuum's is as high as any voltage that a supply can reach.
 
 **Of each tick** (rules/laws.stet). If Fill or Pump is held, it changes the gas first, and these
 rules apply from there.
@@ -140,6 +144,10 @@ rules apply from there.
   electrode passes nothing.
 - Dark gas lights only when the voltage across it passes its threshold, and then it always does,
   unless a finger is on it. Under a finger, gas is lit just when the voltage passes four times that.
+- A sound tube with power always lights again. Whatever charge it holds, it's never wholly dark for
+  four ticks running in which it's untouched and the mains give 10 mA or more. Sound means that its
+  clips are on, none of its gas is thin, it's neither shorted nor in a flasher's rest, and it has at
+  most 500 cells and 750 links. That the glow then runs from end to end is only tested.
 - Each tube keeps just as much of every gas as it had, and nothing is added to what was cut away.
 
 **Of gas that carries current,** at any current and in either direction (rules/spark.stet and
@@ -210,14 +218,17 @@ doesn't, and others that break a rule which is only tested.
 
 ### Only tested
 
-- That a supply does give its current, that charge does hop across lit gas as fast as it conducts,
-  that gas spreads, and that the valve does fill and pump. The claims would allow any of those to
-  do nothing.
+- That a supply does give a lit tube its current, that charge does hop across lit gas as fast as it
+  conducts, that gas spreads, and that the valve does fill and pump. The claims would allow any of
+  those to do nothing.
+- That a stalled tube's current gets through within ten seconds, on generated steps of charge, and
+  that its supply then goes back to its usual voltage.
 - That a branch steals the glow and later loses it as it warms, and that a finger, a pump or a
   stronger supply changes the route. That branches with a − clip each compete in the same way, and
   that a flasher's beats light the glass up to their clips.
-- That a tube with one − clip and no flasher burns exactly as it did before there were flashers.
-  Every cell and link of four ready-made signs is compared with that program's, for three seconds.
+- That a tube with one − clip and no flasher burns exactly as it did before there were flashers,
+  unless it stalls. Every cell and link of four ready-made signs is compared with that program's,
+  for three seconds.
 - That a clip's distance from the + clip is the fewest links. That's compared with a plain model, on
   generated glass with loops.
 - That a cut takes only the glass in its reach and the crumbs, and leaves the right links and clips.

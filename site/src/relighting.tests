@@ -1,7 +1,7 @@
 // Long tubes that have gone out, and have to light again.
 import shading { vec2 }
 import ./flashing { run_ticks }
-import ./rules/charge { Voltage, supply_voltage }
+import ./rules/charge { Voltage, supply_voltage, whole }
 import ./rules/gas { Gas }
 import ./rules/meter
 import ./rules/sign { Sign, straight_tube }
@@ -89,4 +89,34 @@ test "whatever charge a dark tube holds, its current gets through within ten sec
   set_time_limit(4m)
   tube = charged_tube(if is_long { 160 } else { 70 }, kind, rises, supply_voltage)
   expect ticks_until_charge_leaves(tube, power * 5) is not none
+}
+
+test "the longest tube starts, even if nearly all of it holds the supply's whole voltage" {
+  set_time_limit(4m)
+  tube = charged_tube(500, :helium, [0], supply_voltage)
+  expect ticks_until_charge_leaves(tube, each(10, 100)) is not none
+}
+
+test "the supply goes back to its usual voltage once a tube has started" {
+  var tube = charged_tube(160, :neon, [0], supply_voltage), highest = 0
+  for _ in 0..ten_seconds {
+    tube.tick(30)
+    highest = max(highest, tube.charges.stored[0])
+  }
+
+  expect highest > supply_voltage and tube.charges.stored[0] < supply_voltage
+  expect tube.sparks.all(state => state.is_lit())
+}
+
+test "a stalled tube that's pumped out, or has no − clip, is left dark" (is_pumped: Bool) {
+  var tube = charged_tube(70, :neon, [0], supply_voltage)
+  if is_pumped {
+    for cell in 0..70 { tube.pump(cell, whole * 4 / 5) }
+  } else {
+    tube.clip_cathodes([])
+  }
+
+  was = copy tube.charges
+  for _ in 0..ticks_per_second { tube.tick(30) }
+  expect tube.charges == was
 }

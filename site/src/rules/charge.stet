@@ -2,10 +2,14 @@
 // also its voltage. Other modules can only move charge through these methods, so the books balance
 // whatever they do.
 
-// The supply pushes no higher than this, and its other electrode is held at zero.
+// The supply usually pushes no higher than this, and its other electrode is held at zero.
 pub const supply_voltage = 600_000
 
-pub type Voltage = Int where 0 <= it <= supply_voltage
+// It may go this high to start a tube that has stalled. That's more than a threshold for each link
+// of the longest tube.
+pub const starting_voltage = 8_000_000
+
+pub type Voltage = Int where 0 <= it <= starting_voltage
 
 // A fraction, in parts of `whole`.
 pub const whole = 4096
@@ -52,12 +56,13 @@ pub fn Charges.hop(edit self, a: Size, b: Size, share: Share) -> Int {
   moved
 }
 
-// The supply gives all that its limit allows, until the cell reaches the supply's own voltage.
-pub fn Charges.feed(edit self, cell: Size, limit: Size) {
+// The supply gives all that its limit allows, until the cell reaches the supply's own voltage. It
+// takes nothing back from one that's higher.
+pub fn Charges.feed(edit self, cell: Size, limit: Size, voltage: Voltage = supply_voltage) {
   require cell < @stored.size
-  claim @entered == old @entered + min(limit, supply_voltage - old @stored[cell])
+  claim @entered == old @entered + min(limit, max(voltage - old @stored[cell], 0))
 
-  given = min(limit, supply_voltage - @stored[cell])
+  given = min(limit, max(voltage - @stored[cell], 0))
   @stored[cell] += given
   @entered += given
 }

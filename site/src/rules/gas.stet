@@ -49,7 +49,7 @@ pub fn Mix.pressure(self) -> Int { Gas.all.sum(gas => Int(@amount(gas))) }
 // climbs steeply once they're thin.
 pub fn Mix.threshold(self) -> Int {
   claim result >= Gas.mercury.threshold
-  claim if @pressure() < vacuum { result >= charge.supply_voltage }
+  claim if @pressure() < vacuum { result >= charge.starting_voltage }
   claim every gas: Gas {
     if self == Mix.pure(gas) { result == gas.threshold }
   }
@@ -60,7 +60,7 @@ pub fn Mix.threshold(self) -> Int {
   claim @pressure() < thin or any gas: Gas { @amount(gas) > 0 and result <= gas.threshold }
 
   pressure = @pressure()
-  if pressure < vacuum { return charge.supply_voltage }
+  if pressure < vacuum { return charge.starting_voltage }
   average = Gas.all.sum(gas => Int(@amount(gas)) * gas.threshold) / pressure
   if pressure >= thin { average } else { average * thin / pressure }
 }

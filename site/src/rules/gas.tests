@@ -12,7 +12,7 @@ test "pumping changes nothing at first, then makes gas hard to light, and then i
   mix.pump(whole * 3 / 4)
   expect mix.threshold() == 22_000
   mix.pump(whole * 3 / 4)
-  expect mix.threshold() == charge.supply_voltage
+  expect mix.threshold() == charge.starting_voltage
 }
 
 test "neighbors even out their gases" {

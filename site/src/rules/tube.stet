@@ -1,6 +1,6 @@
 // A tube: one piece of glass, with its own electrodes and the discharge between them.
 import shading { Vec2 }
-import ./charge { Charges, Share, Voltage }
+import ./charge { Charges, Share, Voltage, starting_voltage, supply_voltage }
 import ./flasher { Beat, Flasher }
 import ./gas { Gas }
 import ./glass { Glass }
@@ -217,6 +217,23 @@ fn Tube.shares(self) -> List<Share> {
   List.filled_by(@sparks.size, k => @sparks[k].share(@glass.pressure(@glass.links[k])))
 }
 
+// A long tube can stall. Its charge then stands in steps from the supply's whole voltage down to
+// nothing, and no step is enough to light the gas. So the supply pushes higher, and goes on doing
+// that until the glow reaches an outlet. It leaves a tube that's pumped out or unclipped dark.
+fn Tube.needs_starter(self) -> Bool {
+  voltage = @charges.stored[@anode else return false]
+  if voltage < supply_voltage or @cathodes.is_empty() { return false }
+  if @glass.cells.any(cell => cell.mix.pressure() < gas.thin) { return false }
+  if voltage == supply_voltage { return not @sparks.any(state => state.is_lit()) }
+
+  outlets = @outlets()
+  for k, link in @glass.links {
+    if @sparks[k].is_lit() and (outlets.has(link.a) or outlets.has(link.b)) { return false }
+  }
+
+  true
+}
+
 fn Tube.conduct(edit self, limit: Milliamps, shares: [Share]) {
   require shares.size == @sparks.size
   proved require every k in 0..shares.size { @sparks[k].is_lit() or shares[k] == 0 }
@@ -233,11 +250,12 @@ fn Tube.conduct(edit self, limit: Milliamps, shares: [Share]) {
       and (shares[k] > 0 or state.carried == 0)
   }
 
-  claim laws.keeps_limit(old self, self, limit)
+  claim laws.keeps_limit(old self, self, limit) and laws.never_stalls(old self, self, limit)
 
   // A long tube gets more rounds of hops, or its far end would starve while it fills.
   rounds = 2 * max(32, shares.size / 6)
   portion = if @beat() == :rest { 0 } else { limit * spark.milliamp / rounds }
+  voltage = if @needs_starter() { starting_voltage } else { supply_voltage }
   outlets = @outlets()
   var carried = List.filled(shares.size, 0)
   spec var drained = List.filled(@glass.cells.size, 0)
@@ -246,6 +264,12 @@ fn Tube.conduct(edit self, limit: Milliamps, shares: [Share]) {
   for round in 0..rounds {
     invariant 0 <= @charges.entered - old @charges.entered <= round * portion
     invariant every k in 0..shares.size { shares[k] > 0 or carried[k] == 0 }
+
+    // In the dark, all that the supply gives stays at the anode.
+    invariant if @anode is some(cell) and laws.is_dark(self) and not outlets.has(cell) {
+      was = (old @charges.stored)[cell]
+      @charges.stored[cell] == min(was + round * portion, max(was, voltage))
+    }
 
     invariant round == 0 or every cell in outlets { @charges.stored[cell] == 0 }
     invariant drained.size == @glass.cells.size
@@ -263,7 +287,7 @@ fn Tube.conduct(edit self, limit: Milliamps, shares: [Share]) {
           - drained[cell]
     }
 
-    if @anode is some(cell) { @charges.feed(cell, portion) }
+    if @anode is some(cell) { @charges.feed(cell, portion, voltage) }
     for turn in 0..shares.size {
       // Every other round runs backward, so that no branch is always first in line at a fork.
       k = if round % 2 == 0 { turn } else { shares.size - 1 - turn }
