@@ -51,3 +51,25 @@ test "a stroke that's too long is refused whole, and a shorter one passes over a
   expect crossed == before.tubes[0] and crossed.glass.cells.size == 7
   expect last_place(made) == vec2(100, 65) and has_only(made, :neon)
 }
+
+// A zigzag of this many rows, each 140 long, and then a few slight moves of the hand.
+type Rows = Size where 1 <= it <= 9
+type Tremors = List<i8> where it.size <= 3
+
+test "a line ends where it's let go, unless it's too long for a tube" (
+  rows: Rows,
+  tremors: Tremors,
+) {
+  var line = List.filled_by(rows + 1, k => vec2(10 + F32(k % 2) * 140, 5 + F32(k) * 8))
+  for tremor in tremors { line.push(line[line.size - 1] + vec2(0, F32(tremor) / 128)) }
+
+  var world = bare_wall()
+  if rows > 7 {
+    expect draw_with(edit world, :neon, line) fails Refusal.tube_too_long
+    expect world.sign.tubes.is_empty()
+  } else {
+    draw_with(edit world, :neon, line)
+    cells = world.sign.tubes[0].glass.cells
+    expect (cells[cells.size - 1].at - line[line.size - 1]).length() < 0.001
+  }
+}

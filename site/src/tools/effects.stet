@@ -38,9 +38,8 @@ pub spec fn is_same_work(before: Grip, after: Grip) -> Bool {
   }
 }
 
-// A line starts where the pencil is pressed, and grows only to where it's dragged. So its welds are
-// made by places that the person has pointed at. An outline is dragged from the press to the
-// pointer.
+// A line starts where the pencil is pressed, and has every place that it's dragged to. So it's
+// welded by where it was pressed and let go. An outline is dragged from the press to the pointer.
 pub spec fn is_traced(before: Grip, after: Grip, at: Vec2) -> Bool {
   if after is :copying(outline) {
     from = if before is :copying(was) { was.from } else { at }
@@ -49,7 +48,7 @@ pub spec fn is_traced(before: Grip, after: Grip, at: Vec2) -> Bool {
 
   :drawing(line, _) = after else return true
   :drawing(earlier, _) = before else return every point in line { identical(point, at) }
-  identical(line, earlier) or identical(line, earlier + [at])
+  identical(line, earlier + [at])
 }
 
 // What a press does, unless it's refused. `grip` is the one that it takes up.
