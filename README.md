@@ -51,6 +51,11 @@ and all its tabs share that sign. It keeps only one, and doesn't keep the charge
 controls' settings. So a sign that a ready-made one has replaced is gone for good after the next
 reload. A saved sign opens at the start of its rounds.
 
+### Lines
+
+- A line ends where it's let go. If its tube would pass 500 cells, it's refused whole, with a
+  message. While one that long is held, only its newest part shows.
+
 ### Clips
 
 A tube has one + clip and up to eight − clips, no two of which share a cell. Charge leaves by all of
@@ -171,8 +176,8 @@ Since a tick also keeps each tube's gas, sealed tubes never mix their gases.
   of its ends. Each old cell keeps its gas and its charge, and each old link is as lit and as warm
   as it was. The new glass is dark, empty and full of the chosen gas, and every other tube is just
   as it was. A line that's refused changes nothing on the sign.
-- A line is made only of places that the pencil was pressed at or dragged to. It isn't proved to end
-  where the pencil is let go: a very long one stops early, and can be welded where it stops.
+- A line has every place that the pencil was pressed at or dragged to, and no other. So it's welded
+  only by where it was pressed and where it was let go.
 - A release lets go of any tool. Nothing but a release, a word or a press with Clip is ever refused.
 - A weld within one tube leaves it as many clips of each kind, and moves no − clip but one at a
   tube's end.
@@ -241,8 +246,8 @@ doesn't, and others that break a rule which is only tested.
   and is drawn where the copy will hang. That supplies share places only past sixteen tubes.
 - Where on the wall the pointer is, which tube, cells and clip a tool reaches from there, and when
   the hand counts as a finger.
-- That a good line or word is made, and that a line is refused if its tube would pass 500 cells or
-  the wall 1,600. The claims would allow every line and word to be refused.
+- That a good line or word is made, that a line's glass ends at the pointer, and that a line is
+  refused if its tube would pass 500 cells or the wall 1,600. The claims would allow every line and word to be refused.
 - That undo and redo bring back the right sign and its meter, that a press makes a step of undo just
   if it changes the sign, and that each change is saved and comes back.
 - That a held line is dropped only if it can't be made, and then makes no difference to what was

@@ -11,10 +11,12 @@ fn drawing(edit sign: Sign, line: [Vec2]) -> Bench {
   bench
 }
 
-test "the pencil marks no weld where its line has stopped short of the glass" {
+test "the slightest move of the pencil into a tube's reach, or out of it, changes the mark" {
   var sign = two_tubes()
-  bench = drawing(edit sign, [vec2(40, 10), vec2(40, 25.8), vec2(40, 26.1)])
-  expect patches(bench, sign, :draw).is_empty()
+  inward = drawing(edit sign, [vec2(40, 10), vec2(40, 25.8), vec2(40, 26.1)])
+  expect patches(inward, sign, :draw).map(patch => patch.at) == [vec2(40, 30)]
+  outward = drawing(edit sign, [vec2(40, 10), vec2(40, 26.1), vec2(40, 25.8)])
+  expect patches(outward, sign, :draw).is_empty()
 }
 
 // These are on a tube, or just in or out of its reach.

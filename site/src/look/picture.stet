@@ -4,6 +4,7 @@ import gpu
 import graphics { Frame, RenderPass }
 import shading { black, exp, transparent }
 import ../stage
+import ../tools/welding
 import ../world { World }
 import ./cursor
 import ./hardware
@@ -48,7 +49,7 @@ pub fn draw(world: World, canvas: HTMLCanvasElement) {
 
 fn all_pieces(world: World) -> List<Piece> {
   var all = world.sign.tubes.flat_map(tube => pieces.of(tube, world.settings.shows_charge))
-  if world.bench.grip is :drawing(line, kind) { all.append(pieces.molten(line, kind)) }
+  if world.bench.grip is :drawing(line, kind) { all.append(pieces.molten(welding.path_of(line), kind)) }
   all.sort_by(piece => piece.layer())
   all
 }

@@ -6,6 +6,7 @@ import ../rules/gas { Gas }
 import ../rules/glass { Cell, Glass }
 import ../rules/glasswork
 import ../rules/tube { Tube }
+import ../tools/welding { most_cells_in_tube }
 import ./palette
 
 // The light at one end of a piece.
@@ -47,10 +48,13 @@ pub fn of(tube: Tube, shows_charge: Bool = false) -> List<Piece> {
   pieces
 }
 
-// A line that's being drawn is soft glass, which is orange with heat near the pointer.
+// A line that's being drawn is soft glass, which is orange with heat near the pointer. Of one
+// that's too long for a tube, only the newest part shows, so that a frame stays quick.
 pub fn molten(line: [Vec2], kind: Gas) -> List<Piece> {
+  points = glasswork.even_points(line)
+  hidden = points.size - most_cells_in_tube
   var glass = Glass()
-  _ = glasswork.lay(edit glass, line, kind)
+  _ = glasswork.lay(edit glass, if hidden > 0 { points[hidden..] } else { line }, kind)
   var pieces = of(Tube(glass))
   count = pieces.size
   for k, edit piece in pieces {

@@ -24,3 +24,8 @@ test "pumped gas is drawn thin, and full gas isn't" {
   tube.pump(5, 3500)
   expect of(tube).map(piece => piece.thinness) == [0, 0, 0, 0, 0, 1, 0, 0, 0, 0, 0]
 }
+
+test "a line that's too long for a tube still follows the pencil, and shows only its newest part" {
+  shown = molten([vec2(0, 0), vec2(100_000, 0)], :neon)
+  expect shown.size == 500 and shown[499].end.at == vec2(100_000, 0)
+}

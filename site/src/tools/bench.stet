@@ -2,7 +2,6 @@
 import shading { Camera2d, Vec2 }
 import ../rules/flasher
 import ../rules/gas { Gas }
-import ../rules/glasswork
 import ../rules/sign { Sign, keeps_books }
 import ../wiring { Electrode }
 import ./bending { Pull }
@@ -89,7 +88,7 @@ pub fn Bench.move(edit self, edit sign: Sign, at: Vec2) {
   match edit @grip {
     :idle | :touching => {}
     :carrying(electrode) => if clipping.carry(edit sign, edit electrode, at) { @has_worked = true }
-    :drawing(line, _) => lengthen(edit line, at)
+    :drawing(line, _) => line.push(at)
     :bending(pull) => if pull.move(edit sign, at) { @has_worked = true }
     :cutting => if cutting.cut(edit sign, [from, at]) { @has_worked = true }
     :piping(_, valve) => follow(edit valve, sign, at)
@@ -134,13 +133,6 @@ pub fn Bench.leave(edit self) { @pointer = none }
 
 pub fn Bench.finger(self) -> Vec2? {
   if @grip is :touching { @pointer } else { none }
-}
-
-// The line stops growing before it's too long to be a tube.
-fn lengthen(edit line: List<Vec2>, to: Vec2) {
-  stretch = (to - line[line.size - 1]).length()
-  longest = F32(welding.most_cells_in_tube - 10) * glasswork.spacing
-  if stretch >= 0.5 and glasswork.length_of(line) + stretch < longest { line.push(to) }
 }
 
 // The valve stays put while the pointer is near it, so that an unsteady hand doesn't start it over.

@@ -45,10 +45,11 @@ test "an electrode that's dropped off its own tube hangs loose, and can be clipp
   expect sign.tubes[0].anode == 5
 }
 
-test "a scribble that goes on and on still makes a tube" {
+test "a scribble that goes on and on is refused whole" {
   var sign = Sign {}
-  drag(edit sign, :draw, List.filled_by(200, k => vec2(F32(k % 2) * 30, F32(k))))
-  expect sign.tubes.size == 1 and sign.tubes[0].glass.cells.size > 400
+  scribble = List.filled_by(each(200, 20_000), k => vec2(F32(k % 2) * 30, F32(k % 90)))
+  expect drag(edit sign, :draw, scribble) fails welding.Refusal.tube_too_long
+  expect sign.tubes.is_empty()
 }
 
 test "no other tool is a finger, and nor is a hand that holds a clip" (tool: Tool) {

@@ -20,6 +20,9 @@ pub const most_cells_in_sign = 1600
 
 const shortest_line = 3 * spacing
 
+// A line that's longer than this is refused before its glass is laid, which would be slow.
+const hopeless_line = 2 * F32(most_cells_in_tube) * spacing
+
 // A longer word would be too small to read.
 pub const longest_word = 14
 
@@ -166,13 +169,26 @@ spec fn all_but(tubes: [Tube], first: Size?, second: Size?) -> [Tube] {
   all_but(tubes[..k], first, second) + (if first == k or second == k { [] } else { [last] })
 }
 
+// The way that a line's glass goes. It leaves out slight moves of the pencil, apart from the last.
+pub fn path_of(drawn: [Vec2]) -> List<Vec2> {
+  var path = List<Vec2>()
+  for k, at in drawn {
+    stretch = path.last().map(previous => (at - previous).length()) else spacing
+    if stretch >= 0.5 or (stretch > 0 and k == drawn.size - 1) { path.push(at) }
+  }
+
+  path
+}
+
 // A tube that's welded burns on.
 pub fn draw(edit sign: Sign, drawn: [Vec2], kind: Gas) {
   claim if fails { identical(sign, old sign) } else { is_drawn(old sign, sign, drawn, kind) }
 
-  if glasswork.length_of(drawn) < shortest_line { fail Refusal.too_short }
+  path = path_of(drawn)
+  if glasswork.length_of(path) < shortest_line { fail Refusal.too_short }
   (from, to) = weld_spots(sign, drawn)
-  line = smooth(drawn, from.map(spot => spot.place(sign)), to.map(spot => spot.place(sign)))
+  line = smooth(path, from.map(spot => spot.place(sign)), to.map(spot => spot.place(sign)))
+  if glasswork.length_of(line) > hopeless_line { fail Refusal.tube_too_long }
   made = match (from, to) {
     (none, none) => new_tube(line, kind)
     (some(spot), none) => extended(sign.tubes[spot.tube], spot.cell, line, kind)
