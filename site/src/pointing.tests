@@ -1,0 +1,100 @@
+// Tools that are used from off the wall, or from outside the window.
+import shading { Vec2, vec2 }
+import ./clips { place_of }
+import ./drawing { bare_wall, draw_with, has_only }
+import ./flashing { run_ticks }
+import ./rules/glasswork
+import ./rules/tube { Tube, ticks_per_second }
+import ./saving
+import ./shop/gallery { Design }
+import ./tools/bench { Tool }
+import ./world { World, flick_tool, hold_tool }
+
+const phone = vec2(390, 844)
+
+fn on_phone(design: Design) -> World {
+  var world = World(sign: design.sign())
+  world.resize(phone.x / phone.y)
+  world
+}
+
+fn pixel(world: World, x: F32, y: F32) -> Vec2 {
+  world.camera.top_left + vec2(x / phone.x, y / phone.y) * world.camera.size
+}
+
+fn is_as_hung(world: World, design: Design) -> Bool {
+  saving.saved(world.sign) == saving.saved(design.sign()) and not world.can_undo()
+}
+
+fn ends_of(tube: Tube) -> List<Vec2> {
+  [place_of(tube, 0), place_of(tube, tube.glass.cells.size - 1)]
+}
+
+test "a tap on the bricks far above a sign does nothing to it, and nor does a drag from there" {
+  var world = on_phone(:storm)
+  bricks = pixel(world, 195, 40)
+  for tool in Tool.all {
+    hold_tool(edit world, tool, [bricks])
+    if tool is :fill | :pump { run_ticks(edit world, ticks_per_second) }
+    world.apply(:release) catch refusal { expect tool == :draw and refusal == :too_short }
+  }
+
+  for tool in [Tool.copy, :bend] {
+    flick_tool(edit world, tool, [bricks, pixel(world, 195, 400)])
+  }
+
+  expect is_as_hung(world, :storm)
+}
+
+test "a cut that begins off the wall cuts what it passes through, and one that stays off doesn't" {
+  var storm = on_phone(:storm), tiki = on_phone(:tiki)
+  flick_tool(edit storm, :cut, [pixel(storm, 195, 40), vec2(80, 5)])
+  expect storm.sign.tubes.size == 5 and storm.sign.tubes[2..] == Design.storm.sign().tubes[1..]
+
+  flick_tool(edit tiki, :cut, [pixel(tiki, 10, 600), pixel(tiki, 380, 600)])
+  expect is_as_hung(tiki, :tiki)
+}
+
+test "a line from above the wall starts at its top, and is welded only within the pointer's reach" {
+  var world = bare_wall()
+  draw_with(edit world, :argon, [vec2(20, 1), vec2(140, 1)])
+  draw_with(edit world, :neon, [vec2(80, -8), vec2(80, 40)])
+  [level, upright] = copy world.sign.tubes else panic("there are two tubes")
+  expect has_only(level, :argon) and ends_of(upright) == [vec2(80, 0), vec2(80, 40)]
+
+  world.apply(:undo)
+  draw_with(edit world, :neon, [vec2(80, -2), vec2(80, 40)])
+  expect world.sign.tubes.size == 1
+}
+
+test "a line that's let go far above its own start isn't welded into a ring" {
+  (stop, ends) = each((F32(-8), 2), (F32(-2), 0))
+  var world = bare_wall()
+  draw_with(edit world, :neon, [vec2(80, 0), vec2(60, 30), vec2(100, 30), vec2(81, stop)])
+  glass = world.sign.tubes[0].glass
+  expect glasswork.neighbors(glass).count(around => around.size == 1) == ends
+}
+
+test "a copy's outline goes on with the pointer, until the outline itself meets the wall's foot" {
+  var world = bare_wall()
+  draw_with(edit world, :neon, [vec2(20, 84), vec2(140, 84)])
+  flick_tool(edit world, :copy, [vec2(50, 87), vec2(50, 100)])
+  expect ends_of(world.sign.tubes[1]) == [vec2(20, 90), vec2(140, 90)]
+}
+
+test "a line or a pull that goes past the wall or the window runs along its edge" {
+  // The window's right side is at x = 188.4.
+  var world = bare_wall()
+  draw_with(edit world, :neon, [vec2(150, 60), vec2(150, 110), vec2(300, 110), vec2(300, 60)])
+  cells = copy world.sign.tubes[0].glass.cells
+  expect cells.all(cell => cell.at.x < 188.5 and cell.at.y < 90.001)
+  expect cells.count(cell => cell.at.y > 89.999) > 12
+  expect ends_of(world.sign.tubes[0]) == [vec2(150, 60), vec2(188, 60)]
+
+  var near = bare_wall(), far = bare_wall()
+  draw_with(edit near, :neon, [vec2(80, 10), vec2(80, 50)])
+  draw_with(edit far, :neon, [vec2(80, 10), vec2(80, 50)])
+  flick_tool(edit near, :bend, [vec2(80, 50), vec2(190, -1)])
+  flick_tool(edit far, :bend, [vec2(80, 50), vec2(400, -100)])
+  expect near.sign == far.sign and near.sign.tubes[0].glass.cells.all(cell => 0 <= cell.at.y < 1)
+}
