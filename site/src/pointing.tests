@@ -4,6 +4,7 @@ import ./clips { place_of }
 import ./drawing { bare_wall, draw_with, has_only }
 import ./flashing { run_ticks }
 import ./rules/glasswork
+import ./rules/sign { Sign, straight_tube }
 import ./rules/tube { Tube, ticks_per_second }
 import ./saving
 import ./shop/gallery { Design }
@@ -97,4 +98,46 @@ test "a line or a pull that goes past the wall or the window runs along its edge
   flick_tool(edit near, :bend, [vec2(80, 50), vec2(190, -1)])
   flick_tool(edit far, :bend, [vec2(80, 50), vec2(400, -100)])
   expect near.sign == far.sign and near.sign.tubes[0].glass.cells.all(cell => 0 <= cell.at.y < 1)
+}
+
+// A tube along each edge of what a phone shows of the wall, which is from x = -2 to x = 162.
+fn framed_wall() -> World {
+  edges = [
+    (vec2(20, 0), vec2(140, 0)),
+    (vec2(20, 90), vec2(140, 90)),
+    (vec2(0, 20), vec2(0, 70)),
+    (vec2(160, 20), vec2(160, 70)),
+  ]
+
+  var world = World(sign: Sign { tubes: edges.map(((from, to)) => straight_tube(from, to, :neon)) })
+  world.resize(phone.x / phone.y)
+  world
+}
+
+type Along = Size where it <= 10
+
+// A place that's straight out from one of those tubes, and more than four units from it.
+data Beyond { edge: Size where it < 4, along: Along, distance: u8 }
+
+fn Beyond.at(self) -> Vec2 {
+  (x, y, out) = (20 + F32(@along) * 12, 20 + F32(@along) * 5, 4.01 + F32(@distance) / 2)
+  [vec2(x, -out), vec2(x, 90 + out), vec2(-out, y), vec2(160 + out, y)][@edge]
+}
+
+test "no tool works on glass that's out of the pointer's reach, beyond any edge" (
+  from: Beyond,
+  along: Along,
+  distance: u8,
+) {
+  to = Beyond { edge: from.edge, along, distance }
+  for tool in Tool.all {
+    var world = framed_wall()
+    world.settings.limit = 0
+    hold_tool(edit world, tool, [from.at(), to.at()])
+    world.tick()
+    expect tool != :copy or world.bench.grip is :idle
+    world.apply(:release) catch refusal { expect tool == :draw and refusal == :too_short }
+    expect world.sign.tubes[..4] == framed_wall().sign.tubes
+    expect tool == :draw or not world.can_undo()
+  }
 }

@@ -107,20 +107,25 @@ spec fn is_let_go(input: Input, grip: Grip, before: Sign, after: Sign, view: Cam
     or (may_drop and input is not :release and identical(after, before))
 }
 
+// Where the pointer really is, even if that's off the wall or outside the window.
+spec fn pointed_at(view: Camera2d, uv: Vec2) -> Vec2 { view.top_left + uv * view.size }
+
 // What an input does to the sign, once any grip that it ends has been let go.
 spec fn is_obeyed(input: Input, before: World, sign: Sign, after: World) -> Bool {
   grip = after.bench.grip
   match input {
     :press(uv) => {
-      at = before.place_of(uv)
+      at = pointed_at(before.camera, uv)
       effects.is_grip_of(grip, before.settings.tool, before.settings.kind)
         and effects.is_traced(:idle, grip, at)
+        and effects.is_in_reach(grip, sign, at)
         and effects.is_pressed(before.settings.tool, grip, sign, after.sign, at)
     }
     :move(uv) => {
-      at = before.place_of(uv)
+      at = pointed_at(before.camera, uv)
       effects.is_same_work(before.bench.grip, grip)
         and effects.is_traced(before.bench.grip, grip, at)
+        and (grip is not :piping(_, _) or effects.is_in_reach(grip, sign, at))
         and effects.is_dragged(grip, sign, after.sign, before.bench.pointer else at, at)
     }
     :release => identical(after.sign, sign)
@@ -163,7 +168,7 @@ pub fn World.apply(edit self, input: Input) {
     or input is :release | :spell(_)
     or (input is :press(uv)
       and old @settings.tool == :clip
-      and clipping.target(@sign, @place_of(uv)) is some(spot)
+      and clipping.target(@sign, pointed_at(@camera, uv)) is some(spot)
       and effects.is_ninth_clip(spot, @sign))
 
   // Only time puts charge in or lets it out, unless another sign takes this one's place.

@@ -39,6 +39,7 @@ pub fn Bench.new() -> Bench { Bench {} }
 // This fails with a `welding.Refusal` if it asks for one − clip too many.
 pub fn Bench.press(edit self, edit sign: Sign, at: Vec2, tool: Tool, kind: Gas) {
   claim effects.is_grip_of(@grip, tool, kind) and effects.is_traced(:idle, @grip, at)
+  claim fails or effects.is_in_reach(@grip, old sign, at)
   claim fails
     == (tool == :clip
       and clipping.target(old sign, at) is some(spot)
@@ -80,6 +81,7 @@ fn grip_at(sign: Sign, at: Vec2, tool: Tool, kind: Gas) -> Grip {
 
 pub fn Bench.move(edit self, edit sign: Sign, at: Vec2) {
   claim effects.is_same_work(old @grip, @grip) and effects.is_traced(old @grip, @grip, at)
+  claim @grip is not :piping(_, _) or effects.is_in_reach(@grip, old sign, at)
   claim effects.is_dragged(old @grip, old sign, sign, (old @pointer) else at, at)
   claim keeps_books(old sign, sign)
   claim @has_worked or (not old @has_worked and identical(sign, old sign))

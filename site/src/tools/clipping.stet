@@ -14,6 +14,8 @@ const clip_reach: F32 = 2
 // The − clip that a press is on, or else the nearest cell. A press that's on one tube doesn't reach
 // across to a neighbor's clip.
 pub fn target(sign: Sign, at: Vec2) -> Spot? {
+  claim if result is some(spot) { spot.is_in_reach(sign, at) }
+
   nearest = try reach.nearest_spot(sign, at)
   var clips = List<Spot>()
   for k, tube in sign.tubes {

@@ -5,6 +5,7 @@ import ../rules/glasswork
 import ../rules/laws
 import ../rules/sign { Sign, keeps_past }
 import ../rules/tube { Tube }
+import ../wiring
 import ./bench { Grip, Tool }
 import ./clipping
 import ./copying
@@ -51,12 +52,28 @@ pub spec fn is_traced(before: Grip, after: Grip, at: Vec2) -> Bool {
   identical(line, earlier + [at])
 }
 
+// Whatever a press has taken hold of is within reach of the pointer. A valve stays so as it moves.
+pub spec fn is_in_reach(grip: Grip, sign: Sign, at: Vec2) -> Bool {
+  match grip {
+    :carrying(held) => any lead in wiring.leads(sign, 0) {
+      lead.electrode.tube == held.tube
+        and lead.electrode.pole == held.pole
+        and reach.is_within(lead.to, at)
+    }
+    :bending(pull) => pull.spot.is_in_reach(sign, at)
+    :piping(_, some(valve)) => valve.spot.is_in_reach(sign, at)
+    :copying(outline) => sign.tubes.get(outline.tube) is some(tube)
+      and any cell in tube.glass.cells { reach.is_within(cell.at, at) }
+    :idle | :touching | :drawing(_, _) | :cutting | :piping(_, none) => true
+  }
+}
+
 // What a press does, unless it's refused. `grip` is the one that it takes up.
 pub spec fn is_pressed(tool: Tool, grip: Grip, before: Sign, after: Sign, at: Vec2) -> Bool {
   if tool == :clip and clipping.target(before, at) is some(spot) {
-    is_clipped(spot, before, after)
+    spot.is_in_reach(before, at) and is_clipped(spot, before, after)
   } else if tool == :flash and reach.nearest_spot(before, at) is some(spot) {
-    is_flashed(spot.tube, before, after)
+    spot.is_in_reach(before, at) and is_flashed(spot.tube, before, after)
   } else {
     is_dragged(grip, before, after, at, at)
   }

@@ -21,6 +21,15 @@ pub spec fn Spot.is_on(self, sign: Sign) -> Bool {
 
 pub fn Spot.place(self, sign: Sign) -> Vec2 { sign.tubes[@tube].glass.cells[@cell].at }
 
+// Whether two places are within four units, by either way of measuring. They round differently.
+pub spec fn is_within(place: Vec2, at: Vec2) -> Bool {
+  glasswork.is_near(place, at, 4) or (place - at).length() <= 4
+}
+
+pub spec fn Spot.is_in_reach(self, sign: Sign, at: Vec2) -> Bool {
+  @is_on(sign) and is_within(@place(sign), at)
+}
+
 // The nearest of the cells that `choose` finds, which is one or none for each tube.
 pub fn nearest_of(sign: Sign, at: Vec2, choose: fn(Glass) -> Size?) -> Spot? {
   claim if result is some(spot) {
@@ -36,6 +45,8 @@ pub fn nearest_of(sign: Sign, at: Vec2, choose: fn(Glass) -> Size?) -> Spot? {
 }
 
 pub fn nearest_spot(sign: Sign, at: Vec2) -> Spot? {
+  claim if result is some(spot) { spot.is_in_reach(sign, at) }
+
   nearest_of(sign, at, glass => nearest_cell(glass, at))
 }
 
