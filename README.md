@@ -51,8 +51,13 @@ and all its tabs share that sign. It keeps only one, and doesn't keep the charge
 controls' settings. So a sign that a ready-made one has replaced is gone for good after the next
 reload. A saved sign opens at the start of its rounds.
 
+A tool reaches from where the pointer really is, even off the wall or outside the window. That's 4
+units, or 2.4 for Cut, which cuts all that it passes through wherever it began.
+
 ### Lines
 
+- A line that's drawn past an edge of the wall or the window runs along that edge. An end is welded,
+  or closes a ring, only if the pointer was within 4 units of that glass.
 - A line ends where it's let go. If its tube would pass 500 cells, it's refused whole, with a
   message. While one that long is held, only its newest part shows.
 
@@ -170,6 +175,9 @@ carried in the last.
 **Of each press, drag and release,** and of spelling a word (tools/effects.stet and `World.apply`).
 Since a tick also keeps each tube's gas, sealed tubes never mix their gases.
 
+- A tool takes hold of, cuts or welds only what's within its reach of the pointer, wherever in or
+  out of the window that is. For Cut, this says which tubes it leaves alone. Which cells it takes
+  from the others is only tested, and so is when a line closes into a ring.
 - None changes how much charge has gone in or come out. Only a cut changes what was cut away, which
   grows by just what the wall stops storing.
 - Drawing makes one tube out of the line and the tubes that it's welded to, which are within 4 units
@@ -207,9 +215,8 @@ Since a tick also keeps each tube's gas, sealed tubes never mix their gases.
 the + clip, with a tie going to the earlier cell. Finding those distances is only tested.
 
 **What all of these leave out.** They say nothing of a call that panics, or of the page around the
-world, which reads the controls, keeps time, draws and saves. They say what a tool does to the glass
-that it takes, but not that it takes the glass under the pointer. REVIEWS.md has cases where it
-doesn't, and others that break a rule which is only tested.
+world, which reads the controls, keeps time, draws and saves. They say that what a tool takes is in
+its reach, but not that it takes anything.
 
 ### Checked as it runs
 
@@ -244,8 +251,8 @@ doesn't, and others that break a rule which is only tested.
   view once a tool is let go.
 - That a copy's outline moves as far as the pointer, stops at the edges of the wall and the window,
   and is drawn where the copy will hang. That supplies share places only past sixteen tubes.
-- Where on the wall the pointer is, which tube, cells and clip a tool reaches from there, and when
-  the hand counts as a finger.
+- Which of the tubes, cells and clips in its reach a tool takes, where a carried clip lands, and
+  when the hand counts as a finger.
 - That a good line or word is made, that a line's glass ends at the pointer, and that a line is
   refused if its tube would pass 500 cells or the wall 1,600. The claims would allow every line and word to be refused.
 - That undo and redo bring back the right sign and its meter, that a press makes a step of undo just

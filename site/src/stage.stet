@@ -17,3 +17,8 @@ pub fn camera(aspect: F32, width: F32 = 0) -> Camera2d {
 
 // The nearest place between the rail and the pavement.
 pub fn on_wall(at: Vec2) -> Vec2 { vec2(at.x, at.y.clamp(rail_y + 4, ground_y - 2)) }
+
+// The nearest place that's both on the wall and in the window.
+pub fn on_wall_in(view: Camera2d, at: Vec2) -> Vec2 {
+  on_wall(at.max(view.top_left).min(view.top_left + view.size))
+}

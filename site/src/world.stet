@@ -1,5 +1,5 @@
 // Everything that moves: the sign, the bench that works on it, and the moths that it draws.
-import shading { Camera2d, Vec2, saturate }
+import shading { Camera2d, Vec2 }
 import extra/undo { History }
 import ./moths { Moth }
 import ./rules/gas { Gas }
@@ -185,13 +185,14 @@ pub fn World.apply(edit self, input: Input) {
   }
 
   spec released = @sign
+  prove keeps_books(old @sign, released)
 
   match input {
     :press(uv) => {
       @before = @sign
-      @bench.press(edit @sign, @place_of(uv), @settings.tool, @settings.kind)
+      @bench.press(edit @sign, @place_of(uv), @settings.tool, @settings.kind, @camera)
     }
-    :move(uv) => @bench.move(edit @sign, @place_of(uv))
+    :move(uv) => @bench.move(edit @sign, @place_of(uv), @camera)
     :release => {}
     :leave => @bench.leave()
     :hang(design) => @record(replace(edit @sign, design.sign()))
@@ -224,10 +225,8 @@ pub fn World.can_undo(self) -> Bool { @history.can_undo() }
 
 pub fn World.can_redo(self) -> Bool { @history.can_redo() }
 
-// A drag can leave the window or the wall, but the tool stays on both.
-fn World.place_of(self, uv: Vec2) -> Vec2 {
-  stage.on_wall(@camera.top_left + uv.map(saturate) * @camera.size)
-}
+// This may be off the wall, and a drag can leave the window too.
+fn World.place_of(self, uv: Vec2) -> Vec2 { @camera.top_left + uv * @camera.size }
 
 // A lead that's being carried follows the pointer while it's off the glass.
 pub fn World.leads(self) -> List<Lead> {

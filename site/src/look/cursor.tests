@@ -1,13 +1,12 @@
 import shading { vec2 }
-import ../stage
-import ../tools/bench { two_tubes }
+import ../tools/bench { two_tubes, wide_view }
 import ../world { hold_tool }
 
 // The bench, with the pencil still down at the end of this line.
 fn drawing(edit sign: Sign, line: [Vec2]) -> Bench {
   var bench = Bench()
-  bench.press(edit sign, line[0], :draw, :neon)
-  for at in line[1..] { bench.move(edit sign, at) }
+  bench.press(edit sign, line[0], :draw, :neon, wide_view)
+  for at in line[1..] { bench.move(edit sign, at, wide_view) }
   bench
 }
 
@@ -41,7 +40,7 @@ test "the marks are on just those cells that a line is then welded to" (
   var sign = two_tubes()
   var bench = drawing(edit sign, [start.at(), vec2(33, 7), vec2(47, 7), passed.at(), stop.at()])
   marks = patches(bench, sign, :draw).map(patch => patch.at)
-  bench.release(edit sign, stage.camera(1.6))
+  bench.release(edit sign, wide_view)
   for cell in two_tubes().tubes.flat_map(tube => tube.glass.cells) {
     expect marks.has(cell.at) == (arms_at(sign, cell.at) > arms_at(two_tubes(), cell.at))
   }

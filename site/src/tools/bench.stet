@@ -3,6 +3,7 @@ import shading { Camera2d, Vec2 }
 import ../rules/flasher
 import ../rules/gas { Gas }
 import ../rules/sign { Sign, keeps_books }
+import ../stage
 import ../wiring { Electrode }
 import ./bending { Pull }
 import ./clipping
@@ -26,7 +27,7 @@ pub type Grip =
   | piping(flow: Flow, valve: Valve?)
   | copying(Outline)
 
-// `pointer` is a place on the wall, or none if the pointer is somewhere else. `has_worked` says
+// `pointer` is where it really is, in the wall's units, or none if it has left. `has_worked` says
 // whether the latest press has changed the sign, so that there's something to undo.
 pub type Bench {
   pub readonly pointer: Vec2? = none,
@@ -36,8 +37,9 @@ pub type Bench {
 
 pub fn Bench.new() -> Bench { Bench {} }
 
-// This fails with a `welding.Refusal` if it asks for one − clip too many.
-pub fn Bench.press(edit self, edit sign: Sign, at: Vec2, tool: Tool, kind: Gas) {
+// This fails with a `welding.Refusal` if it asks for one − clip too many. `view` is what the
+// window shows.
+pub fn Bench.press(edit self, edit sign: Sign, at: Vec2, tool: Tool, kind: Gas, view: Camera2d) {
   claim effects.is_grip_of(@grip, tool, kind) and effects.is_traced(:idle, @grip, at)
   claim fails or effects.is_in_reach(@grip, old sign, at)
   claim fails
@@ -49,7 +51,7 @@ pub fn Bench.press(edit self, edit sign: Sign, at: Vec2, tool: Tool, kind: Gas) 
   claim @has_worked or identical(sign, old sign)
 
   @pointer = at
-  @grip = grip_at(sign, at, tool, kind)
+  @grip = grip_at(sign, at, tool, kind, view)
   @has_worked = false
   if tool == :clip and clipping.target(sign, at) is some(spot) {
     clipping.toggle(edit sign, spot)
@@ -60,14 +62,17 @@ pub fn Bench.press(edit self, edit sign: Sign, at: Vec2, tool: Tool, kind: Gas) 
     @has_worked = true
   }
 
-  @move(edit sign, at)
+  @move(edit sign, at, view)
 }
 
-fn grip_at(sign: Sign, at: Vec2, tool: Tool, kind: Gas) -> Grip {
+fn grip_at(sign: Sign, at: Vec2, tool: Tool, kind: Gas, view: Camera2d) -> Grip {
   match tool {
     :hand => reach.nearest_electrode(sign, at).map(found => Grip.carrying(found)) else :touching
     :draw => :drawing([at], kind)
-    :bend => reach.nearest_spot(sign, at).map(spot => Grip.bending(Pull(sign, spot, at))) else :idle
+    :bend => {
+      spot = reach.nearest_spot(sign, at) else return :idle
+      :bending(Pull(sign, spot, stage.on_wall_in(view, at)))
+    }
     :cut => :cutting
     :fill => :piping(:inward(kind), none)
     :pump => :piping(:outward, none)
@@ -79,7 +84,9 @@ fn grip_at(sign: Sign, at: Vec2, tool: Tool, kind: Gas) -> Grip {
   }
 }
 
-pub fn Bench.move(edit self, edit sign: Sign, at: Vec2) {
+// A tool reaches from the pointer, wherever that is. But a pull stops at the edges of the wall and
+// the window, as a line's glass and an outline do.
+pub fn Bench.move(edit self, edit sign: Sign, at: Vec2, view: Camera2d) {
   claim effects.is_same_work(old @grip, @grip) and effects.is_traced(old @grip, @grip, at)
   claim @grip is not :piping(_, _) or effects.is_in_reach(@grip, old sign, at)
   claim effects.is_dragged(old @grip, old sign, sign, (old @pointer) else at, at)
@@ -91,7 +98,7 @@ pub fn Bench.move(edit self, edit sign: Sign, at: Vec2) {
     :idle | :touching => {}
     :carrying(electrode) => if clipping.carry(edit sign, edit electrode, at) { @has_worked = true }
     :drawing(line, _) => line.push(at)
-    :bending(pull) => if pull.move(edit sign, at) { @has_worked = true }
+    :bending(pull) => if pull.move(edit sign, stage.on_wall_in(view, at)) { @has_worked = true }
     :cutting => if cutting.cut(edit sign, [from, at]) { @has_worked = true }
     :piping(_, valve) => follow(edit valve, sign, at)
     :copying(outline) => outline.to = at
@@ -109,8 +116,7 @@ pub fn Bench.tick(edit self, edit sign: Sign) {
   }
 }
 
-// This fails with a `welding.Refusal` if a line or a copy can't be made into glass. `view` is what
-// the window shows.
+// This fails with a `welding.Refusal` if a line or a copy can't be made into glass.
 pub fn Bench.release(edit self, edit sign: Sign, view: Camera2d) {
   claim if fails {
     identical(sign, old sign)
@@ -123,7 +129,7 @@ pub fn Bench.release(edit self, edit sign: Sign, view: Camera2d) {
   claim @has_worked or (not old @has_worked and identical(sign, old sign))
 
   match replace(edit @grip, :idle) {
-    :drawing(line, kind) => welding.draw(edit sign, line, kind)
+    :drawing(line, kind) => welding.draw(edit sign, line, kind, view)
     :copying(outline) => copying.hang(edit sign, outline, view)
     else => return
   }

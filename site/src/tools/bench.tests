@@ -1,6 +1,8 @@
 import shading { vec2 }
 import ../rules/sign { straight_tube }
-import ../stage
+
+// A window that has room for any of these tests' lines.
+pub const wide_view = Camera2d { top_left: vec2(-100, -100), size: vec2(1200, 300) }
 
 // Two level tubes, each of which has a cell at every second x from 20 to 60.
 pub fn two_tubes() -> Sign {
@@ -14,18 +16,18 @@ pub fn two_tubes() -> Sign {
 
 pub fn drag(edit sign: Sign, tool: Tool, line: [Vec2]) {
   var bench = Bench()
-  bench.press(edit sign, line[0], tool, :helium)
-  for at in line[1..] { bench.move(edit sign, at) }
-  bench.release(edit sign, stage.camera(1.6))
+  bench.press(edit sign, line[0], tool, :helium, wide_view)
+  for at in line[1..] { bench.move(edit sign, at, wide_view) }
+  bench.release(edit sign, wide_view)
 }
 
 test "the hand is a finger on the glass for as long as it's pressed" {
   var sign = two_tubes(), bench = Bench()
-  bench.move(edit sign, vec2(40, 30))
+  bench.move(edit sign, vec2(40, 30), wide_view)
   expect bench.finger() is none
-  bench.press(edit sign, vec2(40, 31), :hand, :helium)
+  bench.press(edit sign, vec2(40, 31), :hand, :helium, wide_view)
   expect bench.finger() == vec2(40, 31)
-  bench.release(edit sign, stage.camera(1.6))
+  bench.release(edit sign, wide_view)
   expect bench.finger() is none
 }
 
@@ -54,18 +56,18 @@ test "a scribble that goes on and on is refused whole" {
 
 test "no other tool is a finger, and nor is a hand that holds a clip" (tool: Tool) {
   var sign = two_tubes(), bench = Bench()
-  bench.press(edit sign, vec2(20, 30), tool, :helium)
+  bench.press(edit sign, vec2(20, 30), tool, :helium, wide_view)
   expect bench.finger() is none
 }
 
 test "a valve that's dragged to another tube works on that one alone" {
   var sign = two_tubes(), bench = Bench()
-  bench.press(edit sign, vec2(40, 30), :fill, :helium)
-  bench.move(edit sign, vec2(40, 40))
+  bench.press(edit sign, vec2(40, 30), :fill, :helium, wide_view)
+  bench.move(edit sign, vec2(40, 40), wide_view)
   bench.tick(edit sign)
   expect sign == two_tubes()
 
-  bench.move(edit sign, vec2(40, 50))
+  bench.move(edit sign, vec2(40, 50), wide_view)
   bench.tick(edit sign)
   expect sign.tubes[0] == two_tubes().tubes[0]
   expect sign.tubes[1].glass.cells[10].mix.amount(:helium) > 0

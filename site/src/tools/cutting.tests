@@ -2,7 +2,7 @@ import shading { vec2 }
 import ../rules/gas { Mix }
 import ../rules/sign { run }
 import ../rules/tube { ticks_per_second }
-import ./bench { two_tubes }
+import ./bench { two_tubes, wide_view }
 import ./reach { Spot }
 import ./valve { Valve }
 import ./welding
@@ -29,7 +29,7 @@ test "the two sides of a cut no longer share their gas" {
 
 test "cutting one of two branches leaves one tube, which lights by the other" {
   var sign = Sign { tubes: [two_tubes().tubes[0]] }
-  welding.draw(edit sign, [vec2(26, 30), vec2(40, 10), vec2(54, 30)], :neon)
+  welding.draw(edit sign, [vec2(26, 30), vec2(40, 10), vec2(54, 30)], :neon, wide_view)
   cut(edit sign, [vec2(40, 30)])
   run(edit sign, 4)
   expect sign.tubes.size == 1 and sign.tubes[0].charges.left > 0
@@ -133,7 +133,7 @@ test "cuts leave the same glass, gas, charge, clips and flasher as a plain model
 
 test "the pieces of a tube whose gases have begun to blend keep that blend, and their charge" {
   var sign = two_tubes()
-  welding.draw(edit sign, [vec2(60, 30), vec2(60, 50)], :helium)
+  welding.draw(edit sign, [vec2(60, 30), vec2(60, 50)], :helium, wide_view)
   run(edit sign, 1)
   (cells, stored) = (copy sign.tubes[0].glass.cells, copy sign.tubes[0].charges.stored)
   cut(edit sign, [vec2(40, 50)])

@@ -54,6 +54,7 @@ pub spec fn is_traced(before: Grip, after: Grip, at: Vec2) -> Bool {
 
 // Whatever a press has taken hold of is within reach of the pointer. A valve stays so as it moves.
 pub spec fn is_in_reach(grip: Grip, sign: Sign, at: Vec2) -> Bool {
+  opaque
   match grip {
     :carrying(held) => any lead in wiring.leads(sign, 0) {
       lead.electrode.tube == held.tube

@@ -2,7 +2,7 @@ import shading { vec2 }
 import ../rules/gas { Mix }
 import ../rules/sign { run }
 import ../rules/tube { ticks_per_second }
-import ./bench { two_tubes }
+import ./bench { two_tubes, wide_view }
 import ./welding
 
 fn hold_open(edit sign: Sign, spot: Spot, flow: Flow, ticks: Size) {
@@ -25,7 +25,7 @@ test "new gas fills the cells near the valve first, and in time the whole tube" 
 
 test "pumping out the lit branch sends the glow down the other" {
   var sign = Sign { tubes: [two_tubes().tubes[0]] }
-  welding.draw(edit sign, [vec2(26, 30), vec2(40, 10), vec2(54, 30)], :neon)
+  welding.draw(edit sign, [vec2(26, 30), vec2(40, 10), vec2(54, 30)], :neon, wide_view)
   (straight, detour) = (13, 32)
   run(edit sign, 3)
   expect sign.tubes[0].sparks[straight].is_lit() and not sign.tubes[0].sparks[detour].is_lit()

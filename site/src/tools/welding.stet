@@ -1,6 +1,6 @@
 // Turns a drawn line into glass. It's welded to a tube only where it starts or stops on one, so a
 // line that crosses a tube passes over it and stays sealed.
-import shading { Vec2, vec2 }
+import shading { Camera2d, Vec2, vec2 }
 import ../rules/flasher
 import ../rules/gas { Gas, Mix }
 import ../rules/glass { Cell, Glass }
@@ -169,10 +169,12 @@ spec fn all_but(tubes: [Tube], first: Size?, second: Size?) -> [Tube] {
   all_but(tubes[..k], first, second) + (if first == k or second == k { [] } else { [last] })
 }
 
-// The way that a line's glass goes. It leaves out slight moves of the pencil, apart from the last.
-pub fn path_of(drawn: [Vec2]) -> List<Vec2> {
+// The way that a line's glass goes. It runs along any edge of the wall or the window that the
+// pencil went past, and leaves out slight moves, apart from the last.
+pub fn path_of(drawn: [Vec2], view: Camera2d) -> List<Vec2> {
   var path = List<Vec2>()
-  for k, at in drawn {
+  for k, pointer in drawn {
+    at = stage.on_wall_in(view, pointer)
     stretch = path.last().map(previous => (at - previous).length()) else spacing
     if stretch >= 0.5 or (stretch > 0 and k == drawn.size - 1) { path.push(at) }
   }
@@ -180,17 +182,17 @@ pub fn path_of(drawn: [Vec2]) -> List<Vec2> {
   path
 }
 
-// A tube that's welded burns on.
-pub fn draw(edit sign: Sign, drawn: [Vec2], kind: Gas) {
+// `drawn` has the places where the pointer has been. A tube that's welded burns on.
+pub fn draw(edit sign: Sign, drawn: [Vec2], kind: Gas, view: Camera2d) {
   claim if fails { identical(sign, old sign) } else { is_drawn(old sign, sign, drawn, kind) }
 
-  path = path_of(drawn)
+  path = path_of(drawn, view)
   if glasswork.length_of(path) < shortest_line { fail Refusal.too_short }
   (from, to) = weld_spots(sign, drawn)
   line = smooth(path, from.map(spot => spot.place(sign)), to.map(spot => spot.place(sign)))
   if glasswork.length_of(line) > hopeless_line { fail Refusal.tube_too_long }
   made = match (from, to) {
-    (none, none) => new_tube(line, kind)
+    (none, none) => new_tube(line, drawn[drawn.size - 1], kind)
     (some(spot), none) => extended(sign.tubes[spot.tube], spot.cell, line, kind)
     (none, some(spot)) => extended(sign.tubes[spot.tube], spot.cell, line.reversed(), kind)
     (some(start), some(stop)) if start.tube == stop.tube =>
@@ -241,13 +243,13 @@ fn smooth(drawn: [Vec2], start: Vec2?, stop: Vec2?) -> List<Vec2> {
   points
 }
 
-// A line that comes back to its start is a ring, whose two halves are branches.
-fn new_tube(line: [Vec2], kind: Gas) -> Tube {
+// A line is a ring if the pointer has come back to its start. Its two halves are then branches.
+fn new_tube(line: [Vec2], pointer: Vec2, kind: Gas) -> Tube {
   claim result.is_new() and is_made_of(result, [], kind)
 
   var glass = Glass()
   half = line.size / 2
-  is_ring = (line[line.size - 1] - line[0]).length() < grasp and half > 4
+  is_ring = (pointer - line[0]).length() < grasp and half > 4
   ends = glasswork.lay(edit glass, if is_ring { line[..=half] } else { line }, kind)
   if is_ring {
     back = line[half..line.size - 1] + [line[0]]

@@ -2,7 +2,7 @@ import ../rules/flasher { Flasher }
 import ../rules/gas { Mix }
 import ../rules/meter
 import ../rules/sign { run }
-import ./bench { two_tubes }
+import ./bench { two_tubes, wide_view }
 import ./cutting
 import ../wiring
 
@@ -12,7 +12,7 @@ fn electrode_places(tube: Tube) -> List<Vec2> {
 
 test "a line that only crosses tubes is a sealed tube of its own, with a clip at each end" {
   var sign = two_tubes()
-  draw(edit sign, [vec2(40, 20), vec2(40, 60)], :helium)
+  draw(edit sign, [vec2(40, 20), vec2(40, 60)], :helium, wide_view)
   expect sign.tubes[..2] == two_tubes().tubes
   expect electrode_places(sign.tubes[2]) == [vec2(40, 20), vec2(40, 60)]
   expect sign.tubes[2].glass.cells.all(cell => cell.mix == Mix.pure(:helium))
@@ -20,7 +20,7 @@ test "a line that only crosses tubes is a sealed tube of its own, with a clip at
 
 test "a line that starts and stops on a tube is a branch of it" {
   var sign = two_tubes()
-  draw(edit sign, [vec2(30, 29), vec2(40, 15), vec2(50, 29)], :helium)
+  draw(edit sign, [vec2(30, 29), vec2(40, 15), vec2(50, 29)], :helium, wide_view)
   expect sign.tubes.size == 2
   branched = sign.tubes[1]
   expect glasswork.arm_count(branched.glass, 5) == 3
@@ -31,13 +31,13 @@ test "a line that starts and stops on a tube is a branch of it" {
 test "lengthening a tube, in either direction, carries its electrode along" (is_outward: Bool) {
   var sign = two_tubes()
   line: List<Vec2> = [vec2(58.5, 30), vec2(80, 30)]
-  draw(edit sign, if is_outward { line } else { line.reversed() }, :neon)
+  draw(edit sign, if is_outward { line } else { line.reversed() }, :neon, wide_view)
   expect electrode_places(sign.tubes[1]) == [vec2(20, 30), vec2(80, 30)]
 }
 
 test "a bridge makes two tubes one, and only then do their gases mix" {
   var sign = two_tubes()
-  draw(edit sign, [vec2(60, 30), vec2(60, 50)], :neon)
+  draw(edit sign, [vec2(60, 30), vec2(60, 50)], :neon, wide_view)
   [joined] = sign.tubes else panic("there's one tube")
   expect electrode_places(joined) == [vec2(20, 30), vec2(20, 50)]
 
@@ -48,7 +48,12 @@ test "a bridge makes two tubes one, and only then do their gases mix" {
 
 test "a ring has its electrodes on opposite sides" {
   var sign = Sign {}
-  draw(edit sign, [vec2(0, 0), vec2(20, 0), vec2(20, 20), vec2(0, 20), vec2(0, 1)], :neon)
+  draw(
+    edit sign,
+    [vec2(0, 0), vec2(20, 0), vec2(20, 20), vec2(0, 20), vec2(0, 1)],
+    :neon,
+    wide_view,
+  )
   ring = sign.tubes[0]
   expect ring.glass.links.size == ring.glass.cells.size
   expect (electrode_places(ring)[1] - vec2(20, 20)).length() < 2
@@ -56,13 +61,13 @@ test "a ring has its electrodes on opposite sides" {
 
 test "a dot, an endless tube and a full wall are refused" {
   var sign = Sign {}
-  expect draw(edit sign, [vec2(0, 0)], :neon) fails Refusal.too_short
-  expect draw(edit sign, [vec2(0, 0), vec2(1000, 0)], :neon) fails Refusal.tube_too_long
+  expect draw(edit sign, [vec2(0, 0)], :neon, wide_view) fails Refusal.too_short
+  expect draw(edit sign, [vec2(0, 0), vec2(1000, 0)], :neon, wide_view) fails Refusal.tube_too_long
   for k in 0..4 {
-    draw(edit sign, [vec2(0, F32(k) * 10), vec2(798, F32(k) * 10)], :neon)
+    draw(edit sign, [vec2(0, F32(k) * 10), vec2(798, F32(k) * 10)], :neon, wide_view)
   }
 
-  expect draw(edit sign, [vec2(0, 50), vec2(10, 50)], :neon) fails Refusal.wall_full
+  expect draw(edit sign, [vec2(0, 50), vec2(10, 50)], :neon, wide_view) fails Refusal.wall_full
 }
 
 test "a second word goes where there's room, and a word needs a letter" {
@@ -91,7 +96,7 @@ test "welded glass has the gas that was chosen, and the old glass keeps its own"
     var sign = two_tubes()
     run(edit sign, 1)
     entered = meter.read(sign).entered
-    draw(edit sign, line, :krypton)
+    draw(edit sign, line, :krypton, wide_view)
     made = sign.tubes[sign.tubes.size - 1]
     expect [Gas.neon, :argon, :krypton].map(kind => count_of(made, kind)) == counts
     expect made.glass.cells.size == counts.sum() and meter.read(sign).entered == entered
@@ -101,13 +106,13 @@ test "welded glass has the gas that was chosen, and the old glass keeps its own"
 test "a clip on a tube's side stays there when a branch is welded under it" {
   var sign = two_tubes()
   sign.tubes[1].clip_cathodes([10])
-  draw(edit sign, [vec2(40, 50), vec2(40, 70)], :neon)
+  draw(edit sign, [vec2(40, 50), vec2(40, 70)], :neon, wide_view)
   expect electrode_places(sign.tubes[1]) == [vec2(20, 50), vec2(40, 50)]
 }
 
 test "a loop that comes back to the cell that it left is welded beside it" {
   var sign = two_tubes()
-  draw(edit sign, [vec2(40, 30), vec2(30, 10), vec2(50, 10), vec2(40.3, 30)], :neon)
+  draw(edit sign, [vec2(40, 30), vec2(30, 10), vec2(50, 10), vec2(40.3, 30)], :neon, wide_view)
   expect [9, 10, 11].map(cell => glasswork.arm_count(sign.tubes[1].glass, cell)) == [2, 3, 3]
 }
 
@@ -127,7 +132,7 @@ fn Stroke.line(self) -> List<Vec2> { [@from.at(), vec2(35, 12), vec2(45, 12), @t
 
 test "however lines are drawn, no fork has more than three arms" (strokes: Strokes) {
   var sign = two_tubes()
-  for stroke in strokes { draw(edit sign, stroke.line(), :neon) }
+  for stroke in strokes { draw(edit sign, stroke.line(), :neon, wide_view) }
   for tube in sign.tubes {
     expect glasswork.neighbors(tube.glass).all(cells => cells.size <= 3)
   }
@@ -138,14 +143,14 @@ test "a tube that's bridged to glass with no clips keeps both of its own" (is_fr
   sign.tubes[1].clip_anode(none)
   sign.tubes[1].clip_cathodes([])
   line: List<Vec2> = [vec2(40, 30), vec2(40, 50)]
-  draw(edit sign, if is_from_it { line } else { line.reversed() }, :neon)
+  draw(edit sign, if is_from_it { line } else { line.reversed() }, :neon, wide_view)
   expect electrode_places(sign.tubes[0]) == [vec2(20, 30), vec2(60, 30)]
 }
 
 test "a cut that's mended from the right has its + and − clips where they were" {
   var sign = Sign { tubes: [two_tubes().tubes[0]] }
   cutting.cut(edit sign, [vec2(40, 30)])
-  draw(edit sign, [vec2(44, 30), vec2(36, 30)], :neon)
+  draw(edit sign, [vec2(44, 30), vec2(36, 30)], :neon, wide_view)
   expect electrode_places(sign.tubes[0]) == [vec2(20, 30), vec2(60, 30)]
 }
 
@@ -163,7 +168,7 @@ test "a bridge changes a clip's pole only if both that it keeps had the same one
 
   before = wiring.leads(sign, 0).filter(lead => not lead.is_loose())
   line: List<Vec2> = [vec2(30, 30), vec2(30, 50)]
-  draw(edit sign, if is_downward { line } else { line.reversed() }, :neon)
+  draw(edit sign, if is_downward { line } else { line.reversed() }, :neon, wide_view)
   after = wiring.leads(sign, 0).filter(lead => not lead.is_loose())
   expect after.all(lead => before.any(was => was.to == lead.to))
 
@@ -239,7 +244,7 @@ test "a weld within a tube keeps its − clips, moves out one at a lengthened en
   for (line, end) in lines {
     var sign = two_tubes()
     sign.tubes[1].clip_cathodes([5, 10, 20])
-    draw(edit sign, line, :neon)
+    draw(edit sign, line, :neon, wide_view)
     expect electrode_places(sign.tubes[1]) == [20, 30, 40, end].map(x => vec2(x, 50))
   }
 }
@@ -255,7 +260,7 @@ test "a bridge keeps every − clip if either tube has two, and the + of the tub
     var sign = two_tubes()
     sign.tubes[0].clip_cathodes([5, 20])
     if edit sign.tubes.get(loose) is some(tube) { tube.clip_anode(none) }
-    draw(edit sign, line, :neon)
+    draw(edit sign, line, :neon, wide_view)
     places = electrode_places(sign.tubes[0])
     expect places[0] == plus
     expect places[1..].sorted_by(at => (at.y, at.x)) == [vec2(30, 30), vec2(60, 30), vec2(60, 50)]
@@ -267,7 +272,7 @@ test "a bridge that keeps every − clip makes no + of one, and adds none for on
   for edit tube in sign.tubes { tube.clip_anode(none) }
   sign.tubes[0].clip_cathodes([5, 20])
   sign.tubes[1].clip_cathodes([])
-  draw(edit sign, [vec2(40, 30), vec2(40, 50)], :neon)
+  draw(edit sign, [vec2(40, 30), vec2(40, 50)], :neon, wide_view)
   expect sign.tubes[0].anode is none and sign.tubes[0].cathodes == [5, 20]
 }
 
@@ -275,12 +280,17 @@ test "a bridge may make eight − clips but not nine, and a loop doesn't count i
   var sign = two_tubes()
   sign.tubes[0].clip_cathodes([1, 2, 3, 4, 5, 6, 7, 8])
   before = copy sign
-  expect draw(edit sign, [vec2(40, 30), vec2(40, 50)], :neon) fails Refusal.too_many_clips
+  expect draw(
+    edit sign,
+    [vec2(40, 30), vec2(40, 50)],
+    :neon,
+    wide_view,
+  ) fails Refusal.too_many_clips
   expect sign == before
 
-  draw(edit sign, [vec2(30, 30), vec2(40, 10), vec2(50, 30)], :neon)
+  draw(edit sign, [vec2(30, 30), vec2(40, 10), vec2(50, 30)], :neon, wide_view)
   sign.tubes[0].clip_cathodes([])
-  draw(edit sign, [vec2(40, 30), vec2(40, 50)], :neon)
+  draw(edit sign, [vec2(40, 30), vec2(40, 50)], :neon, wide_view)
   expect sign.tubes.map(tube => tube.cathodes.size) == [8]
 }
 
@@ -288,7 +298,10 @@ fn bridged_flasher(upper: Flasher, lower: Flasher) -> Flasher {
   var sign = two_tubes()
   sign.tubes[0].set_flasher(upper)
   sign.tubes[1].set_flasher(lower)
-  draw(edit sign, [vec2(40, 30), vec2(40, 50)], :neon) catch Refusal(_) { panic("it fits") }
+  draw(edit sign, [vec2(40, 30), vec2(40, 50)], :neon, wide_view) catch Refusal(_) {
+    panic("it fits")
+  }
+
   sign.tubes[0].flasher
 }
 
