@@ -1,7 +1,8 @@
 // Lines that are drawn as a person would, and the glass that they join.
 import shading { Vec2, vec2 }
-import ./clips { place_of }
+import ./clips { clip_places, place_of }
 import ./rules/gas { Gas, Mix }
+import ./rules/glass { Link }
 import ./rules/sign { Sign }
 import ./rules/tube { Tube }
 import ./tools/welding { Refusal }
@@ -72,4 +73,39 @@ test "a line ends where it's let go, unless it's too long for a tube" (
     cells = world.sign.tubes[0].glass.cells
     expect (cells[cells.size - 1].at - line[line.size - 1]).length() < 0.001
   }
+}
+
+test "a line that starts on a tube joins that one, though another's side is nearer than its end" (
+  is_outward: Bool,
+) {
+  var world = bare_wall()
+  draw_with(edit world, :neon, [vec2(20, 45), vec2(80, 45)])
+  draw_with(edit world, :argon, [vec2(74, 20), vec2(74, 70)])
+  line: List<Vec2> = [vec2(76.5, 45), vec2(110, 20)]
+  draw_with(edit world, :neon, if is_outward { line } else { line.reversed() })
+  [crossing, joined] = world.sign.tubes else panic("there are two tubes")
+  expect crossing.glass.cells.size == 26 and has_only(crossing, :argon)
+  expect place_of(joined, 30) == vec2(80, 45) and last_place(joined) == vec2(110, 20)
+  expect joined.glass.links.has(Link { a: 30, b: 31 }) and has_only(joined, :neon)
+}
+
+test "a line from the storm's cloud joins the cloud, and not the lightning's pipe behind it" {
+  var world = bare_wall()
+  world.apply(:hang(:storm))
+  before = copy world.sign.tubes
+  draw_with(edit world, :neon, [vec2(85.5, 28), vec2(130, 40)])
+  expect world.sign.tubes[..3] == before[1..] and world.sign.tubes.size == 4
+  cloud = before[0].glass.cells
+  expect world.sign.tubes[3].glass.cells[..cloud.size] == cloud
+}
+
+test "a line from a copy joins the copy, though its tube's end is in the same place as its own" {
+  var world = bare_wall()
+  draw_with(edit world, :neon, [vec2(20, 45), vec2(60, 45)])
+  flick_tool(edit world, :copy, [vec2(30, 45), vec2(70, 45)])
+  draw_with(edit world, :helium, [vec2(63.5, 45), vec2(63.5, 70)])
+  [first, joined] = world.sign.tubes else panic("there are two tubes")
+  expect first.glass.cells.size == 21 and has_only(first, :neon)
+  expect place_of(first, 0) == vec2(20, 45) and clip_places(first) == [vec2(60, 45)]
+  expect place_of(joined, 20) == vec2(100, 45) and not has_only(joined, :neon)
 }
