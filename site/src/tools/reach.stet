@@ -30,6 +30,15 @@ pub spec fn Spot.is_in_reach(self, sign: Sign, at: Vec2) -> Bool {
   @is_on(sign) and is_within(@place(sign), at)
 }
 
+// Whether no cell that's in reach is nearer to the pointer than this place.
+pub spec fn is_nearest(place: Vec2, sign: Sign, at: Vec2) -> Bool {
+  every tube in sign.tubes {
+    every cell in tube.glass.cells {
+      if glasswork.is_near(cell.at, at, grasp) { (place - at).length() <= (cell.at - at).length() }
+    }
+  }
+}
+
 // The nearest of the cells that `choose` finds, which is one or none for each tube.
 pub fn nearest_of(sign: Sign, at: Vec2, choose: fn(Glass) -> Size?) -> Spot? {
   claim if result is some(spot) {

@@ -43,6 +43,12 @@ pub fn weld_spot(sign: Sign, at: Vec2) -> Spot? {
     spot.is_on(sign) and glasswork.is_near(spot.place(sign), at, grasp)
   }
 
+  // Nor is a tube welded when another's glass is nearer to the pointer.
+  claim if result is some(spot) {
+    sign.tubes.get(spot.tube) is some(tube)
+      and any cell in tube.glass.cells { reach.is_nearest(cell.at, sign, at) }
+  }
+
   reach.nearest_of(sign, at, glass => {
     tips =
       glasswork.cells_near(glass, at, grasp).filter(cell => glasswork.arm_count(glass, cell) == 1)

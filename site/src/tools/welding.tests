@@ -1,7 +1,7 @@
 import ../rules/flasher { Flasher }
 import ../rules/gas { Mix }
 import ../rules/meter
-import ../rules/sign { run }
+import ../rules/sign { run, straight_tube }
 import ./bench { two_tubes, wide_view }
 import ./cutting
 import ../wiring
@@ -313,4 +313,39 @@ test bridged_flasher {
   :off, :slow    => :slow
   :quick, :slow  => :slow
   :slow, :quick  => :slow
+}
+
+// Near (80, 45) one tube ends, another starts, and a third crosses the first.
+fn crowded_corner() -> Sign {
+  Sign {
+    tubes: [
+      straight_tube(vec2(20, 45), vec2(80, 45), :neon),
+      straight_tube(vec2(74.3, 20), vec2(74.3, 70), :argon),
+      straight_tube(vec2(79.1, 47.2), vec2(79.1, 77.2), :helium),
+    ],
+  }
+}
+
+test "each end of a line joins the tube with the nearest cell, at its end if that's in reach" (
+  across: i8,
+  down: i8,
+  is_outward: Bool,
+) {
+  at = vec2(77, 46) + vec2(F32(across), F32(down)) / 16
+  var sign = crowded_corner()
+  line: List<Vec2> = [at, vec2(120, 10)]
+  draw(edit sign, if is_outward { line } else { line.reversed() }, :krypton, wide_view)
+  made = sign.tubes[sign.tubes.size - 1].glass
+
+  cells = crowded_corner().tubes.flat_map(tube => tube.glass.cells)
+  nearest = cells.min_by(cell => (cell.at - at).length()) else panic("there's glass")
+  if (nearest.at - at).length() > 4 {
+    expect sign.tubes[..3] == crowded_corner().tubes
+    return
+  }
+
+  own = cells.filter(cell => cell.mix == nearest.mix)
+  end = [own[0], own[own.size - 1]].first_where(cell => (cell.at - at).length() <= 4)
+  expect made.cells[..own.size] == own
+  expect made.cells[made.links[own.size - 1].a] == (end else nearest)
 }
