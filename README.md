@@ -56,6 +56,8 @@ units, or 2.4 for Cut, which cuts all that it passes through wherever it began.
 
 ### Lines
 
+- Each end of a line joins the tube that has the nearest cell, if that's within 4 units. On that
+  tube, an end that's in reach is preferred to a side, and a fork is never used.
 - A line that's drawn past an edge of the wall or the window runs along that edge. An end is welded,
   or closes a ring, only if the pointer was within 4 units of that glass.
 - A line ends where it's let go. If its tube would pass 500 cells, it's refused whole, with a
@@ -184,6 +186,7 @@ Since a tick also keeps each tube's gas, sealed tubes never mix their gases.
   of its ends. Each old cell keeps its gas and its charge, and each old link is as lit and as warm
   as it was. The new glass is dark, empty and full of the chosen gas, and every other tube is just
   as it was. A line that's refused changes nothing on the sign.
+- An end of a line is never welded to one tube when another has a nearer cell.
 - A line has every place that the pencil was pressed at or dragged to, and no other. So it's welded
   only by where it was pressed and where it was let go.
 - A release lets go of any tool. Nothing but a release, a word or a press with Clip is ever refused.
@@ -246,9 +249,10 @@ its reach, but not that it takes anything.
 - That a cut takes only the glass in its reach and the crumbs, and leaves the right links and clips.
   That's compared with a plain model, on generated tubes.
 - Where drawn or bent glass goes, which new links a welded tube has, and where its clips are,
-  beyond what's said above. Generated cases check that no fork has more than three arms, that the
-  pencil marks just its welds, that a stretched tube can still be cut, and that the whole sign is in
-  view once a tool is let go.
+  beyond what's said above. Generated cases check that an end in reach of a tube is welded, to that
+  tube's end if it can be, that no fork has more than three arms, that the pencil marks just its
+  welds, that a stretched tube can still be cut, and that the whole sign is in view once a tool is
+  let go.
 - That a copy's outline moves as far as the pointer, stops at the edges of the wall and the window,
   and is drawn where the copy will hang. That supplies share places only past sixteen tubes.
 - Which of the tubes, cells and clips in its reach a tool takes, where a carried clip lands, and

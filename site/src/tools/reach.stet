@@ -12,6 +12,16 @@ pub const grasp: F32 = 4
 pub data Spot { tube: Size, cell: Size }
 
 pub fn nearest_cell(glass: Glass, at: Vec2) -> Size? {
+  claim if result is some(k) {
+    k < glass.cells.size and glasswork.is_near(glass.cells[k].at, at, grasp)
+  }
+
+  claim every cell in glass.cells {
+    if glasswork.is_near(cell.at, at, grasp) {
+      result is some(k) and (glass.cells[k].at - at).length() <= (cell.at - at).length()
+    }
+  }
+
   glasswork.cells_near(glass, at, grasp).min_by(k => (glass.cells[k].at - at).length())
 }
 
@@ -39,24 +49,27 @@ pub spec fn is_nearest(place: Vec2, sign: Sign, at: Vec2) -> Bool {
   }
 }
 
-// The nearest of the cells that `choose` finds, which is one or none for each tube.
-pub fn nearest_of(sign: Sign, at: Vec2, choose: fn(Glass) -> Size?) -> Spot? {
+pub fn nearest_spot(sign: Sign, at: Vec2) -> Spot? {
   claim if result is some(spot) {
-    spot.tube < sign.tubes.size and choose(sign.tubes[spot.tube].glass) == spot.cell
+    spot.is_in_reach(sign, at) and is_nearest(spot.place(sign), sign, at)
   }
 
   var spots = List<Spot>()
   for k, tube in sign.tubes {
-    if choose(tube.glass) is some(cell) { spots.push(Spot { tube: k, cell }) }
+    invariant every spot in spots {
+      spot.is_on(sign) and glasswork.is_near(spot.place(sign), at, grasp)
+    }
+
+    invariant every done in 0..k {
+      if nearest_cell(sign.tubes[done].glass, at) is some(cell) {
+        spots.has(Spot { tube: done, cell })
+      }
+    }
+
+    if nearest_cell(tube.glass, at) is some(cell) { spots.push(Spot { tube: k, cell }) }
   }
 
   spots.min_by(spot => (spot.place(sign) - at).length())
-}
-
-pub fn nearest_spot(sign: Sign, at: Vec2) -> Spot? {
-  claim if result is some(spot) { spot.is_in_reach(sign, at) }
-
-  nearest_of(sign, at, glass => nearest_cell(glass, at))
 }
 
 pub fn nearest_electrode(sign: Sign, at: Vec2) -> Electrode? {

@@ -36,7 +36,8 @@ pub type Refusal =
   | no_letters
   | word_too_long
 
-// Where a line that starts or stops here would be welded. A tube's end is preferred to its side.
+// Where a line that starts or stops here would be welded. That's on the tube that has the nearest
+// cell, whose end is preferred to its side.
 pub fn weld_spot(sign: Sign, at: Vec2) -> Spot? {
   // So a tube that isn't near either end of a line is never welded, even if the line crosses it.
   claim if result is some(spot) {
@@ -49,12 +50,13 @@ pub fn weld_spot(sign: Sign, at: Vec2) -> Spot? {
       and any cell in tube.glass.cells { reach.is_nearest(cell.at, sign, at) }
   }
 
-  reach.nearest_of(sign, at, glass => {
-    tips =
-      glasswork.cells_near(glass, at, grasp).filter(cell => glasswork.arm_count(glass, cell) == 1)
-    tips.min_by(cell => (glass.cells[cell].at - at).length())
-      else glasswork.weld_cell(glass, at, grasp)
-  })
+  tube = try reach.nearest_spot(sign, at)?.tube
+  glass = sign.tubes[tube].glass
+  tips =
+    glasswork.cells_near(glass, at, grasp).filter(cell => glasswork.arm_count(glass, cell) == 1)
+  cell = tips.min_by(cell => (glass.cells[cell].at - at).length())
+    else try glasswork.weld_cell(glass, at, grasp)
+  Spot { tube, cell }
 }
 
 // Where a line's start and its stop would be welded. Only a tube's end has room for both, so a loop
