@@ -1,0 +1,73 @@
+// Presses that leave the sign as they found it, and so have to keep Redo.
+import shading { Vec2, vec2 }
+import ./drawing { bare_wall, draw_with }
+import ./flashing { run_ticks }
+import ./rules/tube { ticks_per_second }
+import ./tools/bench { Tool }
+import ./tools/welding { Refusal }
+import ./world { World, flick_tool, hold_tool }
+
+type Line = steady | blending | flashing
+
+// The line runs from (20, 45) to (140, 45) and is burning. A second tube has been drawn and undone.
+fn with_redo_waiting(line: Line) -> World {
+  var world = bare_wall()
+  draw_with(edit world, :neon, [vec2(20, 45), vec2(140, 45)])
+  if line == :flashing { flick_tool(edit world, :flash, [vec2(80, 45)]) }
+  if line == :blending {
+    world.settings.kind = :argon
+    hold_tool(edit world, :fill, [vec2(80, 45)])
+  }
+
+  run_ticks(edit world, 30)
+  draw_with(edit world, :neon, [vec2(20, 70), vec2(140, 70)])
+  world.apply(:undo)
+  world
+}
+
+// This waits for some ticks at each place.
+fn drag_slowly(edit world: World, tool: Tool, places: [Vec2], ticks: Size) {
+  hold_tool(edit world, tool, places[..1])
+  for at in places {
+    world.apply(:move((at - world.camera.top_left) / world.camera.size))
+    run_ticks(edit world, ticks)
+  }
+
+  world.apply(:release)
+}
+
+fn redoes_second_tube(take world: World) -> Bool {
+  world.apply(:redo)
+  world.sign.tubes.size == 2
+}
+
+test "a pull that goes back to where it began keeps Redo" (line: Line) {
+  var world = with_redo_waiting(line)
+  drag_slowly(edit world, :bend, [vec2(80, 45), vec2(80, 30), vec2(80, 45)], ticks_per_second)
+  expect redoes_second_tube(world)
+}
+
+// The arrow keys add up their steps, so they come back to a hair from where they began.
+test "so does one that goes back but for rounding" {
+  var world = with_redo_waiting(:steady)
+  drag_slowly(edit world, :bend, [vec2(80, 45), vec2(80, 30), vec2(80.0001, 45.0001)], 1)
+  expect redoes_second_tube(world)
+}
+
+test "a clip that's slid away and back keeps Redo, unless that starts a new round" (line: Line) {
+  var world = with_redo_waiting(line)
+  drag_slowly(edit world, :hand, [vec2(140, 45), vec2(130, 45), vec2(140, 45)], 20)
+  expect redoes_second_tube(world) == (line != :flashing)
+  if line == :flashing {
+    world.apply(:undo)
+    expect world.sign == with_redo_waiting(line).sign
+  }
+}
+
+test "a short line across a tube's end is refused, and leaves its round and Redo alone" {
+  var world = with_redo_waiting(:flashing)
+  before = copy world.sign
+  expect draw_with(edit world, :neon, [vec2(136.5, 45), vec2(143.5, 45)]) fails Refusal.too_short
+  expect world.sign == before and before.tubes[0].glass.cells.size == 61
+  expect before.tubes[0].ticks_into_round == 30 and redoes_second_tube(world)
+}
