@@ -3,6 +3,7 @@ import shading { Vec2, vec2 }
 import ./drawing { bare_wall, draw_with }
 import ./flashing { run_ticks }
 import ./rules/tube { ticks_per_second }
+import ./saving
 import ./tools/bench { Tool }
 import ./tools/welding { Refusal }
 import ./world { World, flick_tool, hold_tool }
@@ -70,4 +71,46 @@ test "a short line across a tube's end is refused, and leaves its round and Redo
   expect draw_with(edit world, :neon, [vec2(136.5, 45), vec2(143.5, 45)]) fails Refusal.too_short
   expect world.sign == before and before.tubes[0].glass.cells.size == 61
   expect before.tubes[0].ticks_into_round == 30 and redoes_second_tube(world)
+}
+
+// These are on the line or above it, and several are near its end.
+data Place { x: Size where it < 5, is_above: Bool }
+type Places = List<Place> where it.size <= 2
+
+const columns: [F32; 5] = [140, 136.5, 143.5, 130, 80]
+
+fn Place.at(self) -> Vec2 {
+  vec2(columns[@x], if @is_above { 30 } else { 45 })
+}
+
+fn rounds_of(world: World) -> List<Size> { world.sign.tubes.map(tube => tube.ticks_into_round) }
+
+test "a press makes a step of undo just if the sign ends up other than time alone would leave it" (
+  line: Line,
+  start: Place,
+  passed: Places,
+  goes_back: Bool,
+) {
+  set_time_limit(2m)
+  places = ([start] + passed + (if goes_back { [start] } else { [] })).map(place => place.at())
+  waiting = with_redo_waiting(line)
+  var left_alone = copy waiting
+  run_ticks(edit left_alone, places.size)
+  for tool in Tool.all {
+    var world = copy waiting
+    drag_slowly(edit world, tool, places, 1) catch Refusal(_) {}
+    is_changed = saving.saved(world.sign) != saving.saved(left_alone.sign)
+      or rounds_of(world) != rounds_of(left_alone)
+    expect world.can_redo() != is_changed
+    expect world.edits == waiting.edits + (if is_changed { 1 } else { 0 })
+  }
+}
+
+test "a pull against the wall's top that moves no glass keeps Redo" {
+  var world = bare_wall()
+  draw_with(edit world, :neon, [vec2(20, -5), vec2(140, -5)])
+  draw_with(edit world, :neon, [vec2(20, 70), vec2(140, 70)])
+  world.apply(:undo)
+  flick_tool(edit world, :bend, [vec2(80, 3), vec2(80, 1)])
+  expect redoes_second_tube(world)
 }

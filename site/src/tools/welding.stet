@@ -78,13 +78,15 @@ pub fn weld_spots(sign: Sign, line: [Vec2]) -> (Spot?, Spot?) {
 }
 
 // What drawing a line does. The line and the tubes that it starts and stops on become one tube.
-// Every other tube is just as it was, and no charge goes in or comes out.
+// That has a link which none of them had. Every other tube is just as it was, and no charge goes in
+// or comes out.
 pub spec fn is_drawn(before: Sign, after: Sign, line: [Vec2], kind: Gas) -> Bool {
   made = after.tubes.last() else return false
   if line.is_empty() { return false }
   (from, to) = weld_spots(before, line)
   (first, second) = (from?.tube, to?.tube)
   is_made_of(made, just(before.tubes, first, second), kind)
+    and made.glass.links.size > just(before.tubes, first, second).sum(it => it.glass.links.size)
     and identical(after.tubes, all_but(before.tubes, first, second) + [made])
     and keeps_books(before, after)
     and after.cut_away == before.cut_away
