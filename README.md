@@ -34,6 +34,10 @@ A word has up to 14 letters, digits, apostrophes and spaces, not counting spaces
 apostrophe may be straight, or curl either way. A word that has any other character, has no letter
 or digit, or is too long is refused whole, with a message that says which.
 
+A press makes a step of undo just if it changes the sign, and what time alone does meanwhile is no
+change. So a pull or a clip that's taken back to where it began keeps Redo. But sliding a flashing
+tube's clip starts a new round, and that is a change.
+
 Undo, redo, a word and another sign all let go of the tool first. A held line or copy is made then
 if it can be, as a step of its own, and is otherwise dropped without a message.
 
@@ -62,6 +66,7 @@ units, or 2.4 for Cut, which cuts all that it passes through wherever it began.
   or closes a ring, only if the pointer was within 4 units of that glass.
 - A line ends where it's let go. If its tube would pass 500 cells, it's refused whole, with a
   message. While one that long is held, only its newest part shows.
+- A line that would neither add nor join any glass is refused with a message, as a short one is.
 
 ### Clips
 
@@ -186,7 +191,8 @@ Since a tick also keeps each tube's gas, sealed tubes never mix their gases.
   of its ends. Each old cell keeps its gas and its charge, and each old link is as lit and as warm
   as it was. The new glass is dark, empty and full of the chosen gas, and every other tube is just
   as it was. A line that's refused changes nothing on the sign.
-- An end of a line is never welded to one tube when another has a nearer cell.
+- An end of a line is never welded to one tube when another has a nearer cell. A line that's made
+  has at least one new link.
 - A line has every place that the pencil was pressed at or dragged to, and no other. So it's welded
   only by where it was pressed and where it was let go.
 - A release lets go of any tool. Nothing but a release, a word or a press with Clip is ever refused.
@@ -259,8 +265,10 @@ its reach, but not that it takes anything.
   when the hand counts as a finger.
 - That a good line or word is made, that a line's glass ends at the pointer, and that a line is
   refused if its tube would pass 500 cells or the wall 1,600. The claims would allow every line and word to be refused.
-- That undo and redo bring back the right sign and its meter, that a press makes a step of undo just
-  if it changes the sign, and that each change is saved and comes back.
+- That undo and redo bring back the right sign and its meter, and that each change is saved and
+  comes back.
+- That a press makes a step of undo just if it changes the sign. Generated drags with every tool are
+  compared with a sign that's left alone for as long.
 - That a held line is dropped only if it can't be made, and then makes no difference to what was
   asked for.
 - That each character of a word shows in its glass, and that a refusal names the right one.

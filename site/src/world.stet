@@ -212,8 +212,9 @@ pub fn World.apply(edit self, input: Input) {
 
 fn World.let_go(edit self) {
   before = @before.take() else return
+  is_put_back = @bench.has_put_back(before, @sign)
   @bench.release(edit @sign, @camera)
-  if @bench.has_worked { @record(before) }
+  if @bench.has_worked and not is_put_back { @record(before) }
 }
 
 fn World.record(edit self, take before: Sign) {

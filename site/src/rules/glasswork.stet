@@ -1,7 +1,7 @@
 // Laying glass along a line, and finding places on it.
 import shading { Vec2 }
 import ./gas { Gas, Mix }
-import ./glass { Cell, Glass }
+import ./glass { Cell, Glass, Link }
 import ./joining { are_joined }
 
 // Neighboring cells are about this far apart. The wall is 160 wide.
@@ -82,6 +82,12 @@ pub fn lay(
   claim is_grown(old glass.cells, glass.cells, kind)
   claim is_laid(old glass, glass, result) and (old glass.links).is_prefix_of(glass.links)
   claim (from is none or from == result.first) and (to is none or to == result.last)
+
+  // It makes a link, unless it's from a cell to itself or to one that it opens into already.
+  claim glass.links.size > old glass.links.size
+    or (from is some(a)
+      and to is some(b)
+      and (a == b or old glass.links.has(Link { a, b }) or old glass.links.has(Link { a: b, b: a })))
 
   // Paint goes on the cells between the ends, so there has to be one.
   points = even_points(line, least_gaps: if is_painted { 2 } else { 1 })

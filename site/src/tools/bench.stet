@@ -28,7 +28,7 @@ pub type Grip =
   | copying(Outline)
 
 // `pointer` is where it really is, in the wall's units, or none if it has left. `has_worked` says
-// whether the latest press has changed the sign, so that there's something to undo.
+// whether the latest press has changed the sign at any time.
 pub type Bench {
   pub readonly pointer: Vec2? = none,
   pub readonly grip: Grip = :idle,
@@ -135,6 +135,19 @@ pub fn Bench.release(edit self, edit sign: Sign, view: Camera2d) {
   }
 
   @has_worked = true
+}
+
+// Whether a pull or a carried clip is back where the press found it, so that there's nothing to
+// undo. A flashing tube isn't, since moving its clip has started a new round.
+pub fn Bench.has_put_back(self, found: Sign, sign: Sign) -> Bool {
+  match @grip {
+    :bending(pull) => pull.is_at_rest(sign)
+    :carrying(held) => {
+      (was, now) = (found.tubes[held.tube], sign.tubes[held.tube])
+      now.flasher == :off and now.anode == was.anode and now.cathodes == was.cathodes
+    }
+    :idle | :touching | :drawing(_, _) | :cutting | :piping(_, _) | :copying(_) => false
+  }
 }
 
 pub fn Bench.leave(edit self) { @pointer = none }

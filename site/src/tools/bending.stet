@@ -14,6 +14,9 @@ const taut_link = spacing * 1.5
 // No pull draws one out past this, or a cut could pass between its cells.
 const longest_link = spacing * 1.8
 
+// The arrow keys come back to a hair from where they began, so a pull this short is none.
+const slightest_pull: F32 = 0.01
+
 // `rest` is where each cell was when the pull began, and `distances` is how far it is along the
 // glass from the one that's held.
 pub type Pull { pub readonly spot: Spot, start: Vec2, rest: List<Vec2>, distances: List<F32> }
@@ -32,15 +35,24 @@ pub fn Pull.move(self, edit sign: Sign, to: Vec2) -> Bool {
   claim result or identical(sign, old sign)
 
   edit tube = sign.tubes[@spot.tube]
-  places = @places(to - @start, tube.glass.links)
+  shift = to - @start
+  places = if shift.length() < slightest_pull {
+    @rest
+  } else {
+    @places(shift, tube.glass.links).map(stage.on_wall)
+  }
+
   if places == tube.glass.cells.map(cell => cell.at) { return false }
-  for cell, at in places { tube.move_cell(cell, stage.on_wall(at)) }
+  for cell, at in places { tube.move_cell(cell, at) }
   true
+}
+
+pub fn Pull.is_at_rest(self, sign: Sign) -> Bool {
+  sign.tubes[@spot.tube].glass.cells.map(cell => cell.at) == @rest
 }
 
 // Where the cells go. If the soft glass would be drawn out too far, more of it softens.
 fn Pull.places(self, shift: Vec2, links: [Link]) -> List<Vec2> {
-  if shift == Vec2.zero() { return @rest }
   var softened = 10 + shift.length() * 1.8
   for _ in 0..16 {
     var places =

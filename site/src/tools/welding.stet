@@ -78,26 +78,25 @@ pub fn weld_spots(sign: Sign, line: [Vec2]) -> (Spot?, Spot?) {
 }
 
 // What drawing a line does. The line and the tubes that it starts and stops on become one tube.
-// That has a link which none of them had. Every other tube is just as it was, and no charge goes in
-// or comes out.
+// Every other tube is just as it was, and no charge goes in or comes out.
 pub spec fn is_drawn(before: Sign, after: Sign, line: [Vec2], kind: Gas) -> Bool {
   made = after.tubes.last() else return false
   if line.is_empty() { return false }
   (from, to) = weld_spots(before, line)
   (first, second) = (from?.tube, to?.tube)
   is_made_of(made, just(before.tubes, first, second), kind)
-    and made.glass.links.size > just(before.tubes, first, second).sum(it => it.glass.links.size)
     and identical(after.tubes, all_but(before.tubes, first, second) + [made])
     and keeps_books(before, after)
     and after.cut_away == before.cut_away
 }
 
 // Each old cell has the gas and the charge that it had, and each old link is as lit and as warm.
-// The new glass is dark, empty and full of the gas that was chosen.
+// The new glass is dark, empty and full of the gas that was chosen. There's at least one new link.
 spec fn is_made_of(made: Tube, welded: [Tube], kind: Gas) -> Bool {
   stored = welded.flat_map(tube => tube.charges.stored)
   sparks = welded.flat_map(tube => tube.sparks)
   glasswork.is_grown(welded.flat_map(tube => tube.glass.cells), made.glass.cells, kind)
+    and made.sparks.size > sparks.size
     and made.charges.entered == stored_in(welded)
     and made.charges.left == 0
     and (every k, tube in welded { has_links_of(made, tube, welded[..k]) })
@@ -281,12 +280,14 @@ fn extended(tube: Tube, cell: Size, line: [Vec2], kind: Gas) -> Tube {
   Tube.remade(glass, tube.charges.stored, tube.sparks, anode, cathodes, tube.flasher)
 }
 
-// A line from one of a tube's cells to another leaves all of its clips where they are.
+// A line from one of a tube's cells to another leaves all of its clips where they are. One that
+// has no cells of its own, and joins none that weren't joined, is refused.
 fn looped(tube: Tube, start: Size, stop: Size, line: [Vec2], kind: Gas) -> Tube {
-  claim is_made_of(result, [tube], kind)
+  claim if succeeds { is_made_of(result, [tube], kind) }
 
   var glass = tube.glass
   _ = glasswork.lay(edit glass, line, kind, from: start, to: stop)
+  if glass.links.size == tube.glass.links.size { fail Refusal.too_short }
   Tube.remade(glass, tube.charges.stored, tube.sparks, tube.anode, tube.cathodes, tube.flasher)
 }
 
