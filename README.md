@@ -70,8 +70,8 @@ units, or 2.4 for Cut, which cuts all that it passes through wherever it began.
 
 ### Clips
 
-A tube has one + clip and up to eight − clips, no two of which share a cell. Charge leaves by all of
-them, and the meter's "out" counts them all.
+A tube has one + clip and up to eight − clips, and no two − clips share a cell. Charge leaves by all
+of them, and the meter's "out" counts them all.
 
 - A press with Clip takes off a − clip that's as near as Touch would need it. Anywhere else on the
   glass it puts one on the nearest cell, and a ninth is refused with a message. If the press is on
@@ -115,6 +115,16 @@ outline of the whole tube then moves as far as the pointer, and becomes a tube w
 - It has its own supply, and is never welded to glass that it lands on. It's one step of undo.
 - It's refused with a message if the outline is less than 4 units from its tube, however far the
   pointer went, or if the wall has no room for its cells. Two steps of an arrow key are just enough.
+
+### Quirks that are meant to stay
+
+- A − clip on the + clip's cell shorts the tube.
+- Past sixteen tubes, a loose clip may hide behind another.
+- At low limits, a tube may sputter.
+- Undo's key works while there's no picture.
+- Touch takes the nearest clip within 4 units, even another tube's.
+- Bend flattens glass against the wall's top and foot.
+- A word goes in the wall's emptiest third, over whatever is there.
 
 ## Its rules
 
