@@ -827,3 +827,42 @@ test "Copy says so when the wall has no room" {
     expect tab.is_visible("The wall is full. Cut some glass away first.") == (k == 26)
   }
 }
+
+test "a tap with Cut on the bricks high above a sign, on a phone, leaves it whole" {
+  set_time_limit(8m)
+  tab = open_street()
+  tab.resize(390, 844)
+  for button in ["Signs", "Thunderstorm", "Cut"] { tab.click(button) }
+  wait(50ms)
+  hung = tab.stored(:local, "sign")
+
+  // The cloud's top is at about 300 pixels.
+  for y in [40.0, 300.0] {
+    tab.point_at(css("canvas"), 195.0, y)
+    tab.pointer_down()
+    tab.pointer_up()
+    wait(50ms)
+    expect (tab.stored(:local, "sign") == hung) == (y == 40.0)
+  }
+}
+
+test "Redo outlasts a pull that's taken back, and lines that are refused with their reasons" {
+  set_time_limit(8m)
+  tab = open_dark_line()
+  drag(tab, [(20, 70), (140, 70)])
+  tab.click("Undo")
+  drag(tab, [(136.5, 45), (143.5, 45)])
+  wait(50ms)
+  expect tab.is_visible("Drag farther to draw a tube.")
+
+  drag(tab, List.filled_by(10, k => (10 + F32(k % 2) * 140, 5 + F32(k) * 3)))
+  wait(50ms)
+  expect tab.is_visible("That would make the tube too long to light.")
+
+  tab.click("Bend")
+  drag(tab, [(80, 45), (80, 30), (80, 45)])
+  wait(50ms)
+  tab.click("Redo")
+  tab.click("Power")
+  expect burning_tubes(tab) == 2
+}
