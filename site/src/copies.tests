@@ -24,7 +24,7 @@ fn dark_line(clips: [F32] = []) -> World {
   world
 }
 
-fn ends_of(tube: Tube) -> List<Vec2> {
+pub fn ends_of(tube: Tube) -> List<Vec2> {
   [place_of(tube, 0), place_of(tube, tube.glass.cells.size - 1)]
 }
 

@@ -1,11 +1,11 @@
 // Tools that are used from off the wall, or from outside the window.
 import shading { Vec2, vec2 }
-import ./clips { place_of }
+import ./copies { ends_of }
 import ./drawing { bare_wall, draw_with, has_only }
 import ./flashing { run_ticks }
 import ./rules/glasswork
 import ./rules/sign { Sign, straight_tube }
-import ./rules/tube { Tube, ticks_per_second }
+import ./rules/tube { ticks_per_second }
 import ./saving
 import ./shop/gallery { Design }
 import ./tools/bench { Tool }
@@ -25,10 +25,6 @@ fn pixel(world: World, x: F32, y: F32) -> Vec2 {
 
 fn is_as_hung(world: World, design: Design) -> Bool {
   saving.saved(world.sign) == saving.saved(design.sign()) and not world.can_undo()
-}
-
-fn ends_of(tube: Tube) -> List<Vec2> {
-  [place_of(tube, 0), place_of(tube, tube.glass.cells.size - 1)]
 }
 
 test "a tap on the bricks far above a sign does nothing to it, and nor does a drag from there" {

@@ -49,7 +49,7 @@ test "a pull that goes back to where it began keeps Redo" (line: Line) {
 }
 
 // The arrow keys add up their steps, so they come back to a hair from where they began.
-test "so does one that goes back but for rounding" {
+test "a pull that goes back but for rounding keeps Redo" {
   var world = with_redo_waiting(:steady)
   drag_slowly(edit world, :bend, [vec2(80, 45), vec2(80, 30), vec2(80.0001, 45.0001)], 1)
   expect redoes_second_tube(world)

@@ -345,11 +345,16 @@ pub proof fn sound_tube_lights_again(run: [Tube], limits: [Milliamps]) {
   claim any tube in run[1..] { not is_dark(tube) }
 
   if every tube in run[1..] { is_dark(tube) } {
+    // If it stayed dark, no link would ever have had much voltage across it.
     dark_tube_was_slack(run[1], run[2])
     dark_tube_was_slack(run[2], run[3])
     dark_tube_was_slack(run[3], run[4])
+
+    // So the anode would be low enough for the supply to raise it, at both of the middle ticks.
     slack_tube_holds_little(run[0], run[1], limits[0])
     slack_tube_holds_little(run[1], run[2], limits[1])
+
+    // Yet it would gain little at either, and the supply pauses only once.
     slack_anode_gains_little(run[1], run[2], limits[1])
     slack_anode_gains_little(run[2], run[3], limits[2])
   }

@@ -94,7 +94,6 @@ proof fn slack_tube_holds_little(before: Tube, after: Tube, limit: Milliamps) {
   }
 
   spec outlet = if before.beat() is :cathode(cell) { cell } else { before.cathodes[0] }
-  prove is_outlet(before, outlet)
   if after.anode is some(anode) {
     prove joining.are_joined(after.glass.links, 0, outlet)
     prove joining.are_joined(after.glass.links, 0, anode)
@@ -156,6 +155,5 @@ proof fn slack_anode_gains_little(before: Tube, after: Tube, limit: Milliamps) {
     cell == anode or stored <= before.charges.stored[cell]
   } by {
     prove inflow(links, after.sparks.map(state => state.carried), cell) == 0
-    prove let_out(before, after, cell) >= 0
   }
 }
