@@ -135,9 +135,10 @@ A hop may overshoot. It passes up to three quarters of the difference, which kee
 So between ticks, 1 to 6 in 100 burning links show a voltage that's slightly against their current,
 mostly at a + clip or a fork.
 
-A long tube can stall, after a flicker or the switch, with its charge standing in steps that are each
-too small to light the gas. Once it's wholly dark, its supply pushes past its usual voltage, within
-its limit, until the glow reaches a − clip. It doesn't for a tube that has thin gas or no − clip on.
+A long tube can stall, after a flicker or the switch, with its charge standing in steps that are
+each too small to light the gas. Once it's wholly dark, its supply pushes past its usual voltage,
+within its current limit, until the glow reaches a − clip. It doesn't for a tube that has thin gas
+or no − clip on.
 
 ### Proved
 
@@ -274,7 +275,8 @@ its reach, but not that it takes anything.
 - Which of the tubes, cells and clips in its reach a tool takes, where a carried clip lands, and
   when the hand counts as a finger.
 - That a good line or word is made, that a line's glass ends at the pointer, and that a line is
-  refused if its tube would pass 500 cells or the wall 1,600. The claims would allow every line and word to be refused.
+  refused if its tube would pass 500 cells or the wall 1,600. The claims would allow every line and word
+  to be refused.
 - That undo and redo bring back the right sign and its meter, and that each change is saved and
   comes back.
 - That a press makes a step of undo just if it changes the sign. Generated drags with every tool are

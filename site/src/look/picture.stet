@@ -49,7 +49,10 @@ pub fn draw(world: World, canvas: HTMLCanvasElement) {
 
 fn all_pieces(world: World) -> List<Piece> {
   var all = world.sign.tubes.flat_map(tube => pieces.of(tube, world.settings.shows_charge))
-  if world.bench.grip is :drawing(line, kind) { all.append(pieces.molten(welding.path_of(line, world.camera), kind)) }
+  if world.bench.grip is :drawing(line, kind) {
+    all.append(pieces.molten(welding.path_of(line, world.camera), kind))
+  }
+
   all.sort_by(piece => piece.layer())
   all
 }

@@ -84,10 +84,11 @@ pub fn lay(
   claim (from is none or from == result.first) and (to is none or to == result.last)
 
   // It makes a link, unless it's from a cell to itself or to one that it opens into already.
-  claim glass.links.size > old glass.links.size
+  spec had = old glass.links
+  claim glass.links.size > had.size
     or (from is some(a)
       and to is some(b)
-      and (a == b or old glass.links.has(Link { a, b }) or old glass.links.has(Link { a: b, b: a })))
+      and (a == b or had.has(Link { a, b }) or had.has(Link { a: b, b: a })))
 
   // Paint goes on the cells between the ends, so there has to be one.
   points = even_points(line, least_gaps: if is_painted { 2 } else { 1 })

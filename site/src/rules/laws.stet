@@ -242,9 +242,8 @@ pub spec fn never_stalls(before: Tube, after: Tube, limit: Milliamps) -> Bool {
 }
 
 pub spec fn none_stalls(before: Sign, after: Sign, limit: Milliamps) -> Bool {
-  after.tubes.size == before.tubes.size and every k, tube in after.tubes {
-    never_stalls(before.tubes[k], tube, limit)
-  }
+  after.tubes.size == before.tubes.size
+    and every k, tube in after.tubes { never_stalls(before.tubes[k], tube, limit) }
 }
 
 // It follows that a stretch of any size and shape, lit or not, can't gain or lose charge across the

@@ -64,6 +64,7 @@ pub fn weld_spot(sign: Sign, at: Vec2) -> Spot? {
 pub fn weld_spots(sign: Sign, line: [Vec2]) -> (Spot?, Spot?) {
   require line.size > 0
   claim result.0 == weld_spot(sign, line[0])
+  claim result.1 is none or result.1?.tube == weld_spot(sign, line[line.size - 1])?.tube
   claim if result.1 is some(spot) {
     spot.is_on(sign) and glasswork.is_near(spot.place(sign), line[line.size - 1], grasp)
   }

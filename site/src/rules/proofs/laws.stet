@@ -102,9 +102,16 @@ proof fn slack_tube_holds_little(before: Tube, after: Tube, limit: Milliamps) {
 }
 
 // On the way up from an empty cell, each step of one threshold passes at least one more cell.
-proof fn each_step_has_a_cell(links: [Link], stored: [Voltage], low: Size, high: Size, steps: Size) {
+proof fn each_step_has_a_cell(
+  links: [Link],
+  stored: [Voltage],
+  low: Size,
+  high: Size,
+  steps: Size,
+) {
   require low < stored.size and high < stored.size and stored[low] == 0
   require is_slack(links, stored) and joining.are_joined(links, low, high)
+
   spec level = steps * hardest_threshold
   claim stored[high] <= level or count_up_to(stored, level) > steps
 
@@ -128,6 +135,7 @@ spec fn count_up_to(stored: [Voltage], level: Int) -> Int { stored.count(it => i
 
 proof fn counts_more(stored: [Voltage], low: Int, high: Int, cell: Size) {
   require low <= high
+
   spec is_between = cell < stored.size and low < stored[cell] <= high
   claim count_up_to(stored, high) >= count_up_to(stored, low) + (if is_between { 1 } else { 0 })
 
