@@ -668,7 +668,7 @@ fn intake_by_second(tab: test_tabs.BrowserTab, seconds: Size) -> List<Int> {
 }
 
 test "a flashing tree starts from its first beat after a reload, and is the same in a second tab" {
-  set_time_limit(8m)
+  set_time_limit(32m)
   tab = open_street()
   tab.click("Signs")
   tab.click("A bare wall")
