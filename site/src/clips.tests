@@ -1,10 +1,10 @@
 // Tubes with several − clips, made and worked on as a person would.
 import shading { Vec2, vec2 }
+import ./helpers/signs { clip_places, lit_links, tally }
 import ./rules/meter { millicoulomb }
-import ./rules/sign { Sign, run }
+import ./rules/sign { Sign }
 import ./rules/spark { milliamp }
-import ./rules/tube { Milliamps, Tube, ticks_per_second }
-import ./tools/reach
+import ./rules/tube
 import ./tools/welding { Refusal }
 import ./world { World, flick_tool, hold_tool }
 
@@ -18,41 +18,7 @@ pub fn line_with_clips(places: [F32]) -> World {
   world
 }
 
-pub fn place_of(tube: Tube, cell: Size) -> Vec2 { tube.glass.cells[cell].at.map(it => it.round()) }
-
-pub fn clip_places(tube: Tube) -> List<Vec2> { tube.cathodes.map(cell => place_of(tube, cell)) }
-
 pub fn on_line(places: [F32]) -> List<Vec2> { places.map(x => vec2(x, 45)) }
-
-// The charge that has gone into a tube, and that has left by each of its − clips.
-pub data Tally { entered: Int, left: List<Int> }
-
-// Burns a sign, with no flicker in the mains, and tallies its first tube. What left by a clip is
-// what the links brought to its cell, less what that has gained.
-pub fn tally(edit sign: Sign, seconds: Size, limit: Milliamps = 30) -> Tally {
-  was = copy sign.tubes[0]
-  var left = was.cathodes.map(cell => Int(was.charges.stored[cell]))
-  for _ in 0..seconds * ticks_per_second {
-    sign.tick(limit)
-    for k, link in was.glass.links {
-      carried = sign.tubes[0].sparks[k].carried
-      if was.cathodes.find(link.a) is some(clip) { left[clip] -= carried }
-      if was.cathodes.find(link.b) is some(clip) { left[clip] += carried }
-    }
-  }
-
-  charges = sign.tubes[0].charges
-  for clip, cell in was.cathodes { left[clip] -= charges.stored[cell] }
-  expect left.sum() == charges.left - was.charges.left
-  Tally { entered: charges.entered - was.charges.entered, left }
-}
-
-// How many of its links are lit, if they're all at its start.
-pub fn lit_links(tube: Tube) -> Size {
-  count = tube.sparks.count(state => state.is_lit())
-  expect tube.sparks[..count].all(state => state.is_lit())
-  count
-}
 
 fn forked_line() -> Sign {
   var world = line_with_clips([])

@@ -1,11 +1,12 @@
 // Tubes that are copied, as a person would.
-import shading { Vec2, vec2 }
-import ./clips { clip_places, line_with_clips, lit_links, place_of }
+import shading { vec2 }
+import ./clips { line_with_clips }
 import ./flashing { run_ticks }
+import ./helpers/signs { clip_places, ends_of, lit_links, run }
 import ./rules/gas { Mix }
 import ./rules/meter
-import ./rules/sign { Sign, run }
-import ./rules/tube { Tube, ticks_per_second }
+import ./rules/sign { Sign }
+import ./rules/tube { ticks_per_second }
 import ./saving
 import ./tools/welding { Refusal }
 import ./wiring
@@ -22,10 +23,6 @@ fn dark_line(clips: [F32] = []) -> World {
   var world = line_with_clips(clips)
   world.settings.limit = 0
   world
-}
-
-pub fn ends_of(tube: Tube) -> List<Vec2> {
-  [place_of(tube, 0), place_of(tube, tube.glass.cells.size - 1)]
 }
 
 const twenty_down = [vec2(50, 45), vec2(50, 65)]

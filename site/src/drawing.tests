@@ -1,7 +1,7 @@
 // Lines that are drawn as a person would, and the glass that they join.
 import shading { Vec2, vec2 }
-import ./clips { clip_places, place_of }
-import ./rules/gas { Gas, Mix }
+import ./helpers/signs { clip_places, has_only, place_of }
+import ./rules/gas { Gas }
 import ./rules/glass { Link }
 import ./rules/sign { Sign }
 import ./rules/tube { Tube }
@@ -18,10 +18,6 @@ pub fn bare_wall() -> World {
 pub fn draw_with(edit world: World, kind: Gas, line: [Vec2]) {
   world.settings.kind = kind
   flick_tool(edit world, :draw, line)
-}
-
-pub fn has_only(tube: Tube, kind: Gas) -> Bool {
-  tube.glass.cells.all(cell => cell.mix == Mix.pure(kind))
 }
 
 fn last_place(tube: Tube) -> Vec2 { place_of(tube, tube.glass.cells.size - 1) }

@@ -1,9 +1,10 @@
 // Tubes that flash, made and worked on as a person would.
 import shading { Vec2, vec2 }
-import ./clips { clip_places, line_with_clips, lit_links, on_line, place_of, tally }
+import ./clips { line_with_clips, on_line }
+import ./helpers/signs { clip_places, lit_links, place_of, run, tally }
 import ./rules/glasswork
 import ./rules/meter { millicoulomb }
-import ./rules/sign { Sign, run }
+import ./rules/sign { Sign }
 import ./rules/tube { Tube, ticks_per_second }
 import ./saving
 import ./tools/bench { Tool }

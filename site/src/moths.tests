@@ -1,4 +1,4 @@
-import ./rules/sign { run, straight_tube }
+import ./helpers/signs { run, straight_tube }
 
 fn fly(edit moths: List<Moth>, sign: Sign, seconds: Size) {
   for tick in 0..seconds * 120 {

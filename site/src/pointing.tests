@@ -1,10 +1,10 @@
 // Tools that are used from off the wall, or from outside the window.
 import shading { Vec2, vec2 }
-import ./copies { ends_of }
-import ./drawing { bare_wall, draw_with, has_only }
+import ./drawing { bare_wall, draw_with }
 import ./flashing { run_ticks }
+import ./helpers/signs { ends_of, has_only, straight_tube }
 import ./rules/glasswork
-import ./rules/sign { Sign, straight_tube }
+import ./rules/sign { Sign }
 import ./rules/tube { ticks_per_second }
 import ./saving
 import ./shop/gallery { Design }

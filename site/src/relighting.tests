@@ -1,10 +1,11 @@
 // Long tubes that have gone out, and have to light again.
 import shading { vec2 }
 import ./flashing { run_ticks }
+import ./helpers/signs { straight_tube }
 import ./rules/charge { Voltage, supply_voltage, whole }
 import ./rules/gas { Gas }
 import ./rules/meter
-import ./rules/sign { Sign, straight_tube }
+import ./rules/sign { Sign }
 import ./rules/tube { Milliamps, Tube, ticks_per_second }
 import ./world { World }
 

@@ -1,8 +1,7 @@
 import shading { vec2 }
-import ./rules/sign { run }
-import ./shop/gallery { Design }
-import ./tools/bench { drag, two_tubes }
+import ./helpers/signs { drag, run, two_tubes }
 import ./rules/gas
+import ./shop/gallery { Design }
 
 fn read_back(text: Str) -> Sign? { (try json.try_decode<SavedSign>(text)).restored() }
 

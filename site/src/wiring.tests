@@ -1,4 +1,4 @@
-import ./rules/sign { straight_tube }
+import ./helpers/signs { straight_tube }
 
 fn twins() -> Sign {
   tube = straight_tube(vec2(20, 30), vec2(48, 30), :neon)

@@ -1,8 +1,8 @@
 import shading { vec2 }
+import ./helpers/signs { straight_tube }
 import ./rules/gas { Mix }
 import ./rules/glasswork
 import ./rules/meter
-import ./rules/sign { straight_tube }
 import ./rules/spark
 
 fn glowing_links(world: World) -> List<Bool> {

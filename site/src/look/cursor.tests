@@ -1,5 +1,5 @@
 import shading { vec2 }
-import ../tools/bench { two_tubes, wide_view }
+import ../helpers/signs { two_tubes, wide_view }
 import ../world { hold_tool }
 
 // The bench, with the pencil still down at the end of this line.

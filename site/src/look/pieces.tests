@@ -1,5 +1,6 @@
 import shading { vec2 }
-import ../rules/sign { Sign, run, straight_tube }
+import ../helpers/signs { run, straight_tube }
+import ../rules/sign { Sign }
 
 test "beads of charge run from the anode toward the cathode, whichever end that's at" (
   is_swapped: Bool,

@@ -1,5 +1,5 @@
 import shading { vec2 }
-import ./sign { run, straight_tube }
+import ../helpers/signs { run, straight_tube }
 
 test "two tubes at 30 milliamps take in 60 millicoulombs a second" {
   var sign = Sign { tubes: List.filled(2, straight_tube(vec2(0, 0), vec2(200, 0), :neon)) }

@@ -1,17 +1,6 @@
 import shading { vec2 }
+import ../helpers/signs { run, straight_tube }
 import ./gas { Mix }
-import ./glass { Glass }
-import ./tube { ticks_per_second }
-
-pub fn straight_tube(from: Vec2, to: Vec2, kind: Gas) -> Tube {
-  var glass = Glass()
-  ends = glasswork.lay(edit glass, [from, to], kind)
-  Tube.wired(glass, ends.first, [ends.last])
-}
-
-pub fn run(edit sign: Sign, seconds: Size, finger: Vec2? = none) {
-  for _ in 0..seconds * ticks_per_second { sign.tick(30, finger) }
-}
 
 fn cross() -> Sign {
   Sign {

@@ -1,5 +1,5 @@
+import ../helpers/signs { run }
 import ../rules/glasswork
-import ../rules/sign { run }
 import ../rules/spark
 import ../tools/welding
 

@@ -1,25 +1,5 @@
 import shading { vec2 }
-import ../rules/sign { straight_tube }
-
-// A window that has room for any of these tests' lines.
-pub const wide_view = Camera2d { top_left: vec2(-100, -100), size: vec2(1200, 300) }
-
-// Two level tubes, each of which has a cell at every second x from 20 to 60.
-pub fn two_tubes() -> Sign {
-  Sign {
-    tubes: [
-      straight_tube(vec2(20, 30), vec2(60, 30), :neon),
-      straight_tube(vec2(20, 50), vec2(60, 50), :argon),
-    ],
-  }
-}
-
-pub fn drag(edit sign: Sign, tool: Tool, line: [Vec2]) {
-  var bench = Bench()
-  bench.press(edit sign, line[0], tool, :helium, wide_view)
-  for at in line[1..] { bench.move(edit sign, at, wide_view) }
-  bench.release(edit sign, wide_view)
-}
+import ../helpers/signs { drag, two_tubes, wide_view }
 
 test "the hand is a finger on the glass for as long as it's pressed" {
   var sign = two_tubes(), bench = Bench()

@@ -1,6 +1,5 @@
 import shading { vec2 }
-import ../rules/sign { run, straight_tube }
-import ./bench { drag, two_tubes }
+import ../helpers/signs { drag, run, straight_tube, two_tubes }
 import ./cutting
 
 test "a pull bends the glass near it, and the tube burns on" {

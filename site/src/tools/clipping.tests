@@ -1,6 +1,5 @@
 import shading { vec2 }
-import ../rules/sign { straight_tube }
-import ./bench { drag, two_tubes }
+import ../helpers/signs { drag, straight_tube, two_tubes }
 
 // The upper tube has − clips on these cells, each of which is at x = 20 + 2 * cell.
 fn clipped_at(cells: [Size]) -> Sign {

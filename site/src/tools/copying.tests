@@ -1,8 +1,7 @@
 import shading { vec2 }
-import ../rules/sign { run, straight_tube }
+import ../helpers/signs { run, straight_tube, two_tubes }
 import ../rules/spark { Spark }
 import ../shop/gallery { Design }
-import ./bench { two_tubes }
 
 // It shows the wall from x = -20 to x = 180, and some of the street above and below that.
 const window = Camera2d { top_left: vec2(-20, -10), size: vec2(200, 125) }

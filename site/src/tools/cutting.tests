@@ -1,8 +1,7 @@
 import shading { vec2 }
+import ../helpers/signs { run, two_tubes, wide_view }
 import ../rules/gas { Mix }
-import ../rules/sign { run }
 import ../rules/tube { ticks_per_second }
-import ./bench { two_tubes, wide_view }
 import ./reach { Spot }
 import ./valve { Valve }
 import ./welding

@@ -1,5 +1,5 @@
 import shading { vec2 }
-import ../rules/sign { straight_tube }
+import ../helpers/signs { straight_tube }
 
 fn close_tubes() -> Sign {
   Sign {

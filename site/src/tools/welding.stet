@@ -3,7 +3,7 @@
 import shading { Camera2d, Vec2, vec2 }
 import ../rules/flasher
 import ../rules/gas { Gas, Mix }
-import ../rules/glass { Cell, Glass }
+import ../rules/glass { Glass }
 import ../rules/glasswork { spacing }
 import ../rules/laws
 import ../rules/sign { Sign, keeps_books, keeps_past, left_from, stored_in }

@@ -1,10 +1,9 @@
+import ../helpers/signs { run, straight_tube, two_tubes, wide_view }
 import ../rules/flasher { Flasher }
 import ../rules/gas { Mix }
 import ../rules/meter
-import ../rules/sign { run, straight_tube }
-import ./bench { two_tubes, wide_view }
-import ./cutting
 import ../wiring
+import ./cutting
 
 fn electrode_places(tube: Tube) -> List<Vec2> {
   ([tube.anode].filter_map(cell => cell) + tube.cathodes).map(cell => tube.glass.cells[cell].at)
