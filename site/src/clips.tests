@@ -1,29 +1,18 @@
 // Tubes with several − clips, made and worked on as a person would.
 import shading { Vec2, vec2 }
 import ./helpers/signs { clip_places, lit_links, tally }
+import ./helpers/worlds { hold_tool, on_line, use_tool, wall_with_line }
 import ./rules/meter { millicoulomb }
 import ./rules/sign { Sign }
 import ./rules/spark { milliamp }
 import ./rules/tube
 import ./tools/welding { Refusal }
-import ./world { World, flick_tool, hold_tool }
-
-// A neon tube with a cell at every second x from 20 to 140, and + at its left end. It gets a − clip
-// at each of these places, besides the one at its right end.
-pub fn line_with_clips(places: [F32]) -> World {
-  var world = World(sign: Sign {})
-  world.settings.kind = :neon
-  flick_tool(edit world, :draw, [vec2(20, 45), vec2(140, 45)])
-  for x in places { flick_tool(edit world, :clip, [vec2(x, 45)]) }
-  world
-}
-
-pub fn on_line(places: [F32]) -> List<Vec2> { places.map(x => vec2(x, 45)) }
+import ./world { World }
 
 fn forked_line() -> Sign {
-  var world = line_with_clips([])
-  flick_tool(edit world, :draw, [vec2(80, 45), vec2(128, 9)])
-  flick_tool(edit world, :clip, [vec2(128, 9)])
+  var world = wall_with_line()
+  use_tool(edit world, :draw, [vec2(80, 45), vec2(128, 9)])
+  use_tool(edit world, :clip, [vec2(128, 9)])
   expect clip_places(world.sign.tubes[0]) == [vec2(140, 45), vec2(128, 9)]
   world.sign
 }
@@ -47,12 +36,12 @@ test "two arms with a − clip each both stay lit at 100 milliamps" {
 }
 
 test "the nearest − clip on a line takes all the charge, and the glass beyond it is dark" {
-  var sign = line_with_clips([100, 60]).sign
+  var sign = wall_with_line(clips: [100, 60]).sign
   expect tally(edit sign, 5).left[1..] == [0, 0] and lit_links(sign.tubes[0]) == 20
 }
 
 test "a ninth − clip is refused, from Clip or from a bridge, and makes no step of undo" {
-  var world = line_with_clips([35, 50, 65, 80, 95, 110, 125])
+  var world = wall_with_line(clips: [35, 50, 65, 80, 95, 110, 125])
   full = copy world.sign
   expect full.tubes[0].cathodes.size == 8
   expect hold_tool(edit world, :clip, [vec2(42, 45)]) fails Refusal.too_many_clips
@@ -60,13 +49,13 @@ test "a ninth − clip is refused, from Clip or from a bridge, and makes no step
   expect world.sign == full and world.edits == 8
 
   bridge: List<Vec2> = [vec2(72, 45), vec2(72, 70)]
-  flick_tool(edit world, :draw, [vec2(20, 70), vec2(140, 70)])
+  use_tool(edit world, :draw, [vec2(20, 70), vec2(140, 70)])
   apart = copy world.sign
-  expect flick_tool(edit world, :draw, bridge) fails Refusal.too_many_clips
+  expect use_tool(edit world, :draw, bridge) fails Refusal.too_many_clips
   expect world.sign == apart and world.edits == 9
 
-  flick_tool(edit world, :clip, [vec2(50, 45)])
-  flick_tool(edit world, :draw, bridge)
+  use_tool(edit world, :clip, [vec2(50, 45)])
+  use_tool(edit world, :draw, bridge)
   expect world.sign.tubes.map(tube => tube.cathodes.size) == [8]
   for _ in 0..3 { world.apply(:undo) }
   expect world.sign == full
@@ -75,15 +64,15 @@ test "a ninth − clip is refused, from Clip or from a bridge, and makes no step
 fn loose_leads(world: World) -> Size { world.leads().count(lead => lead.is_loose()) }
 
 test "− clips that come off are gone but for the last, and each is one step of undo" {
-  var world = line_with_clips([100, 60])
+  var world = wall_with_line(clips: [100, 60])
   three = copy world.sign
-  flick_tool(edit world, :clip, [vec2(60, 45)])
-  flick_tool(edit world, :hand, [vec2(100, 45), vec2(100, 20)])
+  use_tool(edit world, :clip, [vec2(60, 45)])
+  use_tool(edit world, :hand, [vec2(100, 45), vec2(100, 20)])
   expect clip_places(world.sign.tubes[0]) == on_line([140]) and loose_leads(world) == 0
 
-  flick_tool(edit world, :clip, [vec2(140, 45)])
+  use_tool(edit world, :clip, [vec2(140, 45)])
   expect world.sign.tubes[0].cathodes.is_empty() and loose_leads(world) == 1
-  flick_tool(edit world, :clip, [vec2(80, 45)])
+  use_tool(edit world, :clip, [vec2(80, 45)])
   expect clip_places(world.sign.tubes[0]) == on_line([80]) and loose_leads(world) == 0
 
   for _ in 0..4 { world.apply(:undo) }
@@ -91,7 +80,7 @@ test "− clips that come off are gone but for the last, and each is one step of
 }
 
 test "a − clip that's carried off the glass follows the pointer until it's let go" {
-  var world = line_with_clips([100])
+  var world = wall_with_line(clips: [100])
   hold_tool(edit world, :hand, [vec2(100, 45), vec2(100, 20)])
   expect world.leads().map(lead => lead.to.map(it => it.round()))
     == on_line([20, 140]) + [vec2(100, 20)]

@@ -1,8 +1,7 @@
 // Tubes that are copied, as a person would.
 import shading { vec2 }
-import ./clips { line_with_clips }
-import ./flashing { run_ticks }
 import ./helpers/signs { clip_places, ends_of, lit_links, run }
+import ./helpers/worlds { bare_wall, hold_tool, refusal_of, run_ticks, use_tool, wall_with_line }
 import ./rules/gas { Mix }
 import ./rules/meter
 import ./rules/sign { Sign }
@@ -10,25 +9,12 @@ import ./rules/tube { ticks_per_second }
 import ./saving
 import ./tools/welding { Refusal }
 import ./wiring
-import ./world { Input, World, flick_tool, hold_tool, refusal_of }
-
-fn dark_wall() -> World {
-  var world = World(sign: Sign {})
-  (world.settings.kind, world.settings.limit) = (:neon, 0)
-  world
-}
-
-// It runs from (20, 45) to (140, 45), and the power is off.
-fn dark_line(clips: [F32] = []) -> World {
-  var world = line_with_clips(clips)
-  world.settings.limit = 0
-  world
-}
+import ./world { Input, World }
 
 const twenty_down = [vec2(50, 45), vec2(50, 65)]
 
 test "a copy has its tube's gas and not the chosen one, and burns on its own supply" {
-  var world = dark_line()
+  var world = wall_with_line(limit: 0)
   world.settings.kind = :argon
   line = copy world.sign
   hold_tool(edit world, :copy, [vec2(50, 45), vec2(55, 65)])
@@ -48,8 +34,8 @@ test "a copy has its tube's gas and not the chosen one, and burns on its own sup
 }
 
 test "a copy takes up its tube's round as that is on release, and they flash in step" {
-  var world = dark_line(clips: [60, 100])
-  flick_tool(edit world, :flash, [vec2(80, 45)])
+  var world = wall_with_line(clips: [60, 100], limit: 0)
+  use_tool(edit world, :flash, [vec2(80, 45)])
   run_ticks(edit world, 180)
   hold_tool(edit world, :copy, twenty_down)
   run_ticks(edit world, 120)
@@ -69,7 +55,7 @@ test "a copy takes up its tube's round as that is on release, and they flash in 
 }
 
 test "a word's copy has each cell's paint and gas as they are on release, and its loose clip" {
-  var world = dark_wall()
+  var world = bare_wall(limit: 0)
   world.apply(:spell("OPEN"))
   places = world.sign.tubes[0].glass.cells.map(cell => cell.at)
   world.settings.kind = :argon
@@ -77,7 +63,7 @@ test "a word's copy has each cell's paint and gas as they are on release, and it
   run_ticks(edit world, 20)
   hold_tool(edit world, :pump, [places[90]])
   run_ticks(edit world, 60)
-  flick_tool(edit world, :hand, [places[0], vec2(10, 10)])
+  use_tool(edit world, :hand, [places[0], vec2(10, 10)])
 
   hold_tool(edit world, :copy, [places[50], places[50] + vec2(0, 25)])
   pressed = copy world.sign.tubes[0].glass
@@ -98,9 +84,9 @@ test "a word's copy has each cell's paint and gas as they are on release, and it
 
 test "a copy whose end meets its tube's isn't welded to it" {
   set_time_limit(2m)
-  var world = dark_wall()
-  flick_tool(edit world, :draw, [vec2(20, 45), vec2(60, 45)])
-  flick_tool(edit world, :copy, [vec2(30, 45), vec2(70, 45)])
+  var world = bare_wall(limit: 0)
+  use_tool(edit world, :draw, [vec2(20, 45), vec2(60, 45)])
+  use_tool(edit world, :copy, [vec2(30, 45), vec2(70, 45)])
   world.settings.kind = :argon
   hold_tool(edit world, :fill, [vec2(90, 45)])
   run_ticks(edit world, ticks_per_second)
@@ -114,15 +100,16 @@ test "a copy whose end meets its tube's isn't welded to it" {
 }
 
 test "a copy that's dragged toward the pavement stops at the foot of the wall" {
-  var world = dark_wall()
-  flick_tool(edit world, :draw, [vec2(40, 20), vec2(40, 60)])
-  flick_tool(edit world, :copy, [vec2(40, 25), vec2(80, 85)])
+  var world = bare_wall(limit: 0)
+  use_tool(edit world, :draw, [vec2(40, 20), vec2(40, 60)])
+  use_tool(edit world, :copy, [vec2(40, 25), vec2(80, 85)])
   expect ends_of(world.sign.tubes[1]) == [vec2(80, 50), vec2(80, 90)]
 }
 
 test "a copy stops at the window's side, even if the window has changed since the last move" {
   (aspect, edge) = each((F32(1.6), F32(178)), (F32(0.5), F32(162)))
-  var world = dark_line()
+  var world = wall_with_line(limit: 0)
+  world.resize(1.6)
   hold_tool(edit world, :copy, [vec2(50, 45), vec2(170, 65)])
   world.resize(aspect)
   world.apply(:release)
@@ -130,14 +117,14 @@ test "a copy stops at the window's side, even if the window has changed since th
 }
 
 test "a short drag is refused, one on no glass does nothing, and neither is a step of undo" {
-  var world = dark_line()
+  var world = wall_with_line(limit: 0)
   line = copy world.sign
-  expect flick_tool(edit world, :copy, [vec2(50, 45), vec2(52, 45)]) fails Refusal.too_near
-  expect flick_tool(edit world, :copy, [
+  expect use_tool(edit world, :copy, [vec2(50, 45), vec2(52, 45)]) fails Refusal.too_near
+  expect use_tool(edit world, :copy, [
     vec2(50, 45), vec2(170, 90), vec2(52, 45),
   ]) fails Refusal.too_near
-  flick_tool(edit world, :copy, [vec2(50, 20), vec2(50, 30)])
-  flick_tool(edit world, :copy, [vec2(50, 20), vec2(50, 45), vec2(50, 65)])
+  use_tool(edit world, :copy, [vec2(50, 20), vec2(50, 30)])
+  use_tool(edit world, :copy, [vec2(50, 20), vec2(50, 45), vec2(50, 65)])
   expect world.sign == line and world.edits == 1
   world.apply(:undo)
   expect world.sign.tubes.is_empty()
@@ -145,17 +132,19 @@ test "a short drag is refused, one on no glass does nothing, and neither is a st
 
 test "a drag of just four units is enough, wherever it starts" {
   shift = each(vec2(4, 0), vec2(-4, 0), vec2(0, 4), vec2(0, -4))
+  aspect: F32 = each(1.6, 1280.0 / 720)
   for x in 20..=140 {
-    var world = dark_line()
-    flick_tool(edit world, :copy, [vec2(F32(x), 45), vec2(F32(x), 45) + shift])
+    var world = wall_with_line(limit: 0)
+    world.resize(aspect)
+    use_tool(edit world, :copy, [vec2(F32(x), 45), vec2(F32(x), 45) + shift])
     expect world.sign.tubes.size == 2
   }
 }
 
 fn wall_of_copies() -> World {
-  var world = dark_line()
+  var world = wall_with_line(limit: 0)
   for k in 0..25 {
-    flick_tool(edit world, :copy, [vec2(50, 45), vec2(50, 55 + F32(k))])
+    use_tool(edit world, :copy, [vec2(50, 45), vec2(50, 55 + F32(k))])
   }
 
   world
@@ -165,7 +154,7 @@ test "the wall has room for 25 copies of the line, whose supplies share sixteen 
   var world = wall_of_copies()
   full = copy world.sign
   expect full.tubes.map(tube => tube.glass.cells.size) == List.filled(26, 61)
-  expect flick_tool(edit world, :copy, [vec2(50, 45), vec2(50, 20)]) fails Refusal.wall_full
+  expect use_tool(edit world, :copy, [vec2(50, 45), vec2(50, 20)]) fails Refusal.wall_full
   expect world.sign == full and world.edits == 26
 
   places = wiring.supplies(full)
@@ -173,11 +162,11 @@ test "the wall has room for 25 copies of the line, whose supplies share sixteen 
 }
 
 test "a copy is one step of undo, and is saved with the sign" {
-  var world = dark_line()
-  flick_tool(edit world, :copy, twenty_down)
+  var world = wall_with_line(limit: 0)
+  use_tool(edit world, :copy, twenty_down)
   both = copy world.sign
   world.apply(:undo)
-  expect world.sign == dark_line().sign
+  expect world.sign == wall_with_line(limit: 0).sign
   world.apply(:redo)
   expect world.sign == both and both.tubes.size == 2
   expect saving.saved(world.sign).restored() == both
@@ -195,16 +184,16 @@ fn expect_alike(take holding: World, take other: World, input: Input) {
 }
 
 test "a held copy is made first, as a step of its own, when something else is asked for" {
-  var holding = dark_line(), released = dark_line()
+  var holding = wall_with_line(limit: 0), released = wall_with_line(limit: 0)
   hold_tool(edit holding, :copy, twenty_down)
-  flick_tool(edit released, :copy, twenty_down)
+  use_tool(edit released, :copy, twenty_down)
   expect_alike(holding, released, each_interruption())
 }
 
 test "a held copy that can't be made is dropped without a word, and leaves redo alone" {
-  (start, to) = each((dark_line(), vec2(52, 45)), (wall_of_copies(), vec2(50, 20)))
+  (start, to) = each((wall_with_line(limit: 0), vec2(52, 45)), (wall_of_copies(), vec2(50, 20)))
   var empty_handed = start
-  flick_tool(edit empty_handed, :flash, [vec2(50, 45)])
+  use_tool(edit empty_handed, :flash, [vec2(50, 45)])
   empty_handed.apply(:undo)
   var holding = empty_handed
   hold_tool(edit holding, :copy, [vec2(50, 45), to])
@@ -212,13 +201,13 @@ test "a held copy that can't be made is dropped without a word, and leaves redo 
 }
 
 test "a copy can be copied, and then cut without harm to the others" {
-  var world = dark_line()
-  flick_tool(edit world, :copy, twenty_down)
-  flick_tool(edit world, :clip, [vec2(60, 65)])
-  flick_tool(edit world, :copy, [vec2(50, 65), vec2(50, 85)])
+  var world = wall_with_line(limit: 0)
+  use_tool(edit world, :copy, twenty_down)
+  use_tool(edit world, :clip, [vec2(60, 65)])
+  use_tool(edit world, :copy, [vec2(50, 65), vec2(50, 85)])
   [first, _, third] = copy world.sign.tubes else panic("there are three tubes")
   expect clip_places(third) == [vec2(60, 85), vec2(140, 85)]
 
-  flick_tool(edit world, :cut, [vec2(80, 65)])
+  use_tool(edit world, :cut, [vec2(80, 65)])
   expect world.sign.tubes.size == 4 and world.sign.tubes.has(first) and world.sign.tubes.has(third)
 }

@@ -1,24 +1,11 @@
 // Lines that are drawn as a person would, and the glass that they join.
 import shading { Vec2, vec2 }
 import ./helpers/signs { clip_places, has_only, place_of }
-import ./rules/gas { Gas }
+import ./helpers/worlds { bare_wall, draw_with, use_tool }
 import ./rules/glass { Link }
-import ./rules/sign { Sign }
 import ./rules/tube { Tube }
 import ./tools/welding { Refusal }
-import ./world { World, flick_tool }
-
-// It's in a window of 1280 × 720.
-pub fn bare_wall() -> World {
-  var world = World(sign: Sign {})
-  world.resize(1280.0 / 720)
-  world
-}
-
-pub fn draw_with(edit world: World, kind: Gas, line: [Vec2]) {
-  world.settings.kind = kind
-  flick_tool(edit world, :draw, line)
-}
+import ./world
 
 fn last_place(tube: Tube) -> Vec2 { place_of(tube, tube.glass.cells.size - 1) }
 
@@ -98,7 +85,7 @@ test "a line from the storm's cloud joins the cloud, and not the lightning's pip
 test "a line from a copy joins the copy, though its tube's end is in the same place as its own" {
   var world = bare_wall()
   draw_with(edit world, :neon, [vec2(20, 45), vec2(60, 45)])
-  flick_tool(edit world, :copy, [vec2(30, 45), vec2(70, 45)])
+  use_tool(edit world, :copy, [vec2(30, 45), vec2(70, 45)])
   draw_with(edit world, :helium, [vec2(63.5, 45), vec2(63.5, 70)])
   [first, joined] = world.sign.tubes else panic("there are two tubes")
   expect first.glass.cells.size == 21 and has_only(first, :neon)

@@ -1,25 +1,22 @@
 // Tubes that flash, made and worked on as a person would.
 import shading { Vec2, vec2 }
-import ./clips { line_with_clips, on_line }
 import ./helpers/signs { clip_places, lit_links, place_of, run, tally }
+import ./helpers/worlds {
+  bare_wall, hold_tool, on_line, run_ticks, use_tool, uv_of, wall_with_line,
+}
 import ./rules/glasswork
 import ./rules/meter { millicoulomb }
-import ./rules/sign { Sign }
+import ./rules/sign
 import ./rules/tube { Tube, ticks_per_second }
 import ./saving
 import ./tools/bench { Tool }
 import ./tools/welding { Refusal }
-import ./world { World, flick_tool, hold_tool }
-
-pub fn run_ticks(edit world: World, ticks: Size) {
-  for _ in 0..ticks { world.tick() }
-}
+import ./world { World }
 
 // It has burned steadily for five seconds, and has just been set to quick.
 fn flashing_line() -> World {
-  var world = line_with_clips([100, 60])
-  run_ticks(edit world, 5 * ticks_per_second)
-  flick_tool(edit world, :flash, [vec2(80, 45)])
+  var world = wall_with_line(clips: [100, 60], ticks: 5 * ticks_per_second)
+  use_tool(edit world, :flash, [vec2(80, 45)])
   world
 }
 
@@ -42,20 +39,20 @@ const tips = [vec2(10, 45), vec2(60, 35), vec2(15, 25), vec2(55, 15)]
 
 // Its branches' tips get their − clips in this order.
 fn flashing_tree(order: [Size] = [0, 1, 2, 3]) -> World {
-  var world = World(sign: Sign {})
+  var world = bare_wall()
   world.settings.kind = :krypton
-  flick_tool(edit world, :draw, [vec2(35, 85), vec2(35, 10)])
+  use_tool(edit world, :draw, [vec2(35, 85), vec2(35, 10)])
   for k, tip in tips {
-    flick_tool(edit world, :draw, [vec2(35, 65 - F32(k) * 10), tip])
+    use_tool(edit world, :draw, [vec2(35, 65 - F32(k) * 10), tip])
   }
 
-  for k in order { flick_tool(edit world, :clip, [tips[k]]) }
-  flick_tool(edit world, :flash, [vec2(35, 75)])
+  for k in order { use_tool(edit world, :clip, [tips[k]]) }
+  use_tool(edit world, :flash, [vec2(35, 75)])
   world
 }
 
 // In a tube with no loops, a link is on the way if it's as far from the two ends as they're apart.
-pub fn is_lit_up_to(tube: Tube, cell: Size) -> Bool {
+fn is_lit_up_to(tube: Tube, cell: Size) -> Bool {
   out = glasswork.steps_from(tube.glass, tube.anode else panic("its + is on")).filter_map(it => it)
   back = glasswork.steps_from(tube.glass, cell).filter_map(it => it)
   for k, link in tube.glass.links {
@@ -81,13 +78,12 @@ test "a tree's tips take their beats from the bottom up, whichever was clipped f
 }
 
 test "a word flashes slowly beside a tube that burns on, and a third press steadies it" {
-  var world = World(sign: Sign {})
-  world.settings.kind = :neon
+  var world = bare_wall()
   world.apply(:spell("OPEN"))
-  flick_tool(edit world, :draw, [vec2(20, 80), vec2(140, 80)])
+  use_tool(edit world, :draw, [vec2(20, 80), vec2(140, 80)])
   run_ticks(edit world, 5 * ticks_per_second)
   on_word = copy world.sign.tubes[0].glass.cells[10].at
-  for _ in 0..2 { flick_tool(edit world, :flash, [on_word]) }
+  for _ in 0..2 { use_tool(edit world, :flash, [on_word]) }
 
   var sign = copy world.sign
   links = sign.tubes[0].sparks.size
@@ -101,7 +97,7 @@ test "a word flashes slowly beside a tube that burns on, and a third press stead
   }
 
   world.apply(:put_up(sign))
-  flick_tool(edit world, :flash, [on_word])
+  use_tool(edit world, :flash, [on_word])
   sign = copy world.sign
   for _ in 0..3 {
     expect tally(edit sign, 4).entered == 120 * millicoulomb and lit_links(sign.tubes[0]) == links
@@ -112,7 +108,7 @@ test "neither Clip nor Flash moves charge or lights gas" {
   var world = flashing_line()
   run_ticks(edit world, 150)
   was = copy world.sign.tubes[0]
-  flick_tool(edit world, each(Tool.clip, :flash), [vec2(each(40, 60, 120), 45)])
+  use_tool(edit world, each(Tool.clip, :flash), [vec2(each(40, 60, 120), 45)])
   now = world.sign.tubes[0]
   expect now != was and (now.charges, now.sparks, now.glass) == (was.charges, was.sparks, was.glass)
 }
@@ -157,14 +153,14 @@ test "neither the switch nor the mains' flicker stops the count" {
 
 test "a + clip that's dragged to the far end turns the beats around" {
   var world = flashing_line()
-  flick_tool(edit world, :hand, [vec2(20, 45), vec2(130, 45)])
+  use_tool(edit world, :hand, [vec2(20, 45), vec2(130, 45)])
   expect clip_places(world.sign.tubes[0]) == on_line([140, 100, 60])
 }
 
 test "a flashing line that's cut and bridged again, from either side, has the round that it had" {
   var world = flashing_line()
   run_ticks(edit world, 150)
-  flick_tool(edit world, :cut, [vec2(80, 35), vec2(80, 55)])
+  use_tool(edit world, :cut, [vec2(80, 35), vec2(80, 55)])
   [left, right] = copy world.sign.tubes else panic("there are two pieces")
   expect left.anode == 0 and clip_places(left) == on_line([60])
   expect right.anode is none and clip_places(right) == on_line([100, 140])
@@ -175,7 +171,7 @@ test "a flashing line that's cut and bridged again, from either side, has the ro
 
   run_ticks(edit world, 100)
   reading = meter.read(world.sign)
-  flick_tool(edit world, :draw, on_line(each([76, 84], [84, 76])))
+  use_tool(edit world, :draw, on_line(each([76, 84], [84, 76])))
   [mended] = copy world.sign.tubes else panic("there's one tube")
   expect mended.anode.map(cell => place_of(mended, cell)) == vec2(20, 45)
   expect clip_places(mended) == on_line([60, 100, 140]) and meter.read(world.sign) == reading
@@ -190,7 +186,7 @@ test "undo brings back a tube at the point of its round where it was" {
   var world = flashing_line()
   run_ticks(edit world, 150)
   was = copy world.sign
-  flick_tool(edit world, :flash, [vec2(80, 45)])
+  use_tool(edit world, :flash, [vec2(80, 45)])
   run_ticks(edit world, 30)
   world.apply(:undo)
   expect world.sign == was
@@ -200,23 +196,20 @@ test "undo brings back a tube at the point of its round where it was" {
 data Place { x: Size where it < 9, y: Size where it < 3 }
 type Step = press(Tool, Place) | move(Place) | release | wait | undo | redo
 
-fn uv_of(world: World, place: Place) -> Vec2 {
-  at = vec2(20 + F32(place.x) * 15, 45 + F32(place.y) * 10)
-  (at - world.camera.top_left) / world.camera.size
-}
+fn Place.at(self) -> Vec2 { vec2(20 + F32(@x) * 15, 45 + F32(@y) * 10) }
 
 test "whatever is done to a flashing tube with eight − clips, the sign can be saved and opened" (
   steps: List<Step>,
 ) {
   set_time_limit(2m)
-  var world = line_with_clips([35, 50, 65, 80, 95, 110, 125])
-  flick_tool(edit world, :flash, [vec2(80, 45)])
-  flick_tool(edit world, :draw, [vec2(20, 65), vec2(140, 65)])
+  var world = wall_with_line(clips: [35, 50, 65, 80, 95, 110, 125])
+  use_tool(edit world, :flash, [vec2(80, 45)])
+  use_tool(edit world, :draw, [vec2(20, 65), vec2(140, 65)])
   for step in steps {
     if step is :press(tool, _) { world.settings.tool = tool }
     match step {
-      :press(_, place) => world.apply(:press(uv_of(world, place)))
-      :move(place) => world.apply(:move(uv_of(world, place)))
+      :press(_, place) => world.apply(:press(uv_of(world, place.at())))
+      :move(place) => world.apply(:move(uv_of(world, place.at())))
       :release => world.apply(:release)
       :wait => run_ticks(edit world, 20)
       :undo => world.apply(:undo)

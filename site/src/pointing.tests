@@ -1,15 +1,14 @@
 // Tools that are used from off the wall, or from outside the window.
 import shading { Vec2, vec2 }
-import ./drawing { bare_wall, draw_with }
-import ./flashing { run_ticks }
 import ./helpers/signs { ends_of, has_only, straight_tube }
+import ./helpers/worlds { bare_wall, draw_with, hold_tool, run_ticks, use_tool }
 import ./rules/glasswork
 import ./rules/sign { Sign }
 import ./rules/tube { ticks_per_second }
 import ./saving
 import ./shop/gallery { Design }
 import ./tools/bench { Tool }
-import ./world { World, flick_tool, hold_tool }
+import ./world { World }
 
 const phone = vec2(390, 844)
 
@@ -36,19 +35,17 @@ test "a tap on the bricks far above a sign does nothing to it, and nor does a dr
     world.apply(:release) catch refusal { expect tool == :draw and refusal == :too_short }
   }
 
-  for tool in [Tool.copy, :bend] {
-    flick_tool(edit world, tool, [bricks, pixel(world, 195, 400)])
-  }
+  for tool in [Tool.copy, :bend] { use_tool(edit world, tool, [bricks, pixel(world, 195, 400)]) }
 
   expect is_as_hung(world, :storm)
 }
 
 test "a cut that begins off the wall cuts what it passes through, and one that stays off doesn't" {
   var storm = on_phone(:storm), tiki = on_phone(:tiki)
-  flick_tool(edit storm, :cut, [pixel(storm, 195, 40), vec2(80, 5)])
+  use_tool(edit storm, :cut, [pixel(storm, 195, 40), vec2(80, 5)])
   expect storm.sign.tubes.size == 5 and storm.sign.tubes[2..] == Design.storm.sign().tubes[1..]
 
-  flick_tool(edit tiki, :cut, [pixel(tiki, 10, 600), pixel(tiki, 380, 600)])
+  use_tool(edit tiki, :cut, [pixel(tiki, 10, 600), pixel(tiki, 380, 600)])
   expect is_as_hung(tiki, :tiki)
 }
 
@@ -75,7 +72,7 @@ test "a line that's let go far above its own start isn't welded into a ring" {
 test "a copy's outline goes on with the pointer, until the outline itself meets the wall's foot" {
   var world = bare_wall()
   draw_with(edit world, :neon, [vec2(20, 84), vec2(140, 84)])
-  flick_tool(edit world, :copy, [vec2(50, 87), vec2(50, 100)])
+  use_tool(edit world, :copy, [vec2(50, 87), vec2(50, 100)])
   expect ends_of(world.sign.tubes[1]) == [vec2(20, 90), vec2(140, 90)]
 }
 
@@ -91,8 +88,8 @@ test "a line or a pull that goes past the wall or the window runs along its edge
   var near = bare_wall(), far = bare_wall()
   draw_with(edit near, :neon, [vec2(80, 10), vec2(80, 50)])
   draw_with(edit far, :neon, [vec2(80, 10), vec2(80, 50)])
-  flick_tool(edit near, :bend, [vec2(80, 50), vec2(190, -1)])
-  flick_tool(edit far, :bend, [vec2(80, 50), vec2(400, -100)])
+  use_tool(edit near, :bend, [vec2(80, 50), vec2(190, -1)])
+  use_tool(edit far, :bend, [vec2(80, 50), vec2(400, -100)])
   expect near.sign == far.sign and near.sign.tubes[0].glass.cells.all(cell => 0 <= cell.at.y < 1)
 }
 

@@ -1,19 +1,18 @@
 // Long tubes that have gone out, and have to light again.
 import shading { vec2 }
-import ./flashing { run_ticks }
 import ./helpers/signs { straight_tube }
+import ./helpers/worlds { bare_wall, run_ticks }
 import ./rules/charge { Voltage, supply_voltage, whole }
 import ./rules/gas { Gas }
 import ./rules/meter
-import ./rules/sign { Sign }
 import ./rules/tube { Milliamps, Tube, ticks_per_second }
 import ./world { World }
 
 const ten_seconds = 10 * ticks_per_second
 
 fn spelled(word: Str, kind: Gas, limit: Milliamps) -> World {
-  var world = World(sign: Sign {})
-  (world.settings.kind, world.settings.limit) = (kind, limit)
+  var world = bare_wall(limit: limit)
+  world.settings.kind = kind
   world.apply(:spell(word))
   world
 }

@@ -1,20 +1,18 @@
 // Presses that leave the sign as they found it, and so have to keep Redo.
 import shading { Vec2, vec2 }
-import ./drawing { bare_wall, draw_with }
-import ./flashing { run_ticks }
+import ./helpers/worlds { bare_wall, draw_with, hold_tool, run_ticks, use_tool, wall_with_line }
 import ./rules/tube { ticks_per_second }
 import ./saving
 import ./tools/bench { Tool }
 import ./tools/welding { Refusal }
-import ./world { World, flick_tool, hold_tool }
+import ./world { World }
 
 type Line = steady | blending | flashing
 
 // The line runs from (20, 45) to (140, 45) and is burning. A second tube has been drawn and undone.
 fn with_redo_waiting(line: Line) -> World {
-  var world = bare_wall()
-  draw_with(edit world, :neon, [vec2(20, 45), vec2(140, 45)])
-  if line == :flashing { flick_tool(edit world, :flash, [vec2(80, 45)]) }
+  var world = wall_with_line()
+  if line == :flashing { use_tool(edit world, :flash, [vec2(80, 45)]) }
   if line == :blending {
     world.settings.kind = :argon
     hold_tool(edit world, :fill, [vec2(80, 45)])
@@ -26,17 +24,6 @@ fn with_redo_waiting(line: Line) -> World {
   world
 }
 
-// This waits for some ticks at each place.
-fn drag_slowly(edit world: World, tool: Tool, places: [Vec2], ticks: Size) {
-  hold_tool(edit world, tool, places[..1])
-  for at in places {
-    world.apply(:move((at - world.camera.top_left) / world.camera.size))
-    run_ticks(edit world, ticks)
-  }
-
-  world.apply(:release)
-}
-
 fn redoes_second_tube(take world: World) -> Bool {
   world.apply(:redo)
   world.sign.tubes.size == 2
@@ -44,20 +31,20 @@ fn redoes_second_tube(take world: World) -> Bool {
 
 test "a pull that goes back to where it began keeps Redo" (line: Line) {
   var world = with_redo_waiting(line)
-  drag_slowly(edit world, :bend, [vec2(80, 45), vec2(80, 30), vec2(80, 45)], ticks_per_second)
+  use_tool(edit world, :bend, [vec2(80, 45), vec2(80, 30), vec2(80, 45)], ticks: ticks_per_second)
   expect redoes_second_tube(world)
 }
 
 // The arrow keys add up their steps, so they come back to a hair from where they began.
 test "a pull that goes back but for rounding keeps Redo" {
   var world = with_redo_waiting(:steady)
-  drag_slowly(edit world, :bend, [vec2(80, 45), vec2(80, 30), vec2(80.0001, 45.0001)], 1)
+  use_tool(edit world, :bend, [vec2(80, 45), vec2(80, 30), vec2(80.0001, 45.0001)], ticks: 1)
   expect redoes_second_tube(world)
 }
 
 test "a clip that's slid away and back keeps Redo, unless that starts a new round" (line: Line) {
   var world = with_redo_waiting(line)
-  drag_slowly(edit world, :hand, [vec2(140, 45), vec2(130, 45), vec2(140, 45)], 20)
+  use_tool(edit world, :hand, [vec2(140, 45), vec2(130, 45), vec2(140, 45)], ticks: 20)
   expect redoes_second_tube(world) == (line != :flashing)
   if line == :flashing {
     world.apply(:undo)
@@ -98,7 +85,7 @@ test "a press makes a step of undo just if the sign ends up other than time alon
   run_ticks(edit left_alone, places.size)
   for tool in Tool.all {
     var world = copy waiting
-    drag_slowly(edit world, tool, places, 1) catch Refusal(_) {}
+    use_tool(edit world, tool, places, ticks: 1) catch Refusal(_) {}
     is_changed = saving.saved(world.sign) != saving.saved(left_alone.sign)
       or rounds_of(world) != rounds_of(left_alone)
     expect world.can_redo() != is_changed
@@ -111,6 +98,6 @@ test "a pull against the wall's top that moves no glass keeps Redo" {
   draw_with(edit world, :neon, [vec2(20, -5), vec2(140, -5)])
   draw_with(edit world, :neon, [vec2(20, 70), vec2(140, 70)])
   world.apply(:undo)
-  flick_tool(edit world, :bend, [vec2(80, 3), vec2(80, 1)])
+  use_tool(edit world, :bend, [vec2(80, 3), vec2(80, 1)])
   expect redoes_second_tube(world)
 }

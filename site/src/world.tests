@@ -1,5 +1,6 @@
 import shading { vec2 }
 import ./helpers/signs { straight_tube }
+import ./helpers/worlds { hold_tool, refusal_of, run_ticks, use_tool, uv_of, wall_with_line }
 import ./rules/gas { Mix }
 import ./rules/glasswork
 import ./rules/meter
@@ -15,7 +16,7 @@ test "left alone, the light in the honeycomb keeps finding new routes" {
   world.apply(:hang(:hive))
   world.settings.limit = Design.hive.limit
   for second in 0..90 {
-    for _ in 0..ticks_per_second { world.tick() }
+    run_ticks(edit world, ticks_per_second)
 
     // Without the mains' flicker, it has settled by now.
     if second >= 45 and second % 12 == 11 { routes.add(glowing_links(world)) }
@@ -24,20 +25,9 @@ test "left alone, the light in the honeycomb keeps finding new routes" {
   expect routes.size >= 3
 }
 
-fn use_tool(edit world: World, tool: Tool, line: [Vec2]) {
-  world.settings.tool = tool
-  for k, at in line {
-    uv = (at - world.camera.top_left) / world.camera.size
-    world.apply(if k == 0 { :press(uv) } else { :move(uv) })
-    world.tick()
-  }
-
-  world.apply(:release)
-}
-
 test "every tool's work can be undone in one step" (tool: Tool) {
   var world = World()
-  use_tool(edit world, tool, [vec2(50, 55), vec2(40, 60), vec2(30, 65)])
+  use_tool(edit world, tool, [vec2(50, 55), vec2(40, 60), vec2(30, 65)], ticks: 1)
   expect world.can_undo()
   world.apply(:undo)
   expect world.sign == Design.diner.sign() and not world.can_undo()
@@ -45,12 +35,12 @@ test "every tool's work can be undone in one step" (tool: Tool) {
 
 test "a touch, and a tool that meets no glass, leave nothing to undo" {
   var world = World()
-  use_tool(edit world, :hand, [vec2(30, 55)])
+  use_tool(edit world, :hand, [vec2(30, 55)], ticks: 1)
   for tool in [Tool.bend, :cut, :fill, :pump, :clip, :flash, :copy] {
-    use_tool(edit world, tool, [vec2(0, 9), vec2(0, 30)])
+    use_tool(edit world, tool, [vec2(0, 9), vec2(0, 30)], ticks: 1)
   }
 
-  expect use_tool(edit world, :draw, [vec2(0, 9)]) fails welding.Refusal.too_short
+  expect use_tool(edit world, :draw, [vec2(0, 9)], ticks: 1) fails welding.Refusal.too_short
   expect not world.can_undo()
 }
 
@@ -66,7 +56,7 @@ test "a sign that was taken down can be brought back, and taken down again" {
 test "glass at the edge of a wide window stays in view when the window narrows" {
   var world = World()
   world.resize(2.2)
-  use_tool(edit world, :draw, [vec2(-40, 10), vec2(-40, 40)])
+  use_tool(edit world, :draw, [vec2(-40, 10), vec2(-40, 40)], ticks: 1)
   world.resize(0.5)
   expect -45 < world.camera.top_left.x < -40
   world.apply(:undo)
@@ -119,11 +109,11 @@ test "a branch and a word are made of the gas that's chosen, on a sign that's bu
   var world = World()
   world.apply(:hang(:bare))
   world.settings.kind = :helium
-  use_tool(edit world, :draw, [vec2(20, 30), vec2(60, 30)])
-  for _ in 0..60 { world.tick() }
+  use_tool(edit world, :draw, [vec2(20, 30), vec2(60, 30)], ticks: 1)
+  run_ticks(edit world, 60)
 
   world.settings.kind = kind
-  use_tool(edit world, :draw, [vec2(40, 30), vec2(40, 10)])
+  use_tool(edit world, :draw, [vec2(40, 30), vec2(40, 10)], ticks: 1)
   world.apply(:spell("it"))
   [branched, word] = world.sign.tubes else panic("there are two tubes")
   expect branched.glass.cells.map(cell => cell.mix)
@@ -136,23 +126,23 @@ test "the world's supplies give their whole limit, until the mains flicker" {
   for limit in [0, 10, 55, 100] {
     var world = World()
     world.apply(:hang(:bare))
-    use_tool(edit world, :draw, [vec2(20, 30), vec2(60, 30)])
+    use_tool(edit world, :draw, [vec2(20, 30), vec2(60, 30)], ticks: 1)
     world.settings.limit = limit
-    for _ in 0..ticks_per_second { world.tick() }
+    run_ticks(edit world, ticks_per_second)
     expect meter.read(world.sign).entered == limit
   }
 }
 
 fn is_all_in_view(world: World) -> Bool {
   world.sign.tubes.all(tube => tube.glass.cells.all(cell => {
-    uv = (cell.at - world.camera.top_left) / world.camera.size
+    uv = uv_of(world, cell.at)
     0 <= uv.x <= 1 and 0 <= uv.y <= 1
   }))
 }
 
 test "glass that a pull pushes past the window's edge comes back into view" {
   var world = World()
-  use_tool(edit world, :bend, [vec2(72, 75), vec2(177, 75)])
+  use_tool(edit world, :bend, [vec2(72, 75), vec2(177, 75)], ticks: 1)
   expect is_all_in_view(world)
 }
 
@@ -165,7 +155,7 @@ fn use_drag(edit world: World, drag: Drag) {
   cells = (tubes.get(drag.tube % max(tubes.size, 1)) else return).glass.cells
   from = cells[drag.cell % cells.size].at
   to = world.camera.top_left + vec2(F32(drag.x), F32(drag.y)) / 2 * world.camera.size
-  use_tool(edit world, drag.tool, [from, to]) catch welding.Refusal(_) {}
+  use_tool(edit world, drag.tool, [from, to], ticks: 1) catch welding.Refusal(_) {}
 }
 
 test "after any tool is let go, the whole sign is in view" (drags: Drags, is_upright: Bool) {
@@ -180,9 +170,9 @@ test "after any tool is let go, the whole sign is in view" (drags: Drags, is_upr
 
 test "a click on a clip leaves undone work to be redone" {
   var world = World()
-  use_tool(edit world, :draw, [vec2(0, 10), vec2(0, 40)])
+  use_tool(edit world, :draw, [vec2(0, 10), vec2(0, 40)], ticks: 1)
   world.apply(:undo)
-  use_tool(edit world, :hand, [vec2(50, 55)])
+  use_tool(edit world, :hand, [vec2(50, 55)], ticks: 1)
   world.apply(:redo)
   expect world.sign.tubes.size == 6
 }
@@ -197,42 +187,15 @@ test "a press makes a step of undo just if it changes the sign" (nudge: Nudge, k
   world.settings = Settings { limit: 0, kind }
   from = world.sign.tubes[nudge.tube].glass.cells[if nudge.is_on_clip { 0 } else { 10 }].at
   to = from + vec2(0, F32(nudge.slide * nudge.slide) * 2)
-  use_tool(edit world, nudge.tool, [from, to]) catch welding.Refusal(_) {}
+  use_tool(edit world, nudge.tool, [from, to], ticks: 1) catch welding.Refusal(_) {}
   expect world.can_undo() == (world.sign != Design.diner.sign())
 }
 
 test "a world opens with all of its sign in view, even one from a wider window" {
   var wide = World()
   wide.resize(2.2)
-  use_tool(edit wide, :draw, [vec2(-40, 10), vec2(-40, 40)])
+  use_tool(edit wide, :draw, [vec2(-40, 10), vec2(-40, 40)], ticks: 1)
   expect is_all_in_view(World(sign: wide.sign))
-}
-
-// No time passes in this, and the tool is still down at the end of it.
-pub fn hold_tool(edit world: World, tool: Tool, line: [Vec2]) {
-  world.settings.tool = tool
-  for k, at in line {
-    uv = (at - world.camera.top_left) / world.camera.size
-    world.apply(if k == 0 { :press(uv) } else { :move(uv) })
-  }
-}
-
-pub fn flick_tool(edit world: World, tool: Tool, line: [Vec2]) {
-  hold_tool(edit world, tool, line)
-  world.apply(:release)
-}
-
-fn burn(edit world: World, seconds: Size) {
-  for _ in 0..seconds * ticks_per_second { world.tick() }
-}
-
-// One neon tube of 61 cells, which has burned at 30 milliamps for ten seconds.
-fn burning_world() -> World {
-  var world = World(sign: Sign {})
-  world.settings.kind = :neon
-  flick_tool(edit world, :draw, [vec2(20, 52), vec2(140, 52)])
-  burn(edit world, 10)
-  world
 }
 
 fn are_lit(sparks: [spark.Spark]) -> Bool { sparks.all(state => state.is_lit()) }
@@ -242,12 +205,12 @@ fn are_dark(sparks: [spark.Spark]) -> Bool { not sparks.any(state => state.is_li
 fn in_millicoulombs(charge: Int) -> Text { (F64(charge) / meter.millicoulomb).to_fixed(1) }
 
 test "a branch that's welded to a burning tube is dark and empty, and the rest burns on" {
-  var world = burning_world()
+  var world = wall_with_line(ticks: 10 * ticks_per_second)
   was = copy world.sign.tubes[0]
   expect are_lit(was.sparks) and in_millicoulombs(was.charges.stored.sum()) == "6.4"
   expect meter.read(world.sign) == meter.Reading { entered: 300, left: 293, stored: 7 }
 
-  flick_tool(edit world, :draw, [vec2(80, 52), vec2(80, 22)])
+  use_tool(edit world, :draw, [vec2(80, 45), vec2(80, 15)])
   expect meter.read(world.sign) == meter.Reading { entered: 300, left: 293, stored: 7 }
   [welded] = copy world.sign.tubes else panic("there's one tube")
   expect welded.charges.stored == was.charges.stored + List.filled(15, 0)
@@ -260,28 +223,28 @@ test "a branch that's welded to a burning tube is dark and empty, and the rest b
 }
 
 test "a burning tube's charge outlasts a cut, and then the weld that mends it" {
-  var world = burning_world()
-  flick_tool(edit world, :cut, [vec2(80, 42), vec2(80, 62)])
+  var world = wall_with_line(ticks: 10 * ticks_per_second)
+  use_tool(edit world, :cut, [vec2(80, 35), vec2(80, 55)])
   expect meter.read(world.sign) == meter.Reading { entered: 300, left: 293, stored: 7 }
   expect world.sign.tubes.all(tube => are_lit(tube.sparks))
   expect world.sign.tubes.map(tube => in_millicoulombs(tube.charges.stored.sum())) == ["4.6", "1.4"]
 
-  burn(edit world, 10)
+  run_ticks(edit world, 10 * ticks_per_second)
   [plus, minus] = copy world.sign.tubes else panic("there are two pieces")
   expect are_dark(plus.sparks + minus.sparks)
   expect in_millicoulombs(plus.charges.stored.sum()) == "45.2"
 
   reading = meter.read(world.sign)
-  flick_tool(edit world, :draw, [vec2(76, 52), vec2(84, 52)])
+  use_tool(edit world, :draw, [vec2(76, 45), vec2(84, 45)])
   [mended] = world.sign.tubes else panic("there's one tube")
   expect mended.charges.stored == plus.charges.stored + minus.charges.stored + [0, 0, 0]
   expect are_dark(mended.sparks) and meter.read(world.sign) == reading
 }
 
 test "a tube that's cut away stays on the meter, which goes with the sign through undo and redo" {
-  var world = burning_world()
+  var world = wall_with_line(ticks: 10 * ticks_per_second)
   burning = copy world.sign
-  flick_tool(edit world, :cut, [vec2(15, 52), vec2(80, 52), vec2(145, 52)])
+  use_tool(edit world, :cut, [vec2(15, 45), vec2(80, 45), vec2(145, 45)])
   all_cut = meter.Reading { entered: 300, left: 294, stored: 0, cut_away: 6 }
   expect world.sign.tubes.is_empty() and meter.read(world.sign) == all_cut
 
@@ -310,7 +273,7 @@ test "a word that's refused changes neither the wall nor what Undo and Redo do" 
 }
 
 test "undo works while the pencil is held still, and letting go then draws nothing" {
-  var world = burning_world()
+  var world = wall_with_line(ticks: 10 * ticks_per_second)
   burning = copy world.sign
   hold_tool(edit world, :draw, [vec2(80, 20)])
   world.apply(:undo)
@@ -330,12 +293,6 @@ fn crowded_world() -> World {
   for word in ["i", "l"] { world.apply(:spell(word)) }
   world.apply(:undo)
   world
-}
-
-// What the world says to an input, if it refuses it.
-pub fn refusal_of(edit world: World, input: Input) -> welding.Refusal? {
-  world.apply(input) catch refusal { return refusal }
-  none
 }
 
 test "a held line that can't be made, for any reason, makes no difference to what's asked next" {
@@ -364,7 +321,7 @@ test "a held line that can't be made, for any reason, makes no difference to wha
 }
 
 test "a held line that can be made is made first, so undo takes back just that" {
-  var world = burning_world()
+  var world = wall_with_line(ticks: 10 * ticks_per_second)
   hold_tool(edit world, :draw, [vec2(20, 20), vec2(60, 20)])
   world.apply(:undo)
   expect world.sign.tubes.size == 1

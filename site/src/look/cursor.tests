@@ -1,6 +1,6 @@
 import shading { vec2 }
 import ../helpers/signs { two_tubes, wide_view }
-import ../world { hold_tool }
+import ../helpers/worlds { hold_tool }
 
 // The bench, with the pencil still down at the end of this line.
 fn drawing(edit sign: Sign, line: [Vec2]) -> Bench {
