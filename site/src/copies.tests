@@ -1,15 +1,16 @@
 // Tubes that are copied, as a person would.
 import shading { vec2 }
 import ./helpers/signs { clip_places, ends_of, lit_links, run }
-import ./helpers/worlds { bare_wall, hold_tool, refusal_of, run_ticks, use_tool, wall_with_line }
+import ./helpers/worlds {
+  bare_wall, hold_tool, run_ticks, use_tool, wall_of_copies, wall_with_line,
+}
 import ./rules/gas { Mix }
 import ./rules/meter
-import ./rules/sign { Sign }
+import ./rules/sign
 import ./rules/tube { ticks_per_second }
-import ./saving
 import ./tools/welding { Refusal }
 import ./wiring
-import ./world { Input, World }
+import ./world
 
 const twenty_down = [vec2(50, 45), vec2(50, 65)]
 
@@ -141,15 +142,6 @@ test "a drag of just four units is enough, wherever it starts" {
   }
 }
 
-fn wall_of_copies() -> World {
-  var world = wall_with_line(limit: 0)
-  for k in 0..25 {
-    use_tool(edit world, :copy, [vec2(50, 45), vec2(50, 55 + F32(k))])
-  }
-
-  world
-}
-
 test "the wall has room for 25 copies of the line, whose supplies share sixteen places" {
   var world = wall_of_copies()
   full = copy world.sign
@@ -159,45 +151,6 @@ test "the wall has room for 25 copies of the line, whose supplies share sixteen 
 
   places = wiring.supplies(full)
   for k, place in places { expect places[..k].has(place) == (k >= 16) }
-}
-
-test "a copy is one step of undo, and is saved with the sign" {
-  var world = wall_with_line(limit: 0)
-  use_tool(edit world, :copy, twenty_down)
-  both = copy world.sign
-  world.apply(:undo)
-  expect world.sign == wall_with_line(limit: 0).sign
-  world.apply(:redo)
-  expect world.sign == both and both.tubes.size == 2
-  expect saving.saved(world.sign).restored() == both
-}
-
-fn each_interruption() -> Input {
-  each(Input.undo, :redo, :spell("i"), :spell("é"), :hang(:storm), :put_up(Sign {}))
-}
-
-fn expect_alike(take holding: World, take other: World, input: Input) {
-  for next in [input, :move(vec2(0.5, 0.1)), :release, :undo, :undo, :redo, :redo, :redo] {
-    expect refusal_of(edit holding, next) == refusal_of(edit other, next)
-    expect holding.sign == other.sign and holding.edits == other.edits
-  }
-}
-
-test "a held copy is made first, as a step of its own, when something else is asked for" {
-  var holding = wall_with_line(limit: 0), released = wall_with_line(limit: 0)
-  hold_tool(edit holding, :copy, twenty_down)
-  use_tool(edit released, :copy, twenty_down)
-  expect_alike(holding, released, each_interruption())
-}
-
-test "a held copy that can't be made is dropped without a word, and leaves redo alone" {
-  (start, to) = each((wall_with_line(limit: 0), vec2(52, 45)), (wall_of_copies(), vec2(50, 20)))
-  var empty_handed = start
-  use_tool(edit empty_handed, :flash, [vec2(50, 45)])
-  empty_handed.apply(:undo)
-  var holding = empty_handed
-  hold_tool(edit holding, :copy, [vec2(50, 45), to])
-  expect_alike(holding, empty_handed, each_interruption())
 }
 
 test "a copy can be copied, and then cut without harm to the others" {

@@ -182,16 +182,6 @@ test "a flashing line that's cut and bridged again, from either side, has the ro
   }
 }
 
-test "undo brings back a tube at the point of its round where it was" {
-  var world = flashing_line()
-  run_ticks(edit world, 150)
-  was = copy world.sign
-  use_tool(edit world, :flash, [vec2(80, 45)])
-  run_ticks(edit world, 30)
-  world.apply(:undo)
-  expect world.sign == was
-}
-
 // These are along the line, on a second tube below it, or between the two.
 data Place { x: Size where it < 9, y: Size where it < 3 }
 type Step = press(Tool, Place) | move(Place) | release | wait | undo | redo

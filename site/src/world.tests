@@ -1,6 +1,5 @@
 import shading { vec2 }
-import ./helpers/signs { straight_tube }
-import ./helpers/worlds { hold_tool, refusal_of, run_ticks, use_tool, uv_of, wall_with_line }
+import ./helpers/worlds { run_ticks, use_tool, uv_of, wall_with_line }
 import ./rules/gas { Mix }
 import ./rules/glasswork
 import ./rules/meter
@@ -23,34 +22,6 @@ test "left alone, the light in the honeycomb keeps finding new routes" {
   }
 
   expect routes.size >= 3
-}
-
-test "every tool's work can be undone in one step" (tool: Tool) {
-  var world = World()
-  use_tool(edit world, tool, [vec2(50, 55), vec2(40, 60), vec2(30, 65)], ticks: 1)
-  expect world.can_undo()
-  world.apply(:undo)
-  expect world.sign == Design.diner.sign() and not world.can_undo()
-}
-
-test "a touch, and a tool that meets no glass, leave nothing to undo" {
-  var world = World()
-  use_tool(edit world, :hand, [vec2(30, 55)], ticks: 1)
-  for tool in [Tool.bend, :cut, :fill, :pump, :clip, :flash, :copy] {
-    use_tool(edit world, tool, [vec2(0, 9), vec2(0, 30)], ticks: 1)
-  }
-
-  expect use_tool(edit world, :draw, [vec2(0, 9)], ticks: 1) fails welding.Refusal.too_short
-  expect not world.can_undo()
-}
-
-test "a sign that was taken down can be brought back, and taken down again" {
-  var world = World()
-  world.apply(:hang(:bare))
-  world.apply(:undo)
-  expect world.sign.tubes.size == 5
-  world.apply(:redo)
-  expect world.sign.tubes.is_empty()
 }
 
 test "glass at the edge of a wide window stays in view when the window narrows" {
@@ -168,29 +139,6 @@ test "after any tool is let go, the whole sign is in view" (drags: Drags, is_upr
   }
 }
 
-test "a click on a clip leaves undone work to be redone" {
-  var world = World()
-  use_tool(edit world, :draw, [vec2(0, 10), vec2(0, 40)], ticks: 1)
-  world.apply(:undo)
-  use_tool(edit world, :hand, [vec2(50, 55)], ticks: 1)
-  world.apply(:redo)
-  expect world.sign.tubes.size == 6
-}
-
-// A press on one of the diner's tubes, which then slides no way, a little way or out of reach.
-data Nudge { tool: Tool, tube: Size where it < 5, is_on_clip: Bool, slide: Size where it < 3 }
-
-// With the power off, and one gas to a tube, nothing changes the sign but the tool.
-test "a press makes a step of undo just if it changes the sign" (nudge: Nudge, kind: Gas) {
-  set_time_limit(2m)
-  var world = World()
-  world.settings = Settings { limit: 0, kind }
-  from = world.sign.tubes[nudge.tube].glass.cells[if nudge.is_on_clip { 0 } else { 10 }].at
-  to = from + vec2(0, F32(nudge.slide * nudge.slide) * 2)
-  use_tool(edit world, nudge.tool, [from, to], ticks: 1) catch welding.Refusal(_) {}
-  expect world.can_undo() == (world.sign != Design.diner.sign())
-}
-
 test "a world opens with all of its sign in view, even one from a wider window" {
   var wide = World()
   wide.resize(2.2)
@@ -239,92 +187,4 @@ test "a burning tube's charge outlasts a cut, and then the weld that mends it" {
   [mended] = world.sign.tubes else panic("there's one tube")
   expect mended.charges.stored == plus.charges.stored + minus.charges.stored + [0, 0, 0]
   expect are_dark(mended.sparks) and meter.read(world.sign) == reading
-}
-
-test "a tube that's cut away stays on the meter, which goes with the sign through undo and redo" {
-  var world = wall_with_line(ticks: 10 * ticks_per_second)
-  burning = copy world.sign
-  use_tool(edit world, :cut, [vec2(15, 45), vec2(80, 45), vec2(145, 45)])
-  all_cut = meter.Reading { entered: 300, left: 294, stored: 0, cut_away: 6 }
-  expect world.sign.tubes.is_empty() and meter.read(world.sign) == all_cut
-
-  world.apply(:undo)
-  expect world.sign == burning
-  world.apply(:redo)
-  expect meter.read(world.sign) == all_cut
-  world.apply(:hang(:diner))
-  expect meter.read(world.sign) == meter.Reading {}
-  world.apply(:undo)
-  expect meter.read(world.sign) == all_cut
-}
-
-test "a word that's refused changes neither the wall nor what Undo and Redo do" {
-  var world = World(sign: Sign {})
-  for word in ["a", "b"] { world.apply(:spell(word)) }
-  world.apply(:undo)
-  var untroubled = copy world
-  expect world.apply(:spell(each("Café!", "'", "Open 24 hours a day"))) fails welding.Refusal(_)
-  expect world.sign == untroubled.sign and world.edits == untroubled.edits
-
-  input = each(Input.undo, :redo)
-  world.apply(input)
-  untroubled.apply(input)
-  expect world.sign == untroubled.sign
-}
-
-test "undo works while the pencil is held still, and letting go then draws nothing" {
-  var world = wall_with_line(ticks: 10 * ticks_per_second)
-  burning = copy world.sign
-  hold_tool(edit world, :draw, [vec2(80, 20)])
-  world.apply(:undo)
-  expect world.sign.tubes.is_empty() and world.can_redo()
-
-  world.apply(:move(vec2(0.8, 0.2)))
-  world.apply(:release)
-  expect world.sign.tubes.is_empty()
-  world.apply(:redo)
-  expect world.sign == burning
-}
-
-// Three tubes that are nearly as long as can be, with a word to undo and another to redo.
-fn crowded_world() -> World {
-  tubes = List.filled_by(3, k => straight_tube(vec2(0, F32(k) * 10), vec2(990, F32(k) * 10), :neon))
-  var world = World(sign: Sign { tubes })
-  for word in ["i", "l"] { world.apply(:spell(word)) }
-  world.apply(:undo)
-  world
-}
-
-test "a held line that can't be made, for any reason, makes no difference to what's asked next" {
-  lines: List<(List<Vec2>, welding.Refusal)> = [
-    ([vec2(0, 60)], :too_short),
-    ([vec2(0, 20), vec2(0, 60)], :tube_too_long),
-    ([vec2(0, 60), vec2(300, 60)], :wall_full),
-  ]
-
-  inputs: List<Input> = [
-    :undo, :redo, :hang(:storm), :spell("it"), :spell("é"), :put_up(Design.hive.sign()),
-  ]
-  for (line, reason) in lines {
-    for input in inputs {
-      var holding = crowded_world(), empty_handed = crowded_world()
-      hold_tool(edit holding, :draw, line)
-      var released = copy holding
-      expect refusal_of(edit released, :release) == reason
-
-      for next in [input, :release, :undo, :redo] {
-        expect refusal_of(edit holding, next) == refusal_of(edit empty_handed, next)
-        expect holding.sign == empty_handed.sign and holding.edits == empty_handed.edits
-      }
-    }
-  }
-}
-
-test "a held line that can be made is made first, so undo takes back just that" {
-  var world = wall_with_line(ticks: 10 * ticks_per_second)
-  hold_tool(edit world, :draw, [vec2(20, 20), vec2(60, 20)])
-  world.apply(:undo)
-  expect world.sign.tubes.size == 1
-  world.apply(:redo)
-  expect world.sign.tubes.size == 2
 }

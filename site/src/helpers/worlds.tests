@@ -26,6 +26,16 @@ pub fn wall_with_line(clips: [F32] = [], limit: Milliamps = 30, ticks: Size = 0)
   world
 }
 
+// The line and 25 copies of it, which leave no room for another. The power is off.
+pub fn wall_of_copies() -> World {
+  var world = wall_with_line(limit: 0)
+  for k in 0..25 {
+    use_tool(edit world, :copy, [vec2(50, 45), vec2(50, 55 + F32(k))])
+  }
+
+  world
+}
+
 pub fn on_line(places: [F32]) -> List<Vec2> { places.map(x => vec2(x, 45)) }
 
 pub fn run_ticks(edit world: World, ticks: Size) {
