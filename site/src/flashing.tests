@@ -1,16 +1,12 @@
 // Tubes that flash, made and worked on as a person would.
 import shading { Vec2, vec2 }
 import ./helpers/signs { clip_places, lit_links, place_of, run, tally }
-import ./helpers/worlds {
-  bare_wall, hold_tool, on_line, run_ticks, use_tool, uv_of, wall_with_line,
-}
+import ./helpers/worlds { bare_wall, hold_tool, on_line, run_ticks, use_tool, wall_with_line }
 import ./rules/glasswork
 import ./rules/meter { millicoulomb }
 import ./rules/sign
 import ./rules/tube { Tube, ticks_per_second }
-import ./saving
 import ./tools/bench { Tool }
-import ./tools/welding { Refusal }
 import ./world { World }
 
 // It has burned steadily for five seconds, and has just been set to quick.
@@ -179,36 +175,5 @@ test "a flashing line that's cut and bridged again, from either side, has the ro
   sign = copy world.sign
   for second in 0..8 {
     expect tally(edit sign, 1).entered == (if second % 4 == 3 { 0 } else { 30 * millicoulomb })
-  }
-}
-
-// These are along the line, on a second tube below it, or between the two.
-data Place { x: Size where it < 9, y: Size where it < 3 }
-type Step = press(Tool, Place) | move(Place) | release | wait | undo | redo
-
-fn Place.at(self) -> Vec2 { vec2(20 + F32(@x) * 15, 45 + F32(@y) * 10) }
-
-test "whatever is done to a flashing tube with eight − clips, the sign can be saved and opened" (
-  steps: List<Step>,
-) {
-  set_time_limit(2m)
-  var world = wall_with_line(clips: [35, 50, 65, 80, 95, 110, 125])
-  use_tool(edit world, :flash, [vec2(80, 45)])
-  use_tool(edit world, :draw, [vec2(20, 65), vec2(140, 65)])
-  for step in steps {
-    if step is :press(tool, _) { world.settings.tool = tool }
-    match step {
-      :press(_, place) => world.apply(:press(uv_of(world, place.at())))
-      :move(place) => world.apply(:move(uv_of(world, place.at())))
-      :release => world.apply(:release)
-      :wait => run_ticks(edit world, 20)
-      :undo => world.apply(:undo)
-      :redo => world.apply(:redo)
-    } catch Refusal(_) {}
-
-    opened = saving.saved(world.sign).restored() else panic("it's sound")
-    expect opened.tubes.map(tube => (tube.anode, tube.cathodes, tube.flasher))
-      == world.sign.tubes.map(tube => (tube.anode, tube.cathodes, tube.flasher))
-    expect world.leads().all(lead => lead.to.is_finite())
   }
 }

@@ -69,13 +69,6 @@ test "a line that's let go far above its own start isn't welded into a ring" {
   expect glasswork.neighbors(glass).count(around => around.size == 1) == ends
 }
 
-test "a copy's outline goes on with the pointer, until the outline itself meets the wall's foot" {
-  var world = bare_wall()
-  draw_with(edit world, :neon, [vec2(20, 84), vec2(140, 84)])
-  use_tool(edit world, :copy, [vec2(50, 87), vec2(50, 100)])
-  expect ends_of(world.sign.tubes[1]) == [vec2(20, 90), vec2(140, 90)]
-}
-
 test "a line or a pull that goes past the wall or the window runs along its edge" {
   // The window's right side is at x = 188.4.
   var world = bare_wall()

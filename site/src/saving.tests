@@ -1,7 +1,12 @@
-import shading { vec2 }
+import shading { Vec2, vec2 }
 import ./helpers/signs { drag, run, two_tubes }
+import ./helpers/worlds { run_ticks, use_tool, uv_of, wall_with_line }
 import ./rules/gas
+import ./rules/tube
 import ./shop/gallery { Design }
+import ./tools/bench { Tool }
+import ./tools/welding { Refusal }
+import ./world
 
 fn read_back(text: Str) -> Sign? { (try json.try_decode<SavedSign>(text)).restored() }
 
@@ -76,4 +81,35 @@ test "a saved tube is refused if its − clips are too many, share a cell or are
 
   found.tubes[0].other_cathodes = each([0, 1, 2, 3, 4, 5, 6, 7], [20], [3, 3], [21])
   expect found.restored() is none
+}
+
+// These are along the line, on a second tube below it, or between the two.
+data Place { x: Size where it < 9, y: Size where it < 3 }
+type Step = press(Tool, Place) | move(Place) | release | wait | undo | redo
+
+fn Place.at(self) -> Vec2 { vec2(20 + F32(@x) * 15, 45 + F32(@y) * 10) }
+
+test "whatever is done to a flashing tube with eight − clips, the sign can be saved and opened" (
+  steps: List<Step>,
+) {
+  set_time_limit(2m)
+  var world = wall_with_line(clips: [35, 50, 65, 80, 95, 110, 125])
+  use_tool(edit world, :flash, [vec2(80, 45)])
+  use_tool(edit world, :draw, [vec2(20, 65), vec2(140, 65)])
+  for step in steps {
+    if step is :press(tool, _) { world.settings.tool = tool }
+    match step {
+      :press(_, place) => world.apply(:press(uv_of(world, place.at())))
+      :move(place) => world.apply(:move(uv_of(world, place.at())))
+      :release => world.apply(:release)
+      :wait => run_ticks(edit world, 20)
+      :undo => world.apply(:undo)
+      :redo => world.apply(:redo)
+    } catch Refusal(_) {}
+
+    opened = saved(world.sign).restored() else panic("it's sound")
+    expect opened.tubes.map(tube => (tube.anode, tube.cathodes, tube.flasher))
+      == world.sign.tubes.map(tube => (tube.anode, tube.cathodes, tube.flasher))
+    expect world.leads().all(lead => lead.to.is_finite())
+  }
 }
