@@ -1,5 +1,5 @@
 import shading { vec2 }
-import ./helpers/worlds { run_ticks, use_tool, uv_of, wall_with_line }
+import ./helpers/worlds { run_ticks, use_tool, uv_of }
 import ./rules/gas { Mix }
 import ./rules/glasswork
 import ./rules/meter
@@ -144,47 +144,4 @@ test "a world opens with all of its sign in view, even one from a wider window" 
   wide.resize(2.2)
   use_tool(edit wide, :draw, [vec2(-40, 10), vec2(-40, 40)], ticks: 1)
   expect is_all_in_view(World(sign: wide.sign))
-}
-
-fn are_lit(sparks: [spark.Spark]) -> Bool { sparks.all(state => state.is_lit()) }
-
-fn are_dark(sparks: [spark.Spark]) -> Bool { not sparks.any(state => state.is_lit()) }
-
-fn in_millicoulombs(charge: Int) -> Text { (F64(charge) / meter.millicoulomb).to_fixed(1) }
-
-test "a branch that's welded to a burning tube is dark and empty, and the rest burns on" {
-  var world = wall_with_line(ticks: 10 * ticks_per_second)
-  was = copy world.sign.tubes[0]
-  expect are_lit(was.sparks) and in_millicoulombs(was.charges.stored.sum()) == "6.4"
-  expect meter.read(world.sign) == meter.Reading { entered: 300, left: 293, stored: 7 }
-
-  use_tool(edit world, :draw, [vec2(80, 45), vec2(80, 15)])
-  expect meter.read(world.sign) == meter.Reading { entered: 300, left: 293, stored: 7 }
-  [welded] = copy world.sign.tubes else panic("there's one tube")
-  expect welded.charges.stored == was.charges.stored + List.filled(15, 0)
-  expect welded.sparks == was.sparks + List.filled(15, spark.Spark())
-
-  for _ in 0..5 * ticks_per_second {
-    world.tick()
-    expect are_lit(world.sign.tubes[0].sparks[..60])
-  }
-}
-
-test "a burning tube's charge outlasts a cut, and then the weld that mends it" {
-  var world = wall_with_line(ticks: 10 * ticks_per_second)
-  use_tool(edit world, :cut, [vec2(80, 35), vec2(80, 55)])
-  expect meter.read(world.sign) == meter.Reading { entered: 300, left: 293, stored: 7 }
-  expect world.sign.tubes.all(tube => are_lit(tube.sparks))
-  expect world.sign.tubes.map(tube => in_millicoulombs(tube.charges.stored.sum())) == ["4.6", "1.4"]
-
-  run_ticks(edit world, 10 * ticks_per_second)
-  [plus, minus] = copy world.sign.tubes else panic("there are two pieces")
-  expect are_dark(plus.sparks + minus.sparks)
-  expect in_millicoulombs(plus.charges.stored.sum()) == "45.2"
-
-  reading = meter.read(world.sign)
-  use_tool(edit world, :draw, [vec2(76, 45), vec2(84, 45)])
-  [mended] = world.sign.tubes else panic("there's one tube")
-  expect mended.charges.stored == plus.charges.stored + minus.charges.stored + [0, 0, 0]
-  expect are_dark(mended.sparks) and meter.read(world.sign) == reading
 }

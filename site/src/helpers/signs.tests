@@ -3,7 +3,9 @@ import shading { Camera2d, Vec2, vec2 }
 import ../rules/gas { Gas, Mix }
 import ../rules/glass { Glass }
 import ../rules/glasswork
+import ../rules/meter
 import ../rules/sign { Sign }
+import ../rules/spark { Spark }
 import ../rules/tube { Milliamps, Tube, ticks_per_second }
 import ../tools/bench { Bench, Tool }
 
@@ -66,6 +68,12 @@ pub fn lit_links(tube: Tube) -> Size {
   expect tube.sparks[..count].all(state => state.is_lit())
   count
 }
+
+pub fn are_lit(sparks: [Spark]) -> Bool { sparks.all(state => state.is_lit()) }
+
+pub fn are_dark(sparks: [Spark]) -> Bool { not sparks.any(state => state.is_lit()) }
+
+pub fn in_millicoulombs(charge: Int) -> Text { (F64(charge) / meter.millicoulomb).to_fixed(1) }
 
 pub fn has_only(tube: Tube, kind: Gas) -> Bool {
   tube.glass.cells.all(cell => cell.mix == Mix.pure(kind))

@@ -1,6 +1,8 @@
 import shading { vec2 }
-import ../helpers/signs { run, two_tubes, wide_view }
+import ../helpers/signs { are_dark, are_lit, in_millicoulombs, run, two_tubes, wide_view }
+import ../helpers/worlds { run_ticks, use_tool, wall_with_line }
 import ../rules/gas { Mix }
+import ../rules/meter
 import ../rules/tube { ticks_per_second }
 import ./reach { Spot }
 import ./valve { Valve }
@@ -149,4 +151,23 @@ test "a cut takes the glass that's within its reach, and nothing just beyond" {
   expect not cut(edit sign, [vec2(20, 32.5), vec2(60, 32.5)]) and sign == two_tubes()
   expect cut(edit sign, [vec2(40, 32.3)])
   expect sign.tubes.map(tube => tube.glass.cells.size) == [10, 10, 21]
+}
+
+test "a burning tube's charge outlasts a cut, and then the weld that mends it" {
+  var world = wall_with_line(ticks: 10 * ticks_per_second)
+  use_tool(edit world, :cut, [vec2(80, 35), vec2(80, 55)])
+  expect meter.read(world.sign) == meter.Reading { entered: 300, left: 293, stored: 7 }
+  expect world.sign.tubes.all(tube => are_lit(tube.sparks))
+  expect world.sign.tubes.map(tube => in_millicoulombs(tube.charges.stored.sum())) == ["4.6", "1.4"]
+
+  run_ticks(edit world, 10 * ticks_per_second)
+  [plus, minus] = copy world.sign.tubes else panic("there are two pieces")
+  expect are_dark(plus.sparks + minus.sparks)
+  expect in_millicoulombs(plus.charges.stored.sum()) == "45.2"
+
+  reading = meter.read(world.sign)
+  use_tool(edit world, :draw, [vec2(76, 45), vec2(84, 45)])
+  [mended] = world.sign.tubes else panic("there's one tube")
+  expect mended.charges.stored == plus.charges.stored + minus.charges.stored + [0, 0, 0]
+  expect are_dark(mended.sparks) and meter.read(world.sign) == reading
 }

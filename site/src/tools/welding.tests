@@ -1,8 +1,15 @@
-import ../helpers/signs { run, straight_tube, two_tubes, wide_view }
+import ../helpers/signs {
+  are_lit, clip_places, has_only, in_millicoulombs, place_of, run, straight_tube, two_tubes,
+  wide_view,
+}
+import ../helpers/worlds { bare_wall, draw_with, use_tool, wall_with_line }
 import ../rules/flasher { Flasher }
 import ../rules/gas { Mix }
+import ../rules/glass { Link }
 import ../rules/meter
+import ../rules/tube { ticks_per_second }
 import ../wiring
+import ../world
 import ./cutting
 
 fn electrode_places(tube: Tube) -> List<Vec2> {
@@ -102,6 +109,24 @@ test "welded glass has the gas that was chosen, and the old glass keeps its own"
   }
 }
 
+test "a branch that's welded to a burning tube is dark and empty, and the rest burns on" {
+  var world = wall_with_line(ticks: 10 * ticks_per_second)
+  was = copy world.sign.tubes[0]
+  expect are_lit(was.sparks) and in_millicoulombs(was.charges.stored.sum()) == "6.4"
+  expect meter.read(world.sign) == meter.Reading { entered: 300, left: 293, stored: 7 }
+
+  use_tool(edit world, :draw, [vec2(80, 45), vec2(80, 15)])
+  expect meter.read(world.sign) == meter.Reading { entered: 300, left: 293, stored: 7 }
+  [welded] = copy world.sign.tubes else panic("there's one tube")
+  expect welded.charges.stored == was.charges.stored + List.filled(15, 0)
+  expect welded.sparks == was.sparks + List.filled(15, Spark())
+
+  for _ in 0..5 * ticks_per_second {
+    world.tick()
+    expect are_lit(world.sign.tubes[0].sparks[..60])
+  }
+}
+
 test "a clip on a tube's side stays there when a branch is welded under it" {
   var sign = two_tubes()
   sign.tubes[1].clip_cathodes([10])
@@ -120,9 +145,9 @@ test "a loop that comes back to the cell that it left is welded beside it" {
 data Place { x: Size where it < 4, y: Size where it < 4 }
 
 const columns: [F32; 4] = [20, 38.5, 40, 60]
-const rows: [F32; 4] = [30, 33.8, 40, 50]
+const heights: [F32; 4] = [30, 33.8, 40, 50]
 
-fn Place.at(self) -> Vec2 { vec2(columns[@x], rows[@y]) }
+fn Place.at(self) -> Vec2 { vec2(columns[@x], heights[@y]) }
 
 data Stroke { from: Place, to: Place }
 type Strokes = List<Stroke> where it.size <= 6
@@ -347,4 +372,90 @@ test "each end of a line joins the tube with the nearest cell, at its end if tha
   end = [own[0], own[own.size - 1]].first_where(cell => (cell.at - at).length() <= 4)
   expect made.cells[..own.size] == own
   expect made.cells[made.links[own.size - 1].a] == (end else nearest)
+}
+
+fn last_place(tube: Tube) -> Vec2 { place_of(tube, tube.glass.cells.size - 1) }
+
+// It goes back and forth between x = 10 and x = 150, ten units at a time, in rows from y = 5 down.
+fn rows_until(stop: Vec2) -> List<Vec2> {
+  var line = List<Vec2>()
+  for row in 0..7 {
+    for step in 0..15 {
+      at = vec2(F32(if row % 2 == 0 { 1 + step } else { 15 - step }) * 10, F32(row) * 10 + 5)
+      line.push(at)
+      if at == stop { return line }
+    }
+  }
+
+  panic("no row goes there")
+}
+
+test "a stroke that's too long is refused whole, and a shorter one passes over a tube" {
+  var world = bare_wall()
+  draw_with(edit world, :argon, [vec2(80, 59), vec2(80, 71)])
+  before = copy world.sign
+  expect draw_with(edit world, :neon, rows_until(vec2(150, 65))) fails Refusal.tube_too_long
+  expect world.sign == before and world.edits == 1
+
+  draw_with(edit world, :neon, rows_until(vec2(100, 65)))
+  [crossed, made] = world.sign.tubes else panic("there are two tubes")
+  expect crossed == before.tubes[0] and crossed.glass.cells.size == 7
+  expect last_place(made) == vec2(100, 65) and has_only(made, :neon)
+}
+
+// A zigzag of this many rows, each 140 long, and then a few slight moves of the hand.
+type Rows = Size where 1 <= it <= 9
+type Tremors = List<i8> where it.size <= 3
+
+test "a line ends where it's let go, unless it's too long for a tube" (
+  rows: Rows,
+  tremors: Tremors,
+) {
+  var line = List.filled_by(rows + 1, k => vec2(10 + F32(k % 2) * 140, 5 + F32(k) * 8))
+  for tremor in tremors { line.push(line[line.size - 1] + vec2(0, F32(tremor) / 128)) }
+
+  var world = bare_wall()
+  if rows > 7 {
+    expect draw_with(edit world, :neon, line) fails Refusal.tube_too_long
+    expect world.sign.tubes.is_empty()
+  } else {
+    draw_with(edit world, :neon, line)
+    cells = world.sign.tubes[0].glass.cells
+    expect (cells[cells.size - 1].at - line[line.size - 1]).length() < 0.001
+  }
+}
+
+test "a line that starts on a tube joins that one, though another's side is nearer than its end" (
+  is_outward: Bool,
+) {
+  var world = bare_wall()
+  draw_with(edit world, :neon, [vec2(20, 45), vec2(80, 45)])
+  draw_with(edit world, :argon, [vec2(74, 20), vec2(74, 70)])
+  line: List<Vec2> = [vec2(76.5, 45), vec2(110, 20)]
+  draw_with(edit world, :neon, if is_outward { line } else { line.reversed() })
+  [crossing, joined] = world.sign.tubes else panic("there are two tubes")
+  expect crossing.glass.cells.size == 26 and has_only(crossing, :argon)
+  expect place_of(joined, 30) == vec2(80, 45) and last_place(joined) == vec2(110, 20)
+  expect joined.glass.links.has(Link { a: 30, b: 31 }) and has_only(joined, :neon)
+}
+
+test "a line from the storm's cloud joins the cloud, and not the lightning's pipe behind it" {
+  var world = bare_wall()
+  world.apply(:hang(:storm))
+  before = copy world.sign.tubes
+  draw_with(edit world, :neon, [vec2(85.5, 28), vec2(130, 40)])
+  expect world.sign.tubes[..3] == before[1..] and world.sign.tubes.size == 4
+  cloud = before[0].glass.cells
+  expect world.sign.tubes[3].glass.cells[..cloud.size] == cloud
+}
+
+test "a line from a copy joins the copy, though its tube's end is in the same place as its own" {
+  var world = bare_wall()
+  draw_with(edit world, :neon, [vec2(20, 45), vec2(60, 45)])
+  use_tool(edit world, :copy, [vec2(30, 45), vec2(70, 45)])
+  draw_with(edit world, :helium, [vec2(63.5, 45), vec2(63.5, 70)])
+  [first, joined] = world.sign.tubes else panic("there are two tubes")
+  expect first.glass.cells.size == 21 and has_only(first, :neon)
+  expect place_of(first, 0) == vec2(20, 45) and clip_places(first) == [vec2(60, 45)]
+  expect place_of(joined, 20) == vec2(100, 45) and not has_only(joined, :neon)
 }
