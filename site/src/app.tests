@@ -1,9 +1,13 @@
 import test_tabs { becomes_true, css, open_tab, role, wait }
+import ./helpers/pages {
+  Work, burning_tubes, color_at, develop, do_work, dock_top, drag, flasher_lamps, has_halo, hold,
+  intake_by_second, is_outlined, meter_figures, on_screen, open_dark_line, open_street, point_at,
+  press_again, reload, use_on_cup,
+}
 import ./rules/tube { ticks_per_second }
+import ./stage
 import ./tools/bench { Tool }
 import ./world { World }
-import ./helpers { color_at, develop, drag, on_screen, open_street, point_at }
-import ./stage
 
 with test_tabs
 
@@ -86,10 +90,6 @@ test "the glass beyond a moved electrode goes dark" {
   expect color_at(tab, 34, 79).is_glowing() and not color_at(tab, 30, 55).is_glowing()
 }
 
-fn meter_figures(tab: test_tabs.BrowserTab) -> List<Int> {
-  tab.texts(css(".meter b")).map(text => text.replace(",", "").to_int() else panic("not a number"))
-}
-
 test "the meter counts the supply's current, and the switch stops it" {
   set_time_limit(8m)
   tab = open_street()
@@ -161,13 +161,6 @@ test "a drawn line is hot glass until it's let go, and then a tube of the chosen
   drag(tab, [(-10, 20)])
   wait(50ms)
   expect tab.is_visible("Drag farther to draw a tube.")
-}
-
-fn hold(tab: test_tabs.BrowserTab, x: F32, y: F32, time: Duration) {
-  point_at(tab, x, y)
-  tab.pointer_down()
-  wait(time)
-  tab.pointer_up()
 }
 
 test "filling changes one tube's color, and pumping puts it out" {
@@ -370,14 +363,6 @@ test "every shortcut in the help has a button too" {
   }
 }
 
-// The height on the wall of the dock's top edge, in a window of this size.
-fn dock_top(tab: test_tabs.BrowserTab, width: Int, height: Int) -> F32 {
-  tab.resize(width, height)
-  (canvas, dock) = (tab.bounding_box(css("canvas")), tab.bounding_box(css(".dock")))
-  camera = stage.camera(F32(canvas.width / canvas.height))
-  camera.top_left.y + F32(dock.y / canvas.height) * camera.size.y
-}
-
 test "on a small phone that's turned sideways, the controls leave the wall clear" {
   set_time_limit(8m)
   expect dock_top(open_street(), 568, 320) >= stage.ground_y - 2
@@ -432,19 +417,6 @@ test "no tool takes hold while there's no picture, and each does once it's back"
     expect not tab.is_disabled("Undo")
     tab.click("Undo")
   }
-}
-
-fn use_on_cup(tab: test_tabs.BrowserTab, tool: Tool) {
-  tab.press(toolbox.key_of(tool))
-  point_at(tab, 50, 55)
-  tab.pointer_down()
-  wait(50ms)
-  point_at(tab, 40, 65)
-  tab.pointer_up()
-}
-
-fn press_again(tab: test_tabs.BrowserTab, key: Str, times: Size) {
-  for _ in 0..times { tab.press(key) }
 }
 
 // The keyboard's cursor starts in the middle, at (80, 52). An arrow moves it 2, or 10 with Shift.
@@ -519,56 +491,11 @@ test "a drawn tube is still there after a reload" {
   tab = open_street()
   tab.click("Draw")
   drag(tab, [(0, 20), (0, 60)])
-  tab.reload()
-  tab.set_gpu_drawing(false)
+  reload(tab)
   wait(1s)
   develop(tab)
   lit = color_at(tab, 0.5, 40)
   expect lit.is_glowing() and lit.b > lit.r and lit.r > lit.g
-}
-
-// Each tube that has its + clip on adds 6 millicoulombs to the meter in a fifth of a second.
-fn burning_tubes(tab: test_tabs.BrowserTab) -> Int {
-  wait(100ms)
-  before = meter_figures(tab)[0]
-  wait(200ms)
-  (meter_figures(tab)[0] - before + 3) / 6
-}
-
-type Work = draw | cut | unclip | spell | undo | redo | hang
-
-fn do_work(tab: test_tabs.BrowserTab, work: Work) {
-  match work {
-    :draw => {
-      tab.click("Draw")
-      drag(tab, [(0, 20), (0, 60)])
-    }
-    :cut => {
-      tab.click("Cut")
-      drag(tab, [(0, 15), (0, 65)])
-    }
-    :unclip => {
-      tab.click("Touch")
-      drag(tab, [(12, 81), (-5, 70)])
-    }
-    :spell => {
-      tab.click("Spell a word")
-      tab.type("Word", "hi")
-      tab.press("enter")
-    }
-    :hang => {
-      tab.click("Signs")
-      tab.click("All-night diner")
-    }
-    :undo => {
-      do_work(tab, :draw)
-      tab.click("Undo")
-    }
-    :redo => {
-      do_work(tab, :undo)
-      tab.click("Redo")
-    }
-  }
 }
 
 test "each way to change the sign outlasts a reload" {
@@ -577,8 +504,7 @@ test "each way to change the sign outlasts a reload" {
   counts = [6, 5, 4, 5, 5, 6, 5]
   for k, work in Work.all {
     do_work(tab, work)
-    tab.reload()
-    tab.set_gpu_drawing(false)
+    reload(tab)
     expect burning_tubes(tab) == counts[k]
   }
 }
@@ -600,8 +526,7 @@ test "a saved sign that can't be read gives way to the diner, and a bare wall st
   tab = open_street()
   for (text, count) in [("[", 5), (`{"tubes":[{"cells":[],"links":[]}]}`, 5), (`{"tubes":[]}`, 0)] {
     tab.store(:local, "sign", text, is_heard: false)
-    tab.reload()
-    tab.set_gpu_drawing(false)
+    reload(tab)
     expect burning_tubes(tab) == count
   }
 }
@@ -655,18 +580,6 @@ test "Clip puts − clips on, and says why it won't put on a ninth" {
   }
 }
 
-// What goes in, to the nearest five millicoulombs, in the middle half of each of the next seconds.
-fn intake_by_second(tab: test_tabs.BrowserTab, seconds: Size) -> List<Int> {
-  List.filled_by(seconds, _ => {
-    wait(250ms)
-    before = meter_figures(tab)[0]
-    wait(500ms)
-    taken = meter_figures(tab)[0] - before
-    wait(250ms)
-    (taken + 2) / 5 * 5
-  })
-}
-
 test "a flashing tree starts from its first beat after a reload, and is the same in a second tab" {
   set_time_limit(32m)
   tab = open_street()
@@ -682,8 +595,7 @@ test "a flashing tree starts from its first beat after a reload, and is the same
   drag(tab, [(35, 75)])
   wait(2500ms)
 
-  tab.reload()
-  tab.set_gpu_drawing(false)
+  reload(tab)
   expect intake_by_second(tab, 7) == [15, 15, 15, 15, 15, 0, 15]
 
   second = open_street()
@@ -703,16 +615,8 @@ test "a sign that was saved before there were flashers opens, and burns steadily
   cell = `{"at":{"x":1,"y":2},"mix":{"amounts":[1000000,0,0,0,0,0]},"is_painted":false}`
   tube = `{"cells":[` + "{cell},{cell}" + `],"links":[{"a":0,"b":1}],"anode":0,"cathode":1}`
   tab.store(:local, "sign", `{"tubes":[` + tube + "]}", is_heard: false)
-  tab.reload()
-  tab.set_gpu_drawing(false)
+  reload(tab)
   expect intake_by_second(tab, 6) == List.filled(6, 15) and meter_figures(tab)[2] <= 1
-}
-
-fn has_halo(tab: test_tabs.BrowserTab, x: F32) -> Bool { color_at(tab, x, 42.6).g > 180 }
-
-// The line's supply is at x = 75. It has a dot at its middle, and a gap beside that.
-fn flasher_lamps(tab: test_tabs.BrowserTab) -> List<Bool> {
-  [75, 76.3].map(x => color_at(tab, F32(x), -7.3).g > 120)
 }
 
 test "a ring shows which − clip has the beat, and the supply shows its flasher's setting" {
@@ -754,19 +658,6 @@ test "on a phone, the help opens at its top" {
   expect tab.bounding_box(css("dialog h2")).y > 0
 }
 
-// A bare wall with a neon tube from (20, 45) to (140, 45), and the power off.
-fn open_dark_line() -> test_tabs.BrowserTab {
-  tab = open_street()
-  for button in ["Signs", "A bare wall", "Power", "Neon"] { tab.click(button) }
-  drag(tab, [(20, 45), (140, 45)])
-  tab
-}
-
-// Whether there's a pale line along the top of where level glass would be.
-fn is_outlined(tab: test_tabs.BrowserTab, x: F32, y: F32) -> Bool {
-  [0.65, 0.9].any(above => color_at(tab, x, y - F32(above)).b > 170)
-}
-
 test "an outline follows Copy, and becomes a tube that outlasts undo, redo and a reload" {
   set_time_limit(8m)
   tab = open_dark_line()
@@ -791,8 +682,7 @@ test "an outline follows Copy, and becomes a tube that outlasts undo, redo and a
   tab.click("Undo")
   expect burning_tubes(tab) == 1
   tab.click("Redo")
-  tab.reload()
-  tab.set_gpu_drawing(false)
+  reload(tab)
   expect burning_tubes(tab) == 2
 }
 
@@ -810,8 +700,7 @@ test "Copy has a key, a hint and help, and two steps of an arrow key are enough 
     expect tab.is_visible("Drag the copy farther from its tube.") == (steps == 1)
   }
 
-  tab.reload()
-  tab.set_gpu_drawing(false)
+  reload(tab)
   expect burning_tubes(tab) == 2
   tab.click("Help")
   expect tab.has_text(css("dialog"), "Copy drags an outline off a tube")

@@ -6,7 +6,6 @@ import ./rules/tube
 import ./shop/gallery { Design }
 import ./tools/bench { Tool }
 import ./tools/welding { Refusal }
-import ./world
 
 fn read_back(text: Str) -> Sign? { (try json.try_decode<SavedSign>(text)).restored() }
 

@@ -9,7 +9,6 @@ import ../rules/spark { Spark }
 import ../rules/tube { ticks_per_second }
 import ../shop/gallery { Design }
 import ../wiring
-import ../world
 
 // It shows the wall from x = -20 to x = 180, and some of the street above and below that.
 const window = Camera2d { top_left: vec2(-20, -10), size: vec2(200, 125) }

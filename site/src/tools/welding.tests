@@ -9,7 +9,6 @@ import ../rules/glass { Link }
 import ../rules/meter
 import ../rules/tube { ticks_per_second }
 import ../wiring
-import ../world
 import ./cutting
 
 fn electrode_places(tube: Tube) -> List<Vec2> {
