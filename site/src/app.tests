@@ -60,6 +60,20 @@ test "no tool takes hold while there's no picture, and each does once it's back"
   }
 }
 
+test "Undo's key works while there's no picture" {
+  set_time_limit(8m)
+  tab = open_street()
+  tab.click("Draw")
+  drag(tab, [(0, 20), (0, 60)])
+  expect not tab.is_disabled("Undo")
+  tab.lose_gpu()
+  wait(3s)
+  expect tab.is_visible("This page needs WebGPU.")
+  tab.press("ctrl+z")
+  wait(5s)
+  expect tab.is_disabled("Undo") and not tab.is_disabled("Redo")
+}
+
 test "on a small phone that's turned sideways, the controls leave the wall clear" {
   set_time_limit(8m)
   expect dock_top(open_street(), 568, 320) >= stage.ground_y - 2

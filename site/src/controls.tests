@@ -1,9 +1,33 @@
-// Page tests of working the tools from the keyboard.
+// Page tests of what the controls choose together, and of working the tools from the keyboard.
 import test_tabs { css, wait }
-import ./helpers/pages { color_at, develop, drag, on_screen, open_street, point_at, press_again }
+import ./helpers/pages {
+  are_chosen, color_at, develop, drag, on_screen, open_street, point_at, press_again,
+}
 import ./panel/toolbox
 
 with test_tabs
+
+test "a gas picks a tool that uses it, and a ready-made sign sets the supply and the tool" {
+  set_time_limit(8m)
+  tab = open_street()
+  tab.resize(1280, 720)
+  expect are_chosen(tab, ["Argon"])
+  tab.click("Cut")
+  tab.press("g")
+  expect are_chosen(tab, ["Helium", "Fill"])
+  tab.click("Draw")
+  tab.press("g")
+  expect are_chosen(tab, ["Neon", "Draw"])
+
+  tab.click("Power")
+  expect not are_chosen(tab, ["Power"])
+  for button in ["Signs", "Tattoo parlor"] { tab.click(button) }
+  expect are_chosen(tab, ["Power", "Touch"]) and tab.is_visible("70 mA")
+  tab.click("Undo")
+  expect tab.is_disabled("Undo") and tab.is_visible("70 mA")
+  for button in ["Signs", "A bare wall"] { tab.click(button) }
+  expect are_chosen(tab, ["Draw"]) and tab.is_visible("30 mA")
+}
 
 // The keyboard's cursor starts in the middle, at (80, 52). An arrow moves it 2, or 10 with Shift.
 test "a tube can be drawn with only a keyboard" {

@@ -1,10 +1,11 @@
 // Long tubes that have gone out, and have to light again.
 import shading { vec2 }
-import ./helpers/signs { straight_tube }
-import ./helpers/worlds { bare_wall, run_ticks }
+import ./helpers/signs { are_dark, straight_tube }
+import ./helpers/worlds { bare_wall, run_ticks, use_tool }
 import ./rules/charge { Voltage, supply_voltage, whole }
 import ./rules/gas { Gas }
 import ./rules/meter
+import ./rules/sign { Sign }
 import ./rules/tube { Milliamps, Tube, ticks_per_second }
 import ./world { World }
 
@@ -52,6 +53,32 @@ test "a long word that's left alone at 25 milliamps is never dark for ten second
     dark_ticks = if is_lit { 0 } else { dark_ticks + 1 }
     expect dark_ticks < ten_seconds
   }
+}
+
+// The voltage of each + clip that's on the glass.
+fn anode_voltages(sign: Sign) -> List<Voltage> {
+  sign.tubes.filter_map(tube => tube.charges.stored[try tube.anode])
+}
+
+test "a word that's cut as it restarts goes dark, and its + cell falls to the usual voltage" {
+  set_time_limit(2m)
+  var world = spelled("OPEN 24 HOURS", :neon, 30)
+  run_ticks(edit world, 7 * ticks_per_second)
+  world.settings.limit = 0
+  run_ticks(edit world, ticks_per_second * 6 / 10)
+  world.settings.limit = 30
+  run_ticks(edit world, ticks_per_second * 13 / 2)
+  expect anode_voltages(world.sign)[0] > supply_voltage
+  expect meter.read(world.sign) == meter.Reading { entered: 372, left: 174, stored: 198 }
+
+  use_tool(edit world, :cut, [vec2(80, 20), vec2(80, 70)])
+  expect world.sign.tubes.size == 3
+  expect meter.read(world.sign)
+    == meter.Reading { entered: 372, left: 174, stored: 190, cut_away: 8 }
+
+  run_ticks(edit world, 5 * ticks_per_second)
+  expect world.sign.tubes.all(tube => are_dark(tube.sparks))
+  expect anode_voltages(world.sign) == [supply_voltage]
 }
 
 // The voltage climbs from the − clip by one of these at each link, as far as `top`. All of them are

@@ -23,6 +23,25 @@ test "every tool's work can be undone in one step" (tool: Tool) {
   expect world.sign == Design.diner.sign() and not world.can_undo()
 }
 
+test "the last 50 changes can be undone and redone, and no more" {
+  var world = wall_with_line()
+  for _ in 0..52 { use_tool(edit world, :flash, [vec2(80, 45)]) }
+  expect world.sign.tubes[0].flasher == :quick
+
+  for _ in 0..50 {
+    expect world.can_undo()
+    world.apply(:undo)
+  }
+
+  expect not world.can_undo() and world.sign.tubes.map(tube => tube.flasher) == [:slow]
+  for _ in 0..50 {
+    expect world.can_redo()
+    world.apply(:redo)
+  }
+
+  expect not world.can_redo() and world.sign.tubes.map(tube => tube.flasher) == [:quick]
+}
+
 test "a sign that was taken down can be brought back, and taken down again" {
   var world = World()
   world.apply(:hang(:bare))

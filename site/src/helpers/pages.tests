@@ -141,6 +141,10 @@ pub fn flasher_lamps(tab: BrowserTab) -> List<Bool> {
   [75, 76.3].map(x => color_at(tab, F32(x), -7.3).g > 120)
 }
 
+pub fn are_chosen(tab: BrowserTab, buttons: [Str]) -> Bool {
+  buttons.all(button => tab.attribute(button, "aria-pressed") == "true")
+}
+
 pub fn meter_figures(tab: BrowserTab) -> List<Int> {
   tab.texts(css(".meter b")).map(text => text.replace(",", "").to_int() else panic("not a number"))
 }

@@ -1,5 +1,6 @@
 import shading { vec2 }
 import ../helpers/signs { drag, run, straight_tube, two_tubes }
+import ../helpers/worlds { bare_wall, use_tool }
 import ./cutting
 
 test "a pull bends the glass near it, and the tube burns on" {
@@ -28,6 +29,14 @@ test "glass can't be pulled down onto the pavement" {
   var sign = two_tubes()
   drag(edit sign, :bend, [vec2(40, 50), vec2(40, 200)])
   expect sign.tubes[1].glass.cells.all(cell => cell.at.y < stage.ground_y)
+}
+
+test "a pull flattens glass against the wall's top" {
+  var world = bare_wall()
+  use_tool(edit world, :draw, [vec2(80, 10), vec2(80, 50)])
+  use_tool(edit world, :bend, [vec2(80, 50), vec2(80, 2)])
+  cells = world.sign.tubes[0].glass.cells
+  expect cells.size == 21 and cells.all(cell => 0 <= cell.at.y < 2.001)
 }
 
 fn level_tube() -> Sign {

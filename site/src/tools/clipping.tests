@@ -1,8 +1,9 @@
 import shading { vec2 }
 import ../helpers/signs { clip_places, drag, lit_links, straight_tube, tally, two_tubes }
-import ../helpers/worlds { hold_tool, on_line, use_tool, wall_with_line }
+import ../helpers/worlds { hold_tool, on_line, run_ticks, use_tool, wall_with_line }
 import ../rules/meter { millicoulomb }
 import ../rules/spark { milliamp }
+import ../rules/tube { ticks_per_second }
 import ../world { World }
 
 // The upper tube has − clips on these cells, each of which is at x = 20 + 2 * cell.
@@ -95,6 +96,17 @@ test "two arms with a − clip each both stay lit at 100 milliamps" {
 test "the nearest − clip on a line takes all the charge, and the glass beyond it is dark" {
   var sign = wall_with_line(clips: [100, 60]).sign
   expect tally(edit sign, 5).left[1..] == [0, 0] and lit_links(sign.tubes[0]) == 20
+}
+
+test "a − clip on the + clip's cell shorts the tube, which lights once that clip is taken off" {
+  var world = wall_with_line(clips: [20], ticks: 5 * ticks_per_second)
+  expect lit_links(world.sign.tubes[0]) == 0
+  expect meter.read(world.sign) == meter.Reading { entered: 150, left: 150, stored: 0 }
+
+  use_tool(edit world, :clip, [vec2(20, 45)])
+  run_ticks(edit world, ticks_per_second)
+  expect lit_links(world.sign.tubes[0]) == 60
+  expect meter.read(world.sign) == meter.Reading { entered: 180, left: 176, stored: 4 }
 }
 
 test "a ninth − clip is refused, from Clip or from a bridge, and makes no step of undo" {

@@ -35,6 +35,14 @@ test "the hand takes the nearer clip, if there's one in reach" {
   expect nearest_electrode(close_tubes(), vec2(15.9, 30)) is none
 }
 
+test "the hand takes a clip that's in reach, even from another tube's glass" {
+  var world = bare_wall()
+  world.apply(:hang(:diner))
+  use_tool(edit world, :hand, [vec2(34, 55), vec2(20, 55)])
+  [cup, steam, ..] = world.sign.tubes else panic("the diner has five tubes")
+  expect steam.anode is none and cup == Design.diner.sign().tubes[0]
+}
+
 const phone = vec2(390, 844)
 
 fn on_phone(design: Design) -> World {

@@ -2,7 +2,7 @@ import ../helpers/signs {
   are_lit, clip_places, has_only, in_millicoulombs, place_of, run, straight_tube, two_tubes,
   wide_view,
 }
-import ../helpers/worlds { bare_wall, draw_with, use_tool, wall_with_line }
+import ../helpers/worlds { bare_wall, draw_with, use_tool, wall_of_copies, wall_with_line }
 import ../rules/flasher { Flasher }
 import ../rules/gas { Mix }
 import ../rules/glass { Link }
@@ -82,6 +82,27 @@ test "a second word goes where there's room, and a word needs a letter" {
   expect sign.tubes[0].glass.cells.all(cell => 30 < cell.at.y < 60)
   expect sign.tubes[1].glass.cells.all(cell => cell.at.y < 30 and cell.mix == Mix.pure(:argon))
   expect spell(edit sign, "  ", :neon) fails Refusal.no_letters
+}
+
+fn middle_height(tube: Tube) -> F32 {
+  levels = tube.glass.cells.map(cell => cell.at.y).sorted()
+  ((levels[0] + levels[levels.size - 1]) / 2).round()
+}
+
+test "a fourth word lies over one of the first three, and isn't welded to it" {
+  var world = bare_wall()
+  for word in ["OPEN", "BAR", "EAT", "HOT"] { world.apply(:spell(word)) }
+  expect world.sign.tubes.map(middle_height) == [45, 16, 74, 74]
+  expect world.sign.tubes.map(tube => tube.glass.cells.size) == [154, 119, 103, 106]
+}
+
+test "a word is refused just if the wall has no room for it" {
+  var world = wall_of_copies()
+  expect world.sign.tubes.sum(tube => tube.glass.cells.size) == 1586
+  expect world.apply(:spell("OPEN")) fails Refusal.wall_full
+  world.apply(:spell("I"))
+  expect world.sign.tubes.sum(tube => tube.glass.cells.size) == 1598
+  expect world.apply(:spell("I")) fails Refusal.wall_full
 }
 
 fn count_of(tube: Tube, kind: Gas) -> Size {
