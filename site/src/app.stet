@@ -15,7 +15,8 @@ import ./rules/meter
 import ./rules/tube { most_cathodes, ticks_per_second }
 import ./saving { SavedSign }
 import ./stage
-import ./tools/welding { Refusal, longest_word }
+import ./tools/refusal { Refusal }
+import ./tools/spelling { longest_word }
 import ./world { World }
 
 const tick_ms = 1000.0 / ticks_per_second

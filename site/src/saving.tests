@@ -5,7 +5,7 @@ import ./rules/gas
 import ./rules/tube
 import ./shop/gallery { Design }
 import ./tools/bench { Tool }
-import ./tools/welding { Refusal }
+import ./tools/refusal { Refusal }
 
 fn read_back(text: Str) -> Sign? { (try json.try_decode<SavedSign>(text)).restored() }
 

@@ -12,7 +12,7 @@ import ./rules/tube { ticks_per_second }
 import ./saving
 import ./shop/gallery { Design }
 import ./tools/bench { Tool }
-import ./tools/welding { Refusal }
+import ./tools/refusal { Refusal }
 import ./world { Input, Settings, World }
 
 test "every tool's work can be undone in one step" (tool: Tool) {

@@ -13,7 +13,7 @@ import ./tools/bench { Bench, Grip, Tool }
 import ./tools/clipping
 import ./tools/copying
 import ./tools/effects
-import ./tools/welding
+import ./tools/spelling
 import ./wiring { Lead }
 
 // A pointer's place runs from (0, 0) to (1, 1) across the window. `put_up` brings a sign that was
@@ -130,7 +130,7 @@ spec fn is_obeyed(input: Input, before: World, sign: Sign, after: World) -> Bool
     }
     :release => identical(after.sign, sign)
     :leave => identical(grip, before.bench.grip) and identical(after.sign, sign)
-    :spell(word) => welding.is_spelled(sign, after.sign, word, before.settings.kind)
+    :spell(word) => spelling.is_spelled(sign, after.sign, word, before.settings.kind)
 
     // These put up a whole sign in place of this one.
     :put_up(other) => identical(after.sign, other)
@@ -138,8 +138,8 @@ spec fn is_obeyed(input: Input, before: World, sign: Sign, after: World) -> Bool
   }
 }
 
-// This fails with a `welding.Refusal` if it asks for new glass that can't be made, or for one −
-// clip too many.
+// This fails with a `Refusal` if it asks for new glass that can't be made, or for one − clip too
+// many.
 pub fn World.apply(edit self, input: Input) {
   claim if input is :move(_) | :leave {
     succeeds and is_obeyed(input, old self, old @sign, self)
@@ -199,7 +199,7 @@ pub fn World.apply(edit self, input: Input) {
     :put_up(other) => @history.record(replace(edit @sign, other))
     :spell(word) => {
       before = copy @sign
-      welding.spell(edit @sign, word, @settings.kind)
+      spelling.spell(edit @sign, word, @settings.kind)
       @record(before)
     }
     :undo => if @history.undo(edit @sign) { @edits += 1 }

@@ -4,6 +4,7 @@ import ./rules/gas { Mix }
 import ./rules/glasswork
 import ./rules/meter
 import ./rules/spark
+import ./tools/refusal { Refusal }
 
 fn glowing_links(world: World) -> List<Bool> {
   world.sign.tubes[0].sparks.map(state => state.carried.abs() > 15 * spark.milliamp)
@@ -59,7 +60,7 @@ test "whatever is done, in any order, every tube stays in one piece" (steps: Lis
       :spell => :spell("it")
     }
 
-    world.apply(input) catch welding.Refusal(_) {}
+    world.apply(input) catch Refusal(_) {}
   }
 
   // A − clip that's carried off the glass has a lead besides those of the clips that it has left.
@@ -126,7 +127,7 @@ fn use_drag(edit world: World, drag: Drag) {
   cells = (tubes.get(drag.tube % max(tubes.size, 1)) else return).glass.cells
   from = cells[drag.cell % cells.size].at
   to = world.camera.top_left + vec2(F32(drag.x), F32(drag.y)) / 2 * world.camera.size
-  use_tool(edit world, drag.tool, [from, to], ticks: 1) catch welding.Refusal(_) {}
+  use_tool(edit world, drag.tool, [from, to], ticks: 1) catch Refusal(_) {}
 }
 
 test "after any tool is let go, the whole sign is in view" (drags: Drags, is_upright: Bool) {

@@ -4,7 +4,7 @@ import ../rules/gas { Gas }
 import ../rules/sign { Sign }
 import ../rules/tube { Milliamps }
 import ../tools/bench { Tool }
-import ../tools/welding { Refusal }
+import ../tools/refusal { Refusal }
 import ../world { Input, Settings, World }
 
 // It's in a window of 1280 × 720, and neon is chosen.

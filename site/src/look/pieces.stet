@@ -6,7 +6,7 @@ import ../rules/gas { Gas }
 import ../rules/glass { Cell, Glass }
 import ../rules/glasswork
 import ../rules/tube { Tube }
-import ../tools/welding { most_cells_in_tube }
+import ../tools/limits { most_cells_in_tube }
 import ./palette
 
 // The light at one end of a piece.

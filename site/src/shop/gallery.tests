@@ -1,13 +1,13 @@
 import ../helpers/signs { run }
 import ../rules/glasswork
 import ../rules/spark
-import ../tools/welding
+import ../tools/limits
 
 test "every tube is in one piece, has forks of three arms, and fits the limits" (design: Design) {
   tubes = design.sign().tubes
-  expect tubes.sum(tube => tube.glass.cells.size) <= welding.most_cells_in_sign
+  expect tubes.sum(tube => tube.glass.cells.size) <= limits.most_cells_in_sign
   for tube in tubes {
-    expect tube.glass.cells.size <= welding.most_cells_in_tube
+    expect tube.glass.cells.size <= limits.most_cells_in_tube
     expect not glasswork.steps_from(tube.glass, 0).has(none)
     expect glasswork.neighbors(tube.glass).all(cells => cells.size <= 3)
   }

@@ -37,8 +37,7 @@ pub type Bench {
 
 pub fn Bench.new() -> Bench { Bench {} }
 
-// This fails with a `welding.Refusal` if it asks for one − clip too many. `view` is what the
-// window shows.
+// This fails with a `Refusal` if it asks for one − clip too many. `view` is what the window shows.
 pub fn Bench.press(edit self, edit sign: Sign, at: Vec2, tool: Tool, kind: Gas, view: Camera2d) {
   claim effects.is_grip_of(@grip, tool, kind) and effects.is_traced(:idle, @grip, at)
   claim fails or effects.is_in_reach(@grip, old sign, at)
@@ -116,7 +115,7 @@ pub fn Bench.tick(edit self, edit sign: Sign) {
   }
 }
 
-// This fails with a `welding.Refusal` if a line or a copy can't be made into glass.
+// This fails with a `Refusal` if a line or a copy can't be made into glass.
 pub fn Bench.release(edit self, edit sign: Sign, view: Camera2d) {
   claim if fails {
     identical(sign, old sign)

@@ -1,5 +1,6 @@
 import shading { vec2 }
 import ../helpers/signs { drag, two_tubes, wide_view }
+import ./refusal { Refusal }
 
 test "the hand is a finger on the glass for as long as it's pressed" {
   var sign = two_tubes(), bench = Bench()
@@ -30,7 +31,7 @@ test "an electrode that's dropped off its own tube hangs loose, and can be clipp
 test "a scribble that goes on and on is refused whole" {
   var sign = Sign {}
   scribble = List.filled_by(each(200, 20_000), k => vec2(F32(k % 2) * 30, F32(k % 90)))
-  expect drag(edit sign, :draw, scribble) fails welding.Refusal.tube_too_long
+  expect drag(edit sign, :draw, scribble) fails Refusal.tube_too_long
   expect sign.tubes.is_empty()
 }
 

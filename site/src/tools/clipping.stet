@@ -6,7 +6,7 @@ import ../rules/tube { Pole, Tube, most_cathodes }
 import ../wiring { Electrode }
 import ./effects
 import ./reach { Spot, grasp }
-import ./welding { Refusal }
+import ./refusal { Refusal }
 
 // A press this near to a clip is on it, whatever other glass runs under it.
 const clip_reach: F32 = 2

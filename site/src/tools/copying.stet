@@ -4,7 +4,8 @@ import ../rules/laws
 import ../rules/sign { Sign, keeps_books, keeps_past }
 import ../rules/tube { Tube }
 import ../stage
-import ./welding { Refusal }
+import ./limits
+import ./refusal { Refusal }
 
 const shortest_shift: F32 = 4
 
@@ -69,6 +70,6 @@ pub fn hang(edit sign: Sign, outline: Outline, view: Camera2d) {
   shift = outline.shift(sign, view)
   if shift.length() < shortest_shift - rounding { fail Refusal.too_near }
   made = sign.tubes[outline.tube].twin(shift)
-  welding.check_wall(sign.tubes, made)
+  limits.check_wall(sign.tubes, made)
   sign.tubes.push(made)
 }

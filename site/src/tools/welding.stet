@@ -1,40 +1,23 @@
 // Turns a drawn line into glass. It's welded to a tube only where it starts or stops on one, so a
 // line that crosses a tube passes over it and stays sealed.
-import shading { Camera2d, Vec2, vec2 }
+import shading { Camera2d, Vec2 }
 import ../rules/flasher
-import ../rules/gas { Gas, Mix }
+import ../rules/gas { Gas }
 import ../rules/glass { Glass }
 import ../rules/glasswork { spacing }
 import ../rules/laws
-import ../rules/sign { Sign, keeps_books, keeps_past, left_from, stored_in }
+import ../rules/sign { Sign, keeps_books, left_from, stored_in }
 import ../rules/spark { Spark }
 import ../rules/tube { Pole, Tube, most_cathodes }
-import ../shop/gallery
-import ../shop/lettering
 import ../stage
+import ./limits { most_cells_in_tube }
 import ./reach { Spot, grasp }
-
-// These keep a frame quick. A tube's cost grows with the square of its length.
-pub const most_cells_in_tube = 500
-pub const most_cells_in_sign = 1600
+import ./refusal { Refusal }
 
 const shortest_line = 3 * spacing
 
 // A line that's longer than this is refused before its glass is laid, which would be slow.
 const hopeless_line = 2 * F32(most_cells_in_tube) * spacing
-
-// A longer word would be too small to read.
-pub const longest_word = 14
-
-pub type Refusal =
-  | too_short
-  | too_near
-  | tube_too_long
-  | wall_full
-  | too_many_clips
-  | no_pattern(Text)
-  | no_letters
-  | word_too_long
 
 // Where a line that starts or stops here would be welded. That's on the tube that has the nearest
 // cell, whose end is preferred to its side.
@@ -221,20 +204,9 @@ pub fn draw(edit sign: Sign, drawn: [Vec2], kind: Gas, view: Camera2d) {
     if k != from?.tube and k != to?.tube { others.push(tube) } else { passed += tube.charges.left }
   }
 
-  check_room(others, made)
+  limits.check_room(others, made)
   others.push(made)
   (sign.tubes, sign.passed) = (others, passed)
-}
-
-fn check_room(others: [Tube], made: Tube) {
-  if made.glass.cells.size > most_cells_in_tube { fail Refusal.tube_too_long }
-  check_wall(others, made)
-}
-
-pub fn check_wall(others: [Tube], made: Tube) {
-  if others.sum(tube => tube.glass.cells.size) + made.glass.cells.size > most_cells_in_sign {
-    fail Refusal.wall_full
-  }
 }
 
 // Takes the tremor out of a line, and pulls its ends onto the cells that they're welded to.
@@ -349,42 +321,3 @@ fn far_pole(tube: Tube, weld: Size) -> Pole? {
 fn moved(tube: Tube, pole: Pole, offset: Size) -> Size? {
   (if pole == :anode { tube.anode } else { tube.cathodes.first() }).map(cell => cell + offset)
 }
-
-// A word is one more tube, which is full of the gas that was chosen. The others are as they were.
-pub spec fn is_spelled(before: Sign, after: Sign, word: Str, kind: Gas) -> Bool {
-  made = after.tubes.last() else return false
-  lettering.is_bendable(word)
-    and identical(after.tubes, before.tubes + [made])
-    and keeps_past(before, after)
-    and made.is_new()
-    and every cell in made.glass.cells { cell.mix == Mix.pure(kind) }
-}
-
-// Hangs a word in whichever third of the wall has the least glass.
-pub fn spell(edit sign: Sign, word: Str, kind: Gas) {
-  claim if fails { identical(sign, old sign) } else { is_spelled(old sign, sign, word, kind) }
-
-  check_word(word)
-  heights: [F32; 3] = [45, 16, 74]
-  y = heights.min_by(
-    y => sign.tubes.sum(tube => tube.glass.cells.count(cell => (cell.at.y - y).abs() < 14))
-  ) else panic("there are three heights")
-  legs = lettering.spell(word, vec2(stage.middle.x, y), 21)
-  made = gallery.tube_of(kind, legs)
-  check_room(sign.tubes, made)
-  sign.tubes.push(made)
-}
-
-fn check_word(word: Str) {
-  spec is_bendable = lettering.is_bendable(word)
-  spec has_letter = any typed in word.chars { is_letter_or_digit(typed) }
-  claim (fails Refusal.no_pattern(_)) == not is_bendable
-  claim (fails Refusal.no_letters) == (is_bendable and not has_letter)
-  claim succeeds == (is_bendable and has_letter and word.trim().char_count() <= longest_word)
-
-  if lettering.first_unbendable(word) is some(typed) { fail Refusal.no_pattern(typed) }
-  if not word.chars.any(is_letter_or_digit) { fail Refusal.no_letters }
-  if word.trim().char_count() > longest_word { fail Refusal.word_too_long }
-}
-
-fn is_letter_or_digit(typed: Char) -> Bool { typed is 'A'..='Z' | 'a'..='z' | '0'..='9' }
