@@ -83,6 +83,11 @@ pub fn place_of(tube: Tube, cell: Size) -> Vec2 { tube.glass.cells[cell].at.map(
 
 pub fn clip_places(tube: Tube) -> List<Vec2> { tube.cathodes.map(cell => place_of(tube, cell)) }
 
+// The + clip comes first.
+pub fn electrode_places(tube: Tube) -> List<Vec2> {
+  ([tube.anode].filter_map(cell => cell) + tube.cathodes).map(cell => tube.glass.cells[cell].at)
+}
+
 pub fn ends_of(tube: Tube) -> List<Vec2> {
   [place_of(tube, 0), place_of(tube, tube.glass.cells.size - 1)]
 }

@@ -8,8 +8,9 @@ import ../rules/glasswork { spacing }
 import ../rules/laws
 import ../rules/sign { Sign, keeps_books, left_from, stored_in }
 import ../rules/spark { Spark }
-import ../rules/tube { Pole, Tube, most_cathodes }
+import ../rules/tube { Tube }
 import ../stage
+import ./bridging
 import ./limits { most_cells_in_tube }
 import ./reach { Spot, grasp }
 import ./refusal { Refusal }
@@ -276,48 +277,8 @@ fn bridged(first: Tube, start: Size, second: Tube, stop: Size, line: [Vec2], kin
   ends = glasswork.lay(edit glass, line, kind, from: start, to: stop + offset)
   proof glasswork.bridge_makes_one_piece(apart, offset, glass, ends)
 
-  (anode, cathodes) = if first.cathodes.size <= 1 and second.cathodes.size <= 1 {
-    far_clips(first, start, second, stop)
-  } else {
-    all_clips(first, second)
-  }
-
+  clips = bridging.clips_kept(first, start, second, stop)
   stored = first.charges.stored + second.charges.stored
   setting = flasher.slower(first.flasher, second.flasher)
-  Tube.remade(glass, stored, first.sparks + second.sparks, anode, cathodes, setting)
-}
-
-fn all_clips(first: Tube, second: Tube) -> (Size?, List<Size>) {
-  if first.cathodes.size + second.cathodes.size > most_cathodes { fail Refusal.too_many_clips }
-  offset = first.glass.cells.size
-  anode = if first.anode is none { moved(second, :anode, offset) } else { first.anode }
-  (anode, first.cathodes + second.cathodes.map(cell => Size(cell + offset)))
-}
-
-// Each gives the electrode that's farther from the weld, or both if the other has none. Those keep
-// their poles, unless they had the same one.
-fn far_clips(first: Tube, start: Size, second: Tube, stop: Size) -> (Size?, List<Size>) {
-  offset = first.glass.cells.size
-  (anode, cathode) = match (far_pole(first, start), far_pole(second, stop)) {
-    (_, none) => (first.anode, first.cathodes.first())
-    (none, _) => (moved(second, :anode, offset), moved(second, :cathode, offset))
-    (some(:cathode), some(:anode)) => (moved(second, :anode, offset), first.cathodes.first())
-    (some(one), some(other)) => (moved(first, one, 0), moved(second, other, offset))
-  }
-
-  (anode, if cathode is some(cell) { [cell] } else { [] })
-}
-
-fn far_pole(tube: Tube, weld: Size) -> Pole? {
-  cells = tube.glass.cells
-  anode = tube.anode else return tube.cathodes.first().map(_ => Pole.cathode)
-  cathode = tube.cathodes.first() else return Pole.anode
-  at = cells[weld].at
-  is_anode_nearer = (cells[anode].at - at).length() < (cells[cathode].at - at).length()
-  if is_anode_nearer { Pole.cathode } else { Pole.anode }
-}
-
-// Where a pole's first electrode is, once its tube's cells come after `offset` others.
-fn moved(tube: Tube, pole: Pole, offset: Size) -> Size? {
-  (if pole == :anode { tube.anode } else { tube.cathodes.first() }).map(cell => cell + offset)
+  Tube.remade(glass, stored, first.sparks + second.sparks, clips.anode, clips.cathodes, setting)
 }
