@@ -1,6 +1,5 @@
 // The bench turns presses and drags into work on the sign, by whichever tool is in hand.
 import shading { Camera2d, Vec2 }
-import ../rules/flasher
 import ../rules/gas { Gas }
 import ../rules/sign { Sign, keeps_books }
 import ../stage
@@ -10,6 +9,7 @@ import ./clipping
 import ./copying { Outline }
 import ./cutting
 import ./effects
+import ./flashing
 import ./reach
 import ./valve { Flow, Valve }
 import ./welding
@@ -49,38 +49,26 @@ pub fn Bench.press(edit self, edit sign: Sign, at: Vec2, tool: Tool, kind: Gas, 
   claim keeps_books(old sign, sign)
   claim @has_worked or identical(sign, old sign)
 
-  @pointer = at
-  @grip = grip_at(sign, at, tool, kind, view)
-  @has_worked = false
-  if tool == :clip and clipping.target(sign, at) is some(spot) {
-    clipping.toggle(edit sign, spot)
-    @has_worked = true
-  } else if tool == :flash and reach.nearest_spot(sign, at) is some(spot) {
-    edit tube = sign.tubes[spot.tube]
-    tube.set_flasher(flasher.next(tube.flasher))
-    @has_worked = true
-  }
-
-  @move(edit sign, at, view)
-}
-
-fn grip_at(sign: Sign, at: Vec2, tool: Tool, kind: Gas, view: Camera2d) -> Grip {
+  (@pointer, @grip, @has_worked) = (at, :idle, false)
   match tool {
-    :hand => reach.nearest_electrode(sign, at).map(found => Grip.carrying(found)) else :touching
-    :draw => :drawing([at], kind)
-    :bend => {
-      spot = reach.nearest_spot(sign, at) else return :idle
-      :bending(Pull(sign, spot, stage.on_wall_in(view, at)))
+    :hand =>
+      @grip = reach.nearest_electrode(sign, at).map(found => Grip.carrying(found)) else :touching
+    :draw => @grip = :drawing([at], kind)
+    :bend => if reach.nearest_spot(sign, at) is some(spot) {
+      @grip = :bending(Pull(sign, spot, stage.on_wall_in(view, at)))
     }
-    :cut => :cutting
-    :fill => :piping(:inward(kind), none)
-    :pump => :piping(:outward, none)
-    :clip | :flash => :idle
-    :copy => {
-      spot = reach.nearest_spot(sign, at) else return :idle
-      :copying(Outline { tube: spot.tube, from: at, to: at })
+    :cut => @grip = :cutting
+    :fill => @grip = :piping(:inward(kind), none)
+    :pump => @grip = :piping(:outward, none)
+    :clip => @has_worked = clipping.press(edit sign, at)
+    :flash => @has_worked = flashing.press(edit sign, at)
+    :copy => if reach.nearest_spot(sign, at) is some(spot) {
+      @grip = :copying(Outline { tube: spot.tube, from: at, to: at })
     }
   }
+
+  // A press is also the start of a drag, so the scissors cut and the valve opens at once.
+  @move(edit sign, at, view)
 }
 
 // A tool reaches from the pointer, wherever that is. But a pull stops at the edges of the wall and

@@ -11,6 +11,14 @@ import ./refusal { Refusal }
 // A press this near to a clip is on it, whatever other glass runs under it.
 const clip_reach: F32 = 2
 
+// A press with Clip. Returns whether there was a tube in reach, and fails with a `Refusal` if it
+// asks for one − clip too many.
+pub fn press(edit sign: Sign, at: Vec2) -> Bool {
+  spot = target(sign, at) else return false
+  toggle(edit sign, spot)
+  true
+}
+
 // The − clip that a press is on, or else the nearest cell. A press that's on one tube doesn't reach
 // across to a neighbor's clip.
 pub fn target(sign: Sign, at: Vec2) -> Spot? {
@@ -29,7 +37,7 @@ pub fn target(sign: Sign, at: Vec2) -> Spot? {
 }
 
 // Takes off the − clip that's at a cell, or puts one on if there's none.
-pub fn toggle(edit sign: Sign, spot: Spot) {
+fn toggle(edit sign: Sign, spot: Spot) {
   require spot.tube < sign.tubes.size and spot.cell < sign.tubes[spot.tube].glass.cells.size
   claim fails == effects.is_ninth_clip(spot, old sign)
   claim if fails { identical(sign, old sign) } else { effects.is_clipped(spot, old sign, sign) }

@@ -1,13 +1,11 @@
-// Tubes that flash, made and worked on as a person would.
-import shading { Vec2, vec2 }
-import ./helpers/signs { clip_places, lit_links, place_of, run, tally }
-import ./helpers/worlds { bare_wall, hold_tool, on_line, run_ticks, use_tool, wall_with_line }
-import ./rules/glasswork
-import ./rules/meter { millicoulomb }
-import ./rules/sign
-import ./rules/tube { Tube, ticks_per_second }
-import ./tools/bench { Tool }
-import ./world { World }
+import shading { vec2 }
+import ../helpers/signs { clip_places, lit_links, place_of, run, tally }
+import ../helpers/worlds { bare_wall, hold_tool, on_line, run_ticks, use_tool, wall_with_line }
+import ../rules/glasswork
+import ../rules/meter { millicoulomb }
+import ../rules/tube { Tube, ticks_per_second }
+import ../world { World }
+import ./bench { Tool }
 
 // It has burned steadily for five seconds, and has just been set to quick.
 fn flashing_line() -> World {
