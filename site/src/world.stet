@@ -210,11 +210,11 @@ pub fn World.apply(edit self, input: Input) {
   prove is_obeyed(input, old self, released, self)
 }
 
+// All that a press has changed, with its drag and its release, is one step of undo.
 fn World.let_go(edit self) {
   before = @before.take() else return
-  is_put_back = @bench.has_put_back(before, @sign)
   @bench.release(edit @sign, @camera)
-  if @bench.has_worked and not is_put_back { @record(before) }
+  if @bench.has_changed { @record(before) }
 }
 
 fn World.record(edit self, take before: Sign) {
@@ -232,7 +232,7 @@ fn World.place_of(self, uv: Vec2) -> Vec2 { @camera.top_left + uv * @camera.size
 // A lead that's being carried follows the pointer while it's off the glass.
 pub fn World.leads(self) -> List<Lead> {
   var leads = wiring.leads(@sign, @seconds())
-  if @bench.grip is :carrying(held) and held.cell is none and @bench.pointer is some(at) {
+  if @bench.grip is :carrying(held, _) and held.cell is none and @bench.pointer is some(at) {
     from = wiring.terminal(wiring.supplies(@sign)[held.tube], held.pole)
     leads.retain(lead => lead.electrode != held)
     leads.push(Lead { electrode: held, from, to: at })

@@ -64,7 +64,7 @@ test "whatever is done, in any order, every tube stays in one piece" (steps: Lis
   }
 
   // A − clip that's carried off the glass has a lead besides those of the clips that it has left.
-  is_one_more = world.bench.grip is :carrying(held)
+  is_one_more = world.bench.grip is :carrying(held, _)
     and held.pole == :cathode
     and held.cell is none
     and not world.sign.tubes[held.tube].cathodes.is_empty()

@@ -25,7 +25,7 @@ fn patches(bench: Bench, sign: Sign, tool: Tool) -> List<Patch> {
   at = bench.pointer else return []
   match bench.grip {
     :touching => [Patch { at, radius: finger_reach, color: frost }]
-    :carrying(_) | :copying(_) => []
+    :carrying(_, _) | :copying(_) => []
     :drawing(line, _) => {
       (from, to) = welding.weld_spots(sign, line)
       weld_marks(sign, [from, to])

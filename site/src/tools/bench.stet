@@ -16,23 +16,25 @@ import ./welding
 
 pub type Tool = hand | draw | bend | cut | fill | pump | clip | flash | copy
 
-// What the pointer is doing while it's held down.
+// What the pointer is doing while it's held down. `origin` is the cell that a carried clip was on
+// at the press, or none if it was loose.
 pub type Grip =
   | idle
   | touching
-  | carrying(Electrode)
+  | carrying(held: Electrode, origin: Size?)
   | drawing(line: List<Vec2>, kind: Gas)
   | bending(Pull)
   | cutting
   | piping(flow: Flow, valve: Valve?)
   | copying(Outline)
 
-// `pointer` is where it really is, in the wall's units, or none if it has left. `has_worked` says
-// whether the latest press has changed the sign at any time.
+// `pointer` is where it really is, in the wall's units, or none if it has left. `has_changed` says
+// whether the latest press has left the sign other than time alone would have, and so has something
+// to undo. It turns false again when a pull or a carried clip is taken back.
 pub type Bench {
   pub readonly pointer: Vec2? = none,
   pub readonly grip: Grip = :idle,
-  pub readonly has_worked: Bool = false,
+  pub readonly has_changed: Bool = false,
 }
 
 pub fn Bench.new() -> Bench { Bench {} }
@@ -45,14 +47,17 @@ pub fn Bench.press(edit self, edit sign: Sign, at: Vec2, tool: Tool, kind: Gas, 
     == (tool == :clip
       and clipping.target(old sign, at) is some(spot)
       and effects.is_ninth_clip(spot, old sign))
-  claim if fails { not @has_worked } else { effects.is_pressed(tool, @grip, old sign, sign, at) }
+  claim if fails { not @has_changed } else { effects.is_pressed(tool, @grip, old sign, sign, at) }
   claim keeps_books(old sign, sign)
-  claim @has_worked or identical(sign, old sign)
+  claim @has_changed or identical(sign, old sign)
 
-  (@pointer, @grip, @has_worked) = (at, :idle, false)
+  (@pointer, @grip, @has_changed) = (at, :idle, false)
   match tool {
-    :hand =>
-      @grip = reach.nearest_electrode(sign, at).map(found => Grip.carrying(found)) else :touching
+    :hand => if reach.nearest_electrode(sign, at) is some(found) {
+      @grip = :carrying(found, found.cell)
+    } else {
+      @grip = :touching
+    }
     :draw => @grip = :drawing([at], kind)
     :bend => if reach.nearest_spot(sign, at) is some(spot) {
       @grip = :bending(Pull(sign, spot, stage.on_wall_in(view, at)))
@@ -60,8 +65,8 @@ pub fn Bench.press(edit self, edit sign: Sign, at: Vec2, tool: Tool, kind: Gas, 
     :cut => @grip = :cutting
     :fill => @grip = :piping(:inward(kind), none)
     :pump => @grip = :piping(:outward, none)
-    :clip => @has_worked = clipping.press(edit sign, at)
-    :flash => @has_worked = flashing.press(edit sign, at)
+    :clip => @has_changed = clipping.press(edit sign, at)
+    :flash => @has_changed = flashing.press(edit sign, at)
     :copy => if reach.nearest_spot(sign, at) is some(spot) {
       @grip = :copying(Outline { tube: spot.tube, from: at, to: at })
     }
@@ -78,15 +83,24 @@ pub fn Bench.move(edit self, edit sign: Sign, at: Vec2, view: Camera2d) {
   claim @grip is not :piping(_, _) or effects.is_in_reach(@grip, old sign, at)
   claim effects.is_dragged(old @grip, old sign, sign, (old @pointer) else at, at)
   claim keeps_books(old sign, sign)
-  claim @has_worked or (not old @has_worked and identical(sign, old sign))
+
+  // No change is forgotten, unless it has been taken back.
+  claim @has_changed
+    or effects.is_taken_back(@grip, sign)
+    or (not old @has_changed and identical(sign, old sign))
 
   from = replace(edit @pointer, at) else at
   match edit @grip {
     :idle | :touching => {}
-    :carrying(electrode) => if clipping.carry(edit sign, edit electrode, at) { @has_worked = true }
+    :carrying(held, origin) => if clipping.carry(edit sign, edit held, at) {
+      // A flashing tube has started a new round, which putting its clip back doesn't undo.
+      @has_changed = held.cell != origin or sign.tubes[held.tube].flasher != :off
+    }
     :drawing(line, _) => line.push(at)
-    :bending(pull) => if pull.move(edit sign, stage.on_wall_in(view, at)) { @has_worked = true }
-    :cutting => if cutting.cut(edit sign, [from, at]) { @has_worked = true }
+    :bending(pull) => if pull.move(edit sign, stage.on_wall_in(view, at)) {
+      @has_changed = not pull.is_at_rest(sign)
+    }
+    :cutting => if cutting.cut(edit sign, [from, at]) { @has_changed = true }
     :piping(_, valve) => follow(edit valve, sign, at)
     :copying(outline) => outline.to = at
   }
@@ -96,10 +110,10 @@ pub fn Bench.tick(edit self, edit sign: Sign) {
   claim effects.is_held(old @grip, old sign, sign)
   claim effects.is_same_work(old @grip, @grip) and identical(@pointer, old @pointer)
   claim old @grip is :piping(_, _) or identical(@grip, old @grip)
-  claim @has_worked or (not old @has_worked and identical(sign, old sign))
+  claim @has_changed or (not old @has_changed and identical(sign, old sign))
 
   if edit @grip is :piping(flow, some(valve)) {
-    if valve.tick(edit sign, flow) { @has_worked = true }
+    if valve.tick(edit sign, flow) { @has_changed = true }
   }
 }
 
@@ -113,7 +127,7 @@ pub fn Bench.release(edit self, edit sign: Sign, view: Camera2d) {
 
   claim if old @grip is :copying(outline) { succeeds == copying.can_hang(old sign, outline, view) }
   claim @grip is :idle
-  claim @has_worked or (not old @has_worked and identical(sign, old sign))
+  claim @has_changed or (not old @has_changed and identical(sign, old sign))
 
   match replace(edit @grip, :idle) {
     :drawing(line, kind) => welding.draw(edit sign, line, kind, view)
@@ -121,20 +135,7 @@ pub fn Bench.release(edit self, edit sign: Sign, view: Camera2d) {
     else => return
   }
 
-  @has_worked = true
-}
-
-// Whether a pull or a carried clip is back where the press found it, so that there's nothing to
-// undo. A flashing tube isn't, since moving its clip has started a new round.
-pub fn Bench.has_put_back(self, found: Sign, sign: Sign) -> Bool {
-  match @grip {
-    :bending(pull) => pull.is_at_rest(sign)
-    :carrying(held) => {
-      (was, now) = (found.tubes[held.tube], sign.tubes[held.tube])
-      now.flasher == :off and now.anode == was.anode and now.cathodes == was.cathodes
-    }
-    :idle | :touching | :drawing(_, _) | :cutting | :piping(_, _) | :copying(_) => false
-  }
+  @has_changed = true
 }
 
 pub fn Bench.leave(edit self) { @pointer = none }

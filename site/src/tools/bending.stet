@@ -34,6 +34,9 @@ pub fn Pull.move(self, edit sign: Sign, to: Vec2) -> Bool {
   claim effects.is_bent(@spot.tube, old sign, sign)
   claim result or identical(sign, old sign)
 
+  // Glass can come back to rest only if it was away.
+  claim if result and @is_at_rest(sign) { not @is_at_rest(old sign) }
+
   edit tube = sign.tubes[@spot.tube]
   shift = to - @start
   places = if shift.length() < slightest_pull {
@@ -43,10 +46,16 @@ pub fn Pull.move(self, edit sign: Sign, to: Vec2) -> Bool {
   }
 
   if places == tube.glass.cells.map(cell => cell.at) { return false }
-  for cell, at in places { tube.move_cell(cell, at) }
+  for cell, at in places {
+    invariant every done in 0..cell { identical(tube.glass.cells[done].at, places[done]) }
+
+    tube.move_cell(cell, at)
+  }
+
   true
 }
 
+// Whether every cell is where it was when the pull began.
 pub fn Pull.is_at_rest(self, sign: Sign) -> Bool {
   sign.tubes[@spot.tube].glass.cells.map(cell => cell.at) == @rest
 }

@@ -17,7 +17,7 @@ import ./welding
 // A press takes up the work of the tool that's in hand, with the gas that was chosen.
 pub spec fn is_grip_of(grip: Grip, tool: Tool, kind: Gas) -> Bool {
   match tool {
-    :hand => grip is :touching | :carrying(_)
+    :hand => grip is :touching | :carrying(_, _)
     :draw => grip is :drawing(_, held) and held == kind
     :bend => grip is :idle | :bending(_)
     :cut => grip is :cutting
@@ -33,7 +33,8 @@ pub spec fn is_same_work(before: Grip, after: Grip) -> Bool {
   match before {
     :drawing(_, kind) => after is :drawing(_, held) and held == kind
     :piping(flow, _) => after is :piping(held, _) and held == flow
-    :carrying(was) => after is :carrying(held) and held.tube == was.tube and held.pole == was.pole
+    :carrying(was, origin) => after is :carrying(held, same)
+      and (held.tube, held.pole, same) == (was.tube, was.pole, origin)
     :copying(was) => after is :copying(held) and held.tube == was.tube
     else => identical(after, before)
   }
@@ -56,9 +57,10 @@ pub spec fn is_traced(before: Grip, after: Grip, at: Vec2) -> Bool {
 pub spec fn is_in_reach(grip: Grip, sign: Sign, at: Vec2) -> Bool {
   opaque
   match grip {
-    :carrying(held) => any lead in wiring.leads(sign, 0) {
+    :carrying(held, origin) => any lead in wiring.leads(sign, 0) {
       lead.electrode.tube == held.tube
         and lead.electrode.pole == held.pole
+        and lead.electrode.cell == origin
         and reach.is_within(lead.to, at)
     }
     :bending(pull) => pull.spot.is_in_reach(sign, at)
@@ -84,9 +86,18 @@ pub spec fn is_pressed(tool: Tool, grip: Grip, before: Sign, after: Sign, at: Ve
 pub spec fn is_dragged(grip: Grip, before: Sign, after: Sign, from: Vec2, to: Vec2) -> Bool {
   match grip {
     :cutting => cutting.is_cut(before, after, glasswork.even_points([from, to]))
-    :carrying(electrode) => is_rewired(electrode.tube, before, after)
+    :carrying(electrode, _) => is_rewired(electrode.tube, before, after)
     :bending(pull) => is_bent(pull.spot.tube, before, after)
     :idle | :touching | :drawing(_, _) | :piping(_, _) | :copying(_) => identical(after, before)
+  }
+}
+
+// Whether a pull, or a clip of a tube that doesn't flash, is back where the press found it.
+pub spec fn is_taken_back(grip: Grip, sign: Sign) -> Bool {
+  match grip {
+    :bending(pull) => pull.is_at_rest(sign)
+    :carrying(held, origin) => held.cell == origin and sign.tubes.get(held.tube)?.flasher == :off
+    :idle | :touching | :drawing(_, _) | :cutting | :piping(_, _) | :copying(_) => false
   }
 }
 
