@@ -1,12 +1,13 @@
 // A tube: one piece of glass, with its own electrodes and the discharge between them.
 import shading { Vec2 }
-import ./charge { Charges, Share, Voltage, starting_voltage, supply_voltage }
+import ./charge { Charges, Share, Voltage }
 import ./flasher { Beat, Flasher }
 import ./gas { Gas }
 import ./glass { Glass }
 import ./glasswork
 import ./laws
 import ./spark { Spark }
+import ./starter
 
 pub const ticks_per_second = 120
 
@@ -170,7 +171,7 @@ pub fn Tube.beat(self) -> Beat {
 }
 
 // The cathodes that charge may leave by in this beat.
-fn Tube.outlets(self) -> List<Size> {
+pub fn Tube.outlets(self) -> List<Size> {
   claim every cell: Size { result.has(cell) == laws.is_outlet(self, cell) }
 
   if @beat() is :cathode(cell) { [cell] } else { @cathodes }
@@ -217,23 +218,6 @@ fn Tube.shares(self) -> List<Share> {
   List.filled_by(@sparks.size, k => @sparks[k].share(@glass.pressure(@glass.links[k])))
 }
 
-// A long tube can stall. Its charge then stands in steps from the supply's whole voltage down to
-// nothing, and no step is enough to light the gas. So the supply pushes higher, and goes on doing
-// that until the glow reaches an outlet. It leaves a tube that's pumped out or unclipped dark.
-fn Tube.needs_starter(self) -> Bool {
-  voltage = @charges.stored[@anode else return false]
-  if voltage < supply_voltage or @cathodes.is_empty() { return false }
-  if @glass.cells.any(cell => cell.mix.pressure() < gas.thin) { return false }
-  if voltage == supply_voltage { return not @sparks.any(state => state.is_lit()) }
-
-  outlets = @outlets()
-  for k, link in @glass.links {
-    if @sparks[k].is_lit() and (outlets.has(link.a) or outlets.has(link.b)) { return false }
-  }
-
-  true
-}
-
 fn Tube.conduct(edit self, limit: Milliamps, shares: [Share]) {
   require shares.size == @sparks.size
   proved require every k in 0..shares.size { @sparks[k].is_lit() or shares[k] == 0 }
@@ -255,7 +239,7 @@ fn Tube.conduct(edit self, limit: Milliamps, shares: [Share]) {
   // A long tube gets more rounds of hops, or its far end would starve while it fills.
   rounds = 2 * max(32, shares.size / 6)
   portion = if @beat() == :rest { 0 } else { limit * spark.milliamp / rounds }
-  voltage = if @needs_starter() { starting_voltage } else { supply_voltage }
+  voltage = starter.voltage_for(self)
   outlets = @outlets()
   var carried = List.filled(shares.size, 0)
   spec var drained = List.filled(@glass.cells.size, 0)

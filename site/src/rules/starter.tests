@@ -1,13 +1,12 @@
-// Long tubes that have gone out, and have to light again.
 import shading { vec2 }
-import ./helpers/signs { are_dark, straight_tube }
-import ./helpers/worlds { bare_wall, run_ticks, use_tool }
-import ./rules/charge { Voltage, supply_voltage, whole }
-import ./rules/gas { Gas }
-import ./rules/meter
-import ./rules/sign { Sign }
-import ./rules/tube { Milliamps, Tube, ticks_per_second }
-import ./world { World }
+import ../helpers/signs { are_dark, straight_tube }
+import ../helpers/worlds { bare_wall, run_ticks, use_tool }
+import ../world { World }
+import ./charge { whole }
+import ./gas { Gas }
+import ./meter
+import ./sign { Sign }
+import ./tube { Milliamps, ticks_per_second }
 
 const ten_seconds = 10 * ticks_per_second
 
