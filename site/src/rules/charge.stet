@@ -75,3 +75,13 @@ pub fn Charges.drain(edit self, cell: Size) {
   @left += @stored[cell]
   @stored[cell] = 0
 }
+
+pub fn Charges.drain_all(edit self, cells: [Size]) {
+  proved require every cell in cells { cell < @stored.size }
+  claim @entered == old @entered and @left >= old @left and (@left == old @left or cells.size > 0)
+  claim @stored.size == old @stored.size and every cell, stored in @stored {
+    stored == (if cells.has(cell) { 0 } else { (old @stored)[cell] })
+  }
+
+  for cell in cells { @drain(cell) }
+}

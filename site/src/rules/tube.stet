@@ -3,11 +3,13 @@ import shading { Vec2 }
 import ./charge { Charges, Share, Voltage }
 import ./flasher { Beat, Flasher }
 import ./gas { Gas }
-import ./glass { Glass }
+import ./glass { Glass, Link }
 import ./glasswork
 import ./laws
 import ./spark { Spark }
 import ./starter
+
+part proofs/tube
 
 pub const ticks_per_second = 120
 
@@ -185,7 +187,8 @@ pub fn Tube.flush(edit self, cell: Size, kind: Gas, share: Share) {
   @glass.flush(cell, kind, share)
 }
 
-// Moves on by one tick. `touched` lists the cells that are under a finger.
+// Moves on by one tick. The gas lights or fades, charge crosses what's lit, the gas spreads, and
+// the flasher counts. `touched` lists the cells that are under a finger.
 pub fn Tube.tick(edit self, limit: Milliamps, touched: [Size] = []) {
   claim laws.obeys(old self, self, limit)
   claim laws.never_stalls(old self, self, limit)
@@ -218,85 +221,58 @@ fn Tube.shares(self) -> List<Share> {
   List.filled_by(@sparks.size, k => @sparks[k].share(@glass.pressure(@glass.links[k])))
 }
 
+// Each sweep feeds the anode, hops charge across every lit link, and drains the outlets.
 fn Tube.conduct(edit self, limit: Milliamps, shares: [Share]) {
   require shares.size == @sparks.size
   proved require every k in 0..shares.size { @sparks[k].is_lit() or shares[k] == 0 }
-  claim every cell in 0..@glass.cells.size {
-    if laws.is_cut_off(old self, cell) { @charges.stored[cell] == (old @charges.stored)[cell] }
-  }
-
   claim laws.every_cell_balances(old self, self) and laws.empties_outlets(old self, self)
-  claim @sparks.size == old @sparks.size
-  claim every k in 0..@sparks.size {
-    (state, was) = (@sparks[k], (old @sparks)[k])
-    state.ionization == was.ionization
-      and state.warmth == was.warmth
-      and (shares[k] > 0 or state.carried == 0)
-  }
-
   claim laws.keeps_limit(old self, self, limit) and laws.never_stalls(old self, self, limit)
+  claim spares_cut_off_cells(old self, self) and keeps_glow(old self, self, shares)
 
-  // A long tube gets more rounds of hops, or its far end would starve while it fills.
-  rounds = 2 * max(32, shares.size / 6)
-  portion = if @beat() == :rest { 0 } else { limit * spark.milliamp / rounds }
+  // A long tube gets more sweeps, or its far end would starve while it fills.
+  sweeps = 2 * max(32, shares.size / 6)
+  portion = if @beat() == :rest { 0 } else { limit * spark.milliamp / sweeps }
   voltage = starter.voltage_for(self)
   outlets = @outlets()
   var carried = List.filled(shares.size, 0)
-  spec var drained = List.filled(@glass.cells.size, 0)
-  prove every cell in 0..@glass.cells.size { laws.inflow(@glass.links, carried, cell) == 0 }
-
-  for round in 0..rounds {
-    invariant 0 <= @charges.entered - old @charges.entered <= round * portion
-    invariant every k in 0..shares.size { shares[k] > 0 or carried[k] == 0 }
-
-    // In the dark, all that the supply gives stays at the anode.
-    invariant if @anode is some(cell) and laws.is_dark(self) and not outlets.has(cell) {
-      was = (old @charges.stored)[cell]
-      @charges.stored[cell] == min(was + round * portion, max(was, voltage))
-    }
-
-    invariant round == 0 or every cell in outlets { @charges.stored[cell] == 0 }
-    invariant drained.size == @glass.cells.size
-    invariant drained.sum() == @charges.left - old @charges.left
-    invariant every cell, amount in drained {
-      if laws.is_outlet(old self, cell) { amount >= 0 } else { amount == 0 }
-    }
-
-    // Each cell's books balance after every hop, by what its links have carried so far.
-    invariant every cell, stored in @charges.stored {
-      stored
-        == (old @charges.stored)[cell]
-          + laws.inflow(@glass.links, carried, cell)
-          + laws.fed(old self, self, cell)
-          - drained[cell]
-    }
+  for sweep in 0..sweeps {
+    invariant is_fed(old self, self, sweep * portion, voltage)
+    invariant is_carried(old self, self, shares, carried)
+    invariant sweep == 0 or laws.empties_outlets(old self, self)
 
     if @anode is some(cell) { @charges.feed(cell, portion, voltage) }
-    for turn in 0..shares.size {
-      // Every other round runs backward, so that no branch is always first in line at a fork.
-      k = if round % 2 == 0 { turn } else { shares.size - 1 - turn }
-      link = @glass.links[k]
-      spec earlier = carried
-      if shares[k] > 0 { carried[k] += @charges.hop(link.a, link.b, shares[k]) }
-      prove every cell in 0..@glass.cells.size {
-        laws.inflow(@glass.links, carried, cell)
-          == laws.inflow(@glass.links, earlier, cell)
-            + laws.brought(link, carried[k] - earlier[k], cell)
-      } by {
-        laws.one_link_carries_more(@glass.links, earlier, carried, k, cell)
-      }
-    }
 
-    for k, cell in outlets {
-      invariant every done in outlets[..k] { @charges.stored[done] == 0 }
-
-      spec drained[cell] += @charges.stored[cell]
-      @charges.drain(cell)
-    }
+    // Every other sweep runs backward, so that no branch is always first in line at a fork.
+    hop_along(edit @charges, @glass.links, shares, edit carried, is_backward: sweep % 2 == 1)
+    @charges.drain_all(outlets)
   }
 
   for k, amount in carried { @sparks[k].carry(amount) }
   prove @sparks.map(state => state.carried) == carried
-  prove every cell, amount in drained { laws.let_out(old self, self, cell) == amount }
-  prove range_list(0, drained.size).map(cell => laws.let_out(old self, self, cell)) == drained
+  proof laws.cells_let_out_what_left(old self, self)
+}
+
+// Hops once across each link that conducts, and adds what it passed to `carried`.
+fn hop_along(
+  edit charges: Charges,
+  links: [Link],
+  shares: [Share],
+  edit carried: List<Int>,
+  is_backward: Bool = false,
+) {
+  proved require links.size == shares.size == carried.size
+  proved require every link in links {
+    link.a < charges.stored.size and link.b < charges.stored.size
+  }
+
+  claim is_hopped(old charges, charges, links, shares, old carried, carried)
+
+  for turn in 0..shares.size {
+    invariant is_hopped(old charges, charges, links, shares, old carried, carried)
+
+    k = if is_backward { shares.size - 1 - turn } else { turn }
+    spec earlier = carried
+    if shares[k] > 0 { carried[k] += charges.hop(links[k].a, links[k].b, shares[k]) }
+    proof laws.one_link_carries_more(links, earlier, carried, k)
+  }
 }

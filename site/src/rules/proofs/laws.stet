@@ -2,15 +2,17 @@
 // how much a dark tube can hold.
 part of laws
 
-pub proof fn one_link_carries_more(links: [Link], before: [Int], after: [Int], k: Int, cell: Int) {
+pub proof fn one_link_carries_more(links: [Link], before: [Int], after: [Int], k: Int) {
   require links.size <= before.size == after.size and 0 <= k < before.size
   require every other in 0..before.size { other == k or after[other] == before[other] }
-  claim inflow(links, after, cell)
-    == inflow(links, before, cell)
-      + (if k < links.size { brought(links[k], after[k] - before[k], cell) } else { 0 })
+  claim every cell: Int {
+    inflow(links, after, cell)
+      == inflow(links, before, cell)
+        + (if k < links.size { brought(links[k], after[k] - before[k], cell) } else { 0 })
+  }
 
   if links.size > 0 {
-    one_link_carries_more(links[..links.size - 1], before, after, k, cell)
+    one_link_carries_more(links[..links.size - 1], before, after, k)
   }
 }
 
@@ -57,6 +59,44 @@ proof fn last_link_flows(stretch: [Size], links: [Link], carried: [Int]) {
       + (times_in(stretch, links[last].b) - times_in(stretch, links[last].a)) * carried[last]
 
   if stretch.size > 0 { last_link_flows(stretch[..stretch.size - 1], links, carried) }
+}
+
+// Nothing flows into the whole tube by its links, so what its cells let out is what has left it.
+pub proof fn cells_let_out_what_left(before: Tube, after: Tube) {
+  require after.charges.stored.size == before.charges.stored.size
+  require before.anode is not none or after.charges.entered == before.charges.entered
+
+  spec count = before.charges.stored.size
+  claim range_list(0, count).sum(cell => let_out(before, after, cell))
+    == after.charges.left - before.charges.left
+
+  first_cells_balance(before, after, count)
+  nothing_flows_into(
+    first_cells(count),
+    after.glass.links,
+    after.sparks.map(state => state.carried),
+  )
+}
+
+spec fn first_cells(count: Size) -> [Size] {
+  claim every cell: Size {
+    times_in(result, cell) == (if cell < count { 1 } else { 0 })
+  }
+
+  if count == 0 { [] } else { first_cells(count - 1) + [count - 1] }
+}
+
+proof fn first_cells_balance(before: Tube, after: Tube, count: Size) {
+  require count <= after.charges.stored.size == before.charges.stored.size
+
+  spec is_fed = before.anode is some(cell) and cell < count
+  claim range_list(0, count).sum(cell => let_out(before, after, cell))
+    == before.charges.stored[..count].sum()
+      + inflow_to(first_cells(count), after.glass.links, after.sparks.map(state => state.carried))
+      + (if is_fed { after.charges.entered - before.charges.entered } else { 0 })
+      - after.charges.stored[..count].sum()
+
+  if count > 0 { first_cells_balance(before, after, count - 1) }
 }
 
 // Within a round, the count is just the number of ticks so far.
