@@ -3,12 +3,14 @@ import shading { Vec2 }
 import ../rules/charge { Voltage }
 import ../rules/flasher { Flasher }
 import ../rules/gas { Gas }
-import ../rules/glass { Cell, Glass }
+import ../rules/glass { Cell, Glass, Link }
 import ../rules/glasswork
 import ../rules/joining
 import ../rules/sign { Sign, keeps_books, keeps_past, left_from, stored_in, total_in }
 import ../rules/spark { Spark }
 import ../rules/tube { Tube, can_be_cathodes }
+
+part proofs/cutting
 
 pub const cut_reach: F32 = 2.4
 
@@ -146,6 +148,7 @@ fn swept(take pieces: List<Tube>) -> List<Tube> {
   pieces.filter(piece => piece.glass.cells.count(cell => not cell.is_painted) >= smallest_piece)
 }
 
+// Takes off all that's joined to the first cell as one tube, until nothing is left.
 fn pieces_of(take remnant: Remnant, flasher: Flasher) -> List<Tube> {
   claim every piece in result { piece.flasher == flasher and piece.ticks_into_round == 0 }
   claim every piece in result {
@@ -169,13 +172,7 @@ fn pieces_of(take remnant: Remnant, flasher: Flasher) -> List<Tube> {
 
     is_joined = glasswork.steps_from(rest.glass, 0).map(steps => steps is not none)
     is_apart = is_joined.map(joined => not joined)
-    prove every kind: Gas {
-      total_kept(rest.glass.cells, is_joined, kind) + total_kept(rest.glass.cells, is_apart, kind)
-        == rest.glass.total(kind)
-    } by {
-      kept_or_not(rest.glass.cells, is_joined, is_apart, kind)
-    }
-
+    proof kept_or_not(rest.glass.cells, is_joined, is_apart)
     proof stored_kept_or_not(rest.stored, is_joined, is_apart)
     found = part(rest, is_joined)
     pieces.push(
@@ -200,126 +197,76 @@ fn part(remnant: Remnant, is_kept: [Bool]) -> Remnant {
     result.glass.total(kind) == total_kept(remnant.glass.cells, is_kept, kind)
   }
 
-  var glass = Glass(), stored = List<Voltage>(), sparks = List<Spark>(), moved = List<Size?>()
+  var glass = Glass()
+  (stored, copies) = copy_cells(edit glass, remnant, is_kept)
+  sparks = copy_links(edit glass, remnant, copies)
+  prove if is_one_piece_of(remnant.glass, is_kept) { glass.is_one_piece() } by {
+    stays_in_one_piece(remnant.glass, is_kept, copies, glass)
+  }
+
+  anode = if remnant.anode is some(cell) { copies[cell] } else { none }
+  Remnant { cathodes: copy_cathodes(remnant.cathodes, copies), glass, stored, sparks, anode }
+}
+
+// Copies the cells that are kept into empty glass. Returns their charges, and for each of the
+// remnant's cells, the index of its copy if it has one.
+fn copy_cells(
+  edit glass: Glass,
+  remnant: Remnant,
+  is_kept: [Bool],
+) -> (List<Voltage>, List<Size?>) {
+  proved require glass.cells.is_empty() and is_kept.size == remnant.glass.cells.size
+  claim result.1.size == is_kept.size
+    and are_cells_copied(remnant, is_kept, glass, result.0, result.1)
+
+  var stored = List<Voltage>(), copies = List<Size?>()
   for k, cell in remnant.glass.cells {
-    invariant moved.size == k and every j, place in moved { (place is not none) == is_kept[j] }
-    invariant stored.size == glass.cells.size
-      and stored.sum() == stored_kept(remnant.stored[..k], is_kept)
-    invariant every j, place in moved {
-      if place is some(index) {
-        index < stored.size
-          and identical(glass.cells[index], remnant.glass.cells[j])
-          and stored[index] == remnant.stored[j]
-      }
-    }
+    invariant copies.size == k and are_cells_copied(remnant, is_kept, glass, stored, copies)
 
-    invariant every j, place in moved {
-      every i in 0..j { place is none or moved[i] != place }
-    }
-
-    moved.push(if is_kept[k] { glass.add_cell(cell) } else { none })
+    copies.push(if is_kept[k] { glass.add_cell(cell) } else { none })
     if is_kept[k] { stored.push(remnant.stored[k]) }
   }
 
+  (stored, copies)
+}
+
+// Copies each link whose two cells were both copied, and returns their sparks.
+fn copy_links(edit glass: Glass, remnant: Remnant, copies: [Size?]) -> List<Spark> {
+  proved require glass.links.is_empty() and copies.size == remnant.glass.cells.size
+  claim identical(glass.cells, old glass.cells)
+    and are_links_copied(remnant, copies, glass.links, result)
+  claim are_rejoined(remnant.glass.links, copies, glass.links)
+
+  var sparks = List<Spark>()
   for k, link in remnant.glass.links {
-    invariant sparks.size == glass.links.size and every index, made in glass.links {
-      any j, same in remnant.glass.links {
-        moved[same.a] == made.a and moved[same.b] == made.b and remnant.sparks[j] == sparks[index]
-      }
-    }
+    invariant are_links_copied(remnant, copies, glass.links, sparks)
+    invariant are_rejoined(remnant.glass.links[..k], copies, glass.links)
 
-    invariant every done in remnant.glass.links[..k] {
-      if moved[done.a] is some(a) and moved[done.b] is some(b) {
-        joining.are_joined(glass.links, a, b)
-      }
-    }
-
-    if moved[link.a] is some(a) and moved[link.b] is some(b) { glass.join(a, b) }
+    if copies[link.a] is some(a) and copies[link.b] is some(b) { glass.join(a, b) }
 
     // If the link was copied, its spark goes with it.
     if sparks.size < glass.links.size { sparks.push(remnant.sparks[k]) }
   }
 
-  prove if is_one_piece_of(remnant.glass, is_kept) { glass.is_one_piece() } by {
-    stays_in_one_piece(remnant.glass, is_kept, moved, glass)
+  sparks
+}
+
+fn copy_cathodes(cells: [Size], copies: [Size?]) -> List<Size> {
+  proved require can_be_cathodes(cells, copies.size) and are_distinct(copies)
+  claim result.size <= cells.size
+  claim every cell in result {
+    copies.has(cell) and result.count(other => other == cell) == 1
   }
 
-  anode = if remnant.anode is some(cell) { moved[cell] } else { none }
   var cathodes = List<Size>()
-  for k, cell in remnant.cathodes {
-    invariant cathodes.size <= k and can_be_cathodes(cathodes, glass.cells.size)
-    invariant every index in cathodes {
-      any done in remnant.cathodes[..k] { moved[done] == index }
+  for k, cell in cells {
+    invariant cathodes.size <= k and every index in cathodes {
+      cathodes.count(other => other == index) == 1
+        and any done in cells[..k] { copies[done] == index }
     }
 
-    if moved[cell] is some(index) { cathodes.push(index) }
+    if copies[cell] is some(index) { cathodes.push(index) }
   }
 
-  Remnant { glass, stored, sparks, anode, cathodes }
-}
-
-// Whether these are just the cells that are joined to the first one.
-spec fn is_one_piece_of(glass: Glass, is_kept: [Bool]) -> Bool {
-  is_kept.get(0) == true
-    and joining.are_sealed(glass.links, is_kept)
-    and every cell, kept in is_kept {
-      if kept { joining.are_joined(glass.links, 0, cell) }
-    }
-}
-
-spec fn total_kept(cells: [Cell], is_kept: [Bool], kind: Gas) -> Int {
-  claim 0 <= result <= cells.sum(cell => Int(cell.mix.amount(kind)))
-
-  last = cells.last() else return 0
-  k = cells.size - 1
-  total_kept(cells[..k], is_kept, kind)
-    + (if is_kept.get(k) == true { last.mix.amount(kind) } else { 0 })
-}
-
-proof fn kept_or_not(cells: [Cell], is_kept: [Bool], is_left: [Bool], kind: Gas) {
-  require cells.size <= is_kept.size == is_left.size
-  require every k, kept in is_kept { is_left[k] != kept }
-  claim total_kept(cells, is_kept, kind) + total_kept(cells, is_left, kind)
-    == cells.sum(cell => Int(cell.mix.amount(kind)))
-
-  if cells.size > 0 { kept_or_not(cells[..cells.size - 1], is_kept, is_left, kind) }
-}
-
-spec fn stored_kept(stored: [Voltage], is_kept: [Bool]) -> Int {
-  claim 0 <= result <= stored.sum()
-
-  last = stored.last() else return 0
-  k = stored.size - 1
-  stored_kept(stored[..k], is_kept) + (if is_kept.get(k) == true { last } else { 0 })
-}
-
-proof fn stored_kept_or_not(stored: [Voltage], is_kept: [Bool], is_left: [Bool]) {
-  require stored.size <= is_kept.size == is_left.size
-  require every k, kept in is_kept { is_left[k] != kept }
-  claim stored_kept(stored, is_kept) + stored_kept(stored, is_left) == stored.sum()
-
-  if stored.size > 0 {
-    stored_kept_or_not(stored[..stored.size - 1], is_kept, is_left)
-  }
-}
-
-// No link leaves the cells that are kept, so all that joined them has been copied with them.
-proof fn stays_in_one_piece(source: Glass, is_kept: [Bool], moved: [Size?], glass: Glass) {
-  require is_one_piece_of(source, is_kept) and moved.size == is_kept.size == source.cells.size
-  require every cell, place in moved { (place is not none) == is_kept[cell] }
-  require every index in 0..glass.cells.size { moved.has(index) }
-  require every link in source.links {
-    if moved[link.a] is some(a) and moved[link.b] is some(b) {
-      joining.are_joined(glass.links, a, b)
-    }
-  }
-
-  claim glass.is_one_piece()
-
-  spec places = moved.map(place => place else 0)
-  prove every cell, place in moved {
-    if place is some(index) { joining.are_joined(glass.links, places[0], index) }
-  } by {
-    joining.stay_joined(source.links, glass.links, places, 0, cell)
-  }
+  cathodes
 }
