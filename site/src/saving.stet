@@ -35,7 +35,8 @@ pub fn saved(sign: Sign) -> SavedSign {
   }
 }
 
-// What's saved may have been changed by hand, so this is none unless every tube is a sound one.
+// What's saved may have been changed by hand, so this is none unless every tube is in one piece,
+// names only cells that it has, and has − clips that a tube could have.
 pub fn SavedSign.restored(self) -> Sign? {
   var sign = Sign {}
   for tube in @tubes { sign.tubes.push(try tube.restored()) }

@@ -38,7 +38,7 @@ fn two_cells(links: Str, clips: Str = "") -> Text {
 }
 
 test "a saved tube is refused if it's empty or in pieces, or names a cell that it hasn't got" {
-  sign = read_back(two_cells(`{"a":0,"b":1}`, clips: `,"anode":1`)) else panic("it's sound")
+  sign = read_back(two_cells(`{"a":0,"b":1}`, clips: `,"anode":1`)) else panic("it can be restored")
   expect sign.tubes[0].glass.cells[1].mix == gas.Mix.pure(:neon)
   expect sign.tubes[0].anode == 1
 
@@ -68,7 +68,7 @@ test "a sign that was saved before there were flashers has its clips where they 
   cases: List<(Str, List<Size>)> = [("0", [0]), ("null", [])]
   for (cathode, cathodes) in cases {
     text = two_cells(`{"a":0,"b":1}`, clips: `,"anode":1,"cathode":` + cathode)
-    [tube] = (read_back(text) else panic("it's sound")).tubes else panic("there's one tube")
+    [tube] = (read_back(text) else panic("it can be restored")).tubes else panic("there's one tube")
     expect tube.anode == 1 and tube.cathodes == cathodes and tube.flasher == :off
   }
 }
@@ -106,7 +106,7 @@ test "whatever is done to a flashing tube with eight − clips, the sign can be 
       :redo => world.apply(:redo)
     } catch Refusal(_) {}
 
-    opened = saved(world.sign).restored() else panic("it's sound")
+    opened = saved(world.sign).restored() else panic("it can be restored")
     expect opened.tubes.map(tube => (tube.anode, tube.cathodes, tube.flasher))
       == world.sign.tubes.map(tube => (tube.anode, tube.cathodes, tube.flasher))
     expect world.leads().all(lead => lead.to.is_finite())

@@ -26,8 +26,8 @@ spec fn inflow_to(stretch: [Size], links: [Link], carried: [Int]) -> Int {
 proof fn stretch_balances(before: Tube, after: Tube, stretch: [Size]) {
   require every_cell_balances(before, after)
   require every cell in stretch { cell < after.glass.cells.size }
-  claim stored_in(after, stretch)
-    == stored_in(before, stretch)
+  claim stored_along(after, stretch)
+    == stored_along(before, stretch)
       + inflow_to(stretch, after.glass.links, after.sparks.map(state => state.carried))
       + times_in(stretch, before.anode) * (after.charges.entered - before.charges.entered)
       - stretch.sum(cell => if is_outlet(before, cell) { let_out(before, after, cell) } else { 0 })
@@ -121,13 +121,13 @@ spec fn is_slack(links: [Link], stored: [Voltage]) -> Bool {
 }
 
 proof fn dark_tube_was_slack(before: Tube, after: Tube) {
-  require is_sound(before) and burns(before, after, none) and is_dark(after)
+  require ought_to_light(before) and burns(before, after, none) and is_dark(after)
   claim is_slack(before.glass.links, before.charges.stored)
 }
 
 // The last tick emptied an outlet, and no cell is far enough from there to hold more than this.
 proof fn slack_tube_holds_little(before: Tube, after: Tube, limit: Milliamps) {
-  require is_sound(before) and obeys(before, after, limit)
+  require ought_to_light(before) and obeys(before, after, limit)
   require is_slack(after.glass.links, after.charges.stored)
   claim if after.anode is some(anode) {
     after.charges.stored[anode] <= most_cells * hardest_threshold
@@ -184,7 +184,7 @@ proof fn counts_more(stored: [Voltage], low: Int, high: Int, cell: Size) {
 
 // In the dark no other cell gains any charge, so the anode can't get far ahead of its neighbor.
 proof fn slack_anode_gains_little(before: Tube, after: Tube, limit: Milliamps) {
-  require is_sound(before) and obeys(before, after, limit) and is_dark(after)
+  require ought_to_light(before) and obeys(before, after, limit) and is_dark(after)
   require is_slack(before.glass.links, before.charges.stored)
   require is_slack(after.glass.links, after.charges.stored)
   claim if before.anode is some(anode) {
