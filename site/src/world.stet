@@ -83,8 +83,18 @@ fn World.after_valve(self) -> Sign {
 }
 
 pub fn World.tick(edit self) {
-  claim laws.all_obey((old self).after_valve(), @sign, old @settings.limit, (old @bench).finger())
-  claim laws.none_stalls((old self).after_valve(), @sign, mains.available(@settings.limit, @ticks))
+  spec before = (old self).after_valve()
+  claim laws.all_obey(
+    before,
+    @sign,
+    mains.available(old @settings.limit, @ticks),
+    (old @bench).finger(),
+  )
+
+  // Whatever the mains do, no supply passes the limit that's set.
+  claim every k, tube in @sign.tubes {
+    laws.keeps_limit(before.tubes[k], tube, old @settings.limit)
+  }
 
   // Time alone doesn't change the tool that's held, or the line that's been drawn.
   claim old @bench.grip is :piping(_, _) or identical(@bench.grip, old @bench.grip)

@@ -12,7 +12,8 @@ import ./tube { Milliamps, Tube, ticks_per_second }
 
 part theorems, proofs/laws
 
-// Every tube of the sign obeys the laws, and none comes or goes.
+// Every tube of the sign obeys every law, and none comes or goes. `limit` is the current that the
+// supplies can give in this tick.
 pub spec fn all_obey(before: Sign, after: Sign, limit: Milliamps, finger: Vec2?) -> Bool {
   sign.keeps_past(before, after)
     and after.tubes.size == before.tubes.size
@@ -21,16 +22,19 @@ pub spec fn all_obey(before: Sign, after: Sign, limit: Milliamps, finger: Vec2?)
     }
 }
 
+// Every law but `link_burns`, which needs to know where the finger is. The sign knows that as a
+// place, and a tube as a list of cells, so each claims that one in its own terms.
 pub spec fn obeys(before: Tube, after: Tube, limit: Milliamps) -> Bool {
   keeps_shape(before, after)
     and keeps_gas(before, after)
-    and keeps_limit(before, after, limit)
     and lights_only_past_threshold(before, after)
+    and keeps_limit(before, after, limit)
+    and empties_outlets(before, after)
     and dark_gas_passes_nothing(before, after)
     and vacuum_passes_nothing(before, after)
     and every_cell_balances(before, after)
-    and empties_outlets(before, after)
     and keeps_time(before, after)
+    and never_stalls(before, after, limit)
 }
 
 // ---- The glass and its gas ----
@@ -257,9 +261,4 @@ pub spec fn ought_to_light(tube: Tube) -> Bool {
 
 pub spec fn is_dark(tube: Tube) -> Bool {
   every state in tube.sparks { not state.is_lit() }
-}
-
-pub spec fn none_stalls(before: Sign, after: Sign, limit: Milliamps) -> Bool {
-  after.tubes.size == before.tubes.size
-    and every k, tube in after.tubes { never_stalls(before.tubes[k], tube, limit) }
 }

@@ -41,7 +41,6 @@ pub spec fn keeps_books(before: Sign, after: Sign) -> Bool {
 // Moves on by one tick. Each tube has its own supply, and all have the same limit.
 pub fn Sign.tick(edit self, limit: Milliamps, finger: Vec2? = none) {
   claim laws.all_obey(old self, self, limit, finger)
-  claim laws.none_stalls(old self, self, limit)
 
   for edit tube in @tubes {
     touched = finger.map(at => glasswork.cells_near(tube.glass, at, finger_reach)) else []

@@ -85,7 +85,6 @@ pub proof fn tube_lights_again(run: [Tube], limits: [Milliamps]) {
       and limit >= 10
       and obeys(before, after, limit)
       and burns(before, after, none)
-      and never_stalls(before, after, limit)
   }
 
   claim any tube in run[1..] { not is_dark(tube) }

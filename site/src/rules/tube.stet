@@ -191,7 +191,6 @@ pub fn Tube.flush(edit self, cell: Size, kind: Gas, share: Share) {
 // the flasher counts. `touched` lists the cells that are under a finger.
 pub fn Tube.tick(edit self, limit: Milliamps, touched: [Size] = []) {
   claim laws.obeys(old self, self, limit)
-  claim laws.never_stalls(old self, self, limit)
   claim every k, link in old @glass.links {
     laws.link_burns(old self, self, k, touched.has(link.a) or touched.has(link.b))
   }
