@@ -186,6 +186,7 @@ pub fn arm_count(glass: Glass, cell: Size) -> Size {
   glass.links.count(link => link.a == cell or link.b == cell)
 }
 
+// How the reach to a cell is measured. tools/reach.stet says why clips are measured another way.
 pub spec fn is_near(a: Vec2, b: Vec2, reach: F32) -> Bool {
   (a - b).length_squared() <= reach * reach
 }
@@ -207,10 +208,14 @@ pub fn cells_near(glass: Glass, at: Vec2, reach: F32) -> List<Size> {
   found
 }
 
+// Whichever of these cells is nearest to a place. A tie goes to the one that's listed first.
+pub fn nearest_among(glass: Glass, cells: [Size], at: Vec2) -> Size? {
+  cells.min_by(k => (glass.cells[k].at - at).length())
+}
+
 // The nearest cell that a branch can be welded to. That's never a fork, since charge is shared
 // fairly between two branches but not among more. Nor is it `taken`, which is about to be one.
 pub fn weld_cell(glass: Glass, at: Vec2, reach: F32, taken: Size? = none) -> Size? {
-  cells_near(glass, at, reach)
-    .filter(k => k != taken and arm_count(glass, k) < 3)
-    .min_by(k => (glass.cells[k].at - at).length())
+  free = cells_near(glass, at, reach).filter(k => k != taken and arm_count(glass, k) < 3)
+  nearest_among(glass, free, at)
 }

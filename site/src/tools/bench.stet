@@ -146,6 +146,6 @@ pub fn Bench.finger(self) -> Vec2? {
 
 // The valve stays put while the pointer is near it, so that an unsteady hand doesn't start it over.
 fn follow(edit valve: Valve?, sign: Sign, to: Vec2) {
-  if valve is some(open) and (open.spot.place(sign) - to).length() < reach.grasp { return }
+  if valve is some(open) and reach.is_close(open.spot.place(sign), to) { return }
   valve = reach.nearest_spot(sign, to).map(spot => Valve(sign, spot))
 }

@@ -53,3 +53,12 @@ test "a valve that's dragged to another tube works on that one alone" {
   expect sign.tubes[0] == two_tubes().tubes[0]
   expect sign.tubes[1].glass.cells[10].mix.amount(:helium) > 0
 }
+
+test "an open valve stays put until the pointer is four units from it" {
+  for (x, cell) in [(F32(43.9), 10), (44, 12)] {
+    var sign = two_tubes(), bench = Bench()
+    bench.press(edit sign, vec2(40, 30), :fill, :helium, wide_view)
+    bench.move(edit sign, vec2(x, 30), wide_view)
+    expect bench.grip is :piping(_, some(valve)) and valve.spot.cell == cell
+  }
+}

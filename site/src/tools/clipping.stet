@@ -1,6 +1,7 @@
 // Moving a tube's clips, and putting − clips on or taking them off. None of that changes what's in
 // the glass, so the tube burns on.
 import shading { Vec2 }
+import ../rules/glasswork
 import ../rules/sign { Sign }
 import ../rules/tube { Pole, Tube, most_cathodes }
 import ../wiring { Electrode }
@@ -29,7 +30,9 @@ pub fn target(sign: Sign, at: Vec2) -> Spot? {
   for k, tube in sign.tubes {
     limit = if k == nearest.tube { grasp } else { clip_reach }
     for cell in tube.cathodes {
-      if (tube.glass.cells[cell].at - at).length() <= limit { clips.push(Spot { tube: k, cell }) }
+      if reach.is_clip_near(tube.glass.cells[cell].at, at, limit: limit) {
+        clips.push(Spot { tube: k, cell })
+      }
     }
   }
 
@@ -100,8 +103,7 @@ fn free_cell(tube: Tube, at: Vec2, taken: [Size]) -> Size? {
   claim if result is some(cell) { cell < tube.glass.cells.size and not taken.has(cell) }
 
   if reach.nearest_cell(tube.glass, at) is none { return none }
-  List<Size>
-    .filled_by(tube.glass.cells.size, cell => cell)
-    .filter(cell => not taken.has(cell))
-    .min_by(cell => (tube.glass.cells[cell].at - at).length())
+  free =
+    List<Size>.filled_by(tube.glass.cells.size, cell => cell).filter(cell => not taken.has(cell))
+  glasswork.nearest_among(tube.glass, free, at)
 }

@@ -90,6 +90,7 @@ spec fn is_part(piece: Remnant, source: Remnant) -> Bool {
     }
 }
 
+// The scissors compare a length, and not its square. reach.stet says why that stays.
 fn is_spared(cell: Cell, points: [Vec2]) -> Bool {
   points.all(at => (cell.at - at).length() > cut_reach)
 }

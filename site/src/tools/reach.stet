@@ -1,4 +1,10 @@
 // Finds what a tool is pointing at.
+//
+// Reach is measured in two ways. The search for cells compares squares, in `glasswork.cells_near`,
+// since it tries every cell at each tick of a touch. Everything else compares a length, by the two
+// functions below or as Cut does. A square root is rounded, so a place that's a hair past 4 units
+// by its square can be just 4 by its length. Both stay, or a press at that edge would change its
+// answer.
 import shading { Vec2 }
 import ../rules/glass { Glass }
 import ../rules/glasswork
@@ -11,6 +17,17 @@ pub const grasp: F32 = 4
 // A cell of the sign.
 pub data Spot { tube: Size, cell: Size }
 
+pub fn Spot.place(self, sign: Sign) -> Vec2 { sign.tubes[@tube].glass.cells[@cell].at }
+
+// Whether a clip is in reach.
+pub fn is_clip_near(clip: Vec2, at: Vec2, limit: F32 = grasp) -> Bool {
+  (clip - at).length() <= limit
+}
+
+// Whether the pointer is still by an open valve, or back at a line's start. Exactly 4 units is too
+// far.
+pub fn is_close(place: Vec2, at: Vec2) -> Bool { (place - at).length() < grasp }
+
 pub fn nearest_cell(glass: Glass, at: Vec2) -> Size? {
   claim if result is some(k) {
     k < glass.cells.size and glasswork.is_near(glass.cells[k].at, at, grasp)
@@ -22,31 +39,7 @@ pub fn nearest_cell(glass: Glass, at: Vec2) -> Size? {
     }
   }
 
-  glasswork.cells_near(glass, at, grasp).min_by(k => (glass.cells[k].at - at).length())
-}
-
-pub spec fn Spot.is_on(self, sign: Sign) -> Bool {
-  @tube < sign.tubes.size and @cell < sign.tubes[@tube].glass.cells.size
-}
-
-pub fn Spot.place(self, sign: Sign) -> Vec2 { sign.tubes[@tube].glass.cells[@cell].at }
-
-// Whether two places are within four units, by either way of measuring. They round differently.
-pub spec fn is_within(place: Vec2, at: Vec2) -> Bool {
-  glasswork.is_near(place, at, 4) or (place - at).length() <= 4
-}
-
-pub spec fn Spot.is_in_reach(self, sign: Sign, at: Vec2) -> Bool {
-  @is_on(sign) and is_within(@place(sign), at)
-}
-
-// Whether no cell that's in reach is nearer to the pointer than this place.
-pub spec fn is_nearest(place: Vec2, sign: Sign, at: Vec2) -> Bool {
-  every tube in sign.tubes {
-    every cell in tube.glass.cells {
-      if glasswork.is_near(cell.at, at, grasp) { (place - at).length() <= (cell.at - at).length() }
-    }
-  }
+  glasswork.nearest_among(glass, glasswork.cells_near(glass, at, grasp), at)
 }
 
 pub fn nearest_spot(sign: Sign, at: Vec2) -> Spot? {
@@ -74,7 +67,30 @@ pub fn nearest_spot(sign: Sign, at: Vec2) -> Spot? {
 
 pub fn nearest_electrode(sign: Sign, at: Vec2) -> Electrode? {
   wiring.leads(sign, 0)
-    .filter(lead => (lead.to - at).length() <= grasp)
+    .filter(lead => is_clip_near(lead.to, at))
     .min_by(lead => (lead.to - at).length())
     .map(lead => lead.electrode)
+}
+
+pub spec fn Spot.is_on(self, sign: Sign) -> Bool {
+  @tube < sign.tubes.size and @cell < sign.tubes[@tube].glass.cells.size
+}
+
+pub spec fn Spot.is_in_reach(self, sign: Sign, at: Vec2) -> Bool {
+  @is_on(sign) and is_within(@place(sign), at)
+}
+
+// Whether two places are within four units, by either way of measuring. Claims use this for cells
+// and clips alike.
+pub spec fn is_within(place: Vec2, at: Vec2) -> Bool {
+  glasswork.is_near(place, at, 4) or (place - at).length() <= 4
+}
+
+// Whether no cell that's in reach is nearer to the pointer than this place.
+pub spec fn is_nearest(place: Vec2, sign: Sign, at: Vec2) -> Bool {
+  every tube in sign.tubes {
+    every cell in tube.glass.cells {
+      if glasswork.is_near(cell.at, at, grasp) { (place - at).length() <= (cell.at - at).length() }
+    }
+  }
 }

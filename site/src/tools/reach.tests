@@ -35,6 +35,12 @@ test "the hand takes the nearer clip, if there's one in reach" {
   expect nearest_electrode(close_tubes(), vec2(15.9, 30)) is none
 }
 
+test "at the very edge of reach, a clip can be taken though the cell under it can't" {
+  at = vec2(16, 30.0014)
+  expect nearest_electrode(close_tubes(), at) == Electrode { tube: 0, pole: :anode, cell: 0 }
+  expect nearest_spot(close_tubes(), at) is none
+}
+
 test "the hand takes a clip that's in reach, even from another tube's glass" {
   var world = bare_wall()
   world.apply(:hang(:diner))

@@ -38,8 +38,7 @@ pub fn weld_spot(sign: Sign, at: Vec2) -> Spot? {
   glass = sign.tubes[tube].glass
   tips =
     glasswork.cells_near(glass, at, grasp).filter(cell => glasswork.arm_count(glass, cell) == 1)
-  cell = tips.min_by(cell => (glass.cells[cell].at - at).length())
-    else try glasswork.weld_cell(glass, at, grasp)
+  cell = glasswork.nearest_among(glass, tips, at) else try glasswork.weld_cell(glass, at, grasp)
   Spot { tube, cell }
 }
 
@@ -232,7 +231,7 @@ fn new_tube(line: [Vec2], pointer: Vec2, kind: Gas) -> Tube {
 
   var glass = Glass()
   half = line.size / 2
-  is_ring = (pointer - line[0]).length() < grasp and half > 4
+  is_ring = reach.is_close(pointer, line[0]) and half > 4
   ends = glasswork.lay(edit glass, if is_ring { line[..=half] } else { line }, kind)
   if is_ring {
     back = line[half..line.size - 1] + [line[0]]
