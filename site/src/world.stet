@@ -117,7 +117,8 @@ spec fn is_let_go(input: Input, grip: Grip, before: Sign, after: Sign, view: Cam
     or (may_drop and input is not :release and identical(after, before))
 }
 
-// Where the pointer really is, even if that's off the wall or outside the window.
+// Where the pointer really is, even if that's off the wall or outside the window. This repeats
+// `World.place_of`, so that the proof would fail if that ever gave the tools another place.
 spec fn pointed_at(view: Camera2d, uv: Vec2) -> Vec2 { view.top_left + uv * view.size }
 
 // What an input does to the sign, once any grip that it ends has been let go.

@@ -186,7 +186,8 @@ pub fn arm_count(glass: Glass, cell: Size) -> Size {
   glass.links.count(link => link.a == cell or link.b == cell)
 }
 
-// How the reach to a cell is measured. tools/reach.stet says why clips are measured another way.
+// How the reach to a cell is measured. `cells_near` repeats the sum, so that this checks it.
+// tools/reach.stet says why clips are measured another way.
 pub spec fn is_near(a: Vec2, b: Vec2, reach: F32) -> Bool {
   (a - b).length_squared() <= reach * reach
 }

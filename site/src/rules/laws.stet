@@ -81,9 +81,9 @@ pub spec fn burns(before: Tube, after: Tube, finger: Vec2?) -> Bool {
   }
 }
 
-// Gas that's past its threshold always lights, unless a finger is on it. Under a finger it takes four times as much, even
-// to stay lit. The link also ionizes and warms by the very current that it recorded at the last
-// tick, which ties proofs/spark.stet to the sign.
+// Gas that's past its threshold always lights, unless a finger is on it. Under a finger it takes
+// four times as much, even to stay lit. The link also ionizes and warms by the very current that it
+// recorded at the last tick, which ties proofs/spark.stet to the sign.
 pub spec fn link_burns(before: Tube, after: Tube, k: Int, is_touched: Bool) -> Bool {
   require 0 <= k < before.sparks.size == after.sparks.size
 
@@ -136,7 +136,7 @@ pub spec fn is_cathode(tube: Tube, cell: Int) -> Bool {
   any clipped in tube.cathodes { clipped == cell }
 }
 
-// Nor does any cross into a vacuum or out of one, even if it was lit when it was pumped out.
+// No charge crosses into a vacuum or out of one, even if it was lit when it was pumped out.
 pub spec fn vacuum_passes_nothing(before: Tube, after: Tube) -> Bool {
   after.sparks.size == before.sparks.size and every k, link in before.glass.links {
     cells = before.glass.cells
@@ -192,6 +192,7 @@ pub spec fn keeps_time(before: Tube, after: Tube) -> Bool {
 
 pub spec fn round_length(tube: Tube) -> Int { (tube.cathodes.size + 1) * beat_length(tube) }
 
+// This repeats the flasher's table, so that a slip there would fail the proof.
 pub spec fn beat_length(tube: Tube) -> Int {
   match tube.flasher {
     :off => 0
@@ -232,7 +233,9 @@ pub spec fn are_in_step(one: Tube, other: Tube) -> Bool {
 // No gas that isn't thin has a higher threshold than helium.
 const hardest_threshold = Gas.helium.threshold
 
-// The tools make no tube of more cells than this, nor a fork of more than three arms.
+// The tools make no tube of more cells than this, nor a fork of more than three arms. This repeats
+// `most_cells_in_tube` on purpose, so that an edit there can't change what's proved. If that limit
+// is raised, raise this too, and prove it again.
 const most_cells = 500
 
 // While a tube that ought to light is dark, a supply of ten milliamps or more raises its anode by
@@ -241,7 +244,10 @@ const most_cells = 500
 pub spec fn never_stalls(before: Tube, after: Tube, limit: Milliamps) -> Bool {
   anode = before.anode else return true
   was = before.charges.stored[anode]
-  if ought_to_light(before) and is_dark(after) and limit >= 10 and was <= most_cells * hardest_threshold {
+  if ought_to_light(before)
+      and is_dark(after)
+      and limit >= 10
+      and was <= most_cells * hardest_threshold {
     after.charges.stored.get(anode) is some(now)
       and (now > was + 2 * hardest_threshold or was < now == supply_voltage)
   }

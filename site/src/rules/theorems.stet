@@ -75,8 +75,9 @@ pub proof fn tubes_stay_in_step(
   claim after.tubes[one].beat() == after.tubes[other].beat()
 }
 
-// If a tube ought to light, and has power and no finger on it, it isn't dark for four ticks running,
-// whatever charge it holds. `run` has the tube before each of those ticks, and after the last.
+// If a tube ought to light, and has power and no finger on it, it isn't dark for four ticks
+// running, whatever charge it holds. `run` has the tube before each of those ticks, and after the
+// last.
 pub proof fn tube_lights_again(run: [Tube], limits: [Milliamps]) {
   require run.size == 5 and limits.size == 4
   require every tick, limit in limits {

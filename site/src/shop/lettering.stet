@@ -54,6 +54,7 @@ table pattern_of(letter: Char) -> Str? {
   else => none
 }
 
+// This lists the table's characters again, so that a missing row would fail the proof.
 spec fn is_allowed(typed: Char) -> Bool {
   typed is 'A'..='Z' | 'a'..='z' | '0'..='9' | '\'' | '‘' | '’' | ' '
 }

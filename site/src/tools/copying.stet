@@ -28,7 +28,9 @@ pub fn Outline.shift(self, sign: Sign, view: Camera2d) -> Vec2 {
   shift
 }
 
-// Whether the outline is far enough from its tube, and the wall has room for that much glass.
+// Whether the outline is far enough from its tube, and the wall has room for that much glass. It
+// says 3.999 and 1600, and not the constants that the code uses, so that a slip in one of those
+// would fail the proof.
 pub spec fn can_hang(sign: Sign, outline: Outline, view: Camera2d) -> Bool {
   tube = sign.tubes.get(outline.tube) else return false
   not (outline.shift(sign, view).length() < 3.999)

@@ -145,6 +145,7 @@ pub spec fn is_clipped(spot: Spot, before: Sign, after: Sign) -> Bool {
   }
 }
 
+// This says 8 and not `most_cathodes`, so that a slip in that constant would fail the proof.
 pub spec fn is_ninth_clip(spot: Spot, sign: Sign) -> Bool {
   sign.tubes.get(spot.tube) is some(tube)
     and tube.cathodes.size == 8

@@ -81,7 +81,7 @@ pub spec fn Spot.is_in_reach(self, sign: Sign, at: Vec2) -> Bool {
 }
 
 // Whether two places are within four units, by either way of measuring. Claims use this for cells
-// and clips alike.
+// and clips alike. It says 4 and not `grasp`, so that a longer reach would fail the proof.
 pub spec fn is_within(place: Vec2, at: Vec2) -> Bool {
   glasswork.is_near(place, at, 4) or (place - at).length() <= 4
 }

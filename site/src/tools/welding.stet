@@ -268,6 +268,8 @@ fn looped(tube: Tube, start: Size, stop: Size, line: [Vec2], kind: Gas) -> Tube 
 fn bridged(first: Tube, start: Size, second: Tube, stop: Size, line: [Vec2], kind: Gas) -> Tube {
   require start < first.glass.cells.size and stop < second.glass.cells.size
   claim if succeeds { is_made_of(result, [first, second], kind) }
+
+  // This says 8 and not `most_cathodes`, so that a slip in that constant would fail the proof.
   claim fails == (first.cathodes.size + second.cathodes.size > 8)
 
   var glass = first.glass
