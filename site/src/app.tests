@@ -1,13 +1,41 @@
-// Page tests of losing the GPU, fitting the window, and keeping the sign between visits.
+// Page tests of README.md's first sign, losing the GPU, fitting the window, and keeping the sign
+// between visits.
 import test_tabs { becomes_true, css, open_tab, wait }
 import ./helpers/pages {
   Work, burning_tubes, color_at, develop, do_work, dock_top, drag, intake_by_second, meter_figures,
-  open_street, reload, use_on_cup,
+  open_street, point_at, reload, use_on_cup,
 }
 import ./stage
 import ./tools/bench { Tool }
 
 with test_tabs
+
+test "README.md's first sign works as it's shown" {
+  set_time_limit(8m)
+  tab = open_street()
+  for button in ["Signs", "A bare wall", "Neon"] { tab.click(button) }
+  drag(tab, [(20, 65), (140, 65)])
+  wait(1s)
+  tab.click("Argon")
+  drag(tab, [(50, 65), (55, 25), (80, 15), (105, 25), (110, 65)])
+  wait(4s)
+  develop(tab)
+  line = color_at(tab, 80, 65.5)
+  expect line.is_glowing() and line.r > line.b + 20 and not color_at(tab, 53, 45).is_glowing()
+
+  tab.click("Touch")
+  point_at(tab, 80, 65)
+  tab.pointer_down()
+  wait(4s)
+  develop(tab)
+  arch = color_at(tab, 53, 45)
+  expect arch.is_glowing() and arch.b > arch.g + 20 and not color_at(tab, 95, 65).is_glowing()
+
+  tab.pointer_up()
+  wait(2s)
+  develop(tab)
+  expect color_at(tab, 95, 65).is_glowing()
+}
 
 test "a browser with no GPU is told what the page needs" {
   tab = open_tab("/")
