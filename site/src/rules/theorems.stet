@@ -94,10 +94,14 @@ pub proof fn tube_lights_again(run: [Tube], limits: [Milliamps]) {
     // If it stayed dark, no link would ever have had much voltage across it.
     dark_tube_was_slack(run[1], run[2])
     dark_tube_was_slack(run[2], run[3])
+
+    // That goes for the start of the last tick too.
     dark_tube_was_slack(run[3], run[4])
 
-    // So the anode would be low enough for the supply to raise it, at both of the middle ticks.
+    // So the anode would be low enough for the supply to raise it at the second tick.
     slack_tube_holds_little(run[0], run[1], limits[0])
+
+    // And so it would at the third.
     slack_tube_holds_little(run[1], run[2], limits[1])
 
     // Yet it would gain little at either, and the supply pauses only once.

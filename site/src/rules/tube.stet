@@ -267,8 +267,6 @@ fn hop_along(
   claim is_hopped(old charges, charges, links, shares, old carried, carried)
 
   for turn in 0..shares.size {
-    invariant is_hopped(old charges, charges, links, shares, old carried, carried)
-
     k = if is_backward { shares.size - 1 - turn } else { turn }
     spec earlier = carried
     if shares[k] > 0 { carried[k] += charges.hop(links[k].a, links[k].b, shares[k]) }

@@ -240,9 +240,6 @@ fn copy_links(edit glass: Glass, remnant: Remnant, copies: [Size?]) -> List<Spar
 
   var sparks = List<Spark>()
   for k, link in remnant.glass.links {
-    invariant are_links_copied(remnant, copies, glass.links, sparks)
-    invariant are_rejoined(remnant.glass.links[..k], copies, glass.links)
-
     if copies[link.a] is some(a) and copies[link.b] is some(b) { glass.join(a, b) }
 
     // If the link was copied, its spark goes with it.

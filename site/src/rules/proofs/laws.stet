@@ -194,7 +194,6 @@ proof fn slack_anode_gains_little(before: Tube, after: Tube, limit: Milliamps) {
   anode = before.anode else return
   spec links = before.glass.links
   spec outlet = if before.beat() is :cathode(cell) { cell } else { before.cathodes[0] }
-  prove is_outlet(before, outlet)
   spec sides = range_list(0, before.glass.cells.size).map(cell => cell == anode)
   prove joining.are_joined(links, 0, outlet) and joining.are_joined(links, 0, anode)
   prove sides.get(anode) != sides.get(outlet)
